@@ -1,0 +1,31 @@
+# Notes
+
+## Open questions
+The brief is silent on these. Each says what the app does until the owner decides otherwise.
+
+- **Must the three tryouts be in three different rooms?** The title hints at it, but the brief says tryouts. Any three count, even in one room on three days.
+- **What is "the most laughter"?** The sum of the jokes' medians. A long joke isn't worth more than a short one that scores the same.
+- **What is "promising"?** Heard once or twice, with a median of 3 or more, on a scale from 0 (silence) to 5 (a Rakete).
+- **Who sets a slot?** The speaker or any coach. It's five minutes until then.
+- **Does mending a typo count as rewording?** Yes. The app can't tell a typo from a new punch line.
+- **Who may join?** Anyone who confirms an email address joins as a speaker, and then sees when and where the tryouts are. share/joining.stet can close that.
+
+## Rules that always hold
+Who may see and do what:
+- A **speaker** writes their own jokes, enters them for tryouts, sets their slot and orders their speech. They see their own material, and the date and room of each tryout.
+- A **coach** also sees every speaker's material, plans tryouts, changes line-ups, gives scores, sets slots, and invites or disables speakers.
+- A **head coach** is a coach who also gives out roles.
+- A **visitor** who hasn't signed in sees nothing.
+
+The rules:
+1. A speaker's material is visible only to that speaker and the coaches. That covers their jokes, scores, remarks, line-ups and speech.
+2. Only its speaker can write, change or delete a joke.
+3. Only a coach gives or changes a score, and never for a joke of their own.
+4. A joke has at most one score from each tryout, and none from a tryout that's still to come.
+5. A joke is proven once its present wording has been scored at three tryouts.
+6. Rewording a joke restarts its tryouts. A score stays with the words that the room heard.
+7. Each joke is valued at its median score.
+8. The suggested speech has only proven jokes, never exceeds its slot and never repeats a joke.
+9. No other choice of those jokes gives more laughter within the slot.
+
+## Other rules that a user would notice
