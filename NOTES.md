@@ -29,3 +29,5 @@ The rules:
 9. No other choice of those jokes gives more laughter within the slot.
 
 ## Other rules that a user would notice
+- A joke runs for 1 to 600 seconds. Its title has up to 60 characters, and its text up to 3,000.
+- Changing a joke's title, running time, spaces or line breaks isn't rewording. Going back to an earlier wording is.

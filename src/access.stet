@@ -40,3 +40,18 @@ pub fn jokes_of(db: State, user: User, speaker_id: Str) -> Map<Text, Joke> {
 
   jokes
 }
+
+// Returns the joke's speaker's id too. Someone else's joke looks just like one that doesn't exist.
+pub fn joke(db: State, user: User, id: Str) -> (Text, Joke) {
+  if db.jokes.get(id) is some(stored) and open(user, stored) is some(found) {
+    return (stored.owner, found)
+  }
+
+  fail calls.not_found("That joke has been deleted, or isn't yours to see.")
+}
+
+pub fn own_joke(db: State, user: User, id: Str) -> Joke {
+  (speaker_id, found) = joke(db, user, id)
+  if speaker_id != user.id { fail calls.forbidden("Only its speaker can change a joke.") }
+  found
+}

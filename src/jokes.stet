@@ -1,4 +1,5 @@
 // A speaker's jokes.
+import calls { Edit, Seen }
 import fields
 import server/backend { Tx, User }
 import server/private_rows { Private }
@@ -8,6 +9,10 @@ import ./state { Joke, RunningTime, State, Title, Wording, Words }
 
 // What a speaker types.
 pub data Details { title: Title, words: Words, seconds: RunningTime }
+
+pub fn Details.new(joke: Joke) -> Details {
+  Details { title: joke.title, words: joke.wording.words, seconds: joke.seconds }
+}
 
 pub data ListedJoke { key id: Text, title: Text, words: Text, seconds: RunningTime }
 
@@ -36,4 +41,25 @@ export mutation add(user: User, edit db: State, edit tx: Tx, details: Details) -
   id = tx.new_id()
   db.jokes.insert(id, Private(user.id, Joke { title, seconds, wording }))
   id
+}
+
+export mutation change(
+  user: User,
+  edit db: State,
+  edit tx: Tx,
+  id: Text,
+  typed: Edit<Details>,
+) -> Details {
+  var joke = access.own_joke(db, user, id)
+  details = typed.over(Details(joke))
+  joke.title = details.title
+  joke.seconds = details.seconds
+  joke.rewrite(details.words, cologne.today(tx.now))
+  db.jokes.put(id, Private(user.id, joke))
+  details
+}
+
+export mutation delete(user: User, edit db: State, id: Text, seen: Seen<Details>) {
+  seen.check_unchanged(Details(access.own_joke(db, user, id)))
+  db.jokes.remove(id)
 }

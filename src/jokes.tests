@@ -2,6 +2,7 @@ import test_tabs { BrowserTab, css, open_tab }
 import server/scenarios { TestClient, anonymous }
 import ./account { join_by_form, joined, signed_in }
 import ./main { play }
+import ./history
 
 pub fn id_of(person: TestClient) -> Text { person.send(Server.account.me()).id }
 
@@ -11,6 +12,15 @@ pub fn write_joke(speaker: TestClient, title: Title, seconds: RunningTime = 30) 
 
 pub fn own_jokes(speaker: TestClient) -> List<ListedJoke> {
   speaker.send(Server.jokes.notebook(id_of(speaker))).jokes
+}
+
+pub fn details_of(person: TestClient, id: Str) -> Details {
+  person.send(Server.history.of_joke(id)).details
+}
+
+pub fn reword(speaker: TestClient, id: Str, words: Words) {
+  saved = details_of(speaker, id)
+  _ = speaker.send(Server.jokes.change(id, Edit.of(saved, Details { ..saved, words })))
 }
 
 pub fn type_joke(tab: BrowserTab, title: Str, words: Str, seconds: Str) {
@@ -58,5 +68,65 @@ test "a speaker's jokes are listed for them and the coaches, and nobody else" wi
     expect bo.send(asking) fails e and e.kind is :not_found
     expect anonymous().send(asking) fails e and e.kind is :signed_out
     expect own_jokes(bo).is_empty()
+  })
+}
+
+test "only new words make a new wording, and the form warns of that" with scenarios, test_tabs {
+  play(() => {
+    ann = joined("ann")
+    tab = ann.open_tab("/jokes/{write_joke(ann, "Tram")}")
+    tab.click("Edit")
+    type_joke(tab, "Line 18", "The one\nabout Tram. ", "40")
+    tab.click("Save")
+    expect tab.texts(css("h1")) == ["Line 18"] and tab.has_text(css("hgroup"), "runs 0:40")
+    expect not tab.is_visible("Earlier wordings")
+
+    for words in ["It's late.", "It's early."] {
+      tab.click("Edit")
+      tab.type("Wording", words)
+      expect tab.is_visible("New words restart this joke's tryouts.")
+      tab.click("Reword and restart")
+    }
+
+    expect tab.texts(css(".words")) == ["It's early.", "It's late.", "The one about Tram."]
+  })
+}
+
+test "a speaker deletes a joke, after being asked" with scenarios, test_tabs {
+  play(() => {
+    ann = joined("ann")
+    tab = ann.open_tab("/jokes/{write_joke(ann, "Tram")}")
+    tab.click("Delete")
+    tab.click("Delete for good")
+    expect tab.is_visible("No jokes yet. Every Büttenrede starts with one.")
+  })
+}
+
+test "a screen that's out of date can't overwrite or delete a newer wording" with scenarios {
+  play(() => {
+    ann = joined("ann")
+    tram = write_joke(ann, "Tram")
+    stale = details_of(ann, tram)
+    reword(ann, tram, "It's early.")
+    retimed = Edit.of(stale, Details { ..stale, seconds: 50 })
+    expect ann.send(Server.jokes.change(tram, retimed)) fails e and e.code == "changed_elsewhere"
+    expect ann.send(Server.jokes.delete(tram, Seen.of(stale))) fails e
+      and e.code == "changed_elsewhere"
+    expect details_of(ann, tram).words == "It's early."
+  })
+}
+
+test "a coach can read a joke but not change it, and another speaker can do neither"
+    with scenarios, test_tabs {
+  play(() => {
+    (ann, bo, coach) = (joined("ann"), joined("bo"), signed_in("admin"))
+    tram = write_joke(ann, "Tram")
+    deleting = Server.jokes.delete(tram, Seen.of(details_of(coach, tram)))
+    expect not coach.open_tab("/jokes/{tram}").is_visible("Edit")
+    expect coach.send(deleting) fails e and e.message == "Only its speaker can change a joke."
+    expect reword(coach, tram, "Mine now.") fails e and e.kind is :forbidden
+    expect bo.send(deleting) fails e and e.kind is :not_found
+    expect bo.open_tab("/jokes/{tram}")
+      .is_visible("That joke has been deleted, or isn't yours to see.")
   })
 }

@@ -3,6 +3,7 @@ import server/backend
 import server/http
 import ./account
 import ./account_mail
+import ./history
 import ./jokes
 import ./people
 import ./reset
@@ -21,6 +22,7 @@ pub fn add(edit router: backend.Router) {
   jokes.add_routes(edit router)
   people.add_routes(edit router)
   reset.add_routes(edit router)
+  history.add_routes(edit router)
   backend.add_sign_out(edit router, database)
   router.background(() => account_mail.send_codes(database))
   router.background(() => account_mail.send_links(database))

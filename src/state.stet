@@ -6,6 +6,7 @@ import server/members
 import server/private_rows { Private }
 import server/saved_state
 import server/store
+import ../share/wording { is_rewording }
 import ./roles { Role }
 
 // A form shows the message that follows each `where`.
@@ -26,6 +27,25 @@ pub data Wording { words: Words, written_on: time.Date }
 
 // Wordings are numbered from 1, so the present one's number is one more than the size of `earlier`.
 pub data Joke { title: Title, seconds: RunningTime, wording: Wording, earlier: List<Wording> = [] }
+
+pub fn Joke.wording_number(self) -> Int { @earlier.size + 1 }
+
+pub fn Joke.rewrite(edit self, words: Words, today: time.Date) {
+  claim @wording.words == words
+
+  if is_rewording(@wording.words, words) {
+    @earlier.push(@wording)
+    @wording.written_on = today
+  }
+
+  @wording.words = words
+}
+
+// Scores go by a wording's number, so new words must never get a number that has been used.
+fn is_numbered_afresh(before: Joke, after: Joke) -> Bool {
+  step = if is_rewording(before.wording.words, after.wording.words) { 1 } else { 0 }
+  after.wording_number() == before.wording_number() + step
+}
 
 pub data JokeIndexes { speaker: store.Index<Text> }
 
@@ -72,5 +92,15 @@ pub State is saved_state.Stored {
       and jokes.all_new_values(before.jokes, joke => joke.owner, owner => owner == tx.user_id)
     kept_own_jokes = tx.keeps_rule("only its speaker can write or change a joke", only_own_jokes)
     proved require kept_own_jokes
+
+    rewording_restarts = jokes.all_changes(before.jokes, (_, old_row, new_row) => {
+      (some(was), some(now)) = (old_row, new_row) else return true
+      old_joke = was.read(private_rows.read_as(was.owner)) else return false
+      new_joke = now.read(private_rows.read_as(now.owner)) else return false
+      is_numbered_afresh(old_joke, new_joke)
+    })
+
+    kept_restart = tx.keeps_rule("new words start a new wording", rewording_restarts)
+    proved require kept_restart
   }
 }

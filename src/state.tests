@@ -39,3 +39,14 @@ test "only its speaker can write, change or delete a joke" {
   expect is_allowed(user_id, role, db => db.jokes.remove("tram")) == is_ann
   expect not is_allowed(user_id, role, db => db.jokes.put("tram", Private("bo", longer)))
 }
+
+test "new words can't keep the old wording's number, and so its scores" {
+  var reworded = joke("It's late.")
+  reworded.rewrite("It's early.", time.date(Moment.epoch()))
+  expect is_allowed("ann", speaker, db => db.jokes.put("tram", Private("ann", reworded)))
+  expect not is_allowed(
+    "ann",
+    speaker,
+    db => db.jokes.put("tram", Private("ann", joke("It's early."))),
+  )
+}

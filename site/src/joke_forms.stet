@@ -1,6 +1,7 @@
 // The forms in which a speaker writes a joke.
 import editing { Draft }
 import widgets/dialog
+import ../../share/wording { is_rewording }
 import ../../src/jokes { Details }
 import ./layout { Field }
 
@@ -24,6 +25,32 @@ pub view NewJokeDialog(on.close) {
       </footer>
     </form>
   </dialog.AlertDialog>
+}
+
+pub view JokeEditor(id: Text, saved: Details, on.close) {
+  var draft = Draft.of(saved)
+  live is_reworded = is_rewording(saved.words, @draft.words.text())
+
+  <form
+    class="card"
+    edits={edit @draft}
+    key={id}
+    on.submit={
+      await Server.jokes.change(id, form)
+      on.close()
+    }
+  >
+    <JokeFields joke={edit @draft}/>
+    if @is_reworded {
+      <p class="alert warning" role="status">"New words restart this joke's tryouts."</p>
+    }
+    <footer>
+      <button type="button" on.click={on.close()}>"Cancel"</button>
+      <button class="primary">
+        if @is_reworded { "Reword and restart" } else { "Save" }
+      </button>
+    </footer>
+  </form>
 }
 
 view JokeFields(edit joke: Draft<Details>) {

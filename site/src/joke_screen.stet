@@ -1,0 +1,78 @@
+// One joke, and how each of its wordings fared.
+import calls
+import locale
+import router
+import extra/diff_view
+import extra/prose_diff
+import widgets/dialog
+import ../../src/history { History, Version }
+import ./figures { clock }
+import ./joke_forms { JokeEditor }
+import ./layout { Shell }
+import ../../src/jokes
+
+view JokeScreen(id: Text) at "/jokes/{id}" in Shell {
+  live joke = await Server.history.of_joke(id)
+  var is_editing = false
+
+  <title>{@joke.details.title}</title>
+  <header>
+    <hgroup>
+      <h1>{@joke.details.title}</h1>
+      <p>
+        <a href="/speakers/{@joke.speaker.id}/jokes">{@joke.speaker.name}</a>
+        " · runs {clock(@joke.details.seconds)} · worded on {locale.date(@joke.present.written_on)}"
+      </p>
+    </hgroup>
+    if @joke.speaker.is_me and not @is_editing {
+      <DeleteButton id={id} joke={@joke}/>
+      <button class="primary" on.click={@is_editing = true}>"Edit"</button>
+    }
+  </header>
+  if @is_editing {
+    <JokeEditor id={id} saved={@joke.details} on.close={@is_editing = false}/>
+  } else {
+    <p class="words on-stage">{@joke.details.words}</p>
+  }
+  if not @joke.earlier.is_empty() {
+    <section>
+      <h2>"Earlier wordings"</h2>
+      for version in @joke.earlier.reversed() {
+        next_words = @joke.earlier.get(version.number)?.words else @joke.present.words
+        <EarlierWording version={version} next_words={next_words}/>
+      }
+    </section>
+  }
+}
+
+view DeleteButton(id: Text, joke: History) {
+  live decision = calls.deciding_on(joke.details)
+
+  fn delete() {
+    is_sure = await dialog.confirm(
+      "Delete “{joke.details.title}”?",
+      detail: "All its wordings and scores go with it.",
+      accept: "Delete for good",
+      is_destructive: true,
+    )
+    if not is_sure { return }
+    await Server.jokes.delete(id, @decision.seen)
+    router.replace("/speakers/{joke.speaker.id}/jokes")
+  }
+
+  <button class="ghost" on.click={await delete()}>"Delete"</button>
+}
+
+view EarlierWording(version: Version, next_words: Str) {
+  <article class="card stack earlier">
+    <h3>"Wording {version.number}, from {locale.date(version.written_on)}"</h3>
+    <p class="words">{version.words}</p>
+    <details>
+      <summary>"What changed next"</summary>
+      <diff_view.Prose
+        before={prose_diff.from_text(version.words)}
+        after={prose_diff.from_text(next_words)}
+      />
+    </details>
+  </article>
+}
