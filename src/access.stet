@@ -4,7 +4,7 @@ import calls
 import server/backend { User }
 import server/private_rows { Private }
 import ./roles { Role }
-import ./state { Joke, State }
+import ./state { Joke, State, Tryout }
 
 pub data Speaker { key id: Text, name: Text, is_me: Bool }
 
@@ -54,4 +54,9 @@ pub fn own_joke(db: State, user: User, id: Str) -> Joke {
   (speaker_id, found) = joke(db, user, id)
   if speaker_id != user.id { fail calls.forbidden("Only its speaker can change a joke.") }
   found
+}
+
+// Everyone in the school may know when and where the tryouts are.
+pub fn tryout(db: State, id: Str) -> Tryout {
+  db.tryouts.get(id) else fail calls.not_found("That tryout has been called off.")
 }

@@ -5,9 +5,11 @@ import ./account
 import ./account_mail
 import ./history
 import ./jokes
+import ./lineups
 import ./people
 import ./reset
 import ./state { database }
+import ./tryouts
 
 // To keep one user from filling the server, add `calls_per_tenant` (`stet doc OVERLOAD`).
 pub fn config() -> http.Config {
@@ -23,6 +25,8 @@ pub fn add(edit router: backend.Router) {
   people.add_routes(edit router)
   reset.add_routes(edit router)
   history.add_routes(edit router)
+  tryouts.add_routes(edit router)
+  lineups.add_routes(edit router)
   backend.add_sign_out(edit router, database)
   router.background(() => account_mail.send_codes(database))
   router.background(() => account_mail.send_links(database))

@@ -53,11 +53,27 @@ pub JokeIndexes is store.Indexes<Text, Private<Joke>> {
   fn add_keys(edit self, _id: Text, joke: Private<Joke>) { @speaker.add(joke.owner) }
 }
 
+pub type Room = Text
+  where not unicode.trim(it).is_empty() and it.char_count() <= 60,
+    "Name the room, in up to 60 characters."
+
+pub data Tryout { day: time.Date, room: Room }
+
+pub data TryoutIndexes { evening: store.Index<(time.Date, Text)> }
+
+// If two coaches could each add the same evening, one room would count twice toward proving a joke.
+pub TryoutIndexes is store.Indexes<Text, Tryout> {
+  fn add_keys(edit self, _id: Text, tryout: Tryout) { @evening.add_unique(tryout.evening()) }
+}
+
+pub fn Tryout.evening(self) -> (time.Date, Text) { (@day, unicode.name_key(@room)) }
+
 // The owner of each private row is the speaker whose material it is.
 pub type State {
   // By user id. Show these to others, and not email addresses.
   pub names: store.Table<Text, UserName> = store.Table(),
   pub jokes: store.Table<Text, Private<Joke>, store.InMemory, JokeIndexes> = store.Table(),
+  pub tryouts: store.Table<Text, Tryout, store.InMemory, TryoutIndexes> = store.Table(),
 }
 
 pub State is store.Tables
@@ -82,7 +98,7 @@ pub State is saved_state.Stored {
   // This runs after every change, whichever mutation or sign-up made it. If a rule is broken,
   // nothing is saved. Each `proved require` shows that no mutation can break its rule.
   fn rules(before: State, after: State, edit tx: saved_state.Tx) {
-    State { names, jokes } = after
+    State { names, jokes, tryouts } = after
     is_coach = tx.role >= Role.coach.rank()
 
     only_own_name = names.all_changes(before.names, (member_id, _, _) => member_id == tx.user_id)
@@ -102,5 +118,9 @@ pub State is saved_state.Stored {
 
     kept_restart = tx.keeps_rule("new words start a new wording", rewording_restarts)
     proved require kept_restart
+
+    coaches_plan = tryouts.all_changes(before.tryouts, (_, _, _) => is_coach)
+    kept_planning = tx.keeps_rule("only a coach can plan a tryout", coaches_plan)
+    proved require kept_planning
   }
 }

@@ -3,6 +3,7 @@
 import calls { CallError }
 import site
 import ./account_screen
+import ./calendar_screen
 import ./home_screen
 import ./joke_screen
 import ./layout { Layout }
@@ -10,6 +11,7 @@ import ./notebook_screen
 import ./people_screen
 import ./reset_screens
 import ./sign_in { SignInForm }
+import ./tryout_screen
 
 // The page's settings, which an ordinary app leaves as they are.
 const config = site.Config {}

@@ -41,6 +41,9 @@ pub view Shell(children: view()) in Layout {
         <a href="/speakers/{@me.id}/jokes" aria-current={if @path.get(1) == @me.id { "page" }}>
           <Icon name={icons.notebook_pen}/>"My jokes"
         </a>
+        <a href="/tryouts" aria-current={if @path.first() == "tryouts" { "page" }}>
+          <Icon name={icons.calendar_days}/>"Tryouts"
+        </a>
         if @me.is_coach {
           <a href="/people" aria-current={if @path.first() == "people" { "page" }}>
             <Icon name={icons.users}/>"People"

@@ -1,0 +1,56 @@
+// The calendar of tryouts, which the coaches keep.
+import calls { Edit, Seen }
+import time
+import server/backend { Now, Staff, Tx, User }
+import ./access
+import ./cologne
+import ./state { Room, State, Tryout }
+
+// A tryout, as the page sees it.
+pub data Evening { day: time.Date, room: Room }
+
+pub fn Evening.new(saved: Tryout) -> Evening { Evening { day: saved.day, room: saved.room } }
+
+pub type Timing = past | today | upcoming
+
+pub data ListedTryout { key id: Text, details: Evening, timing: Timing }
+
+pub fn timing(day: time.Date, now: Moment) -> Timing {
+  today = cologne.today(now)
+  if day < today { :past } else if day == today { :today } else { :upcoming }
+}
+
+// Every tryout, earliest first.
+export query calendar(_user: User, db: State, now: Now) -> List<ListedTryout> {
+  db.tryouts.all_by(it => it.evening).map(row => {
+    details = Evening(row.value())
+    ListedTryout { id: row.key(), timing: timing(details.day, now), details }
+  })
+}
+
+export mutation plan(_: Staff, edit db: State, edit tx: Tx, details: Evening) -> Text {
+  id = tx.new_id()
+  save(edit db, id, details)
+  id
+}
+
+export mutation change(_: Staff, edit db: State, id: Text, typed: Edit<Evening>) -> Evening {
+  saved = access.tryout(db, id)
+  details = typed.over(Evening(saved))
+  save(edit db, id, details)
+  details
+}
+
+export mutation call_off(_: Staff, edit db: State, id: Text, seen: Seen<Evening>) {
+  seen.check_unchanged(Evening(access.tryout(db, id)))
+  db.tryouts.remove(id)
+}
+
+fn save(edit db: State, id: Str, details: Evening) {
+  tryout = Tryout { day: details.day, room: details.room }
+  if db.tryouts.find(it => it.evening, tryout.evening()) is some((other, _)) and other != id {
+    fail calls.invalid("There's already a tryout in that room on that day.", field: "room")
+  }
+
+  db.tryouts.put(id, tryout)
+}
