@@ -1,10 +1,11 @@
 // Who may see and do what. Queries and mutations get speakers' material from these functions, and
 // don't test the user themselves.
 import calls
+import unicode
 import server/backend { User }
 import server/private_rows { Private }
 import ./roles { Role }
-import ./state { Joke, State, Tryout }
+import ./state { Entry, Joke, State, Tryout }
 
 pub data Speaker { key id: Text, name: Text, is_me: Bool }
 
@@ -28,6 +29,12 @@ pub fn speaker(db: State, user: User, id: Str) -> Speaker {
   }
 
   fail calls.not_found("There's no such speaker, or their material isn't yours to see.")
+}
+
+// Everyone whose material the user may see, in order of name.
+pub fn speakers(db: State, user: User) -> List<Speaker> {
+  ids = db.names.all().keys().filter(id => may_see(user, id))
+  ids.map(id => speaker(db, user, id)).sorted_by(it => unicode.name_key(it.name))
 }
 
 // A speaker's jokes by id, oldest first.
@@ -60,3 +67,11 @@ pub fn own_joke(db: State, user: User, id: Str) -> Joke {
 pub fn tryout(db: State, id: Str) -> Tryout {
   db.tryouts.get(id) else fail calls.not_found("That tryout has been called off.")
 }
+
+pub fn entry(db: State, user: User, joke_id: Str, tryout_id: Str) -> Entry? {
+  stored = try db.entries.get((joke_id, tryout_id))
+  open(user, stored)
+}
+
+// Once a tryout is over, only a coach can say what was performed at it.
+pub fn may_change_lineup(user: User, is_over: Bool) -> Bool { is_coach(user) or not is_over }

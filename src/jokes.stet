@@ -61,5 +61,6 @@ export mutation change(
 
 export mutation delete(user: User, edit db: State, id: Text, seen: Seen<Details>) {
   seen.check_unchanged(Details(access.own_joke(db, user, id)))
+  for key in db.entries.all().under(id).keys() { db.entries.remove(key) }
   db.jokes.remove(id)
 }

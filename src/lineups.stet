@@ -1,12 +1,86 @@
-// One tryout's sheet.
+// Which jokes are performed at a tryout.
+import calls
 import server/backend { Now, User }
-import ./access
-import ./state { State }
-import ./tryouts { Timing, Evening }
+import server/private_rows { Private }
+import ./access { Speaker }
+import ./jokes { ListedJoke }
+import ./state { Entry, State }
+import ./tryouts { Evening, Timing }
 
-pub data Sheet { details: Evening, timing: Timing, is_for_coach: Bool }
+// One joke on a line-up.
+pub data Turn { joke: ListedJoke, entered_at: Moment }
+
+// One speaker's part of a line-up, in the order in which the jokes were entered.
+pub data Act { speaker: Speaker, turns: List<Turn> }
+
+// A joke that could be added to a line-up.
+pub data Spare { key id: Text, title: Text, speaker_name: Text, seconds: Int }
+
+pub data Sheet {
+  details: Evening,
+  timing: Timing,
+  acts: List<Act>,
+  spares: List<Spare>,
+  is_for_coach: Bool,
+  may_change_lineup: Bool,
+}
 
 export query sheet(user: User, db: State, now: Now, tryout_id: Text) -> Sheet {
   details = Evening(access.tryout(db, tryout_id))
-  Sheet { timing: tryouts.timing(details.day, now), details, is_for_coach: access.is_coach(user) }
+  timing = tryouts.timing(details.day, now)
+  var acts = List<Act>(), spares = List<Spare>()
+  for speaker in access.speakers(db, user) {
+    (turns, unused) = split_jokes(db, user, speaker, tryout_id)
+    if not turns.is_empty() { acts.push(Act { speaker, turns }) }
+    spares.extend(unused)
+  }
+
+  Sheet {
+    details,
+    timing,
+    acts,
+    spares,
+    is_for_coach: access.is_coach(user),
+    may_change_lineup: access.may_change_lineup(user, is_over: timing is :past),
+  }
+}
+
+// Divides a speaker's jokes into those that are on a tryout's line-up and those that aren't.
+fn split_jokes(
+  db: State,
+  user: User,
+  speaker: Speaker,
+  tryout_id: Str,
+) -> (List<Turn>, List<Spare>) {
+  var turns = List<Turn>(), spares = List<Spare>()
+  for joke in jokes.listed(db, user, speaker.id) {
+    if access.entry(db, user, joke.id, tryout_id) is some(entry) {
+      turns.push(Turn { joke, entered_at: entry.entered_at })
+    } else {
+      ListedJoke { id, title, seconds, .. } = joke
+      spares.push(Spare { id, title, speaker_name: speaker.name, seconds })
+    }
+  }
+
+  (turns.sorted_by(turn => turn.entered_at), spares)
+}
+
+export mutation enter(user: User, edit db: State, now: Now, tryout_id: Text, joke_id: Text) {
+  (speaker_id, _) = access.joke(db, user, joke_id)
+  check_open(db, user, now, tryout_id)
+  if db.entries.has((joke_id, tryout_id)) { return }
+  db.entries.insert((joke_id, tryout_id), Private(speaker_id, Entry { entered_at: now }))
+}
+
+export mutation withdraw(user: User, edit db: State, now: Now, tryout_id: Text, joke_id: Text) {
+  _ = access.joke(db, user, joke_id)
+  check_open(db, user, now, tryout_id)
+  db.entries.remove((joke_id, tryout_id))
+}
+
+fn check_open(db: State, user: User, now: Moment, tryout_id: Str) {
+  is_over = tryouts.timing(access.tryout(db, tryout_id).day, now) is :past
+  if not access.may_change_lineup(user, is_over) {
+    fail calls.forbidden("That tryout is over. Ask a coach to change its line-up.")
+  }
 }

@@ -68,12 +68,25 @@ pub TryoutIndexes is store.Indexes<Text, Tryout> {
 
 pub fn Tryout.evening(self) -> (time.Date, Text) { (@day, unicode.name_key(@room)) }
 
+// A joke's place on a tryout's line-up.
+pub data Entry { entered_at: Moment }
+
+// Finds a tryout's rows in a table whose key is a joke's id and then a tryout's.
+pub data ByTryout { tryout: store.Index<Text> }
+
+pub ByTryout is store.Indexes<(Text, Text), Private<Entry>> {
+  fn add_keys(edit self, key: (Text, Text), _entry: Private<Entry>) { @tryout.add(key.1) }
+}
+
 // The owner of each private row is the speaker whose material it is.
 pub type State {
   // By user id. Show these to others, and not email addresses.
   pub names: store.Table<Text, UserName> = store.Table(),
   pub jokes: store.Table<Text, Private<Joke>, store.InMemory, JokeIndexes> = store.Table(),
   pub tryouts: store.Table<Text, Tryout, store.InMemory, TryoutIndexes> = store.Table(),
+
+  // By joke and tryout.
+  pub entries: store.Table<(Text, Text), Private<Entry>, store.InMemory, ByTryout> = store.Table(),
 }
 
 pub State is store.Tables
@@ -98,7 +111,7 @@ pub State is saved_state.Stored {
   // This runs after every change, whichever mutation or sign-up made it. If a rule is broken,
   // nothing is saved. Each `proved require` shows that no mutation can break its rule.
   fn rules(before: State, after: State, edit tx: saved_state.Tx) {
-    State { names, jokes, tryouts } = after
+    State { names, jokes, tryouts, entries } = after
     is_coach = tx.role >= Role.coach.rank()
 
     only_own_name = names.all_changes(before.names, (member_id, _, _) => member_id == tx.user_id)
@@ -122,5 +135,33 @@ pub State is saved_state.Stored {
     coaches_plan = tryouts.all_changes(before.tryouts, (_, _, _) => is_coach)
     kept_planning = tx.keeps_rule("only a coach can plan a tryout", coaches_plan)
     proved require kept_planning
+
+    only_own_entries = entries.all_old_rows(before.entries, entry => entry.owner == tx.user_id)
+      and entries.all_new_values(before.entries, entry => entry.owner, id => id == tx.user_id)
+    tx.guard_rule(
+      "a speaker changes only their own part of a line-up",
+      only_own_entries or is_coach,
+    )
+  }
+
+  // These say how rows agree with one another, and are also tested when a new release starts.
+  fn invariants(before: State, after: State, edit checks: saved_state.Checks) {
+    State { jokes, tryouts, entries, .. } = after
+
+    entries_fit = entries.all_changes(before.entries, (key, _, entry) => {
+      entry is none or (jokes.get(key.0)?.owner == entry?.owner and tryouts.has(key.1))
+    })
+
+    checks.guard_rule("an entry is for a tryout, and belongs to its joke's speaker", entries_fit)
+
+    no_entries_left = jokes.all_changes(
+      before.jokes,
+      (id, _, _) => jokes.has(id) or entries.count_under(id) == 0,
+    )
+      and tryouts.all_changes(
+        before.tryouts,
+        (id, _, _) => tryouts.has(id) or entries.count_by(it => it.tryout, id) == 0,
+      )
+    checks.guard_rule("an entry goes with its joke or its tryout", no_entries_left)
   }
 }

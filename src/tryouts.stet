@@ -43,6 +43,7 @@ export mutation change(_: Staff, edit db: State, id: Text, typed: Edit<Evening>)
 
 export mutation call_off(_: Staff, edit db: State, id: Text, seen: Seen<Evening>) {
   seen.check_unchanged(Evening(access.tryout(db, id)))
+  for key in db.entries.all_with_key(it => it.tryout, id).keys() { db.entries.remove(key) }
   db.tryouts.remove(id)
 }
 

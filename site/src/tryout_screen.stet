@@ -1,8 +1,12 @@
 // One tryout. A coach sees the whole line-up, and a speaker their own part of it.
+import avatar { Avatar }
 import locale
-import ../../src/lineups
+import ../../src/lineups { Act, Sheet }
+import ./figures { clock }
 import ./layout { Shell }
+import ./spare_jokes { JokeSearch, SpareList }
 import ./tryout_forms { CallOffButton, ChangeTryoutDialog }
+import ./turn_card { TurnCard }
 
 view TryoutScreen(id: Text) at "/tryouts/{id}" in Shell {
   live sheet = await Server.lineups.sheet(id)
@@ -22,7 +26,38 @@ view TryoutScreen(id: Text) at "/tryouts/{id}" in Shell {
       <button on.click={@is_changing = true}>"Change"</button>
     }
   </header>
+  if @sheet.is_for_coach { <JokeSearch tryout_id={id} spares={@sheet.spares}/> }
+  if @sheet.acts.is_empty() {
+    <p class="empty">
+      if @sheet.is_for_coach {
+        "Nobody has entered a joke yet."
+      } else {
+        "None of your jokes is on this line-up."
+      }
+    </p>
+  }
+  for act in @sheet.acts key act.speaker.id {
+    <ActSection tryout_id={id} sheet={@sheet} act={act}/>
+  }
+  if not @sheet.is_for_coach and @sheet.may_change_lineup and not @sheet.spares.is_empty() {
+    <SpareList tryout_id={id} spares={@sheet.spares}/>
+  }
   if @is_changing {
     <ChangeTryoutDialog id={id} saved={@sheet.details} on.close={@is_changing = false}/>
   }
+}
+
+view ActSection(tryout_id: Text, sheet: Sheet, act: Act) {
+  live seconds = act.turns.sum(turn => Int(turn.joke.seconds))
+
+  <section class="act">
+    <header>
+      <Avatar name={act.speaker.name}/>
+      <h2>{act.speaker.name}</h2>
+      <span class="muted">"{act.turns.size.with_noun("joke", "jokes")} · {clock(@seconds)}"</span>
+    </header>
+    for turn in act.turns key turn.joke.id {
+      <TurnCard tryout_id={tryout_id} turn={turn} may_withdraw={sheet.may_change_lineup}/>
+    }
+  </section>
 }

@@ -1,0 +1,64 @@
+import calls { Seen }
+import test_tabs { css }
+import server/scenarios { wait }
+import ./account { joined, signed_in }
+import ./jokes { details_of, write_joke }
+import ./main { play }
+import ./tryouts { evening, plan_tryout }
+
+with scenarios
+
+test "a speaker sees their own part of a line-up, and a coach sees it all" with test_tabs {
+  play(() => {
+    (bo, ann, coach) = (joined("bo"), joined("ann"), signed_in("admin"))
+    _ = (write_joke(ann, "Tram", 45), write_joke(ann, "Dom", 30), write_joke(ann, "Rhine", 20))
+    _ = write_joke(bo, "Köbes", 50)
+    address = "/tryouts/{plan_tryout(coach, "Keller", 2)}"
+    (hers, coachs) = (ann.open_tab(address), coach.open_tab(address))
+    for title in ["Dom", "Rhine", "Tram"] { hers.click("Enter {title}") }
+    hers.click("Take off Rhine")
+    coachs.type("Add a joke", "kob")
+    coachs.press("enter")
+    wait(15s)
+
+    expect hers.texts(css(".turn h3")) == ["Dom", "Tram"]
+    expect hers.texts(css("#spares strong")) == ["Rhine"]
+    expect coachs.texts(css(".turn h3")) == ["Dom", "Tram", "Köbes"]
+    expect coachs.texts(css(".act > header .muted")) == ["2 jokes · 1:15", "1 joke · 0:50"]
+  })
+}
+
+test "once a tryout is over, only a coach can change its line-up" with test_tabs {
+  play(() => {
+    (ann, coach) = (joined("ann"), signed_in("admin"))
+    (tram, yesterday) = (write_joke(ann, "Tram"), plan_tryout(coach, "Keller", -1))
+    expect not ann.open_tab("/tryouts/{yesterday}").is_visible("Enter Tram")
+    expect ann.send(Server.lineups.enter(yesterday, tram)) fails e and e.message.contains("is over")
+    coach.send(Server.lineups.enter(yesterday, tram))
+    expect ann.send(Server.lineups.withdraw(yesterday, tram)) fails e and e.kind is :forbidden
+    coach.send(Server.lineups.withdraw(yesterday, tram))
+  })
+}
+
+test "a speaker can't enter or withdraw someone else's joke" {
+  play(() => {
+    (ann, bo) = (joined("ann"), joined("bo"))
+    (tram, keller) = (write_joke(ann, "Tram"), plan_tryout(signed_in("admin"), "Keller"))
+    expect bo.send(Server.lineups.enter(keller, tram)) fails e and e.kind is :not_found
+    ann.send(Server.lineups.enter(keller, tram))
+    expect bo.send(Server.lineups.withdraw(keller, tram)) fails e and e.kind is :not_found
+  })
+}
+
+test "a joke is on a line-up once, and leaves when it's deleted or the tryout is called off" {
+  play(() => {
+    (ann, coach) = (joined("ann"), signed_in("admin"))
+    (tram, dom, keller) =
+      (write_joke(ann, "Tram"), write_joke(ann, "Dom"), plan_tryout(coach, "Keller"))
+    for id in [tram, dom, dom] { ann.send(Server.lineups.enter(keller, id)) }
+    ann.send(Server.jokes.delete(tram, Seen.of(details_of(ann, tram))))
+    expect coach.send(Server.lineups.sheet(keller)).acts[0].turns.map(it => it.joke.id) == [dom]
+    coach.send(Server.tryouts.call_off(keller, Seen.of(evening("Keller", 0))))
+    expect ann.send(Server.lineups.enter(keller, dom)) fails e and e.message.contains("called off")
+  })
+}
