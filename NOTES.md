@@ -33,3 +33,4 @@ The rules:
 - Changing a joke's title, running time, spaces or line breaks isn't rewording. Going back to an earlier wording is.
 - A room has at most one tryout a day. Days go by the clock in Cologne. A coach can add a tryout that's already over, to copy in scores from paper.
 - A speaker can change their part of a line-up until the tryout's day ends. After that only a coach can.
+- With an even number of scores, the median is halfway between the two in the middle.
