@@ -34,3 +34,4 @@ The rules:
 - A room has at most one tryout a day. Days go by the clock in Cologne. A coach can add a tryout that's already over, to copy in scores from paper.
 - A speaker can change their part of a line-up until the tryout's day ends. After that only a coach can.
 - With an even number of scores, the median is halfway between the two in the middle.
+- A tryout counts for the wording that a joke had when it started, even if the coach scores it later. For a joke that was typed in after that, it counts for the first wording.

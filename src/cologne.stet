@@ -1,8 +1,11 @@
-// The school's days begin and end by the clock in Cologne, wherever the server is.
+// The school goes by the clock in Cologne, wherever the server is.
 import time
 import tzdata
 
-pub fn today(now: Moment) -> time.Date {
+pub fn day_and_time(moment: Moment) -> (time.Date, time.TimeOfDay) {
   zone = tzdata.load("Europe/Berlin") else panic("the zone is built in")
-  zone.to_local(now).date
+  local = zone.to_local(moment)
+  (local.date, local.time)
 }
+
+pub fn day(moment: Moment) -> time.Date { day_and_time(moment).0 }

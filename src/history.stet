@@ -2,6 +2,7 @@
 import time
 import server/backend { User }
 import ./access { Speaker }
+import ./cologne
 import ./jokes { Details }
 import ./state { State, Wording }
 
@@ -24,5 +25,5 @@ export query of_joke(user: User, db: State, id: Text) -> History {
 }
 
 fn version(number: Int, wording: Wording) -> Version {
-  Version { number, words: wording.words, written_on: wording.written_on }
+  Version { number, words: wording.words, written_on: cologne.day(wording.written_at) }
 }

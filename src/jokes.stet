@@ -4,7 +4,6 @@ import fields
 import server/backend { Tx, User }
 import server/private_rows { Private }
 import ./access { Speaker }
-import ./cologne
 import ./state { Joke, RunningTime, State, Title, Wording, Words }
 
 // What a speaker types.
@@ -37,7 +36,7 @@ export query notebook(user: User, db: State, speaker_id: Text) -> Notebook {
 
 export mutation add(user: User, edit db: State, edit tx: Tx, details: Details) -> Text {
   Details { title, words, seconds } = details
-  wording = Wording { words, written_on: cologne.today(tx.now) }
+  wording = Wording { words, written_at: tx.now }
   id = tx.new_id()
   db.jokes.insert(id, Private(user.id, Joke { title, seconds, wording }))
   id
@@ -54,7 +53,7 @@ export mutation change(
   details = typed.over(Details(joke))
   joke.title = details.title
   joke.seconds = details.seconds
-  joke.rewrite(details.words, cologne.today(tx.now))
+  joke.rewrite(details.words, tx.now)
   db.jokes.put(id, Private(user.id, joke))
   details
 }

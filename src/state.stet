@@ -7,6 +7,7 @@ import server/private_rows { Private }
 import server/saved_state
 import server/store
 import ../share/wording { is_rewording }
+import ./cologne
 import ./roles { Role }
 
 // A form shows the message that follows each `where`.
@@ -23,19 +24,19 @@ pub type Words = Text
 
 pub type RunningTime = Int where 1 <= it <= 600, "Enter from 1 to 600 seconds."
 
-pub data Wording { words: Words, written_on: time.Date }
+pub data Wording { words: Words, written_at: Moment }
 
 // Wordings are numbered from 1, so the present one's number is one more than the size of `earlier`.
 pub data Joke { title: Title, seconds: RunningTime, wording: Wording, earlier: List<Wording> = [] }
 
 pub fn Joke.wording_number(self) -> Int { @earlier.size + 1 }
 
-pub fn Joke.rewrite(edit self, words: Words, today: time.Date) {
+pub fn Joke.rewrite(edit self, words: Words, now: Moment) {
   claim @wording.words == words
 
   if is_rewording(@wording.words, words) {
     @earlier.push(@wording)
-    @wording.written_on = today
+    @wording.written_at = now
   }
 
   @wording.words = words
@@ -57,7 +58,7 @@ pub type Room = Text
   where not unicode.trim(it).is_empty() and it.char_count() <= 60,
     "Name the room, in up to 60 characters."
 
-pub data Tryout { day: time.Date, room: Room }
+pub data Tryout { day: time.Date, starts: time.TimeOfDay, room: Room }
 
 pub data TryoutIndexes { evening: store.Index<(time.Date, Text)> }
 
@@ -67,6 +68,18 @@ pub TryoutIndexes is store.Indexes<Text, Tryout> {
 }
 
 pub fn Tryout.evening(self) -> (time.Date, Text) { (@day, unicode.name_key(@room)) }
+
+// The number of the wording that a joke had when a tryout began. A joke that was typed in afterward
+// is taken to have been heard in its first wording.
+pub fn Joke.wording_at(self, tryout: Tryout) -> Int {
+  start = (tryout.day, tryout.starts)
+  wordings = @earlier + [@wording]
+  max(1, wordings.count(wording => cologne.day_and_time(wording.written_at) <= start))
+}
+
+pub fn Joke.words_of(self, wording_number: Int) -> Text {
+  @earlier.get(wording_number - 1)?.words else @wording.words
+}
 
 // A joke's place on a tryout's line-up.
 pub data Entry { entered_at: Moment }

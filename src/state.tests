@@ -4,7 +4,7 @@
 const speaker = Role.speaker.rank()
 const coach = Role.coach.rank()
 
-fn wording(words: Words) -> Wording { Wording { words, written_on: time.date(Moment.epoch()) } }
+fn wording(words: Words) -> Wording { Wording { words, written_at: Moment.epoch() } }
 
 fn joke(words: Words) -> Joke { Joke { title: "Tram", seconds: 30, wording: wording(words) } }
 
@@ -42,11 +42,33 @@ test "only its speaker can write, change or delete a joke" {
 
 test "new words can't keep the old wording's number, and so its scores" {
   var reworded = joke("It's late.")
-  reworded.rewrite("It's early.", time.date(Moment.epoch()))
+  reworded.rewrite("It's early.", Moment.epoch())
   expect is_allowed("ann", speaker, db => db.jokes.put("tram", Private("ann", reworded)))
   expect not is_allowed(
     "ann",
     speaker,
     db => db.jokes.put("tram", Private("ann", joke("It's early."))),
   )
+}
+
+test "a tryout hears the wording that a joke had when it began, by the clock in Cologne" {
+  start = time.parse("2027-03-01T19:00:00+01:00") else never
+  tryout = Tryout {
+    day: time.date(start),
+    starts: time.TimeOfDay.of(19, 0, 0) else never,
+    room: "Keller",
+  }
+
+  var tram = joke("First")
+  tram.rewrite("Second", start - 1m)
+  tram.rewrite("Third", start + 1m)
+  expect tram.words_of(tram.wording_at(tryout)) == "Second"
+
+  var latecomer = Joke {
+    ..joke("First"),
+    wording: Wording { words: "First", written_at: start + 1h },
+  }
+
+  latecomer.rewrite("Second", start + 2h)
+  expect latecomer.wording_at(tryout) == 1
 }

@@ -7,25 +7,29 @@ import ./cologne
 import ./state { Room, State, Tryout }
 
 // A tryout, as the page sees it.
-pub data Evening { day: time.Date, room: Room }
+pub data Evening { day: time.Date, starts: time.TimeOfDay, room: Room }
 
-pub fn Evening.new(saved: Tryout) -> Evening { Evening { day: saved.day, room: saved.room } }
+pub fn Evening.new(saved: Tryout) -> Evening {
+  Evening { day: saved.day, starts: saved.starts, room: saved.room }
+}
 
 pub type Timing = past | today | upcoming
 
 pub data ListedTryout { key id: Text, details: Evening, timing: Timing }
 
 pub fn timing(day: time.Date, now: Moment) -> Timing {
-  today = cologne.today(now)
+  today = cologne.day(now)
   if day < today { :past } else if day == today { :today } else { :upcoming }
 }
 
 // Every tryout, earliest first.
 export query calendar(_user: User, db: State, now: Now) -> List<ListedTryout> {
-  db.tryouts.all_by(it => it.evening).map(row => {
+  listed = db.tryouts.all().map(row => {
     details = Evening(row.value())
     ListedTryout { id: row.key(), timing: timing(details.day, now), details }
   })
+
+  listed.sorted_by(tryout => (tryout.details.day, tryout.details.starts))
 }
 
 export mutation plan(_: Staff, edit db: State, edit tx: Tx, details: Evening) -> Text {
@@ -48,7 +52,7 @@ export mutation call_off(_: Staff, edit db: State, id: Text, seen: Seen<Evening>
 }
 
 fn save(edit db: State, id: Str, details: Evening) {
-  tryout = Tryout { day: details.day, room: details.room }
+  tryout = Tryout { day: details.day, starts: details.starts, room: details.room }
   if db.tryouts.find(it => it.evening, tryout.evening()) is some((other, _)) and other != id {
     fail calls.invalid("There's already a tryout in that room on that day.", field: "room")
   }

@@ -5,9 +5,10 @@ import ./account { joined, signed_in }
 import ./main { play }
 import ./people { invited }
 
-// Every scene starts on Monday, March 1, 2027.
+// Every scene starts at 10:00 in Cologne on Monday, March 1, 2027. These tryouts start at 19:11.
 pub fn evening(room: Room, days_ahead: Int) -> Evening {
-  Evening { room, day: time.Date.of(2027, 3, 1)?.plus_days(days_ahead) else panic("it's a date") }
+  day = time.Date.of(2027, 3, 1)?.plus_days(days_ahead) else never
+  Evening { room, day, starts: time.TimeOfDay.of(19, 11, 0) else never }
 }
 
 pub fn plan_tryout(coach: TestClient, room: Room, days_ahead: Int = 0) -> Text {
@@ -31,6 +32,7 @@ test "the calendar has the next tryouts first, and then the latest" with scenari
       tab.click("New tryout")
       tab.type("Room", room)
       tab.type("Date", "2027-{day}")
+      tab.type("Starts at", "19:30")
       tab.click("Save tryout")
     }
 
@@ -46,7 +48,7 @@ test "a coach moves a tryout, and then calls it off" with scenarios, test_tabs {
     tab.click("Change")
     tab.type("Date", "2027-03-05")
     tab.click("Save tryout")
-    expect tab.is_visible("Friday, March 5, 2027")
+    expect tab.is_visible("Friday, March 5, 2027, 19:11")
     tab.click("Call off")
     tab.click("Call it off")
     expect tab.address() == "/tryouts" and tab.count(css(".ticket")) == 0

@@ -3,6 +3,7 @@ import icons { Icon }
 import locale
 import ../../src/account
 import ../../src/tryouts { ListedTryout }
+import ./figures { date_and_time }
 import ./layout { Shell }
 import ./tryout_forms { NewTryoutDialog }
 
@@ -50,7 +51,7 @@ view Ticket(tryout: ListedTryout) {
       <span class="stub"><b>{@day.day}</b>{locale.date(@day, :short_month)}</span>
       <span class="about">
         <strong>{tryout.details.room}</strong>
-        <small>{locale.date(@day, :full)}</small>
+        <small>{date_and_time(tryout.details)}</small>
       </span>
       if tryout.timing is :today { <span class="badge primary">"Today"</span> }
     </a>

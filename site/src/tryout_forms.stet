@@ -45,6 +45,7 @@ pub view ChangeTryoutDialog(id: Text, saved: Evening, on.close) {
 view TryoutFields(edit tryout: Draft<Evening>, on.cancel) {
   <Field label="Room" value={edit @tryout.room} required autofocus/>
   <Field label="Date" type="date" value={edit @tryout.day} required/>
+  <Field label="Starts at" type="time" value={edit @tryout.starts} required/>
   <footer>
     <button type="button" on.click={on.cancel()}>"Cancel"</button>
     <button class="primary">"Save tryout"</button>

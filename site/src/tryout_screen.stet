@@ -1,8 +1,7 @@
 // One tryout. A coach sees the whole line-up, and a speaker their own part of it.
 import avatar { Avatar }
-import locale
 import ../../src/lineups { Act, Sheet }
-import ./figures { clock }
+import ./figures { clock, date_and_time }
 import ./layout { Shell }
 import ./spare_jokes { JokeSearch, SpareList }
 import ./tryout_forms { CallOffButton, ChangeTryoutDialog }
@@ -18,7 +17,7 @@ view TryoutScreen(id: Text) at "/tryouts/{id}" in Shell {
       <h1>{@sheet.details.room}</h1>
       <p>
         if @sheet.timing is :today { "Today, " }
-        {locale.date(@sheet.details.day, :full)}
+        {date_and_time(@sheet.details)}
       </p>
     </hgroup>
     if @sheet.is_for_coach {
