@@ -21,7 +21,7 @@ The rules:
 1. A speaker's material is visible only to that speaker and the coaches. That covers their jokes, scores, remarks, line-ups and speech.
 2. Only its speaker can write, change or delete a joke.
 3. Only a coach gives or changes a score, and never for a joke of their own.
-4. A joke has at most one score from each tryout, and none from a tryout that's still to come.
+4. A joke has at most one score from each tryout, and none before that tryout's day.
 5. A joke is proven once its present wording has been scored at three tryouts.
 6. Rewording a joke restarts its tryouts. A score stays with the words that the room heard.
 7. Each joke is valued at its median score.
@@ -35,3 +35,5 @@ The rules:
 - A speaker can change their part of a line-up until the tryout's day ends. After that only a coach can.
 - With an even number of scores, the median is halfway between the two in the middle.
 - A tryout counts for the wording that a joke had when it started, even if the coach scores it later. For a joke that was typed in after that, it counts for the first wording.
+- Any coach can correct or clear a score, at any time. Clearing it removes its remark too.
+- A scored joke can't be taken off that line-up, and a tryout with scores can't be moved or called off. Deleting a joke deletes its scores.

@@ -2,10 +2,10 @@
 // don't test the user themselves.
 import calls
 import unicode
-import server/backend { User }
+import server/backend { Staff, User }
 import server/private_rows { Private }
 import ./roles { Role }
-import ./state { Entry, Joke, State, Tryout }
+import ./state { Entry, Joke, Score, State, Tryout }
 
 pub data Speaker { key id: Text, name: Text, is_me: Bool }
 
@@ -75,3 +75,32 @@ pub fn entry(db: State, user: User, joke_id: Str, tryout_id: Str) -> Entry? {
 
 // Once a tryout is over, only a coach can say what was performed at it.
 pub fn may_change_lineup(user: User, is_over: Bool) -> Bool { is_coach(user) or not is_over }
+
+pub fn score(db: State, user: User, joke_id: Str, tryout_id: Str) -> Score? {
+  stored = try db.scores.get((joke_id, tryout_id))
+  open(user, stored)
+}
+
+// The scores that one wording of a joke was given, by tryout.
+pub fn scores_of(db: State, user: User, joke_id: Str, wording_number: Int) -> Map<Text, Score> {
+  claim every _, found in result { found.wording == wording_number }
+
+  var scores = Map<Text, Score>()
+  for row in db.scores.all().under(joke_id) {
+    stored = row.value()
+    if open(user, stored) is some(given) and given.wording == wording_number {
+      scores[row.key().1] = given
+    }
+  }
+
+  scores
+}
+
+pub fn joke_to_score(db: State, coach: Staff, id: Str) -> (Text, Joke) {
+  (speaker_id, found) = joke(db, User.of_staff(coach), id)
+  if speaker_id == coach.id {
+    fail calls.forbidden("Another coach has to score your own jokes.")
+  }
+
+  (speaker_id, found)
+}

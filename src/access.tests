@@ -1,9 +1,14 @@
 import server/access_test { Customer }
-import server/scenarios { anonymous }
+import server/scenarios { TestClient, anonymous }
 import server/two_worlds
 import ./account { joined, signed_in }
+import ./jokes { write_joke }
+import ./lineups
 import ./main { play }
 import ./people { invited }
+import ./scores { hear }
+import ./state { Room }
+import ./tryouts { plan_tryout }
 
 // This fails if a user can see or change what's another's, or use what's only for staff. It finds
 // each export by itself, so keep it when you replace the example. If the app is meant to share
@@ -14,6 +19,9 @@ test "each route keeps users apart" with scenarios {
     :shared("/_calls/account/join"),
     :shared("/_calls/reset/*"),
     :shared("/_calls/tryouts/calendar"),
+    :shared_input("POST /_calls/lineups/*", "tryout_id"),
+
+    // A sheet shows everyone the room's name, but each speaker only their own jokes.
     :shared("/_calls/lineups/sheet"),
   ])
 }
@@ -47,11 +55,24 @@ fn set_up_users(name: Str) -> Customer {
   expect signed_out.post("/_calls/sign_out", "").status() == 204
   ((clerk, _), (leaver, leaver_id)) =
     (invited("clerk-{name}", :coach), invited("left-{name}", :coach))
+  rehearse(user, admin, room: "Room of {name}")
   Customer {
     people: [user],
     staff: [copy admin, copy clerk],  // They may see every user's data.
-    staff_only: ["/_calls/people/*", "/_calls/tryouts/* except /_calls/tryouts/calendar"],
+    staff_only: [
+      "/_calls/people/*",
+      "/_calls/scores/*",
+      "/_calls/tryouts/* except /_calls/tryouts/calendar",
+    ],
     refused: [(signed_out, "/_calls/account/me"), (clerk, only_for_admins)],
     leavers: [(leaver, admin.new_call(Server.people.set_disabled(leaver_id, true)))],
   }
+}
+
+// These calls need the ids of both a joke and a tryout, which the test can't find by itself.
+fn rehearse(speaker: TestClient, coach: TestClient, room: Room) {
+  (joke, tryout) = (write_joke(speaker, "Tram"), plan_tryout(coach, room))
+  speaker.send(Server.lineups.enter(tryout, joke))
+  speaker.send(Server.lineups.withdraw(tryout, joke))
+  hear(coach, tryout, write_joke(speaker, "Dom"), 4)
 }

@@ -3,6 +3,7 @@ import calls { Edit, Seen }
 import fields
 import server/backend { Tx, User }
 import server/private_rows { Private }
+import ../share/laughter { Verdict }
 import ./access { Speaker }
 import ./state { Joke, RunningTime, State, Title, Wording, Words }
 
@@ -13,11 +14,21 @@ pub fn Details.new(joke: Joke) -> Details {
   Details { title: joke.title, words: joke.wording.words, seconds: joke.seconds }
 }
 
-pub data ListedJoke { key id: Text, title: Text, words: Text, seconds: RunningTime }
+pub data ListedJoke {
+  key id: Text,
+  title: Text,
+  words: Text,
+  seconds: RunningTime,
+  verdict: Verdict,
+}
 
 pub ListedJoke is fields.Fields
 
 pub data Notebook { speaker: Speaker, jokes: List<ListedJoke> }
+
+pub fn verdict_on(db: State, user: User, id: Str, wording_number: Int) -> Verdict {
+  laughter.verdict(access.scores_of(db, user, id, wording_number).map((_, score) => score.laughter))
+}
 
 // A speaker's jokes, oldest first.
 pub fn listed(db: State, user: User, speaker_id: Str) -> List<ListedJoke> {
@@ -26,6 +37,7 @@ pub fn listed(db: State, user: User, speaker_id: Str) -> List<ListedJoke> {
     title: joke.title,
     words: joke.wording.words,
     seconds: joke.seconds,
+    verdict: verdict_on(db, user, id, joke.wording_number()),
   })
 }
 
@@ -61,5 +73,6 @@ export mutation change(
 export mutation delete(user: User, edit db: State, id: Text, seen: Seen<Details>) {
   seen.check_unchanged(Details(access.own_joke(db, user, id)))
   for key in db.entries.all().under(id).keys() { db.entries.remove(key) }
+  for key in db.scores.all().under(id).keys() { db.scores.remove(key) }
   db.jokes.remove(id)
 }

@@ -2,19 +2,28 @@
 import calls
 import server/backend { Now, User }
 import server/private_rows { Private }
+import ../share/laughter { Verdict }
 import ./access { Speaker }
 import ./jokes { ListedJoke }
-import ./state { Entry, State }
+import ./scores { Mark }
+import ./state { Entry, Remark, State }
 import ./tryouts { Evening, Timing }
 
-// One joke on a line-up.
-pub data Turn { joke: ListedJoke, entered_at: Moment }
+// One joke on a line-up. `words` are those that this tryout hears, which may since have changed.
+pub data Turn {
+  joke: ListedJoke,
+  entered_at: Moment,
+  words: Text,
+  is_reworded_since: Bool,
+  mark: Mark,
+  remark: Remark,
+}
 
 // One speaker's part of a line-up, in the order in which the jokes were entered.
 pub data Act { speaker: Speaker, turns: List<Turn> }
 
 // A joke that could be added to a line-up.
-pub data Spare { key id: Text, title: Text, speaker_name: Text, seconds: Int }
+pub data Spare { key id: Text, title: Text, speaker_name: Text, seconds: Int, verdict: Verdict }
 
 pub data Sheet {
   details: Evening,
@@ -55,14 +64,28 @@ fn split_jokes(
   var turns = List<Turn>(), spares = List<Spare>()
   for joke in jokes.listed(db, user, speaker.id) {
     if access.entry(db, user, joke.id, tryout_id) is some(entry) {
-      turns.push(Turn { joke, entered_at: entry.entered_at })
+      turns.push(turn_of(db, user, tryout_id, joke, entry))
     } else {
-      ListedJoke { id, title, seconds, .. } = joke
-      spares.push(Spare { id, title, speaker_name: speaker.name, seconds })
+      ListedJoke { id, title, seconds, verdict, .. } = joke
+      spares.push(Spare { id, title, speaker_name: speaker.name, seconds, verdict })
     }
   }
 
   (turns.sorted_by(turn => turn.entered_at), spares)
+}
+
+fn turn_of(db: State, user: User, tryout_id: Str, listed: ListedJoke, entry: Entry) -> Turn {
+  (_, joke) = access.joke(db, user, listed.id)
+  score = access.score(db, user, listed.id, tryout_id)
+  mark = Mark(joke, access.tryout(db, tryout_id), score)
+  Turn {
+    joke: listed,
+    entered_at: entry.entered_at,
+    words: joke.words_of(mark.wording),
+    is_reworded_since: mark.wording != joke.wording_number(),
+    mark,
+    remark: score?.remark else "",
+  }
 }
 
 export mutation enter(user: User, edit db: State, now: Now, tryout_id: Text, joke_id: Text) {
@@ -75,6 +98,10 @@ export mutation enter(user: User, edit db: State, now: Now, tryout_id: Text, jok
 export mutation withdraw(user: User, edit db: State, now: Now, tryout_id: Text, joke_id: Text) {
   _ = access.joke(db, user, joke_id)
   check_open(db, user, now, tryout_id)
+  if db.scores.has((joke_id, tryout_id)) {
+    fail calls.invalid("That joke has been scored, so it stays on the line-up.")
+  }
+
   db.entries.remove((joke_id, tryout_id))
 }
 

@@ -8,6 +8,7 @@ import ./jokes
 import ./lineups
 import ./people
 import ./reset
+import ./scores
 import ./state { database }
 import ./tryouts
 
@@ -27,6 +28,7 @@ pub fn add(edit router: backend.Router) {
   history.add_routes(edit router)
   tryouts.add_routes(edit router)
   lineups.add_routes(edit router)
+  scores.add_routes(edit router)
   backend.add_sign_out(edit router, database)
   router.background(() => account_mail.send_codes(database))
   router.background(() => account_mail.send_links(database))

@@ -6,6 +6,7 @@ import server/members
 import server/private_rows { Private }
 import server/saved_state
 import server/store
+import ../share/laughter { Laughter }
 import ../share/wording { is_rewording }
 import ./cologne
 import ./roles { Role }
@@ -84,6 +85,11 @@ pub fn Joke.words_of(self, wording_number: Int) -> Text {
 // A joke's place on a tryout's line-up.
 pub data Entry { entered_at: Moment }
 
+pub type Remark = Text where it.char_count() <= 300, "Keep the remark to 300 characters."
+
+// How one room took a joke. `wording` is the number of the wording that it heard.
+pub data Score { wording: Int, laughter: Laughter, remark: Remark = "", coach_id: Text }
+
 // Finds a tryout's rows in a table whose key is a joke's id and then a tryout's.
 pub data ByTryout { tryout: store.Index<Text> }
 
@@ -98,8 +104,9 @@ pub type State {
   pub jokes: store.Table<Text, Private<Joke>, store.InMemory, JokeIndexes> = store.Table(),
   pub tryouts: store.Table<Text, Tryout, store.InMemory, TryoutIndexes> = store.Table(),
 
-  // By joke and tryout.
+  // These two are by joke and tryout, so a joke can't have two scores from one tryout.
   pub entries: store.Table<(Text, Text), Private<Entry>, store.InMemory, ByTryout> = store.Table(),
+  pub scores: store.Table<(Text, Text), Private<Score>> = store.Table(),
 }
 
 pub State is store.Tables
@@ -124,7 +131,7 @@ pub State is saved_state.Stored {
   // This runs after every change, whichever mutation or sign-up made it. If a rule is broken,
   // nothing is saved. Each `proved require` shows that no mutation can break its rule.
   fn rules(before: State, after: State, edit tx: saved_state.Tx) {
-    State { names, jokes, tryouts, entries } = after
+    State { names, jokes, tryouts, entries, scores } = after
     is_coach = tx.role >= Role.coach.rank()
 
     only_own_name = names.all_changes(before.names, (member_id, _, _) => member_id == tx.user_id)
@@ -155,11 +162,25 @@ pub State is saved_state.Stored {
       "a speaker changes only their own part of a line-up",
       only_own_entries or is_coach,
     )
+
+    coaches_score = scores.all_changes(before.scores, (key, _, score) => {
+      goes_with_its_joke = score is none and not jokes.has(key.0)
+      goes_with_its_joke or (is_coach and jokes.get(key.0)?.owner != tx.user_id)
+    })
+
+    kept_scoring = tx.keeps_rule("only a coach changes a score, and never their own", coaches_score)
+    proved require kept_scoring
+
+    none_in_advance = scores.all_changes(before.scores, (key, _, score) => {
+      score is none or (tryouts.get(key.1) is some(tryout) and tryout.day <= cologne.day(tx.now))
+    })
+
+    tx.guard_rule("no tryout is scored before its day", none_in_advance)
   }
 
   // These say how rows agree with one another, and are also tested when a new release starts.
   fn invariants(before: State, after: State, edit checks: saved_state.Checks) {
-    State { jokes, tryouts, entries, .. } = after
+    State { jokes, tryouts, entries, scores, .. } = after
 
     entries_fit = entries.all_changes(before.entries, (key, _, entry) => {
       entry is none or (jokes.get(key.0)?.owner == entry?.owner and tryouts.has(key.1))
@@ -176,5 +197,15 @@ pub State is saved_state.Stored {
         (id, _, _) => tryouts.has(id) or entries.count_by(it => it.tryout, id) == 0,
       )
     checks.guard_rule("an entry goes with its joke or its tryout", no_entries_left)
+
+    scores_fit = scores.all_changes(
+      before.scores,
+      (key, _, score) => score is none or entries.get(key)?.owner == score?.owner,
+    )
+      and entries.all_changes(
+        before.entries,
+        (key, _, _) => entries.has(key) or not scores.has(key),
+      )
+    checks.guard_rule("a scored joke is on the line-up", scores_fit)
   }
 }

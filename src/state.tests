@@ -8,10 +8,28 @@ fn wording(words: Words) -> Wording { Wording { words, written_at: Moment.epoch(
 
 fn joke(words: Words) -> Joke { Joke { title: "Tram", seconds: 30, wording: wording(words) } }
 
-// Ann has one joke.
+fn tryout_in(days: Int) -> Tryout {
+  day = time.date(Moment.epoch() + 24h * days)
+  Tryout { day, starts: time.TimeOfDay.of(19, 0, 0) else never, room: "Keller" }
+}
+
+fn entry(owner: Str) -> Private<Entry> { Private(owner, Entry { entered_at: Moment.epoch() }) }
+
+fn anns_score(laughter: Laughter) -> Private<Score> {
+  Private("ann", Score { wording: 1, laughter, coach_id: "cy" })
+}
+
+// Ann has two jokes. The first was scored yesterday, and is entered for tomorrow.
 fn school() -> State {
   var db = State {}
   db.jokes.insert("tram", Private("ann", joke("It's late.")))
+  db.jokes.insert("dom", Private("ann", joke("It's tall.")))
+  for (id, days) in [("yesterday", -1), ("today", 0), ("tomorrow", 1)] {
+    db.tryouts.insert(id, tryout_in(days))
+    if days != 0 { db.entries.insert(("tram", id), entry("ann")) }
+  }
+
+  db.scores.insert(("tram", "yesterday"), anns_score(1))
   db
 }
 
@@ -36,7 +54,7 @@ test "only its speaker can write, change or delete a joke" {
   longer = Joke { ..joke("It's late."), seconds: 40 }
   expect is_allowed(user_id, role, db => db.jokes.put("new", Private("ann", longer))) == is_ann
   expect is_allowed(user_id, role, db => db.jokes.put("tram", Private("ann", longer))) == is_ann
-  expect is_allowed(user_id, role, db => db.jokes.remove("tram")) == is_ann
+  expect is_allowed(user_id, role, db => db.jokes.remove("dom")) == is_ann
   expect not is_allowed(user_id, role, db => db.jokes.put("tram", Private("bo", longer)))
 }
 
@@ -71,4 +89,30 @@ test "a tryout hears the wording that a joke had when it began, by the clock in 
 
   latecomer.rewrite("Second", start + 2h)
   expect latecomer.wording_at(tryout) == 1
+}
+
+test "only a coach can plan a tryout, or change someone else's part of a line-up" {
+  (user_id, role) = each(("bo", speaker), ("cy", coach))
+  is_coach = role == coach
+  expect is_allowed(user_id, role, db => db.tryouts.put("new", tryout_in(7))) == is_coach
+  expect is_allowed(user_id, role, db => db.entries.put(("tram", "today"), entry("ann")))
+    == is_coach
+  expect is_allowed(user_id, role, db => db.entries.remove(("tram", "tomorrow"))) == is_coach
+}
+
+test "only a coach changes a score, never their own, and never in advance" {
+  (user_id, role) = each(("ann", speaker), ("ann", coach), ("bo", speaker), ("cy", coach))
+  is_cy = user_id == "cy"
+  expect is_allowed(user_id, role, db => db.scores.put(("tram", "yesterday"), anns_score(5)))
+    == is_cy
+  expect is_allowed(user_id, role, db => db.scores.remove(("tram", "yesterday"))) == is_cy
+  expect not is_allowed(user_id, role, db => db.scores.put(("tram", "tomorrow"), anns_score(5)))
+}
+
+test "no entry or score is left without what it belongs to" {
+  expect not is_allowed("ann", speaker, db => db.jokes.remove("tram"))
+  expect not is_allowed("ann", speaker, db => db.entries.remove(("tram", "yesterday")))
+  expect not is_allowed("bo", speaker, db => db.entries.put(("tram", "today"), entry("bo")))
+  expect not is_allowed("cy", coach, db => db.tryouts.remove("tomorrow"))
+  expect not is_allowed("cy", coach, db => db.scores.put(("tram", "today"), anns_score(5)))
 }

@@ -41,13 +41,21 @@ export mutation plan(_: Staff, edit db: State, edit tx: Tx, details: Evening) ->
 export mutation change(_: Staff, edit db: State, id: Text, typed: Edit<Evening>) -> Evening {
   saved = access.tryout(db, id)
   details = typed.over(Evening(saved))
+  if (details.day, details.starts) != (saved.day, saved.starts) and has_scores(db, id) {
+    fail calls.invalid("This tryout has been scored, so its date and time can't change.")
+  }
+
   save(edit db, id, details)
   details
 }
 
 export mutation call_off(_: Staff, edit db: State, id: Text, seen: Seen<Evening>) {
   seen.check_unchanged(Evening(access.tryout(db, id)))
-  for key in db.entries.all_with_key(it => it.tryout, id).keys() { db.entries.remove(key) }
+  if has_scores(db, id) {
+    fail calls.invalid("This tryout has been scored, so it can't be called off.")
+  }
+
+  for key in entry_keys(db, id) { db.entries.remove(key) }
   db.tryouts.remove(id)
 }
 
@@ -59,3 +67,9 @@ fn save(edit db: State, id: Str, details: Evening) {
 
   db.tryouts.put(id, tryout)
 }
+
+fn entry_keys(db: State, id: Str) -> List<(Text, Text)> {
+  db.entries.all_with_key(it => it.tryout, id).keys()
+}
+
+fn has_scores(db: State, id: Str) -> Bool { entry_keys(db, id).any(key => db.scores.has(key)) }

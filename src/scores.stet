@@ -1,0 +1,66 @@
+// Coaches score the room's laughter for each joke on a line-up.
+import calls { Edit, Seen }
+import server/backend { Now, Staff, User }
+import server/private_rows { Private }
+import ../share/laughter { Laughter }
+import ./access
+import ./state { Joke, Remark, Score, State, Tryout }
+import ./tryouts
+
+// What a coach has in front of them as they score. If the speaker has changed the words since, or
+// another coach the score, nothing is saved.
+pub data Mark { wording: Int, laughter: Laughter? }
+
+// Once a score has been given, it stays with the wording that it was given for.
+pub fn Mark.new(joke: Joke, tryout: Tryout, score: Score?) -> Mark {
+  Mark { wording: score?.wording else joke.wording_at(tryout), laughter: score?.laughter }
+}
+
+// With no `laughter`, this clears the score.
+export mutation set(
+  coach: Staff,
+  edit db: State,
+  now: Now,
+  tryout_id: Text,
+  joke_id: Text,
+  seen: Seen<Mark>,
+  laughter: Laughter?,
+) {
+  (speaker_id, joke) = access.joke_to_score(db, coach, joke_id)
+  tryout = access.tryout(db, tryout_id)
+  if tryouts.timing(tryout.day, now) is :upcoming {
+    fail calls.invalid("That tryout hasn't taken place yet.")
+  }
+
+  if not db.entries.has((joke_id, tryout_id)) {
+    fail calls.invalid("That joke isn't on the line-up.")
+  }
+
+  saved = access.score(db, User.of_staff(coach), joke_id, tryout_id)
+  mark = Mark(joke, tryout, saved)
+  seen.check_unchanged(mark)
+  given = laughter else return db.scores.remove((joke_id, tryout_id))
+  score = Score {
+    wording: mark.wording,
+    laughter: given,
+    remark: saved?.remark else "",
+    coach_id: coach.id,
+  }
+
+  db.scores.put((joke_id, tryout_id), Private(speaker_id, score))
+}
+
+export mutation set_remark(
+  coach: Staff,
+  edit db: State,
+  tryout_id: Text,
+  joke_id: Text,
+  typed: Edit<Remark>,
+) -> Remark {
+  (speaker_id, _) = access.joke_to_score(db, coach, joke_id)
+  saved = access.score(db, User.of_staff(coach), joke_id, tryout_id)
+    else fail calls.invalid("Score the joke before you add a remark.")
+  remark = typed.over(saved.remark)
+  db.scores.put((joke_id, tryout_id), Private(speaker_id, Score { ..saved, remark }))
+  remark
+}

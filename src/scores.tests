@@ -1,0 +1,149 @@
+import tasks
+import server/scenarios { TestClient, kill, start, wait }
+import ../share/laughter { Verdict }
+import ./account { joined, signed_in }
+import ./jokes { Details, details_of, own_jokes, reword, write_joke }
+import ./lineups
+import ./main { play }
+import ./people { invited }
+import ./tryouts { evening, plan_tryout }
+
+with scenarios
+
+pub fn mark_on_sheet(person: TestClient, tryout: Str, joke: Str) -> Mark {
+  turns = person.send(Server.lineups.sheet(tryout)).acts.flat_map(act => copy act.turns)
+  (turns.first_where(turn => turn.joke.id == joke) else panic("it isn't on the line-up")).mark
+}
+
+pub fn hear(coach: TestClient, tryout: Str, joke: Str, laughter: Laughter) {
+  coach.send(Server.lineups.enter(tryout, joke))
+  coach.send(Server.scores.set(tryout, joke, Seen.of(mark_on_sheet(coach, tryout, joke)), laughter))
+}
+
+pub fn three_past_tryouts(coach: TestClient) -> List<Text> {
+  [plan_tryout(coach, "Keller", -9), plan_tryout(coach, "Saal", -5), plan_tryout(coach, "Zelt", -1)]
+}
+
+fn only_verdict(speaker: TestClient) -> Verdict { own_jokes(speaker)[0].verdict }
+
+const unscored = Mark { wording: 1, laughter: none }
+const unheard = Verdict { hearings: 0, median: none, standing: :unheard }
+
+test "it takes three tryouts to prove a joke, and not three scores at one" {
+  play(() => {
+    (ann, coach) = (joined("ann"), signed_in("admin"))
+    (tram, rooms) = (write_joke(ann, "Tram"), three_past_tryouts(coach))
+    for score in 3..=5 { hear(coach, rooms[0], tram, score) }
+    hear(coach, rooms[1], tram, 4)
+    expect only_verdict(ann) == Verdict { hearings: 2, median: 9, standing: :promising }
+    hear(coach, rooms[2], tram, 0)
+    expect only_verdict(ann) == Verdict { hearings: 3, median: 8, standing: :proven }
+  })
+}
+
+test "rewording restarts the tryouts, and scoring the old ones again doesn't prove the new words" {
+  play(() => {
+    (ann, coach) = (joined("ann"), signed_in("admin"))
+    (tram, rooms) = (write_joke(ann, "Tram"), three_past_tryouts(coach))
+    for room in rooms { hear(coach, room, tram, 4) }
+    saved = details_of(ann, tram)
+    _ = ann.send(Server.jokes.change(tram, Edit.of(saved, Details {
+      ..saved,
+      title: "KVB",
+      seconds: 9,
+    })))
+
+    expect only_verdict(ann).standing is :proven
+
+    reword(ann, tram, "It's early.")
+    expect only_verdict(ann) == unheard
+    coach.send(
+      Server.scores.set(rooms[0], tram, Seen.of(mark_on_sheet(coach, rooms[0], tram)), none)
+    )
+    for room in rooms { hear(coach, room, tram, 5) }
+    expect only_verdict(ann) == unheard
+    hear(coach, plan_tryout(coach, "Hof"), tram, 2)
+    expect only_verdict(ann) == Verdict { hearings: 1, median: 4, standing: :weak }
+    reword(ann, tram, saved.words)
+    expect only_verdict(ann) == unheard
+  })
+}
+
+test "a score that's typed in the next morning goes to the words that the room heard" {
+  play(() => {
+    (ann, coach) = (joined("ann"), signed_in("admin"))
+    (tram, tonight) = (write_joke(ann, "Tram"), plan_tryout(coach, "Keller"))
+    wait(12h)
+    reword(ann, tram, "Thought of on the way home.")
+    wait(10h)
+    hear(coach, tonight, tram, 5)
+    expect only_verdict(ann) == unheard
+  })
+}
+
+test "a score is refused if the joke was reworded after the coach's sheet was drawn" {
+  play(() => {
+    (ann, coach) = (joined("ann"), signed_in("admin"))
+    (tram, tonight) = (write_joke(ann, "Tram"), plan_tryout(coach, "Keller"))
+    ann.send(Server.lineups.enter(tonight, tram))
+    reword(ann, tram, "It's early.")
+    expect coach.send(Server.scores.set(tonight, tram, Seen.of(unscored), 5)) fails e
+      and e.code == "changed_elsewhere"
+  })
+}
+
+test "nobody scores in advance, off the line-up, as a speaker, or for themselves" {
+  play(() => {
+    (ann, coach) = (joined("ann"), signed_in("admin"))
+    (tram, tonight) = (write_joke(ann, "Tram"), plan_tryout(coach, "Keller"))
+    expect hear(coach, plan_tryout(coach, "Saal", 1), tram, 5) fails e
+      and e.message == "That tryout hasn't taken place yet."
+    expect coach.send(Server.scores.set(tonight, tram, Seen.of(unscored), 5)) fails e
+      and e.message == "That joke isn't on the line-up."
+    expect hear(ann, tonight, tram, 5) fails e and e.kind is :forbidden
+    expect hear(coach, tonight, write_joke(coach, "Dom"), 5) fails e
+      and e.message == "Another coach has to score your own jokes."
+  })
+}
+
+test "a bad score can't be shaken off, except by deleting the joke" {
+  play(() => {
+    (ann, coach) = (joined("ann"), signed_in("admin"))
+    (tram, tonight, keller) =
+      (write_joke(ann, "Tram"), plan_tryout(coach, "Keller"), evening("Keller", 0))
+    hear(coach, tonight, tram, 0)
+    moving = Server.tryouts.change(tonight, Edit.of(keller, evening("Keller", 3)))
+    expect ann.send(Server.lineups.withdraw(tonight, tram)) fails e and e.message.contains("scored")
+    expect coach.send(moving) fails e and e.message.contains("scored")
+    expect coach.send(Server.tryouts.call_off(tonight, Seen.of(keller))) fails e
+      and e.message.contains("scored")
+    ann.send(Server.jokes.delete(tram, Seen.of(details_of(ann, tram))))
+    _ = coach.send(moving)
+  })
+}
+
+test "of three coaches who score a joke at once, one is saved and the others are told" {
+  play(() => {
+    coaches = [signed_in("admin"), invited("cy", :coach).0, invited("di", :coach).0]
+    ann = joined("ann")
+    (tram, tonight) = (write_joke(ann, "Tram"), plan_tryout(coaches[0], "Keller"))
+    ann.send(Server.lineups.enter(tonight, tram))
+    replies = tasks.map_index(3, i => {
+      coaches[i].post_call(Server.scores.set(tonight, tram, Seen.of(unscored), Laughter.of(i)))
+    })
+
+    expect replies.count(reply => reply.contains("changed_elsewhere")) == 2
+    expect replies[mark_on_sheet(ann, tonight, tram).laughter else never].status() == 200
+  })
+}
+
+test "scores outlast a crash" {
+  play(() => {
+    (ann, coach) = (joined("ann"), signed_in("admin"))
+    tram = write_joke(ann, "Tram")
+    for room in three_past_tryouts(coach) { hear(coach, room, tram, 3) }
+    kill()
+    start([])
+    expect only_verdict(ann) == Verdict { hearings: 3, median: 6, standing: :proven }
+  })
+}
