@@ -3,7 +3,11 @@
 /* Red and white are Cologne's colors. */
 @palette { color: #c8102e; gray: warm }
 
-:root { --font-heading: "Iowan Old Style", "Palatino Linotype", Palatino, Georgia, serif }
+:root {
+  --font-heading: "Iowan Old Style", "Palatino Linotype", Palatino, Georgia, serif;
+  --gold: #f6c445;
+  --gold-edge: #b5830d;
+}
 
 dialog.roomy { width: 36rem }
 .time { font-variant-numeric: tabular-nums }

@@ -96,6 +96,8 @@ pub fn scores_of(db: State, user: User, joke_id: Str, wording_number: Int) -> Ma
   scores
 }
 
+pub fn may_score(user: User, speaker_id: Str) -> Bool { is_coach(user) and speaker_id != user.id }
+
 pub fn joke_to_score(db: State, coach: Staff, id: Str) -> (Text, Joke) {
   (speaker_id, found) = joke(db, User.of_staff(coach), id)
   if speaker_id == coach.id {

@@ -1,12 +1,29 @@
-// One joke, with each wording that it has had.
+// One joke, with each wording that it has had and how that fared.
 import time
 import server/backend { User }
+import ../share/laughter { Laughter, Verdict }
 import ./access { Speaker }
+import ./account
 import ./cologne
 import ./jokes { Details }
 import ./state { State, Wording }
+import ./tryouts { Evening }
 
-pub data Version { key number: Int, words: Text, written_on: time.Date }
+pub data Hearing {
+  key tryout_id: Text,
+  evening: Evening,
+  laughter: Laughter,
+  remark: Text,
+  coach_name: Text,
+}
+
+pub data Version {
+  key number: Int,
+  words: Text,
+  written_on: time.Date,
+  hearings: List<Hearing>,
+  verdict: Verdict,
+}
 
 // The earlier versions are oldest first.
 pub data History { speaker: Speaker, details: Details, present: Version, earlier: List<Version> }
@@ -14,16 +31,30 @@ pub data History { speaker: Speaker, details: Details, present: Version, earlier
 export query of_joke(user: User, db: State, id: Text) -> History {
   (speaker_id, joke) = access.joke(db, user, id)
   var earlier = List<Version>()
-  for index, wording in joke.earlier { earlier.push(version(index + 1, wording)) }
+  for index, wording in joke.earlier { earlier.push(version(db, user, id, index + 1, wording)) }
 
   History {
     speaker: access.speaker(db, user, speaker_id),
     details: Details(joke),
-    present: version(joke.wording_number(), joke.wording),
+    present: version(db, user, id, joke.wording_number(), joke.wording),
     earlier,
   }
 }
 
-fn version(number: Int, wording: Wording) -> Version {
-  Version { number, words: wording.words, written_on: cologne.day(wording.written_at) }
+fn version(db: State, user: User, joke_id: Str, number: Int, wording: Wording) -> Version {
+  hearings = access.scores_of(db, user, joke_id, number).map((tryout_id, score) => Hearing {
+    tryout_id,
+    evening: Evening(access.tryout(db, tryout_id)),
+    laughter: score.laughter,
+    remark: score.remark,
+    coach_name: account.name_of(db, score.coach_id),
+  })
+
+  Version {
+    number,
+    words: wording.words,
+    written_on: cologne.day(wording.written_at),
+    hearings: hearings.sorted_by(it => (it.evening.day, it.evening.starts)),
+    verdict: jokes.verdict_on(db, user, joke_id, number),
+  }
 }

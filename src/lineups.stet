@@ -20,7 +20,7 @@ pub data Turn {
 }
 
 // One speaker's part of a line-up, in the order in which the jokes were entered.
-pub data Act { speaker: Speaker, turns: List<Turn> }
+pub data Act { speaker: Speaker, turns: List<Turn>, may_score: Bool }
 
 // A joke that could be added to a line-up.
 pub data Spare { key id: Text, title: Text, speaker_name: Text, seconds: Int, verdict: Verdict }
@@ -40,7 +40,8 @@ export query sheet(user: User, db: State, now: Now, tryout_id: Text) -> Sheet {
   var acts = List<Act>(), spares = List<Spare>()
   for speaker in access.speakers(db, user) {
     (turns, unused) = split_jokes(db, user, speaker, tryout_id)
-    if not turns.is_empty() { acts.push(Act { speaker, turns }) }
+    may_score = timing is not :upcoming and access.may_score(user, speaker.id)
+    if not turns.is_empty() { acts.push(Act { speaker, turns, may_score }) }
     spares.extend(unused)
   }
 

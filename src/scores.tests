@@ -1,4 +1,5 @@
 import tasks
+import test_tabs { css }
 import server/scenarios { TestClient, kill, start, wait }
 import ../share/laughter { Verdict }
 import ./account { joined, signed_in }
@@ -145,5 +146,68 @@ test "scores outlast a crash" {
     kill()
     start([])
     expect only_verdict(ann) == Verdict { hearings: 3, median: 6, standing: :proven }
+  })
+}
+
+// ## Through the page
+
+test "a coach scores, remarks, corrects and clears, while the speaker watches" with test_tabs {
+  play(() => {
+    (ann, coach) = (joined("ann"), signed_in("admin"))
+    tonight = plan_tryout(coach, "Keller")
+    for id in [write_joke(ann, "Tram"), write_joke(ann, "Dom")] {
+      ann.send(Server.lineups.enter(tonight, id))
+    }
+
+    (hers, sheet) = (ann.open_tab("/tryouts/{tonight}"), coach.open_tab("/tryouts/{tonight}"))
+    sheet.click("2 Chuckles for Tram")
+    sheet.click("Remark on Tram")
+    sheet.type("Remark", "Wait for the laugh.")
+    sheet.click("Save")
+    sheet.click("4 Tusch for Tram")
+    wait(15s)
+    expect sheet.texts(css("[aria-pressed=true] b")) == ["4"] and sheet.is_visible("1 scored")
+    expect hers.texts(css(".given")) == ["4 Tusch"] and hers.is_visible("Wait for the laugh.")
+    expect hers.count(css(".pad")) == 0 and not hers.is_visible("Take off Tram")
+    sheet.click("Clear Tram")
+    expect sheet.is_visible("0 scored")
+  })
+}
+
+test "a score is saved once, without a complaint, whatever the network does" with test_tabs {
+  play(() => {
+    (ann, coach) = (joined("ann"), signed_in("admin"))
+    tonight = plan_tryout(coach, "Keller")
+    ann.send(Server.lineups.enter(tonight, write_joke(ann, "Tram")))
+    sheet = coach.open_tab("/tryouts/{tonight}")
+    sheet.set_network(each(:lost_request(1), :lost_reply(1), :repeat(5s)))
+    sheet.click("5 Rakete for Tram")
+    wait(45s)
+    expect only_verdict(ann) == Verdict { hearings: 1, median: 10, standing: :promising }
+    expect sheet.is_visible("1 scored") and not sheet.screen().contains("changed")
+  })
+}
+
+test "the screens show a joke's scores and median, and keep them with the old words"
+    with test_tabs {
+  play(() => {
+    (ann, coach) = (joined("ann"), signed_in("admin"))
+    (tram, rooms) = (write_joke(ann, "Tram"), three_past_tryouts(coach))
+    for (room, score) in [(2, 4), (0, 5), (1, 0)] { hear(coach, rooms[room], tram, score) }
+    tab = ann.open_tab("/")
+    tab.click("My jokes")
+    expect tab.texts(css("td .badge")) == ["Proven"] and tab.texts(css("td .meter")) == ["4"]
+    expect tab.count(css(".lit")) == 3
+    tab.click("Tram")
+    expect tab.texts(css("dd")) == ["Proven", "3", "4"]
+    expect tab.texts(css("#hearings a")) == ["Keller", "Saal", "Zelt"]
+    expect tab.texts(css("#hearings .meter")) == ["5", "0", "4"]
+
+    reword(ann, tram, "It's early.")
+    tab.reload()
+    expect tab.texts(css("dd")) == ["Not heard yet", "0", "–"] and tab.count(css(".lit")) == 0
+    expect tab.texts(css(".earlier .meter")) == ["5", "0", "4"]
+    tab.click("Keller")
+    expect tab.texts(css(".words")) == ["The one about Tram."]
   })
 }

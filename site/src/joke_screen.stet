@@ -5,11 +5,13 @@ import router
 import extra/diff_view
 import extra/prose_diff
 import widgets/dialog
-import ../../src/history { History, Version }
-import ./figures { clock }
+import ../../share/laughter { Verdict }
+import ../../src/history { Hearing, History, Version }
+import ../../src/jokes
+import ./figures { clock, reaction }
 import ./joke_forms { JokeEditor }
 import ./layout { Shell }
-import ../../src/jokes
+import ./verdicts { Meter, Rooms, standing_name }
 
 view JokeScreen(id: Text) at "/jokes/{id}" in Shell {
   live joke = await Server.history.of_joke(id)
@@ -34,6 +36,16 @@ view JokeScreen(id: Text) at "/jokes/{id}" in Shell {
   } else {
     <p class="words on-stage">{@joke.details.words}</p>
   }
+  <Figures verdict={@joke.present.verdict}/>
+  <section id="hearings">
+    <h2>"How the rooms took it"</h2>
+    if @joke.present.hearings.is_empty() {
+      <div class="empty">
+        "No room has heard this wording yet."<a href="/tryouts">"Find a tryout"</a>
+      </div>
+    }
+    <Hearings hearings={@joke.present.hearings}/>
+  </section>
   if not @joke.earlier.is_empty() {
     <section>
       <h2>"Earlier wordings"</h2>
@@ -63,10 +75,38 @@ view DeleteButton(id: Text, joke: History) {
   <button class="ghost" on.click={await delete()}>"Delete"</button>
 }
 
+view Figures(verdict: Verdict) {
+  <dl class="stats">
+    <div><dt>"Standing"</dt><dd>{standing_name(verdict.standing)}</dd></div>
+    <div><dt>"Tryouts"</dt><dd>"{verdict.hearings} "<Rooms hearings={verdict.hearings}/></dd></div>
+    <div><dt>"Median score"</dt><dd><Meter halves={verdict.median}/></dd></div>
+  </dl>
+}
+
+view Hearings(hearings: List<Hearing>) {
+  if hearings.is_empty() { return }
+  <ul class="list">
+    for hearing in hearings {
+      <li>
+        <div>
+          <a href="/tryouts/{hearing.tryout_id}">{hearing.evening.room}</a>
+          <small>
+            "{locale.date(hearing.evening.day)} · {hearing.coach_name}"
+            if not hearing.remark.is_blank() { ": “{hearing.remark}”" }
+          </small>
+        </div>
+        <span class="muted wide-only">{reaction(hearing.laughter)}</span>
+        <Meter halves={2 * hearing.laughter}/>
+      </li>
+    }
+  </ul>
+}
+
 view EarlierWording(version: Version, next_words: Str) {
   <article class="card stack earlier">
     <h3>"Wording {version.number}, from {locale.date(version.written_on)}"</h3>
     <p class="words">{version.words}</p>
+    <Hearings hearings={version.hearings}/>
     <details>
       <summary>"What changed next"</summary>
       <diff_view.Prose

@@ -1,10 +1,12 @@
 // All of one speaker's jokes.
 import icons { Icon }
-import extra/data_table { DataTable }
+import extra/data_table { DataTable, FilterOption }
+import ../../share/laughter { Standing }
 import ../../src/jokes { ListedJoke }
 import ./figures { clock }
 import ./joke_forms { NewJokeDialog }
 import ./layout { Shell }
+import ./verdicts { Meter, Rooms, StandingBadge, standing_name }
 
 view NotebookScreen(speaker_id: Text) at "/speakers/{speaker_id}/jokes" in Shell {
   live notebook = await Server.jokes.notebook(speaker_id)
@@ -33,8 +35,12 @@ view NotebookScreen(speaker_id: Text) at "/speakers/{speaker_id}/jokes" in Shell
 }
 
 view JokeTable(rows: List<ListedJoke>) {
+  live standings = Standing.all.map(it => FilterOption { value: it.name, label: standing_name(it) })
   live columns = [
     data_table.column("title", "Joke", cell_class: "wrap", also_shows: ["words"]),
+    data_table.column("verdict.standing", "Standing", options: @standings),
+    data_table.column("verdict.hearings", "Tryouts", searchable: false),
+    data_table.column("verdict.median", "Median", searchable: false),
     data_table.column("seconds", "Time", searchable: false),
   ]
   live table = data_table.table(rows, joke => joke.id, @columns)
@@ -46,6 +52,9 @@ view JokeTable(rows: List<ListedJoke>) {
           <a class="row-link" href="/jokes/{joke.id}">{joke.title}</a>
           <small class="excerpt">{joke.words}</small>
         }
+        "verdict.standing" => <StandingBadge standing={joke.verdict.standing}/>
+        "verdict.hearings" => <Rooms hearings={joke.verdict.hearings}/>
+        "verdict.median" => <Meter halves={joke.verdict.median}/>
         else => <span class="time">{clock(joke.seconds)}</span>
       }
     }

@@ -4,15 +4,20 @@ import widgets/combobox
 import widgets/toasts
 import ../../src/lineups { Spare }
 import ./figures { clock }
+import ./verdicts { Rooms, StandingBadge }
 
-// A speaker chooses from a list of their own jokes.
+// A speaker chooses from a list of their own jokes. Those that most need a room come first.
 pub view SpareList(tryout_id: Text, spares: List<Spare>) {
   <section id="spares">
     <h2>"What else will you try?"</h2>
     <ul class="list">
-      for spare in spares {
+      for spare in spares.sorted_by(
+        it => (it.verdict.standing is :proven, Int(it.verdict.standing))
+      ) {
         <li>
           <div><strong>{spare.title}</strong><small>{clock(spare.seconds)}</small></div>
+          <StandingBadge standing={spare.verdict.standing}/>
+          <Rooms hearings={spare.verdict.hearings}/>
           <button
             aria-label="Enter {spare.title}"
             on.click={await Server.lineups.enter(tryout_id, spare.id)}

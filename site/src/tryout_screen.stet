@@ -48,15 +48,24 @@ view TryoutScreen(id: Text) at "/tryouts/{id}" in Shell {
 
 view ActSection(tryout_id: Text, sheet: Sheet, act: Act) {
   live seconds = act.turns.sum(turn => Int(turn.joke.seconds))
+  live scored = act.turns.count(turn => turn.mark.laughter is not none)
 
   <section class="act">
     <header>
       <Avatar name={act.speaker.name}/>
       <h2>{act.speaker.name}</h2>
       <span class="muted">"{act.turns.size.with_noun("joke", "jokes")} · {clock(@seconds)}"</span>
+      if sheet.timing is not :upcoming {
+        <span class="badge" class.success={@scored == act.turns.size}>"{@scored} scored"</span>
+      }
     </header>
     for turn in act.turns key turn.joke.id {
-      <TurnCard tryout_id={tryout_id} turn={turn} may_withdraw={sheet.may_change_lineup}/>
+      <TurnCard
+        tryout_id={tryout_id}
+        turn={turn}
+        may_score={act.may_score}
+        may_withdraw={sheet.may_change_lineup}
+      />
     }
   </section>
 }

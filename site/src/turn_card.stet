@@ -1,8 +1,12 @@
 // One joke on a tryout's sheet.
+import calls
+import editing { Draft }
+import ../../share/laughter { Laughter }
 import ../../src/lineups { Turn }
-import ./figures { clock }
+import ../../src/scores
+import ./figures { clock, reaction }
 
-pub view TurnCard(tryout_id: Text, turn: Turn, may_withdraw: Bool) {
+pub view TurnCard(tryout_id: Text, turn: Turn, may_score: Bool, may_withdraw: Bool) {
   live joke = turn.joke
 
   <article class="card turn">
@@ -10,7 +14,7 @@ pub view TurnCard(tryout_id: Text, turn: Turn, may_withdraw: Bool) {
       <div class="row">
         <h3><a href="/jokes/{@joke.id}">{@joke.title}</a></h3>
         <span class="muted time">{clock(@joke.seconds)}</span>
-        if may_withdraw {
+        if may_withdraw and turn.mark.laughter is none {
           <button
             class="ghost small end"
             aria-label="Take off {@joke.title}"
@@ -20,7 +24,74 @@ pub view TurnCard(tryout_id: Text, turn: Turn, may_withdraw: Bool) {
           </button>
         }
       </div>
-      <p class="words">{@joke.words}</p>
+      <p class="words">{turn.words}</p>
+      if turn.is_reworded_since {
+        <small class="warning">
+          "Reworded since. This tryout counts for the old words, shown here."
+        </small>
+      }
+    </div>
+    <div class="stack">
+      if may_score {
+        <ScorePad tryout_id={tryout_id} turn={turn}/>
+      } else if turn.mark.laughter is some(laughter) {
+        <p class="given"><b>"{laughter}"</b>" {reaction(laughter)}"</p>
+        if not turn.remark.is_blank() { <p class="remark">{turn.remark}</p> }
+      }
     </div>
   </article>
+}
+
+view ScorePad(tryout_id: Text, turn: Turn) {
+  live title = turn.joke.title
+  live decision = calls.deciding_on(turn.mark)
+  var is_remarking = false
+
+  fn set_score(laughter: Laughter?) {
+    await Server.scores.set(tryout_id, turn.joke.id, @decision.seen, laughter)
+  }
+
+  <div class="pad" role="group" aria-label="Laughter for {@title}">
+    for score in 0..=5 {
+      <button
+        aria-label="{score} {reaction(score)} for {@title}"
+        aria-pressed={turn.mark.laughter == score}
+        on.click={await set_score(score)}
+      >
+        <b>"{score}"</b>{reaction(score)}
+      </button>
+    }
+  </div>
+  if @is_remarking {
+    <RemarkForm tryout_id={tryout_id} turn={turn} on.close={@is_remarking = false}/>
+  } else {
+    // This row is always there, so that the next joke's buttons don't move as a score is given.
+    <div class="row" class.unscored={turn.mark.laughter is none}>
+      <p class="remark">{turn.remark}</p>
+      <button class="ghost small" aria-label="Remark on {@title}" on.click={@is_remarking = true}>
+        "Remark"
+      </button>
+      <button class="ghost small" aria-label="Clear {@title}" on.click={await set_score(none)}>
+        "Clear"
+      </button>
+    </div>
+  }
+}
+
+view RemarkForm(tryout_id: Text, turn: Turn, on.close) {
+  var draft = Draft.of(turn.remark)
+
+  <form
+    class="row"
+    edits={edit @draft}
+    key={turn.joke.id}
+    on.submit={
+      await Server.scores.set_remark(tryout_id, turn.joke.id, form)
+      on.close()
+    }
+  >
+    <div><input aria-label="Remark" value={edit @draft} autofocus/></div>
+    <button class="primary">"Save"</button>
+    <button type="button" on.click={on.close()}>"Cancel"</button>
+  </form>
 }
