@@ -2,7 +2,7 @@
 // don't test the user themselves.
 import calls
 import unicode
-import server/backend { Staff, User }
+import server/backend { Staff, Tx, User }
 import server/private_rows { Private }
 import ./roles { Role }
 import ./state { Entry, Joke, Score, State, Tryout }
@@ -98,9 +98,9 @@ pub fn scores_of(db: State, user: User, joke_id: Str, wording_number: Int) -> Ma
 
 pub fn may_score(user: User, speaker_id: Str) -> Bool { is_coach(user) and speaker_id != user.id }
 
-pub fn joke_to_score(db: State, coach: Staff, id: Str) -> (Text, Joke) {
+pub fn joke_to_score(db: State, coach: Staff, tx: Tx, id: Str) -> (Text, Joke) {
   (speaker_id, found) = joke(db, User.of_staff(coach), id)
-  if speaker_id == coach.id {
+  if speaker_id == tx.user_id {
     fail calls.forbidden("Another coach has to score your own jokes.")
   }
 

@@ -1,6 +1,6 @@
 // Coaches score the room's laughter for each joke on a line-up.
 import calls { Edit, Seen }
-import server/backend { Now, Staff, User }
+import server/backend { Staff, Tx, User }
 import server/private_rows { Private }
 import ../share/laughter { Laughter }
 import ./access
@@ -20,15 +20,15 @@ pub fn Mark.new(joke: Joke, tryout: Tryout, score: Score?) -> Mark {
 export mutation set(
   coach: Staff,
   edit db: State,
-  now: Now,
+  edit tx: Tx,
   tryout_id: Text,
   joke_id: Text,
   seen: Seen<Mark>,
   laughter: Laughter?,
 ) {
-  (speaker_id, joke) = access.joke_to_score(db, coach, joke_id)
+  (speaker_id, joke) = access.joke_to_score(db, coach, tx, joke_id)
   tryout = access.tryout(db, tryout_id)
-  if tryouts.timing(tryout.day, now) is :upcoming {
+  if tryouts.timing(tryout.day, tx.now) is :upcoming {
     fail calls.invalid("That tryout hasn't taken place yet.")
   }
 
@@ -53,11 +53,12 @@ export mutation set(
 export mutation set_remark(
   coach: Staff,
   edit db: State,
+  edit tx: Tx,
   tryout_id: Text,
   joke_id: Text,
   typed: Edit<Remark>,
 ) -> Remark {
-  (speaker_id, _) = access.joke_to_score(db, coach, joke_id)
+  (speaker_id, _) = access.joke_to_score(db, coach, tx, joke_id)
   saved = access.score(db, User.of_staff(coach), joke_id, tryout_id)
     else fail calls.invalid("Score the joke before you add a remark.")
   remark = typed.over(saved.remark)
