@@ -37,3 +37,4 @@ The rules:
 - A tryout counts for the wording that a joke had when it started, even if the coach scores it later. For a joke that was typed in after that, it counts for the first wording.
 - Any coach can correct or clear a score, at any time. Clearing it removes its remark too.
 - A scored joke can't be taken off that line-up, and a tryout with scores can't be moved or called off. Deleting a joke deletes its scores.
+- Of two speeches with the same laughter, the shorter is suggested. So a proven joke with a median of 0 is never in one.

@@ -1,0 +1,115 @@
+// Finds the jokes that give the most laughter within a slot. Taking the best jokes first wouldn't
+// do, since two good ones may fit where one great one does.
+//
+// A choice of jokes is a list of their positions, from the highest down.
+import ../share/laughter { Halves }
+
+pub type Seconds = Int where 0 <= it <= 1_800
+
+pub data Candidate { seconds: Seconds, laughter: Halves }
+
+pub fn best_choice(jokes: [Candidate], slot: Seconds) -> List<Int> {
+  claim is_choice(result, jokes.size)
+  claim length(jokes, result) <= slot
+  claim laughs(jokes, result) == most(jokes, jokes.size, slot)
+  claim every less in 0..length(jokes, result) {
+    most(jokes, jokes.size, less) < laughs(jokes, result)
+  }
+
+  best = tabulate(jokes, slot)
+  goal = best[jokes.size][slot]
+  needed = best[jokes.size].find_where(total => total >= goal) else never
+
+  // Going back through the table, a joke is chosen if it did better than those before it could.
+  var choice = List<Int>(), left: Int = needed
+  for position in reverse 0..jokes.size {
+    invariant 0 <= left <= needed and length(jokes, choice) + left == needed
+    invariant laughs(jokes, choice) + most(jokes, position, left) == most(jokes, jokes.size, slot)
+    invariant is_choice(choice, jokes.size) and every chosen in choice { chosen >= position }
+
+    if best[position + 1][left] > best[position][left] {
+      choice.push(position)
+      left -= jokes[position].seconds
+    }
+  }
+
+  choice
+}
+
+// No choice that fits gives more laughter, or gives as much in less time.
+pub proof fn is_unbeaten(jokes: [Candidate], slot: Seconds, rival: [Int]) {
+  require is_choice(rival, jokes.size) and length(jokes, rival) <= slot
+
+  spec best = best_choice(jokes, slot)
+  claim laughs(jokes, rival) <= laughs(jokes, best)
+  claim if laughs(jokes, rival) == laughs(jokes, best) {
+    length(jokes, rival) >= length(jokes, best)
+  }
+
+  most_is_a_limit(jokes, jokes.size, slot, rival)
+  most_is_a_limit(jokes, jokes.size, length(jokes, rival), rival)
+}
+
+// The result has a row for each number of jokes, and a column for each number of seconds.
+fn tabulate(jokes: [Candidate], slot: Seconds) -> List<List<Int>> {
+  claim result.size == jokes.size + 1
+  claim every count, row in result { is_row(row, jokes, count, slot) }
+
+  var rows: List<List<Int>> = [List.filled(slot + 1, 0)]
+  for position, joke in jokes {
+    invariant rows.size == position + 1
+    invariant every count, row in rows { is_row(row, jokes, count, slot) }
+
+    rows.push(next_row(rows[position], joke))
+  }
+
+  rows
+}
+
+fn next_row(without: [Int], joke: Candidate) -> List<Int> {
+  List.filled_by(without.size, time => {
+    if joke.seconds > time { return without[time] }
+    max(without[time], without[time - joke.seconds] + joke.laughter)
+  })
+}
+
+// ## For the proofs
+
+// Since the positions fall, none comes twice.
+pub spec fn is_choice(choice: [Int], count: Int) -> Bool {
+  every i in 0..choice.size {
+    0 <= choice[i] < count and every j in 0..i { choice[j] > choice[i] }
+  }
+}
+
+pub spec fn length(jokes: [Candidate], choice: [Int]) -> Int {
+  choice.sum(position => jokes.get(position)?.seconds else 0)
+}
+
+pub spec fn laughs(jokes: [Candidate], choice: [Int]) -> Int {
+  choice.sum(position => jokes.get(position)?.laughter else 0)
+}
+
+// The most laughter that the first `count` jokes can give within `time`.
+pub spec fn most(jokes: [Candidate], count: Int, time: Int) -> Int {
+  if count <= 0 or count > jokes.size { return 0 }
+  (joke, without) = (jokes[count - 1], most(jokes, count - 1, time))
+  if joke.seconds > time { return without }
+  max(without, most(jokes, count - 1, time - joke.seconds) + joke.laughter)
+}
+
+spec fn is_row(row: [Int], jokes: [Candidate], count: Int, slot: Int) -> Bool {
+  row.size == slot + 1 and every time in 0..=slot { row[time] == most(jokes, count, time) }
+}
+
+proof fn most_is_a_limit(jokes: [Candidate], count: Int, time: Int, choice: [Int]) {
+  require 0 <= count <= jokes.size and is_choice(choice, count) and length(jokes, choice) <= time
+  claim laughs(jokes, choice) <= most(jokes, count, time)
+
+  if count == 0 { return }
+  if choice.first() == count - 1 {
+    most_is_a_limit(jokes, count - 1, time - jokes[count - 1].seconds, choice[1..])
+  } else {
+    most_is_a_limit(jokes, count - 1, time, choice)
+  }
+}
