@@ -5,7 +5,7 @@ import unicode
 import server/backend { Staff, Tx, User }
 import server/private_rows { Private }
 import ./roles { Role }
-import ./state { Entry, Joke, Score, State, Tryout }
+import ./state { Debut, Entry, Joke, Score, State, Tryout }
 
 pub data Speaker { key id: Text, name: Text, is_me: Bool }
 
@@ -105,4 +105,10 @@ pub fn joke_to_score(db: State, coach: Staff, tx: Tx, id: Str) -> (Text, Joke) {
   }
 
   (speaker_id, found)
+}
+
+pub fn debut(db: State, user: User, speaker_id: Str) -> Debut {
+  _ = speaker(db, user, speaker_id)
+  stored = db.debuts.get(speaker_id) else return Debut {}
+  open(user, stored) else fail calls.not_found()
 }

@@ -10,6 +10,7 @@ pub data Candidate { seconds: Seconds, laughter: Halves }
 
 pub fn best_choice(jokes: [Candidate], slot: Seconds) -> List<Int> {
   claim is_choice(result, jokes.size)
+  claim every position in result { jokes[position].laughter > 0 }
   claim length(jokes, result) <= slot
   claim laughs(jokes, result) == most(jokes, jokes.size, slot)
   claim every less in 0..length(jokes, result) {
@@ -19,6 +20,7 @@ pub fn best_choice(jokes: [Candidate], slot: Seconds) -> List<Int> {
   best = tabulate(jokes, slot)
   goal = best[jokes.size][slot]
   needed = best[jokes.size].find_where(total => total >= goal) else never
+  proof time_never_hurts(jokes, jokes.size, needed, slot)
 
   // Going back through the table, a joke is chosen if it did better than those before it could.
   var choice = List<Int>(), left: Int = needed
@@ -26,8 +28,10 @@ pub fn best_choice(jokes: [Candidate], slot: Seconds) -> List<Int> {
     invariant 0 <= left <= needed and length(jokes, choice) + left == needed
     invariant laughs(jokes, choice) + most(jokes, position, left) == most(jokes, jokes.size, slot)
     invariant is_choice(choice, jokes.size) and every chosen in choice { chosen >= position }
+    invariant every chosen in choice { jokes[chosen].laughter > 0 }
 
     if best[position + 1][left] > best[position][left] {
+      proof time_never_hurts(jokes, position, left - jokes[position].seconds, left)
       choice.push(position)
       left -= jokes[position].seconds
     }
@@ -112,4 +116,14 @@ proof fn most_is_a_limit(jokes: [Candidate], count: Int, time: Int, choice: [Int
   } else {
     most_is_a_limit(jokes, count - 1, time, choice)
   }
+}
+
+proof fn time_never_hurts(jokes: [Candidate], count: Int, less: Int, more: Int) {
+  require 0 <= count <= jokes.size and less <= more
+  claim most(jokes, count, less) <= most(jokes, count, more)
+
+  if count == 0 { return }
+  used = jokes[count - 1].seconds
+  time_never_hurts(jokes, count - 1, less, more)
+  time_never_hurts(jokes, count - 1, less - used, more - used)
 }

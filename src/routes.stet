@@ -4,11 +4,13 @@ import server/http
 import ./account
 import ./account_mail
 import ./history
+import ./home
 import ./jokes
 import ./lineups
 import ./people
 import ./reset
 import ./scores
+import ./speeches
 import ./state { database }
 import ./tryouts
 
@@ -29,6 +31,8 @@ pub fn add(edit router: backend.Router) {
   tryouts.add_routes(edit router)
   lineups.add_routes(edit router)
   scores.add_routes(edit router)
+  speeches.add_routes(edit router)
+  home.add_routes(edit router)
   backend.add_sign_out(edit router, database)
   router.background(() => account_mail.send_codes(database))
   router.background(() => account_mail.send_links(database))

@@ -97,6 +97,11 @@ pub ByTryout is store.Indexes<(Text, Text), Private<Entry>> {
   fn add_keys(edit self, key: (Text, Text), _entry: Private<Entry>) { @tryout.add(key.1) }
 }
 
+pub type Slot = Int where 1 <= it <= 1_800
+
+// The speech itself isn't saved, but worked out afresh, so that it can't be out of date.
+pub data Debut { slot: Slot = 300 }
+
 // The owner of each private row is the speaker whose material it is.
 pub type State {
   // By user id. Show these to others, and not email addresses.
@@ -107,6 +112,9 @@ pub type State {
   // These two are by joke and tryout, so a joke can't have two scores from one tryout.
   pub entries: store.Table<(Text, Text), Private<Entry>, store.InMemory, ByTryout> = store.Table(),
   pub scores: store.Table<(Text, Text), Private<Score>> = store.Table(),
+
+  // By speaker.
+  pub debuts: store.Table<Text, Private<Debut>> = store.Table(),
 }
 
 pub State is store.Tables
@@ -131,7 +139,7 @@ pub State is saved_state.Stored {
   // This runs after every change, whichever mutation or sign-up made it. If a rule is broken,
   // nothing is saved. Each `proved require` shows that no mutation can break its rule.
   fn rules(before: State, after: State, edit tx: saved_state.Tx) {
-    State { names, jokes, tryouts, entries, scores } = after
+    State { names, jokes, tryouts, entries, scores, debuts } = after
     is_coach = tx.role >= Role.coach.rank()
 
     only_own_name = names.all_changes(before.names, (member_id, _, _) => member_id == tx.user_id)
@@ -176,6 +184,9 @@ pub State is saved_state.Stored {
     })
 
     tx.guard_rule("no tryout is scored before its day", none_in_advance)
+
+    only_own_debut = debuts.all_changes(before.debuts, (id, _, _) => id == tx.user_id)
+    tx.guard_rule("a speaker changes only their own debut", only_own_debut or is_coach)
   }
 
   // These say how rows agree with one another, and are also tested when a new release starts.

@@ -11,6 +11,7 @@ import ./notebook_screen
 import ./people_screen
 import ./reset_screens
 import ./sign_in { SignInForm }
+import ./speech_screen
 import ./tryout_screen
 
 // The page's settings, which an ordinary app leaves as they are.

@@ -1,4 +1,10 @@
-// The first screen.
+// The first screen, which is the person's own speech.
+import ../../src/home
 import ./layout { Shell }
+import ./speech_screen { SpeechOverview }
 
-view Home() at "/" in Shell { <h1>"Kölle Alaaf!"</h1> }
+view Home() at "/" in Shell {
+  live speech = await Server.home.overview()
+
+  <SpeechOverview speech={@speech}/>
+}

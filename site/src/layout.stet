@@ -38,6 +38,9 @@ pub view Shell(children: view()) in Layout {
     <header>
       <a class="brand" href="/"><Icon name={icons.drama}/>"Tried on Three Rooms"</a>
       <nav>
+        <a href="/" aria-current={if @path.is_empty() { "page" }}>
+          <Icon name={icons.mic_vocal}/>"My speech"
+        </a>
         <a href="/speakers/{@me.id}/jokes" aria-current={if @path.get(1) == @me.id { "page" }}>
           <Icon name={icons.notebook_pen}/>"My jokes"
         </a>

@@ -1,0 +1,67 @@
+// A speaker's suggested speech, and the slot that it has to fit.
+import calls { Edit }
+import server/backend { User }
+import server/private_rows { Private }
+import ./access { Speaker }
+import ./jokes { ListedJoke }
+import ./state { Slot, State }
+import ./suggestion
+
+// `laughter` is the sum of the running order's medians, in half points. The reserves are the proven
+// jokes that weren't picked.
+pub data Speech {
+  speaker: Speaker,
+  slot: Length,
+  running_order: List<ListedJoke>,
+  seconds: Int,
+  spare_seconds: Int,
+  laughter: Int,
+  reserves: List<ListedJoke>,
+  promising: List<ListedJoke>,
+  unheard: List<ListedJoke>,
+}
+
+pub type Minutes = Int where 0 <= it <= 30, "Enter from 0 to 30 minutes."
+pub type OddSeconds = Int where 0 <= it <= 59, "Enter from 0 to 59 seconds."
+
+// A slot, as it's typed.
+pub data Length { minutes: Minutes, seconds: OddSeconds }
+
+fn Length.new(slot: Slot) -> Length { Length { minutes: slot / 60, seconds: slot % 60 } }
+
+export query suggested(user: User, db: State, speaker_id: Text) -> Speech {
+  debut = access.debut(db, user, speaker_id)
+  all = jokes.listed(db, user, speaker_id)
+  running_order = suggestion.arrange(suggestion.pick(all, debut.slot))
+  seconds = running_order.sum(suggestion.seconds)
+  others = best_first(all.filter(joke => not running_order.any(picked => picked.id == joke.id)))
+  Speech {
+    speaker: access.speaker(db, user, speaker_id),
+    slot: Length(debut.slot),
+    running_order,
+    seconds,
+    spare_seconds: debut.slot - seconds,
+    laughter: running_order.sum(joke => Int(suggestion.worth(joke))),
+    reserves: others.filter(joke => joke.verdict.standing is :proven),
+    promising: others.filter(joke => joke.verdict.standing is :promising),
+    unheard: others.filter(joke => joke.verdict.standing is :unheard),
+  }
+}
+
+fn best_first(listed: [ListedJoke]) -> List<ListedJoke> {
+  listed.sorted_by(joke => (-(joke.verdict.median else 0), -joke.verdict.hearings))
+}
+
+export mutation set_slot(
+  user: User,
+  edit db: State,
+  speaker_id: Text,
+  typed: Edit<Length>,
+) -> Length {
+  var debut = access.debut(db, user, speaker_id)
+  length = typed.over(Length(debut.slot))
+  debut.slot = Slot.of(60 * length.minutes + length.seconds)
+    else fail calls.invalid("A slot lasts from one second to 30 minutes.")
+  db.debuts.put(speaker_id, Private(speaker_id, debut))
+  length
+}

@@ -1,0 +1,101 @@
+import test_tabs { BrowserTab, css }
+import server/scenarios { TestClient, wait }
+import ../share/laughter { Laughter }
+import ./account { joined, signed_in }
+import ./jokes { id_of, reword, write_joke }
+import ./main { play }
+import ./scores { hear, three_past_tryouts }
+import ./state { RunningTime, Title }
+
+with scenarios
+
+data Sample { title: Title, seconds: RunningTime, scores: List<Laughter> }
+
+// In five minutes, the best are Tram, Dom and Rhine, for 12 points in 4:50. Going by the mean would
+// pick Bützje in place of Dom, and ignoring the tryouts would pick Kamelle.
+const samples: List<Sample> = [
+  Sample { title: "Tram", seconds: 100, scores: [5, 5, 4] },
+  Sample { title: "Dom", seconds: 120, scores: [4, 0, 4] },
+  Sample { title: "Rhine", seconds: 70, scores: [3, 3, 3] },
+  Sample { title: "Bützje", seconds: 125, scores: [3, 5, 3] },
+  Sample { title: "Köbes", seconds: 5, scores: [3] },
+  Sample { title: "Kamelle", seconds: 5, scores: [5, 4] },
+  Sample { title: "Alt", seconds: 5, scores: [2, 3] },
+  Sample { title: "Nubbel", seconds: 5, scores: [] },
+]
+
+// Returns the jokes' ids, in the order of `samples`.
+pub fn rehearse_samples(speaker: TestClient, coach: TestClient) -> List<Text> {
+  rooms = three_past_tryouts(coach)
+  samples.map(sample => {
+    id = write_joke(speaker, sample.title, sample.seconds)
+    for room, score in sample.scores { hear(coach, rooms[room], id, score) }
+    id
+  })
+}
+
+fn type_slot(tab: BrowserTab, minutes: Str, seconds: Str) {
+  tab.click("Change slot")
+  tab.type("Minutes", minutes)
+  tab.type("Seconds", seconds)
+  tab.click("Save slot")
+}
+
+test "a speaker sees the best speech for their slot, and what needs another airing" with test_tabs {
+  play(() => {
+    ann = joined("ann")
+    _ = rehearse_samples(ann, signed_in("admin"))
+    tab = ann.open_tab("/")
+    expect tab.texts(css("dd")) == ["5:00", "4:50", "0:10", "12"]
+    expect tab.texts(css("#order a")) == ["Dom", "Rhine", "Tram"]
+    expect tab.texts(css("#order .time")) == ["0:00 to 2:00", "2:00 to 3:10", "3:10 to 4:50"]
+    expect tab.texts(css("#order .meter")) == ["4", "3", "5"]
+    expect tab.texts(css("#promising a")) == ["Kamelle", "Köbes"]
+    expect tab.texts(css("#promising .meter")) == ["4.5", "3"]
+    expect tab.texts(css("#unheard a")) == ["Nubbel"]
+    expect tab.texts(css("#reserves a")) == ["Bützje"]
+    expect tab.attribute(css(".bar[title=Dom]"), "style") == "width: 40%; height: 80%;"
+  })
+}
+
+test "the speech follows the slot, to the second" with test_tabs {
+  play(() => {
+    ann = joined("ann")
+    _ = rehearse_samples(ann, signed_in("admin"))
+    tab = ann.open_tab("/")
+    type_slot(tab, "4", "50")
+    expect tab.texts(css("dd")) == ["4:50", "4:50", "0:00", "12"]
+    type_slot(tab, "4", "49")
+    expect tab.texts(css("dd")) == ["4:49", "3:40", "1:09", "9"]
+    type_slot(tab, "1", "9")
+    expect tab.is_visible("No proven joke both fits the slot and gets a laugh.")
+    type_slot(tab, "30", "1")
+    expect tab.is_visible("A slot lasts from one second to 30 minutes.")
+  })
+}
+
+test "a reworded joke leaves the speech, on the coach's open screen too" with test_tabs {
+  play(() => {
+    (ann, coach) = (joined("ann"), signed_in("admin"))
+    ids = rehearse_samples(ann, coach)
+    tab = coach.open_tab("/speakers/{id_of(ann)}")
+    reword(ann, ids[0], "It's early.")
+    wait(15s)
+
+    // The other three run for 5:15. Rhine is worth as much as Bützje, and is shorter.
+    expect tab.texts(css("#order a")) == ["Rhine", "Dom"]
+    expect tab.texts(css("#unheard a")) == ["Tram", "Nubbel"]
+  })
+}
+
+test "a coach can set a speaker's slot, but another speaker can't, or see their speech" {
+  play(() => {
+    (ann, bo) = (joined("ann"), joined("bo"))
+    setting = Server.speeches.set_slot(id_of(ann), Edit.of(Length(300), Length(660)))
+    asking = Server.speeches.suggested(id_of(ann))
+    expect bo.send(setting) fails e and e.kind is :not_found
+    expect bo.send(asking) fails e and e.kind is :not_found
+    _ = signed_in("admin").send(setting)
+    expect ann.send(asking).slot == Length { minutes: 11, seconds: 0 }
+  })
+}
