@@ -1,10 +1,14 @@
-// The first screen, which is the person's own speech.
+// The first screen.
 import ../../src/home
 import ./layout { Shell }
+import ./roster { Roster }
 import ./speech_screen { SpeechOverview }
 
 view Home() at "/" in Shell {
-  live speech = await Server.home.overview()
+  live overview = await Server.home.overview()
 
-  <SpeechOverview speech={@speech}/>
+  match @overview {
+    :speech(speech) => <SpeechOverview speech={speech}/>
+    :roster(speakers) => <Roster speakers={speakers}/>
+  }
 }

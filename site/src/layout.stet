@@ -39,7 +39,7 @@ pub view Shell(children: view()) in Layout {
       <a class="brand" href="/"><Icon name={icons.drama}/>"Tried on Three Rooms"</a>
       <nav>
         <a href="/" aria-current={if @path.is_empty() { "page" }}>
-          <Icon name={icons.mic_vocal}/>"My speech"
+          <Icon name={icons.mic_vocal}/>if @me.is_coach { "The class" } else { "My speech" }
         </a>
         <a href="/speakers/{@me.id}/jokes" aria-current={if @path.get(1) == @me.id { "page" }}>
           <Icon name={icons.notebook_pen}/>"My jokes"

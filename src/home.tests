@@ -1,0 +1,29 @@
+import test_tabs { css }
+import server/scenarios
+import ./account { joined, signed_in }
+import ./jokes { write_joke }
+import ./main { play }
+import ./speeches { rehearse_samples }
+
+with scenarios
+
+test "a coach sees how far along each speaker is, and opens their speech" with test_tabs {
+  play(() => {
+    coach = signed_in("admin")
+    _ = write_joke(joined("bo"), "FC")
+    _ = rehearse_samples(joined("ann"), coach)
+    tab = coach.open_tab("/")
+    expect tab.texts(css(".row-link")) == ["ann", "bo"]
+    expect tab.texts(css("td + td"))
+      == ["4", "2", "12", "4:50 of 5:00", "0", "0", "0", "0:00 of 5:00"]
+    tab.click("ann")
+    expect tab.texts(css("#order a")) == ["Dom", "Rhine", "Tram"]
+  })
+}
+
+test "in a new school, the first screens say what comes next" with test_tabs {
+  play(() => {
+    expect joined("ann").open_tab("/").is_visible("Write some jokes")
+    expect signed_in("admin").open_tab("/").has_text(css(".empty"), "Speakers appear here")
+  })
+}
