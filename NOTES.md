@@ -39,4 +39,4 @@ The rules:
 - A scored joke can't be taken off that line-up, and a tryout with scores can't be moved or called off. Deleting a joke deletes its scores.
 - Of two speeches with the same laughter, the shorter is suggested. So a proven joke with a median of 0 is never in one.
 - A slot lasts up to 30 minutes, and no time is allowed for applause between jokes.
-- The second best joke opens a speech, and the rest build up to the best.
+- The second best joke opens a speech, and the rest build up to the best. Once a speaker has dragged their jokes into an order, any that are picked later go at the end.

@@ -13,6 +13,7 @@ pub data Speech {
   speaker: Speaker,
   slot: Length,
   running_order: List<ListedJoke>,
+  has_own_order: Bool,
   seconds: Int,
   spare_seconds: Int,
   laughter: Int,
@@ -32,13 +33,14 @@ fn Length.new(slot: Slot) -> Length { Length { minutes: slot / 60, seconds: slot
 export query suggested(user: User, db: State, speaker_id: Text) -> Speech {
   debut = access.debut(db, user, speaker_id)
   all = jokes.listed(db, user, speaker_id)
-  running_order = suggestion.arrange(suggestion.pick(all, debut.slot))
+  running_order = suggestion.arrange(suggestion.pick(all, debut.slot), debut.order)
   seconds = running_order.sum(suggestion.seconds)
   others = best_first(all.filter(joke => not running_order.any(picked => picked.id == joke.id)))
   Speech {
     speaker: access.speaker(db, user, speaker_id),
     slot: Length(debut.slot),
     running_order,
+    has_own_order: not debut.order.is_empty(),
     seconds,
     spare_seconds: debut.slot - seconds,
     laughter: running_order.sum(joke => Int(suggestion.worth(joke))),
@@ -64,4 +66,12 @@ export mutation set_slot(
     else fail calls.invalid("A slot lasts from one second to 30 minutes.")
   db.debuts.put(speaker_id, Private(speaker_id, debut))
   length
+}
+
+// An empty order goes back to the suggested one.
+export mutation set_order(user: User, edit db: State, order: List<Text>) {
+  var debut = access.debut(db, user, user.id)
+  own_ids = access.jokes_of(db, user, user.id).keys()
+  debut.order = own_ids.filter(id => order.has(id)).sorted_by(id => order.find(id) else never)
+  db.debuts.put(user.id, Private(user.id, debut))
 }

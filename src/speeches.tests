@@ -99,3 +99,30 @@ test "a coach can set a speaker's slot, but another speaker can't, or see their 
     expect ann.send(asking).slot == Length { minutes: 11, seconds: 0 }
   })
 }
+
+test "a speaker reorders their speech, reads its script, and resets the order" with test_tabs {
+  play(() => {
+    ann = joined("ann")
+    _ = rehearse_samples(ann, signed_in("admin"))
+    tab = ann.open_tab("/")
+    tab.click(css("#order li:first-child button"))
+    for key in ["down", "down", "enter"] { tab.press(key) }
+    expect tab.texts(css("#order .time")) == ["0:00 to 1:10", "1:10 to 2:50", "2:50 to 4:50"]
+    tab.click("Read the script")
+    expect tab.texts(css("h2")) == ["1. Rhine", "2. Tram", "3. Dom"]
+    expect tab.is_visible("The one about Rhine.") and tab.is_visible("3 jokes · 4:50")
+    tab.click("Back")
+    tab.click("Reset order")
+    expect tab.texts(css("#order a")) == ["Dom", "Rhine", "Tram"]
+  })
+}
+
+test "an order can't repeat a joke, or bring in one that wasn't picked" {
+  play(() => {
+    ann = joined("ann")
+    ids = rehearse_samples(ann, signed_in("admin"))
+    ann.send(Server.speeches.set_order([ids[5], ids[0], ids[0], "nonsense", ids[3]]))
+    speech = ann.send(Server.speeches.suggested(id_of(ann)))
+    expect speech.running_order.map(joke => joke.title) == ["Tram", "Dom", "Rhine"]
+  })
+}

@@ -100,7 +100,8 @@ pub ByTryout is store.Indexes<(Text, Text), Private<Entry>> {
 pub type Slot = Int where 1 <= it <= 1_800
 
 // The speech itself isn't saved, but worked out afresh, so that it can't be out of date.
-pub data Debut { slot: Slot = 300 }
+// `order` has the ids of jokes as the speaker arranged them, and is empty if they haven't.
+pub data Debut { slot: Slot = 300, order: List<Text> = [] }
 
 // The owner of each private row is the speaker whose material it is.
 pub type State {

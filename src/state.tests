@@ -116,3 +116,9 @@ test "no entry or score is left without what it belongs to" {
   expect not is_allowed("cy", coach, db => db.tryouts.remove("tomorrow"))
   expect not is_allowed("cy", coach, db => db.scores.put(("tram", "today"), anns_score(5)))
 }
+
+test "only its speaker or a coach can change a debut" {
+  (user_id, role) = each(("ann", speaker), ("bo", speaker), ("cy", coach))
+  debut = Private("ann", Debut { slot: 60 })
+  expect is_allowed(user_id, role, db => db.debuts.put("ann", debut)) == (user_id != "bo")
+}

@@ -21,13 +21,14 @@ pub fn worth(joke: ListedJoke) -> Halves {
 
 pub fn seconds(joke: ListedJoke) -> Int { joke.seconds }
 
-// The second best joke opens, to win the room. The rest build up to the best, which closes.
-pub fn arrange(picked: [ListedJoke]) -> List<ListedJoke> {
+// Puts the jokes in the speaker's own order, followed by any that they haven't placed. With no such
+// order, the second best joke opens, to win the room, and the rest build up to the best.
+pub fn arrange(picked: [ListedJoke], own_order: [Text]) -> List<ListedJoke> {
   claim is_permutation(result, picked)
 
   rising = picked.sorted_by(worth)
   opener = rising.get(rising.size - 2)?.id
-  rising.sorted_by(joke => joke.id != opener)
+  rising.sorted_by(joke => (own_order.find(joke.id) else own_order.size, joke.id != opener))
 }
 
 spec fn has_no_repeats(jokes: [ListedJoke]) -> Bool {

@@ -10,6 +10,7 @@ import ./layout { Layout }
 import ./notebook_screen
 import ./people_screen
 import ./reset_screens
+import ./script_screen
 import ./sign_in { SignInForm }
 import ./speech_screen
 import ./tryout_screen

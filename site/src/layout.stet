@@ -41,7 +41,10 @@ pub view Shell(children: view()) in Layout {
         <a href="/" aria-current={if @path.is_empty() { "page" }}>
           <Icon name={icons.mic_vocal}/>if @me.is_coach { "The class" } else { "My speech" }
         </a>
-        <a href="/speakers/{@me.id}/jokes" aria-current={if @path.get(1) == @me.id { "page" }}>
+        <a
+          href="/speakers/{@me.id}/jokes"
+          aria-current={if @path.get(1) == @me.id and @path.get(2) == "jokes" { "page" }}
+        >
           <Icon name={icons.notebook_pen}/>"My jokes"
         </a>
         <a href="/tryouts" aria-current={if @path.first() == "tryouts" { "page" }}>

@@ -29,6 +29,9 @@ pub view SpeechOverview(speech: Speech) {
       <a class="button" href="/speakers/{@speaker.id}/jokes">"All jokes"</a>
     }
     <button on.click={@is_setting_slot = true}>"Change slot"</button>
+    if not speech.running_order.is_empty() {
+      <a class="button primary" href="/speakers/{@speaker.id}/script">"Read the script"</a>
+    }
   </header>
   <dl class="stats">
     <div><dt>"Slot"</dt><dd>{clock(speech.seconds + speech.spare_seconds)}</dd></div>
