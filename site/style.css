@@ -9,12 +9,26 @@
   --gold-edge: #b5830d;
 }
 
+/* A string of bunting hangs across the top of each screen. */
+@media screen {
+  main.flow { position: relative; padding-top: 3rem }
+  main.flow::before {
+    content: "";
+    position: absolute;
+    inset: 0 0 auto;
+    height: 1rem;
+    background: repeating-linear-gradient(90deg, var(--primary) 0 1.5rem, var(--gold) 0 3rem);
+    mask: conic-gradient(from -32deg at 50% 100%, #000 64deg, transparent 0) 0 0 / 1.5rem 100%;
+  }
+}
+
+.joke-search { width: min(100%, 28rem) }
 dialog.roomy { width: 36rem }
 .time { font-variant-numeric: tabular-nums }
 .excerpt { display: -webkit-box; -webkit-box-orient: vertical; -webkit-line-clamp: 1; overflow: hidden; color: var(--muted-foreground); font-weight: 400 }
 
 /* A joke's text */
-.words { font-family: var(--font-heading); white-space: pre-line; overflow-wrap: anywhere }
+.words { font-family: var(--font-heading); font-size: 1.08rem; white-space: pre-line; overflow-wrap: anywhere }
 .on-stage { max-width: none; padding: 1.5rem 1.75rem; font-size: 1.3rem; line-height: 1.5; background: var(--selected); border-radius: var(--radius) }
 
 /* Signing in */

@@ -11,9 +11,9 @@ import ./notebook_screen
 import ./people_screen
 import ./reset_screens
 import ./script_screen
-import ./sign_in { SignInForm }
 import ./speech_screen
 import ./tryout_screen
+import ./welcome { Welcome }
 
 // The page's settings, which an ordinary app leaves as they are.
 const config = site.Config {}
@@ -24,7 +24,7 @@ view ErrorPage(error: CallError) at else in Layout {
   <main class="flow">
     // If a session has just ended, the layout is already offering a sign-in.
     if error.kind is :signed_out and not Server.session_ended {
-      <SignInForm/>
+      <Welcome/>
     } else {
       <h1>{error.message}</h1>
       <a href="/">"Back to the start"</a>

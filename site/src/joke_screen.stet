@@ -103,7 +103,7 @@ view Hearings(hearings: List<Hearing>) {
 }
 
 view EarlierWording(version: Version, next_words: Str) {
-  <article class="card stack earlier">
+  <div class="card stack earlier">
     <h3>"Wording {version.number}, from {locale.date(version.written_on)}"</h3>
     <p class="words">{version.words}</p>
     <Hearings hearings={version.hearings}/>
@@ -114,5 +114,5 @@ view EarlierWording(version: Version, next_words: Str) {
         after={prose_diff.from_text(next_words)}
       />
     </details>
-  </article>
+  </div>
 }

@@ -42,6 +42,7 @@ pub view JokeSearch(tryout_id: Text, spares: List<Spare>) {
   }
 
   <combobox.Combobox
+    class="joke-search"
     aria-label="Add a joke"
     placeholder="Add a joke, by its title or its speaker"
     text={@typed}

@@ -37,11 +37,14 @@ pub view SpeechOverview(speech: Speech) {
     <div><dt>"Slot"</dt><dd>{clock(speech.seconds + speech.spare_seconds)}</dd></div>
     <div><dt>"Running time"</dt><dd>{clock(speech.seconds)}</dd></div>
     <div><dt>"To spare"</dt><dd>{clock(speech.spare_seconds)}</dd></div>
-    <div><dt>"Laughter points"</dt><dd>{points(speech.laughter)}</dd></div>
+    <div>
+      <dt>"Laughter points"</dt>
+      <dd title="The sum of the jokes' medians">{points(speech.laughter)}</dd>
+    </div>
   </dl>
   if not speech.running_order.is_empty() { <Timeline speech={speech}/> }
   <div class="columns">
-    <section class="wide">
+    <section>
       if speech.running_order.is_empty() {
         <NoSpeechYet speech={speech}/>
       } else {
