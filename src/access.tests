@@ -1,18 +1,20 @@
+import calls { Edit, Seen }
 import server/access_test { Customer }
-import server/scenarios { TestClient, anonymous }
+import server/scenarios { Reply, TestClient, anonymous }
 import server/two_worlds
+import ../share/laughter { Laughter }
 import ./account { joined, signed_in }
-import ./jokes { write_joke }
+import ./jokes { Details, details_of, id_of, write_joke }
 import ./lineups
 import ./main { play }
 import ./people { invited }
-import ./scores { hear }
-import ./state { Room }
-import ./tryouts { plan_tryout }
+import ./scores { Mark, hear, three_past_tryouts }
+import ./speeches { Length }
+import ./state { Room, Title }
+import ./tryouts { evening, plan_tryout }
 
-// This fails if a user can see or change what's another's, or use what's only for staff. It finds
-// each export by itself, so keep it when you replace the example. If the app is meant to share
-// something, list that here.
+// This fails if a speaker can see or change what's another's, or use what's only for coaches. It
+// finds each export by itself.
 test "each route keeps users apart" with scenarios {
   set_time_limit(5m)
   access_test.run(play, set_up_users, [
@@ -27,9 +29,8 @@ test "each route keeps users apart" with scenarios {
 }
 
 // The test above lets a `:shared` route send anything. This one plays a scene twice, changing only
-// a secret, and fails if any route then sends an outsider something different. Copy it for each
-// thing that your app hides, such as a private title or a bid.
-test "only staff can tell what a member's email address is" with scenarios {
+// a secret, and fails if any route then sends an outsider something different.
+test "only coaches can tell what a speaker's email address is" with scenarios {
   set_time_limit(5m)
   two_worlds.run(play, worlds => {
     (admin, (bo, _)) = (signed_in("admin"), invited("bo"))
@@ -39,6 +40,56 @@ test "only staff can tell what a member's email address is" with scenarios {
       () => admin.post_call(Server.people.invite("Ann", "ann@example.com", :speaker)),
       () => admin.post_call(Server.people.invite("Ann", "amy@example.com", :speaker)),
     )
+    for outsider in [bo, anonymous()] { try_planning(outsider, "no-such-tryout") }
+  })
+}
+
+test "nothing that another speaker reads or does reveals a joke, its scores or a slot"
+    with scenarios {
+  set_time_limit(5m)
+  two_worlds.run(play, worlds => {
+    (ann, bo, coach) = (joined("ann"), joined("bo"), signed_in("admin"))
+    rooms = three_past_tryouts(coach)
+    hear(coach, rooms[0], write_joke(bo, "FC"), 3)
+    _ = worlds.secretly_either(
+      owner: ann,
+      outsiders: [bo, anonymous()],
+      () => prepare_debut(ann, coach, rooms, "Tram", 5),
+      () => prepare_debut(ann, coach, rooms, "Dome", 1),
+    )
+    for outsider in [bo, anonymous()] { try_planning(outsider, rooms[0]) }
+  })
+}
+
+fn prepare_debut(
+  speaker: TestClient,
+  coach: TestClient,
+  rooms: [Text],
+  title: Title,
+  score: Laughter,
+) -> Reply {
+  joke = write_joke(speaker, title, 30 + score)
+  for room in rooms { hear(coach, room, joke, score) }
+  _ = coach.send(Server.scores.set_remark(rooms[0], joke, Edit.of("", "More {title}!")))
+  slot = Edit.of(Length { minutes: 5, seconds: 0 }, Length { minutes: 6, seconds: score })
+  speaker.post_call(Server.speeches.set_slot(id_of(speaker), slot))
+}
+
+// two_worlds can't make up arguments for these calls.
+fn try_planning(outsider: TestClient, tryout: Str) {
+  keller = evening("Keller", -9)
+  _ = outsider.post_call(Server.tryouts.plan(keller))
+  _ = outsider.post_call(Server.tryouts.change(tryout, Edit.of(keller, evening("Keller", 1))))
+  _ = outsider.post_call(Server.tryouts.call_off(tryout, Seen.of(keller)))
+}
+
+test "a coach who is made a speaker again loses sight of others' jokes at once" with scenarios {
+  play(() => {
+    (cy, cy_id) = invited("cy", :coach)
+    tram = write_joke(joined("ann"), "Tram")
+    expect details_of(cy, tram).title == "Tram"
+    signed_in("admin").send(Server.people.set_role(cy_id, :speaker))
+    expect details_of(cy, tram) fails e and e.kind is :not_found
   })
 }
 

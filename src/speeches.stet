@@ -31,6 +31,14 @@ pub data Length { minutes: Minutes, seconds: OddSeconds }
 fn Length.new(slot: Slot) -> Length { Length { minutes: slot / 60, seconds: slot % 60 } }
 
 export query suggested(user: User, db: State, speaker_id: Text) -> Speech {
+  claim if succeeds {
+    result.running_order.sum(suggestion.seconds) <= 60 * result.slot.minutes + result.slot.seconds
+  }
+
+  claim if succeeds {
+    every joke in result.running_order { joke.verdict.standing is :proven }
+  }
+
   debut = access.debut(db, user, speaker_id)
   all = jokes.listed(db, user, speaker_id)
   running_order = suggestion.arrange(suggestion.pick(all, debut.slot), debut.order)
