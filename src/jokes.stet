@@ -7,6 +7,9 @@ import ../share/laughter { Verdict }
 import ./access { Speaker }
 import ./state { Joke, RunningTime, State, Title, Wording, Words }
 
+// A coach's screens go through everyone's jokes, so one account mustn't be able to bog them down.
+const max_jokes = 300
+
 // What a speaker types.
 pub data Details { title: Title, words: Words, seconds: RunningTime }
 
@@ -47,6 +50,10 @@ export query notebook(user: User, db: State, speaker_id: Text) -> Notebook {
 }
 
 export mutation add(user: User, edit db: State, edit tx: Tx, details: Details) -> Text {
+  if db.jokes.count_by(it => it.speaker, user.id) >= max_jokes {
+    fail calls.invalid("You can keep up to {max_jokes} jokes. Delete one to make room.")
+  }
+
   Details { title, words, seconds } = details
   wording = Wording { words, written_at: tx.now }
   id = tx.new_id()

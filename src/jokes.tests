@@ -1,8 +1,9 @@
 import test_tabs { BrowserTab, css, open_tab }
 import server/scenarios { TestClient, anonymous }
 import ./account { join_by_form, joined, signed_in }
-import ./main { play }
 import ./history
+import ./main { play }
+import ./speeches
 
 pub fn id_of(person: TestClient) -> Text { person.send(Server.account.me()).id }
 
@@ -128,5 +129,16 @@ test "a coach can read a joke but not change it, and another speaker can do neit
     expect bo.send(deleting) fails e and e.kind is :not_found
     expect bo.open_tab("/jokes/{tram}")
       .is_visible("That joke has been deleted, or isn't yours to see.")
+  })
+}
+
+test "a full notebook takes no more jokes, and still gives a speech" with scenarios {
+  set_time_limit(2m)
+  play(() => {
+    ann = joined("ann")
+    for _ in 0..300 { _ = write_joke(ann, "Tram") }
+    expect write_joke(ann, "Dom") fails e and e.message.contains("up to 300 jokes")
+    expect ann.send(Server.speeches.suggested(id_of(ann))).unheard.size == 300
+    _ = write_joke(joined("bo"), "Dom")
   })
 }
