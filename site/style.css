@@ -11,11 +11,12 @@
 
 /* A string of bunting hangs across the top of each screen. */
 @media screen {
-  main.flow { position: relative; padding-top: 3rem }
+  main.flow { padding-top: 3rem }
   main.flow::before {
     content: "";
     position: absolute;
-    inset: 0 0 auto;
+    inset-inline: 0;
+    margin-top: -3rem;
     height: 1rem;
     background: repeating-linear-gradient(90deg, var(--primary) 0 1.5rem, var(--gold) 0 3rem);
     mask: conic-gradient(from -32deg at 50% 100%, #000 64deg, transparent 0) 0 0 / 1.5rem 100%;
