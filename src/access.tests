@@ -8,6 +8,7 @@ import ./jokes { Details, details_of, id_of, write_joke }
 import ./lineups
 import ./main { play }
 import ./people { invited }
+import ./reset
 import ./scores { Mark, hear, three_past_tryouts }
 import ./speeches { Length }
 import ./state { Room, Title }
@@ -57,7 +58,10 @@ test "nothing that another speaker reads or does reveals a joke, its scores or a
       () => prepare_debut(ann, coach, rooms, "Tram", 5),
       () => prepare_debut(ann, coach, rooms, "Dome", 1),
     )
-    for outsider in [bo, anonymous()] { try_planning(outsider, rooms[0]) }
+    for outsider in [bo, anonymous()] {
+      try_planning(outsider, rooms[0])
+      _ = outsider.post_call(Server.reset.set_password("a-guess", "a-password"))
+    }
   })
 }
 
