@@ -40,3 +40,4 @@ The rules:
 - Of two speeches with the same laughter, the shorter is suggested. So a proven joke with a median of 0 is never in one.
 - A slot lasts up to 30 minutes, and no time is allowed for applause between jokes.
 - The second best joke opens a speech, and the rest build up to the best. Once a speaker has dragged their jokes into an order, any that are picked later go at the end.
+- The coaches' table of the class lists everyone who has written a joke.
