@@ -1,10 +1,11 @@
 import calls { Edit, Seen }
 import server/access_test { Customer }
-import server/scenarios { Reply, TestClient, anonymous }
+import server/scenarios { Reply, TestClient, anonymous, checkpoint }
 import server/two_worlds
 import ../share/laughter { Laughter }
-import ./account { joined, signed_in }
-import ./jokes { Details, details_of, id_of, write_joke }
+import ./account { joined, mailed_code, signed_in }
+import ./history
+import ./jokes { Details, details_of, id_of, reword, write_joke }
 import ./lineups
 import ./main { play }
 import ./people { invited }
@@ -50,6 +51,7 @@ test "nothing that another speaker reads or does reveals a joke, its scores or a
   set_time_limit(5m)
   two_worlds.run(play, worlds => {
     (ann, bo, coach) = (joined("ann"), joined("bo"), signed_in("admin"))
+    _ = joined("cy")
     rooms = three_past_tryouts(coach)
     hear(coach, rooms[0], write_joke(bo, "FC"), 3)
     _ = worlds.secretly_either(
@@ -60,7 +62,7 @@ test "nothing that another speaker reads or does reveals a joke, its scores or a
     )
     for outsider in [bo, anonymous()] {
       try_planning(outsider, rooms[0])
-      _ = outsider.post_call(Server.reset.set_password("a-guess", "a-password"))
+      try_resetting(outsider)
     }
   })
 }
@@ -79,12 +81,61 @@ fn prepare_debut(
   speaker.post_call(Server.speeches.set_slot(id_of(speaker), slot))
 }
 
+// Here the worlds differ in whether there's any material, so a count would tell them apart.
+test "another speaker can't tell whether a speaker has any material at all" with scenarios {
+  set_time_limit(5m)
+  two_worlds.run(play, worlds => {
+    (ann, bo, coach) = (joined("ann"), joined("bo"), signed_in("admin"))
+    _ = joined("cy")
+    (rooms, tonight) = (three_past_tryouts(coach), plan_tryout(coach, "Hof"))
+    fc = write_joke(bo, "FC")
+    for room in rooms { hear(coach, room, fc, 3) }
+    _ = worlds.secretly(
+      owner: ann,
+      outsiders: [bo, anonymous()],
+      () => fill_notebook(ann, coach, rooms, tonight),
+    )
+
+    // An id that's made now mustn't show how many were made before it.
+    bo.send(Server.lineups.enter(tonight, write_joke(bo, "Kölsch")))
+    _ = plan_tryout(coach, "Garten", 7)
+    for outsider in [bo, anonymous()] {
+      try_planning(outsider, rooms[0])
+      try_resetting(outsider)
+    }
+  })
+}
+
+// Gives a speaker some of each kind of material: jokes in every standing, an earlier wording,
+// entries, scores, a remark, a slot and an order.
+fn fill_notebook(speaker: TestClient, coach: TestClient, rooms: [Text], tonight: Str) -> Reply {
+  (dom, rhine, alt) =
+    (write_joke(speaker, "Dom"), write_joke(speaker, "Rhine"), write_joke(speaker, "Alt"))
+  _ = prepare_debut(speaker, coach, rooms, "Tram", 5)
+  for room in rooms { hear(coach, room, dom, 4) }
+  hear(coach, rooms[0], rhine, 4)
+  hear(coach, rooms[1], alt, 1)
+  reword(speaker, alt, "It's from Düsseldorf.")
+  speaker.send(Server.lineups.enter(tonight, alt))
+  speaker.send(Server.speeches.set_order([dom]))
+  speaker.post_call(Server.history.of_joke(dom))
+}
+
 // two_worlds can't make up arguments for these calls.
 fn try_planning(outsider: TestClient, tryout: Str) {
   keller = evening("Keller", -9)
   _ = outsider.post_call(Server.tryouts.plan(keller))
   _ = outsider.post_call(Server.tryouts.change(tryout, Edit.of(keller, evening("Keller", 1))))
   _ = outsider.post_call(Server.tryouts.call_off(tryout, Seen.of(keller)))
+}
+
+// The outsider guesses a code, and then uses a real one. That's for Cy's account, since resetting
+// their own password would sign them out.
+fn try_resetting(outsider: TestClient) {
+  _ = outsider.post_call(Server.reset.set_password("a-guess", "a-password"))
+  since = checkpoint()
+  outsider.send(Server.reset.send_link("cy@example.com"))
+  outsider.send(Server.reset.set_password(mailed_code("cy", since), "another-password"))
 }
 
 test "a coach who is made a speaker again loses sight of others' jokes at once" with scenarios {
