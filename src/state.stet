@@ -120,6 +120,26 @@ pub type State {
 
 pub State is store.Tables
 
+// Each row is filed under the speaker whose material it is, so whoever may see a joke may see all
+// of its scores. `invariants` proves that this always holds, and the claims on replies rest on it.
+pub spec fn State.is_valid(self) -> Bool {
+  entries_fit = every key: (Text, Text) {
+    if @entries.row(key) is some(entry) { @jokes.row(key.0)?.owner == entry.owner }
+  }
+
+  scores_fit = every key: (Text, Text) {
+    if @scores.row(key) is some(score) { @jokes.row(key.0)?.owner == score.owner }
+  }
+
+  debuts_fit = every id: Text {
+    if @debuts.row(id) is some(debut) { debut.owner == id }
+  }
+
+  entries_fit and scores_fit and debuts_fit
+}
+
+pub proof fn new_state_is_valid() { claim State {}.is_valid() }
+
 pub const database = saved_state.Database<State>.new()
 
 // Users sign in with an email address that they've shown is theirs. Their session is in a cookie.
@@ -192,7 +212,7 @@ pub State is saved_state.Stored {
 
   // These say how rows agree with one another, and are also tested when a new release starts.
   fn invariants(before: State, after: State, edit checks: saved_state.Checks) {
-    State { jokes, tryouts, entries, scores, .. } = after
+    State { jokes, tryouts, entries, scores, debuts, .. } = after
 
     entries_fit = entries.all_changes(before.entries, (key, _, entry) => {
       entry is none or (jokes.get(key.0)?.owner == entry?.owner and tryouts.has(key.1))
@@ -219,5 +239,17 @@ pub State is saved_state.Stored {
         (key, _, _) => entries.has(key) or not scores.has(key),
       )
     checks.guard_rule("a scored joke is on the line-up", scores_fit)
+
+    owners_stay = jokes.all_changes(
+      before.jokes,
+      (_, was, now) => was is none or now is none or was?.owner == now?.owner,
+    )
+    checks.guard_rule("a joke stays with its speaker", owners_stay)
+
+    debuts_fit =
+      debuts.all_changes(before.debuts, (id, _, debut) => debut is none or debut?.owner == id)
+    checks.guard_rule("a debut belongs to its speaker", debuts_fit)
+
+    proved require if before.is_valid() and checks.have_passed() { after.is_valid() }
   }
 }

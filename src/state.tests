@@ -122,3 +122,7 @@ test "only its speaker or a coach can change a debut" {
   debut = Private("ann", Debut { slot: 60 })
   expect is_allowed(user_id, role, db => db.debuts.put("ann", debut)) == (user_id != "bo")
 }
+
+test "a debut can't be filed under someone else, who could then read it" {
+  expect not is_allowed("cy", coach, db => db.debuts.put("ann", Private("bo", Debut {})))
+}
