@@ -70,6 +70,15 @@ spec fn nth_lowest(scores: [Laughter], n: Int) -> Int {
   range_list(0, 5).first_where(level => scores.count(score => score <= level) >= n) else 5
 }
 
+pub proof fn order_is_ignored(judged: Verdict, a: [Laughter], b: [Laughter]) {
+  require is_permutation(a, b)
+  claim judged.is_for(a) == judged.is_for(b)
+
+  prove every level in 0..=5 {
+    a.count(score => score <= level) == b.count(score => score <= level)
+  }
+}
+
 proof fn sorting_finds_nth_lowest(scores: [Laughter], sorted: [Laughter], at: Int) {
   require sorted == scores.sorted() and 0 <= at < sorted.size
   claim sorted[at] == nth_lowest(scores, at + 1)

@@ -4,6 +4,7 @@ import calls
 import unicode
 import server/backend { Staff, Tx, User }
 import server/private_rows { Private }
+import ./on_record
 import ./roles { Role }
 import ./state { Debut, Entry, Joke, Score, State, Tryout }
 
@@ -17,7 +18,8 @@ fn may_see(user: User, speaker_id: Str) -> Bool { user.id == speaker_id or is_co
 pub fn open<T>(user: User, stored: Private<T>) -> read T? {
   from stored
 
-  claim if result is not none { stored.owner == user.id or user.role > Role.speaker.rank() }
+  claim (result is not none) == on_record.may_see(user, stored.owner)
+  claim if result is not none { result == on_record.inside(stored) }
 
   if not may_see(user, stored.owner) { return none }
   stored.read(private_rows.read_as(stored.owner))
@@ -39,8 +41,23 @@ pub fn speakers(db: State, user: User) -> List<Speaker> {
 
 // A speaker's jokes by id, oldest first.
 pub fn jokes_of(db: State, user: User, speaker_id: Str) -> Map<Text, Joke> {
+  spec sees_all = on_record.may_see(user, speaker_id)
+  claim if sees_all {
+    every id: Text { result.get(id) == on_record.joke(db, speaker_id, id) }
+  }
+
+  claim sees_all or result.is_empty()
+
   var jokes = Map<Text, Joke>()
   for row in db.jokes.all_with_key(it => it.speaker, speaker_id) {
+    invariant every id: Text {
+      if sees_all and not _rest.rows_left().has(id) {
+        jokes.get(id) == on_record.joke(db, speaker_id, id)
+      }
+    }
+
+    invariant every id, found in jokes { sees_all and on_record.joke(db, speaker_id, id) == found }
+
     stored = row.value()
     if open(user, stored) is some(joke) { jokes[row.key()] = joke }
   }
@@ -84,9 +101,23 @@ pub fn score(db: State, user: User, joke_id: Str, tryout_id: Str) -> Score? {
 // The scores that one wording of a joke was given, by tryout.
 pub fn scores_of(db: State, user: User, joke_id: Str, wording_number: Int) -> Map<Text, Score> {
   claim every _, found in result { found.wording == wording_number }
+  spec sees_all = db.is_valid() and on_record.may_see_joke(db, user, joke_id)
+  claim if sees_all {
+    on_record.are_all_scores(db, joke_id, wording_number, result)
+  }
 
   var scores = Map<Text, Score>()
   for row in db.scores.all().under(joke_id) {
+    invariant every tryout_id: Text {
+      if sees_all and not _rest.rows_left().has((joke_id, tryout_id)) {
+        scores.get(tryout_id) == on_record.score(db, joke_id, wording_number, tryout_id)
+      }
+    }
+
+    invariant every tryout_id, found in scores {
+      on_record.score(db, joke_id, wording_number, tryout_id) == found
+    }
+
     stored = row.value()
     if open(user, stored) is some(given) and given.wording == wording_number {
       scores[row.key().1] = given

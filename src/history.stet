@@ -6,6 +6,7 @@ import ./access { Speaker }
 import ./account
 import ./cologne
 import ./jokes { Details }
+import ./on_record
 import ./state { State, Wording }
 import ./tryouts { Evening }
 
@@ -29,9 +30,24 @@ pub data Version {
 pub data History { speaker: Speaker, details: Details, present: Version, earlier: List<Version> }
 
 export query of_joke(user: User, db: State, id: Text) -> History {
+  claim if succeeds { on_record.may_see_joke(db, user, id) }
+  claim if succeeds and db.is_valid() {
+    on_record.joke(db, result.speaker.id, id) is some(saved)
+      and is_version(db, id, saved.earlier.size + 1, saved.wording, result.present)
+      and result.earlier.size == saved.earlier.size
+      and every i, shown in result.earlier { is_version(db, id, i + 1, saved.earlier[i], shown) }
+  }
+
   (speaker_id, joke) = access.joke(db, user, id)
   var earlier = List<Version>()
-  for index, wording in joke.earlier { earlier.push(version(db, user, id, index + 1, wording)) }
+  for index, wording in joke.earlier {
+    invariant earlier.size == index
+    invariant if db.is_valid() {
+      every i, shown in earlier { is_version(db, id, i + 1, joke.earlier[i], shown) }
+    }
+
+    earlier.push(version(db, user, id, index + 1, wording))
+  }
 
   History {
     speaker: access.speaker(db, user, speaker_id),
@@ -57,4 +73,9 @@ fn version(db: State, user: User, joke_id: Str, number: Int, wording: Wording) -
     hearings: hearings.sorted_by(it => (it.evening.day, it.evening.starts)),
     verdict: jokes.verdict_on(db, user, joke_id, number),
   }
+}
+
+// Words are shown with the verdict of the rooms that heard them.
+spec fn is_version(db: State, id: Str, number: Int, saved: Wording, shown: Version) -> Bool {
+  shown.words == saved.words and shown.verdict.is_for(on_record.scores(db, id, number))
 }

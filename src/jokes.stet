@@ -5,6 +5,7 @@ import server/backend { Tx, User }
 import server/private_rows { Private }
 import ../share/laughter { Verdict }
 import ./access { Speaker }
+import ./on_record
 import ./state { Joke, RunningTime, State, Title, Wording, Words }
 
 // A coach's screens go through everyone's jokes, so one account mustn't be able to bog them down.
@@ -30,11 +31,27 @@ pub ListedJoke is fields.Fields
 pub data Notebook { speaker: Speaker, jokes: List<ListedJoke> }
 
 pub fn verdict_on(db: State, user: User, id: Str, wording_number: Int) -> Verdict {
-  laughter.verdict(access.scores_of(db, user, id, wording_number).map((_, score) => score.laughter))
+  claim if db.is_valid() and on_record.may_see_joke(db, user, id) {
+    result.is_for(on_record.scores(db, id, wording_number))
+  }
+
+  given = access.scores_of(db, user, id, wording_number)
+  levels = given.map((_, score) => score.laughter)
+  verdict = laughter.verdict(levels)
+  proof if on_record.are_all_scores(db, id, wording_number, given) {
+    on_record.none_is_missed(db, id, wording_number, given)
+    laughter.order_is_ignored(verdict, levels, on_record.scores(db, id, wording_number))
+  }
+
+  verdict
 }
 
 // A speaker's jokes, oldest first.
 pub fn listed(db: State, user: User, speaker_id: Str) -> List<ListedJoke> {
+  claim if db.is_valid() and on_record.may_see(user, speaker_id) {
+    on_record.is_notebook(db, speaker_id, result)
+  }
+
   access.jokes_of(db, user, speaker_id).map((id, joke) => ListedJoke {
     id,
     title: joke.title,
@@ -45,6 +62,9 @@ pub fn listed(db: State, user: User, speaker_id: Str) -> List<ListedJoke> {
 }
 
 export query notebook(user: User, db: State, speaker_id: Text) -> Notebook {
+  claim succeeds == (on_record.may_see(user, speaker_id) and db.names.has(speaker_id))
+  claim if succeeds and db.is_valid() { on_record.is_notebook(db, speaker_id, result.jokes) }
+
   speaker = access.speaker(db, user, speaker_id)
   Notebook { speaker, jokes: listed(db, user, speaker_id).reversed() }
 }
