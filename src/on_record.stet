@@ -6,6 +6,7 @@ import ../share/laughter { Laughter }
 import ./jokes { ListedJoke }
 import ./roles { Role }
 import ./state { Joke, Score, State }
+import ./suggestion
 
 pub spec fn may_see(user: User, speaker_id: Str) -> Bool {
   user.id == speaker_id or user.role > Role.speaker.rank()
@@ -38,6 +39,30 @@ pub spec fn is_notebook(db: State, speaker_id: Str, shown: [ListedJoke]) -> Bool
   is_complete
     and shown.all_distinct(it => it.id)
     and shown.all(it => is_as_saved(db, speaker_id, it))
+}
+
+// It's five minutes until someone sets it.
+pub spec fn slot(db: State, speaker_id: Str) -> Int {
+  row = db.debuts.row(speaker_id) else return 300
+  inside(row)?.slot else 0
+}
+
+// Any speech that the rules allow: some of the speaker's proven jokes, in any order, that fit their
+// slot, with none told twice.
+pub spec fn is_speech(db: State, speaker_id: Str, told: [ListedJoke]) -> Bool {
+  told.all(it => is_as_saved(db, speaker_id, it) and it.verdict.hearings >= 3)
+    and told.all_distinct(it => it.id)
+    and told.sum(suggestion.seconds) <= slot(db, speaker_id)
+}
+
+pub proof fn speech_is_from_notebook(
+  db: State,
+  speaker_id: Str,
+  notebook: [ListedJoke],
+  told: [ListedJoke],
+) {
+  require is_notebook(db, speaker_id, notebook) and is_speech(db, speaker_id, told)
+  claim suggestion.is_taken_from(told, notebook)
 }
 
 pub spec fn may_see_joke(db: State, user: User, id: Str) -> Bool {

@@ -4,6 +4,7 @@ import server/backend { User }
 import server/private_rows { Private }
 import ./access { Speaker }
 import ./jokes { ListedJoke }
+import ./on_record
 import ./state { Slot, State }
 import ./suggestion
 
@@ -39,9 +40,41 @@ export query suggested(user: User, db: State, speaker_id: Text) -> Speech {
     every joke in result.running_order { joke.verdict.standing is :proven }
   }
 
+  claim if succeeds {
+    60 * result.slot.minutes + result.slot.seconds == on_record.slot(db, speaker_id)
+  }
+
+  claim if db.is_valid() {
+    succeeds == (on_record.may_see(user, speaker_id) and db.names.has(speaker_id))
+  }
+
+  claim if succeeds and db.is_valid() { on_record.is_speech(db, speaker_id, result.running_order) }
+  claim if succeeds and db.is_valid() {
+    every rival: List<ListedJoke> {
+      if on_record.is_speech(db, speaker_id, rival) {
+        suggestion.is_as_good(result.running_order, rival)
+      }
+    }
+  }
+
+  // The figures at the top of the screen are those of the running order.
+  claim if succeeds {
+    result.seconds == result.running_order.sum(suggestion.seconds)
+      and result.spare_seconds == on_record.slot(db, speaker_id) - result.seconds
+      and result.laughter == result.running_order.sum(suggestion.laughs)
+  }
+
   debut = access.debut(db, user, speaker_id)
   all = jokes.listed(db, user, speaker_id)
   running_order = suggestion.arrange(suggestion.pick(all, debut.slot), debut.order)
+  prove every rival: List<ListedJoke> {
+    if db.is_valid() and on_record.is_speech(db, speaker_id, rival) {
+      suggestion.is_taken_from(rival, all)
+    }
+  } by {
+    on_record.speech_is_from_notebook(db, speaker_id, all, rival)
+  }
+
   seconds = running_order.sum(suggestion.seconds)
   others = best_first(all.filter(joke => not running_order.any(picked => picked.id == joke.id)))
   Speech {

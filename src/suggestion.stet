@@ -9,9 +9,28 @@ pub fn pick(jokes: [ListedJoke], slot: Slot) -> List<ListedJoke> {
   claim result.sum(seconds) <= slot
   claim every joke in result { jokes.has(joke) and joke.verdict.standing is :proven }
   claim if has_no_repeats(jokes) { has_no_repeats(result) }
+  claim every joke in result { worth(joke) > 0 }
+  claim every rival: List<ListedJoke> {
+    if is_taken_from(rival, jokes) and rival.sum(seconds) <= slot { is_as_good(result, rival) }
+  }
 
-  candidates = jokes.map(joke => Candidate { seconds: joke.seconds, laughter: worth(joke) })
-  knapsack.best_choice(candidates, slot).map(position => copy jokes[position])
+  candidates = jokes.map(candidate)
+  choice = knapsack.best_choice(candidates, slot)
+  picked = choice.map(position => copy jokes[position])
+  prove picked.sum(laughs) == knapsack.laughs(candidates, choice)
+  prove picked.sum(seconds) == knapsack.length(candidates, choice)
+  prove every rival: List<ListedJoke> {
+    if is_taken_from(rival, jokes) and rival.sum(seconds) <= slot { is_as_good(picked, rival) }
+  } by {
+    most_is_a_limit(jokes, jokes.size, slot, rival)
+    most_is_a_limit(jokes, jokes.size, rival.sum(seconds), rival)
+  }
+
+  picked
+}
+
+fn candidate(joke: ListedJoke) -> Candidate {
+  Candidate { seconds: joke.seconds, laughter: worth(joke) }
 }
 
 // A joke that can't be used is worth nothing, and so is never chosen.
@@ -31,8 +50,37 @@ pub fn arrange(picked: [ListedJoke], own_order: [Text]) -> List<ListedJoke> {
   rising.sorted_by(joke => (own_order.find(joke.id) else own_order.size, joke.id != opener))
 }
 
-spec fn has_no_repeats(jokes: [ListedJoke]) -> Bool {
-  every i in 0..jokes.size {
-    every j in 0..i { jokes[i].id != jokes[j].id }
+// ## For the proofs
+
+pub spec fn has_no_repeats(jokes: [ListedJoke]) -> Bool { jokes.all_distinct(joke => joke.id) }
+
+// This doesn't call `worth`, so that a mistake there would show.
+pub spec fn laughs(joke: ListedJoke) -> Int { joke.verdict.median else 0 }
+
+// The rival gives less laughter, or the same in no less time.
+pub spec fn is_as_good(speech: [ListedJoke], rival: [ListedJoke]) -> Bool {
+  rival.sum(laughs) < speech.sum(laughs)
+    or (rival.sum(laughs) == speech.sum(laughs) and rival.sum(seconds) >= speech.sum(seconds))
+}
+
+// Any of the proven jokes, in any order, and none of them twice.
+pub spec fn is_taken_from(rival: [ListedJoke], jokes: [ListedJoke]) -> Bool {
+  has_no_repeats(rival)
+    and every joke in rival { jokes.has(joke) and joke.verdict.standing is :proven }
+}
+
+proof fn most_is_a_limit(jokes: [ListedJoke], count: Int, time: Int, rival: [ListedJoke]) {
+  require 0 <= count <= jokes.size
+    and is_taken_from(rival, jokes[..count])
+    and rival.sum(seconds) <= time
+  claim rival.sum(laughs) <= knapsack.most(jokes.map(candidate), count, time)
+
+  if count == 0 { return }
+  last = jokes[count - 1]
+  if rival.find(last) is some(at) {
+    distinct_without(rival, at, joke => joke.id)
+    most_is_a_limit(jokes, count - 1, time - last.seconds, rival.without(at))
+  } else {
+    most_is_a_limit(jokes, count - 1, time, rival)
   }
 }
