@@ -2,6 +2,7 @@
 import fields
 import server/backend { User }
 import ./access
+import ./roles { Role }
 import ./speeches { Speech }
 import ./state { State }
 
@@ -22,6 +23,11 @@ pub data Progress {
 pub Progress is fields.Fields
 
 export query overview(user: User, db: State) -> Overview {
+  // So all that's proved of a speech is true of the one on a speaker's first screen.
+  claim if succeeds and user.role <= Role.speaker.rank() {
+    result == :speech(speeches.suggested(user, db, user.id))
+  }
+
   if not access.is_coach(user) { return :speech(speeches.suggested(user, db, user.id)) }
   writers =
     access.speakers(db, user).filter(speaker => db.jokes.count_by(it => it.speaker, speaker.id) > 0)

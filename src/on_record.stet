@@ -30,15 +30,27 @@ pub spec fn is_as_saved(db: State, speaker_id: Str, shown: ListedJoke) -> Bool {
     and shown.verdict.is_for(scores(db, shown.id, saved.earlier.size + 1))
 }
 
-// A list has each of the speaker's jokes once, and nothing else.
-pub spec fn is_notebook(db: State, speaker_id: Str, shown: [ListedJoke]) -> Bool {
-  is_complete = every id: Text {
-    joke(db, speaker_id, id) is none or shown.any(it => it.id == id)
+// A list has each of the speaker's jokes that's wanted, once, and nothing else. `is_wanted` is
+// given a joke's id and the scores of its present wording.
+pub spec fn lists_just(
+  db: State,
+  speaker_id: Str,
+  shown: [ListedJoke],
+  is_wanted: fn(Text, [Laughter]) -> Bool,
+) -> Bool {
+  has_just_those = every id: Text {
+    shown.any(it => it.id == id)
+      == (joke(db, speaker_id, id) is some(saved)
+        and is_wanted(id, scores(db, id, saved.earlier.size + 1)))
   }
 
-  is_complete
+  has_just_those
     and shown.all_distinct(it => it.id)
     and shown.all(it => is_as_saved(db, speaker_id, it))
+}
+
+pub spec fn is_notebook(db: State, speaker_id: Str, shown: [ListedJoke]) -> Bool {
+  lists_just(db, speaker_id, shown, (_, _) => true)
 }
 
 // It's five minutes until someone sets it.

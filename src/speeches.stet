@@ -2,9 +2,10 @@
 import calls { Edit }
 import server/backend { User }
 import server/private_rows { Private }
+import ../share/laughter { is_promising }
 import ./access { Speaker }
 import ./jokes { ListedJoke }
-import ./on_record
+import ./on_record { lists_just }
 import ./state { Slot, State }
 import ./suggestion
 
@@ -32,23 +33,22 @@ pub data Length { minutes: Minutes, seconds: OddSeconds }
 fn Length.new(slot: Slot) -> Length { Length { minutes: slot / 60, seconds: slot % 60 } }
 
 export query suggested(user: User, db: State, speaker_id: Text) -> Speech {
-  claim if succeeds {
-    result.running_order.sum(suggestion.seconds) <= 60 * result.slot.minutes + result.slot.seconds
-  }
-
-  claim if succeeds {
-    every joke in result.running_order { joke.verdict.standing is :proven }
-  }
-
-  claim if succeeds {
-    60 * result.slot.minutes + result.slot.seconds == on_record.slot(db, speaker_id)
-  }
-
   claim if db.is_valid() {
     succeeds == (on_record.may_see(user, speaker_id) and db.names.has(speaker_id))
   }
 
+  claim if succeeds { result.slot.total() == on_record.slot(db, speaker_id) }
+  claim if succeeds {
+    result.running_order.sum(suggestion.seconds) <= result.slot.total()
+  }
+
+  claim if succeeds {
+    result.running_order.all(joke => joke.verdict.standing is :proven)
+  }
+
   claim if succeeds and db.is_valid() { on_record.is_speech(db, speaker_id, result.running_order) }
+
+  // No other speech gives more laughter, or as much in less time.
   claim if succeeds and db.is_valid() {
     every rival: List<ListedJoke> {
       if on_record.is_speech(db, speaker_id, rival) {
@@ -57,12 +57,8 @@ export query suggested(user: User, db: State, speaker_id: Text) -> Speech {
     }
   }
 
-  // The figures at the top of the screen are those of the running order.
-  claim if succeeds {
-    result.seconds == result.running_order.sum(suggestion.seconds)
-      and result.spare_seconds == on_record.slot(db, speaker_id) - result.seconds
-      and result.laughter == result.running_order.sum(suggestion.laughs)
-  }
+  claim if succeeds { result.has_right_figures() }
+  claim if succeeds and db.is_valid() { result.has_right_lists(db, speaker_id) }
 
   debut = access.debut(db, user, speaker_id)
   all = jokes.listed(db, user, speaker_id)
@@ -76,7 +72,12 @@ export query suggested(user: User, db: State, speaker_id: Text) -> Speech {
   }
 
   seconds = running_order.sum(suggestion.seconds)
-  others = best_first(all.filter(joke => not running_order.any(picked => picked.id == joke.id)))
+  reserves = best_first(all, joke => {
+    joke.verdict.standing is :proven and not running_order.any(picked => picked.id == joke.id)
+  })
+
+  promising = best_first(all, joke => joke.verdict.standing is :promising)
+  unheard = best_first(all, joke => joke.verdict.standing is :unheard)
   Speech {
     speaker: access.speaker(db, user, speaker_id),
     slot: Length(debut.slot),
@@ -85,14 +86,21 @@ export query suggested(user: User, db: State, speaker_id: Text) -> Speech {
     seconds,
     spare_seconds: debut.slot - seconds,
     laughter: running_order.sum(joke => Int(suggestion.worth(joke))),
-    reserves: others.filter(joke => joke.verdict.standing is :proven),
-    promising: others.filter(joke => joke.verdict.standing is :promising),
-    unheard: others.filter(joke => joke.verdict.standing is :unheard),
+    reserves,
+    promising,
+    unheard,
   }
 }
 
-fn best_first(listed: [ListedJoke]) -> List<ListedJoke> {
-  listed.sorted_by(joke => (-(joke.verdict.median else 0), -joke.verdict.hearings))
+fn best_first(all: [ListedJoke], is_wanted: pure fn(ListedJoke) -> Bool) -> List<ListedJoke> {
+  claim every joke in result { all.has(joke) and is_wanted(joke) }
+  claim every joke in all {
+    if is_wanted(joke) { result.has(joke) }
+  }
+
+  claim if suggestion.has_no_repeats(all) { suggestion.has_no_repeats(result) }
+
+  all.filter(is_wanted).sorted_by(joke => (-(joke.verdict.median else 0), -joke.verdict.hearings))
 }
 
 export mutation set_slot(
@@ -115,4 +123,22 @@ export mutation set_order(user: User, edit db: State, order: List<Text>) {
   own_ids = access.jokes_of(db, user, user.id).keys()
   debut.order = own_ids.filter(id => order.has(id)).sorted_by(id => order.find(id) else never)
   db.debuts.put(user.id, Private(user.id, debut))
+}
+
+// ## What the claims mean
+
+spec fn Length.total(self) -> Int { 60 * @minutes + @seconds }
+
+spec fn Speech.has_right_figures(self) -> Bool {
+  @seconds == @running_order.sum(suggestion.seconds)
+    and @spare_seconds == @slot.total() - @seconds
+    and @laughter == @running_order.sum(suggestion.laughs)
+}
+
+spec fn Speech.has_right_lists(self, db: State, speaker_id: Str) -> Bool {
+  lists_just(db, speaker_id, @promising, (_, scores) => is_promising(scores))
+    and lists_just(db, speaker_id, @unheard, (_, scores) => scores.is_empty())
+    and lists_just(db, speaker_id, @reserves, (id, scores) => {
+      scores.size >= 3 and not @running_order.any(picked => picked.id == id)
+    })
 }
