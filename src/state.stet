@@ -73,9 +73,27 @@ pub fn Tryout.evening(self) -> (time.Date, Text) { (@day, unicode.name_key(@room
 // The number of the wording that a joke had when a tryout began. A joke that was typed in afterward
 // is taken to have been heard in its first wording.
 pub fn Joke.wording_at(self, tryout: Tryout) -> Int {
+  claim 1 <= result <= @wording_number()
+
+  // It gets no credit for words that came later, and isn't taken for words that had been replaced.
+  claim every number in 2..=result { @was_written_by(number, tryout) }
+  claim result == @wording_number() or not @was_written_by(result + 1, tryout)
+
   start = (tryout.day, tryout.starts)
-  wordings = @earlier + [@wording]
-  max(1, wordings.count(wording => cologne.day_and_time(wording.written_at) <= start))
+  for number in 1..@wording_number() {
+    invariant every earlier in 2..=number { @was_written_by(earlier, tryout) }
+
+    next = @earlier.get(number)?.written_at else @wording.written_at
+    if cologne.day_and_time(next) > start { return number }
+  }
+
+  @wording_number()
+}
+
+spec fn Joke.was_written_by(self, number: Int, tryout: Tryout) -> Bool {
+  wording = @earlier.get(number - 1) else @wording
+  (day, time_of_day) = cologne.day_and_time(wording.written_at)
+  day < tryout.day or (day == tryout.day and time_of_day <= tryout.starts)
 }
 
 pub fn Joke.words_of(self, wording_number: Int) -> Text {

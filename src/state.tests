@@ -91,6 +91,20 @@ test "a tryout hears the wording that a joke had when it began, by the clock in 
   expect latecomer.wording_at(tryout) == 1
 }
 
+test "on the night that the clocks go back, a tryout doesn't count for words that came after it" {
+  start = time.parse("2027-10-31T02:30:00+02:00") else never
+  tryout = Tryout {
+    day: time.date(start),
+    starts: time.TimeOfDay.of(2, 30, 0) else never,
+    room: "Keller",
+  }
+
+  var tram = joke("First")
+  tram.rewrite("Second", start + 10m)
+  tram.rewrite("Third", start + 40m)  // The clock now shows 02:10.
+  expect tram.words_of(tram.wording_at(tryout)) == "First"
+}
+
 test "only a coach can plan a tryout, or change someone else's part of a line-up" {
   (user_id, role) = each(("bo", speaker), ("cy", coach))
   is_coach = role == coach
