@@ -49,6 +49,13 @@ fn is_numbered_afresh(before: Joke, after: Joke) -> Bool {
   after.wording_number() == before.wording_number() + step
 }
 
+// `wording_at` goes by when each wording was written, so nothing may backdate or drop one.
+fn keeps_history(before: Joke?, after: Joke, now: Moment) -> Bool {
+  was = before else return after.earlier.is_empty() and after.wording.written_at == now
+  if after.earlier == was.earlier { return after.wording.written_at == was.wording.written_at }
+  after.earlier == was.earlier + [was.wording] and after.wording.written_at == now
+}
+
 pub data JokeIndexes { speaker: store.Index<Text> }
 
 pub JokeIndexes is store.Indexes<Text, Private<Joke>> {
@@ -158,6 +165,14 @@ pub spec fn State.is_valid(self) -> Bool {
 
 pub proof fn new_state_is_valid() { claim State {}.is_valid() }
 
+pub fn State.entry_keys(self, tryout_id: Str) -> List<(Text, Text)> {
+  @entries.all_with_key(it => it.tryout, tryout_id).keys()
+}
+
+pub fn State.has_scores(self, tryout_id: Str) -> Bool {
+  @entry_keys(tryout_id).any(key => @scores.has(key))
+}
+
 pub const database = saved_state.Database<State>.new()
 
 // Users sign in with an email address that they've shown is theirs. Their session is in a cookie.
@@ -168,6 +183,12 @@ pub const store_options: saved_state.Options = saved_state.Options {
     // This lets one head coach remove another who has left.
     top_role: Role.head_coach.rank(),
   },
+}
+
+// Only the rules may call this (see main.stet).
+fn opened<T: Copy>(row: Private<T>?) -> T? {
+  stored = try row
+  stored.read(private_rows.read_as(stored.owner))
 }
 
 pub State is saved_state.Stored {
@@ -190,18 +211,32 @@ pub State is saved_state.Stored {
     proved require kept_own_jokes
 
     rewording_restarts = jokes.all_changes(before.jokes, (_, old_row, new_row) => {
-      (some(was), some(now)) = (old_row, new_row) else return true
-      old_joke = was.read(private_rows.read_as(was.owner)) else return false
-      new_joke = now.read(private_rows.read_as(now.owner)) else return false
+      (some(old_joke), some(new_joke)) = (opened(old_row), opened(new_row)) else return true
       is_numbered_afresh(old_joke, new_joke)
     })
 
     kept_restart = tx.keeps_rule("new words start a new wording", rewording_restarts)
     proved require kept_restart
 
+    history_is_kept = jokes.all_changes(before.jokes, (_, old_row, new_row) => {
+      joke = opened(new_row) else return true
+      keeps_history(opened(old_row), joke, tx.now)
+    })
+
+    kept_history = tx.keeps_rule("a wording is never backdated or dropped", history_is_kept)
+    proved require kept_history
+
     coaches_plan = tryouts.all_changes(before.tryouts, (_, _, _) => is_coach)
     kept_planning = tx.keeps_rule("only a coach can plan a tryout", coaches_plan)
     proved require kept_planning
+
+    scored_stay_put = tryouts.all_changes(before.tryouts, (id, old_tryout, new_tryout) => {
+      (some(was), some(now)) = (old_tryout, new_tryout) else return true
+      (was.day, was.starts) == (now.day, now.starts) or not after.has_scores(id)
+    })
+
+    kept_in_place = tx.keeps_rule("a tryout that has scores isn't moved", scored_stay_put)
+    proved require kept_in_place
 
     only_own_entries = entries.all_old_rows(before.entries, entry => entry.owner == tx.user_id)
       and entries.all_new_values(before.entries, entry => entry.owner, id => id == tx.user_id)
@@ -217,6 +252,17 @@ pub State is saved_state.Stored {
 
     kept_scoring = tx.keeps_rule("only a coach changes a score, and never their own", coaches_score)
     proved require kept_scoring
+
+    for_what_was_heard = scores.all_changes(before.scores, (key, old_row, new_row) => {
+      score = opened(new_row) else return true
+      if opened(old_row) is some(was) { return score.wording == was.wording }
+      joke = opened(jokes.get(key.0)) else return false
+      tryouts.get(key.1) is some(tryout) and score.wording == joke.wording_at(tryout)
+    })
+
+    kept_heard =
+      tx.keeps_rule("a score stays with the words that the room heard", for_what_was_heard)
+    proved require kept_heard
 
     none_in_advance = scores.all_changes(before.scores, (key, _, score) => {
       score is none or (tryouts.get(key.1) is some(tryout) and tryout.day <= cologne.day(tx.now))

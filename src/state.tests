@@ -69,6 +69,49 @@ test "new words can't keep the old wording's number, and so its scores" {
   )
 }
 
+test "a wording can't be backdated or dropped, to pass for what an earlier room heard" {
+  (now, last_week) = (Moment.epoch(), Moment.epoch() - 24h * 7)
+  written_at = each(now, last_week)
+  fresh = Joke { ..joke("It's late."), wording: Wording { words: "It's late.", written_at } }
+  var reworded = joke("It's late.")
+  reworded.rewrite("It's early.", written_at)
+  for (id, saved) in [("new", fresh), ("tram", fresh), ("tram", reworded)] {
+    expect is_allowed("ann", speaker, db => db.jokes.put(id, Private("ann", saved)))
+      == (written_at == now)
+  }
+
+  forged = Joke { ..reworded, earlier: [wording("It's on time.")] }
+  expect not is_allowed(
+    "ann",
+    speaker,
+    db => db.jokes.put(each("new", "tram"), Private("ann", forged)),
+  )
+}
+
+test "a score goes to the wording that was heard, and can't be moved to another" {
+  number = each(1, 2)
+  score = Private("ann", Score { wording: number, laughter: 5, coach_id: "cy" })
+  key: (Text, Text) = ("tram", each("yesterday", "today"))
+  is_saved = is_allowed("cy", coach, db => {
+    db.entries.put(key, entry("ann"))
+    db.scores.put(key, score)
+  })
+
+  expect is_saved == (number == 1)
+}
+
+test "a tryout that has scores can be renamed, but not moved" {
+  yesterday = tryout_in(-1)
+  later = Tryout { ..yesterday, starts: time.TimeOfDay.of(20, 0, 0) else never }
+  expect is_allowed("cy", coach, db => db.tryouts.put("yesterday", Tryout {
+    ..yesterday,
+    room: "Saal",
+  }))
+
+  expect not is_allowed("cy", coach, db => db.tryouts.put("yesterday", each(later, tryout_in(-2))))
+  expect is_allowed("cy", coach, db => db.tryouts.put("tomorrow", tryout_in(2)))
+}
+
 test "a tryout hears the wording that a joke had when it began, by the clock in Cologne" {
   start = time.parse("2027-03-01T19:00:00+01:00") else never
   tryout = Tryout {

@@ -34,42 +34,37 @@ export query calendar(_user: User, db: State, now: Now) -> List<ListedTryout> {
 
 export mutation plan(_: Staff, edit db: State, edit tx: Tx, details: Evening) -> Text {
   id = tx.new_id()
-  save(edit db, id, details)
+  db.tryouts.insert(id, in_free_room(db, id, details))
   id
 }
 
 export mutation change(_: Staff, edit db: State, id: Text, typed: Edit<Evening>) -> Evening {
   saved = access.tryout(db, id)
   details = typed.over(Evening(saved))
-  if (details.day, details.starts) != (saved.day, saved.starts) and has_scores(db, id) {
+  if (details.day, details.starts) != (saved.day, saved.starts) and db.has_scores(id) {
     fail calls.invalid("This tryout has been scored, so its date and time can't change.")
   }
 
-  save(edit db, id, details)
+  db.tryouts.put(id, in_free_room(db, id, details))
   details
 }
 
 export mutation call_off(_: Staff, edit db: State, id: Text, seen: Seen<Evening>) {
   seen.check_unchanged(Evening(access.tryout(db, id)))
-  if has_scores(db, id) {
+  if db.has_scores(id) {
     fail calls.invalid("This tryout has been scored, so it can't be called off.")
   }
 
-  for key in entry_keys(db, id) { db.entries.remove(key) }
+  for key in db.entry_keys(id) { db.entries.remove(key) }
   db.tryouts.remove(id)
 }
 
-fn save(edit db: State, id: Str, details: Evening) {
+// Fails if another tryout has that room on that day.
+fn in_free_room(db: State, id: Str, details: Evening) -> Tryout {
   tryout = Tryout { day: details.day, starts: details.starts, room: details.room }
   if db.tryouts.find(it => it.evening, tryout.evening()) is some((other, _)) and other != id {
     fail calls.invalid("There's already a tryout in that room on that day.", field: "room")
   }
 
-  db.tryouts.put(id, tryout)
+  tryout
 }
-
-fn entry_keys(db: State, id: Str) -> List<(Text, Text)> {
-  db.entries.all_with_key(it => it.tryout, id).keys()
-}
-
-fn has_scores(db: State, id: Str) -> Bool { entry_keys(db, id).any(key => db.scores.has(key)) }
