@@ -87,6 +87,10 @@ pub spec fn score(db: State, joke_id: Str, wording: Int, tryout_id: Str) -> Scor
   if given.wording == wording { given } else { none }
 }
 
+pub spec fn laughter_at(db: State, joke_id: Str, tryout_id: Str) -> Laughter? {
+  inside(try db.scores.row((joke_id, tryout_id)))?.laughter
+}
+
 // Every score in the table that was given to one wording of a joke.
 pub spec fn scores(db: State, joke_id: Str, wording: Int) -> [Laughter] {
   score_rows(db, joke_id, wording).map(row => inside(row.1)?.laughter else 0)

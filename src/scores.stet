@@ -4,6 +4,7 @@ import server/backend { Staff, Tx, User }
 import server/private_rows { Private }
 import ../share/laughter { Laughter }
 import ./access
+import ./on_record
 import ./state { Joke, Remark, Score, State, Tryout }
 import ./tryouts
 
@@ -26,6 +27,9 @@ export mutation set(
   seen: Seen<Mark>,
   laughter: Laughter?,
 ) {
+  claim if succeeds { on_record.laughter_at(db, joke_id, tryout_id) == laughter }
+  claim db.scores.differs_only_at(old db.scores, (joke_id, tryout_id))
+
   (speaker_id, joke) = access.joke_to_score(db, coach, tx, joke_id)
   tryout = access.tryout(db, tryout_id)
   if tryouts.timing(tryout.day, tx.now) is :upcoming {
@@ -58,6 +62,10 @@ export mutation set_remark(
   joke_id: Text,
   typed: Edit<Remark>,
 ) -> Remark {
+  claim every key: (Text, Text) {
+    on_record.laughter_at(db, key.0, key.1) == on_record.laughter_at(old db, key.0, key.1)
+  }
+
   (speaker_id, _) = access.joke_to_score(db, coach, tx, joke_id)
   saved = access.score(db, User.of_staff(coach), joke_id, tryout_id)
     else fail calls.invalid("Score the joke before you add a remark.")

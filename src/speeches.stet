@@ -109,6 +109,9 @@ export mutation set_slot(
   speaker_id: Text,
   typed: Edit<Length>,
 ) -> Length {
+  claim if succeeds { on_record.slot(db, speaker_id) == result.total() }
+  claim db.debuts.differs_only_at(old db.debuts, speaker_id)
+
   var debut = access.debut(db, user, speaker_id)
   length = typed.over(Length(debut.slot))
   debut.slot = Slot.of(60 * length.minutes + length.seconds)
@@ -119,6 +122,8 @@ export mutation set_slot(
 
 // An empty order goes back to the suggested one.
 export mutation set_order(user: User, edit db: State, order: List<Text>) {
+  claim every id: Text { on_record.slot(db, id) == on_record.slot(old db, id) }
+
   var debut = access.debut(db, user, user.id)
   own_ids = access.jokes_of(db, user, user.id).keys()
   debut.order = own_ids.filter(id => order.has(id)).sorted_by(id => order.find(id) else never)

@@ -104,6 +104,10 @@ spec fn Joke.was_written_by(self, number: Int, tryout: Tryout) -> Bool {
 }
 
 pub fn Joke.words_of(self, wording_number: Int) -> Text {
+  claim every index, wording in @earlier + [@wording] {
+    if wording_number == index + 1 { result == wording.words }
+  }
+
   @earlier.get(wording_number - 1)?.words else @wording.words
 }
 
@@ -244,6 +248,9 @@ pub State is saved_state.Stored {
       "a speaker changes only their own part of a line-up",
       only_own_entries or is_coach,
     )
+    if not tx.skips_proof {
+      proved require if before.is_valid() { only_own_entries or is_coach }
+    }
 
     coaches_score = scores.all_changes(before.scores, (key, _, score) => {
       goes_with_its_joke = score is none and not jokes.has(key.0)
@@ -271,7 +278,8 @@ pub State is saved_state.Stored {
     tx.guard_rule("no tryout is scored before its day", none_in_advance)
 
     only_own_debut = debuts.all_changes(before.debuts, (id, _, _) => id == tx.user_id)
-    tx.guard_rule("a speaker changes only their own debut", only_own_debut or is_coach)
+    kept_debut = tx.keeps_rule("a speaker changes only their own debut", only_own_debut or is_coach)
+    proved require kept_debut
   }
 
   // These say how rows agree with one another, and are also tested when a new release starts.
