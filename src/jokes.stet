@@ -4,6 +4,7 @@ import fields
 import server/backend { Tx, User }
 import server/private_rows { Private }
 import ../share/laughter { Verdict }
+import ../share/wording { is_rewording }
 import ./access { Speaker }
 import ./on_record
 import ./state { Joke, RunningTime, State, Title, Wording, Words }
@@ -88,11 +89,30 @@ export mutation change(
   id: Text,
   typed: Edit<Details>,
 ) -> Details {
+  claim if succeeds {
+    on_record.joke(db, user.id, id) is some(saved) and Details(saved) == result
+  }
+
+  claim if (old db).is_valid() { db.is_valid() }
+
+  // New words have no scores, whatever the old ones had, and any other edit keeps them all.
+  claim if succeeds and (old db).is_valid() {
+    on_record.joke(old db, user.id, id) is some(was)
+      and on_record.joke(db, user.id, id) is some(now)
+      and on_record.present_scores(db, id, now)
+        == if is_rewording(was.wording.words, result.words) {
+          []
+        } else {
+          on_record.present_scores(old db, id, was)
+        }
+  }
+
   var joke = access.own_joke(db, user, id)
   details = typed.over(Details(joke))
   joke.title = details.title
   joke.seconds = details.seconds
   joke.rewrite(details.words, tx.now)
+  proof on_record.next_wording_is_unheard(db, user.id, id)
   db.jokes.put(id, Private(user.id, joke))
   details
 }

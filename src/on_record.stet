@@ -27,7 +27,7 @@ pub spec fn is_as_saved(db: State, speaker_id: Str, shown: ListedJoke) -> Bool {
   shown.title == saved.title
     and shown.words == saved.wording.words
     and shown.seconds == saved.seconds
-    and shown.verdict.is_for(scores(db, shown.id, saved.earlier.size + 1))
+    and shown.verdict.is_for(present_scores(db, shown.id, saved))
 }
 
 // A list has each of the speaker's jokes that's wanted, once, and nothing else. `is_wanted` is
@@ -40,8 +40,7 @@ pub spec fn lists_just(
 ) -> Bool {
   has_just_those = every id: Text {
     shown.any(it => it.id == id)
-      == (joke(db, speaker_id, id) is some(saved)
-        and is_wanted(id, scores(db, id, saved.earlier.size + 1)))
+      == (joke(db, speaker_id, id) is some(saved) and is_wanted(id, present_scores(db, id, saved)))
   }
 
   has_just_those
@@ -96,6 +95,10 @@ pub spec fn scores(db: State, joke_id: Str, wording: Int) -> [Laughter] {
   score_rows(db, joke_id, wording).map(row => inside(row.1)?.laughter else 0)
 }
 
+pub spec fn present_scores(db: State, joke_id: Str, saved: Joke) -> [Laughter] {
+  scores(db, joke_id, saved.earlier.size + 1)
+}
+
 spec fn score_rows(db: State, joke_id: Str, wording: Int) -> [((Text, Text), Private<Score>)] {
   db.scores.entries().filter(((key, row)) => key.0 == joke_id and inside(row)?.wording == wording)
 }
@@ -132,6 +135,12 @@ pub proof fn none_is_missed(db: State, joke_id: Str, wording: Int, found: Map<Te
   permutation_map(read_back, saved, pair => pair.1)
   prove read_back.map(pair => pair.1) == found.map((_, given) => given.laughter)
   prove saved.map(pair => pair.1) == scores(db, joke_id, wording)
+}
+
+pub proof fn next_wording_is_unheard(db: State, speaker_id: Str, id: Str) {
+  claim if db.is_valid() and joke(db, speaker_id, id) is some(saved) {
+    scores(db, id, saved.earlier.size + 2).is_empty()
+  }
 }
 
 proof fn same_items<T: Exact>(a: [T], b: [T]) {

@@ -149,9 +149,12 @@ pub type State {
 
 pub State is store.Tables
 
+// `invariants` proves that this always holds, and the claims on replies rest on it.
+pub spec fn State.is_valid(self) -> Bool { @has_right_owners() and @has_no_score_ahead() }
+
 // Each row is filed under the speaker whose material it is, so whoever may see a joke may see all
-// of its scores. `invariants` proves that this always holds, and the claims on replies rest on it.
-pub spec fn State.is_valid(self) -> Bool {
+// of its scores.
+spec fn State.has_right_owners(self) -> Bool {
   entries_fit = every key: (Text, Text) {
     if @entries.row(key) is some(entry) { @jokes.row(key.0)?.owner == entry.owner }
   }
@@ -165,6 +168,15 @@ pub spec fn State.is_valid(self) -> Bool {
   }
 
   entries_fit and scores_fit and debuts_fit
+}
+
+// The next wording of a joke has no scores waiting for it.
+spec fn State.has_no_score_ahead(self) -> Bool {
+  every key: (Text, Text) {
+    if @scores.row(key) is some(score) and @jokes.row(key.0) is some(joke) {
+      wording_heard(score) <= latest_wording(joke)
+    }
+  }
 }
 
 pub proof fn new_state_is_valid() { claim State {}.is_valid() }
@@ -189,10 +201,31 @@ pub const store_options: saved_state.Options = saved_state.Options {
   },
 }
 
-// Only the rules may call this (see main.stet).
+// ## For the rules, which alone may open a row with these (see main.stet)
+
 fn opened<T: Copy>(row: Private<T>?) -> T? {
   stored = try row
   stored.read(private_rows.read_as(stored.owner))
+}
+
+fn State.scores_are_for_wordings(self) -> Bool {
+  claim if result { @has_no_score_ahead() }
+
+  for (key, score) in @scores.all().to_list() {
+    if @jokes.get(key.0) is some(joke) and wording_heard(score) > latest_wording(joke) {
+      return false
+    }
+  }
+
+  true
+}
+
+fn wording_heard(row: Private<Score>) -> Int {
+  row.read(private_rows.read_as(row.owner))?.wording else 0
+}
+
+fn latest_wording(row: Private<Joke>) -> Int {
+  row.read(private_rows.read_as(row.owner))?.wording_number() else 0
 }
 
 pub State is saved_state.Stored {
@@ -321,6 +354,10 @@ pub State is saved_state.Stored {
     debuts_fit =
       debuts.all_changes(before.debuts, (id, _, debut) => debut is none or debut?.owner == id)
     checks.guard_rule("a debut belongs to its speaker", debuts_fit)
+
+    // `rules` keeps this true from then on, so the whole table is only read at a start.
+    wordings_exist = before.scores.size() > 0 or after.scores_are_for_wordings()
+    checks.guard_rule("a score is for a wording that its joke has had", wordings_exist)
 
     proved require if before.is_valid() and checks.have_passed() { after.is_valid() }
   }

@@ -183,3 +183,11 @@ test "only its speaker or a coach can change a debut" {
 test "a debut can't be filed under someone else, who could then read it" {
   expect not is_allowed("cy", coach, db => db.debuts.put("ann", Private("bo", Debut {})))
 }
+
+test "a release doesn't start on a score for a wording that's yet to be written" {
+  var db = school()
+  expect db.scores_are_for_wordings()
+  early = Score { wording: 2, laughter: 5, coach_id: "cy" }
+  db.scores.put(("tram", "yesterday"), Private("ann", early))
+  expect not db.scores_are_for_wordings()
+}
