@@ -47,6 +47,7 @@ pub fn jokes_of(db: State, user: User, speaker_id: Str) -> Map<Text, Joke> {
   }
 
   claim sees_all or result.is_empty()
+  claim result.keys().strictly_sorted((a, b) => a < b)
 
   var jokes = Map<Text, Joke>()
   for row in db.jokes.all_with_key(it => it.speaker, speaker_id) {
@@ -57,6 +58,12 @@ pub fn jokes_of(db: State, user: User, speaker_id: Str) -> Map<Text, Joke> {
     }
 
     invariant every id, found in jokes { sees_all and on_record.joke(db, speaker_id, id) == found }
+    invariant jokes.keys().strictly_sorted((a, b) => a < b)
+    invariant every id, _ in jokes {
+      every later: Text {
+        if _rest.rows_left().has(later) { id < later }
+      }
+    }
 
     stored = row.value()
     if open(user, stored) is some(joke) { jokes[row.key()] = joke }

@@ -53,6 +53,8 @@ pub fn listed(db: State, user: User, speaker_id: Str) -> List<ListedJoke> {
     on_record.is_notebook(db, speaker_id, result)
   }
 
+  claim result.strictly_sorted((a, b) => a.id < b.id)
+
   access.jokes_of(db, user, speaker_id).map((id, joke) => ListedJoke {
     id,
     title: joke.title,

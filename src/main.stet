@@ -15,6 +15,7 @@ import server/saved_state
 import ./access
 import ./people
 import ./routes
+import ./secrecy  // so that its claims are proved
 import ./state { database }
 
 // Only access.open and the rules can look inside a speaker's saved material.

@@ -99,7 +99,7 @@ pub spec fn present_scores(db: State, joke_id: Str, saved: Joke) -> [Laughter] {
   scores(db, joke_id, saved.earlier.size + 1)
 }
 
-spec fn score_rows(db: State, joke_id: Str, wording: Int) -> [((Text, Text), Private<Score>)] {
+pub spec fn score_rows(db: State, joke_id: Str, wording: Int) -> [((Text, Text), Private<Score>)] {
   db.scores.entries().filter(((key, row)) => key.0 == joke_id and inside(row)?.wording == wording)
 }
 
@@ -143,7 +143,7 @@ pub proof fn next_wording_is_unheard(db: State, speaker_id: Str, id: Str) {
   }
 }
 
-proof fn same_items<T: Exact>(a: [T], b: [T]) {
+pub proof fn same_items<T: Exact>(a: [T], b: [T]) {
   require a.all_distinct(x => x) and b.all_distinct(x => x)
   require (every x in a { b.has(x) }) and every x in b { a.has(x) }
   claim is_permutation(a, b)
