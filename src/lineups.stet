@@ -5,6 +5,7 @@ import server/private_rows { Private }
 import ../share/laughter { Verdict }
 import ./access { Speaker }
 import ./jokes { ListedJoke }
+import ./on_record
 import ./scores { Mark }
 import ./state { Entry, Remark, State }
 import ./tryouts { Evening, Timing }
@@ -35,6 +36,17 @@ pub data Sheet {
 }
 
 export query sheet(user: User, db: State, now: Now, tryout_id: Text) -> Sheet {
+  claim if succeeds and db.is_valid() {
+    every act in result.acts {
+      on_record.may_see(user, act.speaker.id)
+        and act.turns.all(turn => is_as_heard(db, act.speaker.id, tryout_id, turn))
+    }
+  }
+
+  claim if succeeds and db.is_valid() {
+    result.spares.all(spare => on_record.may_see_joke(db, user, spare.id))
+  }
+
   details = Evening(access.tryout(db, tryout_id))
   timing = tryouts.timing(details.day, now)
   var acts = List<Act>(), spares = List<Spare>()
@@ -62,8 +74,17 @@ fn split_jokes(
   speaker: Speaker,
   tryout_id: Str,
 ) -> (List<Turn>, List<Spare>) {
+  claim if succeeds and db.is_valid() and on_record.may_see(user, speaker.id) {
+    result.0.all(turn => is_as_heard(db, speaker.id, tryout_id, turn))
+      and result.1.all(spare => on_record.may_see_joke(db, user, spare.id))
+  }
+
   var turns = List<Turn>(), spares = List<Spare>()
   for joke in jokes.listed(db, user, speaker.id) {
+    invariant if db.is_valid() and on_record.may_see(user, speaker.id) {
+      turns.all(turn => is_as_heard(db, speaker.id, tryout_id, turn))
+    }
+
     if access.entry(db, user, joke.id, tryout_id) is some(entry) {
       turns.push(turn_of(db, user, tryout_id, joke, entry))
     } else {
@@ -76,6 +97,13 @@ fn split_jokes(
 }
 
 fn turn_of(db: State, user: User, tryout_id: Str, listed: ListedJoke, entry: Entry) -> Turn {
+  claim if succeeds
+      and db.is_valid()
+      and db.jokes.row(listed.id) is some(row)
+      and on_record.is_as_saved(db, row.owner, listed) {
+    is_as_heard(db, row.owner, tryout_id, result)
+  }
+
   (_, joke) = access.joke(db, user, listed.id)
   score = access.score(db, user, listed.id, tryout_id)
   mark = Mark(joke, access.tryout(db, tryout_id), score)
@@ -111,4 +139,20 @@ fn check_open(db: State, user: User, now: Moment, tryout_id: Str) {
   if not access.may_change_lineup(user, is_over) {
     fail calls.forbidden("That tryout is over. Ask a coach to change its line-up.")
   }
+}
+
+// A coach scores the words that the sheet shows, so they have to be those that the score is saved
+// for.
+spec fn is_as_heard(db: State, speaker_id: Str, tryout_id: Str, turn: Turn) -> Bool {
+  joke = on_record.joke(db, speaker_id, turn.joke.id) else return false
+  tryout = db.tryouts.row(tryout_id) else return false
+  is_right_wording = match db.scores.row((turn.joke.id, tryout_id)) {
+    some(row) => on_record.inside(row)?.wording == turn.mark.wording
+    none => joke.is_heard_at(turn.mark.wording, tryout)
+  }
+
+  is_right_wording
+    and turn.words == joke.words_of(turn.mark.wording)
+    and turn.mark.laughter == on_record.laughter_at(db, turn.joke.id, tryout_id)
+    and on_record.is_as_saved(db, speaker_id, turn.joke)
 }

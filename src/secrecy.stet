@@ -1,15 +1,19 @@
-// Proves that no query tells a speaker anything about another's material, by a count, an order or a
-// refusal. Each is asked of two schools that differ in any way in the others' material, and has to
-// give the same answer. Nothing calls this code. Add a function here for each new query.
-import server/backend { Now, User }
+// Proves that these calls tell a speaker nothing about another's material, by a count, an order or
+// a refusal. Each is made in two schools that differ in any way in the others' material, and has to
+// give the same answer. Nothing runs this code, and it doesn't cover a new export until that's
+// added.
+import calls { Edit, Seen }
+import server/backend { Now, Tx, User }
 import server/private_rows { Private }
 import ../share/laughter
 import ./account
+import ./history
 import ./home
-import ./jokes { ListedJoke }
+import ./jokes { Details, ListedJoke }
+import ./lineups
 import ./on_record { is_notebook, present_scores }
 import ./roles { Role }
-import ./speeches
+import ./speeches { Length }
 import ./state { State }
 import ./tryouts
 
@@ -83,6 +87,57 @@ pub fn overview(a: State, b: State, user: User) -> ProofOnly<Bool> fails nothing
   second = outcome(() => home.overview(user, b))
   proof same_listing(a, b, user)
   proof_only(if look_alike(a, b, user) { identical(first, second) })
+}
+
+// The calls that a speaker can make about one joke.
+pub type JokeCall =
+  | history
+  | change(Edit<Details>)
+  | delete(Seen<Details>)
+  | enter(tryout_id: Text)
+  | withdraw(tryout_id: Text)
+
+fn make_call(edit db: State, edit tx: Tx, user: User, now: Now, id: Text, call: JokeCall) {
+  match call {
+    :history => _ = history.of_joke(user, db, id)
+    :change(typed) => _ = jokes.change(user, edit db, edit tx, id, typed)
+    :delete(seen) => jokes.delete(user, edit db, id, seen)
+    :enter(tryout_id) => lineups.enter(user, edit db, now, tryout_id, id)
+    :withdraw(tryout_id) => lineups.withdraw(user, edit db, now, tryout_id, id)
+  }
+}
+
+// Someone else's joke is refused in just the same way as one that doesn't exist.
+pub fn anothers_joke(
+  edit a: State,
+  edit b: State,
+  edit tx: Tx,
+  user: User,
+  now: Now,
+  id: Text,
+  call: JokeCall,
+) -> ProofOnly<Bool> fails nothing {
+  claim result
+
+  spec is_hidden = look_alike(a, b, user) and a.jokes.row(id)?.owner != user.id
+  first = outcome(() => make_call(edit a, edit tx, user, now, id, call))
+  second = outcome(() => make_call(edit b, edit tx, user, now, id, call))
+  proof_only(if is_hidden { first is :refused(_) and identical(first, second) })
+}
+
+pub fn set_slot(
+  edit a: State,
+  edit b: State,
+  user: User,
+  id: Text,
+  typed: Edit<Length>,
+) -> ProofOnly<Bool> fails nothing {
+  claim result
+
+  spec is_hidden = look_alike(a, b, user)
+  first = outcome(() => speeches.set_slot(user, edit a, id, typed))
+  second = outcome(() => speeches.set_slot(user, edit b, id, typed))
+  proof_only(if is_hidden { identical(first, second) })
 }
 
 // ## Lemmas

@@ -80,11 +80,7 @@ pub fn Tryout.evening(self) -> (time.Date, Text) { (@day, unicode.name_key(@room
 // The number of the wording that a joke had when a tryout began. A joke that was typed in afterward
 // is taken to have been heard in its first wording.
 pub fn Joke.wording_at(self, tryout: Tryout) -> Int {
-  claim 1 <= result <= @wording_number()
-
-  // It gets no credit for words that came later, and isn't taken for words that had been replaced.
-  claim every number in 2..=result { @was_written_by(number, tryout) }
-  claim result == @wording_number() or not @was_written_by(result + 1, tryout)
+  claim @is_heard_at(result, tryout)
 
   start = (tryout.day, tryout.starts)
   for number in 1..@wording_number() {
@@ -95,6 +91,14 @@ pub fn Joke.wording_at(self, tryout: Tryout) -> Int {
   }
 
   @wording_number()
+}
+
+// A tryout doesn't count for words that came after it began, or for any that had been replaced.
+pub spec fn Joke.is_heard_at(self, number: Int, tryout: Tryout) -> Bool {
+  latest = @earlier.size + 1
+  1 <= number <= latest
+    and (every earlier in 2..=number { @was_written_by(earlier, tryout) })
+    and (number == latest or not @was_written_by(number + 1, tryout))
 }
 
 spec fn Joke.was_written_by(self, number: Int, tryout: Tryout) -> Bool {
