@@ -16,6 +16,7 @@ test "a coach sees how far along each speaker is, and opens their speech" with t
     expect tab.texts(css(".row-link")) == ["ann", "bo"]
     expect tab.texts(css("td + td"))
       == ["4", "2", "12", "4:50 of 5:00", "0", "0", "0", "0:00 of 5:00"]
+    expect tab.attribute(css("tr:first-child progress"), "value") == "96"
     tab.click("ann")
     expect tab.texts(css("#order a")) == ["Dom", "Rhine", "Tram"]
   })

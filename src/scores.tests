@@ -174,6 +174,19 @@ test "a coach scores, remarks, corrects and clears, while the speaker watches" w
   })
 }
 
+test "a coach gets a score pad for others' jokes, but not for their own" with test_tabs {
+  play(() => {
+    coach = signed_in("admin")
+    tonight = plan_tryout(coach, "Keller")
+    for id in [write_joke(joined("ann"), "Tram"), write_joke(coach, "Dom")] {
+      coach.send(Server.lineups.enter(tonight, id))
+    }
+
+    sheet = coach.open_tab("/tryouts/{tonight}")
+    expect sheet.is_visible("5 Rakete for Tram") and not sheet.is_visible("5 Rakete for Dom")
+  })
+}
+
 test "a score is saved once, without a complaint, whatever the network does" with test_tabs {
   play(() => {
     (ann, coach) = (joined("ann"), signed_in("admin"))
@@ -202,6 +215,7 @@ test "the screens show a joke's scores and median, and keep them with the old wo
     expect tab.texts(css("dd")) == ["Proven", "3", "4"]
     expect tab.texts(css("#hearings a")) == ["Keller", "Saal", "Zelt"]
     expect tab.texts(css("#hearings .meter")) == ["5", "0", "4"]
+    expect tab.has_text(css("#hearings"), "Head coach")
 
     reword(ann, tram, "It's early.")
     tab.reload()
@@ -209,5 +223,6 @@ test "the screens show a joke's scores and median, and keep them with the old wo
     expect tab.texts(css(".earlier .meter")) == ["5", "0", "4"]
     tab.click("Keller")
     expect tab.texts(css(".words")) == ["The one about Tram."]
+    expect tab.is_visible("Reworded since. This tryout counts for the old words, shown here.")
   })
 }

@@ -126,3 +126,14 @@ test "an order can't repeat a joke, or bring in one that wasn't picked" {
     expect speech.running_order.map(joke => joke.title) == ["Tram", "Dom", "Rhine"]
   })
 }
+
+test "of two promising jokes with one median, the one that's nearer to being proven is first"
+    with test_tabs {
+  play(() => {
+    (ann, coach) = (joined("ann"), signed_in("admin"))
+    rooms = three_past_tryouts(coach)
+    (tram, dom) = (write_joke(ann, "Tram"), write_joke(ann, "Dom"))
+    for (room, id) in [(0, tram), (0, dom), (1, dom)] { hear(coach, rooms[room], id, 4) }
+    expect ann.open_tab("/").texts(css("#promising a")) == ["Dom", "Tram"]
+  })
+}
