@@ -29,6 +29,7 @@ export mutation set(
 ) {
   claim if succeeds { on_record.laughter_at(db, joke_id, tryout_id) == laughter }
   claim db.scores.differs_only_at(old db.scores, (joke_id, tryout_id))
+  claim if (old db).is_valid() { db.is_valid() }
 
   (speaker_id, joke) = access.joke_to_score(db, coach, tx, joke_id)
   tryout = access.tryout(db, tryout_id)

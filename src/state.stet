@@ -153,7 +153,8 @@ pub type State {
 
 pub State is store.Tables
 
-// `invariants` proves that this always holds, and the claims on replies rest on it.
+// The claims on replies rest on this. `invariants` ends with a proof of each part, so add any new
+// part there too.
 pub spec fn State.is_valid(self) -> Bool { @has_right_owners() and @has_no_score_ahead() }
 
 // Each row is filed under the speaker whose material it is, so whoever may see a joke may see all
@@ -363,6 +364,8 @@ pub State is saved_state.Stored {
     wordings_exist = before.scores.size() > 0 or after.scores_are_for_wordings()
     checks.guard_rule("a score is for a wording that its joke has had", wordings_exist)
 
-    proved require if before.is_valid() and checks.have_passed() { after.is_valid() }
+    // As one goal, this is at the limit of the prover's search.
+    proved require if before.is_valid() and checks.have_passed() { after.has_right_owners() }
+    proved require if before.is_valid() and checks.have_passed() { after.has_no_score_ahead() }
   }
 }
