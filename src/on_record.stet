@@ -12,6 +12,10 @@ pub spec fn may_see(user: User, speaker_id: Str) -> Bool {
   user.id == speaker_id or user.role > Role.speaker.rank()
 }
 
+pub spec fn may_see_joke(db: State, user: User, id: Str) -> Bool {
+  db.jokes.row(id) is some(row) and may_see(user, row.owner)
+}
+
 pub spec fn inside<T>(row: Private<T>) -> T? { row.read(private_rows.read_as(row.owner)) }
 
 // The joke with this id, if it's this speaker's.
@@ -63,21 +67,7 @@ pub spec fn slot(db: State, speaker_id: Str) -> Int {
 pub spec fn is_speech(db: State, speaker_id: Str, told: [ListedJoke]) -> Bool {
   told.all(it => is_as_saved(db, speaker_id, it) and it.verdict.hearings >= 3)
     and told.all_distinct(it => it.id)
-    and told.sum(suggestion.seconds) <= slot(db, speaker_id)
-}
-
-pub proof fn speech_is_from_notebook(
-  db: State,
-  speaker_id: Str,
-  notebook: [ListedJoke],
-  told: [ListedJoke],
-) {
-  require is_notebook(db, speaker_id, notebook) and is_speech(db, speaker_id, told)
-  claim suggestion.is_taken_from(told, notebook)
-}
-
-pub spec fn may_see_joke(db: State, user: User, id: Str) -> Bool {
-  db.jokes.row(id) is some(row) and may_see(user, row.owner)
+    and told.sum(it => Int(it.seconds)) <= slot(db, speaker_id)
 }
 
 // The score that one tryout gave to one wording of a joke.
@@ -107,6 +97,18 @@ pub spec fn are_all_scores(db: State, joke_id: Str, wording: Int, found: Map<Tex
   every tryout_id: Text {
     found.get(tryout_id) == score(db, joke_id, wording, tryout_id)
   }
+}
+
+// ## Lemmas
+
+pub proof fn speech_is_from_notebook(
+  db: State,
+  speaker_id: Str,
+  notebook: [ListedJoke],
+  told: [ListedJoke],
+) {
+  require is_notebook(db, speaker_id, notebook) and is_speech(db, speaker_id, told)
+  claim suggestion.is_taken_from(told, notebook)
 }
 
 // Whoever has each tryout's score has all of the table's, and none of them twice.
