@@ -8,6 +8,7 @@ The brief is silent on these. Each says what the app does until the owner decide
 - **What is "promising"?** Heard once or twice, with a median of 3 or more, on a scale from 0 (silence) to 5 (a Rakete).
 - **Who sets a slot?** The speaker or any coach. It's five minutes until then.
 - **Does mending a typo count as rewording?** Yes. The app can't tell a typo from a new punch line.
+- **May a coach score a tryout before it starts?** Yes, on its day. The score goes to the joke's words at that moment, so if it's then reworded before the start, the coach has to clear the score and give it again.
 - **Who may join?** Anyone who confirms an email address joins as a speaker, and then sees when and where the tryouts are. share/joining.stet can close that.
 
 ## Rules that always hold
@@ -27,6 +28,7 @@ The rules:
 7. Each joke is valued at its median score.
 8. The suggested speech has only proven jokes, never exceeds its slot and never repeats a joke.
 9. No other choice of those jokes gives more laughter within the slot.
+10. The list of jokes that need another airing has every promising joke, and no other.
 
 ## Other rules that a user would notice
 - A joke runs for 1 to 600 seconds. Its title has up to 60 characters, and its text up to 3,000. A speaker can keep 300 jokes.

@@ -10,20 +10,25 @@ Then open http://127.0.0.1:8081 and sign in as that head coach, who makes other 
     stet test --thorough --scripts
 
 ## What's proved, and what's only tested
+The proofs compare what the server sends with the rows that it has saved. They trust Stet's store and sign-in, and say nothing of a call that panics.
+
 | Rule | Proved | Only tested |
 |-|-|-|
-| A speech fits its slot, and has only proven jokes | For the speech and the slot that the server sends | That the slot is the one that was saved |
-| No joke is repeated | Picking takes no joke twice from a speaker's list, and ordering only rearranges what was picked | Reading that list from the store |
-| The speech gives the most laughter | No choice that fits beats the search's, or equals it in less time | That the search is given each joke's median |
-| A joke is valued at its median, and proven by three tryouts | At most half of the scores are above the median and half below, and a joke is proven exactly when it has three or more | Finding its scores, and taking the midpoint of an even number |
-| Rewording restarts the tryouts | No mutation can give new words the old wording's number, and only scores with the number asked for are read | What counts as new words, which wording a tryout heard, and that screens ask for the present one |
-| Material is visible only to its speaker and the coaches | Queries and mutations can open a saved joke, score, entry or slot only through one function, which lets in only its owner or a coach | That no reply to another speaker depends on what's in them |
-| Only its speaker changes a joke. Only a coach plans a tryout or changes a score, and never their own | For every mutation, though deleting a joke takes its scores with it | |
+| A speech fits its slot, has only proven jokes, and repeats none | For the speech that's sent, against the saved slot and jokes. Its speaker and the coaches are never refused it | Its order, and that the slot that's saved is the one that was typed |
+| The speech gives the most laughter | No other such speech beats the one that's sent, or equals it in less time. Its totals are right | The coaches' table of the class |
+| The promising jokes are listed | The list has each joke that was heard once or twice with a median of 3 or more, once, and no other. The lists of reserves and unheard jokes are exact too | Their order |
+| A joke is valued at its median, and proven by three tryouts | In a speech, a notebook and a joke's history, it's judged by all of that wording's scores and no others. With an even number, the median is halfway between the two in the middle. A score is saved as the coach gave it | The list of single scores in a joke's history, and that a fair score is accepted |
+| Rewording restarts the tryouts | A reworded joke has no scores, and any other edit keeps them all. No mutation can give new words an old wording's number | What counts as new words |
+| A score stays with the words that the room heard | Every mutation saves a new score for the wording that the joke had when the tryout began, or has now if it hasn't begun. None moves a score to another wording, backdates a wording or moves a scored tryout. A tryout's sheet shows the words that the score goes to | Turning a moment into the time in Cologne, and that the sheet leaves no joke out |
+| Material is visible only to its speaker and the coaches | Exports can open a saved joke, score, entry or slot only through one function, which lets in just its owner and the coaches. What a speaker is sent for a notebook, a speech, the first screen, the calendar or setting a slot doesn't depend on anyone else's material. Another's joke is refused just as a missing one is. A sheet has only jokes that the user may see | That no other reply depends on another's material, or on whether there is any. Nothing checks how long replies take, or when live updates come |
+| Only its speaker changes a joke. Only a coach plans a tryout or changes a score, and never their own. Only its speaker or a coach changes a slot or a place on a line-up | For every mutation, though deleting a joke takes its scores with it | That a speaker can't change a line-up once its day is over |
 
-The other rules in src/state.stet, such as that no tryout is scored before its day, are checked on every change. Nothing about the page is proved. Its tests read back the figures and lists, and cover stale screens, coaches who act at once, lost replies and a crash.
+Most of those proofs rest on `State.is_valid`, which says that each row is filed under its own speaker, and that no score is for a wording that's yet to be written. That's checked when a new release starts, and proved to stay true with the help of the checks on each change. The other rules in src/state.stet, such as that no tryout is scored before its day, are only checked on every change.
+
+Nothing about the page is proved. Its tests read back the figures and lists, and cover stale screens, coaches who act at once, lost replies and a crash. src/main.tests compares the running server with a plain model of the school.
 
 ## Reading the code
-Start at src/state.stet, for the data and its rules, and src/access.stet, for who may see what. share/laughter.stet judges a joke, and src/knapsack.stet and src/suggestion.stet make the speech. The screens are in site/src/.
+Start at src/state.stet, for the data and its rules, and src/access.stet, for who may see what. share/laughter.stet judges a joke, and src/knapsack.stet and src/suggestion.stet make the speech. src/on_record.stet has the terms that the claims use, and src/secrecy.stet the proofs that a reply gives nothing away. The screens are in site/src/.
 
 The page uses Stet's look, data tables, sortable list, prose diff, combobox, dialogs, toasts and icons. It leaves out tabs, so that each screen has its own address. The chart of a speech is drawn by hand, as there's no part for charts.
 
