@@ -142,3 +142,23 @@ test "a full notebook takes no more jokes, and still gives a speech" with scenar
     _ = write_joke(joined("bo"), "Dom")
   })
 }
+
+test "a joke can be reworded many times, but not without end" with scenarios {
+  set_time_limit(2m)
+
+  // The second is the longest joke that a person would write, and the third the largest there is.
+  (filler, allowed) = each(("", 100), ("a".repeat(2_996), 33), ("🎭".repeat(2_996), 8))
+  play(() => {
+    ann = joined("ann")
+    numbered = List.filled_by(allowed + 2, n => Words.of("{n.zero_pad(4)}{filler}") else never)
+    tram = ann.send(Server.jokes.add(Details { title: "Tram", words: numbered[0], seconds: 30 }))
+    for n in 1..=allowed { reword(ann, tram, numbered[n]) }
+    expect reword(ann, tram, numbered[allowed + 1]) fails e
+      and e.message.contains("Add the new words as a new joke.")
+
+    // Any other edit still works.
+    saved = details_of(ann, tram)
+    expect saved.words == numbered[allowed]
+    _ = ann.send(Server.jokes.change(tram, Edit.of(saved, Details { ..saved, seconds: 40 })))
+  })
+}
