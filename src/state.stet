@@ -43,6 +43,13 @@ pub fn Joke.rewrite(edit self, words: Words, now: Moment) {
   @wording.words = words
 }
 
+// The coaches' screens read every joke, and each edit saves the whole of one again, so a joke has
+// to stay small. One that an earlier release let grow may stay as it is.
+pub fn stays_small(before: Joke?, after: Joke) -> Bool {
+  after.earlier == before?.earlier
+    or (after.earlier.size <= 100 and after.earlier.sum(it => Int(it.words.size)) <= 100_000)
+}
+
 // Scores go by a wording's number, so new words must never get a number that has been used.
 fn is_numbered_afresh(before: Joke, after: Joke) -> Bool {
   step = if is_rewording(before.wording.words, after.wording.words) { 1 } else { 0 }
@@ -267,6 +274,14 @@ pub State is saved_state.Stored {
 
     kept_history = tx.keeps_rule("a wording is never backdated or dropped", history_is_kept)
     proved require kept_history
+
+    jokes_stay_small = jokes.all_changes(before.jokes, (_, old_row, new_row) => {
+      joke = opened(new_row) else return true
+      stays_small(opened(old_row), joke)
+    })
+
+    kept_small = tx.keeps_rule("a joke's earlier wordings don't pile up", jokes_stay_small)
+    proved require kept_small
 
     coaches_plan = tryouts.all_changes(before.tryouts, (_, _, _) => is_coach)
     kept_planning = tx.keeps_rule("only a coach can plan a tryout", coaches_plan)

@@ -35,7 +35,10 @@ fn school() -> State {
 
 // Returns whether the rules let `user_id` make this edit to the school.
 fn is_allowed(user_id: Str, role: Int, make_edit: fn(edit State)) -> Bool {
-  before = school()
+  is_allowed_in(school(), user_id, role, make_edit)
+}
+
+fn is_allowed_in(before: State, user_id: Str, role: Int, make_edit: fn(edit State)) -> Bool {
   var after = copy before, tx = saved_state.fake_tx(user_id, Moment.epoch(), role)
   make_edit(edit after)
   saved_state.run_rules(before, after, edit tx)
@@ -86,6 +89,20 @@ test "a wording can't be backdated or dropped, to pass for what an earlier room 
     speaker,
     db => db.jokes.put(each("new", "tram"), Private("ann", forged)),
   )
+}
+
+test "a joke can't gain too many earlier wordings, but one that has them can still be retimed" {
+  (count, size, has_room) =
+    each((99, 1, true), (100, 1, false), (49, 2_000, true), (50, 2_000, false), (500, 1, false))
+  words = Words.of("a".repeat(size)) else never
+  worn = Joke { ..joke(words), earlier: List.filled(count, wording(words)) }
+  var db = school(), reworded = copy worn
+  db.jokes.put("dom", Private("ann", worn))
+  reworded.rewrite("It's early.", Moment.epoch())
+  for (saved, is_kept) in [(reworded, has_room), (Joke { ..worn, seconds: 40 }, true)] {
+    expect is_allowed_in(db, "ann", speaker, it => it.jokes.put("dom", Private("ann", saved)))
+      == is_kept
+  }
 }
 
 test "a score goes to the wording that was heard, and can't be moved to another" {
