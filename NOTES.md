@@ -32,6 +32,7 @@ The rules:
 
 ## Other rules that a user would notice
 - A joke runs for 1 to 600 seconds. Its title has up to 60 characters, and its text up to 3,000. A speaker can keep 300 jokes.
+- A joke keeps up to 100 earlier wordings, of up to 100,000 bytes in all. After that, new words have to be added as a new joke.
 - Changing a joke's title, running time, spaces or line breaks isn't rewording. Going back to an earlier wording is.
 - A room has at most one tryout a day. Days go by the clock in Cologne. A coach can add a tryout that's already over, to copy in scores from paper.
 - A speaker can change their part of a line-up until the tryout's day ends. After that only a coach can.

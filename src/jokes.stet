@@ -109,11 +109,16 @@ export mutation change(
         }
   }
 
-  var joke = access.own_joke(db, user, id)
-  details = typed.over(Details(joke))
+  before = access.own_joke(db, user, id)
+  details = typed.over(Details(before))
+  var joke = copy before
   joke.title = details.title
   joke.seconds = details.seconds
   joke.rewrite(details.words, tx.now)
+  if not state.stays_small(before, joke) {
+    fail calls.invalid("This joke can't keep another wording. Add the new words as a new joke.")
+  }
+
   proof on_record.next_wording_is_unheard(db, user.id, id)
   db.jokes.put(id, Private(user.id, joke))
   details
