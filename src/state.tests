@@ -160,7 +160,7 @@ test "on the night that the clocks go back, a tryout doesn't count for words tha
   }
 
   var tram = joke("First")
-  tram.rewrite("Second", start + 10m)
+  if each(true, false) { tram.rewrite("Second", start + 10m) }
   tram.rewrite("Third", start + 40m)  // The clock now shows 02:10.
   expect tram.words_of(tram.wording_at(tryout)) == "First"
 }
