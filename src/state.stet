@@ -110,8 +110,7 @@ pub spec fn Joke.is_heard_at(self, number: Int, tryout: Tryout) -> Bool {
 
 spec fn Joke.was_written_by(self, number: Int, tryout: Tryout) -> Bool {
   wording = @earlier.get(number - 1) else @wording
-  (day, time_of_day) = cologne.day_and_time(wording.written_at)
-  day < tryout.day or (day == tryout.day and time_of_day <= tryout.starts)
+  wording.written_at <= cologne.moment(tryout.day, tryout.starts)
 }
 
 pub fn Joke.words_of(self, wording_number: Int) -> Text {
