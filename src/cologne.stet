@@ -3,12 +3,7 @@ import time
 import tzdata
 import zone
 
-pub fn day_and_time(moment: Moment) -> (time.Date, time.TimeOfDay) {
-  local = berlin().to_local(moment)
-  (local.date, local.time)
-}
-
-pub fn day(moment: Moment) -> time.Date { day_and_time(moment).0 }
+pub fn day(at: Moment) -> time.Date { berlin().to_local(at).date }
 
 // When the clocks go back, this is the first of the two moments that they show that time. If they
 // skip it, it's the moment that they would have shown it.

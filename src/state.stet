@@ -84,17 +84,18 @@ pub TryoutIndexes is store.Indexes<Text, Tryout> {
 
 pub fn Tryout.evening(self) -> (time.Date, Text) { (@day, unicode.name_key(@room)) }
 
+pub fn Tryout.has_begun(self, at: Moment) -> Bool { cologne.moment(@day, @starts) < at }
+
 // The number of the wording that a joke had when a tryout began. A joke that was typed in afterward
 // is taken to have been heard in its first wording.
 pub fn Joke.wording_at(self, tryout: Tryout) -> Int {
   claim @is_heard_at(result, tryout)
 
-  start = (tryout.day, tryout.starts)
   for number in 1..@wording_number() {
     invariant every earlier in 2..=number { @was_written_by(earlier, tryout) }
 
     next = @earlier.get(number)?.written_at else @wording.written_at
-    if cologne.day_and_time(next) > start { return number }
+    if tryout.has_begun(next) { return number }
   }
 
   @wording_number()
