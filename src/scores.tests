@@ -107,6 +107,26 @@ test "nobody scores in advance, off the line-up, as a speaker, or for themselves
   })
 }
 
+test "a tryout can't be scored until it begins, so its score is for the words that it hears"
+    with test_tabs {
+  play(() => {
+    (ann, coach) = (joined("ann"), signed_in("admin"))
+    (tram, tonight) = (write_joke(ann, "Tram"), plan_tryout(coach, "Keller"))
+    wait(9h + 10m)
+    expect hear(coach, tonight, tram, 5) fails e
+      and e.message == "That tryout hasn't taken place yet."
+    reword(ann, tram, "Thought of in the wings.")
+    sheet = coach.open_tab("/tryouts/{tonight}")
+    notice = "Scoring opens when the tryout starts. If it's starting early, change its time."
+    expect sheet.count(css(".pad")) == 0 and sheet.is_visible(notice)
+
+    wait(70s)
+    expect not sheet.is_visible(notice)
+    sheet.click("4 Tusch for Tram")
+    expect only_verdict(ann) == Verdict { hearings: 1, median: 8, standing: :promising }
+  })
+}
+
 test "a bad score can't be shaken off, except by deleting the joke" {
   play(() => {
     (ann, coach) = (joined("ann"), signed_in("admin"))
