@@ -35,6 +35,13 @@ pub fn Joke.wording_number(self) -> Int { @earlier.size + 1 }
 pub fn Joke.rewrite(edit self, words: Words, now: Moment) {
   claim @wording.words == words
 
+  // So a score that's given once its tryout has begun is never left with words that weren't heard.
+  claim every tryout: Tryout, number: Int {
+    if tryout.has_begun(now) and (old self).is_heard_at(number, tryout) {
+      @is_heard_at(number, tryout)
+    }
+  }
+
   if is_rewording(@wording.words, words) {
     @earlier.push(@wording)
     @wording.written_at = now
@@ -324,11 +331,14 @@ pub State is saved_state.Stored {
       tx.keeps_rule("a score stays with the words that the room heard", for_what_was_heard)
     proved require kept_heard
 
-    none_in_advance = scores.all_changes(before.scores, (key, _, score) => {
-      score is none or (tryouts.get(key.1) is some(tryout) and tryout.day <= cologne.day(tx.now))
+    // Until a tryout has begun, a rewording can still change which words it hears.
+    none_in_advance = scores.all_changes(before.scores, (key, old_row, new_row) => {
+      is_new = old_row is none and new_row is not none
+      not is_new or (tryouts.get(key.1) is some(tryout) and tryout.has_begun(tx.now))
     })
 
-    tx.guard_rule("no tryout is scored before its day", none_in_advance)
+    kept_waiting = tx.keeps_rule("no tryout is scored before it begins", none_in_advance)
+    proved require kept_waiting
 
     only_own_debut = debuts.all_changes(before.debuts, (id, _, _) => id == tx.user_id)
     kept_debut = tx.keeps_rule("a speaker changes only their own debut", only_own_debut or is_coach)

@@ -19,16 +19,19 @@ fn anns_score(laughter: Laughter) -> Private<Score> {
   Private("ann", Score { wording: 1, laughter, coach_id: "cy" })
 }
 
-// Ann has two jokes. The first was scored yesterday, and is entered for tomorrow.
+// Ann has two jokes. The first was scored yesterday, and is entered for tonight and tomorrow. It's
+// 01:00 in Cologne, and today's other tryout has just begun.
 fn school() -> State {
   var db = State {}
   db.jokes.insert("tram", Private("ann", joke("It's late.")))
   db.jokes.insert("dom", Private("ann", joke("It's tall.")))
-  for (id, days) in [("yesterday", -1), ("today", 0), ("tomorrow", 1)] {
+  for (id, days) in [("yesterday", -1), ("tonight", 0), ("tomorrow", 1)] {
     db.tryouts.insert(id, tryout_in(days))
-    if days != 0 { db.entries.insert(("tram", id), entry("ann")) }
+    db.entries.insert(("tram", id), entry("ann"))
   }
 
+  starts = time.TimeOfDay.of(0, 59, 0) else never
+  db.tryouts.insert("today", Tryout { ..tryout_in(0), starts, room: "Saal" })
   db.scores.insert(("tram", "yesterday"), anns_score(1))
   db
 }
@@ -180,7 +183,9 @@ test "only a coach changes a score, never their own, and never in advance" {
   expect is_allowed(user_id, role, db => db.scores.put(("tram", "yesterday"), anns_score(5)))
     == is_cy
   expect is_allowed(user_id, role, db => db.scores.remove(("tram", "yesterday"))) == is_cy
-  expect not is_allowed(user_id, role, db => db.scores.put(("tram", "tomorrow"), anns_score(5)))
+  for later in ["tonight", "tomorrow"] {
+    expect not is_allowed(user_id, role, db => db.scores.put(("tram", later), anns_score(5)))
+  }
 }
 
 test "no entry or score is left without what it belongs to" {
