@@ -8,7 +8,6 @@ The brief is silent on these. Each says what the app does until the owner decide
 - **What is "promising"?** Heard once or twice, with a median of 3 or more, on a scale from 0 (silence) to 5 (a Rakete).
 - **Who sets a slot?** The speaker or any coach. It's five minutes until then.
 - **Does mending a typo count as rewording?** Yes. The app can't tell a typo from a new punch line.
-- **May a coach score a tryout before it starts?** Yes, on its day. The score goes to the joke's words at that moment, so if it's then reworded before the start, the coach has to clear the score and give it again.
 - **Who may join?** Anyone who confirms an email address joins as a speaker, and then sees when and where the tryouts are. share/joining.stet can close that.
 
 ## Rules that always hold
@@ -22,7 +21,7 @@ The rules:
 1. A speaker's material is visible only to that speaker and the coaches. That covers their jokes, scores, remarks, line-ups and speech.
 2. Only its speaker can write, change or delete a joke.
 3. Only a coach gives or changes a score, and never for a joke of their own.
-4. A joke has at most one score from each tryout, and none before that tryout's day.
+4. A joke has at most one score from each tryout, and none before that tryout has begun.
 5. A joke is proven once its present wording has been scored at three tryouts.
 6. Rewording a joke restarts its tryouts. A score stays with the words that the room heard.
 7. Each joke is valued at its median score.

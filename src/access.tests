@@ -180,5 +180,5 @@ fn rehearse(speaker: TestClient, coach: TestClient, room: Room) {
   (joke, tryout) = (write_joke(speaker, "Tram"), plan_tryout(coach, room))
   speaker.send(Server.lineups.enter(tryout, joke))
   speaker.send(Server.lineups.withdraw(tryout, joke))
-  hear(coach, tryout, write_joke(speaker, "Dom"), 4)
+  hear(coach, plan_tryout(coach, room, -1), write_joke(speaker, "Dom"), 4)
 }

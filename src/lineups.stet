@@ -29,6 +29,7 @@ pub data Spare { key id: Text, title: Text, speaker_name: Text, seconds: Int, ve
 pub data Sheet {
   details: Evening,
   timing: Timing,
+  has_begun: Bool,
   acts: List<Act>,
   spares: List<Spare>,
   is_for_coach: Bool,
@@ -47,19 +48,20 @@ export query sheet(user: User, db: State, now: Now, tryout_id: Text) -> Sheet {
     result.spares.all(spare => on_record.may_see_joke(db, user, spare.id))
   }
 
-  details = Evening(access.tryout(db, tryout_id))
-  timing = tryouts.timing(details.day, now)
+  tryout = access.tryout(db, tryout_id)
+  (timing, has_begun) = (tryouts.timing(tryout.day, now), tryout.has_begun(now))
   var acts = List<Act>(), spares = List<Spare>()
   for speaker in access.speakers(db, user) {
     (turns, unused) = split_jokes(db, user, speaker, tryout_id)
-    may_score = timing is not :upcoming and access.may_score(user, speaker.id)
+    may_score = has_begun and access.may_score(user, speaker.id)
     if not turns.is_empty() { acts.push(Act { speaker, turns, may_score }) }
     spares.extend(unused)
   }
 
   Sheet {
-    details,
+    details: Evening(tryout),
     timing,
+    has_begun,
     acts,
     spares,
     is_for_coach: access.is_coach(user),

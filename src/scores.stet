@@ -6,7 +6,6 @@ import ../share/laughter { Laughter }
 import ./access
 import ./on_record
 import ./state { Joke, Remark, Score, State, Tryout }
-import ./tryouts
 
 // What a coach has in front of them as they score. If the speaker has changed the words since, or
 // another coach the score, nothing is saved.
@@ -33,10 +32,7 @@ export mutation set(
 
   (speaker_id, joke) = access.joke_to_score(db, coach, tx, joke_id)
   tryout = access.tryout(db, tryout_id)
-  if tryouts.timing(tryout.day, tx.now) is :upcoming {
-    fail calls.invalid("That tryout hasn't taken place yet.")
-  }
-
+  if not tryout.has_begun(tx.now) { fail calls.invalid("That tryout hasn't taken place yet.") }
   if not db.entries.has((joke_id, tryout_id)) {
     fail calls.invalid("That joke isn't on the line-up.")
   }

@@ -7,7 +7,7 @@ import ./jokes { Details, details_of, own_jokes, reword, write_joke }
 import ./lineups
 import ./main { play }
 import ./people { invited }
-import ./tryouts { evening, plan_tryout }
+import ./tryouts { begin_tryout, evening, plan_tryout }
 
 with scenarios
 
@@ -63,7 +63,7 @@ test "rewording restarts the tryouts, and scoring the old ones again doesn't pro
     )
     for room in rooms { hear(coach, room, tram, 5) }
     expect only_verdict(ann) == unheard
-    hear(coach, plan_tryout(coach, "Hof"), tram, 2)
+    hear(coach, begin_tryout(coach, "Hof"), tram, 2)
     expect only_verdict(ann) == Verdict { hearings: 1, median: 4, standing: :weak }
     reword(ann, tram, saved.words)
     expect only_verdict(ann) == unheard
@@ -88,6 +88,7 @@ test "a score is refused if the joke was reworded after the coach's sheet was dr
     (tram, tonight) = (write_joke(ann, "Tram"), plan_tryout(coach, "Keller"))
     ann.send(Server.lineups.enter(tonight, tram))
     reword(ann, tram, "It's early.")
+    wait(10h)
     expect coach.send(Server.scores.set(tonight, tram, Seen.of(unscored), 5)) fails e
       and e.code == "changed_elsewhere"
   })
@@ -96,7 +97,7 @@ test "a score is refused if the joke was reworded after the coach's sheet was dr
 test "nobody scores in advance, off the line-up, as a speaker, or for themselves" {
   play(() => {
     (ann, coach) = (joined("ann"), signed_in("admin"))
-    (tram, tonight) = (write_joke(ann, "Tram"), plan_tryout(coach, "Keller"))
+    (tram, tonight) = (write_joke(ann, "Tram"), begin_tryout(coach, "Keller"))
     expect hear(coach, plan_tryout(coach, "Saal", 1), tram, 5) fails e
       and e.message == "That tryout hasn't taken place yet."
     expect coach.send(Server.scores.set(tonight, tram, Seen.of(unscored), 5)) fails e
@@ -131,7 +132,7 @@ test "a bad score can't be shaken off, except by deleting the joke" {
   play(() => {
     (ann, coach) = (joined("ann"), signed_in("admin"))
     (tram, tonight, keller) =
-      (write_joke(ann, "Tram"), plan_tryout(coach, "Keller"), evening("Keller", 0))
+      (write_joke(ann, "Tram"), begin_tryout(coach, "Keller"), evening("Keller", 0))
     hear(coach, tonight, tram, 0)
     moving = Server.tryouts.change(tonight, Edit.of(keller, evening("Keller", 3)))
     expect ann.send(Server.lineups.withdraw(tonight, tram)) fails e and e.message.contains("scored")
@@ -147,7 +148,7 @@ test "of three coaches who score a joke at once, one is saved and the others are
   play(() => {
     coaches = [signed_in("admin"), invited("cy", :coach).0, invited("di", :coach).0]
     ann = joined("ann")
-    (tram, tonight) = (write_joke(ann, "Tram"), plan_tryout(coaches[0], "Keller"))
+    (tram, tonight) = (write_joke(ann, "Tram"), begin_tryout(coaches[0], "Keller"))
     ann.send(Server.lineups.enter(tonight, tram))
     replies = tasks.map_index(3, i => {
       coaches[i].post_call(Server.scores.set(tonight, tram, Seen.of(unscored), Laughter.of(i)))
@@ -174,7 +175,7 @@ test "scores outlast a crash" {
 test "a coach scores, remarks, corrects and clears, while the speaker watches" with test_tabs {
   play(() => {
     (ann, coach) = (joined("ann"), signed_in("admin"))
-    tonight = plan_tryout(coach, "Keller")
+    tonight = begin_tryout(coach, "Keller")
     for id in [write_joke(ann, "Tram"), write_joke(ann, "Dom")] {
       ann.send(Server.lineups.enter(tonight, id))
     }
@@ -197,7 +198,7 @@ test "a coach scores, remarks, corrects and clears, while the speaker watches" w
 test "a coach gets a score pad for others' jokes, but not for their own" with test_tabs {
   play(() => {
     coach = signed_in("admin")
-    tonight = plan_tryout(coach, "Keller")
+    tonight = begin_tryout(coach, "Keller")
     for id in [write_joke(joined("ann"), "Tram"), write_joke(coach, "Dom")] {
       coach.send(Server.lineups.enter(tonight, id))
     }
@@ -210,7 +211,7 @@ test "a coach gets a score pad for others' jokes, but not for their own" with te
 test "a score is saved once, without a complaint, whatever the network does" with test_tabs {
   play(() => {
     (ann, coach) = (joined("ann"), signed_in("admin"))
-    tonight = plan_tryout(coach, "Keller")
+    tonight = begin_tryout(coach, "Keller")
     ann.send(Server.lineups.enter(tonight, write_joke(ann, "Tram")))
     sheet = coach.open_tab("/tryouts/{tonight}")
     sheet.set_network(each(:lost_request(1), :lost_reply(1), :repeat(5s)))

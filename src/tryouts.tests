@@ -1,6 +1,6 @@
 import tasks
 import test_tabs { css }
-import server/scenarios { TestClient }
+import server/scenarios { TestClient, wait }
 import ./account { joined, signed_in }
 import ./main { play }
 import ./people { invited }
@@ -13,6 +13,13 @@ pub fn evening(room: Room, days_ahead: Int) -> Evening {
 
 pub fn plan_tryout(coach: TestClient, room: Room, days_ahead: Int = 0) -> Text {
   coach.send(Server.tryouts.plan(evening(room, days_ahead)))
+}
+
+// Plans a tryout for the first day of a scene, and waits until it can be scored.
+pub fn begin_tryout(coach: TestClient, room: Room) -> Text {
+  id = plan_tryout(coach, room)
+  wait(10h)
+  id
 }
 
 test "a day ends at midnight in Cologne, and not in UTC" {

@@ -25,6 +25,11 @@ view TryoutScreen(id: Text) at "/tryouts/{id}" in Shell {
       <button on.click={@is_changing = true}>"Change"</button>
     }
   </header>
+  if @sheet.is_for_coach and @sheet.timing is :today and not @sheet.has_begun {
+    <p class="alert">
+      "Scoring opens when the tryout starts. If it's starting early, change its time."
+    </p>
+  }
   if @sheet.is_for_coach { <JokeSearch tryout_id={id} spares={@sheet.spares}/> }
   if @sheet.acts.is_empty() {
     <p class="empty">
@@ -55,7 +60,7 @@ view ActSection(tryout_id: Text, sheet: Sheet, act: Act) {
       <Avatar name={act.speaker.name}/>
       <h2>{act.speaker.name}</h2>
       <span class="muted">"{act.turns.size.with_noun("joke", "jokes")} · {clock(@seconds)}"</span>
-      if sheet.timing is not :upcoming {
+      if sheet.has_begun {
         <span class="badge" class.success={@scored == act.turns.size}>"{@scored} scored"</span>
       }
     </header>
