@@ -1,11 +1,14 @@
-table Character | text: Str | is_heard: Bool {
-  letter        | "a"       | true
-  capital       | "A"       | true
-  umlaut        | "ä"       | true
-  mark          | "!"       | true
-  space         | " "       | false
-  tab           | "\t"      | false
-  line_break    | "\r\n"    | false
+table Character | text: Str  | is_heard: Bool {
+  letter        | "a"        | true
+  capital       | "A"        | true
+  umlaut        | "ä"        | true
+  mark          | "!"        | true
+  space         | " "        | false
+  tab           | "\t"       | false
+  line_break    | "\r\n"     | false
+  no_break      | "\u{a0}"   | false
+  thin_space    | "\u{202f}" | false
+  line_divider  | "\u{2028}" | false
 }
 
 fn written(characters: [Character]) -> Text { characters.map(it => it.text).join("") }
@@ -35,3 +38,7 @@ test "an edit is a rewording exactly when a room could hear it" (
   after = start + [now].filter_map(it => it) + end
   expect is_rewording(written(before), written(after)) == (spoken(before) != spoken(after))
 }
+
+// Text that's pasted from a PDF often has an umlaut as a letter and a mark.
+expect not is_rewording("Kölle Alaaf!", "Ko\u{308}lle Alaaf!")
+expect is_rewording("Kölle Alaaf!", "Kolle Alaaf!")

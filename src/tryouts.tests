@@ -72,6 +72,18 @@ test "two coaches who add the same evening at once make one tryout" with scenari
   })
 }
 
+test "a room whose name is spaced differently is still the same room" with scenarios {
+  room: Room = each("Großer  Saal", "Großer\u{a0}Saal", " großer\tsaal ")
+  play(() => {
+    coach = signed_in("admin")
+    (_, keller) = (plan_tryout(coach, "Großer Saal"), plan_tryout(coach, "Keller"))
+    renaming = Server.tryouts.change(keller, Edit.of(evening("Keller", 0), evening(room, 0)))
+    expect plan_tryout(coach, room) fails e and e.message.contains("already a tryout")
+    expect coach.send(renaming) fails e and e.message.contains("already a tryout")
+    _ = plan_tryout(coach, room, 1)
+  })
+}
+
 test "a speaker sees the calendar, but can't change it" with scenarios, test_tabs {
   play(() => {
     (ann, keller) = (joined("ann"), plan_tryout(signed_in("admin"), "Keller"))
