@@ -1,6 +1,9 @@
-// Whether a change to a joke's text restarts its tryouts. A room can't hear spaces or line breaks.
+import unicode
+
+// Whether a change to a joke's text restarts its tryouts. A room can't hear spaces or line breaks,
+// or whether an umlaut was typed as one character or two.
 pub fn is_rewording(before: Str, after: Str) -> Bool {
-  before != after and before.words().list() != after.words().list()
+  before != after and unicode.words(unicode.nfc(before)) != unicode.words(unicode.nfc(after))
 }
 
 expect is_rewording(

@@ -84,12 +84,15 @@ pub data Tryout { day: time.Date, starts: time.TimeOfDay, room: Room }
 
 pub data TryoutIndexes { evening: store.Index<(time.Date, Text)> }
 
-// If two coaches could each add the same evening, one room would count twice toward proving a joke.
+// A rule keeps evenings apart. A unique index would stop a release from starting on two that an
+// earlier one let in.
 pub TryoutIndexes is store.Indexes<Text, Tryout> {
-  fn add_keys(edit self, _id: Text, tryout: Tryout) { @evening.add_unique(tryout.evening()) }
+  fn add_keys(edit self, _id: Text, tryout: Tryout) { @evening.add(tryout.evening()) }
 }
 
-pub fn Tryout.evening(self) -> (time.Date, Text) { (@day, unicode.name_key(@room)) }
+pub fn Tryout.evening(self) -> (time.Date, Text) {
+  (@day, unicode.name_key(unicode.words(@room).join(" ")))
+}
 
 pub fn Tryout.has_begun(self, at: Moment) -> Bool { cologne.moment(@day, @starts) < at }
 
@@ -293,6 +296,15 @@ pub State is saved_state.Stored {
     coaches_plan = tryouts.all_changes(before.tryouts, (_, _, _) => is_coach)
     kept_planning = tx.keeps_rule("only a coach can plan a tryout", coaches_plan)
     proved require kept_planning
+
+    // If two coaches could each add the same evening, it would count twice toward proving a joke.
+    evenings_differ = tryouts.all_new_values(
+      before.tryouts,
+      tryout => tryout.evening(),
+      evening => tryouts.count_by(it => it.evening, evening) == 1,
+    )
+
+    tx.guard_rule("a room has one tryout a day", evenings_differ)
 
     scored_stay_put = tryouts.all_changes(before.tryouts, (id, old_tryout, new_tryout) => {
       (some(was), some(now)) = (old_tryout, new_tryout) else return true

@@ -132,6 +132,12 @@ test "a tryout that has scores can be renamed, but not moved" {
   expect is_allowed("cy", coach, db => db.tryouts.put("tomorrow", tryout_in(2)))
 }
 
+test "a room can't have two tryouts on one day" {
+  (room, is_free) = each(("Zelt", true), ("Keller", false), ("keller\u{a0}", false))
+  tryout = Tryout { ..tryout_in(1), room: Room.of(room) else never }
+  expect is_allowed("cy", coach, db => db.tryouts.put(each("new", "tonight"), tryout)) == is_free
+}
+
 test "a tryout hears the wording that a joke had when it began, by the clock in Cologne" {
   start = time.parse("2027-03-01T19:00:00+01:00") else never
   tryout = Tryout {

@@ -62,7 +62,7 @@ export mutation call_off(_: Staff, edit db: State, id: Text, seen: Seen<Evening>
 // Fails if another tryout has that room on that day.
 fn in_free_room(db: State, id: Str, details: Evening) -> Tryout {
   tryout = Tryout { day: details.day, starts: details.starts, room: details.room }
-  if db.tryouts.find(it => it.evening, tryout.evening()) is some((other, _)) and other != id {
+  if db.tryouts.all_with_key(it => it.evening, tryout.evening()).keys().any(other => other != id) {
     fail calls.invalid("There's already a tryout in that room on that day.", field: "room")
   }
 
