@@ -159,6 +159,18 @@ test "of three coaches who score a joke at once, one is saved and the others are
   })
 }
 
+test "clearing a score doesn't wipe a remark that the coach hasn't seen" {
+  play(() => {
+    (ann, coach, (cy, _)) = (joined("ann"), signed_in("admin"), invited("cy", :coach))
+    (tram, tonight) = (write_joke(ann, "Tram"), begin_tryout(coach, "Keller"))
+    hear(coach, tonight, tram, 4)
+    seen = Seen.of(mark_on_sheet(coach, tonight, tram))
+    _ = cy.send(Server.scores.set_remark(tonight, tram, Edit.of("", "Slow down.")))
+    expect coach.send(Server.scores.set(tonight, tram, seen, none)) fails e
+      and e.code == "changed_elsewhere"
+  })
+}
+
 test "scores outlast a crash" {
   play(() => {
     (ann, coach) = (joined("ann"), signed_in("admin"))
