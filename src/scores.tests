@@ -171,6 +171,31 @@ test "clearing a score doesn't wipe a remark that the coach hasn't seen" {
   })
 }
 
+// Has a coach leave a joke's card with this score and remark.
+fn fill_card(coach: TestClient, tryout: Str, joke: Str, card: (Laughter, Remark)?) {
+  seen = Seen.of(mark_on_sheet(coach, tryout, joke))
+  coach.send(Server.scores.set(tryout, joke, seen, none))
+  (laughter, remark) = card else return
+  hear(coach, tryout, joke, laughter)
+  _ = coach.send(Server.scores.set_remark(tryout, joke, Edit.of("", remark)))
+}
+
+test "a press on a score pad is saved exactly when all that it could replace is as it was drawn" {
+  cards: List<(Laughter, Remark)?> = [none, (4, ""), (2, ""), (4, "Slow down."), (4, "Louder.")]
+  (drawn, saved) = (cards[each(0..5)], cards[each(0..5)])
+  pressed: Laughter? = each(none, some(5))
+  play(() => {
+    (ann, coach) = (joined("ann"), signed_in("admin"))
+    (tram, keller) = (write_joke(ann, "Tram"), plan_tryout(coach, "Keller", -1))
+    coach.send(Server.lineups.enter(keller, tram))
+    fill_card(coach, keller, tram, drawn)
+    seen = Seen.of(mark_on_sheet(coach, keller, tram))
+    fill_card(coach, keller, tram, saved)
+    reply = coach.post_call(Server.scores.set(keller, tram, seen, pressed))
+    expect if drawn == saved { reply.status() == 200 } else { reply.contains("changed_elsewhere") }
+  })
+}
+
 test "scores outlast a crash" {
   play(() => {
     (ann, coach) = (joined("ann"), signed_in("admin"))
