@@ -7,7 +7,7 @@ import ./access { Speaker }
 import ./jokes { ListedJoke }
 import ./on_record
 import ./scores { Mark }
-import ./state { Entry, Remark, State }
+import ./state { Entry, State }
 import ./tryouts { Evening, Timing }
 
 // One joke on a line-up. `words` are those that this tryout hears, which may since have changed.
@@ -17,7 +17,6 @@ pub data Turn {
   words: Text,
   is_reworded_since: Bool,
   mark: Mark,
-  remark: Remark,
 }
 
 // One speaker's part of a line-up, in the order in which the jokes were entered.
@@ -115,7 +114,6 @@ fn turn_of(db: State, user: User, tryout_id: Str, listed: ListedJoke, entry: Ent
     words: joke.words_of(mark.wording),
     is_reworded_since: mark.wording != joke.wording_number(),
     mark,
-    remark: score?.remark else "",
   }
 }
 

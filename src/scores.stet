@@ -8,12 +8,16 @@ import ./on_record
 import ./state { Joke, Remark, Score, State, Tryout }
 
 // What a coach has in front of them as they score. If the speaker has changed the words since, or
-// another coach the score, nothing is saved.
-pub data Mark { wording: Int, laughter: Laughter? }
+// another coach the score or its remark, nothing is saved.
+pub data Mark { wording: Int, laughter: Laughter?, remark: Remark }
 
 // Once a score has been given, it stays with the wording that it was given for.
 pub fn Mark.new(joke: Joke, tryout: Tryout, score: Score?) -> Mark {
-  Mark { wording: score?.wording else joke.wording_at(tryout), laughter: score?.laughter }
+  Mark {
+    wording: score?.wording else joke.wording_at(tryout),
+    laughter: score?.laughter,
+    remark: score?.remark else "",
+  }
 }
 
 // With no `laughter`, this clears the score.
@@ -41,12 +45,7 @@ export mutation set(
   mark = Mark(joke, tryout, saved)
   seen.check_unchanged(mark)
   given = laughter else return db.scores.remove((joke_id, tryout_id))
-  score = Score {
-    wording: mark.wording,
-    laughter: given,
-    remark: saved?.remark else "",
-    coach_id: coach.id,
-  }
+  score = Score { wording: mark.wording, laughter: given, remark: mark.remark, coach_id: coach.id }
 
   db.scores.put((joke_id, tryout_id), Private(speaker_id, score))
 }

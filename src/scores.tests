@@ -27,7 +27,7 @@ pub fn three_past_tryouts(coach: TestClient) -> List<Text> {
 
 fn only_verdict(speaker: TestClient) -> Verdict { own_jokes(speaker)[0].verdict }
 
-const unscored = Mark { wording: 1, laughter: none }
+const unscored = Mark { wording: 1, laughter: none, remark: "" }
 const unheard = Verdict { hearings: 0, median: none, standing: :unheard }
 
 test "it takes three tryouts to prove a joke, and not three scores at one" {

@@ -36,7 +36,7 @@ pub view TurnCard(tryout_id: Text, turn: Turn, may_score: Bool, may_withdraw: Bo
         <ScorePad tryout_id={tryout_id} turn={turn}/>
       } else if turn.mark.laughter is some(laughter) {
         <p class="given"><b>"{laughter}"</b>" {reaction(laughter)}"</p>
-        if not turn.remark.is_blank() { <p class="remark">{turn.remark}</p> }
+        if not turn.mark.remark.is_blank() { <p class="remark">{turn.mark.remark}</p> }
       }
     </div>
   </article>
@@ -67,7 +67,7 @@ view ScorePad(tryout_id: Text, turn: Turn) {
   } else {
     // This row is always there, so that the next joke's buttons don't move as a score is given.
     <div class="row" class.unscored={turn.mark.laughter is none}>
-      <p class="remark">{turn.remark}</p>
+      <p class="remark">{turn.mark.remark}</p>
       <button class="ghost small" aria-label="Remark on {@title}" on.click={@is_remarking = true}>
         "Remark"
       </button>
@@ -79,7 +79,7 @@ view ScorePad(tryout_id: Text, turn: Turn) {
 }
 
 view RemarkForm(tryout_id: Text, turn: Turn, on.close) {
-  var draft = Draft.of(turn.remark)
+  var draft = Draft.of(turn.mark.remark)
 
   <form
     class="row"
