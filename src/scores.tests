@@ -284,3 +284,15 @@ test "the screens show a joke's scores and median, and keep them with the old wo
     expect tab.is_visible("Reworded since. This tryout counts for the old words, shown here.")
   })
 }
+
+test "a joke's history names who scored it, and doesn't put a remark in their mouth"
+    with test_tabs {
+  play(() => {
+    (ann, coach, (cy, _)) = (joined("ann"), signed_in("admin"), invited("cy", :coach))
+    (tram, keller) = (write_joke(ann, "Tram"), plan_tryout(coach, "Keller", -1))
+    hear(coach, keller, tram, 4)
+    _ = cy.send(Server.scores.set_remark(keller, tram, Edit.of("", "Slow down.")))
+    expect ann.open_tab("/jokes/{tram}").texts(css("#hearings small"))
+      == ["Feb 28, 2027 · scored by Head coach", "Remark: Slow down."]
+  })
+}
