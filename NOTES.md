@@ -37,7 +37,7 @@ The rules:
 - A speaker can change their part of a line-up until the tryout's day ends. After that only a coach can.
 - With an even number of scores, the median is halfway between the two in the middle.
 - A tryout counts for the wording that a joke had when it started, even if the coach scores it later. For a joke that was typed in after that, it counts for the first wording.
-- Any coach can correct or clear a score, at any time. Clearing it removes its remark too.
+- Any coach can correct or clear a score, at any time. Clearing it removes its remark too. A joke's history names the coach who scored last, but not who wrote the remark.
 - A scored joke can't be taken off that line-up, and a tryout with scores can't be moved or called off. Deleting a joke deletes its scores.
 - Of two speeches with the same laughter, the shorter is suggested. So a proven joke with a median of 0 is never in one.
 - A slot lasts up to 30 minutes, and no time is allowed for applause between jokes.

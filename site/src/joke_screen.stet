@@ -90,10 +90,8 @@ view Hearings(hearings: List<Hearing>) {
       <li>
         <div>
           <a href="/tryouts/{hearing.tryout_id}">{hearing.evening.room}</a>
-          <small>
-            "{locale.date(hearing.evening.day)} · {hearing.coach_name}"
-            if not hearing.remark.is_blank() { ": “{hearing.remark}”" }
-          </small>
+          <small>"{locale.date(hearing.evening.day)} · scored by {hearing.coach_name}"</small>
+          if not hearing.remark.is_blank() { <small>"Remark: {hearing.remark}"</small> }
         </div>
         <span class="muted wide-only">{reaction(hearing.laughter)}</span>
         <Meter halves={2 * hearing.laughter}/>
