@@ -60,6 +60,26 @@ test "a joke needs words and a running time, and what was typed stays" with scen
   })
 }
 
+test "Escape doesn't throw away a new joke without asking" with scenarios, test_tabs {
+  (title, words) = each(("Tram", ""), ("", "A long story."))
+  play(() => {
+    ann = joined("ann")
+    tab = ann.open_tab("/speakers/{id_of(ann)}/jokes")
+    tab.click("New joke")
+    tab.press("escape")
+    expect not tab.is_visible("Write a joke")
+
+    tab.click("New joke")
+    type_joke(tab, title, words, "")
+    tab.press("escape")
+    tab.click("Keep writing")
+    expect (tab.value("Title"), tab.value("Wording")) == (title, words)
+    tab.press("escape")
+    tab.click("Discard it")
+    expect not tab.is_visible("Write a joke") and own_jokes(ann).is_empty()
+  })
+}
+
 test "a speaker's jokes are listed for them and the coaches, and nobody else" with scenarios {
   play(() => {
     (ann, bo, coach) = (joined("ann"), joined("bo"), signed_in("admin"))
