@@ -8,7 +8,19 @@ import ./layout { Field }
 pub view NewJokeDialog(on.close) {
   var draft = Draft<Details>.blank()
 
-  <dialog.AlertDialog aria-label="Write a joke" class="roomy" on.close={on.close()}>
+  // Escape is easily pressed by mistake, and a joke can take long to write.
+  fn ask_and_close() {
+    is_blank = @draft.title.text().is_blank() and @draft.words.text().is_blank()
+    is_sure = is_blank or await dialog.confirm(
+      "Discard this joke?",
+      accept: "Discard it",
+      decline: "Keep writing",
+      is_destructive: true,
+    )
+    if is_sure { await on.close() }
+  }
+
+  <dialog.AlertDialog aria-label="Write a joke" class="roomy" on.close={await ask_and_close()}>
     <form
       edits={edit @draft}
       key={1}
