@@ -28,3 +28,12 @@ test "in a new school, the first screens say what comes next" with test_tabs {
     expect signed_in("admin").open_tab("/").has_text(css(".empty"), "Speakers appear here")
   })
 }
+
+test "it doesn't take a mouse to learn what the points are, or who is signed in" with test_tabs {
+  play(() => {
+    tab = joined("ann").open_tab("/")
+    expect tab.has_text(css("main"), "Laughter points are the sum of their medians.")
+    tab.click("Your account")
+    expect tab.is_visible("Signed in as ann.")
+  })
+}
