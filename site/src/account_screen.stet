@@ -3,10 +3,11 @@ import ../../src/account
 import ./layout { Field, Shell }
 
 view AccountScreen() at "/account" in Shell {
+  live me = await Server.account.me()
   var is_changed = false
 
   <title>"Your account"</title>
-  <h1>"Your account"</h1>
+  <hgroup><h1>"Your account"</h1><p>"Signed in as {@me.name}."</p></hgroup>
   <form
     class="card"
     on.submit={

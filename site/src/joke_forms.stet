@@ -11,12 +11,13 @@ pub view NewJokeDialog(on.close) {
   // Escape is easily pressed by mistake, and a joke can take long to write.
   fn ask_and_close() {
     is_blank = @draft.title.text().is_blank() and @draft.words.text().is_blank()
-    is_sure = is_blank or await dialog.confirm(
-      "Discard this joke?",
-      accept: "Discard it",
-      decline: "Keep writing",
-      is_destructive: true,
-    )
+    is_sure = is_blank
+      or await dialog.confirm(
+        "Discard this joke?",
+        accept: "Discard it",
+        decline: "Keep writing",
+        is_destructive: true,
+      )
     if is_sure { await on.close() }
   }
 

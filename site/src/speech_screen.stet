@@ -23,7 +23,10 @@ pub view SpeechOverview(speech: Speech) {
   <header>
     <hgroup>
       <h1>{@heading}</h1>
-      <p>"The proven jokes that give the most laughter within the slot."</p>
+      <p>
+        "The proven jokes that give the most laughter within the slot. "
+        "Laughter points are the sum of their medians."
+      </p>
     </hgroup>
     if not @speaker.is_me {
       <a class="button" href="/speakers/{@speaker.id}/jokes">"All jokes"</a>
@@ -37,10 +40,7 @@ pub view SpeechOverview(speech: Speech) {
     <div><dt>"Slot"</dt><dd>{clock(speech.seconds + speech.spare_seconds)}</dd></div>
     <div><dt>"Running time"</dt><dd>{clock(speech.seconds)}</dd></div>
     <div><dt>"To spare"</dt><dd>{clock(speech.spare_seconds)}</dd></div>
-    <div>
-      <dt>"Laughter points"</dt>
-      <dd title="The sum of the jokes' medians">{points(speech.laughter)}</dd>
-    </div>
+    <div><dt>"Laughter points"</dt><dd>{points(speech.laughter)}</dd></div>
   </dl>
   if not speech.running_order.is_empty() { <Timeline speech={speech}/> }
   <div class="columns">
