@@ -127,6 +127,15 @@ test "an order can't repeat a joke, or bring in one that wasn't picked" {
   })
 }
 
+test "an order may be as long as a notebook, and no longer" {
+  (size, status) = each((300, 200), (301, 400))
+  play(() => {
+    ids = List.filled_by(size, n => "\"{n}\"").join(",")
+    expect joined("ann").post("/_calls/speeches/set_order", "\{\"order\": [{ids}]\}").status()
+      == status
+  })
+}
+
 test "of two promising jokes with one median, the one that's nearer to being proven is first"
     with test_tabs {
   play(() => {
