@@ -4,13 +4,11 @@ import fields
 import server/backend { Tx, User }
 import server/private_rows { Private }
 import ../share/laughter { Verdict }
+import ../share/limits { max_jokes }
 import ../share/wording { is_rewording }
 import ./access { Speaker }
 import ./on_record
 import ./state { Joke, RunningTime, State, Title, Wording, Words }
-
-// A coach's screens go through everyone's jokes, so one account mustn't be able to bog them down.
-const max_jokes = 300
 
 // What a speaker types.
 pub data Details { title: Title, words: Words, seconds: RunningTime }

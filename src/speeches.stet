@@ -3,6 +3,7 @@ import calls { Edit }
 import server/backend { User }
 import server/private_rows { Private }
 import ../share/laughter { is_promising }
+import ../share/limits { max_jokes }
 import ./access { Speaker }
 import ./jokes { ListedJoke }
 import ./on_record { lists_just }
@@ -120,8 +121,10 @@ export mutation set_slot(
   length
 }
 
+pub type Order = List<Text> where it.size <= max_jokes
+
 // An empty order goes back to the suggested one.
-export mutation set_order(user: User, edit db: State, order: List<Text>) {
+export mutation set_order(user: User, edit db: State, order: Order) {
   claim every id: Text { on_record.slot(db, id) == on_record.slot(old db, id) }
 
   var debut = access.debut(db, user, user.id)
