@@ -4,13 +4,13 @@ A web app for a Cologne carnival society's school for comic speakers. Speakers w
 
     ADMIN_EMAIL=you@example.com ADMIN_PASSWORD=… stet run --watch
 
-Then open http://127.0.0.1:8081 and sign in as that head coach, who makes other coaches under People. Speakers create their own accounts, with a mailed code that `stet run` prints. Head coaches can demote or disable each other. The server also starts with no settings, but then has no coach. `stet run --watch` and the tests need Node 22.15 or later, and one test needs Chromium.
+Then open http://127.0.0.1:8081 and sign in as that head coach, who makes other coaches under People. Speakers create their own accounts, with a mailed code that `stet run` prints. Head coaches can demote or disable each other. The server also starts with no settings, but then has no coach. `stet run --watch` and the tests need Node 22.15 or later, one test needs Chromium, and one Python 3.9 or later.
 
     stet prove --thorough
     stet test --thorough --scripts
 
 ## What's proved, and what's only tested
-The proofs compare what the server sends with the rows that it has saved. They trust Stet's store and sign-in, and say nothing of a call that panics.
+The proofs compare what the server sends with the rows that it has saved. They trust Stet's store and sign-in, and say nothing of a call that panics or runs out of memory or time.
 
 | Rule | Proved | Only tested |
 |-|-|-|
@@ -19,11 +19,12 @@ The proofs compare what the server sends with the rows that it has saved. They t
 | The promising jokes are listed | The list has each joke that was heard once or twice with a median of 3 or more, once, and no other. The lists of reserves and unheard jokes are exact too | Their order |
 | A joke is valued at its median, and proven by three tryouts | In a speech, a notebook and a joke's history, it's judged by all of that wording's scores and no others. With an even number, the median is halfway between the two in the middle. A score is saved as the coach gave it | The list of single scores in a joke's history, and that a fair score is accepted |
 | Rewording restarts the tryouts | A reworded joke has no scores, and any other edit keeps them all. No mutation can give new words an old wording's number | What counts as new words |
-| A score stays with the words that the room heard | Every mutation saves a new score for the wording that the joke had when the tryout began. None scores a tryout before it has begun, moves a score to another wording, backdates a wording or moves a scored tryout. A rewording doesn't change what a tryout that has begun heard. A tryout's sheet shows the words that the score goes to | Turning a tryout's day and time in Cologne into a moment, and that the sheet leaves no joke out |
+| A score stays with the words that the room heard | Every mutation saves a new score for the wording that the joke had when the tryout began. None scores a tryout before it has begun, moves a score to another wording, backdates a wording or moves a scored tryout. Once a tryout has begun, no rewording changes which words it counts for. A tryout's sheet shows the words that the score goes to | Turning a tryout's day and time in Cologne into a moment, and that the sheet leaves no joke out |
+| A joke stays small | No mutation adds an earlier wording past the limits in NOTES.md. That's because each rewording is checked | That a rewording within them is accepted, and that the coaches' screens load with one notebook of the largest size |
 | Material is visible only to its speaker and the coaches | Exports can open a saved joke, score, entry or slot only through one function, which lets in just its owner and the coaches. What a speaker is sent for a notebook, a speech, the first screen, the calendar or setting a slot doesn't depend on anyone else's material. Another's joke is refused just as a missing one is. A sheet has only jokes that the user may see | That no other reply depends on another's material, or on whether there is any. Nothing checks how long replies take, or when live updates come |
 | Only its speaker changes a joke. Only a coach plans a tryout or changes a score, and never their own. Only its speaker or a coach changes a slot or a place on a line-up | For every mutation, though deleting a joke takes its scores with it | That a speaker can't change a line-up once its day is over |
 
-Most of those proofs rest on `State.is_valid`, which says that each row is filed under its own speaker, and that no score is for a wording that's yet to be written. That's checked when a new release starts, and proved to stay true with the help of the checks on each change. The other rules in src/state.stet, such as that only a coach sets someone else's name, are only checked on every change.
+Most of those proofs rest on `State.is_valid`, which says that each row is filed under its own speaker, and that no score is for a wording that's yet to be written. That's checked when a new release starts, and proved to stay true with the help of the checks on each change. The other rules in src/state.stet, such as that a room has one tryout a day, are only checked on every change.
 
 Nothing about the page is proved. Its tests read back the figures and lists, and cover stale screens, coaches who act at once, lost replies and a crash. src/main.tests compares the running server with a plain model of the school.
 
