@@ -3,16 +3,8 @@
 ## Open questions
 The brief is silent on these. Each says what the app does until the owner decides otherwise.
 
-- **Must the three tryouts be in three different rooms?** The title hints at it, but the brief says tryouts. Any three count, even in one room on three days.
-- **What is "the most laughter"?** The sum of the jokes' medians. A long joke isn't worth more than a short one that scores the same.
-- **What is "promising"?** Heard once or twice, with a median of 3 or more, on a scale from 0 (silence) to 5 (a Rakete).
-- **Who sets a slot?** The speaker or any coach. It's five minutes until then.
-- **Does mending a typo count as rewording?** Yes. The app can't tell a typo from a new punch line.
 - **Who may join?** Anyone who confirms an email address joins as a speaker, and then sees when and where the tryouts are. share/joining.stet can close that. While it's open, some 18 accounts that each enter 300 of the largest jokes can make that tryout's sheet too large for the coaches to load, and disabling them doesn't take their jokes off it.
 - **May a speaker take a joke off a line-up once the tryout has begun?** Yes, until midnight, if it has no score yet. So if the coach scores from paper the next day, a joke that flopped may be missing, and has to be added again. The line-up could close at the start instead.
-- **Which words does a tryout hear if a speaker rewords a joke after the start, but before their turn?** The old ones, which the sheet shows with a warning. The app doesn't know when each speaker goes on. The coach could choose instead.
-- **Should a new running time restart the tryouts?** It doesn't, and nobody checks it. So a speech only fits its slot by the times that its speaker typed.
-- **May a joke be scored at two tryouts that start at the same time?** Yes, if they're in different rooms.
 
 ## Rules that always hold
 Who may see and do what:
@@ -34,16 +26,21 @@ The rules:
 10. The list of jokes that need another airing has every promising joke, and no other.
 
 ## Other rules that a user would notice
+- Anyone who confirms an email address joins as a speaker. share/joining.stet can close that.
 - A joke runs for 1 to 600 seconds. Its title has up to 60 characters, and its text up to 3,000. A speaker can keep 300 jokes.
 - A joke keeps up to 100 earlier wordings, of up to 100,000 bytes in all. After that, new words have to be added as a new joke.
-- Changing a joke's title, running time, spaces or line breaks isn't rewording. Going back to an earlier wording is.
+- Changing a joke's title, running time, spaces or line breaks isn't rewording. Mending a typo is, and so is going back to an earlier wording.
+- Nobody checks a running time, so a speech only fits its slot by the times that its speaker typed.
 - A room has at most one tryout a day, however its name is spaced or capitalized. Days go by the clock in Cologne. A coach can add a tryout that's already over, to copy in scores from paper.
 - A speaker can change their part of a line-up until the tryout's day ends. After that only a coach can.
+- Any three tryouts prove a joke, even in one room on three days. Two that start at the same time both count, since a speaker goes from hall to hall in one evening.
+- A score runs from 0 (silence) to 5 (a Rakete). A joke is promising if it has been heard once or twice, with a median of 3 or more.
 - With an even number of scores, the median is halfway between the two in the middle.
-- A tryout counts for the wording that a joke had when it started, even if the coach scores it later. For a joke that was typed in after that, it counts for the first wording.
+- A tryout counts for the wording that a joke had when it started, even if the coach scores it later, or the speaker rewords it before their turn. The sheet then shows the old words, with a warning. For a joke that was typed in after that, it counts for the first wording.
 - Any coach can correct or clear a score, at any time. Clearing it removes its remark too. A joke's history names the coach who scored last, but not who wrote the remark.
 - A scored joke can't be taken off that line-up, and a tryout with scores can't be moved or called off. Deleting a joke deletes its scores.
+- A speech's laughter is the sum of its jokes' medians, so a long joke isn't worth more than a short one that scores the same.
 - Of two speeches with the same laughter, the shorter is suggested. So a proven joke with a median of 0 is never in one.
-- A slot lasts up to 30 minutes, and no time is allowed for applause between jokes.
+- A slot is five minutes until the speaker or a coach sets it. It lasts up to 30 minutes, and no time is allowed for applause between jokes.
 - The second best joke opens a speech, and the rest build up to the best. Once a speaker has dragged their jokes into an order, any that are picked later go at the end.
 - The coaches' table of the class lists everyone who has written a joke.
