@@ -1,14 +1,20 @@
+import tasks
 import test_tabs { BrowserTab, css, open_tab }
 import server/scenarios { TestClient, anonymous }
 import ./account { join_by_form, joined, signed_in }
 import ./history
 import ./main { play }
+import ./scores { hear, three_past_tryouts }
 import ./speeches
 
 pub fn id_of(person: TestClient) -> Text { person.send(Server.account.me()).id }
 
 pub fn write_joke(speaker: TestClient, title: Title, seconds: RunningTime = 30) -> Text {
   speaker.send(Server.jokes.add(Details { title, words: "The one about {title}.", seconds }))
+}
+
+pub fn write_words(speaker: TestClient, title: Title, words: Words) -> Text {
+  speaker.send(Server.jokes.add(Details { title, words, seconds: 30 }))
 }
 
 pub fn own_jokes(speaker: TestClient) -> List<ListedJoke> {
@@ -180,5 +186,63 @@ test "a joke can be reworded many times, but not without end" with scenarios {
     saved = details_of(ann, tram)
     expect saved.words == numbered[allowed]
     _ = ann.send(Server.jokes.change(tram, Edit.of(saved, Details { ..saved, seconds: 40 })))
+  })
+}
+
+// ## Twins, which are two of a speaker's jokes with the same words
+
+const tram_is_twin = "Your joke “Tram” already has these words."
+
+test "a speaker can't add the words of one of their jokes again, but another speaker can"
+    with scenarios {
+  play(() => {
+    (ann, bo) = (joined("ann"), joined("bo"))
+    _ = write_words(ann, "Tram", "The tram is late.")
+    expect write_words(ann, "Tram again", " The tram  is late.") fails e
+      and e.message == tram_is_twin
+    _ = write_words(ann, "Louder", "The tram is late!")
+    _ = write_words(bo, "Bahn", "The tram is late.")
+    expect own_jokes(ann).map(joke => joke.title) == ["Louder", "Tram"]
+  })
+}
+
+test "a joke can't be reworded into another's present words, but earlier ones are free"
+    with scenarios {
+  play(() => {
+    (ann, coach) = (joined("ann"), signed_in("admin"))
+    (tram, dom) = (write_words(ann, "Tram", "The tram is late."), write_joke(ann, "Dom"))
+    for i, room in three_past_tryouts(coach) { hear(coach, room, dom, 3 + i) }
+    expect reword(ann, dom, "The tram is late.") fails e and e.message == tram_is_twin
+    expect own_jokes(ann)[0].words == "The one about Dom."
+    expect own_jokes(ann)[0].verdict == Verdict { hearings: 3, median: 8, standing: :proven }
+
+    reword(ann, tram, "The tram is early.")
+    _ = write_words(ann, "Tram again", "The tram is late.")
+    expect own_jokes(ann)[0].verdict.standing is :unheard
+  })
+}
+
+test "both forms name a joke's twin, and keep what was typed" with scenarios, test_tabs {
+  (opening, saving) = each(("New joke", "Add joke"), ("Edit", "Reword and restart"))
+  play(() => {
+    ann = joined("ann")
+    _ = (write_words(ann, "Tram", "The tram is late."), write_joke(ann, "Dom"))
+    (tab, before) = (ann.open_tab("/speakers/{id_of(ann)}/jokes"), own_jokes(ann))
+    if opening == "Edit" { tab.click("Dom") }
+    tab.click(opening)
+    type_joke(tab, "Tram again", "The tram\nis late.", "45")
+    tab.click(saving)
+    expect tab.is_visible(tram_is_twin) and own_jokes(ann) == before
+    expect ["Title", "Wording", "Running time in seconds"].map(field => tab.value(field))
+      == ["Tram again", "The tram\nis late.", "45"]
+  })
+}
+
+test "of three tabs that add the same words at once, one is saved" with scenarios {
+  play(() => {
+    ann = joined("ann")
+    adding = Server.jokes.add(Details { title: "Tram", words: "The tram is late.", seconds: 30 })
+    replies = tasks.map_index(3, _ => ann.post_call(adding))
+    expect replies.count(reply => reply.contains(tram_is_twin)) == 2 and own_jokes(ann).size == 1
   })
 }
