@@ -1,5 +1,6 @@
 import tasks
 import test_tabs { BrowserTab, css, open_tab }
+import server/saved_state
 import server/scenarios { TestClient, anonymous }
 import ./account { join_by_form, joined, signed_in }
 import ./history
@@ -245,4 +246,60 @@ test "of three tabs that add the same words at once, one is saved" with scenario
     replies = tasks.map_index(3, _ => ann.post_call(adding))
     expect replies.count(reply => reply.contains(tram_is_twin)) == 2 and own_jokes(ann).size == 1
   })
+}
+
+// The rows that have the same number sound the same.
+table Line | words: Words                | sound: Int {
+  late     | "The Bähn is late."         | 1
+  spaced   | " The Bähn\n is\u{a0}late." | 1
+  pasted   | "The Ba\u{308}hn is late."  | 1
+  shouted  | "The Bähn is late!"         | 2
+  slurred  | "The Bähn islate."          | 3
+  lower    | "the Bähn is late."         | 4
+}
+
+data OldJoke { is_anns: Bool, line: Line, earlier: Line }
+
+// Saves jokes as an earlier release may have, twins and all. Each one's id and title are its place.
+fn saved_unchecked(jokes: [OldJoke]) -> State {
+  var db = State {}
+  for place, joke in jokes {
+    (id, written_at) = (place.zero_pad(3), Moment.epoch())
+    db.jokes.insert(id, Private(if joke.is_anns { "ann" } else { "bo" }, Joke {
+      title: id,
+      seconds: 30,
+      wording: Wording { words: joke.line.words, written_at },
+      earlier: [Wording { words: joke.earlier.words, written_at }],
+    }))
+  }
+
+  db
+}
+
+test "a save is refused exactly when it would make a new twin, whatever twins there are" (
+  first: OldJoke,
+  others: List<OldJoke>,
+  typed: Line,
+  is_new: Bool,
+) {
+  jokes = [OldJoke { ..first, is_anns: true }] + others[..min(others.size, 8)]
+  var db = saved_unchecked(jokes), tx = saved_state.fake_tx("ann", Moment.epoch())
+  (ann, details) =
+    (backend.fake_user("ann"), Details { title: "New", words: typed.words, seconds: 9 })
+  refusal: Text? = {
+    if is_new {
+      _ = add(ann, edit db, edit tx, details)
+    } else {
+      saved = Details(access.own_joke(db, ann, "000"))
+      _ = change(ann, edit db, edit tx, "000", Edit.of(saved, details))
+    }
+
+    none
+  } catch calls.CallError(e) {
+    e.message
+  }
+
+  has_new_words = is_new or typed.sound != first.line.sound
+  twin = jokes.find_where(it => has_new_words and it.is_anns and it.line.sound == typed.sound)
+  expect refusal == twin.map(place => "Your joke “{place.zero_pad(3)}” already has these words.")
 }

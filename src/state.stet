@@ -201,6 +201,24 @@ spec fn State.has_no_score_ahead(self) -> Bool {
   }
 }
 
+// Twins are two of a speaker's jokes that a room couldn't tell apart, so a speech that had both would
+// repeat itself. An earlier release let some in, and those may stay.
+spec fn has_no_new_twins(before: State, after: State) -> Bool {
+  every id: Text {
+    every other_id: Text {
+      if after.are_twins(id, other_id) { before.are_twins(id, other_id) }
+    }
+  }
+}
+
+spec fn State.are_twins(self, id: Str, other_id: Str) -> Bool {
+  joke = opened(@jokes.row(id)) else return false
+  other = opened(@jokes.row(other_id)) else return false
+  id != other_id
+    and @jokes.row(id)?.owner == @jokes.row(other_id)?.owner
+    and not is_rewording(joke.wording.words, other.wording.words)
+}
+
 pub proof fn new_state_is_valid() { claim State {}.is_valid() }
 
 pub fn State.entry_keys(self, tryout_id: Str) -> List<(Text, Text)> {
@@ -292,6 +310,11 @@ pub State is saved_state.Stored {
 
     kept_small = tx.keeps_rule("a joke's earlier wordings don't pile up", jokes_stay_small)
     proved require kept_small
+
+    // This has no guard, which would have to read a whole notebook at each save.
+    if not tx.skips_proof {
+      proved require has_no_new_twins(before, after)
+    }
 
     coaches_plan = tryouts.all_changes(before.tryouts, (_, _, _) => is_coach)
     kept_planning = tx.keeps_rule("only a coach can plan a tryout", coaches_plan)
