@@ -24,12 +24,14 @@ The rules:
 8. The suggested speech has only proven jokes, never exceeds its slot and never repeats a joke.
 9. No other choice of those jokes gives more laughter within the slot.
 10. The list of jokes that need another airing has every promising joke, and no other.
+11. No change gives a speaker a new pair of jokes with the same words.
 
 ## Other rules that a user would notice
 - Anyone who confirms an email address joins as a speaker. share/joining.stet can close that.
 - A joke runs for 1 to 600 seconds. Its title has up to 60 characters, and its text up to 3,000. A speaker can keep 300 jokes.
 - A joke keeps up to 100 earlier wordings, of up to 100,000 bytes in all. After that, new words have to be added as a new joke.
 - Changing a joke's title, running time, spaces or line breaks isn't rewording. Mending a typo is, and so is going back to an earlier wording.
+- Adding or rewording a joke is refused if another of that speaker's jokes has those words now, and the message names it. Words are the same if changing one into the other wouldn't be rewording. Twins that were saved before this rule stay, and can be edited or deleted.
 - Nobody checks a running time, so a speech only fits its slot by the times that its speaker typed.
 - A room has at most one tryout a day, however its name is spaced or capitalized. Days go by the clock in Cologne. A coach can add a tryout that's already over, to copy in scores from paper.
 - A speaker can change their part of a line-up until the tryout's day ends. After that only a coach can.

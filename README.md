@@ -15,6 +15,7 @@ The proofs compare what the server sends with the rows that it has saved. They t
 | Rule | Proved | Only tested |
 |-|-|-|
 | A speech fits its slot, has only proven jokes, and repeats none | For the speech that's sent, against the saved slot and jokes. Its speaker and the coaches are never refused it | Its order, and that the slot that's saved is the one that was typed |
+| A speaker gets no new pair of jokes with the same words | A joke is only added or reworded if its words differ from the present ones of all that speaker's jokes. For any other mutation, the rule is checked on every change | What counts as the same words, that no other words are refused, and the title in the message |
 | The speech gives the most laughter | No other such speech beats the one that's sent, or equals it in less time. Its totals are right | The coaches' table of the class |
 | The promising jokes are listed | The list has each joke that was heard once or twice with a median of 3 or more, once, and no other. The lists of reserves and unheard jokes are exact too | Their order |
 | A joke is valued at its median, and proven by three tryouts | In a speech, a notebook and a joke's history, it's judged by all of that wording's scores and no others. With an even number, the median is halfway between the two in the middle. A score is saved as the coach gave it | The list of single scores in a joke's history, and that a fair score is accepted |
@@ -27,6 +28,9 @@ The proofs compare what the server sends with the rows that it has saved. They t
 Most of those proofs rest on `State.is_valid`, which says that each row is filed under its own speaker, and that no score is for a wording that's yet to be written. That's checked when a new release starts, and proved to stay true with the help of the checks on each change. The other rules in src/state.stet, such as that a room has one tryout a day, are only checked on every change.
 
 Nothing about the page is proved. Its tests read back the figures and lists, and cover stale screens, coaches who act at once, lost replies and a crash. src/main.tests compares the running server with a plain model of the school.
+
+## Limits
+- A speech never has one saved joke twice, but it can have two that say the same. Twins that were saved before the app refused them aren't kept out of it, and nor are nearly equal words, such as "The tram is late." and "The tram is late!"
 
 ## Reading the code
 Start at src/state.stet, for the data and its rules, and src/access.stet, for who may see what. share/laughter.stet judges a joke, and src/knapsack.stet and src/suggestion.stet make the speech. src/on_record.stet has the terms that the claims use, and src/secrecy.stet the proofs that a reply gives nothing away. The screens are in site/src/.

@@ -180,5 +180,6 @@ fn rehearse(speaker: TestClient, coach: TestClient, room: Room) {
   (joke, tryout) = (write_joke(speaker, "Tram"), plan_tryout(coach, room))
   speaker.send(Server.lineups.enter(tryout, joke))
   speaker.send(Server.lineups.withdraw(tryout, joke))
+  speaker.send(Server.speeches.set_order([]))
   hear(coach, plan_tryout(coach, room, -1), write_joke(speaker, "Dom"), 4)
 }

@@ -71,11 +71,14 @@ export query notebook(user: User, db: State, speaker_id: Text) -> Notebook {
 }
 
 export mutation add(user: User, edit db: State, edit tx: Tx, details: Details) -> Text {
+  claim if succeeds { on_record.is_unused(old db, user.id, details.words) }
+
   if db.jokes.count_by(it => it.speaker, user.id) >= max_jokes {
     fail calls.invalid("You can keep up to {max_jokes} jokes. Delete one to make room.")
   }
 
   Details { title, words, seconds } = details
+  check_unused(db, user, words)
   wording = Wording { words, written_at: tx.now }
   id = tx.new_id()
   db.jokes.insert(id, Private(user.id, Joke { title, seconds, wording }))
@@ -95,6 +98,11 @@ export mutation change(
 
   claim if (old db).is_valid() { db.is_valid() }
 
+  claim if succeeds and on_record.joke(old db, user.id, id) is some(was) {
+    not is_rewording(was.wording.words, result.words)
+      or on_record.is_unused(old db, user.id, result.words)
+  }
+
   // New words have no scores, whatever the old ones had, and any other edit keeps them all.
   claim if succeeds and (old db).is_valid() {
     on_record.joke(old db, user.id, id) is some(was)
@@ -109,6 +117,7 @@ export mutation change(
 
   before = access.own_joke(db, user, id)
   details = typed.over(Details(before))
+  if is_rewording(before.wording.words, details.words) { check_unused(db, user, details.words) }
   var joke = copy before
   joke.title = details.title
   joke.seconds = details.seconds
@@ -120,6 +129,16 @@ export mutation change(
   proof on_record.next_wording_is_unheard(db, user.id, id)
   db.jokes.put(id, Private(user.id, joke))
   details
+}
+
+// Fails if one of the user's jokes has these words now.
+fn check_unused(db: State, user: User, words: Str) {
+  claim if succeeds { on_record.is_unused(db, user.id, words) }
+
+  key = state.words_key(user.id, words)
+  if db.jokes.count_by(it => it.words, key) == 0 { return }
+  twin = access.own_joke(db, user, db.jokes.all_with_key(it => it.words, key).keys()[0])
+  fail calls.invalid("Your joke “{twin.title}” already has these words.", field: "words")
 }
 
 export mutation delete(user: User, edit db: State, id: Text, seen: Seen<Details>) {

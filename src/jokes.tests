@@ -7,6 +7,7 @@ import ./history
 import ./main { play }
 import ./scores { hear, three_past_tryouts }
 import ./speeches
+import ./state { Score }
 
 pub fn id_of(person: TestClient) -> Text { person.send(Server.account.me()).id }
 
@@ -45,7 +46,7 @@ test "a new speaker joins and writes two jokes, which are listed newest first"
     tab.click("My jokes")
     for (title, seconds) in [("Tram", "45"), ("Dom", "65")] {
       tab.click("New joke")
-      type_joke(tab, title, "It's late.", seconds)
+      type_joke(tab, title, "The {title} is late.", seconds)
       tab.click("Add joke")
     }
 
@@ -163,7 +164,7 @@ test "a full notebook takes no more jokes, and still gives a speech" with scenar
   set_time_limit(2m)
   play(() => {
     ann = joined("ann")
-    for _ in 0..300 { _ = write_joke(ann, "Tram") }
+    for n in 0..300 { _ = write_joke(ann, "Tram {n}") }
     expect write_joke(ann, "Dom") fails e and e.message.contains("up to 300 jokes")
     expect ann.send(Server.speeches.suggested(id_of(ann))).unheard.size == 300
     _ = write_joke(joined("bo"), "Dom")
@@ -302,4 +303,36 @@ test "a save is refused exactly when it would make a new twin, whatever twins th
   has_new_words = is_new or typed.sound != first.line.sound
   twin = jokes.find_where(it => has_new_words and it.is_anns and it.line.sound == typed.sound)
   expect refusal == twin.map(place => "Your joke “{place.zero_pad(3)}” already has these words.")
+}
+
+test "twins from an earlier release keep their scores, and can be edited or deleted" {
+  twin = OldJoke { is_anns: true, line: :late, earlier: :shouted }
+  var db = saved_unchecked([twin, twin]), tx = saved_state.fake_tx("ann", Moment.epoch())
+  for id in ["000", "001"] {
+    db.scores.insert((id, "keller"), Private("ann", Score {
+      wording: 2,
+      laughter: 4,
+      coach_id: "cy",
+    }))
+  }
+
+  ann = backend.fake_user("ann")
+  saved = Details(access.own_joke(db, ann, "001"))
+  edited = Details { ..saved, title: "Tram again", seconds: 40 }
+  _ = change(ann, edit db, edit tx, "001", Edit.of(saved, edited))
+  expect listed(db, ann, "ann").map(it => (Int(it.seconds), it.verdict.median == 8))
+    == [(30, true), (40, true)]
+  expect add(ann, edit db, edit tx, saved) fails _
+
+  delete(ann, edit db, "001", Seen.of(edited))
+  expect listed(db, ann, "ann").map(joke => joke.id) == ["000"]
+}
+
+test "words that grow as they're compared are saved, and their twin is refused" with scenarios {
+  play(() => {
+    // Each of these notes is three characters in NFC, which makes 36,000 bytes.
+    (ann, words) = (joined("ann"), Words.of("\u{1d160}".repeat(3_000)) else never)
+    _ = write_words(ann, "Tram", words)
+    expect write_words(ann, "Tram again", words) fails e and e.message == tram_is_twin
+  })
 }

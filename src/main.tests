@@ -3,7 +3,7 @@ import calls { Edit, Seen }
 import server/scenarios { TestClient, kill, start, wait }
 import ../share/laughter { Laughter }
 import ./account { joined, signed_in }
-import ./jokes { Details, details_of, id_of, own_jokes, reword, write_joke }
+import ./jokes { Details, details_of, id_of, own_jokes, reword }
 import ./lineups
 import ./scores { mark_on_sheet }
 import ./speeches { Length, Speech }
@@ -30,6 +30,7 @@ type Pick = Int where 0 <= it <= 5  // Which joke or tryout, counting around tho
 
 type Step =
   | write(Who, RunningTime)
+  | write_again(Who, Pick, is_first_wording: Bool)
   | reword(Pick)
   | retime(Pick, RunningTime)
   | delete(Pick)
@@ -73,7 +74,7 @@ data School {
   tryouts: List<Text> = [],
   slots: [Int; 2] = [300, 300],
   orders: List<List<Text>> = [[], []],
-  rewordings: Int = 0,
+  wordings: Int = 0,
 }
 
 test "the server agrees with a plain model of the school" (steps: Steps) with scenarios {
@@ -112,13 +113,18 @@ fn compare_with_model(steps: [Step]) {
 fn School.take_step(edit self, step: Step) {
   match step {
     :write(who, seconds) => {
-      (id, words) = (write_joke(@speakers[who], "Tram", seconds), "The one about Tram.")
-      @jokes.push(ModelJoke { id, who, seconds, first_words: words, words })
+      @wordings += 1
+      @write(who, "Wording {@wordings}", seconds)
+    }
+    :write_again(who, pick, is_first_wording) => {
+      joke = @jokes[@place(pick) else return]
+      words = if is_first_wording { joke.first_words } else { joke.words }
+      @write(who, words, 30)
     }
     :reword(pick) => {
       edit joke = @jokes[@place(pick) else return]
-      @rewordings += 1
-      joke.words = "Wording {@rewordings}"
+      @wordings += 1
+      joke.words = "Wording {@wordings}"
       reword(@speakers[joke.who], joke.id, Words.of(joke.words) else never)
     }
     :retime(pick, seconds) => {
@@ -153,6 +159,16 @@ fn School.take_step(edit self, step: Step) {
       kill()
       start([])
     }
+  }
+}
+
+fn School.write(edit self, who: Who, words: Text, seconds: RunningTime) {
+  adding = Server.jokes.add(Details { title: "Tram", words: Words.of(words) else never, seconds })
+  if @jokes.any(joke => joke.who == who and joke.words == words) {
+    expect @speakers[who].send(adding) fails e and e.message.contains("already has these words")
+  } else {
+    id = @speakers[who].send(adding)
+    @jokes.push(ModelJoke { id, who, seconds, first_words: words, words })
   }
 }
 

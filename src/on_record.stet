@@ -3,6 +3,7 @@
 import server/backend { User }
 import server/private_rows { Private }
 import ../share/laughter { Laughter }
+import ../share/wording { is_rewording }
 import ./jokes { ListedJoke }
 import ./roles { Role }
 import ./state { Joke, Score, State }
@@ -22,6 +23,15 @@ pub spec fn inside<T>(row: Private<T>) -> T? { row.read(private_rows.read_as(row
 pub spec fn joke(db: State, speaker_id: Str, id: Str) -> Joke? {
   row = try db.jokes.row(id)
   if row.owner == speaker_id { inside(row) } else { none }
+}
+
+// A room could tell these words from the present ones of each of the speaker's jokes.
+pub spec fn is_unused(db: State, speaker_id: Str, words: Str) -> Bool {
+  opaque
+
+  every id: Text {
+    if joke(db, speaker_id, id) is some(saved) { is_rewording(saved.wording.words, words) }
+  }
 }
 
 // A reply shows one of the speaker's jokes as it's saved, and judges it by all of the scores of its

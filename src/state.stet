@@ -1,5 +1,6 @@
 // What the server saves, and the rules that it follows. Rows are held in memory, and each change is
 // synced to a log on disk before the reply is sent.
+import sha256
 import time
 import unicode
 import server/members
@@ -70,10 +71,20 @@ fn keeps_history(before: Joke?, after: Joke, now: Moment) -> Bool {
   after.earlier == was.earlier + [was.wording] and after.wording.written_at == now
 }
 
-pub data JokeIndexes { speaker: store.Index<Text> }
+pub data JokeIndexes { speaker: store.Index<Text>, words: store.Index<(Text, [u8; 32])> }
 
 pub JokeIndexes is store.Indexes<Text, Private<Joke>> {
-  fn add_keys(edit self, _id: Text, joke: Private<Joke>) { @speaker.add(joke.owner) }
+  fn add_keys(edit self, _id: Text, joke: Private<Joke>) {
+    @speaker.add(joke.owner)
+    key = words_key(joke.owner, joke.read_for_index(@words).wording.words)
+    @words.add(key)
+  }
+}
+
+// Words have the same key unless changing one into the other is rewording. It's a hash, since any
+// code can read an index's keys, and the words may be too long for one.
+pub fn words_key(speaker_id: Str, words: Str) -> (Text, [u8; 32]) {
+  (speaker_id, sha256.sha256(unicode.words(unicode.nfc(words)).join(" ")))
 }
 
 pub type Room = Text
@@ -201,24 +212,6 @@ spec fn State.has_no_score_ahead(self) -> Bool {
   }
 }
 
-// Twins are two of a speaker's jokes that a room couldn't tell apart, so a speech that had both would
-// repeat itself. An earlier release let some in, and those may stay.
-spec fn has_no_new_twins(before: State, after: State) -> Bool {
-  every id: Text {
-    every other_id: Text {
-      if after.are_twins(id, other_id) { before.are_twins(id, other_id) }
-    }
-  }
-}
-
-spec fn State.are_twins(self, id: Str, other_id: Str) -> Bool {
-  joke = opened(@jokes.row(id)) else return false
-  other = opened(@jokes.row(other_id)) else return false
-  id != other_id
-    and @jokes.row(id)?.owner == @jokes.row(other_id)?.owner
-    and not is_rewording(joke.wording.words, other.wording.words)
-}
-
 pub proof fn new_state_is_valid() { claim State {}.is_valid() }
 
 pub fn State.entry_keys(self, tryout_id: Str) -> List<(Text, Text)> {
@@ -311,10 +304,14 @@ pub State is saved_state.Stored {
     kept_small = tx.keeps_rule("a joke's earlier wordings don't pile up", jokes_stay_small)
     proved require kept_small
 
-    // This has no guard, which would have to read a whole notebook at each save.
-    if not tx.skips_proof {
-      proved require has_no_new_twins(before, after)
-    }
+    // A speech could tell both. Twins that an earlier release let in may stay.
+    words_differ = jokes.all_new_values(
+      before.jokes,
+      row => words_key(row.owner, opened(row)?.wording.words else ""),
+      key => jokes.count_by(it => it.words, key) == 1,
+    )
+
+    tx.guard_rule("a speaker gets no new pair of jokes with the same words", words_differ)
 
     coaches_plan = tryouts.all_changes(before.tryouts, (_, _, _) => is_coach)
     kept_planning = tx.keeps_rule("only a coach can plan a tryout", coaches_plan)

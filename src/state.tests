@@ -58,7 +58,8 @@ test "only its speaker can write, change or delete a joke" {
   (user_id, role) = each(("ann", speaker), ("bo", speaker), ("cy", coach))
   is_ann = user_id == "ann"
   longer = Joke { ..joke("It's late."), seconds: 40 }
-  expect is_allowed(user_id, role, db => db.jokes.put("new", Private("ann", longer))) == is_ann
+  expect is_allowed(user_id, role, db => db.jokes.put("new", Private("ann", joke("It's new."))))
+    == is_ann
   expect is_allowed(user_id, role, db => db.jokes.put("tram", Private("ann", longer))) == is_ann
   expect is_allowed(user_id, role, db => db.jokes.remove("dom")) == is_ann
   expect not is_allowed(user_id, role, db => db.jokes.put("tram", Private("bo", longer)))
@@ -79,9 +80,10 @@ test "a wording can't be backdated or dropped, to pass for what an earlier room 
   (now, last_week) = (Moment.epoch(), Moment.epoch() - 24h * 7)
   written_at = each(now, last_week)
   fresh = Joke { ..joke("It's late."), wording: Wording { words: "It's late.", written_at } }
+  added = Joke { ..fresh, wording: Wording { words: "It's new.", written_at } }
   var reworded = joke("It's late.")
   reworded.rewrite("It's early.", written_at)
-  for (id, saved) in [("new", fresh), ("tram", fresh), ("tram", reworded)] {
+  for (id, saved) in [("new", added), ("tram", fresh), ("tram", reworded)] {
     expect is_allowed("ann", speaker, db => db.jokes.put(id, Private("ann", saved)))
       == (written_at == now)
   }
@@ -106,6 +108,20 @@ test "a joke can't gain too many earlier wordings, but one that has them can sti
     expect is_allowed_in(db, "ann", speaker, it => it.jokes.put("dom", Private("ann", saved)))
       == is_kept
   }
+}
+
+test "a speaker can't get a new pair of twins, but an old pair can still be edited" {
+  (late, spaced) = (joke("It's late."), joke(" It's  late."))
+  var reworded = joke("It's tall.")
+  reworded.rewrite("It's late.", Moment.epoch())
+  expect not is_allowed("ann", speaker, db => db.jokes.put("new", Private("ann", spaced)))
+  expect not is_allowed("ann", speaker, db => db.jokes.put("dom", Private("ann", reworded)))
+  expect is_allowed("bo", speaker, db => db.jokes.put("new", Private("bo", late)))
+
+  var db = school()
+  db.jokes.put("twin", Private("ann", late))
+  retimed = Private("ann", Joke { ..spaced, seconds: 40 })
+  expect is_allowed_in(db, "ann", speaker, it => it.jokes.put("twin", retimed))
 }
 
 test "a score goes to the wording that was heard, and can't be moved to another" {

@@ -35,16 +35,16 @@ def wait_for_server():
     raise TimeoutError("the server didn't start")
 
 
-def largest_wording(number):
-    return {"title": "Tram", "words": f"{number:04}" + "🎭" * 2996, "seconds": 1}
+def largest_wording(place, number):
+    return {"title": "Tram", "words": "🎭" * 2995 + f"{place:03}{number:02}", "seconds": 1}
 
 
-def write_largest_joke():
-    joke = call("jokes/add", details=largest_wording(0))
+def write_largest_joke(place):
+    joke = call("jokes/add", details=largest_wording(place, 0))
 
     # With no limit, 80 wordings of each joke would be more than a request may hold.
     for number in range(1, 80):
-        typed = {"was": largest_wording(number - 1), "now": largest_wording(number)}
+        typed = {"was": largest_wording(place, number - 1), "now": largest_wording(place, number)}
         status, result = post("jokes/change", id=joke, typed=typed)
         if status != 200:
             assert "as a new joke" in result["message"], result
@@ -58,8 +58,8 @@ try:
     wait_for_server()
     call("account/sign_in", **login)
     tryout = call("tryouts/plan", details={"day": "2027-01-01", "starts": "19:11", "room": "Saal"})
-    for _ in range(300):
-        call("lineups/enter", tryout_id=tryout, joke_id=write_largest_joke())
+    for place in range(300):
+        call("lineups/enter", tryout_id=tryout, joke_id=write_largest_joke(place))
     call("home/overview")
     assert len(call("lineups/sheet", tryout_id=tryout)["acts"][0]["turns"]) == 300
 finally:
