@@ -40,6 +40,41 @@ test "once a tryout is over, only a coach can change its line-up" with test_tabs
   })
 }
 
+test "once a tryout has begun, a speaker can still enter a joke, but only a coach takes one off"
+    with test_tabs {
+  play(() => {
+    (bo, coach) = (joined("bo"), signed_in("admin"))
+    (koelsch, _, tonight) =
+      (write_joke(bo, "Kölsch"), write_joke(bo, "Zoch"), plan_tryout(coach, "Keller"))
+    bo.send(Server.lineups.enter(tonight, koelsch))
+    notice = "This tryout has begun. To take a joke off, ask a coach."
+
+    wait(9h + 10m)
+    earlier = bo.open_tab("/tryouts/{tonight}", browser: "phone")
+    earlier.click("Take off Kölsch")
+    expect earlier.count(css(".turn")) == 0 and not earlier.is_visible(notice)
+    wait(1s)
+    earlier.click("Enter Kölsch")
+
+    // This sheet doesn't hear of the start.
+    earlier.set_network(:offline)
+    wait(2m)
+    earlier.click("Take off Kölsch")
+    earlier.set_network(:ok)
+    wait(10s)
+    expect earlier.screen().contains("That tryout has begun. Ask a coach to take the joke off.")
+
+    his = bo.open_tab("/tryouts/{tonight}")
+    his.click("Enter Zoch")
+    expect his.texts(css(".turn h3")) == ["Kölsch", "Zoch"]
+    expect not his.screen().contains("Take off") and his.is_visible(notice)
+
+    coachs = coach.open_tab("/tryouts/{tonight}")
+    coachs.click("Take off Kölsch")
+    expect coachs.texts(css(".turn h3")) == ["Zoch"] and not coachs.is_visible(notice)
+  })
+}
+
 test "a speaker can't enter or withdraw someone else's joke" {
   play(() => {
     (ann, bo) = (joined("ann"), joined("bo"))
