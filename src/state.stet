@@ -344,6 +344,16 @@ pub State is saved_state.Stored {
       proved require if before.is_valid() { only_own_entries or is_coach }
     }
 
+    // Or a joke that flopped could be gone before it's scored.
+    performed_stay_on = entries.all_changes(before.entries, (key, _, entry) => {
+      is_taken_off = entry is none and jokes.has(key.0)
+      not is_taken_off or is_coach or before.tryouts.get(key.1)?.has_begun(tx.now) != true
+    })
+
+    kept_on =
+      tx.keeps_rule("only a coach takes a joke off a tryout that has begun", performed_stay_on)
+    proved require kept_on
+
     coaches_score = scores.all_changes(before.scores, (key, _, score) => {
       goes_with_its_joke = score is none and not jokes.has(key.0)
       goes_with_its_joke or (is_coach and jokes.get(key.0)?.owner != tx.user_id)

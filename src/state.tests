@@ -199,6 +199,19 @@ test "only a coach can plan a tryout, or change someone else's part of a line-up
   expect is_allowed(user_id, role, db => db.entries.remove(("tram", "tomorrow"))) == is_coach
 }
 
+test "once a tryout has begun, a speaker can only take a joke off it by deleting the joke" {
+  (tryout, has_begun) = each(("yesterday", true), ("today", true), ("tonight", false))
+  key: (Text, Text) = ("dom", tryout)
+  var db = school()
+  db.entries.put(key, entry("ann"))
+  expect is_allowed_in(db, "ann", speaker, it => it.entries.remove(key)) == not has_begun
+  expect is_allowed_in(db, "cy", coach, it => it.entries.remove(key))
+  expect is_allowed_in(db, "ann", speaker, it => {
+    it.entries.remove(key)
+    it.jokes.remove("dom")
+  })
+}
+
 test "only a coach changes a score, never their own, and never in advance" {
   (user_id, role) = each(("ann", speaker), ("ann", coach), ("bo", speaker), ("cy", coach))
   is_cy = user_id == "cy"
