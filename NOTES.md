@@ -4,7 +4,7 @@
 The brief is silent on these. Each says what the app does until the owner decides otherwise.
 
 - **Who may join?** Anyone who confirms an email address joins as a speaker, and then sees when and where the tryouts are. share/joining.stet can close that. While it's open, some 18 accounts that each enter 300 of the largest jokes can make that tryout's sheet too large for the coaches to load, and disabling them doesn't take their jokes off it.
-- **May a speaker take a joke off a line-up once the tryout has begun?** Yes, until midnight, if it has no score yet. So if the coach scores from paper the next day, a joke that flopped may be missing, and has to be added again. The line-up could close at the start instead.
+- **May a coach take their own joke off a tryout that has begun?** Yes, like anyone else's, though they can't score it. So a coach who also performs can still make a flop of their own vanish.
 
 ## Rules that always hold
 Who may see and do what:
@@ -25,6 +25,7 @@ The rules:
 9. No other choice of those jokes gives more laughter within the slot.
 10. The list of jokes that need another airing has every promising joke, and no other.
 11. No change gives a speaker a new pair of jokes with the same words.
+12. Once a tryout has begun, a speaker can't take a joke off it, short of deleting the joke.
 
 ## Other rules that a user would notice
 - Anyone who confirms an email address joins as a speaker. share/joining.stet can close that.
@@ -34,7 +35,7 @@ The rules:
 - Adding or rewording a joke is refused if another of that speaker's jokes has those words now, and the message names it. Words are the same if changing one into the other wouldn't be rewording. Twins that were saved before this rule stay, and can be edited or deleted.
 - Nobody checks a running time, so a speech only fits its slot by the times that its speaker typed.
 - A room has at most one tryout a day, however its name is spaced or capitalized. Days go by the clock in Cologne. A coach can add a tryout that's already over, to copy in scores from paper.
-- A speaker can change their part of a line-up until the tryout's day ends. After that only a coach can.
+- A speaker can enter a joke until the tryout's day ends, and take one off until it starts. After that only a coach can, and the speaker's sheet says to ask one about taking a joke off.
 - Any three tryouts prove a joke, even in one room on three days. Two that start at the same time both count, since a speaker goes from hall to hall in one evening.
 - A score runs from 0 (silence) to 5 (a Rakete). A joke is promising if it has been heard once or twice, with a median of 3 or more.
 - With an even number of scores, the median is halfway between the two in the middle.

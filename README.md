@@ -21,9 +21,10 @@ The proofs compare what the server sends with the rows that it has saved. They t
 | A joke is valued at its median, and proven by three tryouts | In a speech, a notebook and a joke's history, it's judged by all of that wording's scores and no others. With an even number, the median is halfway between the two in the middle. A score is saved as the coach gave it | The list of single scores in a joke's history, and that a fair score is accepted |
 | Rewording restarts the tryouts | A reworded joke has no scores, and any other edit keeps them all. No mutation can give new words an old wording's number | What counts as new words |
 | A score stays with the words that the room heard | Every mutation saves a new score for the wording that the joke had when the tryout began. None scores a tryout before it has begun, moves a score to another wording, backdates a wording or moves a scored tryout. Once a tryout has begun, no rewording changes which words it counts for. A tryout's sheet shows the words that the score goes to | Turning a tryout's day and time in Cologne into a moment, and that the sheet leaves no joke out |
+| Once a tryout has begun, only a coach takes a joke off it | For every mutation, though a speaker can still delete the joke | That a speaker can take one off until then, and a coach afterward |
 | A joke stays small | No mutation adds an earlier wording past the limits in NOTES.md. That's because each rewording is checked | That a rewording within them is accepted, and that the coaches' screens load with one notebook of the largest size |
 | Material is visible only to its speaker and the coaches | Exports can open a saved joke, score, entry or slot only through one function, which lets in just its owner and the coaches. What a speaker is sent for a notebook, a speech, the first screen, the calendar or setting a slot doesn't depend on anyone else's material. Another's joke is refused just as a missing one is. A sheet has only jokes that the user may see | That no other reply depends on another's material, or on whether there is any. Nothing checks how long replies take, or when live updates come |
-| Only its speaker changes a joke. Only a coach plans a tryout or changes a score, and never their own. Only its speaker or a coach changes a slot or a place on a line-up | For every mutation, though deleting a joke takes its scores with it | That a speaker can't change a line-up once its day is over |
+| Only its speaker changes a joke. Only a coach plans a tryout or changes a score, and never their own. Only its speaker or a coach changes a slot or a place on a line-up | For every mutation, though deleting a joke takes its scores with it | That a speaker can't enter a joke once the tryout's day is over |
 
 Most of those proofs rest on `State.is_valid`, which says that each row is filed under its own speaker, and that no score is for a wording that's yet to be written. That's checked when a new release starts, and proved to stay true with the help of the checks on each change. The other rules in src/state.stet, such as that a room has one tryout a day, are only checked on every change.
 

@@ -100,6 +100,9 @@ pub fn entry(db: State, user: User, joke_id: Str, tryout_id: Str) -> Entry? {
 // Once a tryout is over, only a coach can say what was performed at it.
 pub fn may_change_lineup(user: User, is_over: Bool) -> Bool { is_coach(user) or not is_over }
 
+// Once a tryout has begun, a speaker may know that a joke has flopped.
+pub fn may_withdraw(user: User, has_begun: Bool) -> Bool { is_coach(user) or not has_begun }
+
 pub fn score(db: State, user: User, joke_id: Str, tryout_id: Str) -> Score? {
   stored = try db.scores.get((joke_id, tryout_id))
   open(user, stored)

@@ -33,6 +33,7 @@ pub data Sheet {
   spares: List<Spare>,
   is_for_coach: Bool,
   may_change_lineup: Bool,
+  may_withdraw: Bool,
 }
 
 export query sheet(user: User, db: State, now: Now, tryout_id: Text) -> Sheet {
@@ -65,6 +66,7 @@ export query sheet(user: User, db: State, now: Now, tryout_id: Text) -> Sheet {
     spares,
     is_for_coach: access.is_coach(user),
     may_change_lineup: access.may_change_lineup(user, is_over: timing is :past),
+    may_withdraw: access.may_withdraw(user, has_begun),
   }
 }
 
@@ -129,6 +131,10 @@ export mutation withdraw(user: User, edit db: State, now: Now, tryout_id: Text, 
   check_open(db, user, now, tryout_id)
   if db.scores.has((joke_id, tryout_id)) {
     fail calls.invalid("That joke has been scored, so it stays on the line-up.")
+  }
+
+  if not access.may_withdraw(user, access.tryout(db, tryout_id).has_begun(now)) {
+    fail calls.forbidden("That tryout has begun. Ask a coach to take the joke off.")
   }
 
   db.entries.remove((joke_id, tryout_id))

@@ -30,6 +30,9 @@ view TryoutScreen(id: Text) at "/tryouts/{id}" in Shell {
       "Scoring opens when the tryout starts. If it's starting early, change its time."
     </p>
   }
+  if not @sheet.may_withdraw {
+    <p class="muted">"This tryout has begun. To take a joke off, ask a coach."</p>
+  }
   if @sheet.is_for_coach { <JokeSearch tryout_id={id} spares={@sheet.spares}/> }
   if @sheet.acts.is_empty() {
     <p class="empty">
@@ -69,7 +72,7 @@ view ActSection(tryout_id: Text, sheet: Sheet, act: Act) {
         tryout_id={tryout_id}
         turn={turn}
         may_score={act.may_score}
-        may_withdraw={sheet.may_change_lineup}
+        may_withdraw={sheet.may_withdraw}
       />
     }
   </section>
