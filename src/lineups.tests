@@ -2,8 +2,10 @@ import calls { Seen }
 import test_tabs { css }
 import server/scenarios { wait }
 import ./account { joined, signed_in }
-import ./jokes { details_of, write_joke }
+import ./jokes { details_of, id_of, write_joke }
 import ./main { play }
+import ./people
+import ./scores { hear }
 import ./tryouts { evening, plan_tryout }
 
 with scenarios
@@ -95,5 +97,41 @@ test "a joke is on a line-up once, and leaves when it's deleted or the tryout is
     expect coach.send(Server.lineups.sheet(keller)).acts[0].turns.map(it => it.joke.id) == [dom]
     coach.send(Server.tryouts.call_off(keller, Seen.of(evening("Keller", 0))))
     expect ann.send(Server.lineups.enter(keller, dom)) fails e and e.message.contains("called off")
+  })
+}
+
+// ## Disabled accounts
+
+test "a disabled speaker's jokes leave each sheet that hasn't scored them, until he's enabled"
+    with test_tabs {
+  play(() => {
+    (bo, coach) = (joined("bo"), signed_in("admin"))
+    (bo_id, koelsch, zoch) = (id_of(bo), write_joke(bo, "Kölsch"), write_joke(bo, "Zoch"))
+    (yesterday, next_week) = (plan_tryout(coach, "Keller", -1), plan_tryout(coach, "Keller", 7))
+    hear(coach, yesterday, koelsch, 2)
+    for (tryout, joke) in [(yesterday, zoch), (next_week, koelsch), (next_week, zoch)] {
+      coach.send(Server.lineups.enter(tryout, joke))
+    }
+
+    (past, coming) =
+      (coach.open_tab("/tryouts/{yesterday}"), coach.open_tab("/tryouts/{next_week}"))
+    before = (past.screen(), coming.screen())
+    coach.send(Server.people.set_disabled(bo_id, true))
+    wait(3s)
+    expect past.texts(css(".turn h3")) == ["Kölsch"]
+      and past.texts(css("[aria-pressed=true] b")) == ["2"]
+    expect coming.count(css(".act")) == 0
+    expect coach.open_tab("/").is_visible("bo")
+    for tryout in [yesterday, next_week, plan_tryout(coach, "Saal")] {
+      searching = coach.open_tab("/tryouts/{tryout}")
+      searching.type("Add a joke", "bo")
+      expect searching.is_visible("No other joke matches.")
+      expect coach.send(Server.lineups.enter(tryout, zoch)) fails e
+        and e.message == "That speaker's account is disabled."
+    }
+
+    coach.send(Server.people.set_disabled(bo_id, false))
+    wait(3s)
+    expect (past.screen(), coming.screen()) == before
   })
 }
