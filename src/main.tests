@@ -5,6 +5,7 @@ import ../share/laughter { Laughter }
 import ./account { joined, signed_in }
 import ./jokes { Details, details_of, id_of, own_jokes, reword }
 import ./lineups
+import ./people
 import ./scores { mark_on_sheet }
 import ./speeches { Length, Speech }
 import ./state { RunningTime, Slot, Words }
@@ -39,6 +40,7 @@ type Step =
   | tour(Pick, [Laughter; 3])
   | set_slot(Who, Slot)
   | reverse_order(Who)
+  | disable_briefly(Who)
   | crash
 
 type Steps = List<Step> where it.size <= 12
@@ -52,6 +54,7 @@ data ModelJoke {
   first_words: Text,
   words: Text,
   heard: Map<Text, Text> = Map(),
+  entered: Set<Text> = Set(),
   scores: Map<Text, Int> = Map(),
 }
 
@@ -155,6 +158,17 @@ fn School.take_step(edit self, step: Step) {
       @orders[who] = @speech(who).running_order.map(joke => joke.id).reversed()
       @speakers[who].send(Server.speeches.set_order(@orders[who]))
     }
+    :disable_briefly(who) => {
+      id = id_of(@speakers[who])
+      for is_disabled in [true, false] {
+        @coach.send(Server.people.set_disabled(id, is_disabled))
+        for tryout in @tryouts {
+          @compare_sheet(tryout, disabled: if is_disabled { who } else { none })
+        }
+      }
+
+      @speakers[who] = signed_in(["ann", "bo"][who])
+    }
     :crash => {
       kill()
       start([])
@@ -193,6 +207,7 @@ fn School.hold_tryout(edit self) {
 fn School.score(edit self, place: Int, tryout: Text, laughter: Laughter?) {
   edit joke = @jokes[place]
   @coach.send(Server.lineups.enter(tryout, joke.id))
+  joke.entered.add(tryout)
   seen = Seen.of(mark_on_sheet(@coach, tryout, joke.id))
   @coach.send(Server.scores.set(tryout, joke.id, seen, laughter))
   if laughter is some(given) {
@@ -204,6 +219,16 @@ fn School.score(edit self, place: Int, tryout: Text, laughter: Laughter?) {
 
 fn School.speech(self, who: Who) -> Speech {
   @speakers[who].send(Server.speeches.suggested(id_of(@speakers[who])))
+}
+
+fn School.compare_sheet(self, tryout: Str, disabled: Who?) {
+  sheet = @coach.send(Server.lineups.sheet(tryout))
+  turns = sheet.acts.flat_map(act => copy act.turns)
+  shown = @jokes.filter(joke => joke.who != disabled or joke.scores.has(tryout))
+  expect turns.map(it => (it.joke.id, it.mark.laughter.map(n => Int(n)))).sorted_by(it => it.0)
+    == shown.filter(it => it.entered.has(tryout)).map(it => (it.id, it.scores.get(tryout)))
+  expect sheet.spares.map(it => it.id).sorted()
+    == shown.filter(it => not it.entered.has(tryout)).map(it => it.id)
 }
 
 fn School.compare(self, who: Who) {

@@ -344,6 +344,15 @@ pub State is saved_state.Stored {
       proved require if before.is_valid() { only_own_entries or is_coach }
     }
 
+    none_of_disabled = entries.all_new_values(
+      before.entries,
+      entry => entry.owner,
+      id => tx.members.get(id)?.disabled != true,
+    )
+
+    kept_out = tx.keeps_rule("a disabled account's joke isn't entered", none_of_disabled)
+    proved require kept_out
+
     // Or a joke that flopped could be gone before it's scored.
     performed_stay_on = entries.all_changes(before.entries, (key, _, entry) => {
       is_taken_off = entry is none and jokes.has(key.0)
