@@ -3,7 +3,6 @@
 ## Open questions
 The brief is silent on these. Each says what the app does until the owner decides otherwise.
 
-- **Who may join?** Anyone who confirms an email address joins as a speaker, and then sees when and where the tryouts are. share/joining.stet can close that. While it's open, some 18 accounts that each enter 300 of the largest jokes can make that tryout's sheet too large for the coaches to load, and disabling them doesn't take their jokes off it.
 - **May a coach take their own joke off a tryout that has begun?** Yes, like anyone else's, though they can't score it. So a coach who also performs can still make a flop of their own vanish.
 
 ## Rules that always hold
@@ -26,6 +25,7 @@ The rules:
 10. The list of jokes that need another airing has every promising joke, and no other.
 11. No change gives a speaker a new pair of jokes with the same words.
 12. Once a tryout has begun, a speaker can't take a joke off it, short of deleting the joke.
+13. Disabling an account and enabling it again loses nothing, and changes no score or speech.
 
 ## Other rules that a user would notice
 - Anyone who confirms an email address joins as a speaker. share/joining.stet can close that.
@@ -41,9 +41,10 @@ The rules:
 - With an even number of scores, the median is halfway between the two in the middle.
 - A tryout counts for the wording that a joke had when it started, even if the coach scores it later, or the speaker rewords it before their turn. The sheet then shows the old words, with a warning. For a joke that was typed in after that, it counts for the first wording.
 - Any coach can correct or clear a score, at any time. Clearing it removes its remark too. A joke's history names the coach who scored last, but not who wrote the remark.
+- A disabled account's jokes are left off each sheet and its search, and can't be entered, but a sheet still shows those that it has scored. Clearing such a score hides that joke too. Enabling the account brings its entries back.
 - A scored joke can't be taken off that line-up, and a tryout with scores can't be moved or called off. Deleting a joke deletes its scores.
 - A speech's laughter is the sum of its jokes' medians, so a long joke isn't worth more than a short one that scores the same.
 - Of two speeches with the same laughter, the shorter is suggested. So a proven joke with a median of 0 is never in one.
 - A slot is five minutes until the speaker or a coach sets it. It lasts up to 30 minutes, and no time is allowed for applause between jokes.
 - The second best joke opens a speech, and the rest build up to the best. Once a speaker has dragged their jokes into an order, any that are picked later go at the end.
-- The coaches' table of the class lists everyone who has written a joke.
+- The coaches' table of the class lists everyone who has written a joke, even if they're disabled.

@@ -4,7 +4,7 @@ A web app for a Cologne carnival society's school for comic speakers. Speakers w
 
     ADMIN_EMAIL=you@example.com ADMIN_PASSWORD=… stet run --watch
 
-Then open http://127.0.0.1:8081 and sign in as that head coach, who makes other coaches under People. Speakers create their own accounts, with a mailed code that `stet run` prints. Head coaches can demote or disable each other. The server also starts with no settings, but then has no coach. `stet run --watch` and the tests need Node 22.15 or later, one test needs Chromium, and one Python 3.9 or later.
+Then open http://127.0.0.1:8081 and sign in as that head coach, who makes other coaches under People. Speakers create their own accounts, with a mailed code that `stet run` prints. Head coaches can demote or disable each other. The server also starts with no settings, but then has no coach. `stet run --watch` and the tests need Node 22.15 or later, some tests need Chromium, and two Python 3.9 or later.
 
     stet prove --thorough
     stet test --thorough --scripts
@@ -22,6 +22,7 @@ The proofs compare what the server sends with the rows that it has saved. They t
 | Rewording restarts the tryouts | A reworded joke has no scores, and any other edit keeps them all. No mutation can give new words an old wording's number | What counts as new words |
 | A score stays with the words that the room heard | Every mutation saves a new score for the wording that the joke had when the tryout began. None scores a tryout before it has begun, moves a score to another wording, backdates a wording or moves a scored tryout. Once a tryout has begun, no rewording changes which words it counts for. A tryout's sheet shows the words that the score goes to | Turning a tryout's day and time in Cologne into a moment, and that the sheet leaves no joke out |
 | Once a tryout has begun, only a coach takes a joke off it | For every mutation, though a speaker can still delete the joke | That a speaker can take one off until then, and a coach afterward |
+| A disabled account's jokes leave the sheets, and nothing is lost | A sheet and its search have only those that the tryout has scored. No mutation enters one. Disabling or enabling changes no joke, entry, score or slot, and so no speech | That the scored ones are still shown and the others come back, and that a flooded sheet loads again |
 | A joke stays small | No mutation adds an earlier wording past the limits in NOTES.md. That's because each rewording is checked | That a rewording within them is accepted, and that the coaches' screens load with one notebook of the largest size |
 | Material is visible only to its speaker and the coaches | Exports can open a saved joke, score, entry or slot only through one function, which lets in just its owner and the coaches. What a speaker is sent for a notebook, a speech, the first screen, the calendar or setting a slot doesn't depend on anyone else's material. Another's joke is refused just as a missing one is. A sheet has only jokes that the user may see | That no other reply depends on another's material, or on whether there is any. Nothing checks how long replies take, or when live updates come |
 | Only its speaker changes a joke. Only a coach plans a tryout or changes a score, and never their own. Only its speaker or a coach changes a slot or a place on a line-up | For every mutation, though deleting a joke takes its scores with it | That a speaker can't enter a joke once the tryout's day is over |
@@ -32,6 +33,7 @@ Nothing about the page is proved. Its tests read back the figures and lists, and
 
 ## Limits
 - A speech never has one saved joke twice, but it can have two that say the same. Twins that were saved before the app refused them aren't kept out of it, and nor are nearly equal words, such as "The tram is late." and "The tram is late!"
+- A sheet has to fit in one request's memory, which is 256 MiB, and anyone may join. So about 18 accounts that each enter 300 jokes of the largest size can make the coaches' sheet for that tryout fail with 507. The cure is to disable those accounts under People, which takes their jokes off it at once.
 
 ## Reading the code
 Start at src/state.stet, for the data and its rules, and src/access.stet, for who may see what. share/laughter.stet judges a joke, and src/knapsack.stet and src/suggestion.stet make the speech. src/on_record.stet has the terms that the claims use, and src/secrecy.stet the proofs that a reply gives nothing away. The screens are in site/src/.

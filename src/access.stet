@@ -3,6 +3,7 @@
 import calls
 import unicode
 import server/backend { Staff, Tx, User }
+import server/members { Members }
 import server/private_rows { Private }
 import ./on_record
 import ./roles { Role }
@@ -11,6 +12,8 @@ import ./state { Debut, Entry, Joke, Score, State, Tryout }
 pub data Speaker { key id: Text, name: Text, is_me: Bool }
 
 pub fn is_coach(user: User) -> Bool { user.role >= Role.coach.rank() }
+
+pub fn is_disabled(accounts: Members, id: Str) -> Bool { accounts.get(id)?.disabled == true }
 
 fn may_see(user: User, speaker_id: Str) -> Bool { user.id == speaker_id or is_coach(user) }
 

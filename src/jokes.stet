@@ -53,13 +53,17 @@ pub fn listed(db: State, user: User, speaker_id: Str) -> List<ListedJoke> {
 
   claim result.strictly_sorted((a, b) => a.id < b.id)
 
-  access.jokes_of(db, user, speaker_id).map((id, joke) => ListedJoke {
+  access.jokes_of(db, user, speaker_id).map((id, joke) => listing(db, user, id, joke))
+}
+
+pub fn listing(db: State, user: User, id: Str, joke: Joke) -> ListedJoke {
+  ListedJoke {
     id,
     title: joke.title,
     words: joke.wording.words,
     seconds: joke.seconds,
     verdict: verdict_on(db, user, id, joke.wording_number()),
-  })
+  }
 }
 
 export query notebook(user: User, db: State, speaker_id: Text) -> Notebook {
@@ -142,6 +146,10 @@ fn check_unused(db: State, user: User, words: Str) {
 }
 
 export mutation delete(user: User, edit db: State, id: Text, seen: Seen<Details>) {
+  claim every key: (Text, Text) {
+    key.0 == id or identical(db.entries.row(key), (old db).entries.row(key))
+  }
+
   seen.check_unchanged(Details(access.own_joke(db, user, id)))
   for key in db.entries.all().under(id).keys() { db.entries.remove(key) }
   for key in db.scores.all().under(id).keys() { db.scores.remove(key) }

@@ -1,13 +1,14 @@
 // Which jokes are performed at a tryout.
 import calls
-import server/backend { Now, User }
+import server/backend { Now, Request, Tx, User }
+import server/members { Members }
 import server/private_rows { Private }
 import ../share/laughter { Verdict }
 import ./access { Speaker }
 import ./jokes { ListedJoke }
 import ./on_record
 import ./scores { Mark }
-import ./state { Entry, State }
+import ./state { database, Entry, State }
 import ./tryouts { Evening, Timing }
 
 // One joke on a line-up. `words` are those that this tryout hears, which may since have changed.
@@ -36,7 +37,13 @@ pub data Sheet {
   may_withdraw: Bool,
 }
 
-export query sheet(user: User, db: State, now: Now, tryout_id: Text) -> Sheet {
+// A query that took `db` couldn't see which accounts are disabled.
+export query sheet(user: User, request: Request, now: Now, tryout_id: Text) -> Sheet {
+  accounts = database.members()
+  database.read(request, db => draw_up(db, accounts, user, now, tryout_id))
+}
+
+fn draw_up(db: State, accounts: Members, user: User, now: Moment, tryout_id: Str) -> Sheet {
   claim if succeeds and db.is_valid() {
     every act in result.acts {
       on_record.may_see(user, act.speaker.id)
@@ -48,11 +55,23 @@ export query sheet(user: User, db: State, now: Now, tryout_id: Text) -> Sheet {
     result.spares.all(spare => on_record.may_see_joke(db, user, spare.id))
   }
 
+  // All that a sheet has of a disabled account is what the tryout has scored.
+  claim if succeeds and db.is_valid() {
+    result.acts.all(act => act.turns.all(turn => may_show(db, accounts, tryout_id, turn.joke.id)))
+      and result.spares.all(spare => may_show(db, accounts, tryout_id, spare.id))
+  }
+
   tryout = access.tryout(db, tryout_id)
   (timing, has_begun) = (tryouts.timing(tryout.day, now), tryout.has_begun(now))
   var acts = List<Act>(), spares = List<Spare>()
   for speaker in access.speakers(db, user) {
-    (turns, unused) = split_jokes(db, user, speaker, tryout_id)
+    shown = if access.is_disabled(accounts, speaker.id) {
+      scored_jokes(db, user, speaker.id, tryout_id)
+    } else {
+      jokes.listed(db, user, speaker.id)
+    }
+
+    (turns, unused) = split_jokes(db, user, speaker, tryout_id, shown)
     may_score = has_begun and access.may_score(user, speaker.id)
     if not turns.is_empty() { acts.push(Act { speaker, turns, may_score }) }
     spares.extend(unused)
@@ -70,21 +89,44 @@ export query sheet(user: User, db: State, now: Now, tryout_id: Text) -> Sheet {
   }
 }
 
+// This reads none of the speaker's other jokes, which may be why they were disabled.
+fn scored_jokes(db: State, user: User, speaker_id: Str, tryout_id: Str) -> List<ListedJoke> {
+  claim if succeeds and db.is_valid() {
+    every joke in result {
+      on_record.is_as_saved(db, speaker_id, joke) and db.scores.has((joke.id, tryout_id))
+    }
+  }
+
+  ids = db.jokes.all_with_key(it => it.speaker, speaker_id).keys()
+  ids
+    .filter(id => db.scores.has((id, tryout_id)))
+    .map(id => jokes.listing(db, user, id, access.joke(db, user, id).1))
+}
+
 // Divides a speaker's jokes into those that are on a tryout's line-up and those that aren't.
 fn split_jokes(
   db: State,
   user: User,
   speaker: Speaker,
   tryout_id: Str,
+  shown: [ListedJoke],
 ) -> (List<Turn>, List<Spare>) {
-  claim if succeeds and db.is_valid() and on_record.may_see(user, speaker.id) {
+  spec is_sound = db.is_valid()
+    and on_record.may_see(user, speaker.id)
+    and shown.all(joke => on_record.is_as_saved(db, speaker.id, joke))
+  claim if succeeds and is_sound {
     result.0.all(turn => is_as_heard(db, speaker.id, tryout_id, turn))
       and result.1.all(spare => on_record.may_see_joke(db, user, spare.id))
   }
 
+  claim if succeeds {
+    result.0.all(turn => shown.any(joke => joke.id == turn.joke.id))
+      and result.1.all(spare => shown.any(joke => joke.id == spare.id))
+  }
+
   var turns = List<Turn>(), spares = List<Spare>()
-  for joke in jokes.listed(db, user, speaker.id) {
-    invariant if db.is_valid() and on_record.may_see(user, speaker.id) {
+  for joke in shown {
+    invariant if is_sound {
       turns.all(turn => is_as_heard(db, speaker.id, tryout_id, turn))
     }
 
@@ -119,11 +161,15 @@ fn turn_of(db: State, user: User, tryout_id: Str, listed: ListedJoke, entry: Ent
   }
 }
 
-export mutation enter(user: User, edit db: State, now: Now, tryout_id: Text, joke_id: Text) {
+export mutation enter(user: User, edit db: State, edit tx: Tx, tryout_id: Text, joke_id: Text) {
   (speaker_id, _) = access.joke(db, user, joke_id)
-  check_open(db, user, now, tryout_id)
+  check_open(db, user, tx.now, tryout_id)
+  if access.is_disabled(tx.members, speaker_id) {
+    fail calls.invalid("That speaker's account is disabled.")
+  }
+
   if db.entries.has((joke_id, tryout_id)) { return }
-  db.entries.insert((joke_id, tryout_id), Private(speaker_id, Entry { entered_at: now }))
+  db.entries.insert((joke_id, tryout_id), Private(speaker_id, Entry { entered_at: tx.now }))
 }
 
 export mutation withdraw(user: User, edit db: State, now: Now, tryout_id: Text, joke_id: Text) {
@@ -161,4 +207,9 @@ spec fn is_as_heard(db: State, speaker_id: Str, tryout_id: Str, turn: Turn) -> B
     and turn.words == joke.words_of(turn.mark.wording)
     and turn.mark.laughter == on_record.laughter_at(db, turn.joke.id, tryout_id)
     and on_record.is_as_saved(db, speaker_id, turn.joke)
+}
+
+spec fn may_show(db: State, accounts: Members, tryout_id: Str, joke_id: Str) -> Bool {
+  row = db.jokes.row(joke_id) else return false
+  accounts.get(row.owner)?.disabled != true or db.scores.row((joke_id, tryout_id)) is not none
 }

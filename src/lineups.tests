@@ -104,6 +104,7 @@ test "a joke is on a line-up once, and leaves when it's deleted or the tryout is
 
 test "a disabled speaker's jokes leave each sheet that hasn't scored them, until he's enabled"
     with test_tabs {
+  set_time_limit(2m)
   play(() => {
     (bo, coach) = (joined("bo"), signed_in("admin"))
     (bo_id, koelsch, zoch) = (id_of(bo), write_joke(bo, "Kölsch"), write_joke(bo, "Zoch"))

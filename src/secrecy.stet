@@ -102,7 +102,7 @@ fn make_call(edit db: State, edit tx: Tx, user: User, now: Now, id: Text, call: 
     :history => _ = history.of_joke(user, db, id)
     :change(typed) => _ = jokes.change(user, edit db, edit tx, id, typed)
     :delete(seen) => jokes.delete(user, edit db, id, seen)
-    :enter(tryout_id) => lineups.enter(user, edit db, now, tryout_id, id)
+    :enter(tryout_id) => lineups.enter(user, edit db, edit tx, tryout_id, id)
     :withdraw(tryout_id) => lineups.withdraw(user, edit db, now, tryout_id, id)
   }
 }

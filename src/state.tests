@@ -212,6 +212,21 @@ test "once a tryout has begun, a speaker can only take a joke off it by deleting
   })
 }
 
+test "a disabled account's joke can't be entered" {
+  is_disabled = each(true, false)
+  var before = school(), tx = saved_state.fake_tx("cy", Moment.epoch(), coach)
+  bo = members.add_account(edit tx, "bo@example.com", members.no_password(), database).id
+  if is_disabled {
+    members.disable(edit tx, bo, members.allowed_by_app(), database)
+  }
+
+  before.jokes.insert("zoch", Private(bo, joke("It's long.")))
+  var after = copy before
+  after.entries.insert(("zoch", "tomorrow"), entry(bo))
+  saved_state.run_rules(before, after, edit tx)
+  expect (tx.broken_rule is none) == not is_disabled
+}
+
 test "only a coach changes a score, never their own, and never in advance" {
   (user_id, role) = each(("ann", speaker), ("ann", coach), ("bo", speaker), ("cy", coach))
   is_cy = user_id == "cy"
