@@ -259,6 +259,25 @@ test "a score is saved once, without a complaint, whatever the network does" wit
   })
 }
 
+test "a coach's quick correction stands, unless another coach got in first" with test_tabs {
+  is_beaten = each(false, true)
+  play(() => {
+    (ann, coach, (cy, _)) = (joined("ann"), signed_in("admin"), invited("cy", :coach))
+    (tram, keller) = (write_joke(ann, "Tram"), plan_tryout(coach, "Keller", -1))
+    coach.send(Server.lineups.enter(keller, tram))
+    sheet = coach.open_tab("/tryouts/{keller}")
+    sheet.set_network(:late_request(1500ms))
+    sheet.click("3 Laughs for Tram")
+    sheet.click("4 Tusch for Tram")
+    expect mark_on_sheet(cy, keller, tram) == unscored
+    if is_beaten { hear(cy, keller, tram, 1) }
+    wait(10s)
+    expect mark_on_sheet(cy, keller, tram).laughter == if is_beaten { 1 } else { 4 }
+    expect sheet.texts(css("[aria-pressed=true] b")) == [if is_beaten { "1" } else { "4" }]
+    expect sheet.screen().contains("changed") == is_beaten
+  })
+}
+
 test "the screens show a joke's scores and median, and keep them with the old words"
     with test_tabs {
   play(() => {
