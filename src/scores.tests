@@ -1,5 +1,5 @@
 import tasks
-import test_tabs { css }
+import test_tabs { BrowserTab, css }
 import server/scenarios { TestClient, kill, start, wait }
 import ../share/laughter { Verdict }
 import ./account { joined, signed_in }
@@ -275,6 +275,116 @@ test "a coach's quick correction stands, unless another coach got in first" with
     expect mark_on_sheet(cy, keller, tram).laughter == if is_beaten { 1 } else { 4 }
     expect sheet.texts(css("[aria-pressed=true] b")) == [if is_beaten { "1" } else { "4" }]
     expect sheet.screen().contains("changed") == is_beaten
+  })
+}
+
+// Each of these keeps the first save unanswered for a while.
+table Delay    | has_arrived: Bool {
+  late_request | false
+  lost_request | false
+  late_reply   | true
+  lost_reply   | true
+}
+
+fn delay_next_save(sheet: BrowserTab, delay: Delay) {
+  sheet.set_network(match delay {
+    :late_request => :late_request(1500ms)
+    :lost_request => :lost_request(1)
+    :late_reply => :late_reply(1500ms)
+    :lost_reply => :lost_reply(1)
+  })
+}
+
+fn tap(sheet: BrowserTab, laughter: Laughter?) {
+  given = laughter else return sheet.click("Clear Tram")
+  sheet.click(css(".pad button:nth-child({given + 1})"))
+}
+
+type Taps = List<Laughter?> where 2 <= it.size <= 4
+
+// What another coach does to the card while the first tap is unanswered.
+type Rival = nobody | scores(Laughter?) | scores_like_first_tap | remarks
+
+test "of any run of taps the last stands, unless someone else changes the card" (
+  taps: Taps,
+  delay: Delay,
+  rival: Rival,
+) with test_tabs {
+  set_time_limit(2m)
+  play(() => {
+    (ann, coach, (cy, _)) = (joined("ann"), signed_in("admin"), invited("cy", :coach))
+    (tram, keller) = (write_joke(ann, "Tram"), plan_tryout(coach, "Keller", -1))
+    coach.send(Server.lineups.enter(keller, tram))
+    fill_card(coach, keller, tram, (2, "Slow down."))
+    sheet = coach.open_tab("/tryouts/{keller}")
+    delay_next_save(sheet, delay)
+    for laughter in taps { tap(sheet, laughter) }
+
+    found = mark_on_sheet(cy, keller, tram)
+    expect found.laughter == if delay.has_arrived { taps[0] } else { 2 }
+    match rival {
+      :nobody => {}
+      :scores(laughter) => _ = cy.send(Server.scores.set(keller, tram, Seen.of(found), laughter))
+      :scores_like_first_tap =>
+        _ = cy.send(Server.scores.set(keller, tram, Seen.of(found), taps[0]))
+      :remarks => if found.laughter is not none {
+        _ = cy.send(Server.scores.set_remark(keller, tram, Edit.of(found.remark, "Louder.")))
+      }
+    }
+
+    rivals = mark_on_sheet(cy, keller, tram)
+    wait(10s)
+    remark: Remark = if taps.has(none) { "" } else { "Slow down." }
+    own = Mark { wording: 1, laughter: taps[taps.size - 1], remark }
+    expect mark_on_sheet(cy, keller, tram) == if rivals == found { own } else { rivals }
+    expect sheet.screen().contains("changed") == (rivals != found)
+
+    // Either way, the pad takes the next tap.
+    tap(sheet, 5)
+    expect mark_on_sheet(cy, keller, tram).laughter == 5 and not sheet.screen().contains("changed")
+  })
+}
+
+test "a coach's own remark doesn't stop their taps, wherever it comes among them" with test_tabs {
+  (remark_at, delay) = (each(0..=2), Delay.all[each(0..4)])
+  play(() => {
+    (ann, coach) = (joined("ann"), signed_in("admin"))
+    (tram, keller) = (write_joke(ann, "Tram"), plan_tryout(coach, "Keller", -1))
+    hear(coach, keller, tram, 2)
+    sheet = coach.open_tab("/tryouts/{keller}")
+    sheet.click("Remark on Tram")
+    sheet.type("Remark", "Louder.")
+    delay_next_save(sheet, delay)
+    for place in 0..=2 {
+      if place == remark_at { sheet.click("Save") }
+      if place < 2 { tap(sheet, 3 + place) }
+    }
+
+    wait(10s)
+    expect mark_on_sheet(coach, keller, tram) == Mark { wording: 1, laughter: 4, remark: "Louder." }
+    expect not sheet.screen().contains("changed")
+  })
+}
+
+test "a score that another coach has put on the screen stops the next tap, on that pad alone"
+    with test_tabs {
+  play(() => {
+    (ann, coach, (cy, _)) = (joined("ann"), signed_in("admin"), invited("cy", :coach))
+    (tram, dom, keller) =
+      (write_joke(ann, "Tram"), write_joke(ann, "Dom"), plan_tryout(coach, "Keller", -1))
+    for joke in [tram, dom] { coach.send(Server.lineups.enter(keller, joke)) }
+    sheet = coach.open_tab("/tryouts/{keller}")
+    hear(cy, keller, tram, 1)
+    wait(3s)
+    delay_next_save(sheet, :late_request)
+    for label in ["3 Laughs for Dom", "4 Tusch for Dom"] { sheet.click(label) }
+    wait(10s)
+    sheet.click("5 Rakete for Tram")
+    expect sheet.texts(css("[aria-pressed=true] b")) == ["1", "4"]
+      and sheet.screen().contains("changed")
+    wait(1s)
+    sheet.click("5 Rakete for Tram")
+    expect sheet.texts(css("[aria-pressed=true] b")) == ["5", "4"]
   })
 }
 
