@@ -29,7 +29,7 @@ The proofs compare what the server sends with the rows that it has saved. They t
 
 Most of those proofs rest on `State.is_valid`, which says that each row is filed under its own speaker, and that no score is for a wording that's yet to be written. That's checked when a new release starts, and proved to stay true with the help of the checks on each change. The other rules in src/state.stet, such as that a room has one tryout a day, are only checked on every change.
 
-Nothing about the page is proved. Its tests read back the figures and lists, and cover stale screens, coaches who act at once, lost replies and a crash. src/main.tests compares the running server with a plain model of the school.
+Nothing about the page is proved. Its tests read back the figures and lists, and cover stale screens, coaches who act at once, quick taps on a slow network, lost replies and a crash. src/main.tests compares the running server with a plain model of the school.
 
 ## Limits
 - A speech never has one saved joke twice, but it can have two that say the same. Twins that were saved before the app refused them aren't kept out of it, and nor are nearly equal words, such as "The tram is late." and "The tram is late!"

@@ -209,7 +209,7 @@ fn School.score(edit self, place: Int, tryout: Text, laughter: Laughter?) {
   @coach.send(Server.lineups.enter(tryout, joke.id))
   joke.entered.add(tryout)
   seen = Seen.of(mark_on_sheet(@coach, tryout, joke.id))
-  @coach.send(Server.scores.set(tryout, joke.id, seen, laughter))
+  _ = @coach.send(Server.scores.set(tryout, joke.id, seen, laughter))
   if laughter is some(given) {
     joke.scores[tryout] = given
   } else {

@@ -20,7 +20,9 @@ pub fn Mark.new(joke: Joke, tryout: Tryout, score: Score?) -> Mark {
   }
 }
 
-// With no `laughter`, this clears the score.
+// With no `laughter`, this clears the score. It returns the mark that it leaves, which a tap that
+// waited behind it passes as `expected`. That's checked in place of `seen`, since the screen may by
+// then show another coach's change, which the tap wasn't meant to replace.
 export mutation set(
   coach: Staff,
   edit db: State,
@@ -29,7 +31,8 @@ export mutation set(
   joke_id: Text,
   seen: Seen<Mark>,
   laughter: Laughter?,
-) {
+  expected: Mark? = none,
+) -> Mark {
   claim if succeeds { on_record.laughter_at(db, joke_id, tryout_id) == laughter }
   claim db.scores.differs_only_at(old db.scores, (joke_id, tryout_id))
   claim if (old db).is_valid() { db.is_valid() }
@@ -43,11 +46,21 @@ export mutation set(
 
   saved = access.score(db, User.of_staff(coach), joke_id, tryout_id)
   mark = Mark(joke, tryout, saved)
-  seen.check_unchanged(mark)
-  given = laughter else return db.scores.remove((joke_id, tryout_id))
+  if expected is some(own) {
+    Seen.of(own).check_unchanged(mark)
+  } else {
+    seen.check_unchanged(mark)
+  }
+
+  given = laughter else {
+    db.scores.remove((joke_id, tryout_id))
+    return Mark(joke, tryout, none)
+  }
+
   score = Score { wording: mark.wording, laughter: given, remark: mark.remark, coach_id: coach.id }
 
   db.scores.put((joke_id, tryout_id), Private(speaker_id, score))
+  Mark { ..mark, laughter }
 }
 
 export mutation set_remark(

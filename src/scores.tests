@@ -18,7 +18,9 @@ pub fn mark_on_sheet(person: TestClient, tryout: Str, joke: Str) -> Mark {
 
 pub fn hear(coach: TestClient, tryout: Str, joke: Str, laughter: Laughter) {
   coach.send(Server.lineups.enter(tryout, joke))
-  coach.send(Server.scores.set(tryout, joke, Seen.of(mark_on_sheet(coach, tryout, joke)), laughter))
+  _ = coach.send(
+    Server.scores.set(tryout, joke, Seen.of(mark_on_sheet(coach, tryout, joke)), laughter)
+  )
 }
 
 pub fn three_past_tryouts(coach: TestClient) -> List<Text> {
@@ -58,7 +60,7 @@ test "rewording restarts the tryouts, and scoring the old ones again doesn't pro
 
     reword(ann, tram, "It's early.")
     expect only_verdict(ann) == unheard
-    coach.send(
+    _ = coach.send(
       Server.scores.set(rooms[0], tram, Seen.of(mark_on_sheet(coach, rooms[0], tram)), none)
     )
     for room in rooms { hear(coach, room, tram, 5) }
@@ -174,7 +176,7 @@ test "clearing a score doesn't wipe a remark that the coach hasn't seen" {
 // Has a coach leave a joke's card with this score and remark.
 fn fill_card(coach: TestClient, tryout: Str, joke: Str, card: (Laughter, Remark)?) {
   seen = Seen.of(mark_on_sheet(coach, tryout, joke))
-  coach.send(Server.scores.set(tryout, joke, seen, none))
+  _ = coach.send(Server.scores.set(tryout, joke, seen, none))
   (laughter, remark) = card else return
   hear(coach, tryout, joke, laughter)
   _ = coach.send(Server.scores.set_remark(tryout, joke, Edit.of("", remark)))
@@ -309,6 +311,7 @@ test "of any run of taps the last stands, unless someone else changes the card" 
   taps: Taps,
   delay: Delay,
   rival: Rival,
+  is_hesitant: Bool,
 ) with test_tabs {
   set_time_limit(2m)
   play(() => {
@@ -318,7 +321,12 @@ test "of any run of taps the last stands, unless someone else changes the card" 
     fill_card(coach, keller, tram, (2, "Slow down."))
     sheet = coach.open_tab("/tryouts/{keller}")
     delay_next_save(sheet, delay)
-    for laughter in taps { tap(sheet, laughter) }
+    for laughter in taps {
+      tap(sheet, laughter)
+
+      // A lost save is sent again and answered before a pause would be over.
+      if is_hesitant and delay is :late_request | :late_reply { wait(300ms) }
+    }
 
     found = mark_on_sheet(cy, keller, tram)
     expect found.laughter == if delay.has_arrived { taps[0] } else { 2 }
@@ -340,13 +348,15 @@ test "of any run of taps the last stands, unless someone else changes the card" 
     expect sheet.screen().contains("changed") == (rivals != found)
 
     // Either way, the pad takes the next tap.
+    if rivals != found { sheet.click("Dismiss") }
     tap(sheet, 5)
     expect mark_on_sheet(cy, keller, tram).laughter == 5 and not sheet.screen().contains("changed")
   })
 }
 
 test "a coach's own remark doesn't stop their taps, wherever it comes among them" with test_tabs {
-  (remark_at, delay) = (each(0..=2), Delay.all[each(0..4)])
+  set_time_limit(2m)
+  (remark_at, delay, gap) = (each(0..=2), Delay.all[each(0..4)], each(0s, 600ms, 1100ms))
   play(() => {
     (ann, coach) = (joined("ann"), signed_in("admin"))
     (tram, keller) = (write_joke(ann, "Tram"), plan_tryout(coach, "Keller", -1))
@@ -357,12 +367,33 @@ test "a coach's own remark doesn't stop their taps, wherever it comes among them
     delay_next_save(sheet, delay)
     for place in 0..=2 {
       if place == remark_at { sheet.click("Save") }
+      wait(gap)
       if place < 2 { tap(sheet, 3 + place) }
     }
 
     wait(10s)
     expect mark_on_sheet(coach, keller, tram) == Mark { wording: 1, laughter: 4, remark: "Louder." }
     expect not sheet.screen().contains("changed")
+  })
+}
+
+test "taps and a remark that are still waiting are saved after the coach leaves the sheet"
+    with test_tabs {
+  delay = Delay.all[each(0..4)]
+  play(() => {
+    (ann, coach) = (joined("ann"), signed_in("admin"))
+    (tram, keller) = (write_joke(ann, "Tram"), plan_tryout(coach, "Keller", -1))
+    hear(coach, keller, tram, 2)
+    sheet = coach.open_tab("/tryouts/{keller}")
+    sheet.click("Remark on Tram")
+    sheet.type("Remark", "Louder.")
+    delay_next_save(sheet, delay)
+    for laughter in [3, 5, 3, 4] { tap(sheet, Laughter.of(laughter)) }
+    sheet.click("Save")
+    sheet.click("Tryouts")
+    wait(10s)
+    expect mark_on_sheet(coach, keller, tram) == Mark { wording: 1, laughter: 4, remark: "Louder." }
+    expect sheet.address() == "/tryouts" and not sheet.screen().contains("changed")
   })
 }
 

@@ -8,6 +8,7 @@ h3 a:hover { text-decoration: underline }
 .pad button { display: grid; place-content: center; gap: 0.15rem; height: 3.6rem; padding: 0; font-size: 0.68rem }
 .pad b { font-size: 1.3rem; line-height: 1 }
 .pad [aria-pressed=true] { color: var(--primary-foreground); background: var(--primary); border-color: var(--primary) }
+.pad[aria-busy=true] { opacity: 0.7 }
 .unscored { visibility: hidden }
 
 .given { font-weight: 600 }

@@ -3,7 +3,7 @@ import calls
 import editing { Draft }
 import ../../share/laughter { Laughter }
 import ../../src/lineups { Turn }
-import ../../src/scores
+import ../../src/scores { Mark }
 import ./figures { clock, reaction }
 
 pub view TurnCard(tryout_id: Text, turn: Turn, may_score: Bool, may_withdraw: Bool) {
@@ -45,25 +45,51 @@ pub view TurnCard(tryout_id: Text, turn: Turn, may_score: Bool, may_withdraw: Bo
 view ScorePad(tryout_id: Text, turn: Turn) {
   live title = turn.joke.title
   live decision = calls.deciding_on(turn.mark)
+  live unsaved_remark = Server.scores.set_remark.pending
+    .first_where(call => call.args.joke_id == turn.joke.id)?.args.typed
   var is_remarking = false
 
-  fn set_score(laughter: Laughter?) {
-    await Server.scores.set(tryout_id, turn.joke.id, @decision.seen, laughter)
+  // What the next tap should find, if only this coach has touched the card. It's none once a tap has
+  // failed, which drops those that were waiting behind it.
+  var expected: Mark? = none
+
+  fn tap(laughter: Laughter?) {
+    if not save_tap.running {
+      var mark = @decision.seen.value
+      if @unsaved_remark is some(typed) { mark.remark = typed.over(mark.remark) }
+      @expected = mark
+    }
+
+    save_tap(laughter)
   }
 
-  <div class="pad" role="group" aria-label="Laughter for {@title}">
+  action save_tap(laughter: Laughter?) {
+    queue if running
+
+    // allow(old-parameter): each card is keyed by its joke, whose id never changes.
+    await until @unsaved_remark is none
+    mark = @expected.take() else return
+    @expected = await Server.scores.set(tryout_id, turn.joke.id, @decision.seen, laughter, mark)
+  }
+
+  <div class="pad" role="group" aria-label="Laughter for {@title}" aria-busy={save_tap.running}>
     for score in 0..=5 {
       <button
         aria-label="{score} {reaction(score)} for {@title}"
         aria-pressed={turn.mark.laughter == score}
-        on.click={await set_score(score)}
+        on.click={tap(score)}
       >
         <b>"{score}"</b>{reaction(score)}
       </button>
     }
   </div>
   if @is_remarking {
-    <RemarkForm tryout_id={tryout_id} turn={turn} on.close={@is_remarking = false}/>
+    <RemarkForm
+      tryout_id={tryout_id}
+      turn={turn}
+      on.wait_for_taps={await until not save_tap.running}
+      on.close={@is_remarking = false}
+    />
   } else {
     // This row is always there, so that the next joke's buttons don't move as a score is given.
     <div class="row" class.unscored={turn.mark.laughter is none}>
@@ -71,14 +97,14 @@ view ScorePad(tryout_id: Text, turn: Turn) {
       <button class="ghost small" aria-label="Remark on {@title}" on.click={@is_remarking = true}>
         "Remark"
       </button>
-      <button class="ghost small" aria-label="Clear {@title}" on.click={await set_score(none)}>
+      <button class="ghost small" aria-label="Clear {@title}" on.click={tap(none)}>
         "Clear"
       </button>
     </div>
   }
 }
 
-view RemarkForm(tryout_id: Text, turn: Turn, on.close) {
+view RemarkForm(tryout_id: Text, turn: Turn, on.wait_for_taps, on.close) {
   var draft = Draft.of(turn.mark.remark)
 
   <form
@@ -86,8 +112,9 @@ view RemarkForm(tryout_id: Text, turn: Turn, on.close) {
     edits={edit @draft}
     key={turn.joke.id}
     on.submit={
+      await on.wait_for_taps()
       await Server.scores.set_remark(tryout_id, turn.joke.id, form)
-      on.close()
+      await on.close()
     }
   >
     <div><input aria-label="Remark" value={edit @draft} autofocus/></div>
