@@ -20,9 +20,10 @@ pub fn Mark.new(joke: Joke, tryout: Tryout, score: Score?) -> Mark {
   }
 }
 
-// With no `laughter`, this clears the score. It returns the mark that it leaves, which a tap that
-// waited behind it passes as `expected`. That's checked in place of `seen`, since the screen may by
-// then show another coach's change, which the tap wasn't meant to replace.
+// With no `laughter`, this clears the score. It returns the mark that it leaves.
+// `expected` is the mark that a tap was made on, as the coach's own saves have left it since.
+// That's checked in place of `seen`, because by the time a tap has waited its turn, the screen may
+// show another coach's change, which the tap wasn't meant to replace.
 export mutation set(
   coach: Staff,
   edit db: State,

@@ -45,12 +45,13 @@ pub view TurnCard(tryout_id: Text, turn: Turn, may_score: Bool, may_withdraw: Bo
 view ScorePad(tryout_id: Text, turn: Turn) {
   live title = turn.joke.title
   live decision = calls.deciding_on(turn.mark)
-  live unsaved_remark = Server.scores.set_remark.pending
-    .first_where(call => call.args.joke_id == turn.joke.id)?.args.typed
+  live unsaved_remark = Server.scores.set_remark.pending.first_where(
+    call => call.args.joke_id == turn.joke.id
+  )?.args.typed
   var is_remarking = false
 
-  // What the next tap should find, if only this coach has touched the card. It's none once a tap has
-  // failed, which drops those that were waiting behind it.
+  // What the next tap should find, if only this coach has touched the card. It's none once a tap
+  // has failed, which drops those that were waiting behind it.
   var expected: Mark? = none
 
   fn tap(laughter: Laughter?) {
@@ -97,9 +98,7 @@ view ScorePad(tryout_id: Text, turn: Turn) {
       <button class="ghost small" aria-label="Remark on {@title}" on.click={@is_remarking = true}>
         "Remark"
       </button>
-      <button class="ghost small" aria-label="Clear {@title}" on.click={tap(none)}>
-        "Clear"
-      </button>
+      <button class="ghost small" aria-label="Clear {@title}" on.click={tap(none)}>"Clear"</button>
     </div>
   }
 }
