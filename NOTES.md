@@ -1,31 +1,32 @@
 # Notes
 
 ## Open questions
-The brief is silent on these. Each says what the app does until the owner decides otherwise.
-
-- **May a coach take their own joke off a tryout that has begun?** Yes, like anyone else's, though they can't score it. So a coach who also performs can still make a flop of their own vanish.
+There are none at the moment.
 
 ## Rules that always hold
 Who may see and do what:
-- A **speaker** writes their own jokes, enters them for tryouts, sets their slot and orders their speech. They see their own material, and the date and room of each tryout.
-- A **coach** also sees every speaker's material, plans tryouts, changes line-ups, gives scores, sets slots, and invites or disables speakers.
+- A **speaker** writes their own jokes, enters them for tryouts, and shapes their speech: its slot, time for laughter, greeting, farewell, marks, set-ups and order. They see their own material, and the date and room of each tryout.
+- A **coach** also sees every speaker's material, plans tryouts, changes line-ups, gives scores, sets slots and the time for laughter, and invites or disables speakers.
 - A **head coach** is a coach who also gives out roles.
 - A **visitor** who hasn't signed in sees nothing.
 
 The rules:
-1. A speaker's material is visible only to that speaker and the coaches. That covers their jokes, scores, remarks, line-ups and speech.
-2. Only its speaker can write, change or delete a joke.
+1. A speaker's material is visible only to that speaker and the coaches. That covers their jokes, scores, remarks, line-ups and speech, with its greeting, farewell, marks and set-ups.
+2. Only its speaker can write, change or delete a joke, a greeting or a farewell, mark a joke or name its set-up.
 3. Only a coach gives or changes a score, and never for a joke of their own.
 4. A joke has at most one score from each tryout, and none before that tryout has begun.
 5. A joke is proven once its present wording has been scored at three tryouts.
 6. Rewording a joke restarts its tryouts. A score stays with the words that the room heard.
 7. Each joke is valued at its median score.
-8. The suggested speech has only proven jokes, never exceeds its slot and never repeats a joke.
-9. No other choice of those jokes gives more laughter within the slot.
+8. The suggested speech has only proven jokes that aren't left out, and never repeats one. With its greeting, pauses and farewell, it never exceeds its slot.
+9. It has each kept joke that can be taken in its turn, and no other speech that keeps these rules gives more laughter.
 10. The list of jokes that need another airing has every promising joke, and no other.
 11. No change gives a speaker a new pair of jokes with the same words.
 12. Once a tryout has begun, a speaker can't take a joke off it, short of deleting the joke.
 13. Disabling an account and enabling it again loses nothing, and changes no score or speech.
+14. A speech never has a callback without its set-up earlier in it.
+15. A callback's set-up is another of its speaker's jokes, and no joke is both a callback and a set-up.
+16. A greeting and a farewell are together never longer than their slot.
 
 ## Other rules that a user would notice
 - Anyone who confirms an email address joins as a speaker. share/joining.stet can close that.
@@ -35,7 +36,7 @@ The rules:
 - Adding or rewording a joke is refused if another of that speaker's jokes has those words now, and the message names it. Words are the same if changing one into the other wouldn't be rewording. Twins that were saved before this rule stay, and can be edited or deleted.
 - Nobody checks a running time, so a speech only fits its slot by the times that its speaker typed.
 - A room has at most one tryout a day, however its name is spaced or capitalized. Days go by the clock in Cologne. A coach can add a tryout that's already over, to copy in scores from paper.
-- A speaker can enter a joke until the tryout's day ends, and take one off until it starts. After that only a coach can, and the speaker's sheet says to ask one about taking a joke off.
+- A speaker can enter a joke until the tryout's day ends, and take one off until it starts. After that only a coach can, and the speaker's sheet says to ask one about taking a joke off. A coach may take off their own joke, like anyone else's.
 - Any three tryouts prove a joke, even in one room on three days. Two that start at the same time both count, since a speaker goes from hall to hall in one evening.
 - A score runs from 0 (silence) to 5 (a Rakete). A joke is promising if it has been heard once or twice, with a median of 3 or more.
 - With an even number of scores, the median is halfway between the two in the middle.
@@ -45,7 +46,13 @@ The rules:
 - A disabled account's jokes are left off each sheet and its search, and can't be entered, but a sheet still shows those that it has scored. Clearing such a score hides that joke too. Enabling the account brings its entries back.
 - A scored joke can't be taken off that line-up, and a tryout with scores can't be moved or called off. Deleting a joke deletes its scores.
 - A speech's laughter is the sum of its jokes' medians, so a long joke isn't worth more than a short one that scores the same.
-- Of two speeches with the same laughter, the shorter is suggested. So a proven joke with a median of 0 is never in one.
-- A slot is five minutes until the speaker or a coach sets it. It lasts up to 30 minutes, and no time is allowed for applause between jokes.
-- The second best joke opens a speech, and the rest build up to the best. Once a speaker has dragged their jokes into an order, any that are picked later go at the end.
+- Of two speeches with the same laughter, the shorter is suggested, pauses included. So a proven joke with a median of 0 is only in one if it's kept in, or for its callback's sake.
+- A slot is five minutes until the speaker or a coach sets it. It lasts up to 30 minutes.
+- The time for laughter is set with the slot, at 0 to 5 seconds per point, and starts at 0. Every joke in a speech, the last too, is followed by a pause of its median times that, rounded up to a whole second.
+- A greeting and a farewell each have words and a running time, with a joke's limits. They need no tryouts, earn no points, get no pause, and always open and close the speech, even if no joke is picked.
+- Kept jokes are taken first, in the order in which they were marked, each with any set-up that it needs. One is skipped if it or its set-up is unproven or left out, or if they don't fit beside the greeting, the farewell and those already taken. Its mark stays. A kept joke only loses its turn if its mark is changed or removed.
+- Marking a joke or naming its set-up isn't rewording, and rewording keeps both. Neither changes the list of promising jokes.
+- A set-up may have several callbacks, and can't be deleted while it has any. The message names one. Deleting any other joke takes its mark and its link to a set-up with it.
+- The speech screen lists every joke, the weak ones too, with its mark and set-up. It says why any kept joke or proven callback is missing.
+- The second best joke opens a speech, and the rest build up to the best. Once a speaker has dragged their jokes into an order, any that are picked later go at the end. In either order, a callback that would come before its set-up moves to just after it, and several keep their order.
 - The coaches' table of the class lists everyone who has written a joke, even if they're disabled.
