@@ -27,7 +27,7 @@ The proofs compare what the server sends with the rows that it has saved. They t
 | Material is visible only to its speaker and the coaches | Exports can open a saved joke, score, entry or slot only through one function, which lets in just its owner and the coaches. What a speaker is sent for a notebook, a speech, the first screen, the calendar or setting a slot doesn't depend on anyone else's material. Another's joke is refused just as a missing one is. A sheet has only jokes that the user may see | That no other reply depends on another's material, or on whether there is any. Nothing checks how long replies take, or when live updates come |
 | Only its speaker changes a joke. Only a coach plans a tryout or changes a score, and never their own. Only its speaker or a coach changes a slot or a place on a line-up | For every mutation, though deleting a joke takes its scores with it | That a speaker can't enter a joke once the tryout's day is over |
 
-The proofs about a sheet are of `lineups.draw_up`. That the query hands it the right user and accounts is only tested. An index has a hash of each joke's words, which isn't private from the server's own code.
+The proofs about a sheet are of the reply that's sent, for the user and the tryout that it was asked for, and the accounts that the store gave. They compare it with the rows that it was drawn up from. That `database.read` supplies the latest rows is only tested. An index has a hash of each joke's words, which isn't private from the server's own code.
 
 Most of those proofs rest on `State.is_valid`, which says that each row is filed under its own speaker, and that no score is for a wording that's yet to be written. That's checked when a new release starts, and proved to stay true with the help of the checks on each change. The other rules in src/state.stet, such as that a room has one tryout a day, are only checked on every change.
 

@@ -3,6 +3,7 @@ import calls
 import server/backend { Now, Request, Tx, User }
 import server/members { Members }
 import server/private_rows { Private }
+import server/saved_state
 import ../share/laughter { Verdict }
 import ./access { Speaker }
 import ./jokes { ListedJoke }
@@ -37,29 +38,30 @@ pub data Sheet {
   may_withdraw: Bool,
 }
 
-// A query that took `db` couldn't see which accounts are disabled.
+// A query that took `db` couldn't see which accounts are disabled. So its claims take the accounts
+// from the store's answer, and the rows from the call that reads them.
 export query sheet(user: User, request: Request, now: Now, tryout_id: Text) -> Sheet {
+  claim if succeeds {
+    any draw_up(db, _, _, _, _) returned _ {
+      if db.is_valid() { result.is_for(db, user, tryout_id) }
+    }
+  }
+
+  claim if succeeds {
+    any saved_state.Database<State>.members(_) returned accounts {
+      any draw_up(db, _, _, _, _) returned _ {
+        if db.is_valid() { result.leaves_off_disabled(db, accounts, tryout_id) }
+      }
+    }
+  }
+
   accounts = database.members()
   database.read(request, db => draw_up(db, accounts, user, now, tryout_id))
 }
 
 fn draw_up(db: State, accounts: Members, user: User, now: Moment, tryout_id: Str) -> Sheet {
-  claim if succeeds and db.is_valid() {
-    every act in result.acts {
-      on_record.may_see(user, act.speaker.id)
-        and act.turns.all(turn => is_as_heard(db, act.speaker.id, tryout_id, turn))
-    }
-  }
-
-  claim if succeeds and db.is_valid() {
-    result.spares.all(spare => on_record.may_see_joke(db, user, spare.id))
-  }
-
-  // All that a sheet has of a disabled account is what the tryout has scored.
-  claim if succeeds and db.is_valid() {
-    result.acts.all(act => act.turns.all(turn => may_show(db, accounts, tryout_id, turn.joke.id)))
-      and result.spares.all(spare => may_show(db, accounts, tryout_id, spare.id))
-  }
+  claim if succeeds and db.is_valid() { result.is_for(db, user, tryout_id) }
+  claim if succeeds and db.is_valid() { result.leaves_off_disabled(db, accounts, tryout_id) }
 
   tryout = access.tryout(db, tryout_id)
   (timing, has_begun) = (tryouts.timing(tryout.day, now), tryout.has_begun(now))
@@ -191,6 +193,28 @@ fn check_open(db: State, user: User, now: Moment, tryout_id: Str) {
   if not access.may_change_lineup(user, is_over) {
     fail calls.forbidden("That tryout is over. Ask a coach to change its line-up.")
   }
+}
+
+// ## What the claims mean
+
+// A sheet has only what this user may see, as this tryout heard it.
+spec fn Sheet.is_for(self, db: State, user: User, tryout_id: Str) -> Bool {
+  opaque
+
+  has_right_acts = every act in @acts {
+    on_record.may_see(user, act.speaker.id)
+      and act.turns.all(turn => is_as_heard(db, act.speaker.id, tryout_id, turn))
+  }
+
+  has_right_acts and @spares.all(spare => on_record.may_see_joke(db, user, spare.id))
+}
+
+// All that a sheet has of a disabled account is what the tryout has scored.
+spec fn Sheet.leaves_off_disabled(self, db: State, accounts: Members, tryout_id: Str) -> Bool {
+  opaque
+
+  @acts.all(act => act.turns.all(turn => may_show(db, accounts, tryout_id, turn.joke.id)))
+    and @spares.all(spare => may_show(db, accounts, tryout_id, spare.id))
 }
 
 // A coach scores the words that the sheet shows, so they have to be those that the score is saved
