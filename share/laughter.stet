@@ -43,6 +43,13 @@ pub fn median(scores: [Laughter]) -> Halves? {
   sorted[(sorted.size - 1) / 2] + sorted[sorted.size / 2]
 }
 
+pub type SecondsPerPoint = Int where 0 <= it <= 5, "Enter from 0 to 5 seconds."
+
+// The seconds that a room gets for laughing after a joke, rounded up.
+pub fn pause(halves: Halves?, seconds_per_point: SecondsPerPoint) -> Int {
+  ((halves else 0) * seconds_per_point).ceil_div(2)
+}
+
 // ## What the claims mean
 
 // This is the verdict that the rules give for these scores, and no other is.

@@ -25,3 +25,8 @@ test "three tryouts prove a joke however it did, and until then a median of 3 is
   expect verdict([2, 3]).standing is :weak
   expect verdict([0, 0, 0]).standing is :proven
 }
+
+test "a pause is the median times the seconds per point, rounded up" {
+  expect pause(9, 3) == 14 and pause(6, 3) == 9 and pause(1, 1) == 1 and pause(10, 5) == 25
+  expect pause(0, 5) == 0 and pause(10, 0) == 0
+}

@@ -6,8 +6,7 @@ import ../share/laughter { Laughter }
 import ../share/wording { is_rewording }
 import ./jokes { ListedJoke }
 import ./roles { Role }
-import ./state { Joke, Score, State }
-import ./suggestion
+import ./state { Debut, Joke, Score, State }
 
 pub spec fn may_see(user: User, speaker_id: Str) -> Bool {
   user.id == speaker_id or user.role > Role.speaker.rank()
@@ -66,18 +65,15 @@ pub spec fn is_notebook(db: State, speaker_id: Str, shown: [ListedJoke]) -> Bool
   lists_just(db, speaker_id, shown, (_, _) => true)
 }
 
+pub spec fn debut(db: State, speaker_id: Str) -> Debut {
+  row = db.debuts.row(speaker_id) else return Debut {}
+  inside(row) else Debut {}
+}
+
 // It's five minutes until someone sets it.
 pub spec fn slot(db: State, speaker_id: Str) -> Int {
   row = db.debuts.row(speaker_id) else return 300
   inside(row)?.slot else 0
-}
-
-// Any speech that the rules allow: some of the speaker's proven jokes, in any order, that fit their
-// slot, with none told twice.
-pub spec fn is_speech(db: State, speaker_id: Str, told: [ListedJoke]) -> Bool {
-  told.all(it => is_as_saved(db, speaker_id, it) and it.verdict.hearings >= 3)
-    and told.all_distinct(it => it.id)
-    and told.sum(it => Int(it.seconds)) <= slot(db, speaker_id)
 }
 
 // The score that one tryout gave to one wording of a joke.
@@ -110,16 +106,6 @@ pub spec fn are_all_scores(db: State, joke_id: Str, wording: Int, found: Map<Tex
 }
 
 // ## Lemmas
-
-pub proof fn speech_is_from_notebook(
-  db: State,
-  speaker_id: Str,
-  notebook: [ListedJoke],
-  told: [ListedJoke],
-) {
-  require is_notebook(db, speaker_id, notebook) and is_speech(db, speaker_id, told)
-  claim suggestion.is_taken_from(told, notebook)
-}
 
 // Whoever has each tryout's score has all of the table's, and none of them twice.
 pub proof fn none_is_missed(db: State, joke_id: Str, wording: Int, found: Map<Text, Score>) {

@@ -2,16 +2,17 @@
 import calls { Edit }
 import server/backend { User }
 import server/private_rows { Private }
-import ../share/laughter { is_promising }
+import ../share/laughter { SecondsPerPoint, is_promising }
 import ../share/limits { max_jokes }
 import ./access { Speaker }
 import ./jokes { ListedJoke }
 import ./on_record { lists_just }
-import ./state { Slot, State }
+import ./speech_rules { has_no_repeats, laughs, running_time }
+import ./state { Debut, Slot, State }
 import ./suggestion
 
-// `laughter` is the sum of the running order's medians, in half points. The reserves are the proven
-// jokes that weren't picked.
+// `seconds` counts the pauses too. `laughter` is the sum of the running order's medians, in half
+// points. The reserves are the proven jokes that weren't picked.
 pub data Speech {
   speaker: Speaker,
   slot: Length,
@@ -28,51 +29,43 @@ pub data Speech {
 pub type Minutes = Int where 0 <= it <= 30, "Enter from 0 to 30 minutes."
 pub type OddSeconds = Int where 0 <= it <= 59, "Enter from 0 to 59 seconds."
 
-// A slot, as it's typed.
-pub data Length { minutes: Minutes, seconds: OddSeconds }
+// A slot and its time for laughter, as they're typed.
+pub data Length { minutes: Minutes, seconds: OddSeconds, seconds_per_point: SecondsPerPoint = 0 }
 
-fn Length.new(slot: Slot) -> Length { Length { minutes: slot / 60, seconds: slot % 60 } }
+fn Length.new(slot: Slot, seconds_per_point: SecondsPerPoint = 0) -> Length {
+  Length { minutes: slot / 60, seconds: slot % 60, seconds_per_point }
+}
 
 export query suggested(user: User, db: State, speaker_id: Text) -> Speech {
   claim if db.is_valid() {
     succeeds == (on_record.may_see(user, speaker_id) and db.names.has(speaker_id))
   }
 
+  spec saved = on_record.debut(db, speaker_id)
   claim if succeeds { result.slot.total() == on_record.slot(db, speaker_id) }
   claim if succeeds {
-    result.running_order.sum(suggestion.seconds) <= result.slot.total()
+    running_time(saved, result.running_order) <= result.slot.total()
   }
 
   claim if succeeds {
     result.running_order.all(joke => joke.verdict.standing is :proven)
   }
 
-  claim if succeeds and db.is_valid() { on_record.is_speech(db, speaker_id, result.running_order) }
-
-  // No other speech gives more laughter, or as much in less time.
+  // It's the best speech that the rules allow from all of the speaker's saved jokes.
   claim if succeeds and db.is_valid() {
-    every rival: List<ListedJoke> {
-      if on_record.is_speech(db, speaker_id, rival) {
-        suggestion.is_as_good(result.running_order, rival)
-      }
+    any notebook: List<ListedJoke> {
+      on_record.is_notebook(db, speaker_id, notebook)
+        and speech_rules.is_best(notebook, saved, result.running_order)
     }
   }
 
-  claim if succeeds { result.has_right_figures() }
+  claim if succeeds { result.has_right_figures(saved) }
   claim if succeeds and db.is_valid() { result.has_right_lists(db, speaker_id) }
 
   debut = access.debut(db, user, speaker_id)
   all = jokes.listed(db, user, speaker_id)
-  running_order = suggestion.arrange(suggestion.pick(all, debut.slot), debut.order)
-  prove every rival: List<ListedJoke> {
-    if db.is_valid() and on_record.is_speech(db, speaker_id, rival) {
-      suggestion.is_taken_from(rival, all)
-    }
-  } by {
-    on_record.speech_is_from_notebook(db, speaker_id, all, rival)
-  }
-
-  seconds = running_order.sum(suggestion.seconds)
+  running_order = suggestion.arrange(suggestion.pick(all, debut), debut.order)
+  seconds = running_order.sum(joke => suggestion.seconds(debut, joke))
   reserves = best_first(all, joke => {
     joke.verdict.standing is :proven and not running_order.any(picked => picked.id == joke.id)
   })
@@ -81,7 +74,7 @@ export query suggested(user: User, db: State, speaker_id: Text) -> Speech {
   unheard = best_first(all, joke => joke.verdict.standing is :unheard)
   Speech {
     speaker: access.speaker(db, user, speaker_id),
-    slot: Length(debut.slot),
+    slot: Length(debut.slot, debut.seconds_per_point),
     running_order,
     has_own_order: not debut.order.is_empty(),
     seconds,
@@ -99,7 +92,7 @@ fn best_first(all: [ListedJoke], is_wanted: pure fn(ListedJoke) -> Bool) -> List
     if is_wanted(joke) { result.has(joke) }
   }
 
-  claim if suggestion.has_no_repeats(all) { suggestion.has_no_repeats(result) }
+  claim if has_no_repeats(all) { has_no_repeats(result) }
 
   all.filter(is_wanted).sorted_by(joke => (-(joke.verdict.median else 0), -joke.verdict.hearings))
 }
@@ -111,12 +104,17 @@ export mutation set_slot(
   typed: Edit<Length>,
 ) -> Length {
   claim if succeeds { on_record.slot(db, speaker_id) == result.total() }
+  claim if succeeds {
+    on_record.debut(db, speaker_id).seconds_per_point == result.seconds_per_point
+  }
+
   claim db.debuts.differs_only_at(old db.debuts, speaker_id)
 
   var debut = access.debut(db, user, speaker_id)
-  length = typed.over(Length(debut.slot))
+  length = typed.over(Length(debut.slot, debut.seconds_per_point))
   debut.slot = Slot.of(60 * length.minutes + length.seconds)
     else fail calls.invalid("A slot lasts from one second to 30 minutes.")
+  debut.seconds_per_point = length.seconds_per_point
   db.debuts.put(speaker_id, Private(speaker_id, debut))
   length
 }
@@ -137,10 +135,11 @@ export mutation set_order(user: User, edit db: State, order: Order) {
 
 spec fn Length.total(self) -> Int { 60 * @minutes + @seconds }
 
-spec fn Speech.has_right_figures(self) -> Bool {
-  @seconds == @running_order.sum(suggestion.seconds)
+spec fn Speech.has_right_figures(self, debut: Debut) -> Bool {
+  @slot.seconds_per_point == debut.seconds_per_point
+    and @seconds == running_time(debut, @running_order)
     and @spare_seconds == @slot.total() - @seconds
-    and @laughter == @running_order.sum(suggestion.laughs)
+    and @laughter == @running_order.sum(laughs)
 }
 
 spec fn Speech.has_right_lists(self, db: State, speaker_id: Str) -> Bool {

@@ -1,11 +1,12 @@
 import test_tabs { BrowserTab, css }
 import server/scenarios { TestClient, wait }
-import ../share/laughter { Laughter }
+import ../share/laughter { Laughter, SecondsPerPoint }
 import ./account { joined, signed_in }
-import ./jokes { id_of, reword, write_joke }
+import ./jokes { id_of, own_jokes, reword, write_joke }
 import ./main { play }
 import ./scores { hear, three_past_tryouts }
 import ./state { RunningTime, Title }
+import ./tryouts { plan_tryout }
 
 with scenarios
 
@@ -26,15 +27,52 @@ const samples: List<Sample> = [
 
 // Returns the jokes' ids, in the order of `samples`.
 pub fn rehearse_samples(speaker: TestClient, coach: TestClient) -> List<Text> {
-  rooms = three_past_tryouts(coach)
-  samples.map(sample => {
+  rehearse(speaker, coach, samples)
+}
+
+fn rehearse(speaker: TestClient, coach: TestClient, notebook: [Sample]) -> List<Text> {
+  rooms = three_past_tryouts(coach) + [plan_tryout(coach, "Hof", -2)]
+  notebook.map(sample => {
     id = write_joke(speaker, sample.title, sample.seconds)
     for room, score in sample.scores { hear(coach, rooms[room], id, score) }
     id
   })
 }
 
-fn type_slot(tab: BrowserTab, minutes: Str, seconds: Str) {
+// In five minutes, the best are Kamelle, Rhine, Dom and Tram, for 16.5 points in 5:00.
+const anns_notebook: List<Sample> = [
+  Sample { title: "Tram", seconds: 100, scores: [5, 5, 4] },
+  Sample { title: "Dom", seconds: 120, scores: [4, 0, 4] },
+  Sample { title: "Rhine", seconds: 70, scores: [3, 3, 3] },
+  Sample { title: "Zoch", seconds: 60, scores: [0, 0, 1] },
+  Sample { title: "Kamelle", seconds: 10, scores: [4, 4, 5, 5] },
+  Sample { title: "Nubbel", seconds: 30, scores: [] },
+]
+
+// Ann and the head coach, once she has rehearsed her notebook. `ids` is by title.
+pub data Class { ann: TestClient, coach: TestClient, ids: Map<Text, Text> }
+
+pub fn Class.new() -> Class {
+  (ann, coach) = (joined("ann"), signed_in("admin"))
+  _ = rehearse(ann, coach, anns_notebook)
+  Class { ann, coach, ids: Map.of(own_jokes(ann), joke => (joke.title, joke.id)) }
+}
+
+pub fn speech_of(speaker: TestClient) -> Speech {
+  speaker.send(Server.speeches.suggested(id_of(speaker)))
+}
+
+pub fn change_slot(speaker: TestClient, slot: Slot, seconds_per_point: SecondsPerPoint = 0) {
+  typed = Edit.of(speech_of(speaker).slot, Length(slot, seconds_per_point))
+  _ = speaker.send(Server.speeches.set_slot(id_of(speaker), typed))
+}
+
+pub fn order_on(tab: BrowserTab) -> List<Text> { tab.texts(css("#order a")) }
+
+// The slot, the running time, the time to spare and the laughter points.
+pub fn figures_on(tab: BrowserTab) -> List<Text> { tab.texts(css("dd")) }
+
+pub fn type_slot(tab: BrowserTab, minutes: Str, seconds: Str) {
   tab.click("Change slot")
   tab.type("Minutes", minutes)
   tab.type("Seconds", seconds)
@@ -144,5 +182,50 @@ test "of two promising jokes with one median, the one that's nearer to being pro
     (tram, dom) = (write_joke(ann, "Tram"), write_joke(ann, "Dom"))
     for (room, id) in [(0, tram), (0, dom), (1, dom)] { hear(coach, rooms[room], id, 4) }
     expect ann.open_tab("/").texts(css("#promising a")) == ["Dom", "Tram"]
+  })
+}
+
+test "with nothing set, a speech is packed to the second" with test_tabs {
+  play(() => {
+    tab = Class().ann.open_tab("/")
+    expect order_on(tab) == ["Kamelle", "Rhine", "Dom", "Tram"]
+    expect figures_on(tab) == ["5:00", "5:00", "0:00", "16.5"]
+  })
+}
+
+// ## Time for laughter
+
+test "each joke is followed by its pause, the last too" with test_tabs {
+  play(() => {
+    ann = Class().ann
+    tab = ann.open_tab("/")
+    tab.click("Change slot")
+    tab.type("Seconds of laughter per point", "3")
+    tab.click("Save slot")
+    expect order_on(tab) == ["Kamelle", "Dom", "Tram"]
+    expect figures_on(tab) == ["5:00", "4:31", "0:29", "13.5"]
+    expect tab.texts(css("#order .time")) == ["0:00 to 0:10", "0:24 to 2:24", "2:36 to 4:16"]
+    expect tab.attribute(css(".bar[title=Tram] + .pause"), "style") == "width: 5%;"
+    type_slot(tab, "4", "30")
+    expect figures_on(tab) == ["4:30", "3:38", "0:52", "12.5"]
+  })
+}
+
+test "a speaker or a coach sets up to five seconds of laughter per point, and nobody else any" {
+  play(() => {
+    (ann, bo, coach) = (joined("ann"), joined("bo"), signed_in("admin"))
+    for (person, seconds, status) in [
+      (ann, 6, 400),
+      (coach, 6, 400),
+      (ann, -1, 400),
+      (bo, 5, 404),
+      (coach, 5, 200),
+    ] {
+      was = `{"minutes": 5, "seconds": 0, "seconds_per_point": 0}`
+      now = was.replace("0}", "{seconds}}")
+      body = "\{\"speaker_id\": \"{id_of(ann)}\", \"typed\": \{\"was\": {was}, \"now\": {now}}}"
+      expect person.post("/_calls/speeches/set_slot", body).status() == status
+      expect speech_of(ann).slot.seconds_per_point == if status == 200 { 5 } else { 0 }
+    }
   })
 }

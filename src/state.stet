@@ -7,7 +7,7 @@ import server/members
 import server/private_rows { Private }
 import server/saved_state
 import server/store
-import ../share/laughter { Laughter }
+import ../share/laughter { Laughter, SecondsPerPoint }
 import ../share/wording { is_rewording }
 import ./cologne
 import ./roles { Role }
@@ -162,7 +162,7 @@ pub type Slot = Int where 1 <= it <= 1_800
 
 // The speech itself isn't saved, but worked out afresh, so that it can't be out of date.
 // `order` has the ids of jokes as the speaker arranged them, and is empty if they haven't.
-pub data Debut { slot: Slot = 300, order: List<Text> = [] }
+pub data Debut { slot: Slot = 300, seconds_per_point: SecondsPerPoint = 0, order: List<Text> = [] }
 
 // The owner of each private row is the speaker whose material it is.
 pub type State {

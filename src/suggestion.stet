@@ -1,36 +1,33 @@
 // Assembles a speech from a speaker's jokes.
-import ../share/laughter { Halves }
+import ../share/laughter { Halves, pause }
 import ./jokes { ListedJoke }
 import ./knapsack { Candidate }
-import ./state { Slot }
+import ./speech_rules { has_no_repeats, is_as_good, is_best, is_speech, laughs, running_time }
+import ./state { Debut }
 
 // The proven jokes that give the most laughter within the slot.
-pub fn pick(jokes: [ListedJoke], slot: Slot) -> List<ListedJoke> {
-  claim result.sum(seconds) <= slot
-  claim every joke in result { jokes.has(joke) and joke.verdict.standing is :proven }
-  claim if has_no_repeats(jokes) { has_no_repeats(result) }
+pub fn pick(jokes: [ListedJoke], debut: Debut) -> List<ListedJoke> {
+  proved require has_no_repeats(jokes)
+  claim is_best(jokes, debut, result)
   claim every joke in result { worth(joke) > 0 }
-  claim every rival: List<ListedJoke> {
-    if is_taken_from(rival, jokes) and rival.sum(seconds) <= slot { is_as_good(result, rival) }
-  }
 
-  candidates = jokes.map(candidate)
-  choice = knapsack.best_choice(candidates, slot)
+  candidates = jokes.map(joke => candidate(debut, joke))
+  choice = knapsack.best_choice(candidates, debut.slot)
   picked = choice.map(position => copy jokes[position])
   prove picked.sum(laughs) == knapsack.laughs(candidates, choice)
-  prove picked.sum(seconds) == knapsack.length(candidates, choice)
+  prove running_time(debut, picked) == knapsack.length(candidates, choice)
   prove every rival: List<ListedJoke> {
-    if is_taken_from(rival, jokes) and rival.sum(seconds) <= slot { is_as_good(picked, rival) }
+    if is_speech(jokes, debut, rival) { is_as_good(debut, picked, rival) }
   } by {
-    most_is_a_limit(jokes, jokes.size, slot, rival)
-    most_is_a_limit(jokes, jokes.size, rival.sum(seconds), rival)
+    most_is_a_limit(jokes, debut, jokes.size, debut.slot, rival)
+    most_is_a_limit(jokes, debut, jokes.size, running_time(debut, rival), rival)
   }
 
   picked
 }
 
-fn candidate(joke: ListedJoke) -> Candidate {
-  Candidate { seconds: joke.seconds, laughter: worth(joke) }
+fn candidate(debut: Debut, joke: ListedJoke) -> Candidate {
+  Candidate { seconds: seconds(debut, joke), laughter: worth(joke) }
 }
 
 // A joke that can't be used is worth nothing, and so is never chosen.
@@ -38,7 +35,10 @@ pub fn worth(joke: ListedJoke) -> Halves {
   if joke.verdict.standing is :proven { joke.verdict.median else 0 } else { 0 }
 }
 
-pub fn seconds(joke: ListedJoke) -> Int { joke.seconds }
+// How long a joke takes, with its pause.
+pub fn seconds(debut: Debut, joke: ListedJoke) -> Int {
+  joke.seconds + pause(joke.verdict.median, debut.seconds_per_point)
+}
 
 // Puts the jokes in the speaker's own order, followed by any that they haven't placed. With no such
 // order, the second best joke opens, to win the room, and the rest build up to the best.
@@ -52,35 +52,24 @@ pub fn arrange(picked: [ListedJoke], own_order: [Text]) -> List<ListedJoke> {
 
 // ## For the proofs
 
-pub spec fn has_no_repeats(jokes: [ListedJoke]) -> Bool { jokes.all_distinct(joke => joke.id) }
-
-// This doesn't call `worth`, so that a mistake there would show.
-pub spec fn laughs(joke: ListedJoke) -> Int { joke.verdict.median else 0 }
-
-// The rival gives less laughter, or the same in no less time.
-pub spec fn is_as_good(speech: [ListedJoke], rival: [ListedJoke]) -> Bool {
-  rival.sum(laughs) < speech.sum(laughs)
-    or (rival.sum(laughs) == speech.sum(laughs) and rival.sum(seconds) >= speech.sum(seconds))
-}
-
-// Any of the proven jokes, in any order, and none of them twice.
-pub spec fn is_taken_from(rival: [ListedJoke], jokes: [ListedJoke]) -> Bool {
-  has_no_repeats(rival)
-    and every joke in rival { jokes.has(joke) and joke.verdict.standing is :proven }
-}
-
-proof fn most_is_a_limit(jokes: [ListedJoke], count: Int, time: Int, rival: [ListedJoke]) {
+proof fn most_is_a_limit(
+  jokes: [ListedJoke],
+  debut: Debut,
+  count: Int,
+  time: Int,
+  rival: [ListedJoke],
+) {
   require 0 <= count <= jokes.size
-    and is_taken_from(rival, jokes[..count])
-    and rival.sum(seconds) <= time
-  claim rival.sum(laughs) <= knapsack.most(jokes.map(candidate), count, time)
+    and is_speech(jokes[..count], debut, rival)
+    and running_time(debut, rival) <= time
+  claim rival.sum(laughs) <= knapsack.most(jokes.map(joke => candidate(debut, joke)), count, time)
 
   if count == 0 { return }
   last = jokes[count - 1]
   if rival.find(last) is some(at) {
     distinct_without(rival, at, joke => joke.id)
-    most_is_a_limit(jokes, count - 1, time - last.seconds, rival.without(at))
+    most_is_a_limit(jokes, debut, count - 1, time - seconds(debut, last), rival.without(at))
   } else {
-    most_is_a_limit(jokes, count - 1, time, rival)
+    most_is_a_limit(jokes, debut, count - 1, time, rival)
   }
 }

@@ -1,7 +1,7 @@
 // The jokes of a speech, in the order in which they're told.
 import extra/sortable { Sortable }
-import ../../src/jokes { ListedJoke }
 import ../../src/speeches { Speech }
+import ./cues { Cue, cues }
 import ./figures { clock }
 import ./verdicts { Meter }
 
@@ -17,49 +17,50 @@ pub view RunningOrder(speech: Speech) {
   </header>
   <div id="order">
     if speech.speaker.is_me {
-      <OwnOrder saved={speech.running_order}/>
+      <OwnOrder speech={speech}/>
     } else {
       <ul class="list">
-        for joke in speech.running_order {
-          <li><div><Cue joke={joke} order={speech.running_order}/></div></li>
+        for cue in cues(speech, speech.running_order) key cue.joke.id {
+          <li><div><CueRow cue={cue}/></div></li>
         }
       </ul>
     }
   </div>
 }
 
-view OwnOrder(saved: List<ListedJoke>) {
+view OwnOrder(speech: Speech) {
   // A move shows at once, and goes back if it can't be saved.
   live unsaved = Server.speeches.set_order.pending.last()?.args.order else []
-  live shown = saved.sorted_by(joke => @unsaved.find(joke.id) else @unsaved.size)
+  live dragged = speech.running_order.sorted_by(joke => @unsaved.find(joke.id) else @unsaved.size)
+  live shown = cues(speech, @dragged)
 
   fn move_joke(move: sortable.Move<Text>) {
-    var order = @shown.map(joke => copy joke.id)
+    var order = @shown.map(cue => copy cue.joke.id)
     move.apply(edit order, id => id)
     Server.speeches.set_order(order)
   }
 
   <Sortable
     items={@shown}
-    id={joke => joke.id}
-    name={joke => joke.title}
+    id={cue => cue.joke.id}
+    name={cue => cue.joke.title}
     label="Running order"
     on.move={move_joke(value)}
   >
-    view row(joke) { <Cue joke={joke} order={@shown}/> }
+    view row(cue) { <CueRow cue={cue}/> }
   </Sortable>
 }
 
-view Cue(joke: ListedJoke, order: List<ListedJoke>) {
-  live position = order.find_where(other => other.id == joke.id) else 0
-  live starts = order[..@position].sum(earlier => Int(earlier.seconds))
-
+view CueRow(cue: Cue) {
   <div class="cue">
-    <span class="place">"{@position + 1}"</span>
+    <span class="place">"{cue.number}"</span>
     <div class="about">
-      <a href="/jokes/{joke.id}">{joke.title}</a>
-      <small class="time">"{clock(@starts)} to {clock(@starts + joke.seconds)}"</small>
+      <a href="/jokes/{cue.joke.id}">{cue.joke.title}</a>
+      <small>
+        <span class="time">"{clock(cue.starts)} to {clock(cue.starts + cue.joke.seconds)}"</span>
+        if cue.pause > 0 { ", then {cue.pause} s of laughter" }
+      </small>
     </div>
-    <Meter halves={joke.verdict.median}/>
+    <Meter halves={cue.joke.verdict.median}/>
   </div>
 }

@@ -1,5 +1,6 @@
 // The speech written out in large type, to read from or to print.
 import ../../src/speeches
+import ./cues { cues }
 import ./figures { clock }
 import ./layout { Shell }
 
@@ -15,7 +16,13 @@ view ScriptScreen(speaker_id: Text) at "/speakers/{speaker_id}/script" in Shell 
     <a class="button on-screen" href="/speakers/{speaker_id}">"Back"</a>
     <button class="primary on-screen" on.click={Window.print()}>"Print"</button>
   </header>
-  for position, joke in @speech.running_order {
-    <article><h2>"{position + 1}. {joke.title}"</h2><p class="words">{joke.words}</p></article>
+  for cue in cues(@speech, @speech.running_order) key cue.joke.id {
+    <article>
+      <h2>"{cue.number}. {cue.joke.title}"</h2>
+      <p class="words">{cue.joke.words}</p>
+      if cue.pause > 0 {
+        <p class="pause">"Pause for laughter: {cue.pause.with_noun("second", "seconds")}"</p>
+      }
+    </article>
   }
 }

@@ -1,21 +1,29 @@
 // The slot from left to right. Each joke is as wide as its running time, and as tall as its median.
+// The gap after it is its pause.
 import ../../src/speeches { Speech }
+import ./cues { cues }
 import ./figures { clock }
 
 pub view Timeline(speech: Speech) {
   live slot = speech.seconds + speech.spare_seconds
 
+  fn width(seconds: Int) -> F64 { 100.0 * F64(seconds) / F64(@slot) }
+
   <figure>
     <div class="bars" role="img" aria-label="Laughter over the course of the speech">
-      for position, joke in speech.running_order {
+      for cue in cues(speech, speech.running_order) key cue.joke.id {
         <div
           class="bar"
-          title={joke.title}
-          style.width="{100.0 * F64(joke.seconds) / F64(@slot)}%"
-          style.height="{10 * (joke.verdict.median else 0)}%"
+          class.even={cue.number % 2 == 0}
+          title={cue.joke.title}
+          style.width="{width(cue.joke.seconds)}%"
+          style.height="{10 * (cue.joke.verdict.median else 0)}%"
         >
-          "{position + 1}"
+          "{cue.number}"
         </div>
+        if cue.pause > 0 {
+          <div class="pause" title="Laughter" style.width="{width(cue.pause)}%"></div>
+        }
       }
     </div>
     <figcaption>

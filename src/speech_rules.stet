@@ -1,0 +1,39 @@
+// What the rules ask of a speech, for claims to compare the suggested one with. None of this runs,
+// and it calls none of the code that picks the jokes, so that a mistake there would show.
+import ./jokes { ListedJoke }
+import ./state { Debut }
+
+// No speech from this notebook gives more laughter, or as much in less time.
+pub spec fn is_best(notebook: [ListedJoke], debut: Debut, told: [ListedJoke]) -> Bool {
+  is_speech(notebook, debut, told) and every rival: List<ListedJoke> {
+    if is_speech(notebook, debut, rival) { is_as_good(debut, told, rival) }
+  }
+}
+
+// Some of the proven jokes, in any order, that fit the slot, with none told twice.
+pub spec fn is_speech(notebook: [ListedJoke], debut: Debut, told: [ListedJoke]) -> Bool {
+  has_no_repeats(told)
+    and (every joke in told { notebook.has(joke) and joke.verdict.standing is :proven })
+    and running_time(debut, told) <= debut.slot
+}
+
+// The rival gives less laughter, or the same in no less time.
+pub spec fn is_as_good(debut: Debut, told: [ListedJoke], rival: [ListedJoke]) -> Bool {
+  rival.sum(laughs) < told.sum(laughs)
+    or (rival.sum(laughs) == told.sum(laughs)
+      and running_time(debut, rival) >= running_time(debut, told))
+}
+
+pub spec fn has_no_repeats(jokes: [ListedJoke]) -> Bool { jokes.all_distinct(joke => joke.id) }
+
+// In half points.
+pub spec fn laughs(joke: ListedJoke) -> Int { joke.verdict.median else 0 }
+
+pub spec fn running_time(debut: Debut, told: [ListedJoke]) -> Int {
+  told.sum(joke => time_of(debut, joke))
+}
+
+// A joke and the pause that follows it.
+pub spec fn time_of(debut: Debut, joke: ListedJoke) -> Int {
+  joke.seconds + (laughs(joke) * debut.seconds_per_point + 1) / 2
+}
