@@ -30,7 +30,9 @@ pub spec fn has_no_repeats(jokes: [ListedJoke]) -> Bool { jokes.all_distinct(jok
 pub spec fn laughs(joke: ListedJoke) -> Int { joke.verdict.median else 0 }
 
 pub spec fn running_time(debut: Debut, told: [ListedJoke]) -> Int {
-  told.sum(joke => time_of(debut, joke))
+  (debut.greeting?.seconds else 0)
+    + told.sum(joke => time_of(debut, joke))
+    + (debut.farewell?.seconds else 0)
 }
 
 // A joke and the pause that follows it.

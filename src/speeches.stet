@@ -8,15 +8,17 @@ import ./access { Speaker }
 import ./jokes { ListedJoke }
 import ./on_record { lists_just }
 import ./speech_rules { has_no_repeats, laughs, running_time }
-import ./state { Debut, Slot, State }
+import ./state { Bookend, BookendWords, Debut, RunningTime, Slot, State }
 import ./suggestion
 
-// `seconds` counts the pauses too. `laughter` is the sum of the running order's medians, in half
-// points. The reserves are the proven jokes that weren't picked.
+// `seconds` counts the greeting, the pauses and the farewell too. `laughter` is the sum of the
+// running order's medians, in half points. The reserves are the proven jokes that weren't picked.
 pub data Speech {
   speaker: Speaker,
   slot: Length,
+  greeting: Passage?,
   running_order: List<ListedJoke>,
+  farewell: Passage?,
   has_own_order: Bool,
   seconds: Int,
   spare_seconds: Int,
@@ -34,6 +36,13 @@ pub data Length { minutes: Minutes, seconds: OddSeconds, seconds_per_point: Seco
 
 fn Length.new(slot: Slot, seconds_per_point: SecondsPerPoint = 0) -> Length {
   Length { minutes: slot / 60, seconds: slot % 60, seconds_per_point }
+}
+
+// A greeting or a farewell, as it's typed.
+pub data Passage { words: BookendWords, seconds: RunningTime }
+
+fn passage(saved: Bookend?) -> Passage? {
+  saved.map(it => Passage { words: it.words, seconds: it.seconds })
 }
 
 export query suggested(user: User, db: State, speaker_id: Text) -> Speech {
@@ -59,13 +68,18 @@ export query suggested(user: User, db: State, speaker_id: Text) -> Speech {
     }
   }
 
+  claim if succeeds {
+    is_as_written(result.greeting, saved.greeting)
+      and is_as_written(result.farewell, saved.farewell)
+  }
+
   claim if succeeds { result.has_right_figures(saved) }
   claim if succeeds and db.is_valid() { result.has_right_lists(db, speaker_id) }
 
   debut = access.debut(db, user, speaker_id)
   all = jokes.listed(db, user, speaker_id)
   running_order = suggestion.arrange(suggestion.pick(all, debut), debut.order)
-  seconds = running_order.sum(joke => suggestion.seconds(debut, joke))
+  seconds = debut.bookend_seconds() + running_order.sum(joke => suggestion.seconds(debut, joke))
   reserves = best_first(all, joke => {
     joke.verdict.standing is :proven and not running_order.any(picked => picked.id == joke.id)
   })
@@ -75,7 +89,9 @@ export query suggested(user: User, db: State, speaker_id: Text) -> Speech {
   Speech {
     speaker: access.speaker(db, user, speaker_id),
     slot: Length(debut.slot, debut.seconds_per_point),
+    greeting: passage(debut.greeting),
     running_order,
+    farewell: passage(debut.farewell),
     has_own_order: not debut.order.is_empty(),
     seconds,
     spare_seconds: debut.slot - seconds,
@@ -115,8 +131,34 @@ export mutation set_slot(
   debut.slot = Slot.of(60 * length.minutes + length.seconds)
     else fail calls.invalid("A slot lasts from one second to 30 minutes.")
   debut.seconds_per_point = length.seconds_per_point
+  check_bookends_fit(debut)
   db.debuts.put(speaker_id, Private(speaker_id, debut))
   length
+}
+
+pub type End = greeting | farewell
+
+// Writes, changes or removes the user's own greeting or farewell.
+export mutation set_bookend(
+  user: User,
+  edit db: State,
+  end: End,
+  typed: Edit<Passage?>,
+) -> Passage? {
+  var debut = access.debut(db, user, user.id)
+  edit saved = if end is :greeting { debut.greeting } else { debut.farewell }
+  written = typed.over(passage(saved))
+  saved = written.map(it => Bookend { words: it.words, seconds: it.seconds })
+  check_bookends_fit(debut)
+  db.debuts.put(user.id, Private(user.id, debut))
+  written
+}
+
+fn check_bookends_fit(debut: Debut) {
+  if debut.bookend_seconds() <= debut.slot { return }
+  fail calls.invalid(
+    "The greeting and the farewell would take {debut.bookend_seconds()} seconds, in a slot of {debut.slot}."
+  )
 }
 
 pub type Order = List<Text> where it.size <= max_jokes
@@ -134,6 +176,10 @@ export mutation set_order(user: User, edit db: State, order: Order) {
 // ## What the claims mean
 
 spec fn Length.total(self) -> Int { 60 * @minutes + @seconds }
+
+spec fn is_as_written(shown: Passage?, saved: Bookend?) -> Bool {
+  shown?.words == saved?.words and shown?.seconds == saved?.seconds
+}
 
 spec fn Speech.has_right_figures(self, debut: Debut) -> Bool {
   @slot.seconds_per_point == debut.seconds_per_point

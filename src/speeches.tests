@@ -1,3 +1,4 @@
+import tasks
 import test_tabs { BrowserTab, css }
 import server/scenarios { TestClient, wait }
 import ../share/laughter { Laughter, SecondsPerPoint }
@@ -227,5 +228,126 @@ test "a speaker or a coach sets up to five seconds of laughter per point, and no
       expect person.post("/_calls/speeches/set_slot", body).status() == status
       expect speech_of(ann).slot.seconds_per_point == if status == 200 { 5 } else { 0 }
     }
+  })
+}
+
+// ## Greeting and farewell
+
+pub fn write_bookend(speaker: TestClient, end: End, seconds: RunningTime?) {
+  speech = speech_of(speaker)
+  saved = if end is :greeting { speech.greeting } else { speech.farewell }
+  written = seconds.map(it => Passage { words: "My {end.name}.", seconds: it })
+  _ = speaker.send(Server.speeches.set_bookend(end, Edit.of(saved, written)))
+}
+
+fn type_bookend(tab: BrowserTab, end: End, words: Str, seconds: Str) {
+  tab.click("Write a {end.name}")
+  tab.type("Wording", words)
+  tab.type("Running time in seconds", seconds)
+  tab.click("Save {end.name}")
+}
+
+test "the screens count the greeting, the pauses and the farewell" with test_tabs {
+  play(() => {
+    Class { ann, coach, .. } = Class()
+    tab = ann.open_tab("/")
+    type_bookend(tab, :greeting, "Leev Jecke!", "20")
+    type_bookend(tab, :farewell, "Kölle Alaaf!", "15")
+    coachs = coach.open_tab("/speakers/{id_of(ann)}")
+    coachs.click("Change slot")
+    coachs.type("Seconds of laughter per point", "3")
+    coachs.click("Save slot")
+    wait(15s)
+
+    for screen in [tab, coachs] {
+      expect order_on(screen) == ["Kamelle", "Rhine", "Tram"]
+      expect screen.texts(css(".time"))
+        == ["0:00 to 0:20", "0:20 to 0:30", "0:44 to 1:54", "2:03 to 3:43", "3:58 to 4:13"]
+      expect figures_on(screen) == ["5:00", "4:13", "0:47", "12.5"]
+    }
+
+    expect tab.count(css(".bars > div")) == 8
+    expect tab.attribute(css(".bars > [title=Farewell]:last-child"), "style") == "width: 5%;"
+    expect coachs.count(css(".bookend button")) == 0
+    expect coach.open_tab("/").texts(css("td + td")) == ["5", "0", "12.5", "4:13 of 5:00"]
+
+    tab.click("Read the script")
+    expect tab.is_visible("3 jokes · 4:13")
+    expect tab.texts(css("article > *")) == [
+      "Greeting", "Leev Jecke!",
+      "1. Kamelle", "The one about Kamelle.", "Pause for laughter: 14 seconds",
+      "2. Rhine", "The one about Rhine.", "Pause for laughter: 9 seconds",
+      "3. Tram", "The one about Tram.", "Pause for laughter: 15 seconds",
+      "Farewell", "Kölle Alaaf!",
+    ]
+  })
+}
+
+test "the greeting and the farewell take their time from the slot, and never overrun it"
+    with test_tabs {
+  play(() => {
+    ann = Class().ann
+    write_bookend(ann, :greeting, 20)
+    write_bookend(ann, :farewell, 15)
+    change_slot(ann, 305, seconds_per_point: 3)
+    tab = ann.open_tab("/")
+    expect order_on(tab) == ["Kamelle", "Rhine", "Tram"]
+    type_slot(tab, "5", "6")
+    expect order_on(tab) == ["Kamelle", "Dom", "Tram"]
+    expect figures_on(tab) == ["5:06", "5:06", "0:00", "13.5"]
+    type_slot(tab, "0", "34")
+    expect tab.is_visible("The greeting and the farewell would take 35 seconds, in a slot of 34.")
+    tab.click("Cancel")
+    type_slot(tab, "0", "35")
+    expect figures_on(tab) == ["0:35", "0:35", "0:00", "0"]
+
+    tab.click("Change the greeting")
+    tab.type("Running time in seconds", "21")
+    tab.click("Save greeting")
+    expect tab.is_visible("The greeting and the farewell would take 36 seconds, in a slot of 35.")
+    tab.click("Cancel")
+    tab.click("Read the script")
+    expect tab.texts(css("article > *")) == ["Greeting", "My greeting.", "Farewell", "My farewell."]
+  })
+}
+
+test "a speaker with no jokes writes, changes and removes a farewell, within a joke's limits"
+    with test_tabs {
+  play(() => {
+    tab = joined("ann").open_tab("/")
+    type_bookend(tab, :farewell, "a".repeat(3_001), "601")
+    expect tab.is_visible("Write it out, in up to 3,000 characters.")
+    expect tab.is_visible("Enter from 1 to 600 seconds.")
+    tab.click("Cancel")
+    type_bookend(tab, :farewell, "Tschö!", "5")
+    tab.click("Change the farewell")
+    tab.type("Wording", "Alaaf!")
+    tab.click("Save farewell")
+    expect tab.texts(css(".farewell small")) == ["0:00 to 0:05", "Alaaf!"]
+    tab.click("Change the farewell")
+    tab.click("Remove")
+    tab.click("Remove it")
+    expect figures_on(tab) == ["5:00", "0:00", "5:00", "0"]
+      and not tab.is_visible("Read the script")
+  })
+}
+
+test "if a coach shortens the slot as the speaker writes a greeting, one of them is refused" {
+  coachs_turn = each(0, 1)
+  play(() => {
+    (ann, coach) = (joined("ann"), signed_in("admin"))
+    shortening = Server.speeches.set_slot(id_of(ann), Edit.of(Length(300), Length(60)))
+    writing = Server.speeches.set_bookend(:greeting, Edit.of(none, Passage {
+      words: "Alaaf!",
+      seconds: 61,
+    }))
+
+    saved = tasks.map_index(2, i => {
+      reply = if i == coachs_turn { coach.post_call(shortening) } else { ann.post_call(writing) }
+      reply.status() == 200
+    })
+
+    expect saved[0] != saved[1]
+    expect speech_of(ann).spare_seconds == if saved[coachs_turn] { 60 } else { 239 }
   })
 }

@@ -160,9 +160,26 @@ pub ByTryout is store.Indexes<(Text, Text), Private<Entry>> {
 
 pub type Slot = Int where 1 <= it <= 1_800
 
+pub type BookendWords = Text
+  where not unicode.trim(it).is_empty() and it.char_count() <= 3_000,
+    "Write it out, in up to 3,000 characters."
+
+// A greeting or a farewell.
+pub data Bookend { words: BookendWords, seconds: RunningTime }
+
 // The speech itself isn't saved, but worked out afresh, so that it can't be out of date.
 // `order` has the ids of jokes as the speaker arranged them, and is empty if they haven't.
-pub data Debut { slot: Slot = 300, seconds_per_point: SecondsPerPoint = 0, order: List<Text> = [] }
+pub data Debut {
+  slot: Slot = 300,
+  seconds_per_point: SecondsPerPoint = 0,
+  order: List<Text> = [],
+  greeting: Bookend? = none,
+  farewell: Bookend? = none,
+}
+
+pub fn Debut.bookend_seconds(self) -> Int {
+  (@greeting?.seconds else 0) + (@farewell?.seconds else 0)
+}
 
 // The owner of each private row is the speaker whose material it is.
 pub type State {
@@ -394,6 +411,16 @@ pub State is saved_state.Stored {
     only_own_debut = debuts.all_changes(before.debuts, (id, _, _) => id == tx.user_id)
     kept_debut = tx.keeps_rule("a speaker changes only their own debut", only_own_debut or is_coach)
     proved require kept_debut
+
+    only_times_of_others = debuts.all_changes(before.debuts, (id, old_row, new_row) => {
+      (was, now) = (opened(old_row) else Debut {}, opened(new_row) else Debut {})
+      id == tx.user_id
+        or now == Debut { ..was, slot: now.slot, seconds_per_point: now.seconds_per_point }
+    })
+
+    kept_material =
+      tx.keeps_rule("a coach sets only the slot and the time for laughter", only_times_of_others)
+    proved require kept_material
   }
 
   // These say how rows agree with one another, and are also tested when a new release starts.
@@ -435,6 +462,13 @@ pub State is saved_state.Stored {
     debuts_fit =
       debuts.all_changes(before.debuts, (id, _, debut) => debut is none or debut?.owner == id)
     checks.guard_rule("a debut belongs to its speaker", debuts_fit)
+
+    bookends_fit = debuts.all_changes(before.debuts, (_, _, row) => {
+      debut = opened(row) else return true
+      debut.bookend_seconds() <= debut.slot
+    })
+
+    checks.guard_rule("a greeting and a farewell fit their slot", bookends_fit)
 
     // `rules` keeps this true from then on, so the whole table is only read at a start.
     wordings_exist = before.scores.size() > 0 or after.scores_are_for_wordings()

@@ -252,6 +252,29 @@ test "only its speaker or a coach can change a debut" {
   expect is_allowed(user_id, role, db => db.debuts.put("ann", debut)) == (user_id != "bo")
 }
 
+test "a coach can set the time for laughter, but can't change the rest of a debut" {
+  hello = Bookend { words: "Alaaf!", seconds: 20 }
+  saved = Debut { greeting: hello }
+  (changed, is_open_to_coaches) = each(
+    (Debut { ..saved, seconds_per_point: 3 }, true),
+    (Debut { ..saved, greeting: none }, false),
+    (Debut { ..saved, farewell: hello }, false),
+    (Debut { ..saved, order: ["dom"] }, false),
+  )
+  var db = school()
+  db.debuts.put("ann", Private("ann", saved))
+  row = Private("ann", changed)
+  expect is_allowed_in(db, "ann", speaker, it => it.debuts.put("ann", row))
+  expect is_allowed_in(db, "cy", coach, it => it.debuts.put("ann", row)) == is_open_to_coaches
+  expect not is_allowed_in(db, "cy", coach, it => it.debuts.remove("ann"))
+}
+
+test "a greeting and a farewell can't be longer than their slot" {
+  (slot, hello) = (each(39, 40), Bookend { words: "Alaaf!", seconds: 20 })
+  debut = Private("ann", Debut { slot, greeting: hello, farewell: hello })
+  expect is_allowed("ann", speaker, db => db.debuts.put("ann", debut)) == (slot == 40)
+}
+
 test "a debut can't be filed under someone else, who could then read it" {
   expect not is_allowed("cy", coach, db => db.debuts.put("ann", Private("bo", Debut {})))
 }

@@ -12,15 +12,21 @@ pub fn pick(jokes: [ListedJoke], debut: Debut) -> List<ListedJoke> {
   claim every joke in result { worth(joke) > 0 }
 
   candidates = jokes.map(joke => candidate(debut, joke))
-  choice = knapsack.best_choice(candidates, debut.slot)
+  choice = knapsack.best_choice(candidates, debut.slot - debut.bookend_seconds())
   picked = choice.map(position => copy jokes[position])
   prove picked.sum(laughs) == knapsack.laughs(candidates, choice)
-  prove running_time(debut, picked) == knapsack.length(candidates, choice)
+  prove running_time(debut, picked) == debut.bookend_seconds() + knapsack.length(candidates, choice)
   prove every rival: List<ListedJoke> {
     if is_speech(jokes, debut, rival) { is_as_good(debut, picked, rival) }
   } by {
-    most_is_a_limit(jokes, debut, jokes.size, debut.slot, rival)
-    most_is_a_limit(jokes, debut, jokes.size, running_time(debut, rival), rival)
+    most_is_a_limit(jokes, debut, jokes.size, debut.slot - debut.bookend_seconds(), rival)
+    most_is_a_limit(
+      jokes,
+      debut,
+      jokes.size,
+      running_time(debut, rival) - debut.bookend_seconds(),
+      rival,
+    )
   }
 
   picked
@@ -61,7 +67,7 @@ proof fn most_is_a_limit(
 ) {
   require 0 <= count <= jokes.size
     and is_speech(jokes[..count], debut, rival)
-    and running_time(debut, rival) <= time
+    and running_time(debut, rival) <= debut.bookend_seconds() + time
   claim rival.sum(laughs) <= knapsack.most(jokes.map(joke => candidate(debut, joke)), count, time)
 
   if count == 0 { return }

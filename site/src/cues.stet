@@ -9,7 +9,7 @@ pub data Cue { joke: ListedJoke, number: Int, starts: Int, pause: Int }
 
 // `order` has the speech's jokes, as they're shown.
 pub fn cues(speech: Speech, order: [ListedJoke]) -> List<Cue> {
-  var found = List<Cue>(), starts = 0
+  var found = List<Cue>(), starts: Int = speech.greeting?.seconds else 0
   for joke in order {
     pause = laughter.pause(joke.verdict.median, speech.slot.seconds_per_point)
     found.push(Cue { joke, number: found.size + 1, starts, pause })
@@ -17,4 +17,8 @@ pub fn cues(speech: Speech, order: [ListedJoke]) -> List<Cue> {
   }
 
   found
+}
+
+pub fn has_script(speech: Speech) -> Bool {
+  not speech.running_order.is_empty() or speech.greeting is not none or speech.farewell is not none
 }

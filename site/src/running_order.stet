@@ -1,6 +1,7 @@
 // The jokes of a speech, in the order in which they're told.
 import extra/sortable { Sortable }
 import ../../src/speeches { Speech }
+import ./bookends { BookendRow }
 import ./cues { Cue, cues }
 import ./figures { clock }
 import ./verdicts { Meter }
@@ -9,14 +10,19 @@ pub view RunningOrder(speech: Speech) {
   <header>
     <hgroup>
       <h2>"Running order"</h2>
-      if speech.speaker.is_me { <p>"Drag the jokes to suit your story."</p> }
+      if speech.speaker.is_me and not speech.running_order.is_empty() {
+        <p>"Drag the jokes to suit your story."</p>
+      }
     </hgroup>
     if speech.speaker.is_me and speech.has_own_order {
       <button class="small" on.click={await Server.speeches.set_order([])}>"Reset order"</button>
     }
   </header>
+  <BookendRow speech={speech} end={:greeting}/>
   <div id="order">
-    if speech.speaker.is_me {
+    if speech.running_order.is_empty() {
+      <NoJokesYet speech={speech}/>
+    } else if speech.speaker.is_me {
       <OwnOrder speech={speech}/>
     } else {
       <ul class="list">
@@ -24,6 +30,20 @@ pub view RunningOrder(speech: Speech) {
           <li><div><CueRow cue={cue}/></div></li>
         }
       </ul>
+    }
+  </div>
+  <BookendRow speech={speech} end={:farewell}/>
+}
+
+view NoJokesYet(speech: Speech) {
+  <div class="empty">
+    if speech.reserves.is_empty() {
+      <p>"No joke is proven yet. Each has to be heard at three tryouts first."</p>
+      if speech.speaker.is_me {
+        <a class="button primary" href="/speakers/{speech.speaker.id}/jokes">"Write some jokes"</a>
+      }
+    } else {
+      <p>"No proven joke both fits the slot and gets a laugh."</p>
     }
   </div>
 }

@@ -1,6 +1,7 @@
 // A speaker's suggested speech, and the jokes that could still get into it.
 import ../../src/jokes { ListedJoke }
 import ../../src/speeches { Speech }
+import ./cues { has_script }
 import ./figures { clock, points }
 import ./layout { Shell }
 import ./running_order { RunningOrder }
@@ -32,7 +33,7 @@ pub view SpeechOverview(speech: Speech) {
       <a class="button" href="/speakers/{@speaker.id}/jokes">"All jokes"</a>
     }
     <button on.click={@is_setting_slot = true}>"Change slot"</button>
-    if not speech.running_order.is_empty() {
+    if has_script(speech) {
       <a class="button primary" href="/speakers/{@speaker.id}/script">"Read the script"</a>
     }
   </header>
@@ -42,34 +43,14 @@ pub view SpeechOverview(speech: Speech) {
     <div><dt>"To spare"</dt><dd>{clock(speech.spare_seconds)}</dd></div>
     <div><dt>"Laughter points"</dt><dd>{points(speech.laughter)}</dd></div>
   </dl>
-  if not speech.running_order.is_empty() { <Timeline speech={speech}/> }
+  if has_script(speech) { <Timeline speech={speech}/> }
   <div class="columns">
-    <section>
-      if speech.running_order.is_empty() {
-        <NoSpeechYet speech={speech}/>
-      } else {
-        <RunningOrder speech={speech}/>
-      }
-    </section>
+    <section><RunningOrder speech={speech}/></section>
     <section><InTheWings speech={speech}/></section>
   </div>
   if @is_setting_slot {
     <SlotDialog speaker_id={@speaker.id} saved={speech.slot} on.close={@is_setting_slot = false}/>
   }
-}
-
-view NoSpeechYet(speech: Speech) {
-  <h2>"Running order"</h2>
-  <div class="empty">
-    if speech.reserves.is_empty() {
-      <p>"No joke is proven yet. Each has to be heard at three tryouts first."</p>
-      if speech.speaker.is_me {
-        <a class="button primary" href="/speakers/{speech.speaker.id}/jokes">"Write some jokes"</a>
-      }
-    } else {
-      <p>"No proven joke both fits the slot and gets a laugh."</p>
-    }
-  </div>
 }
 
 view InTheWings(speech: Speech) {

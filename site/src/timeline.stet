@@ -11,6 +11,9 @@ pub view Timeline(speech: Speech) {
 
   <figure>
     <div class="bars" role="img" aria-label="Laughter over the course of the speech">
+      if speech.greeting is some(greeting) {
+        <div class="bar framing" title="Greeting" style.width="{width(greeting.seconds)}%"></div>
+      }
       for cue in cues(speech, speech.running_order) key cue.joke.id {
         <div
           class="bar"
@@ -24,6 +27,9 @@ pub view Timeline(speech: Speech) {
         if cue.pause > 0 {
           <div class="pause" title="Laughter" style.width="{width(cue.pause)}%"></div>
         }
+      }
+      if speech.farewell is some(farewell) {
+        <div class="bar framing" title="Farewell" style.width="{width(farewell.seconds)}%"></div>
       }
     </div>
     <figcaption>
