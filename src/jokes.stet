@@ -9,6 +9,7 @@ import ../share/wording { is_rewording }
 import ./access { Speaker }
 import ./on_record
 import ./state { Joke, RunningTime, State, Title, Wording, Words }
+import ./wishes
 
 // What a speaker types.
 pub data Details { title: Title, words: Words, seconds: RunningTime }
@@ -151,6 +152,7 @@ export mutation delete(user: User, edit db: State, id: Text, seen: Seen<Details>
   }
 
   seen.check_unchanged(Details(access.own_joke(db, user, id)))
+  wishes.forget(edit db, user, id)
   for key in db.entries.all().under(id).keys() { db.entries.remove(key) }
   for key in db.scores.all().under(id).keys() { db.scores.remove(key) }
   db.jokes.remove(id)

@@ -13,6 +13,7 @@ import ./scores
 import ./speeches
 import ./state { database }
 import ./tryouts
+import ./wishes
 
 // To keep one user from filling the server, add `calls_per_tenant` (`stet doc OVERLOAD`).
 pub fn config() -> http.Config {
@@ -32,6 +33,7 @@ pub fn add(edit router: backend.Router) {
   lineups.add_routes(edit router)
   scores.add_routes(edit router)
   speeches.add_routes(edit router)
+  wishes.add_routes(edit router)
   home.add_routes(edit router)
   backend.add_sign_out(edit router, database)
   router.background(() => account_mail.send_codes(database))

@@ -10,11 +10,26 @@ pub spec fn is_best(notebook: [ListedJoke], debut: Debut, told: [ListedJoke]) ->
   }
 }
 
-// Some of the proven jokes, in any order, that fit the slot, with none told twice.
+// Some of the proven jokes, in any order, that fit the slot, with none told twice, and that go by
+// the speaker's marks.
 pub spec fn is_speech(notebook: [ListedJoke], debut: Debut, told: [ListedJoke]) -> Bool {
   has_no_repeats(told)
-    and (every joke in told { notebook.has(joke) and joke.verdict.standing is :proven })
+    and (every joke in told { notebook.has(joke) and may_be_told(debut, joke) })
     and running_time(debut, told) <= debut.slot
+    and every joke in taken_first(notebook, debut, debut.kept.size) { told.has(joke) }
+}
+
+pub spec fn may_be_told(debut: Debut, joke: ListedJoke) -> Bool {
+  joke.verdict.standing is :proven and not debut.left_out.has(joke.id)
+}
+
+// The jokes that are taken for the sake of the first `count` that were marked "keep in".
+pub spec fn taken_first(notebook: [ListedJoke], debut: Debut, count: Int) -> [ListedJoke] {
+  if count <= 0 or count > debut.kept.size { return [] }
+  taken = taken_first(notebook, debut, count - 1)
+  kept = notebook.first_where(joke => joke.id == debut.kept[count - 1]) else return taken
+  more = taken + [kept].filter(joke => not taken.has(joke))
+  if may_be_told(debut, kept) and running_time(debut, more) <= debut.slot { more } else { taken }
 }
 
 // The rival gives less laughter, or the same in no less time.

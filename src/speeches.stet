@@ -9,7 +9,8 @@ import ./jokes { ListedJoke }
 import ./on_record { lists_just }
 import ./speech_rules { has_no_repeats, laughs, running_time }
 import ./state { Bookend, BookendWords, Debut, RunningTime, Slot, State }
-import ./suggestion
+import ./suggestion { Absence }
+import ./wishes { Wishes }
 
 // `seconds` counts the greeting, the pauses and the farewell too. `laughter` is the sum of the
 // running order's medians, in half points. The reserves are the proven jokes that weren't picked.
@@ -26,7 +27,12 @@ pub data Speech {
   reserves: List<ListedJoke>,
   promising: List<ListedJoke>,
   unheard: List<ListedJoke>,
+  weak: List<ListedJoke>,
+  notes: Map<Text, Note>,  // By id, for the jokes that have anything to note.
 }
+
+// `absence` is there for a kept joke that's missing.
+pub data Note { wishes: Wishes, absence: Absence? }
 
 pub type Minutes = Int where 0 <= it <= 30, "Enter from 0 to 30 minutes."
 pub type OddSeconds = Int where 0 <= it <= 59, "Enter from 0 to 59 seconds."
@@ -79,13 +85,14 @@ export query suggested(user: User, db: State, speaker_id: Text) -> Speech {
   debut = access.debut(db, user, speaker_id)
   all = jokes.listed(db, user, speaker_id)
   running_order = suggestion.arrange(suggestion.pick(all, debut), debut.order)
-  seconds = debut.bookend_seconds() + running_order.sum(joke => suggestion.seconds(debut, joke))
+  spare_seconds = suggestion.time_left(debut, running_order)
   reserves = best_first(all, joke => {
     joke.verdict.standing is :proven and not running_order.any(picked => picked.id == joke.id)
   })
 
   promising = best_first(all, joke => joke.verdict.standing is :promising)
   unheard = best_first(all, joke => joke.verdict.standing is :unheard)
+  weak = best_first(all, joke => joke.verdict.standing is :weak)
   Speech {
     speaker: access.speaker(db, user, speaker_id),
     slot: Length(debut.slot, debut.seconds_per_point),
@@ -93,13 +100,29 @@ export query suggested(user: User, db: State, speaker_id: Text) -> Speech {
     running_order,
     farewell: passage(debut.farewell),
     has_own_order: not debut.order.is_empty(),
-    seconds,
-    spare_seconds: debut.slot - seconds,
+    seconds: debut.slot - spare_seconds,
+    spare_seconds,
     laughter: running_order.sum(joke => Int(suggestion.worth(joke))),
     reserves,
     promising,
     unheard,
+    weak,
+    notes: notes(all, debut, running_order),
   }
+}
+
+fn notes(all: [ListedJoke], debut: Debut, told: [ListedJoke]) -> Map<Text, Note> {
+  taken = suggestion.take_kept(all, debut)
+  var found = Map<Text, Note>()
+  for joke in all {
+    wishes = Wishes(debut, joke.id)
+    if wishes == Wishes {} { continue }
+    is_missed = wishes.mark == :keep_in and not told.any(it => it.id == joke.id)
+    absence: Absence? = if is_missed { suggestion.why_missing(debut, taken, joke) } else { none }
+    found[joke.id] = Note { wishes, absence }
+  }
+
+  found
 }
 
 fn best_first(all: [ListedJoke], is_wanted: pure fn(ListedJoke) -> Bool) -> List<ListedJoke> {
@@ -191,6 +214,12 @@ spec fn Speech.has_right_figures(self, debut: Debut) -> Bool {
 spec fn Speech.has_right_lists(self, db: State, speaker_id: Str) -> Bool {
   lists_just(db, speaker_id, @promising, (_, scores) => is_promising(scores))
     and lists_just(db, speaker_id, @unheard, (_, scores) => scores.is_empty())
+    and lists_just(
+      db,
+      speaker_id,
+      @weak,
+      (_, scores) => 1 <= scores.size <= 2 and not is_promising(scores),
+    )
     and lists_just(db, speaker_id, @reserves, (id, scores) => {
       scores.size >= 3 and not @running_order.any(picked => picked.id == id)
     })

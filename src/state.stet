@@ -175,6 +175,8 @@ pub data Debut {
   order: List<Text> = [],
   greeting: Bookend? = none,
   farewell: Bookend? = none,
+  kept: List<Text> = [],  // Jokes' ids, in the order in which they were marked.
+  left_out: List<Text> = [],
 }
 
 pub fn Debut.bookend_seconds(self) -> Int {

@@ -260,6 +260,8 @@ test "a coach can set the time for laughter, but can't change the rest of a debu
     (Debut { ..saved, greeting: none }, false),
     (Debut { ..saved, farewell: hello }, false),
     (Debut { ..saved, order: ["dom"] }, false),
+    (Debut { ..saved, kept: ["dom"] }, false),
+    (Debut { ..saved, left_out: ["dom"] }, false),
   )
   var db = school()
   db.debuts.put("ann", Private("ann", saved))
