@@ -93,6 +93,7 @@ test "a speaker sees the best speech for their slot, and what needs another airi
     expect tab.texts(css("#promising .meter")) == ["4.5", "3"]
     expect tab.texts(css("#unheard a")) == ["Nubbel"]
     expect tab.texts(css("#reserves a")) == ["Bützje"]
+    expect tab.texts(css("#weak a")) == ["Alt"]
     expect tab.attribute(css(".bar[title=Dom]"), "style") == "width: 40%; height: 80%;"
   })
 }
@@ -144,7 +145,7 @@ test "a speaker reorders their speech, reads its script, and resets the order" w
     ann = joined("ann")
     _ = rehearse_samples(ann, signed_in("admin"))
     tab = ann.open_tab("/")
-    tab.click(css("#order li:first-child button"))
+    tab.click(css("#order li:first-child button:first-child"))
     for key in ["down", "down", "enter"] { tab.press(key) }
     expect tab.texts(css("#order .time")) == ["0:00 to 1:10", "1:10 to 2:50", "2:50 to 4:50"]
     tab.click("Read the script")

@@ -4,9 +4,11 @@ import ../../src/speeches { Speech }
 import ./bookends { BookendRow }
 import ./cues { Cue, cues }
 import ./figures { clock }
+import ./joke_notes { JokeNote }
 import ./verdicts { Meter }
+import ./wishes_form { WishesButton }
 
-pub view RunningOrder(speech: Speech) {
+pub view RunningOrder(speech: Speech, on.mark: Text) {
   <header>
     <hgroup>
       <h2>"Running order"</h2>
@@ -23,7 +25,7 @@ pub view RunningOrder(speech: Speech) {
     if speech.running_order.is_empty() {
       <NoJokesYet speech={speech}/>
     } else if speech.speaker.is_me {
-      <OwnOrder speech={speech}/>
+      <OwnOrder speech={speech} on.mark={on.mark(value)}/>
     } else {
       <ul class="list">
         for cue in cues(speech, speech.running_order) key cue.joke.id {
@@ -42,13 +44,15 @@ view NoJokesYet(speech: Speech) {
       if speech.speaker.is_me {
         <a class="button primary" href="/speakers/{speech.speaker.id}/jokes">"Write some jokes"</a>
       }
+    } else if speech.reserves.any(joke => speech.notes.has(joke.id)) {
+      <p>"No joke is picked. Each proven one is held back, doesn't fit or gets no laugh."</p>
     } else {
       <p>"No proven joke both fits the slot and gets a laugh."</p>
     }
   </div>
 }
 
-view OwnOrder(speech: Speech) {
+view OwnOrder(speech: Speech, on.mark: Text) {
   // A move shows at once, and goes back if it can't be saved.
   live unsaved = Server.speeches.set_order.pending.last()?.args.order else []
   live dragged = speech.running_order.sorted_by(joke => @unsaved.find(joke.id) else @unsaved.size)
@@ -67,7 +71,10 @@ view OwnOrder(speech: Speech) {
     label="Running order"
     on.move={move_joke(value)}
   >
-    view row(cue) { <CueRow cue={cue}/> }
+    view row(cue) {
+      <CueRow cue={cue}/>
+      <WishesButton title={cue.joke.title} on.press={on.mark(cue.joke.id)}/>
+    }
   </Sortable>
 }
 
@@ -80,6 +87,7 @@ view CueRow(cue: Cue) {
         <span class="time">"{clock(cue.starts)} to {clock(cue.starts + cue.joke.seconds)}"</span>
         if cue.pause > 0 { ", then {cue.pause} s of laughter" }
       </small>
+      <JokeNote title={cue.joke.title} note={cue.note}/>
     </div>
     <Meter halves={cue.joke.verdict.median}/>
   </div>

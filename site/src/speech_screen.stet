@@ -3,11 +3,13 @@ import ../../src/jokes { ListedJoke }
 import ../../src/speeches { Speech }
 import ./cues { has_script }
 import ./figures { clock, points }
+import ./joke_notes { JokeNote }
 import ./layout { Shell }
 import ./running_order { RunningOrder }
 import ./slot_form { SlotDialog }
 import ./timeline { Timeline }
 import ./verdicts { Meter, Rooms }
+import ./wishes_form { WishesButton, WishesDialog }
 
 view SpeechScreen(speaker_id: Text) at "/speakers/{speaker_id}" in Shell {
   live speech = await Server.speeches.suggested(speaker_id)
@@ -19,6 +21,7 @@ pub view SpeechOverview(speech: Speech) {
   live speaker = speech.speaker
   live heading: Text = if @speaker.is_me { "Your debut speech" } else { "{@speaker.name}'s speech" }
   var is_setting_slot = false
+  var joke_to_mark: Text? = none
 
   <title>{@heading}</title>
   <header>
@@ -45,15 +48,18 @@ pub view SpeechOverview(speech: Speech) {
   </dl>
   if has_script(speech) { <Timeline speech={speech}/> }
   <div class="columns">
-    <section><RunningOrder speech={speech}/></section>
-    <section><InTheWings speech={speech}/></section>
+    <section><RunningOrder speech={speech} on.mark={@joke_to_mark = value}/></section>
+    <section><InTheWings speech={speech} on.mark={@joke_to_mark = value}/></section>
   </div>
   if @is_setting_slot {
     <SlotDialog speaker_id={@speaker.id} saved={speech.slot} on.close={@is_setting_slot = false}/>
   }
+  if @joke_to_mark is some(id) {
+    <WishesDialog speech={speech} id={id} on.close={@joke_to_mark = none}/>
+  }
 }
 
-view InTheWings(speech: Speech) {
+view InTheWings(speech: Speech, on.mark: Text) {
   <hgroup>
     <h2>"Needs another airing"</h2>
     <p>
@@ -64,25 +70,35 @@ view InTheWings(speech: Speech) {
   if speech.promising.is_empty() {
     <p class="empty">"There are none at the moment."</p>
   } else {
-    <Shortlist id="promising" jokes={speech.promising}/>
+    <Shortlist id="promising" jokes={speech.promising} speech={speech} on.mark={on.mark(value)}/>
   }
   if not speech.unheard.is_empty() {
     <h2>"Not heard yet"</h2>
-    <Shortlist id="unheard" jokes={speech.unheard}/>
+    <Shortlist id="unheard" jokes={speech.unheard} speech={speech} on.mark={on.mark(value)}/>
   }
   if not speech.reserves.is_empty() {
     <h2>"Proven, but not picked"</h2>
-    <Shortlist id="reserves" jokes={speech.reserves}/>
+    <Shortlist id="reserves" jokes={speech.reserves} speech={speech} on.mark={on.mark(value)}/>
+  }
+  if not speech.weak.is_empty() {
+    <h2>"Weak so far"</h2>
+    <Shortlist id="weak" jokes={speech.weak} speech={speech} on.mark={on.mark(value)}/>
   }
 }
 
-view Shortlist(jokes: List<ListedJoke>, ...ul) {
+view Shortlist(jokes: List<ListedJoke>, speech: Speech, on.mark: Text, ...ul) {
   <ul class="list" ...>
     for joke in jokes {
       <li>
-        <div><a href="/jokes/{joke.id}">{joke.title}</a><small>{clock(joke.seconds)}</small></div>
+        <div>
+          <a href="/jokes/{joke.id}">{joke.title}</a><small>{clock(joke.seconds)}</small>
+          <JokeNote title={joke.title} note={speech.notes.get(joke.id)}/>
+        </div>
         <Rooms hearings={joke.verdict.hearings}/>
         <Meter halves={joke.verdict.median}/>
+        if speech.speaker.is_me {
+          <WishesButton title={joke.title} on.press={on.mark(joke.id)}/>
+        }
       </li>
     }
   </ul>
