@@ -14,6 +14,7 @@ import ./scores { Mark, hear, three_past_tryouts }
 import ./speeches { Length }
 import ./state { Room, Title }
 import ./tryouts { evening, plan_tryout }
+import ./wishes { Wishes }
 
 // This fails if a speaker can see or change what's another's, or use what's only for coaches. It
 // finds each export by itself.
@@ -175,11 +176,16 @@ fn set_up_users(name: Str) -> Customer {
   }
 }
 
-// These calls need the ids of both a joke and a tryout, which the test can't find by itself.
+// These calls need the ids of a joke and a tryout, or of two jokes, which the test can't find by
+// itself.
 fn rehearse(speaker: TestClient, coach: TestClient, room: Room) {
   (joke, tryout) = (write_joke(speaker, "Tram"), plan_tryout(coach, room))
   speaker.send(Server.lineups.enter(tryout, joke))
   speaker.send(Server.lineups.withdraw(tryout, joke))
   speaker.send(Server.speeches.set_order([]))
-  hear(coach, plan_tryout(coach, room, -1), write_joke(speaker, "Dom"), 4)
+  dom = write_joke(speaker, "Dom")
+  hear(coach, plan_tryout(coach, room, -1), dom, 4)
+  callback = Wishes { mark: :keep_in, set_up: dom }
+  _ = speaker.send(Server.wishes.set(joke, Edit.of(Wishes {}, callback)))
+  _ = speaker.send(Server.wishes.set(joke, Edit.of(callback, Wishes {})))
 }

@@ -10,26 +10,41 @@ pub spec fn is_best(notebook: [ListedJoke], debut: Debut, told: [ListedJoke]) ->
   }
 }
 
-// Some of the proven jokes, in any order, that fit the slot, with none told twice, and that go by
-// the speaker's marks.
+// Any speech that the rules allow, in any order.
 pub spec fn is_speech(notebook: [ListedJoke], debut: Debut, told: [ListedJoke]) -> Bool {
   has_no_repeats(told)
-    and (every joke in told { notebook.has(joke) and may_be_told(debut, joke) })
-    and running_time(debut, told) <= debut.slot
+    and (every joke in told { notebook.has(joke) })
+    and may_be_told(debut, told)
     and every joke in taken_first(notebook, debut, debut.kept.size) { told.has(joke) }
 }
 
-pub spec fn may_be_told(debut: Debut, joke: ListedJoke) -> Bool {
-  joke.verdict.standing is :proven and not debut.left_out.has(joke.id)
+// Each joke is proven, isn't left out and has any set-up that it needs, and together they fit.
+pub spec fn may_be_told(debut: Debut, told: [ListedJoke]) -> Bool {
+  (every joke in told {
+    joke.verdict.standing is :proven and not debut.left_out.has(joke.id)
+  })
+    and (every joke in told { has_set_up(debut, joke, told) })
+    and running_time(debut, told) <= debut.slot
+}
+
+// The joke needs no set-up, or else that's among `others`.
+pub spec fn has_set_up(debut: Debut, joke: ListedJoke, others: [ListedJoke]) -> Bool {
+  if debut.set_ups.get(joke.id) is some(id) { others.any(other => other.id == id) }
+}
+
+pub spec fn has_set_ups_earlier(debut: Debut, told: [ListedJoke]) -> Bool {
+  every position, joke in told { has_set_up(debut, joke, told[..position]) }
 }
 
 // The jokes that are taken for the sake of the first `count` that were marked "keep in".
 pub spec fn taken_first(notebook: [ListedJoke], debut: Debut, count: Int) -> [ListedJoke] {
   if count <= 0 or count > debut.kept.size { return [] }
-  taken = taken_first(notebook, debut, count - 1)
-  kept = notebook.first_where(joke => joke.id == debut.kept[count - 1]) else return taken
-  more = taken + [kept].filter(joke => not taken.has(joke))
-  if may_be_told(debut, kept) and running_time(debut, more) <= debut.slot { more } else { taken }
+  (id, taken) = (debut.kept[count - 1], taken_first(notebook, debut, count - 1))
+  if not notebook.any(joke => joke.id == id) { return taken }
+  more = taken + notebook.filter(
+    joke => (joke.id == id or debut.set_ups.get(id) == joke.id) and not taken.has(joke)
+  )
+  if may_be_told(debut, more) { more } else { taken }
 }
 
 // The rival gives less laughter, or the same in no less time.

@@ -7,7 +7,7 @@ import ../share/limits { max_jokes }
 import ./access { Speaker }
 import ./jokes { ListedJoke }
 import ./on_record { lists_just }
-import ./speech_rules { has_no_repeats, laughs, running_time }
+import ./speech_rules { has_no_repeats, has_set_ups_earlier, laughs, running_time }
 import ./state { Bookend, BookendWords, Debut, RunningTime, Slot, State }
 import ./suggestion { Absence }
 import ./wishes { Wishes }
@@ -31,8 +31,8 @@ pub data Speech {
   notes: Map<Text, Note>,  // By id, for the jokes that have anything to note.
 }
 
-// `absence` is there for a kept joke that's missing.
-pub data Note { wishes: Wishes, absence: Absence? }
+// `absence` is there for a kept joke or a proven callback that's missing.
+pub data Note { wishes: Wishes, set_up_title: Text?, is_set_up: Bool, absence: Absence? }
 
 pub type Minutes = Int where 0 <= it <= 30, "Enter from 0 to 30 minutes."
 pub type OddSeconds = Int where 0 <= it <= 59, "Enter from 0 to 59 seconds."
@@ -66,6 +66,8 @@ export query suggested(user: User, db: State, speaker_id: Text) -> Speech {
     result.running_order.all(joke => joke.verdict.standing is :proven)
   }
 
+  claim if succeeds { has_set_ups_earlier(saved, result.running_order) }
+
   // It's the best speech that the rules allow from all of the speaker's saved jokes.
   claim if succeeds and db.is_valid() {
     any notebook: List<ListedJoke> {
@@ -84,7 +86,7 @@ export query suggested(user: User, db: State, speaker_id: Text) -> Speech {
 
   debut = access.debut(db, user, speaker_id)
   all = jokes.listed(db, user, speaker_id)
-  running_order = suggestion.arrange(suggestion.pick(all, debut), debut.order)
+  running_order = suggestion.arrange(suggestion.pick(all, debut), debut)
   spare_seconds = suggestion.time_left(debut, running_order)
   reserves = best_first(all, joke => {
     joke.verdict.standing is :proven and not running_order.any(picked => picked.id == joke.id)
@@ -113,13 +115,20 @@ export query suggested(user: User, db: State, speaker_id: Text) -> Speech {
 
 fn notes(all: [ListedJoke], debut: Debut, told: [ListedJoke]) -> Map<Text, Note> {
   taken = suggestion.take_kept(all, debut)
+  set_ups = Set.of(debut.set_ups.values())
   var found = Map<Text, Note>()
   for joke in all {
-    wishes = Wishes(debut, joke.id)
-    if wishes == Wishes {} { continue }
-    is_missed = wishes.mark == :keep_in and not told.any(it => it.id == joke.id)
-    absence: Absence? = if is_missed { suggestion.why_missing(debut, taken, joke) } else { none }
-    found[joke.id] = Note { wishes, absence }
+    (wishes, is_set_up) = (Wishes(debut, joke.id), set_ups.has(joke.id))
+    if wishes == Wishes {} and not is_set_up { continue }
+    is_expected =
+      wishes.mark == :keep_in or (wishes.set_up is not none and joke.verdict.standing is :proven)
+    is_missed = is_expected and not told.any(it => it.id == joke.id)
+    found[joke.id] = Note {
+      wishes,
+      set_up_title: all.first_where(it => wishes.set_up == it.id)?.title,
+      is_set_up,
+      absence: if is_missed { suggestion.why_missing(all, debut, taken, joke) } else { none },
+    }
   }
 
   found

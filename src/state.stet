@@ -167,6 +167,9 @@ pub type BookendWords = Text
 // A greeting or a farewell.
 pub data Bookend { words: BookendWords, seconds: RunningTime }
 
+// The id of each callback's set-up, by the callback's id. No joke is both.
+pub type SetUps = Map<Text, Text> where it.all((_, set_up) => not it.has(set_up))
+
 // The speech itself isn't saved, but worked out afresh, so that it can't be out of date.
 // `order` has the ids of jokes as the speaker arranged them, and is empty if they haven't.
 pub data Debut {
@@ -177,6 +180,7 @@ pub data Debut {
   farewell: Bookend? = none,
   kept: List<Text> = [],  // Jokes' ids, in the order in which they were marked.
   left_out: List<Text> = [],
+  set_ups: SetUps = Map(),
 }
 
 pub fn Debut.bookend_seconds(self) -> Int {
@@ -270,6 +274,14 @@ fn State.scores_are_for_wordings(self) -> Bool {
   }
 
   true
+}
+
+fn State.has_named_jokes(self, speaker_id: Str) -> Bool {
+  debut = opened(@debuts.get(speaker_id)) else return true
+  own = Set.of(@jokes.all_with_key(it => it.speaker, speaker_id).keys())
+  (debut.kept + debut.left_out + debut.set_ups.keys() + debut.set_ups.values()).all(
+    id => own.has(id)
+  )
 }
 
 fn wording_heard(row: Private<Score>) -> Int {
@@ -471,6 +483,16 @@ pub State is saved_state.Stored {
     })
 
     checks.guard_rule("a greeting and a farewell fit their slot", bookends_fit)
+
+    debuts_name_own_jokes = debuts.all_changes(
+      before.debuts,
+      (id, _, _) => after.has_named_jokes(id),
+    )
+      and jokes.all_changes(
+        before.jokes,
+        (_, was, now) => now is not none or after.has_named_jokes(was?.owner else ""),
+      )
+    checks.guard_rule("marks and set-ups are for their speaker's own jokes", debuts_name_own_jokes)
 
     // `rules` keeps this true from then on, so the whole table is only read at a start.
     wordings_exist = before.scores.size() > 0 or after.scores_are_for_wordings()

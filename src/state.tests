@@ -252,6 +252,10 @@ test "only its speaker or a coach can change a debut" {
   expect is_allowed(user_id, role, db => db.debuts.put("ann", debut)) == (user_id != "bo")
 }
 
+fn callback(id: Text, set_up: Text) -> SetUps {
+  SetUps.of(Map.of([id], it => (it, set_up))) else never
+}
+
 test "a coach can set the time for laughter, but can't change the rest of a debut" {
   hello = Bookend { words: "Alaaf!", seconds: 20 }
   saved = Debut { greeting: hello }
@@ -262,6 +266,7 @@ test "a coach can set the time for laughter, but can't change the rest of a debu
     (Debut { ..saved, order: ["dom"] }, false),
     (Debut { ..saved, kept: ["dom"] }, false),
     (Debut { ..saved, left_out: ["dom"] }, false),
+    (Debut { ..saved, set_ups: callback("dom", "tram") }, false),
   )
   var db = school()
   db.debuts.put("ann", Private("ann", saved))
@@ -275,6 +280,26 @@ test "a greeting and a farewell can't be longer than their slot" {
   (slot, hello) = (each(39, 40), Bookend { words: "Alaaf!", seconds: 20 })
   debut = Private("ann", Debut { slot, greeting: hello, farewell: hello })
   expect is_allowed("ann", speaker, db => db.debuts.put("ann", debut)) == (slot == 40)
+}
+
+test "no mark or set-up is for someone else's joke, or outlives its own" {
+  debut = each(
+    Debut { kept: ["dom"] },
+    Debut { left_out: ["dom"] },
+    Debut { set_ups: callback("dom", "tram") },
+    Debut { set_ups: callback("tram", "dom") },
+  )
+  expect is_allowed("ann", speaker, db => db.debuts.put("ann", Private("ann", debut)))
+  expect not is_allowed("bo", speaker, db => db.debuts.put("bo", Private("bo", debut)))
+  var db = school()
+  db.debuts.put("ann", Private("ann", debut))
+  expect not is_allowed_in(db, "ann", speaker, it => it.jokes.remove("dom"))
+}
+
+test "no joke can be saved as both a callback and a set-up" {
+  set_up = each("tram", "dom", "zoch")
+  set_ups = Map.of([("tram", "rhine"), ("dom", set_up)], ((id, its)) => (Text(id), Text(its)))
+  expect (SetUps.of(set_ups) is not none) == (set_up == "zoch")
 }
 
 test "a debut can't be filed under someone else, who could then read it" {

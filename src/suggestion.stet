@@ -1,69 +1,134 @@
 // Assembles a speech from a speaker's jokes.
+import ../share/callbacks
 import ../share/laughter { Halves, pause }
 import ./jokes { ListedJoke }
-import ./knapsack { Candidate }
-import ./speech_rules { has_no_repeats, is_best }
+import ./knapsack { Candidate, Seconds }
+import ./speech_rules { has_no_repeats, has_set_up, has_set_ups_earlier, is_best }
 import ./state { Debut }
 
 // Why a joke isn't in a speech. One that's `outdone` would fit, but others give more laughter.
-pub type Absence = left_out | unproven | no_room | no_laughs | outdone
+pub type Absence =
+  | left_out
+  | unproven
+  | set_up_left_out
+  | set_up_unproven
+  | no_room
+  | no_laughs
+  | outdone
 
 // The kept jokes, and those that give the most laughter in the time that remains.
 pub fn pick(jokes: [ListedJoke], debut: Debut) -> List<ListedJoke> {
   proved require has_no_repeats(jokes)
   claim is_best(jokes, debut, result)
-  claim every joke in result { worth(joke) > 0 or debut.kept.has(joke.id) }
+  claim every joke in result {
+    worth(joke) > 0
+      or debut.kept.has(joke.id)
+      or result.any(other => debut.set_ups.get(other.id) == joke.id)
+  }
 
   taken = take_kept(jokes, debut)
-  open = jokes.filter(joke => obstacle(debut, joke) is none and not taken.has(joke))
-  candidates = open.map(joke => Candidate { seconds: seconds(debut, joke), laughter: worth(joke) })
-  choice = knapsack.best_choice(candidates, time_left(debut, taken))
-  taken + choice.map(position => copy open[position])
+  open = jokes.filter(joke => obstacle(jokes, debut, joke) is none and not taken.has(joke))
+  taken + fill(grouped(open, debut), debut, time_left(debut, taken))
 }
 
 pub fn take_kept(jokes: [ListedJoke], debut: Debut) -> List<ListedJoke> {
   var taken = List<ListedJoke>()
   for id in debut.kept {
     joke = jokes.first_where(it => it.id == id) else continue
-    if obstacle(debut, joke) is none
-        and not taken.has(joke)
-        and seconds(debut, joke) <= time_left(debut, taken) {
-      taken.push(joke)
-    }
+    if obstacle(jokes, debut, joke) is not none { continue }
+    more = still_needed(jokes, debut, taken, id)
+    if total_seconds(debut, more) <= time_left(debut, taken) { taken.extend(more) }
   }
 
   taken
 }
 
+// A joke and its set-up, apart from any that's taken already.
+fn still_needed(
+  jokes: [ListedJoke],
+  debut: Debut,
+  taken: [ListedJoke],
+  id: Str,
+) -> List<ListedJoke> {
+  set_up = debut.set_ups.get(id)
+  jokes.filter(joke => (joke.id == id or set_up == joke.id) and not taken.has(joke))
+}
+
+// Puts each set-up just after its callbacks, as the knapsack needs.
+fn grouped(jokes: [ListedJoke], debut: Debut) -> List<ListedJoke> {
+  jokes.sorted_by(joke => (debut.set_ups.get(joke.id) else joke.id, not debut.set_ups.has(joke.id)))
+}
+
+fn fill(open: [ListedJoke], debut: Debut, time: Seconds) -> List<ListedJoke> {
+  candidates = open.map(joke => candidate(open, debut, joke))
+  knapsack.best_choice(candidates, time).map(position => copy open[position])
+}
+
+// If a callback's set-up isn't among the open jokes, it has been taken already.
+fn candidate(open: [ListedJoke], debut: Debut, joke: ListedJoke) -> Candidate {
+  Candidate {
+    seconds: seconds(debut, joke),
+    laughter: worth(joke),
+    set_up: find_set_up(open, debut, joke),
+  }
+}
+
+fn find_set_up(jokes: [ListedJoke], debut: Debut, joke: ListedJoke) -> Int? {
+  id = try debut.set_ups.get(joke.id)
+  jokes.find_where(other => other.id == id)
+}
+
 // `taken` is what `take_kept` gave.
-pub fn why_missing(debut: Debut, taken: [ListedJoke], joke: ListedJoke) -> Absence {
-  if obstacle(debut, joke) is some(reason) { return reason }
-  if seconds(debut, joke) > time_left(debut, taken) { return :no_room }
+pub fn why_missing(
+  jokes: [ListedJoke],
+  debut: Debut,
+  taken: [ListedJoke],
+  joke: ListedJoke,
+) -> Absence {
+  if obstacle(jokes, debut, joke) is some(reason) { return reason }
+  more = still_needed(jokes, debut, taken, joke.id)
+  if total_seconds(debut, more) > time_left(debut, taken) { return :no_room }
   if worth(joke) == 0 { :no_laughs } else { :outdone }
 }
 
 // What keeps a joke out of a speech of any length.
-fn obstacle(debut: Debut, joke: ListedJoke) -> Absence? {
+fn obstacle(jokes: [ListedJoke], debut: Debut, joke: ListedJoke) -> Absence? {
   if debut.left_out.has(joke.id) { return :left_out }
   if joke.verdict.standing is not :proven { return :unproven }
+  id = try debut.set_ups.get(joke.id)
+  if debut.left_out.has(id) { return :set_up_left_out }
+  if not jokes.any(it => it.id == id and it.verdict.standing is :proven) { return :set_up_unproven }
   none
 }
 
 pub fn time_left(debut: Debut, told: [ListedJoke]) -> Int {
-  debut.slot - debut.bookend_seconds() - told.sum(joke => seconds(debut, joke))
+  debut.slot - debut.bookend_seconds() - total_seconds(debut, told)
 }
+
+fn total_seconds(debut: Debut, told: [ListedJoke]) -> Int { told.sum(joke => seconds(debut, joke)) }
 
 pub fn worth(joke: ListedJoke) -> Halves { joke.verdict.median else 0 }
 
 // How long a joke takes, with its pause.
-pub fn seconds(debut: Debut, joke: ListedJoke) -> Int {
+fn seconds(debut: Debut, joke: ListedJoke) -> Int {
   joke.seconds + pause(joke.verdict.median, debut.seconds_per_point)
+}
+
+// The running order. A callback that would come too early moves to just after its set-up.
+pub fn arrange(picked: [ListedJoke], debut: Debut) -> List<ListedJoke> {
+  proved require every joke in picked { has_set_up(debut, joke, picked) }
+  claim is_permutation(result, picked)
+  claim has_set_ups_earlier(debut, result)
+
+  wanted = in_order(picked, debut.order)
+  ids = wanted.map(joke => copy joke.id)
+  wanted.sorted_by(joke => callbacks.place(ids, joke.id, debut.set_ups.get(joke.id)))
 }
 
 // Puts the jokes in the speaker's own order, followed by any that they haven't placed. With no such
 // order, the second best joke opens, to win the room, and the rest build up to the best. Of two
 // that are as good, the newer comes first, however they were picked.
-pub fn arrange(picked: [ListedJoke], own_order: [Text]) -> List<ListedJoke> {
+fn in_order(picked: [ListedJoke], own_order: [Text]) -> List<ListedJoke> {
   claim is_permutation(result, picked)
 
   rising = picked.sorted_by(joke => joke.id[..]).reversed().sorted_by(worth)

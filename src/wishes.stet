@@ -7,7 +7,8 @@ import ./state { Debut, State }
 
 pub type Marking = keep_in | leave_out
 
-pub data Wishes { mark: Marking? = none }
+// A joke is a callback if it has a `set_up`, which is another joke's id.
+pub data Wishes { mark: Marking? = none, set_up: Text? = none }
 
 pub fn Wishes.new(debut: Debut, id: Str) -> Wishes {
   mark: Marking? = if debut.left_out.has(id) {
@@ -18,7 +19,7 @@ pub fn Wishes.new(debut: Debut, id: Str) -> Wishes {
     none
   }
 
-  Wishes { mark }
+  Wishes { mark, set_up: debut.set_ups.get(id) }
 }
 
 export mutation set(user: User, edit db: State, id: Text, typed: Edit<Wishes>) -> Wishes {
@@ -28,20 +29,47 @@ export mutation set(user: User, edit db: State, id: Text, typed: Edit<Wishes>) -
   _ = access.own_joke(db, user, id)
   var debut = access.debut(db, user, user.id)
   wishes = typed.over(Wishes(debut, id))
+  if wishes.set_up is some(set_up) { check_set_up(db, user, debut, id, set_up) }
   apply(edit debut, id, wishes)
   db.debuts.put(user.id, Private(user.id, debut))
   wishes
 }
 
-// For one of the user's jokes that's being deleted.
+fn check_set_up(db: State, user: User, debut: Debut, id: Str, set_up_id: Str) {
+  set_up = access.own_joke(db, user, set_up_id)
+  if set_up_id == id { fail calls.invalid("A joke can't be its own set-up.") }
+  if debut.set_ups.has(set_up_id) {
+    fail calls.invalid("“{set_up.title}” is a callback, so it can't also be a set-up.")
+  }
+
+  if callback_to(db, user, debut, id) is some(title) {
+    fail calls.invalid("This joke is the set-up for “{title}”, so it can't also be a callback.")
+  }
+}
+
+// The title of one of a joke's callbacks.
+fn callback_to(db: State, user: User, debut: Debut, id: Str) -> Text? {
+  callback = try debut.set_ups.keys().first_where(it => debut.set_ups[it] == id)
+  access.own_joke(db, user, callback).title
+}
+
+// For one of the user's jokes that's being deleted. Fails if it still has callbacks.
 pub fn forget(edit db: State, user: User, id: Str) {
   if not db.debuts.has(user.id) { return }
   var debut = access.debut(db, user, user.id)
+  if callback_to(db, user, debut, id) is some(title) {
+    fail calls.invalid("This joke is the set-up for “{title}”. Change or delete that first.")
+  }
+
   apply(edit debut, id, Wishes {})
   db.debuts.put(user.id, Private(user.id, debut))
 }
 
 fn apply(edit debut: Debut, id: Str, wishes: Wishes) {
+  var set_ups: Map<Text, Text> = copy debut.set_ups
+  if wishes.set_up is some(set_up) { set_ups[id] = set_up } else { _ = set_ups.swap_remove(id) }
+  debut.set_ups = set_ups
+
   // A joke that stays kept in doesn't lose its turn.
   if wishes.mark == Wishes(debut, id).mark { return }
   debut.kept.retain(other => other != id)

@@ -1,4 +1,5 @@
 import calls { Seen }
+import tasks
 import test_tabs { BrowserTab, css }
 import server/scenarios
 import ./jokes { details_of, id_of, reword, write_joke }
@@ -16,6 +17,12 @@ fn Class.wishes(self, title: Str) -> Wishes {
 fn Class.mark(self, title: Str, mark: Marking?) {
   saved = @wishes(title)
   _ = @ann.send(Server.wishes.set(@ids[title], Edit.of(saved, Wishes { ..saved, mark })))
+}
+
+fn Class.name_set_up(self, title: Str, set_up: Str?) {
+  saved = @wishes(title)
+  typed = Edit.of(saved, Wishes { ..saved, set_up: set_up.map(it => copy @ids[it]) })
+  _ = @ann.send(Server.wishes.set(@ids[title], typed))
 }
 
 fn Class.delete(self, title: Str) {
@@ -97,5 +104,54 @@ test "weak and promising jokes can be marked too, and stay on their lists" with 
         == ["Alt", "Kept in", "Alt isn't proven."]
       expect screen.texts(css("#promising :is(a, .badge, .why)")) == ["Köbes", "Left out"]
     }
+  })
+}
+
+// ## Callbacks
+
+test "no joke is both a callback and a set-up, and a set-up outlives its callbacks" {
+  play(() => {
+    class = Class()
+    class.name_set_up("Kamelle", "Zoch")
+    for (title, set_up, message) in [
+      ("Dom", "Kamelle", "“Kamelle” is a callback, so it can't also be a set-up."),
+      ("Zoch", "Tram", "This joke is the set-up for “Kamelle”, so it can't also be a callback."),
+      ("Rhine", "Rhine", "A joke can't be its own set-up."),
+    ] {
+      expect class.name_set_up(title, set_up) fails e and e.message == message
+    }
+
+    expect class.delete("Zoch") fails e
+      and e.message == "This joke is the set-up for “Kamelle”. Change or delete that first."
+    class.delete("Kamelle")
+    class.delete("Zoch")
+    expect speech_of(class.ann).notes.is_empty()
+  })
+}
+
+test "a set-up can be shared, changed and undone" {
+  play(() => {
+    class = Class()
+    for title in ["Tram", "Kamelle"] { class.name_set_up(title, "Zoch") }
+    expect class.told() == ["Zoch", "Kamelle", "Dom", "Tram"]
+    class.name_set_up("Kamelle", "Dom")
+    class.name_set_up("Tram", none)
+    expect class.told() == ["Rhine", "Dom", "Kamelle", "Tram"]
+  })
+}
+
+test "if a joke is named as a set-up while it's deleted or made a callback, only one of those is saved" {
+  (is_deleting, naming_turn) = (each(true, false), each(0, 1))
+  play(() => {
+    Class { ann, ids, .. } = Class()
+    naming = Server.wishes.set(ids["Kamelle"], Edit.of(Wishes {}, Wishes { set_up: ids["Zoch"] }))
+    chaining = Server.wishes.set(ids["Zoch"], Edit.of(Wishes {}, Wishes { set_up: ids["Tram"] }))
+    deleting = Server.jokes.delete(ids["Zoch"], Seen.of(details_of(ann, ids["Zoch"])))
+    statuses = tasks.map_index(2, i => {
+      if i == naming_turn { return ann.post_call(naming).status() }
+      if is_deleting { ann.post_call(deleting).status() } else { ann.post_call(chaining).status() }
+    })
+
+    expect statuses.count(status => status == 200) == 1 and statuses.all(status => status < 500)
   })
 }

@@ -16,6 +16,8 @@ fn explain(title: Str, absence: Absence) -> Text {
   match absence {
     :left_out => "{title} is left out."
     :unproven => "{title} isn't proven."
+    :set_up_left_out => "{title}'s set-up is left out."
+    :set_up_unproven => "{title}'s set-up isn't proven."
     :no_room => "{title} doesn't fit."
     :no_laughs => "{title} has a median of 0."
     :outdone => "Other jokes make better use of the time than {title}."
