@@ -40,3 +40,6 @@ dialog.roomy { width: 36rem }
 .sign-in-again > .row { order: -1 }
 .sign-in-again::backdrop { background: var(--background) }
 fieldset[name=code] { display: contents }
+
+/* On a phone, a speech's rows need the room for their marks. */
+@media (max-width: 30rem) { :is(#order, .shortlist) .track { display: none } }

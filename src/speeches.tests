@@ -323,6 +323,8 @@ test "a speaker with no jokes writes, changes and removes a farewell, within a j
     type_bookend(tab, :farewell, "Tschö!", "5")
     tab.click("Change the farewell")
     tab.type("Wording", "Alaaf!")
+    tab.press("escape")
+    tab.click("Keep writing")
     tab.click("Save farewell")
     expect tab.texts(css(".farewell small")) == ["0:00 to 0:05", "Alaaf!"]
     tab.click("Change the farewell")

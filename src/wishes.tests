@@ -1,10 +1,11 @@
 import calls { Seen }
 import tasks
 import test_tabs { BrowserTab, css }
-import server/scenarios
-import ./jokes { details_of, id_of, reword, write_joke }
+import server/scenarios { wait }
+import ./jokes { details_of, id_of, reword, write_joke, write_words }
 import ./main { play }
 import ./scores { hear }
+import ./state { Slot }
 import ./tryouts { plan_tryout }
 import ./speeches { Class, change_slot, figures_on, order_on, speech_of, type_slot }
 
@@ -153,5 +154,96 @@ test "if a joke is named as a set-up while it's deleted or made a callback, only
     })
 
     expect statuses.count(status => status == 200) == 1 and statuses.all(status => status < 500)
+  })
+}
+
+fn choose_set_up(tab: BrowserTab, title: Str, set_up: Str) {
+  tab.click("Mark {title}")
+  tab.type("Set-up", set_up)
+  tab.press("tab")
+  tab.click("Save")
+}
+
+test "a callback brings its set-up, and stays after it when that's dragged" with test_tabs {
+  set_time_limit(2m)
+  play(() => {
+    tab = Class().ann.open_tab("/")
+    choose_set_up(tab, "Kamelle", "Zoch")
+    expect order_on(tab) == ["Zoch", "Kamelle", "Dom", "Tram"]
+    expect figures_on(tab) == ["5:00", "4:50", "0:10", "13.5"]
+    expect tab.texts(css("#order .badge")) == ["Set-up", "Callback to Zoch"]
+
+    // That's so even before the move has been saved.
+    tab.set_network(:late_request(5s))
+    tab.click(css("#order li:first-child button:first-child"))
+    for key in ["down", "down", "down", "enter"] { tab.press(key) }
+    expect order_on(tab) == ["Dom", "Tram", "Zoch", "Kamelle"]
+    tab.set_network(:ok)
+    wait(15s)
+    tab.reload()
+    expect order_on(tab) == ["Dom", "Tram", "Zoch", "Kamelle"]
+
+    choose_mark(tab, "Kamelle", "Keep in")
+    type_slot(tab, "1", "10")
+    expect order_on(tab) == ["Zoch", "Kamelle"]
+    type_slot(tab, "1", "9")
+    expect order_on(tab).is_empty() and tab.texts(css(".why")) == ["Kamelle doesn't fit."]
+    choose_set_up(tab, "Kamelle", "")
+    expect order_on(tab) == ["Kamelle"] and tab.texts(css(".badge")) == ["Kept in"]
+  })
+}
+
+test "the screen says why a proven callback is missing" with test_tabs {
+  set_time_limit(2m)
+  play(() => {
+    class = Class()
+    class.name_set_up("Kamelle", "Zoch")
+    tab = class.ann.open_tab("/")
+    choose_mark(tab, "Zoch", "Leave out")
+    expect order_on(tab) == ["Dom", "Rhine", "Tram"]
+    expect figures_on(tab) == ["5:00", "4:50", "0:10", "12"]
+    expect tab.texts(css(".why")) == ["Kamelle's set-up is left out."]
+
+    choose_mark(tab, "Zoch", "No mark")
+    reword(class.ann, class.ids["Zoch"], "It's long.")
+    wait(15s)
+    expect order_on(tab) == ["Dom", "Rhine", "Tram"]
+    expect tab.texts(css(".why")) == ["Kamelle's set-up isn't proven."]
+
+    choose_set_up(tab, "Dom", "Kamelle")
+    expect tab.is_visible("“Kamelle” is a callback, so it can't also be a set-up.")
+  })
+}
+
+test "it says why a callback whose set-up could be told is missing too" with test_tabs {
+  (callback, slot, why) = each(
+    ("Zoch", 600, "Zoch has a median of 0."),
+    ("Dom", 190, "Other jokes make better use of the time than Dom."),
+    ("Dom", 189, "Dom doesn't fit."),
+  )
+  play(() => {
+    class = Class()
+    class.name_set_up(callback, "Rhine")
+    change_slot(class.ann, Slot.of(slot) else never)
+    expect class.ann.open_tab("/").texts(css(".why")) == [why]
+    class.mark(callback, :leave_out)
+    expect class.ann.open_tab("/").texts(css(".why")) == ["{callback} is left out."]
+  })
+}
+
+test "on a phone, a speaker taps the set-up that she means, though another has its title"
+    with test_tabs {
+  set_time_limit(2m)
+  play(() => {
+    class = Class()
+    _ = write_words(class.ann, "Zoch", "It's long.")
+    second = write_words(class.ann, "Zoch", "It's\nloud.")
+    tab = class.ann.open_tab("/")
+    tab.resize(360, 740)
+    tab.click("Mark Kamelle")
+    tab.click("Set-up")
+    tab.click(css("[role=option]", text: "Zoch (It's loud.…)"))
+    tab.click("Save")
+    expect class.wishes("Kamelle").set_up == second
   })
 }

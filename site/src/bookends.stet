@@ -48,7 +48,19 @@ view BookendDialog(end: End, saved: Passage?, on.close) {
     }
   }
 
-  <dialog.AlertDialog aria-label={heading(end)} class="roomy" on.close={on.close()}>
+  // Escape is easily pressed by mistake.
+  fn ask_and_close() {
+    is_sure = @draft.words.text() == (saved?.words else "")
+      or await dialog.confirm(
+        "Discard what you've typed?",
+        accept: "Discard it",
+        decline: "Keep writing",
+        is_destructive: true,
+      )
+    if is_sure { await on.close() }
+  }
+
+  <dialog.AlertDialog aria-label={heading(end)} class="roomy" on.close={await ask_and_close()}>
     <form
       edits={edit @draft}
       key={end}

@@ -8,6 +8,8 @@ pub view JokeNote(title: Str, note: Note?) {
   <span class="badges">
     if shown.wishes.mark == :keep_in { <span class="badge success">"Kept in"</span> }
     if shown.wishes.mark == :leave_out { <span class="badge danger">"Left out"</span> }
+    if shown.is_set_up { <span class="badge">"Set-up"</span> }
+    if shown.set_up_title is some(set_up) { <span class="badge">"Callback to {set_up}"</span> }
   </span>
   if shown.absence is some(absence) { <small class="why">{explain(title, absence)}</small> }
 }

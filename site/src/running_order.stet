@@ -1,5 +1,6 @@
 // The jokes of a speech, in the order in which they're told.
 import extra/sortable { Sortable }
+import ../../share/callbacks
 import ../../src/speeches { Speech }
 import ./bookends { BookendRow }
 import ./cues { Cue, cues }
@@ -13,7 +14,9 @@ pub view RunningOrder(speech: Speech, on.mark: Text) {
     <hgroup>
       <h2>"Running order"</h2>
       if speech.speaker.is_me and not speech.running_order.is_empty() {
-        <p>"Drag the jokes to suit your story."</p>
+        <p>
+          "Drag the jokes to suit your story. " "Mark one to keep it in, leave it out or make it a callback."
+        </p>
       }
     </hgroup>
     if speech.speaker.is_me and speech.has_own_order {
@@ -56,7 +59,13 @@ view OwnOrder(speech: Speech, on.mark: Text) {
   // A move shows at once, and goes back if it can't be saved.
   live unsaved = Server.speeches.set_order.pending.last()?.args.order else []
   live dragged = speech.running_order.sorted_by(joke => @unsaved.find(joke.id) else @unsaved.size)
-  live shown = cues(speech, @dragged)
+  live ids = @dragged.map(joke => copy joke.id)
+  live shown = cues(
+    speech,
+    @dragged.sorted_by(
+      joke => callbacks.place(@ids, joke.id, speech.notes.get(joke.id)?.wishes.set_up)
+    ),
+  )
 
   fn move_joke(move: sortable.Move<Text>) {
     var order = @shown.map(cue => copy cue.joke.id)

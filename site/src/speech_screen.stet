@@ -87,7 +87,7 @@ view InTheWings(speech: Speech, on.mark: Text) {
 }
 
 view Shortlist(jokes: List<ListedJoke>, speech: Speech, on.mark: Text, ...ul) {
-  <ul class="list" ...>
+  <ul class="list shortlist" ...>
     for joke in jokes {
       <li>
         <div>

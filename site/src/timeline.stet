@@ -18,6 +18,7 @@ pub view Timeline(speech: Speech) {
         <div
           class="bar"
           class.even={cue.number % 2 == 0}
+          class.silent={cue.joke.verdict.median == 0}
           title={cue.joke.title}
           style.width="{width(cue.joke.seconds)}%"
           style.height="{10 * (cue.joke.verdict.median else 0)}%"
