@@ -11,7 +11,7 @@ import ./main { play }
 import ./people { invited }
 import ./reset
 import ./scores { Mark, hear, three_past_tryouts }
-import ./speeches { Length }
+import ./speeches { Length, Passage, write_bookend }
 import ./state { Room, Title }
 import ./tryouts { evening, plan_tryout }
 import ./wishes { Wishes }
@@ -78,7 +78,14 @@ fn prepare_debut(
   joke = write_joke(speaker, title, 30 + score)
   for room in rooms { hear(coach, room, joke, score) }
   _ = coach.send(Server.scores.set_remark(rooms[0], joke, Edit.of("", "More {title}!")))
-  slot = Edit.of(Length { minutes: 5, seconds: 0 }, Length { minutes: 6, seconds: score })
+  greeting = Passage { words: "Hello from {title}!", seconds: 10 + score }
+  _ = speaker.send(Server.speeches.set_bookend(:greeting, Edit.of(none, greeting)))
+  wishes = if score > 3 { Wishes { mark: :keep_in } } else { Wishes { mark: :leave_out } }
+  _ = speaker.send(Server.wishes.set(joke, Edit.of(Wishes {}, wishes)))
+  slot = Edit.of(
+    Length { minutes: 5, seconds: 0 },
+    Length { minutes: 6, seconds: score, seconds_per_point: score },
+  )
   speaker.post_call(Server.speeches.set_slot(id_of(speaker), slot))
 }
 
@@ -108,7 +115,7 @@ test "another speaker can't tell whether a speaker has any material at all" with
 }
 
 // Gives a speaker some of each kind of material: jokes in every standing, an earlier wording,
-// entries, scores, a remark, a slot and an order.
+// entries, scores, a remark, a slot, an order, a greeting, a farewell, a mark and a set-up.
 fn fill_notebook(speaker: TestClient, coach: TestClient, rooms: [Text], tonight: Str) -> Reply {
   (dom, rhine, alt) =
     (write_joke(speaker, "Dom"), write_joke(speaker, "Rhine"), write_joke(speaker, "Alt"))
@@ -119,6 +126,8 @@ fn fill_notebook(speaker: TestClient, coach: TestClient, rooms: [Text], tonight:
   reword(speaker, alt, "It's from Düsseldorf.")
   speaker.send(Server.lineups.enter(tonight, alt))
   speaker.send(Server.speeches.set_order([dom]))
+  write_bookend(speaker, :farewell, 15)
+  _ = speaker.send(Server.wishes.set(dom, Edit.of(Wishes {}, Wishes { set_up: rhine })))
   speaker.post_call(Server.history.of_joke(dom))
 }
 

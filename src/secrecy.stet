@@ -13,9 +13,10 @@ import ./jokes { Details, ListedJoke }
 import ./lineups
 import ./on_record { is_notebook, present_scores }
 import ./roles { Role }
-import ./speeches { Length }
+import ./speeches { End, Length, Passage }
 import ./state { State }
 import ./tryouts
+import ./wishes { Wishes }
 
 // The user is a speaker, and the two have the same people, the same tryouts and the same rows of
 // the user's own. Anyone else's may differ, or be missing from one.
@@ -96,6 +97,7 @@ pub type JokeCall =
   | delete(Seen<Details>)
   | enter(tryout_id: Text)
   | withdraw(tryout_id: Text)
+  | wish(Edit<Wishes>)
 
 fn make_call(edit db: State, edit tx: Tx, user: User, now: Now, id: Text, call: JokeCall) {
   match call {
@@ -104,6 +106,7 @@ fn make_call(edit db: State, edit tx: Tx, user: User, now: Now, id: Text, call: 
     :delete(seen) => jokes.delete(user, edit db, id, seen)
     :enter(tryout_id) => lineups.enter(user, edit db, edit tx, tryout_id, id)
     :withdraw(tryout_id) => lineups.withdraw(user, edit db, now, tryout_id, id)
+    :wish(typed) => _ = wishes.set(user, edit db, id, typed)
   }
 }
 
@@ -137,6 +140,37 @@ pub fn set_slot(
   spec is_hidden = look_alike(a, b, user)
   first = outcome(() => speeches.set_slot(user, edit a, id, typed))
   second = outcome(() => speeches.set_slot(user, edit b, id, typed))
+  proof_only(if is_hidden { identical(first, second) })
+}
+
+pub fn set_bookend(
+  edit a: State,
+  edit b: State,
+  user: User,
+  end: End,
+  typed: Edit<Passage?>,
+) -> ProofOnly<Bool> fails nothing {
+  claim result
+
+  spec is_hidden = look_alike(a, b, user)
+  first = outcome(() => speeches.set_bookend(user, edit a, end, typed))
+  second = outcome(() => speeches.set_bookend(user, edit b, end, typed))
+  proof_only(if is_hidden { identical(first, second) })
+}
+
+// So naming someone else's joke as a set-up is just like naming one that doesn't exist.
+pub fn set_wishes(
+  edit a: State,
+  edit b: State,
+  user: User,
+  id: Text,
+  typed: Edit<Wishes>,
+) -> ProofOnly<Bool> fails nothing {
+  claim result
+
+  spec is_hidden = look_alike(a, b, user)
+  first = outcome(() => wishes.set(user, edit a, id, typed))
+  second = outcome(() => wishes.set(user, edit b, id, typed))
   proof_only(if is_hidden { identical(first, second) })
 }
 

@@ -2,12 +2,15 @@ import calls { Seen }
 import tasks
 import test_tabs { BrowserTab, css }
 import server/scenarios { wait }
+import ./account { joined }
 import ./jokes { details_of, id_of, reword, write_joke, write_words }
 import ./main { play }
 import ./scores { hear }
 import ./state { Slot }
 import ./tryouts { plan_tryout }
-import ./speeches { Class, change_slot, figures_on, order_on, speech_of, type_slot }
+import ./speeches {
+  Class, End, change_slot, figures_on, order_on, speech_of, type_slot, write_bookend,
+}
 
 with scenarios
 
@@ -245,5 +248,49 @@ test "on a phone, a speaker taps the set-up that she means, though another has i
     tab.click(css("[role=option]", text: "Zoch (It's loud.…)"))
     tab.click("Save")
     expect class.wishes("Kamelle").set_up == second
+  })
+}
+
+// ## Whose they are
+
+test "a coach sees a speaker's greeting, farewell, marks and set-ups, and can change none"
+    with test_tabs {
+  play(() => {
+    class = Class()
+    Class { ann, coach, ids } = class
+    for end in End.all { write_bookend(ann, end, 5) }
+    class.name_set_up("Kamelle", "Zoch")
+    class.mark("Dom", :leave_out)
+    before = speech_of(ann)
+
+    tab = coach.open_tab("/speakers/{id_of(ann)}")
+    expect tab.texts(css(".bookend .excerpt")) == ["My greeting.", "My farewell."]
+    expect tab.texts(css(".badge")) == ["Set-up", "Callback to Zoch", "Left out"]
+    expect tab.texts(css("main button")) == ["Change slot"]
+
+    for title in ["Kamelle", "Dom"] {
+      clearing = Server.wishes.set(ids[title], Edit.of(class.wishes(title), Wishes {}))
+      expect coach.send(clearing) fails e and e.kind is :forbidden
+    }
+
+    borrowing = Edit.of(Wishes {}, Wishes { set_up: ids["Tram"] })
+    expect coach.send(Server.wishes.set(write_joke(coach, "FC"), borrowing)) fails e
+      and e.kind is :forbidden
+    write_bookend(coach, :greeting, 60)
+    expect speech_of(ann) == before
+  })
+}
+
+test "to another speaker, her jokes are just like those that don't exist" {
+  play(() => {
+    Class { ids, .. } = Class()
+    bo = joined("bo")
+    fc = write_joke(bo, "FC")
+    replies = [copy ids["Tram"], "no-such-joke"].flat_map(id => [
+      bo.post_call(Server.wishes.set(id, Edit.of(Wishes {}, Wishes { mark: :leave_out }))),
+      bo.post_call(Server.wishes.set(fc, Edit.of(Wishes {}, Wishes { set_up: id }))),
+    ])
+
+    expect replies.all(reply => reply.status() == 404 and reply.body == replies[0].body)
   })
 }
