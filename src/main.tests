@@ -1,15 +1,17 @@
 // Scenes run the real main on a simulated network, disk and clock.
 import calls { Edit, Seen }
 import server/scenarios { TestClient, kill, start, wait }
-import ../share/laughter { Laughter }
+import ../share/laughter { Laughter, SecondsPerPoint }
 import ./account { joined, signed_in }
 import ./jokes { Details, details_of, id_of, own_jokes, reword }
 import ./lineups
 import ./people
 import ./scores { mark_on_sheet }
-import ./speeches { Length, Speech }
+import ./speeches { End, Length, Speech, write_bookend }
 import ./state { RunningTime, Slot, Words }
+import ./suggestion { PlainJoke, PlainSpeaker }
 import ./tryouts { plan_tryout }
+import ./wishes { Marking, Wishes }
 
 // Starts the server and runs a scene. Put any settings that the server needs here, as in "LIMIT=5".
 pub fn play(scene: fn()) {
@@ -38,7 +40,10 @@ type Step =
   | hold_tryout
   | score(joke: Pick, tryout: Pick, laughter: Laughter?)
   | tour(Pick, [Laughter; 3])
-  | set_slot(Who, Slot)
+  | set_slot(Who, Slot, SecondsPerPoint)
+  | set_bookend(Who, End, RunningTime?)
+  | mark(Pick, Marking?)
+  | name_set_up(joke: Pick, set_up: Pick?)
   | reverse_order(Who)
   | disable_briefly(Who)
   | crash
@@ -56,6 +61,8 @@ data ModelJoke {
   heard: Map<Text, Text> = Map(),
   entered: Set<Text> = Set(),
   scores: Map<Text, Int> = Map(),
+  mark: Marking? = none,
+  set_up: Text? = none,
 }
 
 fn ModelJoke.present_scores(self) -> List<Int> {
@@ -76,6 +83,9 @@ data School {
   jokes: List<ModelJoke> = [],
   tryouts: List<Text> = [],
   slots: [Int; 2] = [300, 300],
+  seconds_per_point: [Int; 2] = [0, 0],
+  bookends: List<[Int; 2]> = [[0, 0], [0, 0]],  // The seconds of each speaker's two.
+  kept: List<Text> = [],
   orders: List<List<Text>> = [[], []],
   wordings: Int = 0,
 }
@@ -88,7 +98,22 @@ test "the server agrees with a plain model of the school" (steps: Steps) with sc
 test "it still agrees after six weeks of tryouts, and a change of the clocks" with scenarios {
   set_time_limit(5m)
   tours = List.filled_by(12, i => Step.tour(i % 3, [i % 6, 5, i % 4]))
-  compare_with_model(tours + [:reword(0), :tour(0, [5, 0, 2]), :set_slot(0, 289), :delete(1)])
+  compare_with_model(tours + [:reword(0), :tour(0, [5, 0, 2]), :set_slot(0, 289, 0), :delete(1)])
+}
+
+test "it still agrees about marks, set-ups and bookends, and their order, after a crash"
+    with scenarios {
+  set_time_limit(5m)
+  shaping: List<Step> = [
+    :set_bookend(0, :greeting, 11), :mark(1, :keep_in), :mark(0, :keep_in), :crash,
+  ]
+  refused: List<Step> = [:set_slot(0, 10, 1), :name_set_up(1, 0), :name_set_up(1, 2), :delete(1)]
+  compare_with_model(
+    shaping
+      + [:name_set_up(0, 1)]
+      + refused
+      + [:set_slot(0, 330, 4), :crash, :delete(0), :delete(0)]
+  )
 }
 
 fn compare_with_model(steps: [Step]) {
@@ -138,8 +163,14 @@ fn School.take_step(edit self, step: Step) {
       _ = @speakers[joke.who].send(Server.jokes.change(joke.id, retimed))
     }
     :delete(pick) => {
-      joke = @jokes.remove(@place(pick) else return)
-      @speakers[joke.who].send(Server.jokes.delete(joke.id, Seen.of(details_of(@coach, joke.id))))
+      joke = copy @jokes[@place(pick) else return]
+      deleting = Server.jokes.delete(joke.id, Seen.of(details_of(@coach, joke.id)))
+      if @jokes.any(other => other.set_up == joke.id) {
+        expect @speakers[joke.who].send(deleting) fails e and e.kind is :invalid
+      } else {
+        @speakers[joke.who].send(deleting)
+        @jokes.retain(other => other.id != joke.id)
+      }
     }
     :hold_tryout => @hold_tryout()
     :score(pick, tryout, laughter) => {
@@ -149,10 +180,18 @@ fn School.take_step(edit self, step: Step) {
       @hold_tryout()
       @score(@place(pick) else return, @tryouts.last() else never, laughter)
     }
-    :set_slot(who, slot) => {
-      typed = Edit.of(@speech(who).slot, Length { minutes: slot / 60, seconds: slot % 60 })
-      _ = @coach.send(Server.speeches.set_slot(id_of(@speakers[who]), typed))
-      @slots[who] = slot
+    :set_slot(who, slot, seconds_per_point) => @set_slot(who, slot, seconds_per_point)
+    :set_bookend(who, end, seconds) => @set_bookend(who, end, seconds)
+    :mark(pick, mark) => {
+      place = @place(pick) else return
+      @wish(place, ModelJoke { ..@jokes[place], mark })
+    }
+    :name_set_up(pick, other) => {
+      place = @place(pick) else return
+      @wish(place, ModelJoke {
+        ..@jokes[place],
+        set_up: other.map(it => copy @jokes[it % @jokes.size].id),
+      })
     }
     :reverse_order(who) => {
       @orders[who] = @speech(who).running_order.map(joke => joke.id).reversed()
@@ -183,6 +222,57 @@ fn School.write(edit self, who: Who, words: Text, seconds: RunningTime) {
   } else {
     id = @speakers[who].send(adding)
     @jokes.push(ModelJoke { id, who, seconds, first_words: words, words })
+  }
+}
+
+fn School.set_slot(edit self, who: Who, slot: Slot, seconds_per_point: SecondsPerPoint) {
+  length = Length { minutes: slot / 60, seconds: slot % 60, seconds_per_point }
+  setting = Server.speeches.set_slot(id_of(@speakers[who]), Edit.of(@speech(who).slot, length))
+  if slot < @bookends[who].sum() {
+    expect @coach.send(setting) fails e and e.kind is :invalid
+  } else {
+    _ = @coach.send(setting)
+    (@slots[who], @seconds_per_point[who]) = (slot, seconds_per_point)
+  }
+}
+
+fn School.set_bookend(edit self, who: Who, end: End, seconds: RunningTime?) {
+  var both = @bookends[who]
+  both[Int(end)] = seconds else 0
+  if both.sum() > @slots[who] {
+    expect write_bookend(@speakers[who], end, seconds) fails calls.CallError(e)
+      and e.kind is :invalid
+  } else {
+    write_bookend(@speakers[who], end, seconds)
+    @bookends[who] = both
+  }
+}
+
+// `wanted` is one of the jokes, with another mark or set-up.
+fn School.wish(edit self, place: Int, wanted: ModelJoke) {
+  was = copy @jokes[place]
+  typed = Edit.of(
+    Wishes { mark: was.mark, set_up: was.set_up },
+    Wishes { mark: wanted.mark, set_up: wanted.set_up },
+  )
+  setting = Server.wishes.set(was.id, typed)
+  if @jokes.first_where(other => wanted.set_up == other.id) is some(set_up) {
+    is_both = set_up.id == was.id
+      or set_up.set_up is not none
+      or @jokes.any(other => other.set_up == was.id)
+    if is_both or set_up.who != was.who {
+      expect @speakers[was.who].send(setting) fails e
+        and (e.kind is :not_found) == (set_up.who != was.who)
+      return
+    }
+  }
+
+  _ = @speakers[was.who].send(setting)
+  @jokes[place] = wanted
+  if wanted.mark != :keep_in {
+    @kept.retain(id => id != was.id)
+  } else if was.mark != :keep_in {
+    @kept.push(was.id)
   }
 }
 
@@ -244,20 +334,35 @@ fn School.compare(self, who: Who) {
     )
   ) == own.map(it => (it.id, it.words, it.seconds, Int(it.present_scores().size), it.median()))
 
-  // This tries every choice of the proven jokes.
-  var totals: List<(Int, Int)> = [(0, 0)]
-  for joke in own.filter(it => it.present_scores().size >= 3) {
-    totals += totals.map(((time, fun)) => (time + joke.seconds, fun + (joke.median() else never)))
+  model = PlainSpeaker {
+    jokes: own.map(it => PlainJoke {
+      id: it.id,
+      seconds: it.seconds,
+      halves: if it.present_scores().size >= 3 { it.median() } else { none },
+      set_up: it.set_up,
+      is_left_out: it.mark == :leave_out,
+    }),
+    kept: @kept,
+    seconds_per_point: @seconds_per_point[who],
+    time: @slots[who] - @bookends[who].sum(),
   }
 
-  best = totals.filter(((time, _)) => time <= @slots[who]).max_by(((time, fun)) => (fun, -time))
   speech = @speech(who)
-  expect best == (speech.seconds, speech.laughter)
+  told = speech.running_order.map(joke => joke.id)
+  model.check_speech(told)
+  expect model.totals(told) == (speech.seconds - @bookends[who].sum(), speech.laughter)
   expect speech.seconds + speech.spare_seconds == @slots[who]
 
-  told = speech.running_order.map(joke => joke.id)
-  placed = @orders[who].filter(id => told.has(id))
+  placed = model.with_callbacks_moved(@orders[who].filter(id => told.has(id)))
   expect told[..placed.size] == placed
+
+  for joke in own {
+    note = speech.notes.get(joke.id)
+    expect (note?.wishes else Wishes {}) == Wishes { mark: joke.mark, set_up: joke.set_up }
+    is_expected =
+      joke.mark == :keep_in or (joke.set_up is not none and joke.present_scores().size >= 3)
+    expect (note?.absence is not none) == (is_expected and not told.has(joke.id))
+  }
 
   promising = own.filter(it => it.present_scores().size < 3 and (it.median() else 0) >= 6)
   expect speech.promising.map(it => it.id).sorted() == promising.map(it => it.id).sorted()
