@@ -60,7 +60,7 @@ pub fn best_choice(jokes: [Candidate], slot: Seconds) -> List<Int> {
 }
 
 // The position of a joke's first callback, or its own if it has none.
-fn group_start(jokes: [Candidate], position: Int) -> Int {
+pub fn group_start(jokes: [Candidate], position: Int) -> Int {
   proved require 0 <= position < jokes.size
   claim 0 <= result <= position
 

@@ -38,13 +38,26 @@ pub spec fn has_set_ups_earlier(debut: Debut, told: [ListedJoke]) -> Bool {
 
 // The jokes that are taken for the sake of the first `count` that were marked "keep in".
 pub spec fn taken_first(notebook: [ListedJoke], debut: Debut, count: Int) -> [ListedJoke] {
+  claim every joke in result {
+    debut.kept.has(joke.id) or result.any(other => debut.set_ups.get(other.id) == joke.id)
+  }
+
   if count <= 0 or count > debut.kept.size { return [] }
   (id, taken) = (debut.kept[count - 1], taken_first(notebook, debut, count - 1))
   if not notebook.any(joke => joke.id == id) { return taken }
-  more = taken + notebook.filter(
+  more = taken + still_needed(notebook, debut, taken, id)
+  if may_be_told(debut, more) { more } else { taken }
+}
+
+pub spec fn still_needed(
+  notebook: [ListedJoke],
+  debut: Debut,
+  taken: [ListedJoke],
+  id: Str,
+) -> [ListedJoke] {
+  notebook.filter(
     joke => (joke.id == id or debut.set_ups.get(id) == joke.id) and not taken.has(joke)
   )
-  if may_be_told(debut, more) { more } else { taken }
 }
 
 // The rival gives less laughter, or the same in no less time.
@@ -68,4 +81,14 @@ pub spec fn running_time(debut: Debut, told: [ListedJoke]) -> Int {
 // A joke and the pause that follows it.
 pub spec fn time_of(debut: Debut, joke: ListedJoke) -> Int {
   joke.seconds + (laughs(joke) * debut.seconds_per_point + 1) / 2
+}
+
+pub proof fn order_is_ignored(
+  notebook: [ListedJoke],
+  debut: Debut,
+  a: [ListedJoke],
+  b: [ListedJoke],
+) {
+  require is_best(notebook, debut, a) and is_permutation(b, a)
+  claim is_best(notebook, debut, b)
 }

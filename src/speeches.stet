@@ -86,7 +86,11 @@ export query suggested(user: User, db: State, speaker_id: Text) -> Speech {
 
   debut = access.debut(db, user, speaker_id)
   all = jokes.listed(db, user, speaker_id)
-  running_order = suggestion.arrange(suggestion.pick(all, debut), debut)
+  chosen = suggestion.pick(all, debut)
+  running_order = suggestion.arrange(chosen, debut)
+  proof speech_rules.order_is_ignored(all, debut, chosen, running_order)
+  prove identical(debut, saved)
+  prove speech_rules.is_best(all, saved, running_order)
   spare_seconds = suggestion.time_left(debut, running_order)
   reserves = best_first(all, joke => {
     joke.verdict.standing is :proven and not running_order.any(picked => picked.id == joke.id)
@@ -114,6 +118,8 @@ export query suggested(user: User, db: State, speaker_id: Text) -> Speech {
 }
 
 fn notes(all: [ListedJoke], debut: Debut, told: [ListedJoke]) -> Map<Text, Note> {
+  proved require has_no_repeats(all)
+
   taken = suggestion.take_kept(all, debut)
   set_ups = Set.of(debut.set_ups.values())
   var found = Map<Text, Note>()
@@ -156,6 +162,10 @@ export mutation set_slot(
     on_record.debut(db, speaker_id).seconds_per_point == result.seconds_per_point
   }
 
+  claim if succeeds {
+    running_time(on_record.debut(db, speaker_id), []) <= result.total()
+  }
+
   claim db.debuts.differs_only_at(old db.debuts, speaker_id)
 
   var debut = access.debut(db, user, speaker_id)
@@ -177,6 +187,12 @@ export mutation set_bookend(
   end: End,
   typed: Edit<Passage?>,
 ) -> Passage? {
+  claim if succeeds {
+    after = on_record.debut(db, user.id)
+    is_as_written(result, if end is :greeting { after.greeting } else { after.farewell })
+      and running_time(after, []) <= after.slot
+  }
+
   var debut = access.debut(db, user, user.id)
   edit saved = if end is :greeting { debut.greeting } else { debut.farewell }
   written = typed.over(passage(saved))

@@ -3,6 +3,7 @@ import calls { Edit }
 import server/backend { User }
 import server/private_rows { Private }
 import ./access
+import ./on_record
 import ./state { Debut, State }
 
 pub type Marking = keep_in | leave_out
@@ -23,6 +24,13 @@ pub fn Wishes.new(debut: Debut, id: Str) -> Wishes {
 }
 
 export mutation set(user: User, edit db: State, id: Text, typed: Edit<Wishes>) -> Wishes {
+  claim if succeeds {
+    saved = on_record.debut(db, user.id)
+    saved.set_ups.get(id) == result.set_up
+      and saved.left_out.has(id) == (result.mark == :leave_out)
+      and (if result.mark != :leave_out { saved.kept.has(id) == (result.mark == :keep_in) })
+  }
+
   // So it isn't rewording.
   claim identical(db.jokes, old db.jokes) and identical(db.scores, old db.scores)
 
