@@ -125,6 +125,7 @@ pub fn anothers_joke(
   spec is_hidden = look_alike(a, b, user) and a.jokes.row(id)?.owner != user.id
   first = outcome(() => make_call(edit a, edit tx, user, now, id, call))
   second = outcome(() => make_call(edit b, edit tx, user, now, id, call))
+  prove if is_hidden { first is :refused(_) and identical(first, second) } by { cases call }
   proof_only(if is_hidden { first is :refused(_) and identical(first, second) })
 }
 
