@@ -1,18 +1,18 @@
 # Notes
 
 ## Open questions
-There are none at the moment.
+- May a set-up be the closer? Its callback would have to come after it (rule 14), yet nothing may (rule 17), and the choice can't drop the callback (rule 18). For now it may not, even while its callbacks aren't picked, since a new score or slot could pick one. Whichever of the two is asked for second is refused.
 
 ## Rules that always hold
 Who may see and do what:
-- A **speaker** writes their own jokes, enters them for tryouts, and shapes their speech: its slot, time for laughter, greeting, farewell, marks, set-ups and order. They see their own material, and the date and room of each tryout.
+- A **speaker** writes their own jokes, enters them for tryouts, and shapes their speech: its slot, time for laughter, greeting, farewell, marks, set-ups, closer and order. They see their own material, and the date and room of each tryout.
 - A **coach** also sees every speaker's material, plans tryouts, changes line-ups, gives scores, sets slots and the time for laughter, and invites or disables speakers.
 - A **head coach** is a coach who also gives out roles.
 - A **visitor** who hasn't signed in sees nothing.
 
 The rules:
-1. A speaker's material is visible only to that speaker and the coaches. That covers their jokes, scores, remarks, line-ups and speech, with its greeting, farewell, marks and set-ups.
-2. Only its speaker can write, change or delete a joke, a greeting or a farewell, mark a joke or name its set-up.
+1. A speaker's material is visible only to that speaker and the coaches. That covers their jokes, scores, remarks, line-ups and speech, with its greeting, farewell, marks, set-ups and closer.
+2. Only its speaker can write, change or delete a joke, a greeting or a farewell, mark a joke, name its set-up or choose the closer.
 3. Only a coach gives or changes a score, and never for a joke of their own.
 4. A joke has at most one score from each tryout, and none before that tryout has begun.
 5. A joke is proven once its present wording has been scored at three tryouts.
@@ -27,6 +27,9 @@ The rules:
 14. A speech never has a callback without its set-up earlier in it.
 15. A callback's set-up is another of its speaker's jokes, and no joke is both a callback and a set-up.
 16. A greeting and a farewell are together never longer than their slot.
+17. If a speaker's closer is in their speech, no joke comes after it.
+18. Choosing a closer changes neither a speech's jokes, its laughter nor its running time.
+19. A closer is one of its speaker's own jokes, and is never a set-up.
 
 ## Other rules that a user would notice
 - Anyone who confirms an email address joins as a speaker. share/joining.stet can close that.
@@ -55,4 +58,7 @@ The rules:
 - A set-up may have several callbacks, and can't be deleted while it has any. The message names one. Deleting any other joke takes its mark and its link to a set-up with it.
 - The speech screen lists every joke, the weak ones too, with its mark and set-up. It says why any kept joke or proven callback is missing.
 - The second best joke opens a speech, and the rest build up to the best. Once a speaker has dragged their jokes into an order, any that are picked later go at the end. In either order, a callback that would come before its set-up moves to just after it, and several keep their order.
+- A speaker has at most one closer, which needn't be proven and may be a callback. Choosing it isn't rewording. Rewording or marking it keeps the choice, and deleting it clears it. While it isn't picked, the speech is as it would be with no closer, and the screen says so.
+- A closer that's picked comes last in either order, and can't be dragged. In the suggested order, the best of the other jokes then opens, and the rest build up from the weakest. In the speaker's own, the others stay in the order that they'd have with no closer, so any that are picked later go just before it. "Reset order" keeps the closer.
+- Choosing a closer doesn't change a dragged order, so a joke that stops being the closer goes back to its place there. That's the end, if the others were dragged while it closed the speech.
 - The coaches' table of the class lists everyone who has written a joke, even if they're disabled.
