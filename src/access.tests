@@ -14,7 +14,7 @@ import ./scores { Mark, hear, three_past_tryouts }
 import ./speeches { Length, Passage, write_bookend }
 import ./state { Room, Title }
 import ./tryouts { evening, plan_tryout }
-import ./wishes { Wishes }
+import ./wishes { Wishes, change_closer }
 
 // This fails if a speaker can see or change what's another's, or use what's only for coaches. It
 // finds each export by itself.
@@ -82,6 +82,7 @@ fn prepare_debut(
   _ = speaker.send(Server.speeches.set_bookend(:greeting, Edit.of(none, greeting)))
   wishes = if score > 3 { Wishes { mark: :keep_in } } else { Wishes { mark: :leave_out } }
   _ = speaker.send(Server.wishes.set(joke, Edit.of(Wishes {}, wishes)))
+  change_closer(speaker, if score > 3 { joke } else { none })
   slot = Edit.of(
     Length { minutes: 5, seconds: 0 },
     Length { minutes: 6, seconds: score, seconds_per_point: score },
@@ -115,7 +116,8 @@ test "another speaker can't tell whether a speaker has any material at all" with
 }
 
 // Gives a speaker some of each kind of material: jokes in every standing, an earlier wording,
-// entries, scores, a remark, a slot, an order, a greeting, a farewell, a mark and a set-up.
+// entries, scores, a remark, a slot, an order, a greeting, a farewell, a mark, a set-up and a
+// closer.
 fn fill_notebook(speaker: TestClient, coach: TestClient, rooms: [Text], tonight: Str) -> Reply {
   (dom, rhine, alt) =
     (write_joke(speaker, "Dom"), write_joke(speaker, "Rhine"), write_joke(speaker, "Alt"))
@@ -192,6 +194,8 @@ fn rehearse(speaker: TestClient, coach: TestClient, room: Room) {
   speaker.send(Server.lineups.enter(tryout, joke))
   speaker.send(Server.lineups.withdraw(tryout, joke))
   speaker.send(Server.speeches.set_order([]))
+  change_closer(speaker, joke)
+  change_closer(speaker, none)
   dom = write_joke(speaker, "Dom")
   hear(coach, plan_tryout(coach, room, -1), dom, 4)
   callback = Wishes { mark: :keep_in, set_up: dom }

@@ -14,12 +14,14 @@ import ./wishes { Wishes }
 
 // `seconds` counts the greeting, the pauses and the farewell too. `laughter` is the sum of the
 // running order's medians, in half points. The reserves are the proven jokes that weren't picked.
+// `closer` is the id of the joke that the speaker wants to end on, even if it wasn't picked.
 pub data Speech {
   speaker: Speaker,
   slot: Length,
   greeting: Passage?,
   running_order: List<ListedJoke>,
   farewell: Passage?,
+  closer: Text?,
   has_own_order: Bool,
   seconds: Int,
   spare_seconds: Int,
@@ -105,6 +107,7 @@ export query suggested(user: User, db: State, speaker_id: Text) -> Speech {
     greeting: passage(debut.greeting),
     running_order,
     farewell: passage(debut.farewell),
+    closer: debut.closer,
     has_own_order: not debut.order.is_empty(),
     seconds: debut.slot - spare_seconds,
     spare_seconds,

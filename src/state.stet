@@ -181,11 +181,15 @@ pub data Debut {
   kept: List<Text> = [],  // Jokes' ids, in the order in which they were marked.
   left_out: List<Text> = [],
   set_ups: SetUps = Map(),
+  closer: Text? = none,  // A joke's id, whether or not it's picked.
 }
 
 pub fn Debut.bookend_seconds(self) -> Int {
   (@greeting?.seconds else 0) + (@farewell?.seconds else 0)
 }
+
+// A speech couldn't both end on such a joke and tell its callback afterward.
+pub fn Debut.closes_on_set_up(self) -> Bool { @set_ups.any((_, set_up) => @closer == set_up) }
 
 // The owner of each private row is the speaker whose material it is.
 pub type State {
@@ -279,6 +283,7 @@ fn State.scores_are_for_wordings(self) -> Bool {
 fn State.has_named_jokes(self, speaker_id: Str) -> Bool {
   debut = opened(@debuts.get(speaker_id)) else return true
   own = Set.of(@jokes.all_with_key(it => it.speaker, speaker_id).keys())
+  if debut.closer is some(id) and not own.has(id) { return false }
   (debut.kept + debut.left_out + debut.set_ups.keys() + debut.set_ups.values()).all(
     id => own.has(id)
   )
@@ -484,6 +489,10 @@ pub State is saved_state.Stored {
 
     checks.guard_rule("a greeting and a farewell fit their slot", bookends_fit)
 
+    closers_can_close =
+      debuts.all_changes(before.debuts, (_, _, row) => opened(row)?.closes_on_set_up() != true)
+    checks.guard_rule("a closer isn't a set-up", closers_can_close)
+
     debuts_name_own_jokes = debuts.all_changes(
       before.debuts,
       (id, _, _) => after.has_named_jokes(id),
@@ -492,7 +501,7 @@ pub State is saved_state.Stored {
         before.jokes,
         (_, was, now) => now is not none or after.has_named_jokes(was?.owner else ""),
       )
-    checks.guard_rule("marks and set-ups are for their speaker's own jokes", debuts_name_own_jokes)
+    checks.guard_rule("a debut names only its speaker's own jokes", debuts_name_own_jokes)
 
     // `rules` keeps this true from then on, so the whole table is only read at a start.
     wordings_exist = before.scores.size() > 0 or after.scores_are_for_wordings()

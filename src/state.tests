@@ -267,6 +267,7 @@ test "a coach can set the time for laughter, but can't change the rest of a debu
     (Debut { ..saved, kept: ["dom"] }, false),
     (Debut { ..saved, left_out: ["dom"] }, false),
     (Debut { ..saved, set_ups: callback("dom", "tram") }, false),
+    (Debut { ..saved, closer: "dom" }, false),
   )
   var db = school()
   db.debuts.put("ann", Private("ann", saved))
@@ -282,12 +283,13 @@ test "a greeting and a farewell can't be longer than their slot" {
   expect is_allowed("ann", speaker, db => db.debuts.put("ann", debut)) == (slot == 40)
 }
 
-test "no mark or set-up is for someone else's joke, or outlives its own" {
+test "no mark, set-up or closer is for someone else's joke, or outlives its own" {
   debut = each(
     Debut { kept: ["dom"] },
     Debut { left_out: ["dom"] },
     Debut { set_ups: callback("dom", "tram") },
     Debut { set_ups: callback("tram", "dom") },
+    Debut { closer: "dom" },
   )
   expect is_allowed("ann", speaker, db => db.debuts.put("ann", Private("ann", debut)))
   expect not is_allowed("bo", speaker, db => db.debuts.put("bo", Private("bo", debut)))
@@ -300,6 +302,12 @@ test "no joke can be saved as both a callback and a set-up" {
   set_up = each("tram", "dom", "zoch")
   set_ups = Map.of([("tram", "rhine"), ("dom", set_up)], ((id, its)) => (Text(id), Text(its)))
   expect (SetUps.of(set_ups) is not none) == (set_up == "zoch")
+}
+
+test "a closer can be saved as a callback, but not as a set-up" {
+  closer = each("dom", "tram")
+  debut = Private("ann", Debut { set_ups: callback("dom", "tram"), closer })
+  expect is_allowed("ann", speaker, db => db.debuts.put("ann", debut)) == (closer == "dom")
 }
 
 test "a debut can't be filed under someone else, who could then read it" {

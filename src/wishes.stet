@@ -50,8 +50,30 @@ fn check_set_up(db: State, user: User, debut: Debut, id: Str, set_up_id: Str) {
     fail calls.invalid("“{set_up.title}” is a callback, so it can't also be a set-up.")
   }
 
+  if debut.closer == set_up_id {
+    fail calls.invalid("“{set_up.title}” is your closer, so no callback can come after it.")
+  }
+
   if callback_to(db, user, debut, id) is some(title) {
     fail calls.invalid("This joke is the set-up for “{title}”, so it can't also be a callback.")
+  }
+}
+
+// Chooses the joke that ends the user's own speech, by its id, or goes back to having none.
+export mutation set_closer(user: User, edit db: State, typed: Edit<Text?>) -> Text? {
+  var debut = access.debut(db, user, user.id)
+  closer = typed.over(debut.closer)
+  if closer is some(id) { check_closer(db, user, debut, id) }
+  debut.closer = closer
+  db.debuts.put(user.id, Private(user.id, debut))
+  closer
+}
+
+// It makes no difference whether a callback is picked now, since a new score could pick it.
+fn check_closer(db: State, user: User, debut: Debut, id: Str) {
+  closer = access.own_joke(db, user, id)
+  if callback_to(db, user, debut, id) is some(title) {
+    fail calls.invalid("“{closer.title}” is the set-up for “{title}”, so it can't come last.")
   }
 }
 
@@ -70,6 +92,7 @@ pub fn forget(edit db: State, user: User, id: Str) {
   }
 
   apply(edit debut, id, Wishes {})
+  if debut.closer == id { debut.closer = none }
   db.debuts.put(user.id, Private(user.id, debut))
 }
 

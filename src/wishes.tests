@@ -1,7 +1,7 @@
 import calls { Seen }
 import tasks
 import test_tabs { BrowserTab, css }
-import server/scenarios { wait }
+import server/scenarios { TestClient, wait }
 import ./account { joined }
 import ./jokes { details_of, id_of, reword, write_joke, write_words }
 import ./main { play }
@@ -251,6 +251,75 @@ test "on a phone, a speaker taps the set-up that she means, though another has i
   })
 }
 
+// ## The closer
+
+pub fn change_closer(speaker: TestClient, id: Text?) {
+  _ = speaker.send(Server.wishes.set_closer(Edit.of(speech_of(speaker).closer, id)))
+}
+
+fn Class.choose(self, title: Str?) { change_closer(@ann, title.map(it => copy @ids[it])) }
+
+fn Class.closer(self) -> Text? {
+  id = try speech_of(@ann).closer
+  @ids.keys().first_where(title => @ids[title] == id) else never
+}
+
+test "choosing a closer isn't rewording, rewording keeps it, and it goes with its joke" {
+  play(() => {
+    class = Class()
+    class.choose("Kamelle")
+    expect speech_of(class.ann).running_order
+      .any(joke => joke.title == "Kamelle" and joke.verdict.hearings == 4)
+    reword(class.ann, class.ids["Kamelle"], "It's sweet.")
+    speech = speech_of(class.ann)
+    expect class.told() == ["Dom", "Rhine", "Tram"]
+      and (speech.laughter, speech.seconds) == (24, 290)
+    class.delete("Nubbel")
+    expect class.closer() == "Kamelle"
+    class.delete("Kamelle")
+    expect class.closer() is none
+  })
+}
+
+test "a set-up can't be the closer, even while its callback is out, nor the closer a set-up" {
+  play(() => {
+    class = Class()
+    class.name_set_up("Nubbel", "Tram")
+    class.choose("Dom")
+    before = speech_of(class.ann)
+    expect class.choose("Tram") fails e
+      and e.message == "“Tram” is the set-up for “Nubbel”, so it can't come last."
+    expect class.name_set_up("Rhine", "Dom") fails e
+      and e.message == "“Dom” is your closer, so no callback can come after it."
+    expect speech_of(class.ann) == before
+
+    class.name_set_up("Nubbel", none)
+    class.choose("Tram")
+    class.name_set_up("Rhine", "Dom")
+    expect class.closer() == "Tram"
+  })
+}
+
+test "if a joke is chosen as the closer while it's named as a set-up, only one of those is saved" {
+  choosing_turn = each(0, 1)
+  play(() => {
+    class = Class()
+    Class { ann, ids, .. } = class
+    choosing = Server.wishes.set_closer(Edit.of(none, ids["Zoch"]))
+    naming = Server.wishes.set(ids["Kamelle"], Edit.of(Wishes {}, Wishes { set_up: ids["Zoch"] }))
+    statuses = tasks.map_index(2, i => {
+      if i == choosing_turn {
+        ann.post_call(choosing).status()
+      } else {
+        ann.post_call(naming).status()
+      }
+    })
+
+    expect statuses.count(status => status == 200) == 1 and statuses.all(status => status < 500)
+    expect (class.closer() == "Zoch") == (statuses[choosing_turn] == 200)
+  })
+}
+
 // ## Whose they are
 
 test "a coach sees a speaker's greeting, farewell, marks and set-ups, and can change none"
@@ -289,6 +358,7 @@ test "to another speaker, her jokes are just like those that don't exist" {
     replies = [copy ids["Tram"], "no-such-joke"].flat_map(id => [
       bo.post_call(Server.wishes.set(id, Edit.of(Wishes {}, Wishes { mark: :leave_out }))),
       bo.post_call(Server.wishes.set(fc, Edit.of(Wishes {}, Wishes { set_up: id }))),
+      bo.post_call(Server.wishes.set_closer(Edit.of(none, id))),
     ])
 
     expect replies.all(reply => reply.status() == 404 and reply.body == replies[0].body)
