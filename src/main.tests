@@ -11,7 +11,7 @@ import ./speeches { End, Length, Speech, write_bookend }
 import ./state { RunningTime, Slot, Words }
 import ./suggestion { PlainJoke, PlainSpeaker }
 import ./tryouts { plan_tryout }
-import ./wishes { Marking, Wishes }
+import ./wishes { Marking, Wishes, change_closer }
 
 // Starts the server and runs a scene. Put any settings that the server needs here, as in "LIMIT=5".
 pub fn play(scene: fn()) {
@@ -44,6 +44,7 @@ type Step =
   | set_bookend(Who, End, RunningTime?)
   | mark(Pick, Marking?)
   | name_set_up(joke: Pick, set_up: Pick?)
+  | choose_closer(Who, Pick?)
   | reverse_order(Who)
   | disable_briefly(Who)
   | crash
@@ -87,6 +88,7 @@ data School {
   bookends: List<[Int; 2]> = [[0, 0], [0, 0]],  // The seconds of each speaker's two.
   kept: List<Text> = [],
   orders: List<List<Text>> = [[], []],
+  closers: List<Text?> = [none, none],
   wordings: Int = 0,
 }
 
@@ -114,6 +116,14 @@ test "it still agrees about marks, set-ups and bookends, and their order, after 
       + refused
       + [:set_slot(0, 330, 4), :crash, :delete(0), :delete(0)]
   )
+}
+
+test "it still agrees about a closer, through refusals, a crash and its deletion" with scenarios {
+  set_time_limit(5m)
+  compare_with_model([
+    :choose_closer(0, 1), :choose_closer(1, 1), :name_set_up(0, 1), :crash, :name_set_up(1, 0),
+    :choose_closer(0, 0), :mark(1, :leave_out), :delete(1), :choose_closer(0, 0),
+  ])
 }
 
 fn compare_with_model(steps: [Step]) {
@@ -170,6 +180,7 @@ fn School.take_step(edit self, step: Step) {
       } else {
         @speakers[joke.who].send(deleting)
         @jokes.retain(other => other.id != joke.id)
+        if @closers[joke.who] == joke.id { @closers[joke.who] = none }
       }
     }
     :hold_tryout => @hold_tryout()
@@ -193,6 +204,7 @@ fn School.take_step(edit self, step: Step) {
         set_up: other.map(it => copy @jokes[it % @jokes.size].id),
       })
     }
+    :choose_closer(who, pick) => @choose_closer(who, pick)
     :reverse_order(who) => {
       @orders[who] = @speech(who).running_order.map(joke => joke.id).reversed()
       @speakers[who].send(Server.speeches.set_order(@orders[who]))
@@ -260,7 +272,7 @@ fn School.wish(edit self, place: Int, wanted: ModelJoke) {
     is_both = set_up.id == was.id
       or set_up.set_up is not none
       or @jokes.any(other => other.set_up == was.id)
-    if is_both or set_up.who != was.who {
+    if is_both or @closers[was.who] == set_up.id or set_up.who != was.who {
       expect @speakers[was.who].send(setting) fails e
         and (e.kind is :not_found) == (set_up.who != was.who)
       return
@@ -274,6 +286,25 @@ fn School.wish(edit self, place: Int, wanted: ModelJoke) {
   } else if was.mark != :keep_in {
     @kept.push(was.id)
   }
+}
+
+fn School.choose_closer(edit self, who: Who, pick: Pick?) {
+  id: Text? = if pick is some(it) and @place(it) is some(place) {
+    copy @jokes[place].id
+  } else {
+    none
+  }
+
+  if @jokes.first_where(it => id == it.id) is some(joke) {
+    if joke.who != who or @jokes.any(other => other.set_up == joke.id) {
+      expect change_closer(@speakers[who], id) fails calls.CallError(e)
+        and (e.kind is :not_found) == (joke.who != who)
+      return
+    }
+  }
+
+  change_closer(@speakers[who], id)
+  @closers[who] = id
 }
 
 fn School.place(self, pick: Pick) -> Int? {
@@ -343,6 +374,8 @@ fn School.compare(self, who: Who) {
       is_left_out: it.mark == :leave_out,
     }),
     kept: @kept,
+    order: @orders[who],
+    closer: @closers[who],
     seconds_per_point: @seconds_per_point[who],
     time: @slots[who] - @bookends[who].sum(),
   }
@@ -352,9 +385,7 @@ fn School.compare(self, who: Who) {
   model.check_speech(told)
   expect model.totals(told) == (speech.seconds - @bookends[who].sum(), speech.laughter)
   expect speech.seconds + speech.spare_seconds == @slots[who]
-
-  placed = model.with_callbacks_moved(@orders[who].filter(id => told.has(id)))
-  expect told[..placed.size] == placed
+  expect speech.closer == @closers[who]
 
   for joke in own {
     note = speech.notes.get(joke.id)

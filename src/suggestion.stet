@@ -170,15 +170,20 @@ fn seconds(debut: Debut, joke: ListedJoke) -> Int {
   joke.seconds + pause(joke.verdict.median, debut.seconds_per_point)
 }
 
-// The running order. A callback that would come too early moves to just after its set-up.
+// The running order. A callback that would come too early moves to just after its set-up, and the
+// closer moves to the end.
 pub fn arrange(picked: [ListedJoke], debut: Debut) -> List<ListedJoke> {
   proved require every joke in picked { has_set_up(debut, joke, picked) }
+  require not debut.closes_on_set_up()
   claim is_permutation(result, picked)
   claim has_set_ups_earlier(debut, result)
 
-  wanted = in_order(picked, debut.order)
+  wanted = in_order(picked, debut)
   ids = wanted.map(joke => copy joke.id)
-  told = wanted.sorted_by(joke => callbacks.place(ids, joke.id, debut.set_ups.get(joke.id)))
+  told = wanted.sorted_by(joke => {
+    (debut.closer == joke.id, callbacks.place(ids, joke.id, debut.set_ups.get(joke.id)))
+  })
+
   prove every i, callback in told {
     every j, set_up in told {
       if debut.set_ups.get(callback.id) == set_up.id { j < i }
@@ -189,12 +194,16 @@ pub fn arrange(picked: [ListedJoke], debut: Debut) -> List<ListedJoke> {
 }
 
 // Puts the jokes in the speaker's own order, followed by any that they haven't placed. With no such
-// order, the second best joke opens, to win the room, and the rest build up to the best. Of two
-// that are as good, the newer comes first, however they were picked.
-fn in_order(picked: [ListedJoke], own_order: [Text]) -> List<ListedJoke> {
+// order, the best joke that doesn't close the speech opens it, to win the room, and the rest build
+// up. Of two that are as good, the newer comes first, however they were picked.
+fn in_order(picked: [ListedJoke], debut: Debut) -> List<ListedJoke> {
   claim is_permutation(result, picked)
 
   rising = picked.sorted_by(joke => joke.id[..]).reversed().sorted_by(worth)
-  opener = rising.get(rising.size - 2)?.id
-  rising.sorted_by(joke => (own_order.find(joke.id) else own_order.size, joke.id != opener))
+
+  // In the speaker's own order, a closer mustn't reshuffle the jokes that they haven't placed.
+  closer = rising.first_where(joke => debut.closer == joke.id and debut.order.is_empty())
+  ending = if closer is none { rising.last()?.id } else { closer?.id }
+  opener = rising.last_where(joke => ending != joke.id)?.id
+  rising.sorted_by(joke => (debut.order.find(joke.id) else debut.order.size, joke.id != opener))
 }

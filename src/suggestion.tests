@@ -10,6 +10,8 @@ pub data PlainJoke { id: Text, seconds: Int, halves: Int?, set_up: Text?, is_lef
 pub data PlainSpeaker {
   jokes: List<PlainJoke>,
   kept: List<Text>,
+  order: List<Text>,
+  closer: Text?,
   seconds_per_point: Int,
   time: Int,
 }
@@ -51,11 +53,38 @@ pub fn PlainSpeaker.check_speech(self, told: [Text]) {
   allowed = @allowed_speeches()
   expect allowed.any(ids => ids.sorted() == told.sorted())
   expect allowed.map(ids => @totals(ids)).max_by(((time, fun)) => (fun, -time)) == @totals(told)
-  expect @with_callbacks_moved(told) == told
+  expect told == @running_order(told)
+}
+
+fn PlainSpeaker.running_order(self, picked: [Text]) -> List<Text> {
+  closing = picked.filter(id => @closer == id)
+
+  // Of two jokes that are as good, the older counts as the better. `jokes` has the oldest first.
+  var waiting = List<Text>()
+  for halves in 0..=10 {
+    waiting += @jokes.reversed()
+      .filter(it => picked.has(it.id) and it.halves == halves)
+      .map(it => it.id)
+  }
+
+  if @order.is_empty() and not closing.is_empty() {
+    waiting.retain(id => @closer != id)
+    if waiting.pop() is some(best) { waiting.insert(0, best) }
+  } else if waiting.size >= 2 {
+    second_best = waiting.remove(waiting.size - 2)
+    waiting.insert(0, second_best)
+  }
+
+  var others = List<Text>()
+  for id in @order + waiting {
+    if picked.has(id) and not others.has(id) and @closer != id { others.push(id) }
+  }
+
+  @with_callbacks_moved(others) + closing
 }
 
 // Each callback that comes too early waits for its set-up.
-pub fn PlainSpeaker.with_callbacks_moved(self, order: [Text]) -> List<Text> {
+fn PlainSpeaker.with_callbacks_moved(self, order: [Text]) -> List<Text> {
   var told = List<Text>(), waiting = List<PlainJoke>()
   for id in order {
     joke = @jokes.first_where(it => it.id == id) else never
@@ -94,7 +123,8 @@ fn ids_of(jokes: [ListedJoke]) -> List<Text> { jokes.map(joke => joke.id) }
 test "a speech is the best of all that the rules allow, in the order that they give" (
   drawn: [Drawn; 7],
   kept: Places,
-  order: Places,
+  order: Places?,
+  closer: Place?,
   seconds_per_point: SecondsPerPoint,
   time: Time,
 ) {
@@ -113,12 +143,17 @@ test "a speech is the best of all that the rules allow, in the order that they g
   debut = Debut {
     slot: time + 7,
     seconds_per_point,
-    order: order.map(place => "{place}"),
+    order: (order else []).map(place => "{place}"),
     greeting: Bookend { words: "Hello", seconds: 3 },
     farewell: Bookend { words: "Bye", seconds: 4 },
     kept: kept.map(place => "{place}"),
     left_out: List.filled_by(7, i => i).filter(i => drawn[i].standing is :left_out).map(i => "{i}"),
     set_ups: SetUps.of(set_ups) else never,
+    closer: if closer is some(place) and not set_ups.values().has("{place}") {
+      "{place}"
+    } else {
+      none
+    },
   }
 
   plain = jokes.map(joke => PlainJoke {
@@ -129,11 +164,19 @@ test "a speech is the best of all that the rules allow, in the order that they g
     is_left_out: debut.left_out.has(joke.id),
   })
 
-  model = PlainSpeaker { jokes: plain, kept: debut.kept, seconds_per_point, time }
+  model = PlainSpeaker {
+    jokes: plain,
+    kept: debut.kept,
+    order: debut.order,
+    closer: debut.closer,
+    seconds_per_point,
+    time,
+  }
+
   picked = pick(jokes, debut)
   told = ids_of(arrange(picked, debut))
   model.check_speech(told)
-  expect told == model.with_callbacks_moved(ids_of(in_order(picked, debut.order)))
+  expect picked == pick(jokes, Debut { ..debut, closer: none })
 
   // A missing joke is only said to be outdone, or to get no laughs, if some speech could have it.
   (taken, allowed) = (take_kept(jokes, debut), model.allowed_speeches())
@@ -147,4 +190,17 @@ test "of equal jokes the older are picked and the newer told first, even if one 
   jokes = ["a", "b", "c", "d", "e"].map(id => listed(id, 10, 6))
   debut = Debut { slot: 40, kept: each([], ["a"], ["b", "d"]) }
   expect ids_of(arrange(pick(jokes, debut), debut)) == ["b", "d", "c", "a"]
+}
+
+test "with a closer, the oldest of the best opens, and the newer of equal jokes still come first" {
+  jokes = ["a", "b", "c", "d"].map(id => listed(id, 10, 6))
+  (closer, told) = each(("a", "bdca"), ("b", "adcb"), ("d", "acbd"), ("unpicked", "bdca"))
+  expect ids_of(arrange(jokes, Debut { closer })).join("") == told
+}
+
+test "in the speaker's own order, a closer doesn't reshuffle the jokes that were picked later" {
+  jokes = [listed("a", 10, 2), listed("b", 10, 4), listed("c", 10, 6), listed("d", 10, 8)]
+  expect ids_of(arrange(jokes, Debut { order: ["a"] })).join("") == "acbd"
+  (closer, told) = each(("a", "cbda"), ("b", "acdb"), ("c", "abdc"), ("d", "acbd"))
+  expect ids_of(arrange(jokes, Debut { order: ["a"], closer })).join("") == told
 }
