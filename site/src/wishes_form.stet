@@ -1,19 +1,18 @@
 // The form in which a speaker marks a joke, or names its set-up.
 import editing { Draft }
-import text_search
 import widgets/combobox { Option }
 import widgets/dialog
 import ../../src/jokes { ListedJoke }
 import ../../src/speeches { Speech }
 import ../../src/wishes { Wishes }
+import ./joke_field { JokeField, all_jokes, options }
 
 pub view WishesButton(title: Str, on.press) {
   <button class="small" aria-label="Mark {title}" on.click={on.press()}>"Mark"</button>
 }
 
 pub view WishesDialog(speech: Speech, id: Text, on.close) {
-  live jokes =
-    speech.running_order + speech.reserves + speech.promising + speech.unheard + speech.weak
+  live jokes = all_jokes(speech)
 
   joke = @jokes.first_where(it => it.id == id) else return
 
@@ -27,26 +26,8 @@ pub view WishesDialog(speech: Speech, id: Text, on.close) {
   </dialog.Dialog>
 }
 
-// Jokes that share a title are told apart by how they begin.
-fn options(jokes: [ListedJoke]) -> List<Option> {
-  jokes.map(joke => {
-    is_unique = jokes.count(other => other.title == joke.title) == 1
-    Option {
-      value: joke.id,
-      label: if is_unique {
-        joke.title
-      } else {
-        "{joke.title} ({joke.words.first_bytes(40).words().list().join(" ")}…)"
-      },
-    }
-  })
-}
-
 view WishesForm(joke: ListedJoke, others: List<Option>, saved: Wishes, on.close) {
   var draft = Draft.of(saved)
-  var typed = ""
-  live matches =
-    others.filter(it => text_search.contains(it.label, @typed)).sorted_by(it => it.label[..])
 
   <form
     edits={edit @draft}
@@ -66,20 +47,7 @@ view WishesForm(joke: ListedJoke, others: List<Option>, saved: Wishes, on.close)
       </select>
     </label>
     <p class="muted">"Kept jokes are taken first, in the order in which you marked them."</p>
-    <div>
-      <label>
-        "Set-up"
-        <combobox.SelectField
-          value={edit @draft.set_up}
-          options={@matches}
-          saved={others.first_where(it => saved.set_up == it.value)}
-          placeholder="None"
-          style.width="100%"
-          no_options="No other joke matches."
-          on.search={@typed = value}
-        />
-      </label>
-    </div>
+    <JokeField label="Set-up" id={edit @draft.set_up} saved={saved.set_up} choices={others}/>
     <p class="muted">
       "A joke that has a set-up is a callback, and is only told after it. Clear this to undo that."
     </p>
