@@ -320,6 +320,40 @@ test "if a joke is chosen as the closer while it's named as a set-up, only one o
   })
 }
 
+fn choose_closer(tab: BrowserTab, title: Str) {
+  tab.click(css("#closer button"))
+  tab.type("Closer", title)
+  tab.press("tab")
+  tab.click("Save closer")
+}
+
+// The line about the closer, and then each joke that has its badge.
+fn closer_on(tab: BrowserTab) -> List<Text> {
+  tab.texts(css("#closer p")) + tab.texts(css("li:has(.badge.primary) a"))
+}
+
+test "a speaker chooses a closer, then another, and then none" with test_tabs {
+  play(() => {
+    tab = Class().ann.open_tab("/")
+    first = order_on(tab)
+    expect first == ["Kamelle", "Rhine", "Dom", "Tram"] and closer_on(tab).is_empty()
+    choose_closer(tab, "Tram")
+    expect order_on(tab) == first and closer_on(tab) == ["Your closer is Tram.", "Tram"]
+
+    choose_closer(tab, "Kamelle")
+    expect order_on(tab) == ["Tram", "Rhine", "Dom", "Kamelle"]
+    expect tab.texts(css(".time"))
+      == ["0:00 to 1:40", "1:40 to 2:50", "2:50 to 4:50", "4:50 to 5:00"]
+    expect figures_on(tab) == ["5:00", "5:00", "0:00", "16.5"]
+    expect closer_on(tab) == ["Your closer is Kamelle.", "Kamelle"]
+    expect tab.texts(css(".badge")) == ["Closer"]
+
+    tab.click("Change the closer")
+    tab.click("No closer")
+    expect order_on(tab) == first and closer_on(tab).is_empty()
+  })
+}
+
 // ## Whose they are
 
 test "a coach sees a speaker's greeting, farewell, marks and set-ups, and can change none"

@@ -2,16 +2,16 @@
 import ../../src/speeches { Note }
 import ../../src/suggestion { Absence }
 
-pub view JokeNote(title: Str, note: Note?) {
-  shown = note else return
-
+pub view JokeNote(title: Str, note: Note?, is_closer: Bool) {
+  if note is none and not is_closer { return }
   <span class="badges">
-    if shown.wishes.mark == :keep_in { <span class="badge success">"Kept in"</span> }
-    if shown.wishes.mark == :leave_out { <span class="badge danger">"Left out"</span> }
-    if shown.is_set_up { <span class="badge">"Set-up"</span> }
-    if shown.set_up_title is some(set_up) { <span class="badge">"Callback to {set_up}"</span> }
+    if is_closer { <span class="badge primary">"Closer"</span> }
+    if note?.wishes.mark == :keep_in { <span class="badge success">"Kept in"</span> }
+    if note?.wishes.mark == :leave_out { <span class="badge danger">"Left out"</span> }
+    if note?.is_set_up == true { <span class="badge">"Set-up"</span> }
+    if note?.set_up_title is some(set_up) { <span class="badge">"Callback to {set_up}"</span> }
   </span>
-  if shown.absence is some(absence) { <small class="why">{explain(title, absence)}</small> }
+  if note?.absence is some(absence) { <small class="why">{explain(title, absence)}</small> }
 }
 
 fn explain(title: Str, absence: Absence) -> Text {

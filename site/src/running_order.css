@@ -4,3 +4,5 @@
 .about a { font-weight: 600; color: inherit; text-decoration: none }
 .about a:hover { text-decoration: underline }
 .about small { color: var(--muted-foreground) }
+.pinned { margin: 0.5rem 0 0; padding: 0; list-style: none }
+.pinned li { display: flex; align-items: center; gap: 0.75rem; padding: 0.25rem 0.75rem; border: 1px solid var(--border); border-radius: var(--radius) }

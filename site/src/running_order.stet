@@ -1,8 +1,10 @@
 // The jokes of a speech, in the order in which they're told.
+import icons { Icon }
 import extra/sortable { Sortable }
 import ../../share/callbacks
 import ../../src/speeches { Speech }
 import ./bookends { BookendRow }
+import ./closer { CloserRow }
 import ./cues { Cue, cues }
 import ./figures { clock }
 import ./joke_notes { JokeNote }
@@ -37,6 +39,7 @@ pub view RunningOrder(speech: Speech, on.mark: Text) {
       </ul>
     }
   </div>
+  <CloserRow speech={speech}/>
   <BookendRow speech={speech} end={:farewell}/>
 }
 
@@ -60,31 +63,45 @@ view OwnOrder(speech: Speech, on.mark: Text) {
   live unsaved = Server.speeches.set_order.pending.last()?.args.order else []
   live dragged = speech.running_order.sorted_by(joke => @unsaved.find(joke.id) else @unsaved.size)
   live ids = @dragged.map(joke => copy joke.id)
-  live shown = cues(
-    speech,
-    @dragged.sorted_by(
-      joke => callbacks.place(@ids, joke.id, speech.notes.get(joke.id)?.wishes.set_up)
-    ),
-  )
+  live shown = cues(speech, @dragged.sorted_by(joke => {
+    set_up = speech.notes.get(joke.id)?.wishes.set_up
+    (speech.closer == joke.id, callbacks.place(@ids, joke.id, set_up))
+  }))
+
+  // The closer is drawn below the list that can be dragged, so nothing can be dropped after it.
+  live movable = @shown.filter(cue => not cue.is_closer)
+  live closer = @shown.first_where(cue => cue.is_closer)
 
   fn move_joke(move: sortable.Move<Text>) {
-    var order = @shown.map(cue => copy cue.joke.id)
+    var order = @movable.map(cue => copy cue.joke.id)
     move.apply(edit order, id => id)
+    if @closer is some(cue) { order.push(cue.joke.id) }
     Server.speeches.set_order(order)
   }
 
-  <Sortable
-    items={@shown}
-    id={cue => cue.joke.id}
-    name={cue => cue.joke.title}
-    label="Running order"
-    on.move={move_joke(value)}
-  >
-    view row(cue) {
-      <CueRow cue={cue}/>
-      <WishesButton title={cue.joke.title} on.press={on.mark(cue.joke.id)}/>
-    }
-  </Sortable>
+  if not @movable.is_empty() {
+    <Sortable
+      items={@movable}
+      id={cue => cue.joke.id}
+      name={cue => cue.joke.title}
+      label="Running order"
+      on.move={move_joke(value)}
+    >
+      view row(cue) {
+        <CueRow cue={cue}/>
+        <WishesButton title={cue.joke.title} on.press={on.mark(cue.joke.id)}/>
+      }
+    </Sortable>
+  }
+  if @closer is some(cue) {
+    <ul class="pinned" aria-label="Last joke">
+      <li>
+        <Icon name={icons.pin}/>
+        <CueRow cue={cue}/>
+        <WishesButton title={cue.joke.title} on.press={on.mark(cue.joke.id)}/>
+      </li>
+    </ul>
+  }
 }
 
 view CueRow(cue: Cue) {
@@ -96,7 +113,7 @@ view CueRow(cue: Cue) {
         <span class="time">"{clock(cue.starts)} to {clock(cue.starts + cue.joke.seconds)}"</span>
         if cue.pause > 0 { ", then {cue.pause} s of laughter" }
       </small>
-      <JokeNote title={cue.joke.title} note={cue.note}/>
+      <JokeNote title={cue.joke.title} note={cue.note} is_closer={cue.is_closer}/>
     </div>
     <Meter halves={cue.joke.verdict.median}/>
   </div>

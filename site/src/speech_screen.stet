@@ -92,7 +92,11 @@ view Shortlist(jokes: List<ListedJoke>, speech: Speech, on.mark: Text, ...ul) {
       <li>
         <div>
           <a href="/jokes/{joke.id}">{joke.title}</a><small>{clock(joke.seconds)}</small>
-          <JokeNote title={joke.title} note={speech.notes.get(joke.id)}/>
+          <JokeNote
+            title={joke.title}
+            note={speech.notes.get(joke.id)}
+            is_closer={speech.closer == joke.id}
+          />
         </div>
         <Rooms hearings={joke.verdict.hearings}/>
         <Meter halves={joke.verdict.median}/>
