@@ -1,6 +1,6 @@
 import calls { Seen }
 import tasks
-import test_tabs { BrowserTab, css }
+import test_tabs { BrowserTab, css, role }
 import server/scenarios { TestClient, wait }
 import ./account { joined }
 import ./jokes { details_of, id_of, reword, write_joke, write_words }
@@ -354,7 +354,138 @@ test "a speaker chooses a closer, then another, and then none" with test_tabs {
   })
 }
 
+test "the closer stays last as jokes are added, dragged and put back in the suggested order"
+    with test_tabs {
+  set_time_limit(2m)
+  play(() => {
+    tab = Class().ann.open_tab("/")
+    type_slot(tab, "4", "0")
+    tab.click("Move Kamelle")
+    for key in ["down", "down", "enter"] { tab.press(key) }
+    expect order_on(tab) == ["Dom", "Tram", "Kamelle"]
+    choose_closer(tab, "Kamelle")
+    type_slot(tab, "5", "0")
+    expect order_on(tab) == ["Dom", "Tram", "Rhine", "Kamelle"]
+    expect not tab.is_visible("Move Kamelle")
+
+    // That's so even before the move has been saved.
+    tab.set_network(:late_request(5s))
+    tab.click("Move Tram")
+    for key in ["down", "down", "down", "enter"] { tab.press(key) }
+    expect order_on(tab) == ["Dom", "Rhine", "Tram", "Kamelle"]
+    tab.set_network(:ok)
+    wait(15s)
+    tab.reload()
+    expect order_on(tab) == ["Dom", "Rhine", "Tram", "Kamelle"]
+
+    tab.click("Reset order")
+    expect order_on(tab) == ["Tram", "Rhine", "Dom", "Kamelle"]
+    expect closer_on(tab) == ["Your closer is Kamelle.", "Kamelle"]
+  })
+}
+
+test "an order that's sent can't move the closer, which goes back to its place once it's undone" {
+  play(() => {
+    class = Class()
+    class.choose("Rhine")
+    order = ["Dom", "Rhine", "Tram"].map(title => copy class.ids[title])
+    class.ann.send(Server.speeches.set_order(order))
+    expect class.told() == ["Dom", "Tram", "Kamelle", "Rhine"]
+    class.choose(none)
+    expect class.told() == ["Dom", "Rhine", "Tram", "Kamelle"]
+  })
+}
+
+test "the starts, the chart and the script follow the closer, whenever it's picked" with test_tabs {
+  play(() => {
+    ann = Class().ann
+    write_bookend(ann, :greeting, 20)
+    write_bookend(ann, :farewell, 15)
+    change_slot(ann, 300, seconds_per_point: 3)
+    tab = ann.open_tab("/")
+    choose_closer(tab, "Rhine")
+    expect order_on(tab) == ["Tram", "Kamelle", "Rhine"]
+    expect tab.texts(css(".time"))
+      == ["0:00 to 0:20", "0:20 to 2:00", "2:15 to 2:25", "2:39 to 3:49", "3:58 to 4:13"]
+    expect figures_on(tab) == ["5:00", "4:13", "0:47", "12.5"]
+    expect [1, 2, 4, 6, 8].map(n => tab.attribute(css(".bars > :nth-child({n})"), "title") else "")
+      == ["Greeting", "Tram", "Kamelle", "Rhine", "Farewell"]
+    tab.click("Read the script")
+    expect tab.texts(css("h2")) == ["Greeting", "1. Tram", "2. Kamelle", "3. Rhine", "Farewell"]
+
+    tab.click("Back")
+    type_slot(tab, "5", "6")
+    expect order_on(tab) == ["Kamelle", "Dom", "Tram"]
+    expect closer_on(tab) == ["Your closer, Rhine, isn't in the speech.", "Rhine"]
+    type_slot(tab, "5", "0")
+    expect order_on(tab) == ["Tram", "Kamelle", "Rhine"]
+    expect closer_on(tab) == ["Your closer is Rhine.", "Rhine"]
+  })
+}
+
+test "choosing a closer doesn't get it picked, and marking it keeps the choice" with test_tabs {
+  play(() => {
+    tab = Class().ann.open_tab("/")
+    for title in ["Nubbel", "Zoch"] {
+      choose_closer(tab, title)
+      expect order_on(tab) == ["Kamelle", "Rhine", "Dom", "Tram"]
+      expect closer_on(tab) == ["Your closer, {title}, isn't in the speech.", title]
+    }
+
+    choose_mark(tab, "Zoch", "Keep in")
+    expect order_on(tab) == ["Tram", "Dom", "Kamelle", "Zoch"]
+    expect figures_on(tab) == ["5:00", "4:50", "0:10", "13.5"]
+    choose_mark(tab, "Zoch", "Leave out")
+    expect order_on(tab) == ["Kamelle", "Rhine", "Dom", "Tram"]
+    expect closer_on(tab) == ["Your closer, Zoch, isn't in the speech.", "Zoch"]
+  })
+}
+
+test "on a phone, a callback can close the speech, and its set-up is refused with the reason"
+    with test_tabs {
+  set_time_limit(2m)
+  play(() => {
+    class = Class()
+    class.name_set_up("Kamelle", "Zoch")
+    tab = class.ann.open_tab("/")
+    tab.resize(360, 740)
+    for (button, title) in [("Choose a closer", "Kamelle"), ("Change the closer", "Zoch")] {
+      tab.click(button)
+      tab.click(role(:field, "Closer"))
+      tab.click(css("[role=option]", text: title))
+      tab.click("Save closer")
+    }
+
+    expect tab.is_visible("“Zoch” is the set-up for “Kamelle”, so it can't come last.")
+    tab.click("Cancel")
+    expect order_on(tab) == ["Tram", "Zoch", "Dom", "Kamelle"]
+    expect closer_on(tab) == ["Your closer is Kamelle.", "Kamelle"]
+    expect not tab.overflows_horizontally(css("main"))
+  })
+}
+
 // ## Whose they are
+
+test "a coach sees a speaker's closer and can't change it, and another speaker can do neither"
+    with test_tabs {
+  play(() => {
+    class = Class()
+    Class { ann, coach, ids } = class
+    class.choose("Kamelle")
+    before = speech_of(ann)
+    tab = coach.open_tab("/speakers/{id_of(ann)}")
+    expect order_on(tab) == ["Tram", "Rhine", "Dom", "Kamelle"]
+    expect closer_on(tab) == ["ann's closer is Kamelle.", "Kamelle"]
+    expect tab.texts(css("main button")) == ["Change slot"]
+
+    bo = joined("bo")
+    expect bo.send(Server.speeches.suggested(id_of(ann))) fails e and e.kind is :not_found
+    expect change_closer(coach, ids["Tram"]) fails calls.CallError(e) and e.kind is :forbidden
+    expect change_closer(bo, ids["Tram"]) fails calls.CallError(e) and e.kind is :not_found
+    for outsider in [coach, bo] { change_closer(outsider, none) }
+    expect speech_of(ann) == before and speech_of(bo).closer is none
+  })
+}
 
 test "a coach sees a speaker's greeting, farewell, marks and set-ups, and can change none"
     with test_tabs {
