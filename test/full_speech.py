@@ -1,6 +1,6 @@
 #!/usr/bin/env python3
 # Proves 300 jokes of the largest size, and checks that a speech of 30:00 loads within a second,
-# however their callbacks are arranged.
+# however their callbacks are arranged, and with a closer.
 import time
 from school import invited, serving
 
@@ -32,6 +32,7 @@ def check_speech():
     for place, joke in enumerate(told):
         assert wishes[joke]["set_up"] in [None] + told[:place]
     assert coach.call("home/overview")["roster"][0]["seconds"] == speech["seconds"]
+    return told
 
 
 with serving() as coach:
@@ -56,4 +57,7 @@ with serving() as coach:
     for joke in jokes[1:]:
         wish(joke, mark="keep_in", set_up=jokes[0])
     ann.call("speeches/set_order", order=jokes[::-1])
-    check_speech()
+    told = check_speech()
+
+    ann.call("wishes/set_closer", typed={"was": None, "now": told[1]})
+    assert check_speech() == told[:1] + told[2:] + [told[1]]
