@@ -175,6 +175,17 @@ pub fn set_wishes(
   proof_only(if is_hidden { identical(first, second) })
 }
 
+// And so is choosing it as a closer.
+pub fn set_closer(edit a: State, edit b: State, user: User, typed: Edit<Text?>) -> ProofOnly<Bool>
+    fails nothing {
+  claim result
+
+  spec is_hidden = look_alike(a, b, user)
+  first = outcome(() => wishes.set_closer(user, edit a, typed))
+  second = outcome(() => wishes.set_closer(user, edit b, typed))
+  proof_only(if is_hidden { identical(first, second) })
+}
+
 // ## Lemmas
 
 proof fn same_listing(a: State, b: State, user: User) {

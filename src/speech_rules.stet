@@ -36,6 +36,13 @@ pub spec fn has_set_ups_earlier(debut: Debut, told: [ListedJoke]) -> Bool {
   every position, joke in told { has_set_up(debut, joke, told[..position]) }
 }
 
+// If the closer is told, no joke comes after it.
+pub spec fn ends_on_closer(debut: Debut, told: [ListedJoke]) -> Bool {
+  every position, joke in told {
+    if debut.closer == joke.id { position == told.size - 1 }
+  }
+}
+
 // The jokes that are taken for the sake of the first `count` that were marked "keep in".
 pub spec fn taken_first(notebook: [ListedJoke], debut: Debut, count: Int) -> [ListedJoke] {
   claim every joke in result {

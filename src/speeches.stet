@@ -7,7 +7,7 @@ import ../share/limits { max_jokes }
 import ./access { Speaker }
 import ./jokes { ListedJoke }
 import ./on_record { lists_just }
-import ./speech_rules { has_no_repeats, has_set_ups_earlier, laughs, running_time }
+import ./speech_rules { ends_on_closer, has_no_repeats, has_set_ups_earlier, laughs, running_time }
 import ./state { Bookend, BookendWords, Debut, RunningTime, Slot, State }
 import ./suggestion { Absence }
 import ./wishes { Wishes }
@@ -69,6 +69,9 @@ export query suggested(user: User, db: State, speaker_id: Text) -> Speech {
   }
 
   claim if succeeds { has_set_ups_earlier(saved, result.running_order) }
+  claim if succeeds {
+    result.closer == saved.closer and ends_on_closer(saved, result.running_order)
+  }
 
   // It's the best speech that the rules allow from all of the speaker's saved jokes.
   claim if succeeds and db.is_valid() {

@@ -5,8 +5,8 @@ import ./jokes { ListedJoke }
 import ./knapsack { Candidate, Seconds }
 import ./on_record
 import ./speech_rules {
-  has_no_repeats, has_set_up, has_set_ups_earlier, is_as_good, is_best, is_speech, laughs,
-  may_be_told, running_time, taken_first, time_of,
+  ends_on_closer, has_no_repeats, has_set_up, has_set_ups_earlier, is_as_good, is_best, is_speech,
+  laughs, may_be_told, running_time, taken_first, time_of,
 }
 import ./state { Debut }
 
@@ -177,6 +177,7 @@ pub fn arrange(picked: [ListedJoke], debut: Debut) -> List<ListedJoke> {
   require not debut.closes_on_set_up()
   claim is_permutation(result, picked)
   claim has_set_ups_earlier(debut, result)
+  claim if has_no_repeats(picked) { ends_on_closer(debut, result) }
 
   wanted = in_order(picked, debut)
   ids = wanted.map(joke => copy joke.id)

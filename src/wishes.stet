@@ -31,6 +31,10 @@ export mutation set(user: User, edit db: State, id: Text, typed: Edit<Wishes>) -
       and (if result.mark != :leave_out { saved.kept.has(id) == (result.mark == :keep_in) })
   }
 
+  spec was = on_record.debut(old db, user.id)
+  claim if succeeds { on_record.debut(db, user.id).closer == was.closer }
+  claim if succeeds and result.set_up is not none { result.set_up != was.closer }
+
   // So it isn't rewording.
   claim identical(db.jokes, old db.jokes) and identical(db.scores, old db.scores)
 
@@ -61,6 +65,17 @@ fn check_set_up(db: State, user: User, debut: Debut, id: Str, set_up_id: Str) {
 
 // Chooses the joke that ends the user's own speech, by its id, or goes back to having none.
 export mutation set_closer(user: User, edit db: State, typed: Edit<Text?>) -> Text? {
+  spec was = on_record.debut(old db, user.id)
+  claim if succeeds {
+    identical(on_record.debut(db, user.id), Debut { ..was, closer: result })
+  }
+
+  claim if succeeds and result is some(id) {
+    on_record.joke(db, user.id, id) is not none and not was.set_ups.values().has(id)
+  }
+
+  claim identical(db.jokes, old db.jokes) and identical(db.scores, old db.scores)
+
   var debut = access.debut(db, user, user.id)
   closer = typed.over(debut.closer)
   if closer is some(id) { check_closer(db, user, debut, id) }
