@@ -227,6 +227,34 @@ export mutation set_order(user: User, edit db: State, order: Order) {
   db.debuts.put(user.id, Private(user.id, debut))
 }
 
+// ## Proofs about several calls, which nothing runs
+
+// Whether it's accepted or refused, choosing a closer changes neither the speech's jokes, its
+// laughter nor its running time.
+pub fn closer_only_reorders(edit db: State, user: User, typed: Edit<Text?>) -> ProofOnly<Bool>
+    fails nothing {
+  claim result
+
+  before = suggested(user, db, user.id) catch _ { return proof_only(true) }
+  spec earlier = db
+  _ = wishes.set_closer(user, edit db, typed) catch _ { none }
+  after = suggested(user, db, user.id) catch _ { return proof_only(not earlier.is_valid()) }
+  proof if jokes.listed(db, user, user.id) returns all {
+    suggestion.closer_is_ignored(
+      all,
+      on_record.debut(earlier, user.id),
+      on_record.debut(db, user.id),
+    )
+  }
+
+  proof_only(
+    if earlier.is_valid() {
+      is_permutation(after.running_order, before.running_order)
+        and (after.laughter, after.seconds) == (before.laughter, before.seconds)
+    }
+  )
+}
+
 // ## What the claims mean
 
 spec fn Length.total(self) -> Int { 60 * @minutes + @seconds }
