@@ -211,13 +211,4 @@ pub proof fn closer_is_ignored(jokes: [ListedJoke], debut: Debut, other: Debut) 
   require has_no_repeats(jokes) and debut.bookend_seconds() <= debut.slot
   require identical(other, Debut { ..debut, closer: other.closer })
   claim if pick(jokes, debut) returns a and pick(jokes, other) returns b { identical(a, b) }
-
-  same_are_kept(jokes, debut, other, debut.kept.size)
-}
-
-proof fn same_are_kept(jokes: [ListedJoke], debut: Debut, other: Debut, count: Int) {
-  require identical(other, Debut { ..debut, closer: other.closer })
-  claim identical(taken_first(jokes, debut, count), taken_first(jokes, other, count))
-
-  if count > 0 { same_are_kept(jokes, debut, other, count - 1) }
 }
