@@ -10,32 +10,39 @@ Then open http://127.0.0.1:8081 and sign in as that head coach, who makes other 
     stet test --thorough --scripts
 
 ## What's proved, and what's only tested
-The proofs compare what the server sends with the rows that it has saved. They trust Stet's store and sign-in, and say nothing of a call that panics or runs out of memory or time.
+The proofs are about the server: what it saves, and that its replies agree with that. They trust Stet's store and sign-in, and say nothing of a call that panics or runs out of memory or time.
 
-| Rule | Proved | Only tested |
+These are only tested, whichever rule they touch:
+- The page. It works out each joke's start and pause itself, and sorts the running order again on the speaker's own screen.
+- That what's saved is what was typed, that a fair change is accepted, and the reason that a refusal gives.
+- Who becomes a coach, including that only a head coach gives out roles.
+- What counts as the same words, and so as rewording.
+- Turning a tryout's day and time in Cologne into the moment that it begins.
+
+"Checked" below means that the server tests the rule on every change, and saves nothing if it's broken.
+
+| Rule | Proved | Not proved |
 |-|-|-|
-| A speech fits its slot with its greeting, pauses and farewell, has only proven jokes that aren't left out, and repeats none | For the speech that's sent, against what's saved. Its speaker and the coaches are never refused it. A slot, a greeting or a farewell is only set if the last two fit the first. For any other mutation that's checked on every change, and again whenever a speech is made | That what's saved is what was typed, and that a change that fits is accepted |
-| A callback is only told after its set-up | For the speech that's sent, against the saved set-ups, in the suggested order or the speaker's own | The rest of the order, such as that a callback moves to just after its set-up. That no joke is both, and that a set-up isn't deleted while it has callbacks, are also checked on every change |
-| No joke comes after the closer | For the speech that's sent, against the saved closer, in the suggested order or the speaker's own. The reply names that closer. A set-up is never saved as the closer, nor the closer named as a set-up, by the mutations for those. For any other that's checked on every change, and again whenever a speech is made | The order of the other jokes, that the closer can't be dragged, that the choice is saved as it was typed, that rewording keeps it and that deleting clears it |
-| Choosing a closer changes neither a speech's jokes, its laughter nor its running time | For the speeches that its speaker is sent before and after any choice, or going back to none. Choosing changes no joke or score, and nothing else in the debut. Saving a mark or a set-up keeps the closer | That a fair choice is accepted, and the reasons for a refusal |
-| Kept jokes are taken first | The speech has each kept joke that could be taken in its turn, with its set-up. Saving a mark or a set-up changes no joke or score | That the turns go by when the jokes were marked, that rewording keeps a mark and a set-up, the ones that a reply shows, and its reasons for a missing joke |
-| A speaker gets no new pair of jokes with the same words | A joke is only added or reworded if its words differ from the present ones of all that speaker's jokes. For any other mutation, the rule is checked on every change | What counts as the same words, that no other words are refused, and the title in the message |
-| The speech gives the most laughter | No other speech that keeps the rules about the slot, callbacks and marks beats the one that's sent, or equals it in less time. Its totals are right | The coaches' table of the class, which of two equal speeches is picked, and that a full notebook's loads within a second |
-| The promising jokes are listed | The list has each joke that was heard once or twice with a median of 3 or more, once, and no other. The lists of reserves, unheard jokes and weak ones are exact too | Their order |
-| A joke is valued at its median, and proven by three tryouts | In a speech, a notebook and a joke's history, it's judged by all of that wording's scores and no others. With an even number, the median is halfway between the two in the middle. A score is saved as the coach gave it | The list of single scores in a joke's history, and that a fair score is accepted |
-| Rewording restarts the tryouts | A reworded joke has no scores, and any other edit keeps them all. No mutation can give new words an old wording's number | What counts as new words |
-| A score stays with the words that the room heard | Every mutation saves a new score for the wording that the joke had when the tryout began. None scores a tryout before it has begun, moves a score to another wording, backdates a wording or moves a scored tryout. Once a tryout has begun, no rewording changes which words it counts for. A tryout's sheet shows the words that the score goes to | Turning a tryout's day and time in Cologne into a moment, and that the sheet leaves no joke out |
-| Once a tryout has begun, only a coach takes a joke off it | For every mutation, though a speaker can still delete the joke | That a speaker can take one off until then, and a coach afterward |
-| A disabled account's jokes leave the sheets, and nothing is lost | A sheet and its search have only those that the tryout has scored. No mutation enters one. Disabling or enabling changes no joke, entry, score or slot, and so no speech | That the scored ones are still shown and the others come back, and that a flooded sheet loads again |
-| A joke stays small | No mutation adds an earlier wording past the limits in NOTES.md. That's because each rewording is checked | That a rewording within them is accepted, and that the coaches' screens load with one notebook of the largest size |
-| Material is visible only to its speaker and the coaches | Exports can open a saved joke, score, entry or debut (a slot, greeting, farewell, marks, set-ups and closer) only through one function, which lets in just its owner and the coaches. What a speaker is sent for a notebook, a speech, the first screen, the calendar, or setting a slot, greeting, farewell, mark, set-up or closer doesn't depend on anyone else's material. Another's joke is refused just as a missing one is, as a set-up or a closer too. A sheet has only jokes that the user may see | That no other reply depends on another's material, or on whether there is any. Nothing checks how long replies take, or when live updates come |
-| Only its speaker changes a joke, a greeting, a farewell, a mark, a set-up, a closer or an order. Only a coach plans a tryout or changes a score, and never their own. Only its speaker or a coach changes a slot, its time for laughter or a place on a line-up | For every mutation, though deleting a joke takes its scores with it | That a speaker can't enter a joke once the tryout's day is over |
+| A speech fits its slot | It fits with its greeting, pauses and farewell. It has only proven jokes that aren't marked "Leave out", and none twice. Its speaker and the coaches are never refused it. Setting a slot, a greeting or a farewell is refused if the greeting and the farewell wouldn't fit | It goes by the running times that the speaker typed, which nobody checks. That no other change makes the greeting and the farewell too long is checked |
+| A speech gives the most laughter | No speech that keeps the rules about the slot, callbacks and marks gives more, or as much in less time. Its totals are right | Which of two equal speeches is picked, the coaches' table of the class, and that 300 jokes give a speech within a second are only tested |
+| Kept jokes are taken first | The speech has each kept joke that can be taken in its turn, with its set-up. Saving a mark or a set-up changes no joke, score or closer | That the turns go by when the jokes were marked, that rewording keeps a mark and a set-up, the marks that are shown, and the reason given for a missing joke are only tested |
+| A callback is only told after its set-up | In the suggested order, and in the speaker's own | The rest of the order is only tested. That no joke is both, and that a set-up isn't deleted while it has callbacks, are checked |
+| No joke comes after the closer | In either order, and the speech names the closer that's saved. Choosing a set-up as the closer is refused, and so is naming the closer as a set-up | The order of the other jokes, that rewording keeps the closer and that deleting clears it are only tested. That no other change makes the closer a set-up is checked |
+| Choosing a closer changes neither a speech's jokes, its laughter nor its running time | For any choice, and for going back to none. It changes no joke, score or other setting either | |
+| The promising jokes are listed | The list has each joke that was heard once or twice with a median of 3 or more, once, and no other. The lists of unpicked, unheard and weak jokes are exact too | Their order is only tested |
+| A joke is valued at its median, and proven by three tryouts | A speech, a notebook and a joke's history judge a wording by all of its scores and no others. With an even number, the median is halfway between the two in the middle. A score is saved as the coach gave it | The list of single scores in a joke's history is only tested |
+| Rewording restarts the tryouts | A reworded joke has no scores, and any other edit keeps them all | |
+| A score stays with the words that the room heard | A score goes to the words that the joke had when the tryout began, or to its first words if it was typed in later. The tryout's sheet shows those words. No score is given before the tryout begins or moved to other words, and a scored tryout keeps its date and time | The app can't know what was said on stage. That a sheet leaves no joke out and is up to date is only tested |
+| A speaker gets no new pair of jokes with the same words | Adding or rewording a joke is refused if another of that speaker's jokes has those words now | For any other change the rule is checked. See Limits for the pairs that get through |
+| Material is visible only to its speaker and the coaches | Requests can open saved material only through one function, which lets in just its speaker and the coaches. Another's joke is refused just as a missing one is, and a sheet has only jokes that the user may see. Nobody else's material affects a speaker's notebook, speech, first screen or calendar, or the reply to setting a slot, greeting, farewell, mark, set-up or closer | That other replies, such as a sheet or a joke's history, give no hint of another's material is only tested. Nothing checks what the timing of replies and live updates gives away. A hash of each joke's words isn't private from the server's own code |
+| Only the right person makes a change | Only its speaker changes a joke, greeting, farewell, mark, set-up, closer or order. Only its speaker or a coach changes a slot, its time for laughter or a place on a line-up. Only a coach plans a tryout or changes a score, and never their own score. Deleting a joke does take its scores with it | That a speaker can't enter a joke once the tryout's day is over is only tested |
+| Once a tryout has begun, only a coach takes a joke off it | For every change, though a speaker can still delete the joke | |
+| A disabled account's jokes leave the sheets, and nothing is lost | A sheet and its search have only those that the tryout has scored, and none can be entered. Disabling or enabling changes no joke, entry, score or speech | That the scored ones are still shown, that the others come back on enabling, and that disabling cures a flooded sheet are only tested |
+| A joke stays small | It never gains an earlier wording past the limits in NOTES.md, because each rewording is checked | That the coaches' screens load with one notebook of the largest size is only tested |
 
-The proofs about a sheet are of the reply that's sent, for the user and the tryout that it was asked for, and the accounts that the store gave. They compare it with the rows that it was drawn up from. That `database.read` supplies the latest rows is only tested. An index has a hash of each joke's words, which isn't private from the server's own code.
+Most of these proofs take the saved data to be sound: each row is filed under its own speaker, and no score is for words that are yet to be written (`State.is_valid`). The server makes sure of that when a new release starts, and it's proved to stay true with the help of the checks on each change. The other rules in src/state.stet, such as that a room has one tryout a day, are only checked.
 
-Most of those proofs rest on `State.is_valid`, which says that each row is filed under its own speaker, and that no score is for a wording that's yet to be written. That's checked when a new release starts, and proved to stay true with the help of the checks on each change. The other rules in src/state.stet, such as that a room has one tryout a day, are only checked on every change.
-
-Nothing about the page is proved, including the start and the pause that it works out for each joke. Its tests read back the figures and lists, and cover stale screens, coaches who act at once, quick taps on a slow network, lost replies and a crash. src/main.tests compares the running server with a plain model of the school, and src/suggestion.tests compares a speech with every other that the rules allow. test/old_data.py and test/before_closers.py open data folders from earlier releases.
+The page's tests read back its figures and lists, and cover stale screens, coaches who act at once, quick taps on a slow network, lost replies and a crash. src/main.tests compares the running server with a plain model of the school, and src/suggestion.tests compares a speech with every other that the rules allow. test/old_data.py and test/before_closers.py open data folders from earlier releases.
 
 ## Limits
 - A speech never has one saved joke twice, but it can have two that say the same. Twins that were saved before the app refused them aren't kept out of it, and nor are nearly equal words, such as "The tram is late." and "The tram is late!"
