@@ -31,3 +31,35 @@ I tried each of these. README.md or NOTES.md names the first five.
 - **Strangers can take a tryout's sheet down.** Anyone may join, and 18 accounts with 300 of the largest jokes each made the coach's sheet fail with 507. With 14 it loaded.
 - **Two jokes with one title and the same opening look alike in the Closer list.** Two "Köbes" that begin "Kütt ene Kölner in de Weetschaff un säht zom Köbes:" get the same label, and swap places when the first is chosen. Retitling one is the way out.
 - **The drag that arrives last wins.** One made on a phone that was briefly offline replaced a newer order from another device. A stale slot or closer would be refused.
+
+## 2027-01-09, a second look, away from the speech screen
+I ran the built server with Chromium on what the review above left out: the sheets, the calendar, the notebook, a joke's history, People and the printed script. The code is the same, so that review's bugs are still open. I found two more, both small, and saw no leak, panic or wrong speech.
+
+These went right:
+- **Scoring:** double clicks, a line-up that grows under the coach's finger, going back to another tryout's sheet, and a remark that's held up for 45 seconds.
+- **Typing:** running times such as "1:30" and "1,5", a two-digit year, markup in a joke, a slot that two people change at once, and leaving a half-written joke or greeting, whose text is offered again.
+- **Accounts:** a session that ends over an open dialog, a coach who acts on a head coach's account or invitation, and restarting with ADMIN_EMAIL set to a speaker's or a demoted coach's address.
+- **Data:** a journal cut short and a missing data folder both stop the start, and an open script catches up after a restart.
+- **Size:** the coaches' screens with 25 speakers of 100 jokes each, the class and a sheet with 12 notebooks of 300 largest jokes with 8 earlier wordings each, and a script of six pages printed from dark mode.
+- **Speeches:** 200 random notebooks with marks, callbacks, pauses and a closer matched a search of every choice.
+
+### Bugs, worst first
+1. **A search says that no joke matches if its title is followed by a space.**
+   - Input: with Ann's notebook, a coach opens a tryout that Tram isn't on, and types "Tram " into "Add a joke". Phone keyboards commonly add that space after a suggested word.
+   - Right: it offers "Ann: Tram", as it does for "Tram". This is the coach's only way to score a joke that was performed without being entered.
+   - Seen: "No other joke matches." "Ann " and "Ann Tram" find nothing either, though the field says "by its title or its speaker". "Tram " also finds nothing in Ann's Closer and Set-up fields.
+2. **On a phone, a title with one very long word runs off the joke's screen.**
+   - Input: add a joke titled "Karnevalsgesellschaftsvorstandssitzung" (38 of the 60 characters allowed), and open it on a phone that's 360 pixels wide.
+   - Right: the title wraps, as it does in a tryout's list of jokes to enter.
+   - Seen: its end is off the screen, and the page becomes 407 pixels wide. A word of 31 characters fitted.
+
+### For the owner to decide
+I tried each of these. NOTES.md names the rules behind the first six.
+- **A score can go to words that the room never heard.** Ann reworded Nubbel after the tryout's start, as she might while waiting for her turn. The sheet warned of it, but the coach could only give the 5 to the old words, and the new ones stayed unheard.
+- **Scores from paper can't reach a joke whose typo was mended first.** Ann typed "The trma is late." and corrected it. A coach then copied in three 5s from earlier tryouts. They proved the typo, and the joke stayed unheard.
+- **One tap on "Clear" destroys a remark, even another coach's.** It's beside "Remark", asks nothing and has no undo. Giving the score again doesn't bring the remark back. A scored tryout's wrong date can only be mended by clearing every score in this way.
+- **One evening can prove a joke.** Tryouts at "Gürzenich", "Guerzenich" and "Gurzenich", on one day at 19:11, were all accepted and counted as three.
+- **A coach can take their own joke off a tryout that's over,** if nobody has scored it yet. So they can drop a flop, which a speaker can't.
+- **After an outage, the coach isn't told which scores were lost.** I scored two jokes while offline, and came back after 75 seconds. Neither was saved, and the one notice, "The server can't be reached. Please try again.", named no joke.
+- **A coach can't tell namesakes apart.** A stranger joined as "Ann" and wrote a "Tram". The class then had two rows named Ann, and the sheet's search offered "Ann: Tram" twice. Only People shows addresses, and nobody can change a name after joining.
+- **Two jokes with one title look alike when they're entered.** Ann's two unheard "Köbes" of 20 seconds had identical rows under "What else will you try?" and in the coach's search. Once the tryout has begun, she can't take the wrong one off.
