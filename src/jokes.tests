@@ -6,7 +6,7 @@ import ./account { join_by_form, joined, signed_in }
 import ./history
 import ./main { play }
 import ./scores { hear, three_past_tryouts }
-import ./speeches
+import ./speeches { Class, speech_of }
 import ./state { Score }
 
 pub fn id_of(person: TestClient) -> Text { person.send(Server.account.me()).id }
@@ -334,5 +334,66 @@ test "words that grow as they're compared are saved, and their twin is refused" 
     (ann, words) = (joined("ann"), Words.of("\u{1d160}".repeat(3_000)) else never)
     _ = write_words(ann, "Tram", words)
     expect write_words(ann, "Tram again", words) fails e and e.message == tram_is_twin
+  })
+}
+
+// ## Invisible characters
+
+test "a soft hyphen doesn't cost a joke its tryouts, but running two words together does"
+    with scenarios {
+  play(() => {
+    Class { ann, ids, .. } = Class()
+    pasted: List<Words> = ["The one ab\u{ad}out Tram.", "The one about Tram."]
+    for words in pasted {
+      reword(ann, ids["Tram"], words)
+      tram = ann.send(Server.history.of_joke(ids["Tram"]))
+      expect tram.details.words == words and tram.earlier.is_empty()
+      expect tram.present.hearings.map(it => Int(it.laughter)) == [5, 5, 4]
+      expect speech_of(ann).running_order.map(it => it.title) == ["Kamelle", "Rhine", "Dom", "Tram"]
+    }
+
+    reword(ann, ids["Tram"], "The\u{200b}one about Tram.")
+    expect speech_of(ann).unheard.map(it => it.title) == ["Tram", "Nubbel"]
+  })
+}
+
+test "a zero-width space doesn't let in a twin" with scenarios {
+  play(() => {
+    Class { ann, ids, .. } = Class()
+    refusal = "Your joke “Dom” already has these words."
+    expect write_words(ann, "Twin", "The one about Dom. \u{200b}") fails e and e.message == refusal
+    expect reword(ann, ids["Nubbel"], "The one about Dom. \u{200b}") fails e
+      and e.message == refusal
+  })
+}
+
+test "both forms refuse a title or a text that shows as nothing, as they do an empty one"
+    with scenarios, test_tabs {
+  (title, words, refusal) = each(
+    ("\u{200b}", "It's late.", "Enter a title of up to 60 characters."),
+    ("Bahn", "\u{ad} \u{feff}", "Write the joke out, in up to 3,000 characters."),
+  )
+  (opening, saving) = each(("New joke", "Add joke"), ("Edit", "Reword and restart"))
+  play(() => {
+    ann = joined("ann")
+    _ = write_joke(ann, "Tram")
+    (tab, before) = (ann.open_tab("/speakers/{id_of(ann)}/jokes"), own_jokes(ann))
+    if opening == "Edit" { tab.click("Tram") }
+    tab.click(opening)
+    type_joke(tab, title, words, "45")
+    tab.click(saving)
+    expect tab.texts(css(".field-error")) == [refusal] and own_jokes(ann) == before
+  })
+}
+
+test "an invisible character isn't shown as a change between two wordings"
+    with scenarios, test_tabs {
+  play(() => {
+    ann = joined("ann")
+    tram = write_words(ann, "Tram", "The tram is late.")
+    reword(ann, tram, "The tr\u{ad}am is early.")
+    tab = ann.open_tab("/jokes/{tram}")
+    tab.click("What changed next")
+    expect tab.texts(css("del")) == ["late"] and tab.texts(css("ins")) == ["early"]
   })
 }

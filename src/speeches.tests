@@ -335,6 +335,18 @@ test "a speaker with no jokes writes, changes and removes a farewell, within a j
   })
 }
 
+test "a greeting or a farewell that shows as nothing is refused, as an empty one is"
+    with test_tabs {
+  end = each(End.greeting, End.farewell)
+  play(() => {
+    ann = joined("ann")
+    tab = ann.open_tab("/")
+    type_bookend(tab, end, "\u{ad} \u{feff}", "5")
+    expect tab.texts(css(".field-error")) == ["Write it out, in up to 3,000 characters."]
+    expect speech_of(ann).seconds == 0
+  })
+}
+
 test "if a coach shortens the slot as the speaker writes a greeting, one of them is refused" {
   coachs_turn = each(0, 1)
   play(() => {
