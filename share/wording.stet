@@ -13,3 +13,15 @@ expect is_rewording(
 
 expect is_rewording("a way", "away")
 expect not is_rewording("The tram is late.", each("The tram is late.", " The tram\nis  late.\n"))
+
+// ## What's proved
+
+// However many invisible characters are added or removed, and wherever, the words stay the same.
+pub proof fn invisible_edit_is_no_rewording(before: Str, after: Str) {
+  require in_print(before) == in_print(after)
+  claim not is_rewording(before, after)
+}
+
+spec fn in_print(text: Str) -> [Int] {
+  utf8_chars(text).filter(code => code is not 0xad | 0x200b..=0x200f | 0x2060 | 0xfeff)
+}

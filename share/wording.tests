@@ -1,14 +1,26 @@
-table Character | text: Str  | is_heard: Bool {
-  letter        | "a"        | true
-  capital       | "A"        | true
-  umlaut        | "ä"        | true
-  mark          | "!"        | true
-  space         | " "        | false
-  tab           | "\t"       | false
-  line_break    | "\r\n"     | false
-  no_break      | "\u{a0}"   | false
-  thin_space    | "\u{202f}" | false
-  line_divider  | "\u{2028}" | false
+type Effect = sound | gap | nothing
+
+table Character | text: Str  | effect: Effect {
+  letter        | "a"        | :sound
+  capital       | "A"        | :sound
+  umlaut        | "ä"        | :sound
+  mark          | "!"        | :sound
+  hyphen        | "\u{2010}" | :sound
+  space         | " "        | :gap
+  tab           | "\t"       | :gap
+  line_break    | "\r\n"     | :gap
+  no_break      | "\u{a0}"   | :gap
+  hair_space    | "\u{200a}" | :gap
+  thin_space    | "\u{202f}" | :gap
+  line_divider  | "\u{2028}" | :gap
+  soft_hyphen   | "\u{ad}"   | :nothing
+  zero_width    | "\u{200b}" | :nothing
+  non_joiner    | "\u{200c}" | :nothing
+  joiner        | "\u{200d}" | :nothing
+  left_to_right | "\u{200e}" | :nothing
+  right_to_left | "\u{200f}" | :nothing
+  word_joiner   | "\u{2060}" | :nothing
+  byte_order    | "\u{feff}" | :nothing
 }
 
 fn written(characters: [Character]) -> Text { characters.map(it => it.text).join("") }
@@ -16,13 +28,13 @@ fn written(characters: [Character]) -> Text { characters.map(it => it.text).join
 // What a room hears: the same characters, with one pause for each gap between them.
 fn spoken(characters: [Character]) -> Text {
   var heard = "", is_in_gap = false
-  for character in characters {
-    if character.is_heard {
+  for character in characters.filter(it => it.effect is not :nothing) {
+    if character.effect is :sound {
       if is_in_gap and not heard.is_empty() { heard.add("_") }
       heard.add(character.text)
     }
 
-    is_in_gap = not character.is_heard
+    is_in_gap = character.effect is :gap
   }
 
   heard
@@ -41,4 +53,5 @@ test "an edit is a rewording exactly when a room could hear it" (
 
 // Text that's pasted from a PDF often has an umlaut as a letter and a mark.
 expect not is_rewording("Kölle Alaaf!", "Ko\u{308}lle Alaaf!")
+expect not is_rewording("Kölle Alaaf!", "Ko\u{ad}\u{308}lle Alaaf!")
 expect is_rewording("Kölle Alaaf!", "Kolle Alaaf!")

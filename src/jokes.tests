@@ -254,8 +254,11 @@ table Line | words: Words                | sound: Int {
   late     | "The Bähn is late."         | 1
   spaced   | " The Bähn\n is\u{a0}late." | 1
   pasted   | "The Ba\u{308}hn is late."  | 1
+  divided | "The Bähn is la\u{ad}te. \u{200b}" | 1
+  marked | "\u{200e}The B\u{feff}ähn is late." | 1
   shouted  | "The Bähn is late!"         | 2
   slurred  | "The Bähn islate."          | 3
+  joined | "The Bähn is\u{2060}late." | 3
   lower    | "the Bähn is late."         | 4
 }
 

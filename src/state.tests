@@ -124,6 +124,29 @@ test "a speaker can't get a new pair of twins, but an old pair can still be edit
   expect is_allowed_in(db, "ann", speaker, it => it.jokes.put("twin", retimed))
 }
 
+test "no title, text, greeting or farewell becomes blank, but one that was may stay" {
+  invisible = each("\u{ad}", "\u{200b}", "\u{200c}", "\u{200d}", "\u{200e}", "\u{200f}", "\u{2060}")
+  (letter, is_shown) = each(("", false), ("a", true))
+  text = "{invisible} \u{feff}{letter}\u{a0}{invisible}"
+  (title, words) = (Title.of(text) else never, Words.of(text) else never)
+  for written in [Joke { ..joke("It's new."), title }, joke(words)] {
+    (row, retimed) = (Private("ann", written), Private("ann", Joke { ..written, seconds: 40 }))
+    expect is_allowed("ann", speaker, db => db.jokes.put("new", row)) == is_shown
+    var db = school()
+    db.jokes.put("old", row)
+    expect is_allowed_in(db, "ann", speaker, it => it.jokes.put("old", retimed))
+  }
+
+  bookend = Bookend { words: BookendWords.of(text) else never, seconds: 5 }
+  for written in [Debut { greeting: bookend }, Debut { farewell: bookend }] {
+    (row, retimed) = (Private("ann", written), Private("ann", Debut { ..written, slot: 40 }))
+    expect is_allowed("ann", speaker, db => db.debuts.put("ann", row)) == is_shown
+    var db = school()
+    db.debuts.put("ann", row)
+    expect is_allowed_in(db, "ann", speaker, it => it.debuts.put("ann", retimed))
+  }
+}
+
 test "a score goes to the wording that was heard, and can't be moved to another" {
   number = each(1, 2)
   score = Private("ann", Score { wording: number, laughter: 5, coach_id: "cy" })
