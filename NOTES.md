@@ -1,7 +1,7 @@
 # Notes
 
 ## Open questions
-- May a set-up be the closer? Its callback would have to come after it (rule 14), yet nothing may (rule 17), and the choice can't drop the callback (rule 18). For now it may not, even while its callbacks aren't picked, since a new score or slot could pick one. Whichever of the two is asked for second is refused.
+None.
 
 ## Rules that always hold
 Who may see and do what:
@@ -29,7 +29,7 @@ The rules:
 16. A greeting and a farewell are together never longer than their slot.
 17. If a speaker's closer is in their speech, no joke comes after it.
 18. Choosing a closer changes neither a speech's jokes, its laughter nor its running time.
-19. A closer is one of its speaker's own jokes, and is never a set-up.
+19. A closer is one of its speaker's own jokes, and is never a set-up, even while its callbacks aren't picked.
 
 ## Other rules that a user would notice
 - Anyone who confirms an email address joins as a speaker. share/joining.stet can close that.
