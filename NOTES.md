@@ -30,12 +30,15 @@ The rules:
 17. If a speaker's closer is in their speech, no joke comes after it.
 18. Choosing a closer changes neither a speech's jokes, its laughter nor its running time.
 19. A closer is one of its speaker's own jokes, and is never a set-up, even while its callbacks aren't picked.
+20. Adding or removing invisible characters (U+00AD, U+200B to U+200F, U+2060 and U+FEFF) never restarts a joke's tryouts, and never makes it a different joke.
 
 ## Other rules that a user would notice
 - Anyone who confirms an email address joins as a speaker. share/joining.stet can close that.
 - A joke runs for 1 to 600 seconds. Its title has up to 60 characters, and its text up to 3,000. A speaker can keep 300 jokes.
 - A joke keeps up to 100 earlier wordings, of up to 100,000 bytes in all. After that, new words have to be added as a new joke.
 - Changing a joke's title, running time, spaces or line breaks isn't rewording. Mending a typo is, and so is going back to an earlier wording.
+- Invisible characters are saved as they're typed, but are left out wherever two wordings are compared, as in a joke's "What changed next". So one that takes the place of a space runs two words together, which is rewording. The joke's form lists them. A rewording that was saved before this rule stays one.
+- A title, text, greeting or farewell of nothing but invisible characters and spaces is refused as an empty one is. One that was saved before this rule stays, and doesn't stop an edit that leaves it as it is.
 - Adding or rewording a joke is refused if another of that speaker's jokes has those words now, and the message names it. Words are the same if changing one into the other wouldn't be rewording. Twins that were saved before this rule stay, and can be edited or deleted.
 - Nobody checks a running time, so a speech only fits its slot by the times that its speaker typed.
 - A room has at most one tryout a day, however its name is spaced or capitalized. Days go by the clock in Cologne. A coach can add a tryout that's already over, to copy in scores from paper.

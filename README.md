@@ -16,7 +16,7 @@ These are only tested, whichever rule they touch:
 - The page. It works out each joke's start and pause itself, and sorts the running order again on the speaker's own screen.
 - That what's saved is what was typed, that a fair change is accepted, and the reason that a refusal gives.
 - Who becomes a coach, including that only a head coach gives out roles.
-- What counts as the same words, and so as rewording.
+- What counts as the same words, and so as rewording, apart from the rule about invisible characters.
 - Turning a tryout's day and time in Cologne into the moment that it begins.
 
 "Checked" below means that the server tests the rule on every change, and saves nothing if it's broken.
@@ -32,6 +32,7 @@ These are only tested, whichever rule they touch:
 | The promising jokes are listed | The list has each joke that was heard once or twice with a median of 3 or more, once, and no other. The lists of unpicked, unheard and weak jokes are exact too | Their order is only tested |
 | A joke is valued at its median, and proven by three tryouts | A speech, a notebook and a joke's history judge a wording by all of its scores and no others. With an even number, the median is halfway between the two in the middle. A score is saved as the coach gave it | The list of single scores in a joke's history is only tested |
 | Rewording restarts the tryouts | A reworded joke has no scores, and any other edit keeps them all | |
+| Invisible characters are ignored | Two texts that differ only by U+00AD, U+200B to U+200F, U+2060 or U+FEFF are the same words. So such an edit keeps a joke's scores, and a new twin that differs only by them is refused | That no title, text, greeting or farewell becomes blank is checked. That a joke's history doesn't mark them as a change is only tested |
 | A score stays with the words that the room heard | A score goes to the words that the joke had when the tryout began, or to its first words if it was typed in later. The tryout's sheet shows those words. No score is given before the tryout begins or moved to other words, and a scored tryout keeps its date and time | The app can't know what was said on stage. That a sheet leaves no joke out and is up to date is only tested |
 | A speaker gets no new pair of jokes with the same words | Adding or rewording a joke is refused if another of that speaker's jokes has those words now | For any other change the rule is checked. See Limits for the pairs that get through |
 | Material is visible only to its speaker and the coaches | Requests can open saved material only through one function, which lets in just its speaker and the coaches. Another's joke is refused just as a missing one is, and a sheet has only jokes that the user may see. Nobody else's material affects a speaker's notebook, speech, first screen or calendar, or the reply to setting a slot, greeting, farewell, mark, set-up or closer | That other replies, such as a sheet or a joke's history, give no hint of another's material is only tested. Nothing checks what the timing of replies and live updates gives away. A hash of each joke's words isn't private from the server's own code |
@@ -42,7 +43,7 @@ These are only tested, whichever rule they touch:
 
 Most of these proofs take the saved data to be sound: each row is filed under its own speaker, and no score is for words that are yet to be written (`State.is_valid`). The server makes sure of that when a new release starts, and it's proved to stay true with the help of the checks on each change. The other rules in src/state.stet, such as that a room has one tryout a day, are only checked.
 
-The page's tests read back its figures and lists, and cover stale screens, coaches who act at once, quick taps on a slow network, lost replies and a crash. src/main.tests compares the running server with a plain model of the school, and src/suggestion.tests compares a speech with every other that the rules allow. test/old_data.py and test/before_closers.py open data folders from earlier releases.
+The page's tests read back its figures and lists, and cover stale screens, coaches who act at once, quick taps on a slow network, lost replies and a crash. src/main.tests compares the running server with a plain model of the school, and src/suggestion.tests compares a speech with every other that the rules allow. test/old_data.py, test/before_closers.py and test/before_invisibles.py open data folders from earlier releases.
 
 ## Limits
 - A speech never has one saved joke twice, but it can have two that say the same. Twins that were saved before the app refused them aren't kept out of it, and nor are nearly equal words, such as "The tram is late." and "The tram is late!"

@@ -1,9 +1,28 @@
 import unicode
 
-// Whether a change to a joke's text restarts its tryouts. A room can't hear spaces or line breaks,
-// or whether an umlaut was typed as one character or two.
+// Leaves out the soft hyphens, zero-width characters and direction marks that pasted text brings.
+pub fn visible(text: Str) -> Text {
+  claim utf8_chars(result) == in_print(text)
+
+  Text.from_chars(
+    text.char_list()
+      .filter(it => it is not '\u{ad}' | '\u{200b}'..='\u{200f}' | '\u{2060}' | '\u{feff}')
+  )
+}
+
+// What two wordings are compared by. A room can't hear spaces or line breaks, or whether an umlaut
+// was typed as one character or two.
+pub fn as_heard(text: Str) -> Text { unicode.words(unicode.nfc(visible(text))).join(" ") }
+
+// Whether a change to a joke's text restarts its tryouts.
 pub fn is_rewording(before: Str, after: Str) -> Bool {
-  before != after and unicode.words(unicode.nfc(before)) != unicode.words(unicode.nfc(after))
+  before != after and as_heard(before) != as_heard(after)
+}
+
+// Whether a text is changed to one that shows as nothing. An earlier release let those be saved, so
+// their types allow them, and one may stay as it is.
+pub fn becomes_blank(before: Text?, after: Str) -> Bool {
+  before != after and unicode.trim(visible(after)).is_empty()
 }
 
 expect is_rewording(

@@ -5,7 +5,7 @@ import server/backend { Tx, User }
 import server/private_rows { Private }
 import ../share/laughter { Verdict }
 import ../share/limits { max_jokes }
-import ../share/wording { is_rewording }
+import ../share/wording { becomes_blank, is_rewording }
 import ./access { Speaker }
 import ./on_record
 import ./state { Joke, RunningTime, State, Title, Wording, Words }
@@ -82,6 +82,7 @@ export mutation add(user: User, edit db: State, edit tx: Tx, details: Details) -
     fail calls.invalid("You can keep up to {max_jokes} jokes. Delete one to make room.")
   }
 
+  check_shown(none, details)
   Details { title, words, seconds } = details
   check_unused(db, user, words)
   wording = Wording { words, written_at: tx.now }
@@ -122,6 +123,7 @@ export mutation change(
 
   before = access.own_joke(db, user, id)
   details = typed.over(Details(before))
+  check_shown(Details(before), details)
   if is_rewording(before.wording.words, details.words) { check_unused(db, user, details.words) }
   var joke = copy before
   joke.title = details.title
@@ -134,6 +136,17 @@ export mutation change(
   proof on_record.next_wording_is_unheard(db, user.id, id)
   db.jokes.put(id, Private(user.id, joke))
   details
+}
+
+// Refuses a title or a text that shows as nothing, as its type does an empty one.
+fn check_shown(saved: Details?, typed: Details) {
+  if becomes_blank(saved?.title, typed.title) {
+    fail calls.invalid("Enter a title of up to 60 characters.", field: "title")
+  }
+
+  if becomes_blank(saved?.words, typed.words) {
+    fail calls.invalid("Write the joke out, in up to 3,000 characters.", field: "words")
+  }
 }
 
 // Fails if one of the user's jokes has these words now.

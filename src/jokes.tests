@@ -250,16 +250,16 @@ test "of three tabs that add the same words at once, one is saved" with scenario
 }
 
 // The rows that have the same number sound the same.
-table Line | words: Words                | sound: Int {
-  late     | "The Bähn is late."         | 1
-  spaced   | " The Bähn\n is\u{a0}late." | 1
-  pasted   | "The Ba\u{308}hn is late."  | 1
-  divided | "The Bähn is la\u{ad}te. \u{200b}" | 1
-  marked | "\u{200e}The B\u{feff}ähn is late." | 1
-  shouted  | "The Bähn is late!"         | 2
-  slurred  | "The Bähn islate."          | 3
-  joined | "The Bähn is\u{2060}late." | 3
-  lower    | "the Bähn is late."         | 4
+table Line | words: Words                        | sound: Int {
+  late     | "The Bähn is late."                 | 1
+  spaced   | " The Bähn\n is\u{a0}late."         | 1
+  pasted   | "The Ba\u{308}hn is late."          | 1
+  divided  | "The Bähn is la\u{ad}te. \u{200b}"  | 1
+  marked   | "\u{200e}The B\u{feff}ähn is late." | 1
+  shouted  | "The Bähn is late!"                 | 2
+  slurred  | "The Bähn islate."                  | 3
+  joined   | "The Bähn is\u{2060}late."          | 3
+  lower    | "the Bähn is late."                 | 4
 }
 
 data OldJoke { is_anns: Bool, line: Line, earlier: Line }
@@ -398,5 +398,22 @@ test "an invisible character isn't shown as a change between two wordings"
     tab = ann.open_tab("/jokes/{tram}")
     tab.click("What changed next")
     expect tab.texts(css("del")) == ["late"] and tab.texts(css("ins")) == ["early"]
+  })
+}
+
+test "the editor says which characters it ignores, and doesn't warn of them"
+    with scenarios, test_tabs {
+  play(() => {
+    ann = joined("ann")
+    tab = ann.open_tab("/jokes/{write_joke(ann, "Tram")}")
+    tab.click("Edit")
+    for named in ["U+00AD", "U+200B to U+200F", "U+2060", "U+FEFF"] {
+      expect tab.has_text(css("form"), named)
+    }
+
+    tab.type("Wording", "The one ab\u{ad}out Tram.")
+    expect not tab.is_visible("New words restart this joke's tryouts.")
+    tab.click("Save")
+    expect own_jokes(ann)[0].words == "The one ab\u{ad}out Tram."
   })
 }

@@ -202,7 +202,12 @@ export mutation set_bookend(
   var debut = access.debut(db, user, user.id)
   edit saved = if end is :greeting { debut.greeting } else { debut.farewell }
   written = typed.over(passage(saved))
-  saved = written.map(it => Bookend { words: it.words, seconds: it.seconds })
+  bookend = written.map(it => Bookend { words: it.words, seconds: it.seconds })
+  if not state.stays_shown(saved, bookend) {
+    fail calls.invalid("Write it out, in up to 3,000 characters.", field: "words")
+  }
+
+  saved = bookend
   check_bookends_fit(debut)
   db.debuts.put(user.id, Private(user.id, debut))
   written

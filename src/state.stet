@@ -8,7 +8,7 @@ import server/private_rows { Private }
 import server/saved_state
 import server/store
 import ../share/laughter { Laughter, SecondsPerPoint }
-import ../share/wording { is_rewording }
+import ../share/wording { as_heard, becomes_blank, is_rewording }
 import ./cologne
 import ./roles { Role }
 
@@ -84,7 +84,7 @@ pub JokeIndexes is store.Indexes<Text, Private<Joke>> {
 // Words have the same key unless changing one into the other is rewording. It's a hash, since any
 // code can read an index's keys, and the words may be too long for one.
 pub fn words_key(speaker_id: Str, words: Str) -> (Text, [u8; 32]) {
-  (speaker_id, sha256.sha256(unicode.words(unicode.nfc(words)).join(" ")))
+  (speaker_id, sha256.sha256(as_heard(words)))
 }
 
 pub type Room = Text
@@ -166,6 +166,11 @@ pub type BookendWords = Text
 
 // A greeting or a farewell.
 pub data Bookend { words: BookendWords, seconds: RunningTime }
+
+pub fn stays_shown(before: Bookend?, after: Bookend?) -> Bool {
+  written = after else return true
+  not becomes_blank(before?.words, written.words)
+}
 
 // The id of each callback's set-up, by the callback's id. No joke is both.
 pub type SetUps = Map<Text, Text> where it.all((_, set_up) => not it.has(set_up))
@@ -348,6 +353,21 @@ pub State is saved_state.Stored {
     )
 
     tx.guard_rule("a speaker gets no new pair of jokes with the same words", words_differ)
+
+    jokes_show = jokes.all_changes(before.jokes, (_, old_row, new_row) => {
+      (was, some(now)) = (opened(old_row), opened(new_row)) else return true
+      not becomes_blank(was?.title, now.title)
+        and not becomes_blank(was?.wording.words, now.wording.words)
+    })
+
+    tx.guard_rule("no title or text becomes blank", jokes_show)
+
+    bookends_show = debuts.all_changes(before.debuts, (_, old_row, new_row) => {
+      (was, some(now)) = (opened(old_row), opened(new_row)) else return true
+      stays_shown(was?.greeting, now.greeting) and stays_shown(was?.farewell, now.farewell)
+    })
+
+    tx.guard_rule("no greeting or farewell becomes blank", bookends_show)
 
     coaches_plan = tryouts.all_changes(before.tryouts, (_, _, _) => is_coach)
     kept_planning = tx.keeps_rule("only a coach can plan a tryout", coaches_plan)

@@ -71,5 +71,10 @@ view JokeFields(edit joke: Draft<Details>) {
   <div>
     <label>"Wording" <textarea rows="5" value={edit @joke.words} required></textarea></label>
   </div>
+  <p class="muted">
+    "When wordings are compared, spacing is ignored, and so are these invisible characters: "
+    "soft hyphens (U+00AD), zero-width spaces, joiners and direction marks "
+    "(U+200B to U+200F, U+2060 and U+FEFF)."
+  </p>
   <Field label="Running time in seconds" inputmode="numeric" value={edit @joke.seconds} required/>
 }

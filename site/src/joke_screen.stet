@@ -6,6 +6,7 @@ import extra/diff_view
 import extra/prose_diff
 import widgets/dialog
 import ../../share/laughter { Verdict }
+import ../../share/wording { visible }
 import ../../src/history { Hearing, History, Version }
 import ../../src/jokes
 import ./figures { clock, reaction }
@@ -108,8 +109,8 @@ view EarlierWording(version: Version, next_words: Str) {
     <details>
       <summary>"What changed next"</summary>
       <diff_view.Prose
-        before={prose_diff.from_text(version.words)}
-        after={prose_diff.from_text(next_words)}
+        before={prose_diff.from_text(visible(version.words))}
+        after={prose_diff.from_text(visible(next_words))}
       />
     </details>
   </div>
