@@ -3,6 +3,7 @@ import tasks
 import test_tabs { BrowserTab, css, role }
 import server/scenarios { TestClient, wait }
 import ./account { joined }
+import ./history
 import ./jokes { details_of, id_of, reword, write_joke, write_words }
 import ./main { play }
 import ./scores { hear }
@@ -461,6 +462,66 @@ test "on a phone, a callback can close the speech, and its set-up is refused wit
     expect order_on(tab) == ["Tram", "Zoch", "Dom", "Kamelle"]
     expect closer_on(tab) == ["Your closer is Kamelle.", "Kamelle"]
     expect not tab.overflows_horizontally(css("main"))
+  })
+}
+
+// ## Jokes that the speaker hasn't placed
+
+fn drag_down(tab: BrowserTab, title: Str, places: Int) {
+  tab.click("Move {title}")
+  for _ in 0..places { tab.press("down") }
+  tab.press("enter")
+}
+
+test "in a speaker's own order, a joke that's picked later follows an older one" with test_tabs {
+  set_time_limit(2m)
+  play(() => {
+    tab = Class().ann.open_tab("/")
+    type_slot(tab, "4", "0")
+    drag_down(tab, "Kamelle", 2)
+    choose_closer(tab, "Kamelle")
+    type_slot(tab, "6", "0")
+    expect order_on(tab) == ["Dom", "Tram", "Rhine", "Kamelle"]
+    choose_mark(tab, "Zoch", "Keep in")
+    expect order_on(tab) == ["Dom", "Tram", "Rhine", "Zoch", "Kamelle"]
+    tab.click("Change the closer")
+    tab.click("No closer")
+    expect order_on(tab) == ["Dom", "Tram", "Kamelle", "Rhine", "Zoch"]
+    choose_closer(tab, "Kamelle")
+    tab.click("Reset order")
+    expect order_on(tab) == ["Tram", "Zoch", "Rhine", "Dom", "Kamelle"]
+  })
+}
+
+fn expect_on_screen_and_script(tab: BrowserTab, titles: [Text]) {
+  expect order_on(tab) == titles
+  tab.click("Read the script")
+  expect tab.texts(css("h2")) == List.filled_by(titles.size, i => "{i + 1}. {titles[i]}")
+  tab.click("Back")
+}
+
+test "neither a mark nor a score reshuffles a speaker's own order" with test_tabs {
+  set_time_limit(2m)
+  play(() => {
+    Class { ann, coach, ids } = Class()
+    tab = ann.open_tab("/")
+    type_slot(tab, "1", "50")
+    drag_down(tab, "Kamelle", 1)
+    choose_closer(tab, "Kamelle")
+    type_slot(tab, "5", "0")
+    expect_on_screen_and_script(tab, ["Tram", "Dom", "Rhine", "Kamelle"])
+    choose_mark(tab, "Tram", "Leave out")
+    expect_on_screen_and_script(tab, ["Dom", "Rhine", "Kamelle"])
+
+    for hearing in coach.send(Server.history.of_joke(ids["Rhine"])).present.hearings {
+      hear(coach, hearing.tryout_id, ids["Rhine"], 5)
+    }
+
+    wait(15s)
+    expect tab.texts(css("#order .meter")) == ["4", "5", "4.5"]
+    expect_on_screen_and_script(tab, ["Dom", "Rhine", "Kamelle"])
+    choose_mark(tab, "Tram", "No mark")
+    expect_on_screen_and_script(tab, ["Tram", "Dom", "Rhine", "Kamelle"])
   })
 }
 
