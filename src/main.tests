@@ -126,6 +126,27 @@ test "it still agrees about a closer, through refusals, a crash and its deletion
   ])
 }
 
+test "it still agrees about jokes that are picked after a drag, whatever happens to the others"
+    with scenarios {
+  set_time_limit(5m)
+  latecomers: List<Step> = [
+    :write(0, 3),
+    :write(0, 3),
+    :write(0, 3),
+    :tour(3, [5, 5, 5]),
+    :tour(4, [1, 1, 1]),
+    :tour(5, [3, 3, 3]),
+  ]
+  compare_with_model(
+    latecomers
+      + [
+        :mark(3, :leave_out), :set_slot(0, 6, 0), :set_bookend(0, :greeting, 1),
+        :set_slot(0, 300, 0),
+      ]
+      + [:mark(3, :keep_in), :score(3, 5, 0), :reword(0), :retime(4, 9), :delete(1), :crash]
+  )
+}
+
 fn compare_with_model(steps: [Step]) {
   play(() => {
     var school = School { speakers: [joined("ann"), joined("bo")], coach: signed_in("admin") }
@@ -142,8 +163,16 @@ fn compare_with_model(steps: [Step]) {
 
     for step in opening { school.take_step(step) }
     for step in steps {
+      learned = school.told(0)
       school.take_step(step)
       for who in 0..=1 { school.compare(who) }
+
+      // Ann has her own order from the opening, unless she has since sent an empty one.
+      may_reorder = step is :reverse_order(_) | :name_set_up(_, _) | :choose_closer(_, _)
+      if not may_reorder and not school.orders[0].is_empty() {
+        told = school.told(0)
+        expect told.filter(id => learned.has(id)) == learned.filter(id => told.has(id))
+      }
     }
   })
 }
@@ -206,7 +235,7 @@ fn School.take_step(edit self, step: Step) {
     }
     :choose_closer(who, pick) => @choose_closer(who, pick)
     :reverse_order(who) => {
-      @orders[who] = @speech(who).running_order.map(joke => joke.id).reversed()
+      @orders[who] = @told(who).reversed()
       @speakers[who].send(Server.speeches.set_order(@orders[who]))
     }
     :disable_briefly(who) => {
@@ -341,6 +370,8 @@ fn School.score(edit self, place: Int, tryout: Text, laughter: Laughter?) {
 fn School.speech(self, who: Who) -> Speech {
   @speakers[who].send(Server.speeches.suggested(id_of(@speakers[who])))
 }
+
+fn School.told(self, who: Who) -> List<Text> { @speech(who).running_order.map(joke => joke.id) }
 
 fn School.compare_sheet(self, tryout: Str, disabled: Who?) {
   sheet = @coach.send(Server.lineups.sheet(tryout))

@@ -43,6 +43,19 @@ pub spec fn ends_on_closer(debut: Debut, told: [ListedJoke]) -> Bool {
   }
 }
 
+// Any two jokes that are in both come in the same order.
+pub spec fn has_no_swap(told: [ListedJoke], retold: [ListedJoke]) -> Bool {
+  every i in 0..told.size {
+    every j in i + 1..told.size {
+      every k in 0..retold.size {
+        every l in 0..retold.size {
+          if retold[k].id == told[i].id and retold[l].id == told[j].id { k < l }
+        }
+      }
+    }
+  }
+}
+
 // The jokes that are taken for the sake of the first `count` that were marked "keep in".
 pub spec fn taken_first(notebook: [ListedJoke], debut: Debut, count: Int) -> [ListedJoke] {
   claim every joke in result {

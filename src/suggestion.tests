@@ -67,7 +67,9 @@ fn PlainSpeaker.running_order(self, picked: [Text]) -> List<Text> {
       .map(it => it.id)
   }
 
-  if @order.is_empty() and not closing.is_empty() {
+  if not @order.is_empty() {
+    waiting = @jokes.map(it => it.id)
+  } else if not closing.is_empty() {
     waiting.retain(id => @closer != id)
     if waiting.pop() is some(best) { waiting.insert(0, best) }
   } else if waiting.size >= 2 {
@@ -200,7 +202,7 @@ test "with a closer, the oldest of the best opens, and the newer of equal jokes 
 
 test "in the speaker's own order, a closer doesn't reshuffle the jokes that were picked later" {
   jokes = [listed("a", 10, 2), listed("b", 10, 4), listed("c", 10, 6), listed("d", 10, 8)]
-  expect ids_of(arrange(jokes, Debut { order: ["a"] })).join("") == "acbd"
-  (closer, told) = each(("a", "cbda"), ("b", "acdb"), ("c", "abdc"), ("d", "acbd"))
+  expect ids_of(arrange(jokes, Debut { order: ["a"] })).join("") == "abcd"
+  (closer, told) = each(("a", "bcda"), ("b", "acdb"), ("c", "abdc"), ("d", "abcd"))
   expect ids_of(arrange(jokes, Debut { order: ["a"], closer })).join("") == told
 }

@@ -212,3 +212,26 @@ pub proof fn closer_is_ignored(jokes: [ListedJoke], debut: Debut, other: Debut) 
   require identical(other, Debut { ..debut, closer: other.closer })
   claim if pick(jokes, debut) returns a and pick(jokes, other) returns b { identical(a, b) }
 }
+
+// ## A speaker's own order doesn't reshuffle itself
+
+// Two speeches may differ in their slots, marks, scores, words and other jokes. So long as they
+// have the same own order, set-ups and closer, no two jokes change places from one to the other.
+pub proof fn own_order_is_steady(
+  picked: [ListedJoke],
+  debut: Debut,
+  picked_later: [ListedJoke],
+  later: Debut,
+) {
+  require not debut.order.is_empty() and not debut.closes_on_set_up()
+  require identical(
+    (later.order, later.set_ups, later.closer),
+    (debut.order, debut.set_ups, debut.closer),
+  )
+  require has_no_repeats(picked) and every joke in picked { has_set_up(debut, joke, picked) }
+  require has_no_repeats(picked_later)
+    and every joke in picked_later { has_set_up(later, joke, picked_later) }
+  claim if arrange(picked, debut) returns a and arrange(picked_later, later) returns b {
+    speech_rules.has_no_swap(a, b)
+  }
+}
