@@ -31,6 +31,7 @@ The rules:
 18. Choosing a closer changes neither a speech's jokes, its laughter nor its running time.
 19. A closer is one of its speaker's own jokes, and is never a set-up, even while its callbacks aren't picked.
 20. Adding or removing invisible characters (U+00AD, U+200B to U+200F, U+2060 and U+FEFF) never restarts a joke's tryouts, and never makes it a different joke.
+21. In a speaker's own order, two jokes never change places unless the speaker drags, resets the order, or changes a set-up or the closer.
 
 ## Other rules that a user would notice
 - Anyone who confirms an email address joins as a speaker. share/joining.stet can close that.
@@ -60,8 +61,10 @@ The rules:
 - Marking a joke or naming its set-up isn't rewording, and rewording keeps both. Neither changes the list of promising jokes.
 - A set-up may have several callbacks, and can't be deleted while it has any. The message names one. Deleting any other joke takes its mark and its link to a set-up with it.
 - The speech screen lists every joke, the weak ones too, with its mark and set-up. It says why any kept joke or proven callback is missing.
-- In a speech that has no closer in it, the second best joke opens, and the rest build up to the best. Once a speaker has dragged their jokes into an order, any that are picked later go at the end. In either order, a callback that would come before its set-up moves to just after it, unless it's the closer, and several keep their order.
+- In the suggested order of a speech that has no closer in it, the second best joke opens, and the rest build up to the best.
+- A drag places the jokes that are in the speech just then, and no others. In that own order, the jokes that the speaker hasn't placed follow all those that they have, in the order in which they were added to the notebook, oldest first.
+- In either order, a callback that would come before its set-up moves to just after it, unless it's the closer, and several keep their order.
 - A speaker has at most one closer, which needn't be proven and may be a callback. Choosing it isn't rewording. Rewording or marking it keeps the choice, and deleting it clears it. While it isn't picked, the speech is as it would be with no closer, and the screen says so.
-- A closer that's picked comes last in either order, and can't be dragged. In the suggested order, the best of the other jokes then opens, and the rest build up from the weakest. In the speaker's own, the others stay in the order that they'd have with no closer, so any that are picked later go just before it. "Reset order" keeps the closer.
+- A closer that's picked comes last in either order, and can't be dragged. In the suggested order, the best of the other jokes then opens, and the rest build up from the weakest. In the speaker's own, the others stay in the order that they'd have with no closer, so any that they haven't placed go just before it. "Reset order" keeps the closer.
 - Choosing a closer doesn't change a dragged order, so a joke that stops being the closer goes back to its place there. That's the end, if the others were dragged while it closed the speech.
 - The coaches' table of the class lists everyone who has written a joke, even if they're disabled.

@@ -26,8 +26,9 @@ These are only tested, whichever rule they touch:
 | A speech fits its slot | It fits with its greeting, pauses and farewell. It has only proven jokes that aren't marked "Leave out", and none twice. Its speaker and the coaches are never refused it. Setting a slot, a greeting or a farewell is refused if the greeting and the farewell wouldn't fit | It goes by the running times that the speaker typed, which nobody checks. That no other change makes the greeting and the farewell too long is checked |
 | A speech gives the most laughter | No speech that keeps the rules about the slot, callbacks and marks gives more, or as much in less time. Its totals are right | Which of two equal speeches is picked, the coaches' table of the class, and that 300 jokes give a speech within a second are only tested |
 | Kept jokes are taken first | The speech has each kept joke that can be taken in its turn, with its set-up. Saving a mark or a set-up changes no joke, score or closer | That the turns go by when the jokes were marked, that rewording keeps a mark and a set-up, the marks that are shown, and the reason given for a missing joke are only tested |
-| A callback is only told after its set-up | In the suggested order, and in the speaker's own | The rest of the order is only tested. That no joke is both, and that a set-up isn't deleted while it has callbacks, are checked |
-| No joke comes after the closer | In either order, and the speech names the closer that's saved. Choosing a set-up as the closer is refused, and so is naming the closer as a set-up | The order of the other jokes, that rewording keeps the closer and that deleting clears it are only tested. That no other change makes the closer a set-up is checked |
+| A callback is only told after its set-up | In the suggested order, and in the speaker's own | The rest of the suggested order is only tested. That no joke is both, and that a set-up isn't deleted while it has callbacks, are checked |
+| A speaker's own order doesn't reshuffle itself | While the saved order, set-ups and closer are the same, no two jokes change places, whatever the slot, marks, scores, words and other jokes. The jokes that they haven't placed follow the others, in the order of their ids, and callbacks and the closer then move | That an older joke has the lower id, and that no other change alters the saved order, set-ups or closer of the jokes that remain, are only tested |
+| No joke comes after the closer | In either order, and the speech names the closer that's saved. Choosing a set-up as the closer is refused, and so is naming the closer as a set-up | The suggested order of the other jokes, that rewording keeps the closer and that deleting clears it are only tested. That no other change makes the closer a set-up is checked |
 | Choosing a closer changes neither a speech's jokes, its laughter nor its running time | For any choice, and for going back to none. It changes no joke, score or other setting either | |
 | The promising jokes are listed | The list has each joke that was heard once or twice with a median of 3 or more, once, and no other. The lists of unpicked, unheard and weak jokes are exact too | Their order is only tested |
 | A joke is valued at its median, and proven by three tryouts | A speech, a notebook and a joke's history judge a wording by all of its scores and no others. With an even number, the median is halfway between the two in the middle. A score is saved as the coach gave it | The list of single scores in a joke's history is only tested |

@@ -178,8 +178,15 @@ pub fn arrange(picked: [ListedJoke], debut: Debut) -> List<ListedJoke> {
   claim is_permutation(result, picked)
   claim has_set_ups_earlier(debut, result)
   claim if has_no_repeats(picked) { ends_on_closer(debut, result) }
+  claim if has_no_repeats(picked) and not debut.order.is_empty() { is_seated(debut, result) }
 
-  wanted = in_order(picked, debut)
+  wanted = if debut.order.is_empty() {
+    in_suggested_order(picked, debut.closer)
+  } else {
+    in_own_order(picked, debut.order)
+  }
+
+  spec placed = wanted
   ids = wanted.map(joke => copy joke.id)
   told = wanted.sorted_by(joke => {
     (debut.closer == joke.id, callbacks.place(ids, joke.id, debut.set_ups.get(joke.id)))
@@ -191,20 +198,28 @@ pub fn arrange(picked: [ListedJoke], debut: Debut) -> List<ListedJoke> {
     }
   }
 
+  proof if has_no_repeats(picked) and not debut.order.is_empty() {
+    takes_seats(debut, placed, ids, told)
+  }
+
   told
 }
 
-// Puts the jokes in the speaker's own order, followed by any that they haven't placed. With no such
-// order, the best joke that doesn't close the speech opens it, to win the room, and the rest build
-// up. Of two that are as good, the newer comes first, however they were picked.
-fn in_order(picked: [ListedJoke], debut: Debut) -> List<ListedJoke> {
+// The jokes that the speaker has placed, and then the others, oldest first. Nothing else about a
+// joke or the speech has a say, since speakers learn their order by heart.
+fn in_own_order(picked: [ListedJoke], order: [Text]) -> List<ListedJoke> {
+  claim is_permutation(result, picked)
+
+  picked.sorted_by(joke => (order.find(joke.id) else order.size, joke.id[..]))
+}
+
+// The best joke that doesn't close the speech opens it, to win the room, and the rest build up. Of
+// two that are as good, the newer comes first, however they were picked.
+fn in_suggested_order(picked: [ListedJoke], closer: Text?) -> List<ListedJoke> {
   claim is_permutation(result, picked)
 
   rising = picked.sorted_by(joke => joke.id[..]).reversed().sorted_by(worth)
-
-  // In the speaker's own order, a closer mustn't reshuffle the jokes that they haven't placed.
-  closer = rising.first_where(joke => debut.closer == joke.id and debut.order.is_empty())
-  ending = if closer is none { rising.last()?.id } else { closer?.id }
+  ending = if rising.any(joke => closer == joke.id) { closer } else { rising.last()?.id }
   opener = rising.last_where(joke => ending != joke.id)?.id
-  rising.sorted_by(joke => (debut.order.find(joke.id) else debut.order.size, joke.id != opener))
+  rising.sorted_by(joke => joke.id != opener)
 }

@@ -235,3 +235,62 @@ pub proof fn own_order_is_steady(
     speech_rules.has_no_swap(a, b)
   }
 }
+
+// Each joke has a seat in the speaker's own order, which doesn't depend on what else is picked.
+spec fn is_seated(debut: Debut, told: [ListedJoke]) -> Bool {
+  every j in 0..told.size {
+    every i in 0..j { sits_before(debut, told[i].id, told[j].id) }
+  }
+}
+
+spec fn sits_before(debut: Debut, a: Str, b: Str) -> Bool {
+  if (debut.closer == a) != (debut.closer == b) { return debut.closer == b }
+  if waits_for(debut, a) != waits_for(debut, b) {
+    return is_placed_before(debut, waits_for(debut, a), waits_for(debut, b))
+  }
+
+  if debut.set_ups.has(a) != debut.set_ups.has(b) { return debut.set_ups.has(b) }
+  is_placed_before(debut, a, b)
+}
+
+// The joke itself, or its set-up if that's placed later.
+spec fn waits_for(debut: Debut, id: Str) -> Text {
+  if debut.set_ups.get(id) is some(set_up) and is_placed_before(debut, id, set_up) {
+    set_up
+  } else {
+    id
+  }
+}
+
+spec fn is_placed_before(debut: Debut, a: Str, b: Str) -> Bool {
+  (debut.order.find(a) else debut.order.size, a) < (debut.order.find(b) else debut.order.size, b)
+}
+
+proof fn takes_seats(debut: Debut, wanted: [ListedJoke], ids: [Text], told: [ListedJoke]) {
+  require has_no_repeats(wanted) and every joke in wanted { has_set_up(debut, joke, wanted) }
+  require ids == wanted.map(joke => joke.id)
+  require every j in 0..ids.size {
+    every i in 0..j { is_placed_before(debut, ids[i], ids[j]) }
+  }
+
+  require told.sorted((a, b) => sort_key(debut, ids, a) < sort_key(debut, ids, b))
+  require keeps_ties(told, wanted, (a, b) => sort_key(debut, ids, a) < sort_key(debut, ids, b))
+  claim is_seated(debut, told)
+
+  prove every i in 0..ids.size { ids.find(ids[i]) == i }
+  prove every a in ids {
+    every b in ids {
+      is_placed_before(debut, a, b) == ((ids.find(a) else 0) < (ids.find(b) else 0))
+    }
+  }
+
+  prove every joke in told { ids.has(joke.id) and ids.has(waits_for(debut, joke.id)) }
+  prove every joke in told {
+    callbacks.place(ids, joke.id, debut.set_ups.get(joke.id))
+      == (ids.find(waits_for(debut, joke.id)) else 0, debut.set_ups.has(joke.id))
+  }
+}
+
+spec fn sort_key(debut: Debut, ids: [Text], joke: ListedJoke) -> (Bool, (Int, Bool)) {
+  (debut.closer == joke.id, callbacks.place(ids, joke.id, debut.set_ups.get(joke.id)))
+}
