@@ -6,6 +6,7 @@ import ./jokes { details_of, id_of, write_joke }
 import ./main { play }
 import ./people
 import ./scores { hear }
+import ./speeches { Class }
 import ./tryouts { evening, plan_tryout }
 
 with scenarios
@@ -27,6 +28,33 @@ test "a speaker sees their own part of a line-up, and a coach sees it all" with 
     expect hers.texts(css("#spares strong")) == ["Rhine"]
     expect coachs.texts(css(".turn h3")) == ["Dom", "Tram", "Köbes"]
     expect coachs.texts(css(".act > header .muted")) == ["2 jokes · 1:15", "1 joke · 0:50"]
+  })
+}
+
+test "a coach finds a joke by any pieces of its title and its speaker's name" with test_tabs {
+  play(() => {
+    Class { coach, .. } = Class()
+    _ = write_joke(joined("bo"), "Tram")
+    tab = coach.open_tab("/tryouts/{plan_tryout(coach, "Garten")}")
+    anns = ["Tram", "Dom", "Rhine", "Zoch", "Kamelle", "Nubbel"].map(title => "ann: {title}")
+    searches: List<(Text, List<Text>)> = [
+      ("Tram ", ["ann: Tram", "bo: Tram"]),
+      ("Ann ", copy anns),
+      ("  ", anns + ["bo: Tram"]),
+      ("Bo Dom", []),
+      ("Ann Tram", ["ann: Tram"]),
+      ("Ann: Tram", ["ann: Tram"]),
+      (" tram  ann ", ["ann: Tram"]),
+    ]
+
+    for (typed, offered) in searches {
+      tab.type("Add a joke", typed)
+      expect tab.texts(css("[role=option]")) == offered
+      expect tab.is_visible("No other joke matches.") == offered.is_empty()
+    }
+
+    tab.press("enter")
+    expect tab.texts(css(".act :is(h2, h3)")) == ["ann", "Tram"]
   })
 }
 

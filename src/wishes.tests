@@ -465,6 +465,47 @@ test "on a phone, a callback can close the speech, and its set-up is refused wit
   })
 }
 
+// ## The field that picks a closer or a set-up
+
+table Picker | opening: Str        | label: Str | saving: Str {
+  closer     | "Change the closer" | "Closer"   | "Save closer"
+  set_up     | "Mark Kamelle"      | "Set-up"   | "Save"
+}
+
+fn Class.pick(self, picker: Picker, title: Str?) {
+  if picker is :closer { @choose(title) } else { @name_set_up("Kamelle", title) }
+}
+
+fn Class.picked(self, picker: Picker) -> Text? {
+  id = try if picker is :closer { speech_of(@ann).closer } else { @wishes("Kamelle").set_up }
+  @ids.keys().first_where(title => @ids[title] == id) else never
+}
+
+test "a title with a space after it is found, and spaces alone are like an empty field"
+    with test_tabs {
+  set_time_limit(2m)
+  picker = each(Picker.closer, Picker.set_up)
+  play(() => {
+    class = Class()
+    _ = write_joke(joined("bo"), "Tram")
+    class.pick(picker, "Dom")
+    tab = class.ann.open_tab("/")
+    tab.click(picker.opening)
+    tab.type(picker.label, "Tram ")
+    expect tab.texts(css("[role=option]")) == ["Tram"]
+    tab.click(css("[role=option]"))
+    tab.click(picker.saving)
+    expect class.picked(picker) == "Tram"
+
+    tab.click(picker.opening)
+    tab.type(picker.label, "  ")
+    expect tab.count(css("[role=option]")) == if picker is :closer { 6 } else { 5 }
+    tab.press("tab")
+    tab.click(picker.saving)
+    expect class.picked(picker) is none
+  })
+}
+
 // ## Jokes that the speaker hasn't placed
 
 fn drag_down(tab: BrowserTab, title: Str, places: Int) {
