@@ -7,6 +7,7 @@ import ./main { play }
 import ./people
 import ./scores { hear }
 import ./speeches { Class }
+import ./state { Title }
 import ./tryouts { evening, plan_tryout }
 
 with scenarios
@@ -55,6 +56,50 @@ test "a coach finds a joke by any pieces of its title and its speaker's name" wi
 
     tab.press("enter")
     expect tab.texts(css(".act :is(h2, h3)")) == ["ann", "Tram"]
+  })
+}
+
+// `listed` has the jokes below whose titles have the piece, by their first letters.
+table Piece | text: Str | listed: Str {
+  word      | "Tram"    | "TL"
+  shouted   | "KOBES"   | "KL"
+  ending    | "ate"     | "L"
+  letter    | "r"       | "TL"
+  stray     | "Dom"     | ""
+}
+
+type Gap = Int where 0 <= it <= 2
+type Pieces = List<(Piece, Gap)> where it.size <= 3
+
+test "each field that searches for a joke offers just those that have every piece that's typed" (
+  pieces: Pieces,
+  last_gap: Gap,
+) with test_tabs {
+  set_time_limit(2m)
+  typed =
+    pieces.map(((piece, gap)) => " ".repeat(gap) + piece.text).join(" ") + " ".repeat(last_gap)
+  titles: List<Title> = ["Köbes", "Late tram, Köbes", "Tram"]
+  offered = titles.filter(title => pieces.all(it => it.0.listed.has(title[0])))
+  play(() => {
+    (ann, coach) = (joined("ann"), signed_in("admin"))
+    for title in titles { _ = write_joke(ann, title) }
+    _ = write_joke(ann, "Zoch")
+    sheet = coach.open_tab("/tryouts/{plan_tryout(coach, "Keller")}")
+    speech = ann.open_tab("/")
+    for (tab, opening, field, prefix) in [
+      (sheet, "Add a joke", "Add a joke", "ann: "),
+      (speech, "Choose a closer", "Closer", ""),
+      (speech, "Mark Zoch", "Set-up", ""),
+    ] {
+      if opening != field { tab.click(opening) }
+      tab.type(field, typed)
+      tab.press_in(field, "down")
+      expect tab.texts(css("[role=option]"))
+          .filter(it => not pieces.is_empty() or it != "{prefix}Zoch")
+        == offered.map(title => "{prefix}{title}")
+      tab.press("tab")
+      if opening != field { tab.click("Cancel") }
+    }
   })
 }
 
