@@ -50,6 +50,7 @@ The rules:
 - A tryout counts for the wording that a joke had when it started, even if the coach scores it later, or the speaker rewords it before their turn. The sheet then shows the old words, with a warning. For a joke that was typed in after that, it counts for the first wording.
 - Any coach can correct or clear a score, at any time. Clearing it removes its remark too. A joke's history names the coach who scored last, but not who wrote the remark.
 - A coach's taps on one pad are saved in their order, so the last stands, and their own remark doesn't stop one. Anyone else's change to that score or remark does. If a tap isn't saved, the coach is told, and the taps that were waiting behind it are dropped.
+- A coach's "Add a joke", and the Closer and Set-up fields, split what's typed at spaces. They offer a joke if each piece is in the text that it's listed by, in any order and whatever its capitals and accents. Spaces alone are like an empty field.
 - A disabled account's jokes are left off each sheet and its search, and can't be entered, but a sheet still shows those that it has scored. Clearing such a score hides that joke too. Enabling the account brings its entries back.
 - A scored joke can't be taken off that line-up, and a tryout with scores can't be moved or called off. Deleting a joke deletes its scores.
 - A speech's laughter is the sum of its jokes' medians, so a long joke isn't worth more than a short one that scores the same.

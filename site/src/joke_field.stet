@@ -1,9 +1,9 @@
 // A form's field for one of the speaker's jokes, or none.
 import editing { Draft }
-import text_search
 import widgets/combobox { Option }
 import ../../src/jokes { ListedJoke }
 import ../../src/speeches { Speech }
+import ./search
 
 pub fn all_jokes(speech: Speech) -> List<ListedJoke> {
   speech.running_order + speech.reserves + speech.promising + speech.unheard + speech.weak
@@ -27,7 +27,7 @@ pub fn options(jokes: [ListedJoke]) -> List<Option> {
 pub view JokeField(label: Str, edit id: Draft<Text?>, saved: Text?, choices: List<Option>) {
   var typed = ""
   live matches =
-    choices.filter(it => text_search.contains(it.label, @typed)).sorted_by(it => it.label[..])
+    choices.filter(it => search.is_match(it.label, @typed)).sorted_by(it => it.label[..])
 
   <div>
     <label>

@@ -1,9 +1,9 @@
 // The two ways to add a joke to a line-up.
-import text_search
 import widgets/combobox
 import widgets/toasts
 import ../../src/lineups { Spare }
 import ./figures { clock }
+import ./search
 import ./verdicts { Rooms, StandingBadge }
 
 // A speaker chooses from a list of their own jokes. Those that most need a room come first.
@@ -33,7 +33,7 @@ pub view SpareList(tryout_id: Text, spares: List<Spare>) {
 // A coach searches everyone's, for a joke that was performed without being entered.
 pub view JokeSearch(tryout_id: Text, spares: List<Spare>) {
   var typed = ""
-  live matches = spares.filter(spare => text_search.contains(label(spare), @typed))
+  live matches = spares.filter(spare => search.is_match(label(spare), @typed))
 
   fn enter(spare: Spare) {
     @typed = ""
