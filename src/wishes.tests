@@ -506,6 +506,34 @@ test "a title with a space after it is found, and spaces alone are like an empty
   })
 }
 
+// She enters one joke, while another is chosen on her other device, and then saves.
+fn Class.save_too_late(self, picker: Picker, entered: Str, elsewhere: Str?) -> BrowserTab {
+  tab = @ann.open_tab("/")
+  tab.click(picker.opening)
+  tab.type(picker.label, entered)
+  tab.press("tab")
+  @pick(picker, elsewhere)
+  tab.click(picker.saving)
+  tab
+}
+
+test "a notice of a change on another device names the joke" with test_tabs {
+  set_time_limit(2m)
+  (picker, theirs) = each((Picker.closer, "Kamelle"), (Picker.set_up, "Zoch"))
+  (answer, kept) = each(("Use theirs", theirs), ("Keep mine", "Rhine"))
+  play(() => {
+    class = Class()
+    class.pick(picker, "Dom")
+    tab = class.save_too_late(picker, "Rhine", elsewhere: theirs)
+    expect class.picked(picker) == theirs
+    expect tab.has_text(css("dialog"), "This changed to “{theirs}” while you were editing")
+    tab.click(answer)
+    expect tab.value(picker.label) == kept
+    tab.click(picker.saving)
+    expect class.picked(picker) == kept and tab.count(css("dialog")) == 0
+  })
+}
+
 // ## Jokes that the speaker hasn't placed
 
 fn drag_down(tab: BrowserTab, title: Str, places: Int) {
