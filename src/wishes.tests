@@ -534,6 +534,41 @@ test "a notice of a change on another device names the joke" with test_tabs {
   })
 }
 
+// Two of the jokes are titled Zoch, so the field's list tells them apart.
+table Choice | title: Str?   | listed: Str {
+  nothing    | none          | ""
+  rhine      | "Rhine"       | "Rhine"
+  zoch       | "Zoch"        | "Zoch (The one about Zoch.…)"
+  twin       | "Second Zoch" | "Zoch (It's loud.…)"
+}
+
+test "whatever two devices choose, the form names jokes as its list does, and never by an id"
+    with test_tabs {
+  set_time_limit(2m)
+  (picker, mine) = (each(Picker.closer, Picker.set_up), each(Choice.all))
+  play(() => {
+    class = Class()
+    var ids = copy class.ids
+    ids["Second Zoch"] = write_words(class.ann, "Zoch", "It's loud.")
+    for theirs in Choice.all.filter(it => it != mine) {
+      Class { ..class, ids }.check_notice(picker, mine, theirs)
+    }
+  })
+}
+
+fn Class.check_notice(self, picker: Picker, mine: Choice, theirs: Choice) {
+  @pick(picker, "Dom")
+  tab = @save_too_late(picker, mine.listed, elsewhere: theirs.title)
+  expect not @ids.values().any(id => tab.screen().contains(id))
+  news = if theirs is :nothing { "This changed" } else { "This changed to “{theirs.listed}”" }
+  expect tab.has_text(css(".field-error"), "{news} while you were editing.")
+  expect tab.is_focused(role(:field, picker.label))
+  tab.click("Use theirs")
+  expect tab.value(picker.label) == theirs.listed
+  tab.click("Cancel")
+  tab.close()
+}
+
 // ## Jokes that the speaker hasn't placed
 
 fn drag_down(tab: BrowserTab, title: Str, places: Int) {
