@@ -51,6 +51,7 @@ The rules:
 - Any coach can correct or clear a score, at any time. Clearing it removes its remark too. A joke's history names the coach who scored last, but not who wrote the remark.
 - A coach's taps on one pad are saved in their order, so the last stands, and their own remark doesn't stop one. Anyone else's change to that score or remark does. If a tap isn't saved, the coach is told, and the taps that were waiting behind it are dropped.
 - A coach's "Add a joke", and the Closer and Set-up fields, split what's typed at spaces. They offer a joke if each piece is in the text that it's listed by, in any order and whatever its capitals and accents. Spaces alone are like an empty field.
+- If a closer or a set-up is changed elsewhere while its form is open, the notice names the joke as the field's list does.
 - A disabled account's jokes are left off each sheet and its search, and can't be entered, but a sheet still shows those that it has scored. Clearing such a score hides that joke too. Enabling the account brings its entries back.
 - A scored joke can't be taken off that line-up, and a tryout with scores can't be moved or called off. Deleting a joke deletes its scores.
 - A speech's laughter is the sum of its jokes' medians, so a long joke isn't worth more than a short one that scores the same.

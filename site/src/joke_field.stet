@@ -33,6 +33,7 @@ pub view JokeField(label: Str, edit id: Draft<Text?>, saved: Text?, choices: Lis
     <label>
       {label}
       <combobox.SelectField
+        id="joke-field"
         value={edit @id}
         options={@matches}
         saved={choices.first_where(it => saved == it.value)}
@@ -42,5 +43,20 @@ pub view JokeField(label: Str, edit id: Draft<Text?>, saved: Text?, choices: Lis
         on.search={@typed = value}
       />
     </label>
+
+    // A form's notice of a change elsewhere only finds a value's label in a select, and goes to the
+    // last element that stands for the value. So this one is there just to name the joke.
+    <select
+      class="sr-only"
+      tabindex="-1"
+      aria-hidden="true"
+      form-part={edit @id}
+      on.focus={Window.focus("joke-field")}
+    >
+      <option value=""></option>
+      for choice in choices key choice.value {
+        <option value={choice.value}>{choice.label}</option>
+      }
+    </select>
   </div>
 }
