@@ -1,14 +1,19 @@
 // Every screen and dialog on a phone that's 360 pixels wide, with the longest text that's accepted.
-import calls { Edit }
-import test_tabs { BrowserTab, css, role }
-import server/scenarios { TestClient }
-import ./jokes { Details, details_of, id_of }
-import ./main { play }
-import ./speeches { Class }
-import ./state { Title }
-import ./tryouts { plan_tryout }
-import ./wishes { Wishes }
+import calls { Edit, Seen }
+import test_tabs { BoundingBox, BrowserTab, css, role }
+import server/scenarios { TestClient, anonymous, checkpoint }
+import ./account { joined, mailed_code, signed_in }
+import ./jokes { Details, details_of, id_of, reword, type_joke, write_joke, write_words }
 import ./lineups
+import ./main { play }
+import ./people
+import ./reset
+import ./roles { Role }
+import ./scores { Mark, hear, three_past_tryouts }
+import ./speeches { Class, Passage, change_slot }
+import ./state { BookendWords, Remark, Room, Title, UserName, Words }
+import ./tryouts { plan_tryout }
+import ./wishes { Wishes, change_closer }
 
 with scenarios
 
@@ -27,11 +32,14 @@ fn expect_fit(tab: BrowserTab, part: Str = "main") {
     expect box.x >= 0.0 and box.x + box.width <= 360.0
   }
 
-  if tab.count(css("{part} button")) == 0 { return }
-  buttons = tab.bounding_boxes(css("{part} button"))
-  for text in tab.bounding_boxes(css("{part} {texts}:not(:has(button), button *)")) {
+  buttons = boxes(tab, "{part} button")
+  for text in boxes(tab, "{part} {texts}:not(button, :has(button), button *)") {
     expect not buttons.any(button => button.overlaps(text))
   }
+}
+
+fn boxes(tab: BrowserTab, selector: Str) -> List<BoundingBox> {
+  if tab.is_visible(css(selector)) { tab.bounding_boxes(css(selector)) } else { [] }
 }
 
 fn expect_dialog_fit(tab: BrowserTab, opening: Str, closing: Str = "Cancel") {
@@ -80,5 +88,161 @@ test "a set-up with a long title fits a phone, on each screen that names it" wit
         expect_fit(screen)
       }
     }
+  })
+}
+
+// ## The whole app, with every text at its limit
+
+// Text that begins with a label and is filled up, either as one word or as many.
+fn longest(label: Str, filler: Str, size: Int) -> Text {
+  "{label}{filler.repeat(size)}".first_chars(size - 1) + "W"
+}
+
+fn invited_as(name: Text, mailbox: Str, role: Role) -> TestClient {
+  since = checkpoint()
+  signed_in("admin")
+    .send(Server.people.invite(UserName.of(name) else never, "{mailbox}@example.com", role))
+  anonymous().send(Server.reset.set_password(mailed_code(mailbox, since), "a-password"))
+  signed_in(mailbox)
+}
+
+// Each joke is titled as in `titles`, and has its id at the same place in `ids`. The first is the
+// set-up of the second, which is the closer, and of the third, which is kept in but unheard.
+data Crowded {
+  speaker: TestClient,
+  coach: TestClient,
+  titles: List<Title>,
+  ids: List<Text>,
+  scored: Text,
+  tonight: Text,
+}
+
+fn Crowded.new(filler: Str) -> Crowded {
+  speaker = invited_as(longest("A", filler, 100), "w".repeat(64), :speaker)
+  coach = invited_as(longest("C", filler, 100), "m".repeat(64), :head_coach)
+  room = Room.of(longest("R", filler, 60)) else never
+  past = [-3, -2, -1].map(days => plan_tryout(coach, room, days))
+  titles = List.filled_by(4, n => Title.of(longest("{n}", filler, 60)) else never)
+  ids = titles.map(title => write_words(speaker, title, Words.of(title.repeat(3)) else never))
+  for id in ids[..2] {
+    for tryout in past { hear(coach, tryout, id, 4) }
+  }
+
+  remark = Remark.of(longest("", filler, 300)) else never
+  _ = coach.send(Server.scores.set_remark(past[0], ids[0], Edit.of("", remark)))
+  hear(coach, past[0], ids[2], 1)
+  reword(speaker, ids[2], Words.of(remark) else never)
+  name_set_up(speaker, ids[1], ids[0])
+  wishes = Wishes { mark: :keep_in, set_up: ids[0] }
+  _ = speaker.send(Server.wishes.set(ids[2], Edit.of(Wishes {}, wishes)))
+  change_closer(speaker, ids[1])
+  greeting = Passage { words: BookendWords.of(remark) else never, seconds: 5 }
+  _ = speaker.send(Server.speeches.set_bookend(:greeting, Edit.of(none, greeting)))
+  tonight = plan_tryout(coach, room)
+  speaker.send(Server.lineups.enter(tonight, ids[0]))
+  Crowded { speaker, coach, titles, ids, scored: past[0], tonight }
+}
+
+test "every screen fits a phone, whatever its titles, names and rooms" with test_tabs {
+  set_time_limit(3m)
+  filler = each("W", "Köbes ")
+  play(() => {
+    Crowded { speaker, coach, ids, scored, tonight, .. } = Crowded(filler)
+    speech = "/speakers/{id_of(speaker)}"
+    for (person, start) in [(speaker, "/"), (coach, "/people")] {
+      tab = on_phone(person, start)
+      expect_fit(tab)
+      for address in [
+        "/", copy speech, "{speech}/jokes", "{speech}/script", "/account", "/tryouts",
+        "/tryouts/{scored}", "/tryouts/{tonight}", "/jokes/{ids[0]}", "/jokes/{ids[2]}",
+      ] {
+        tab.visit(address)
+        expect_fit(tab)
+      }
+
+      tab.click("What changed next")
+      expect_fit(tab)
+    }
+  })
+}
+
+test "so does each of a speaker's dialogs, lists and messages" with test_tabs {
+  set_time_limit(3m)
+  filler = each("W", "Köbes ")
+  play(() => {
+    Crowded { speaker, titles, ids, .. } = Crowded(filler)
+    tab = on_phone(speaker, "/")
+    for opening in ["Change slot", "Change the greeting", "Mark {titles[1]}"] {
+      expect_dialog_fit(tab, opening)
+    }
+
+    tab.click("Change the closer")
+    tab.type("Closer", "W")
+    expect_fit(tab, "[role=listbox]")
+    tab.click(css("[role=option]", text: titles[0]))
+    tab.click("Save closer")
+    expect tab.has_text(css("dialog"), "so it can't come last")
+    expect_fit(tab, "dialog[open]")
+    change_closer(speaker, ids[3])
+    tab.click("Save closer")
+    expect tab.is_visible("Use theirs")
+    expect_fit(tab, "dialog[open]")
+    tab.click("Cancel")
+
+    tab.click("My jokes")
+    tab.click("New joke")
+    type_joke(tab, titles[0], titles[0].repeat(3), "5")
+    tab.click("Add joke")
+    expect tab.has_text(css("dialog"), "already has these words")
+    expect_fit(tab, "dialog[open]")
+    tab.click("Cancel")
+
+    tab.click(titles[0])
+    expect_dialog_fit(tab, "Delete", closing: "Delete for good")
+    expect_fit(tab, "#notices")
+    tab.click("Dismiss")
+    tab.click("Edit")
+    tab.type("Wording", titles[1].repeat(3))
+    tab.click("Reword and restart")
+    expect tab.has_text(css("form"), "already has these words")
+    expect_fit(tab)
+  })
+}
+
+test "and each of a coach's" with test_tabs {
+  set_time_limit(3m)
+  filler = each("W", "Köbes ")
+  play(() => {
+    Crowded { coach, titles, scored, .. } = Crowded(filler)
+    tab = on_phone(coach, "/tryouts/{scored}")
+    for opening in ["Call off", "Change"] { expect_dialog_fit(tab, opening) }
+    tab.click("Remark on {titles[0]}")
+    expect_fit(tab)
+    tab.type("Add a joke", "3")
+    expect_fit(tab, "[role=listbox]")
+    tab.press("enter")
+    expect_fit(tab, ".toast")
+    tab.click("Tryouts")
+    expect_dialog_fit(tab, "New tryout")
+  })
+}
+
+test "the chart of a speech of 200 jokes fits too" with test_tabs {
+  set_time_limit(3m)
+  play(() => {
+    (ann, coach) = (joined("ann"), signed_in("admin"))
+    (rooms, unscored) = (three_past_tryouts(coach), Mark { wording: 1, laughter: none, remark: "" })
+    for n in 0..200 {
+      id = write_joke(ann, "Tram {n}", seconds: 9)
+      for room in rooms {
+        coach.send(Server.lineups.enter(room, id))
+        _ = coach.send(Server.scores.set(room, id, Seen.of(unscored), 3))
+      }
+    }
+
+    change_slot(ann, 1_800)
+    tab = on_phone(ann, "/")
+    expect tab.count(css(".bar")) == 200 and not tab.overflows_horizontally(css(".bars"))
+    expect_fit(tab)
   })
 }
