@@ -69,4 +69,5 @@ The rules:
 - A speaker has at most one closer, which needn't be proven and may be a callback. Choosing it isn't rewording. Rewording or marking it keeps the choice, and deleting it clears it. While it isn't picked, the speech is as it would be with no closer, and the screen says so.
 - A closer that's picked comes last in either order, and can't be dragged. In the suggested order, the best of the other jokes then opens, and the rest build up from the weakest. In the speaker's own, the others stay in the order that they'd have with no closer, so any that they haven't placed go just before it. "Reset order" keeps the closer.
 - Choosing a closer doesn't change a dragged order, so a joke that stops being the closer goes back to its place there. That's the end, if the others were dragged while it closed the speech.
+- Every screen and dialog fits a phone that's 360 pixels wide, and no text covers a button. A long title, name or room wraps, in the middle of a word if need be, and a joke's own screen shows its whole title.
 - The coaches' table of the class lists everyone who has written a joke, even if they're disabled.

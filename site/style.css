@@ -23,13 +23,18 @@
   }
 }
 
+/* A title, a name or a room may be one word that's wider than a phone. */
+body { overflow-wrap: anywhere }
+.list small { white-space: normal }
+[role=option] { padding-block: 0.25rem; white-space: normal }
+
 .joke-search { width: min(100%, 28rem) }
 dialog.roomy { width: 36rem }
 .time { font-variant-numeric: tabular-nums }
 .excerpt { display: -webkit-box; -webkit-box-orient: vertical; -webkit-line-clamp: 1; overflow: hidden; color: var(--muted-foreground); font-weight: 400 }
 
 /* A joke's text */
-.words { font-family: var(--font-heading); font-size: 1.08rem; white-space: pre-line; overflow-wrap: anywhere }
+.words { font-family: var(--font-heading); font-size: 1.08rem; white-space: pre-line }
 .on-stage { max-width: none; padding: 1.5rem 1.75rem; font-size: 1.3rem; line-height: 1.5; background: var(--selected); border-radius: var(--radius) }
 
 /* Signing in */

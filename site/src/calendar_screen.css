@@ -4,5 +4,5 @@
 .stub { display: grid; place-content: center; flex: 0 0 4.5rem; align-self: stretch; text-align: center; color: var(--primary-foreground); background: var(--primary) }
 .stub b { font: 700 1.75rem/1 var(--font-heading) }
 .past .stub { color: var(--muted-foreground); background: var(--secondary) }
-.about { display: grid; flex: 1; padding-block: 0.9rem; overflow-wrap: anywhere }
+.about { display: grid; flex: 1; padding-block: 0.9rem }
 .about small { color: var(--muted-foreground) }

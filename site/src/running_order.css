@@ -1,6 +1,6 @@
 .cue { display: flex; flex: 1; align-items: center; gap: 0.75rem; min-width: 0 }
 .place { min-width: 1.5rem; font: 700 1.3rem var(--font-heading); text-align: center; color: var(--primary-text) }
-.about { display: grid; flex: 1; justify-items: start; overflow-wrap: anywhere }
+.about { display: grid; flex: 1; justify-items: start }
 .about a { font-weight: 600; color: inherit; text-decoration: none }
 .about a:hover { text-decoration: underline }
 .about small { color: var(--muted-foreground) }

@@ -13,4 +13,4 @@ h3 a:hover { text-decoration: underline }
 
 .given { font-weight: 600 }
 .given b { display: inline-grid; place-content: center; width: 2.5rem; height: 2.5rem; margin-inline-end: 0.4rem; font-size: 1.3rem; color: var(--primary-foreground); background: var(--primary); border-radius: 50% }
-.remark { flex: 1; font-style: italic; color: var(--muted-foreground); overflow-wrap: anywhere }
+.remark { flex: 1; font-style: italic; color: var(--muted-foreground) }

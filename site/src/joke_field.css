@@ -1,0 +1,1 @@
+.sr-only { width: 1px }
