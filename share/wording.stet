@@ -2,8 +2,6 @@ import unicode
 
 // Leaves out the soft hyphens, zero-width characters and direction marks that pasted text brings.
 pub fn visible(text: Str) -> Text {
-  claim utf8_chars(result) == in_print(text)
-
   Text.from_chars(
     text.char_list()
       .filter(it => it is not '\u{ad}' | '\u{200b}'..='\u{200f}' | '\u{2060}' | '\u{feff}')
@@ -39,6 +37,9 @@ expect not is_rewording("The tram is late.", each("The tram is late.", " The tra
 pub proof fn invisible_edit_is_no_rewording(before: Str, after: Str) {
   require in_print(before) == in_print(after)
   claim not is_rewording(before, after)
+
+  prove if visible(before) returns shown { utf8_chars(shown) == in_print(before) }
+  prove if visible(after) returns shown { utf8_chars(shown) == in_print(after) }
 }
 
 spec fn in_print(text: Str) -> [Int] {

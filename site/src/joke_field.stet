@@ -50,6 +50,7 @@ pub view JokeField(label: Str, edit id: Draft<Text?>, saved: Text?, choices: Lis
       class="sr-only"
       tabindex="-1"
       aria-hidden="true"
+      aria-label="Joke names"
       form-part={edit @id}
       on.focus={Window.focus("joke-field")}
     >

@@ -72,7 +72,7 @@ view JokeFields(edit joke: Draft<Details>) {
     <label>"Wording" <textarea rows="5" value={edit @joke.words} required></textarea></label>
   </div>
   <p class="muted">
-    "When wordings are compared, spacing is ignored, and so are these invisible characters: "
+    "When wordings are compared, extra spaces are ignored, and so are these invisible characters: "
     "soft hyphens (U+00AD), zero-width spaces, joiners and direction marks "
     "(U+200B to U+200F, U+2060 and U+FEFF)."
   </p>
