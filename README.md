@@ -44,16 +44,17 @@ These are only tested, whichever rule they touch:
 
 Most of these proofs take the saved data to be sound: each row is filed under its own speaker, and no score is for words that are yet to be written (`State.is_valid`). The server makes sure of that when a new release starts, and it's proved to stay true with the help of the checks on each change. The other rules in src/state.stet, such as that a room has one tryout a day, are only checked.
 
-The page's tests read back its figures and lists, and cover stale screens, coaches who act at once, quick taps on a slow network, lost replies and a crash. src/main.tests compares the running server with a plain model of the school, and src/suggestion.tests compares a speech with every other that the rules allow. test/old_data.py, test/before_closers.py and test/before_invisibles.py open data folders from earlier releases.
+The page's tests read back its figures and lists, and cover stale screens, coaches who act at once, quick taps on a slow network, lost replies and a crash. src/main.tests compares the running server with a plain model of the school, and src/suggestion.tests compares a speech with every other that the rules allow. src/phone.tests opens the signed-in screens and their dialogs at 360 pixels, with the longest titles, names and rooms. test/old_data.py, test/before_closers.py and test/before_invisibles.py open data folders from earlier releases.
 
 ## Limits
 - A speech never has one saved joke twice, but it can have two that say the same. Twins that were saved before the app refused them aren't kept out of it, and nor are nearly equal words, such as "The tram is late." and "The tram is late!"
+- Only the invisible characters in the table above are ignored. Any other, such as an emoji's variation selector, still counts as a change of words.
 - A sheet has to fit in one request's memory, which is 256 MiB, and anyone may join. So about 18 accounts that each enter 300 jokes of the largest size can make the coaches' sheet for that tryout fail with 507. The cure is to disable those accounts under People, which takes their jokes off it at once.
 
 ## Reading the code
 Start at src/state.stet, for the data and its rules, and src/access.stet, for who may see what. share/laughter.stet judges a joke, and src/knapsack.stet and src/suggestion.stet make the speech. src/on_record.stet and src/speech_rules.stet have the terms that the claims use, and src/secrecy.stet the proofs that a reply gives nothing away. The screens are in site/src/.
 
-The page uses Stet's look, data tables, sortable list, prose diff, combobox, dialogs, toasts and icons. It leaves out tabs, so that each screen has its own address. A joke's mark and set-up are changed in a dialog, and so is the closer, so that a phone has room for them. The closer is drawn below the sortable list, which can't pin a row. The chart of a speech is drawn by hand, as there's no part for charts.
+The page uses Stet's look, data tables, sortable list, prose diff, combobox, dialogs, toasts and icons. It leaves out tabs, so that each screen has its own address. A joke's mark and set-up are changed in a dialog, and so is the closer, so that a phone has room for them. The field that picks a joke also has a select that nobody sees, since a form's notice of a change elsewhere can't read a combobox's labels. The closer is drawn below the sortable list, which can't pin a row. The chart of a speech is drawn by hand, as there's no part for charts.
 
 ## Putting it online
 Stet's pages are experimental, and `stet doc KNOWN.pages` lists their known bugs.

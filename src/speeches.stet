@@ -73,6 +73,11 @@ export query suggested(user: User, db: State, speaker_id: Text) -> Speech {
     result.closer == saved.closer and ends_on_closer(saved, result.running_order)
   }
 
+  // So `suggestion.own_order_is_steady` is true of what's sent.
+  claim if succeeds and not saved.order.is_empty() {
+    speech_rules.is_seated(saved, result.running_order)
+  }
+
   // It's the best speech that the rules allow from all of the speaker's saved jokes.
   claim if succeeds and db.is_valid() {
     any notebook: List<ListedJoke> {

@@ -5,8 +5,9 @@ import ./jokes { ListedJoke }
 import ./knapsack { Candidate, Seconds }
 import ./on_record
 import ./speech_rules {
-  ends_on_closer, has_no_repeats, has_set_up, has_set_ups_earlier, is_as_good, is_best, is_speech,
-  laughs, may_be_told, running_time, taken_first, time_of,
+  ends_on_closer, has_no_repeats, has_set_up, has_set_ups_earlier, is_as_good, is_best,
+  is_placed_before, is_seated, is_speech, laughs, may_be_told, running_time, taken_first, time_of,
+  waits_for,
 }
 import ./state { Debut }
 

@@ -236,36 +236,7 @@ pub proof fn own_order_is_steady(
   }
 }
 
-// Each joke has a seat in the speaker's own order, which doesn't depend on what else is picked.
-spec fn is_seated(debut: Debut, told: [ListedJoke]) -> Bool {
-  every j in 0..told.size {
-    every i in 0..j { sits_before(debut, told[i].id, told[j].id) }
-  }
-}
-
-spec fn sits_before(debut: Debut, a: Str, b: Str) -> Bool {
-  if (debut.closer == a) != (debut.closer == b) { return debut.closer == b }
-  if waits_for(debut, a) != waits_for(debut, b) {
-    return is_placed_before(debut, waits_for(debut, a), waits_for(debut, b))
-  }
-
-  if debut.set_ups.has(a) != debut.set_ups.has(b) { return debut.set_ups.has(b) }
-  is_placed_before(debut, a, b)
-}
-
-// The joke itself, or its set-up if that's placed later.
-spec fn waits_for(debut: Debut, id: Str) -> Text {
-  if debut.set_ups.get(id) is some(set_up) and is_placed_before(debut, id, set_up) {
-    set_up
-  } else {
-    id
-  }
-}
-
-spec fn is_placed_before(debut: Debut, a: Str, b: Str) -> Bool {
-  (debut.order.find(a) else debut.order.size, a) < (debut.order.find(b) else debut.order.size, b)
-}
-
+// `arrange` goes by positions in `ids`, which vary with what's picked. They compare as seats do.
 proof fn takes_seats(debut: Debut, wanted: [ListedJoke], ids: [Text], told: [ListedJoke]) {
   require has_no_repeats(wanted) and every joke in wanted { has_set_up(debut, joke, wanted) }
   require ids == wanted.map(joke => joke.id)
