@@ -1,11 +1,21 @@
 import unicode
 
-// Leaves out the soft hyphens, zero-width characters and direction marks that pasted text brings.
+// The soft hyphens, zero-width characters and direction marks that pasted text brings with it.
+fn is_invisible(character: Char) -> Bool {
+  character is '\u{ad}' | '\u{200b}'..='\u{200f}' | '\u{2060}' | '\u{feff}'
+}
+
 pub fn visible(text: Str) -> Text {
-  Text.from_chars(
-    text.char_list()
-      .filter(it => it is not '\u{ad}' | '\u{200b}'..='\u{200f}' | '\u{2060}' | '\u{feff}')
-  )
+  claim is_print_of(result, text)
+
+  var shown = ""
+  for character in text.chars {
+    invariant utf8_chars(shown) + in_print(_rest) == in_print(text)
+
+    if not is_invisible(character) { shown.push_char(character) }
+  }
+
+  shown
 }
 
 // What two wordings are compared by. A room can't hear spaces or line breaks, or whether an umlaut
@@ -20,7 +30,7 @@ pub fn is_rewording(before: Str, after: Str) -> Bool {
 // Whether a text is changed to one that shows as nothing. An earlier release let those be saved, so
 // their types allow them, and one may stay as it is.
 pub fn becomes_blank(before: Text?, after: Str) -> Bool {
-  before != after and unicode.trim(visible(after)).is_empty()
+  before != after and after.chars.all(it => it.is_space() or is_invisible(it))
 }
 
 expect is_rewording(
@@ -38,10 +48,21 @@ pub proof fn invisible_edit_is_no_rewording(before: Str, after: Str) {
   require in_print(before) == in_print(after)
   claim not is_rewording(before, after)
 
-  prove if visible(before) returns shown { utf8_chars(shown) == in_print(before) }
-  prove if visible(after) returns shown { utf8_chars(shown) == in_print(after) }
+  if visible(before) returns a and visible(after) returns b {
+    prove utf8_chars(a) == utf8_chars(b)
+    unicode.utf8_round_trips_text(a)
+    unicode.utf8_round_trips_text(b)
+    prove a == b
+  }
 }
 
-spec fn in_print(text: Str) -> [Int] {
-  utf8_chars(text).filter(code => code is not 0xad | 0x200b..=0x200f | 0x2060 | 0xfeff)
+// This is opaque so that the proofs about saving a joke don't get lost in its characters.
+spec fn is_print_of(shown: Str, text: Str) -> Bool {
+  opaque
+
+  utf8_chars(shown) == in_print(text)
 }
+
+spec fn in_print(text: Str) -> [Int] { utf8_chars(text).filter(is_printed) }
+
+spec fn is_printed(code: Int) -> Bool { code is not 0xad | 0x200b..=0x200f | 0x2060 | 0xfeff }

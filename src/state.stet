@@ -35,6 +35,7 @@ pub fn Joke.wording_number(self) -> Int { @earlier.size + 1 }
 
 pub fn Joke.rewrite(edit self, words: Words, now: Moment) {
   claim @wording.words == words
+  claim is_numbered_afresh(old self, self) and keeps_history(old self, self, now)
 
   // So a score that's given once its tryout has begun is never left with words that weren't heard.
   claim every tryout: Tryout, number: Int {
