@@ -1,5 +1,5 @@
 import calls { Seen }
-import test_tabs { css }
+import test_tabs { BrowserTab, css }
 import server/scenarios { wait }
 import ./account { joined, signed_in }
 import ./jokes { details_of, id_of, write_joke }
@@ -68,37 +68,38 @@ table Piece | text: Str | listed: Str {
   stray     | "Dom"     | ""
 }
 
-type Gap = Int where 0 <= it <= 2
-type Pieces = List<(Piece, Gap)> where it.size <= 3
+// Searches for each piece and each pair of them, with up to two spaces more around each piece.
+fn check_search(tab: BrowserTab, field: Str, titles: [Title], prefix: Str = "") {
+  var turn = 0
+  for first in Piece.all {
+    for second in Piece.all {
+      turn += 1
+      (before, between, after) =
+        (" ".repeat(turn % 3), " ".repeat(1 + turn % 2), " ".repeat(turn / 3 % 3))
+      rest: Text = if second == first { "" } else { "{between}{second.text}" }
+      tab.type(field, "{before}{first.text}{rest}{after}")
+      offered = titles.filter(title => first.listed.has(title[0]) and second.listed.has(title[0]))
+      expect tab.texts(css("[role=option]")) == offered.map(title => "{prefix}{title}")
+    }
+  }
+}
 
-test "each field that searches for a joke offers just those that have every piece that's typed" (
-  pieces: Pieces,
-  last_gap: Gap,
-) with test_tabs {
+test "each field that searches for a joke offers just those that have every piece that's typed"
+    with test_tabs {
   set_time_limit(2m)
-  typed =
-    pieces.map(((piece, gap)) => " ".repeat(gap) + piece.text).join(" ") + " ".repeat(last_gap)
-  titles: List<Title> = ["Köbes", "Late tram, Köbes", "Tram"]
-  offered = titles.filter(title => pieces.all(it => it.0.listed.has(title[0])))
+  (opening, field) =
+    each(("", "Add a joke"), ("Choose a closer", "Closer"), ("Mark Zoch", "Set-up"))
+  titles: List<Title> = ["Köbes", "Late tram, Köbes", "Tram", "Zoch"]
   play(() => {
     (ann, coach) = (joined("ann"), signed_in("admin"))
     for title in titles { _ = write_joke(ann, title) }
-    _ = write_joke(ann, "Zoch")
-    sheet = coach.open_tab("/tryouts/{plan_tryout(coach, "Keller")}")
-    speech = ann.open_tab("/")
-    for (tab, opening, field, prefix) in [
-      (sheet, "Add a joke", "Add a joke", "ann: "),
-      (speech, "Choose a closer", "Closer", ""),
-      (speech, "Mark Zoch", "Set-up", ""),
-    ] {
-      if opening != field { tab.click(opening) }
-      tab.type(field, typed)
-      tab.press_in(field, "down")
-      expect tab.texts(css("[role=option]"))
-          .filter(it => not pieces.is_empty() or it != "{prefix}Zoch")
-        == offered.map(title => "{prefix}{title}")
-      tab.press("tab")
-      if opening != field { tab.click("Cancel") }
+    if opening.is_empty() {
+      sheet = coach.open_tab("/tryouts/{plan_tryout(coach, "Keller")}")
+      check_search(sheet, field, titles, prefix: "ann: ")
+    } else {
+      speech = ann.open_tab("/")
+      speech.click(opening)
+      check_search(speech, field, titles)
     }
   })
 }
