@@ -3,18 +3,20 @@ import server/access_test { Customer }
 import server/scenarios { Reply, TestClient, anonymous, checkpoint }
 import server/two_worlds
 import ../share/laughter { Laughter }
-import ./account { joined, mailed_code, signed_in }
+import ./helpers {
+  change_closer, details_of, evening, hear, id_of, invited, joined, mailed_code, plan_tryout,
+  reword, signed_in, three_past_tryouts, write_bookend, write_joke,
+}
 import ./history
-import ./jokes { Details, details_of, id_of, reword, write_joke }
 import ./lineups
 import ./main { play }
-import ./people { invited }
+import ./people
 import ./reset
-import ./scores { Mark, hear, three_past_tryouts }
-import ./speeches { Length, Passage, write_bookend }
+import ./scores
+import ./speeches { Length, Passage }
 import ./state { Room, Title }
-import ./tryouts { evening, plan_tryout }
-import ./wishes { Wishes, change_closer }
+import ./tryouts
+import ./wishes { Wishes }
 
 // This fails if a speaker can see or change what's another's, or use what's only for coaches. It
 // finds each export by itself.
@@ -36,7 +38,7 @@ test "each route keeps users apart" with scenarios {
 test "only coaches can tell what a speaker's email address is" with scenarios {
   set_time_limit(5m)
   two_worlds.run(play, worlds => {
-    (admin, (bo, _)) = (signed_in("admin"), invited("bo"))
+    (admin, bo) = (signed_in("admin"), invited("bo"))
     _ = worlds.secretly_either(
       owner: admin,
       outsiders: [bo, anonymous()],
@@ -152,10 +154,10 @@ fn try_resetting(outsider: TestClient) {
 
 test "a coach who is made a speaker again loses sight of others' jokes at once" with scenarios {
   play(() => {
-    (cy, cy_id) = invited("cy", :coach)
+    cy = invited("cy", :coach)
     tram = write_joke(joined("ann"), "Tram")
     expect details_of(cy, tram).title == "Tram"
-    signed_in("admin").send(Server.people.set_role(cy_id, :speaker))
+    signed_in("admin").send(Server.people.set_role(id_of(cy), :speaker))
     expect details_of(cy, tram) fails e and e.kind is :not_found
   })
 }
@@ -171,9 +173,8 @@ const only_for_admins = """
 fn set_up_users(name: Str) -> Customer {
   (user, signed_out, admin) = (joined(name), joined("old-{name}"), signed_in("admin"))
   expect signed_out.post("/_calls/sign_out", "").status() == 204
-  ((clerk, _), (leaver, leaver_id)) =
-    (invited("clerk-{name}", :coach), invited("left-{name}", :coach))
-  rehearse(user, admin, room: "Room of {name}")
+  (clerk, leaver) = (invited("clerk-{name}", :coach), invited("left-{name}", :coach))
+  make_calls_that_need_ids(user, admin, room: "Room of {name}")
   Customer {
     people: [user],
     staff: [copy admin, copy clerk],  // They may see every user's data.
@@ -183,13 +184,13 @@ fn set_up_users(name: Str) -> Customer {
       "/_calls/tryouts/* except /_calls/tryouts/calendar",
     ],
     refused: [(signed_out, "/_calls/account/me"), (clerk, only_for_admins)],
-    leavers: [(leaver, admin.new_call(Server.people.set_disabled(leaver_id, true)))],
+    leavers: [(leaver, admin.new_call(Server.people.set_disabled(id_of(leaver), true)))],
   }
 }
 
 // These calls need the ids of a joke and a tryout, or of two jokes, which the test can't find by
 // itself.
-fn rehearse(speaker: TestClient, coach: TestClient, room: Room) {
+fn make_calls_that_need_ids(speaker: TestClient, coach: TestClient, room: Room) {
   (joke, tryout) = (write_joke(speaker, "Tram"), plan_tryout(coach, room))
   speaker.send(Server.lineups.enter(tryout, joke))
   speaker.send(Server.lineups.withdraw(tryout, joke))

@@ -1,7 +1,6 @@
 import test_tabs { css }
 import server/scenarios
-import ./account { joined, signed_in }
-import ./jokes { write_joke }
+import ./helpers { joined, signed_in, write_joke }
 import ./main { play }
 import ./speeches { rehearse_samples }
 

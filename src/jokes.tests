@@ -1,42 +1,15 @@
 import tasks
-import test_tabs { BrowserTab, css, open_tab }
+import test_tabs { css, open_tab }
 import server/saved_state
-import server/scenarios { TestClient, anonymous }
-import ./account { join_by_form, joined, signed_in }
+import server/scenarios { anonymous }
+import ./helpers {
+  details_of, hear, id_of, join_by_form, joined, own_jokes, reword, signed_in, speech_of,
+  three_past_tryouts, type_joke, write_joke, write_words,
+}
 import ./history
 import ./main { play }
-import ./scores { hear, three_past_tryouts }
-import ./speeches { Class, speech_of }
+import ./speeches { Class }
 import ./state { Score }
-
-pub fn id_of(person: TestClient) -> Text { person.send(Server.account.me()).id }
-
-pub fn write_joke(speaker: TestClient, title: Title, seconds: RunningTime = 30) -> Text {
-  speaker.send(Server.jokes.add(Details { title, words: "The one about {title}.", seconds }))
-}
-
-pub fn write_words(speaker: TestClient, title: Title, words: Words) -> Text {
-  speaker.send(Server.jokes.add(Details { title, words, seconds: 30 }))
-}
-
-pub fn own_jokes(speaker: TestClient) -> List<ListedJoke> {
-  speaker.send(Server.jokes.notebook(id_of(speaker))).jokes
-}
-
-pub fn details_of(person: TestClient, id: Str) -> Details {
-  person.send(Server.history.of_joke(id)).details
-}
-
-pub fn reword(speaker: TestClient, id: Str, words: Words) {
-  saved = details_of(speaker, id)
-  _ = speaker.send(Server.jokes.change(id, Edit.of(saved, Details { ..saved, words })))
-}
-
-pub fn type_joke(tab: BrowserTab, title: Str, words: Str, seconds: Str) {
-  tab.type("Title", title)
-  tab.type("Wording", words)
-  tab.type("Running time in seconds", seconds)
-}
 
 test "a new speaker joins and writes two jokes, which are listed newest first"
     with scenarios, test_tabs {

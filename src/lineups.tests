@@ -1,14 +1,11 @@
 import calls { Seen }
 import test_tabs { BrowserTab, css }
 import server/scenarios { wait }
-import ./account { joined, signed_in }
-import ./jokes { details_of, id_of, write_joke }
+import ./helpers { details_of, evening, hear, id_of, joined, plan_tryout, signed_in, write_joke }
 import ./main { play }
 import ./people
-import ./scores { hear }
 import ./speeches { Class }
 import ./state { Title }
-import ./tryouts { evening, plan_tryout }
 
 with scenarios
 

@@ -2,16 +2,17 @@
 import calls { Edit, Seen }
 import server/scenarios { TestClient, kill, start, wait }
 import ../share/laughter { Laughter, SecondsPerPoint }
-import ./account { joined, signed_in }
-import ./jokes { Details, details_of, id_of, own_jokes, reword }
+import ./helpers {
+  change_closer, choose_closer, details_of, id_of, joined, mark_on_sheet, own_jokes, plan_tryout,
+  reword, signed_in, write_bookend,
+}
+import ./jokes { Details }
 import ./lineups
-import ./people
-import ./scores { mark_on_sheet }
-import ./speeches { End, Length, Speech, write_bookend }
+import ./scores
+import ./speeches { End, Length, Speech }
 import ./state { RunningTime, Slot, Words }
 import ./suggestion { PlainJoke, PlainSpeaker }
-import ./tryouts { plan_tryout }
-import ./wishes { Marking, Wishes, change_closer }
+import ./wishes { Marking, Wishes }
 
 // Starts the server and runs a scene. Put any settings that the server needs here, as in "LIMIT=5".
 pub fn play(scene: fn()) {

@@ -1,19 +1,18 @@
 // Every screen and dialog on a phone that's 360 pixels wide, with the longest text that's accepted.
 import calls { Edit, Seen }
-import test_tabs { BoundingBox, BrowserTab, css, role }
-import server/scenarios { TestClient, anonymous, checkpoint }
-import ./account { joined, mailed_code, signed_in }
-import ./jokes { Details, details_of, id_of, reword, type_joke, write_joke, write_words }
+import test_tabs { BoundingBox, BrowserTab, css }
+import server/scenarios { TestClient }
+import ./helpers {
+  change_closer, change_slot, details_of, hear, id_of, invited, joined, plan_tryout, reword,
+  signed_in, three_past_tryouts, type_joke, unscored, write_joke, write_words,
+}
+import ./jokes { Details }
 import ./lineups
 import ./main { play }
-import ./people
-import ./reset
-import ./roles { Role }
-import ./scores { Mark, hear, three_past_tryouts }
-import ./speeches { Class, Passage, change_slot }
+import ./scores { Mark }
+import ./speeches { Class, Passage }
 import ./state { BookendWords, Remark, Room, Title, UserName, Words }
-import ./tryouts { plan_tryout }
-import ./wishes { Wishes, change_closer }
+import ./wishes { Wishes }
 
 with scenarios
 
@@ -98,14 +97,6 @@ fn longest(label: Str, filler: Str, size: Int) -> Text {
   "{label}{filler.repeat(size)}".first_chars(size - 1) + "W"
 }
 
-fn invited_as(name: Text, mailbox: Str, role: Role) -> TestClient {
-  since = checkpoint()
-  signed_in("admin")
-    .send(Server.people.invite(UserName.of(name) else never, "{mailbox}@example.com", role))
-  anonymous().send(Server.reset.set_password(mailed_code(mailbox, since), "a-password"))
-  signed_in(mailbox)
-}
-
 // Each joke is titled as in `titles`, and has its id at the same place in `ids`. The first is the
 // set-up of the second, which is the closer, and of the third, which is kept in but unheard.
 data Crowded {
@@ -118,8 +109,9 @@ data Crowded {
 }
 
 fn Crowded.new(filler: Str) -> Crowded {
-  speaker = invited_as(longest("A", filler, 100), "w".repeat(64), :speaker)
-  coach = invited_as(longest("C", filler, 100), "m".repeat(64), :head_coach)
+  names = ["A", "C"].map(label => UserName.of(longest(label, filler, 100)) else never)
+  speaker = invited(names[0], mailbox: "w".repeat(64))
+  coach = invited(names[1], :head_coach, mailbox: "m".repeat(64))
   room = Room.of(longest("R", filler, 60)) else never
   past = [-3, -2, -1].map(days => plan_tryout(coach, room, days))
   titles = List.filled_by(4, n => Title.of(longest("{n}", filler, 60)) else never)
@@ -231,7 +223,7 @@ test "the chart of a speech of 200 jokes fits too" with test_tabs {
   set_time_limit(3m)
   play(() => {
     (ann, coach) = (joined("ann"), signed_in("admin"))
-    (rooms, unscored) = (three_past_tryouts(coach), Mark { wording: 1, laughter: none, remark: "" })
+    rooms = three_past_tryouts(coach)
     for n in 0..200 {
       id = write_joke(ann, "Tram {n}", seconds: 9)
       for room in rooms {

@@ -2,34 +2,19 @@ import tasks
 import test_tabs { BrowserTab, css }
 import server/scenarios { TestClient, kill, start, wait }
 import ../share/laughter { Verdict }
-import ./account { joined, signed_in }
-import ./jokes { Details, details_of, own_jokes, reword, write_joke }
+import ./helpers {
+  begin_tryout, details_of, evening, hear, invited, joined, mark_on_sheet, own_jokes, plan_tryout,
+  reword, signed_in, three_past_tryouts, unscored, write_joke,
+}
+import ./jokes { Details }
 import ./lineups
 import ./main { play }
-import ./people { invited }
-import ./tryouts { begin_tryout, evening, plan_tryout }
+import ./tryouts
 
 with scenarios
 
-pub fn mark_on_sheet(person: TestClient, tryout: Str, joke: Str) -> Mark {
-  turns = person.send(Server.lineups.sheet(tryout)).acts.flat_map(act => copy act.turns)
-  (turns.first_where(turn => turn.joke.id == joke) else panic("it isn't on the line-up")).mark
-}
-
-pub fn hear(coach: TestClient, tryout: Str, joke: Str, laughter: Laughter) {
-  coach.send(Server.lineups.enter(tryout, joke))
-  _ = coach.send(
-    Server.scores.set(tryout, joke, Seen.of(mark_on_sheet(coach, tryout, joke)), laughter)
-  )
-}
-
-pub fn three_past_tryouts(coach: TestClient) -> List<Text> {
-  [plan_tryout(coach, "Keller", -9), plan_tryout(coach, "Saal", -5), plan_tryout(coach, "Zelt", -1)]
-}
-
 fn only_verdict(speaker: TestClient) -> Verdict { own_jokes(speaker)[0].verdict }
 
-const unscored = Mark { wording: 1, laughter: none, remark: "" }
 const unheard = Verdict { hearings: 0, median: none, standing: :unheard }
 
 test "it takes three tryouts to prove a joke, and not three scores at one" {
@@ -148,7 +133,7 @@ test "a bad score can't be shaken off, except by deleting the joke" {
 
 test "of three coaches who score a joke at once, one is saved and the others are told" {
   play(() => {
-    coaches = [signed_in("admin"), invited("cy", :coach).0, invited("di", :coach).0]
+    coaches = [signed_in("admin"), invited("cy", :coach), invited("di", :coach)]
     ann = joined("ann")
     (tram, tonight) = (write_joke(ann, "Tram"), begin_tryout(coaches[0], "Keller"))
     ann.send(Server.lineups.enter(tonight, tram))
@@ -163,7 +148,7 @@ test "of three coaches who score a joke at once, one is saved and the others are
 
 test "clearing a score doesn't wipe a remark that the coach hasn't seen" {
   play(() => {
-    (ann, coach, (cy, _)) = (joined("ann"), signed_in("admin"), invited("cy", :coach))
+    (ann, coach, cy) = (joined("ann"), signed_in("admin"), invited("cy", :coach))
     (tram, tonight) = (write_joke(ann, "Tram"), begin_tryout(coach, "Keller"))
     hear(coach, tonight, tram, 4)
     seen = Seen.of(mark_on_sheet(coach, tonight, tram))
@@ -264,7 +249,7 @@ test "a score is saved once, without a complaint, whatever the network does" wit
 test "a coach's quick correction stands, unless another coach got in first" with test_tabs {
   is_beaten = each(false, true)
   play(() => {
-    (ann, coach, (cy, _)) = (joined("ann"), signed_in("admin"), invited("cy", :coach))
+    (ann, coach, cy) = (joined("ann"), signed_in("admin"), invited("cy", :coach))
     (tram, keller) = (write_joke(ann, "Tram"), plan_tryout(coach, "Keller", -1))
     coach.send(Server.lineups.enter(keller, tram))
     sheet = coach.open_tab("/tryouts/{keller}")
@@ -315,7 +300,7 @@ test "of any run of taps the last stands, unless someone else changes the card" 
 ) with test_tabs {
   set_time_limit(2m)
   play(() => {
-    (ann, coach, (cy, _)) = (joined("ann"), signed_in("admin"), invited("cy", :coach))
+    (ann, coach, cy) = (joined("ann"), signed_in("admin"), invited("cy", :coach))
     (tram, keller) = (write_joke(ann, "Tram"), plan_tryout(coach, "Keller", -1))
     coach.send(Server.lineups.enter(keller, tram))
     fill_card(coach, keller, tram, (2, "Slow down."))
@@ -400,7 +385,7 @@ test "taps and a remark that are still waiting are saved after the coach leaves 
 test "a score that another coach has put on the screen stops the next tap, on that pad alone"
     with test_tabs {
   play(() => {
-    (ann, coach, (cy, _)) = (joined("ann"), signed_in("admin"), invited("cy", :coach))
+    (ann, coach, cy) = (joined("ann"), signed_in("admin"), invited("cy", :coach))
     (tram, dom, keller) =
       (write_joke(ann, "Tram"), write_joke(ann, "Dom"), plan_tryout(coach, "Keller", -1))
     for joke in [tram, dom] { coach.send(Server.lineups.enter(keller, joke)) }
@@ -448,7 +433,7 @@ test "the screens show a joke's scores and median, and keep them with the old wo
 test "a joke's history names who scored it, and doesn't put a remark in their mouth"
     with test_tabs {
   play(() => {
-    (ann, coach, (cy, _)) = (joined("ann"), signed_in("admin"), invited("cy", :coach))
+    (ann, coach, cy) = (joined("ann"), signed_in("admin"), invited("cy", :coach))
     (tram, keller) = (write_joke(ann, "Tram"), plan_tryout(coach, "Keller", -1))
     hear(coach, keller, tram, 4)
     _ = cy.send(Server.scores.set_remark(keller, tram, Edit.of("", "Slow down.")))

@@ -1,13 +1,13 @@
 import tasks
 import test_tabs { BrowserTab, css }
 import server/scenarios { TestClient, wait }
-import ../share/laughter { Laughter, SecondsPerPoint }
-import ./account { joined, signed_in }
-import ./jokes { id_of, own_jokes, reword, write_joke }
+import ../share/laughter { Laughter }
+import ./helpers {
+  change_slot, figures_on, hear, id_of, joined, order_on, own_jokes, plan_tryout, reword, signed_in,
+  speech_of, three_past_tryouts, type_slot, write_bookend, write_joke,
+}
 import ./main { play }
-import ./scores { hear, three_past_tryouts }
 import ./state { RunningTime, Title }
-import ./tryouts { plan_tryout }
 
 with scenarios
 
@@ -57,27 +57,6 @@ pub fn Class.new() -> Class {
   (ann, coach) = (joined("ann"), signed_in("admin"))
   _ = rehearse(ann, coach, anns_notebook)
   Class { ann, coach, ids: Map.of(own_jokes(ann), joke => (joke.title, joke.id)) }
-}
-
-pub fn speech_of(speaker: TestClient) -> Speech {
-  speaker.send(Server.speeches.suggested(id_of(speaker)))
-}
-
-pub fn change_slot(speaker: TestClient, slot: Slot, seconds_per_point: SecondsPerPoint = 0) {
-  typed = Edit.of(speech_of(speaker).slot, Length(slot, seconds_per_point))
-  _ = speaker.send(Server.speeches.set_slot(id_of(speaker), typed))
-}
-
-pub fn order_on(tab: BrowserTab) -> List<Text> { tab.texts(css("#order a")) }
-
-// The slot, the running time, the time to spare and the laughter points.
-pub fn figures_on(tab: BrowserTab) -> List<Text> { tab.texts(css("dd")) }
-
-pub fn type_slot(tab: BrowserTab, minutes: Str, seconds: Str) {
-  tab.click("Change slot")
-  tab.type("Minutes", minutes)
-  tab.type("Seconds", seconds)
-  tab.click("Save slot")
 }
 
 test "a speaker sees the best speech for their slot, and what needs another airing" with test_tabs {
@@ -233,13 +212,6 @@ test "a speaker or a coach sets up to five seconds of laughter per point, and no
 }
 
 // ## Greeting and farewell
-
-pub fn write_bookend(speaker: TestClient, end: End, seconds: RunningTime?) {
-  speech = speech_of(speaker)
-  saved = if end is :greeting { speech.greeting } else { speech.farewell }
-  written = seconds.map(it => Passage { words: "My {end.name}.", seconds: it })
-  _ = speaker.send(Server.speeches.set_bookend(end, Edit.of(saved, written)))
-}
 
 fn type_bookend(tab: BrowserTab, end: End, words: Str, seconds: Str) {
   tab.click("Write a {end.name}")

@@ -1,26 +1,8 @@
 import tasks
 import test_tabs { css }
-import server/scenarios { TestClient, wait }
-import ./account { joined, signed_in }
+import server/scenarios
+import ./helpers { evening, invited, joined, plan_tryout, signed_in }
 import ./main { play }
-import ./people { invited }
-
-// Every scene starts at 10:00 in Cologne on Monday, March 1, 2027. These tryouts start at 19:11.
-pub fn evening(room: Room, days_ahead: Int) -> Evening {
-  day = time.Date.of(2027, 3, 1)?.plus_days(days_ahead) else never
-  Evening { room, day, starts: time.TimeOfDay.of(19, 11, 0) else never }
-}
-
-pub fn plan_tryout(coach: TestClient, room: Room, days_ahead: Int = 0) -> Text {
-  coach.send(Server.tryouts.plan(evening(room, days_ahead)))
-}
-
-// Plans a tryout for the first day of a scene, and waits until it can be scored.
-pub fn begin_tryout(coach: TestClient, room: Room) -> Text {
-  id = plan_tryout(coach, room)
-  wait(10h)
-  id
-}
 
 test "a day ends at midnight in Cologne, and not in UTC" {
   monday = evening("Keller", 0).day
@@ -64,7 +46,7 @@ test "a coach moves a tryout, and then calls it off" with scenarios, test_tabs {
 
 test "two coaches who add the same evening at once make one tryout" with scenarios {
   play(() => {
-    coaches = [signed_in("admin"), invited("cy", :coach).0]
+    coaches = [signed_in("admin"), invited("cy", :coach)]
     evenings = [evening("Keller", 0), evening(" keller", 0)]
     replies = tasks.map_index(2, i => coaches[i].post_call(Server.tryouts.plan(evenings[i])))
     expect replies.count(reply => reply.contains("There's already a tryout")) == 1

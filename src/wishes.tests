@@ -1,17 +1,17 @@
 import calls { Seen }
 import tasks
 import test_tabs { BrowserTab, css, role }
-import server/scenarios { TestClient, wait }
-import ./account { joined }
-import ./history
-import ./jokes { details_of, id_of, reword, write_joke, write_words }
-import ./main { play }
-import ./scores { hear }
-import ./state { Slot }
-import ./tryouts { plan_tryout }
-import ./speeches {
-  Class, End, change_slot, figures_on, order_on, speech_of, type_slot, write_bookend,
+import server/scenarios { wait }
+import ./helpers {
+  change_closer, change_slot, choose_closer, choose_mark, details_of, drag_down, figures_on, hear,
+  id_of, joined, order_on, plan_tryout, reword, speech_of, type_slot, write_bookend, write_joke,
+  write_words,
 }
+import ./history
+import ./jokes
+import ./main { play }
+import ./speeches { Class, End }
+import ./state { Slot }
 
 with scenarios
 
@@ -57,12 +57,6 @@ test "a mark isn't rewording, rewording keeps it, and it goes with its joke" {
     class.delete("Zoch")
     expect speech_of(class.ann).notes.is_empty()
   })
-}
-
-fn choose_mark(tab: BrowserTab, title: Str, mark: Str) {
-  tab.click("Mark {title}")
-  tab.type("Mark", mark)
-  tab.click("Save")
 }
 
 test "a speaker leaves out her best joke and keeps in a flop, and then thinks again"
@@ -254,10 +248,6 @@ test "on a phone, a speaker taps the set-up that she means, though another has i
 
 // ## The closer
 
-pub fn change_closer(speaker: TestClient, id: Text?) {
-  _ = speaker.send(Server.wishes.set_closer(Edit.of(speech_of(speaker).closer, id)))
-}
-
 fn Class.choose(self, title: Str?) { change_closer(@ann, title.map(it => copy @ids[it])) }
 
 fn Class.closer(self) -> Text? {
@@ -319,13 +309,6 @@ test "if a joke is chosen as the closer while it's named as a set-up, only one o
     expect statuses.count(status => status == 200) == 1 and statuses.all(status => status < 500)
     expect (class.closer() == "Zoch") == (statuses[choosing_turn] == 200)
   })
-}
-
-fn choose_closer(tab: BrowserTab, title: Str) {
-  tab.click(css("#closer button"))
-  tab.type("Closer", title)
-  tab.press("tab")
-  tab.click("Save closer")
 }
 
 // The line about the closer, and then each joke that has its badge.
@@ -570,12 +553,6 @@ fn Class.check_notice(self, picker: Picker, mine: Choice, theirs: Choice) {
 }
 
 // ## Jokes that the speaker hasn't placed
-
-fn drag_down(tab: BrowserTab, title: Str, places: Int) {
-  tab.click("Move {title}")
-  for _ in 0..places { tab.press("down") }
-  tab.press("enter")
-}
 
 test "in a speaker's own order, a joke that's picked later follows an older one" with test_tabs {
   set_time_limit(2m)
