@@ -4,8 +4,8 @@ import server/scenarios { Reply, TestClient, anonymous, checkpoint }
 import server/two_worlds
 import ../share/laughter { Laughter }
 import ./helpers {
-  change_closer, details_of, evening, hear, id_of, invited, joined, mailed_code, plan_tryout,
-  reword, signed_in, three_past_tryouts, write_bookend, write_joke,
+  change_closer, change_wishes, details_of, evening, hear, id_of, invited, joined, mailed_code,
+  plan_tryout, reword, signed_in, three_past_tryouts, write_bookend, write_joke,
 }
 import ./history
 import ./lineups
@@ -82,8 +82,7 @@ fn prepare_debut(
   _ = coach.send(Server.scores.set_remark(rooms[0], joke, Edit.of("", "More {title}!")))
   greeting = Passage { words: "Hello from {title}!", seconds: 10 + score }
   _ = speaker.send(Server.speeches.set_bookend(:greeting, Edit.of(none, greeting)))
-  wishes = if score > 3 { Wishes { mark: :keep_in } } else { Wishes { mark: :leave_out } }
-  _ = speaker.send(Server.wishes.set(joke, Edit.of(Wishes {}, wishes)))
+  change_wishes(speaker, joke, Wishes { mark: if score > 3 { :keep_in } else { :leave_out } })
   change_closer(speaker, if score > 3 { joke } else { none })
   slot = Edit.of(
     Length { minutes: 5, seconds: 0 },
@@ -131,7 +130,7 @@ fn fill_notebook(speaker: TestClient, coach: TestClient, rooms: [Text], tonight:
   speaker.send(Server.lineups.enter(tonight, alt))
   speaker.send(Server.speeches.set_order([dom]))
   write_bookend(speaker, :farewell, 15)
-  _ = speaker.send(Server.wishes.set(dom, Edit.of(Wishes {}, Wishes { set_up: rhine })))
+  change_wishes(speaker, dom, Wishes { set_up: rhine })
   speaker.post_call(Server.history.of_joke(dom))
 }
 

@@ -21,7 +21,7 @@ import ./scores { Mark }
 import ./speeches { End, Length, Passage, Speech }
 import ./state { Room, RunningTime, Slot, Title, UserName, Words }
 import ./tryouts { Evening }
-import ./wishes
+import ./wishes { Wishes }
 
 // ## People
 
@@ -106,6 +106,10 @@ pub fn reword(speaker: TestClient, id: Str, words: Words) {
   _ = speaker.send(Server.jokes.change(id, Edit.of(saved, Details { ..saved, words })))
 }
 
+pub fn delete_joke(speaker: TestClient, id: Str) {
+  speaker.send(Server.jokes.delete(id, Seen.of(details_of(speaker, id))))
+}
+
 pub fn type_joke(tab: BrowserTab, title: Str, words: Str, seconds: Str) {
   tab.type("Title", title)
   tab.type("Wording", words)
@@ -167,6 +171,14 @@ pub fn write_bookend(speaker: TestClient, end: End, seconds: RunningTime?) {
   saved = if end is :greeting { speech.greeting } else { speech.farewell }
   written = seconds.map(it => Passage { words: "My {end.name}.", seconds: it })
   _ = speaker.send(Server.speeches.set_bookend(end, Edit.of(saved, written)))
+}
+
+pub fn wishes_of(speaker: TestClient, id: Str) -> Wishes {
+  speech_of(speaker).notes.get(id)?.wishes else Wishes {}
+}
+
+pub fn change_wishes(speaker: TestClient, id: Str, wishes: Wishes) {
+  _ = speaker.send(Server.wishes.set(id, Edit.of(wishes_of(speaker, id), wishes)))
 }
 
 pub fn change_closer(speaker: TestClient, id: Text?) {

@@ -1,17 +1,15 @@
 import test_tabs { css }
 import server/scenarios
+import ./class { Class, mixed_notebook }
 import ./helpers { joined, signed_in, write_joke }
 import ./main { play }
-import ./speeches { rehearse_samples }
 
 with scenarios
 
 test "a coach sees how far along each speaker is, and opens their speech" with test_tabs {
   play(() => {
-    coach = signed_in("admin")
     _ = write_joke(joined("bo"), "FC")
-    _ = rehearse_samples(joined("ann"), coach)
-    tab = coach.open_tab("/")
+    tab = Class(mixed_notebook).coach.open_tab("/")
     expect tab.texts(css(".row-link")) == ["ann", "bo"]
     expect tab.texts(css("td + td"))
       == ["4", "2", "12", "4:50 of 5:00", "0", "0", "0", "0:00 of 5:00"]

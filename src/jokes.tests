@@ -2,13 +2,14 @@ import tasks
 import test_tabs { css, open_tab }
 import server/saved_state
 import server/scenarios { anonymous }
+import ./class { Class }
 import ./helpers {
   details_of, hear, id_of, join_by_form, joined, own_jokes, reword, signed_in, speech_of,
   three_past_tryouts, type_joke, write_joke, write_words,
 }
 import ./history
 import ./main { play }
-import ./speeches { Class }
+import ./speeches
 import ./state { Score }
 
 test "a new speaker joins and writes two jokes, which are listed newest first"

@@ -1,10 +1,10 @@
 import calls { Seen }
 import test_tabs { BrowserTab, css }
 import server/scenarios { wait }
-import ./helpers { details_of, evening, hear, id_of, joined, plan_tryout, signed_in, write_joke }
+import ./class { Class }
+import ./helpers { delete_joke, evening, hear, id_of, joined, plan_tryout, signed_in, write_joke }
 import ./main { play }
 import ./people
-import ./speeches { Class }
 import ./state { Title }
 
 with scenarios
@@ -164,7 +164,7 @@ test "a joke is on a line-up once, and leaves when it's deleted or the tryout is
     (tram, dom, keller) =
       (write_joke(ann, "Tram"), write_joke(ann, "Dom"), plan_tryout(coach, "Keller"))
     for id in [tram, dom, dom] { ann.send(Server.lineups.enter(keller, id)) }
-    ann.send(Server.jokes.delete(tram, Seen.of(details_of(ann, tram))))
+    delete_joke(ann, tram)
     expect coach.send(Server.lineups.sheet(keller)).acts[0].turns.map(it => it.joke.id) == [dom]
     coach.send(Server.tryouts.call_off(keller, Seen.of(evening("Keller", 0))))
     expect ann.send(Server.lineups.enter(keller, dom)) fails e and e.message.contains("called off")

@@ -2,15 +2,16 @@
 import calls { Edit, Seen }
 import test_tabs { BoundingBox, BrowserTab, css }
 import server/scenarios { TestClient }
+import ./class { Class }
 import ./helpers {
-  change_closer, change_slot, details_of, hear, id_of, invited, joined, plan_tryout, reword,
-  signed_in, three_past_tryouts, type_joke, unscored, write_joke, write_words,
+  change_closer, change_slot, change_wishes, details_of, hear, id_of, invited, joined, plan_tryout,
+  reword, signed_in, three_past_tryouts, type_joke, unscored, write_joke, write_words,
 }
 import ./jokes { Details }
 import ./lineups
 import ./main { play }
 import ./scores { Mark }
-import ./speeches { Class, Passage }
+import ./speeches { Passage }
 import ./state { BookendWords, Remark, Room, Title, UserName, Words }
 import ./wishes { Wishes }
 
@@ -52,10 +53,6 @@ fn retitle(speaker: TestClient, id: Str, title: Title) {
   _ = speaker.send(Server.jokes.change(id, Edit.of(saved, Details { ..saved, title })))
 }
 
-fn name_set_up(speaker: TestClient, id: Str, set_up: Text) {
-  _ = speaker.send(Server.wishes.set(id, Edit.of(Wishes {}, Wishes { set_up })))
-}
-
 test "a set-up with a long title fits a phone, on each screen that names it" with test_tabs {
   set_time_limit(2m)
   title = each(
@@ -64,9 +61,10 @@ test "a set-up with a long title fits a phone, on each screen that names it" wit
     "W".repeat(60),
   )
   play(() => {
-    Class { ann, coach, ids } = Class()
+    class = Class()
+    Class { ann, coach, ids } = class
     retitle(ann, ids["Rhine"], Title.of(title) else never)
-    for callback in ["Kamelle", "Nubbel"] { name_set_up(ann, ids[callback], ids["Rhine"]) }
+    for callback in ["Kamelle", "Nubbel"] { class.name_set_up(callback, "Rhine") }
     tryout = plan_tryout(coach, "Garten")
     ann.send(Server.lineups.enter(tryout, ids["Rhine"]))
 
@@ -124,9 +122,8 @@ fn Crowded.new(filler: Str) -> Crowded {
   _ = coach.send(Server.scores.set_remark(past[0], ids[0], Edit.of("", remark)))
   hear(coach, past[0], ids[2], 1)
   reword(speaker, ids[2], Words.of(remark) else never)
-  name_set_up(speaker, ids[1], ids[0])
-  wishes = Wishes { mark: :keep_in, set_up: ids[0] }
-  _ = speaker.send(Server.wishes.set(ids[2], Edit.of(Wishes {}, wishes)))
+  change_wishes(speaker, ids[1], Wishes { set_up: ids[0] })
+  change_wishes(speaker, ids[2], Wishes { mark: :keep_in, set_up: ids[0] })
   change_closer(speaker, ids[1])
   greeting = Passage { words: BookendWords.of(remark) else never, seconds: 5 }
   _ = speaker.send(Server.speeches.set_bookend(:greeting, Edit.of(none, greeting)))

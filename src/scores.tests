@@ -3,8 +3,8 @@ import test_tabs { BrowserTab, css }
 import server/scenarios { TestClient, kill, start, wait }
 import ../share/laughter { Verdict }
 import ./helpers {
-  begin_tryout, details_of, evening, hear, invited, joined, mark_on_sheet, own_jokes, plan_tryout,
-  reword, signed_in, three_past_tryouts, unscored, write_joke,
+  begin_tryout, delete_joke, details_of, evening, hear, invited, joined, mark_on_sheet, own_jokes,
+  plan_tryout, reword, signed_in, three_past_tryouts, unscored, write_joke,
 }
 import ./jokes { Details }
 import ./lineups
@@ -126,7 +126,7 @@ test "a bad score can't be shaken off, except by deleting the joke" {
     expect coach.send(moving) fails e and e.message.contains("scored")
     expect coach.send(Server.tryouts.call_off(tonight, Seen.of(keller))) fails e
       and e.message.contains("scored")
-    ann.send(Server.jokes.delete(tram, Seen.of(details_of(ann, tram))))
+    delete_joke(ann, tram)
     _ = coach.send(moving)
   })
 }

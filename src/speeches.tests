@@ -1,74 +1,23 @@
 import tasks
 import test_tabs { BrowserTab, css }
-import server/scenarios { TestClient, wait }
-import ../share/laughter { Laughter }
+import server/scenarios { wait }
+import ./class { Class, mixed_notebook }
 import ./helpers {
-  change_slot, figures_on, hear, id_of, joined, order_on, own_jokes, plan_tryout, reword, signed_in,
-  speech_of, three_past_tryouts, type_slot, write_bookend, write_joke,
+  change_slot, figures_on, hear, id_of, joined, order_on, reword, signed_in, speech_of,
+  three_past_tryouts, type_slot, write_bookend, write_joke,
 }
 import ./main { play }
-import ./state { RunningTime, Title }
 
 with scenarios
 
-data Sample { title: Title, seconds: RunningTime, scores: List<Laughter> }
-
-// In five minutes, the best are Tram, Dom and Rhine, for 12 points in 4:50. Going by the mean would
-// pick Bützje in place of Dom, and ignoring the tryouts would pick Kamelle.
-const samples: List<Sample> = [
-  Sample { title: "Tram", seconds: 100, scores: [5, 5, 4] },
-  Sample { title: "Dom", seconds: 120, scores: [4, 0, 4] },
-  Sample { title: "Rhine", seconds: 70, scores: [3, 3, 3] },
-  Sample { title: "Bützje", seconds: 125, scores: [3, 5, 3] },
-  Sample { title: "Köbes", seconds: 5, scores: [3] },
-  Sample { title: "Kamelle", seconds: 5, scores: [5, 4] },
-  Sample { title: "Alt", seconds: 5, scores: [2, 3] },
-  Sample { title: "Nubbel", seconds: 5, scores: [] },
-]
-
-// Returns the jokes' ids, in the order of `samples`.
-pub fn rehearse_samples(speaker: TestClient, coach: TestClient) -> List<Text> {
-  rehearse(speaker, coach, samples)
-}
-
-fn rehearse(speaker: TestClient, coach: TestClient, notebook: [Sample]) -> List<Text> {
-  rooms = three_past_tryouts(coach) + [plan_tryout(coach, "Hof", -2)]
-  notebook.map(sample => {
-    id = write_joke(speaker, sample.title, sample.seconds)
-    for room, score in sample.scores { hear(coach, rooms[room], id, score) }
-    id
-  })
-}
-
-// In five minutes, the best are Kamelle, Rhine, Dom and Tram, for 16.5 points in 5:00.
-const anns_notebook: List<Sample> = [
-  Sample { title: "Tram", seconds: 100, scores: [5, 5, 4] },
-  Sample { title: "Dom", seconds: 120, scores: [4, 0, 4] },
-  Sample { title: "Rhine", seconds: 70, scores: [3, 3, 3] },
-  Sample { title: "Zoch", seconds: 60, scores: [0, 0, 1] },
-  Sample { title: "Kamelle", seconds: 10, scores: [4, 4, 5, 5] },
-  Sample { title: "Nubbel", seconds: 30, scores: [] },
-]
-
-// Ann and the head coach, once she has rehearsed her notebook. `ids` is by title.
-pub data Class { ann: TestClient, coach: TestClient, ids: Map<Text, Text> }
-
-pub fn Class.new() -> Class {
-  (ann, coach) = (joined("ann"), signed_in("admin"))
-  _ = rehearse(ann, coach, anns_notebook)
-  Class { ann, coach, ids: Map.of(own_jokes(ann), joke => (joke.title, joke.id)) }
-}
-
 test "a speaker sees the best speech for their slot, and what needs another airing" with test_tabs {
   play(() => {
-    ann = joined("ann")
-    _ = rehearse_samples(ann, signed_in("admin"))
-    tab = ann.open_tab("/")
+    tab = Class(mixed_notebook).ann.open_tab("/")
     expect tab.texts(css("dd")) == ["5:00", "4:50", "0:10", "12"]
     expect tab.texts(css("#order a")) == ["Dom", "Rhine", "Tram"]
     expect tab.texts(css("#order .time")) == ["0:00 to 2:00", "2:00 to 3:10", "3:10 to 4:50"]
     expect tab.texts(css("#order .meter")) == ["4", "3", "5"]
-    expect tab.texts(css("#promising a")) == ["Kamelle", "Köbes"]
+    expect tab.texts(css("#promising a")) == ["Orden", "Köbes"]
     expect tab.texts(css("#promising .meter")) == ["4.5", "3"]
     expect tab.texts(css("#unheard a")) == ["Nubbel"]
     expect tab.texts(css("#reserves a")) == ["Bützje"]
@@ -79,9 +28,7 @@ test "a speaker sees the best speech for their slot, and what needs another airi
 
 test "the speech follows the slot, to the second" with test_tabs {
   play(() => {
-    ann = joined("ann")
-    _ = rehearse_samples(ann, signed_in("admin"))
-    tab = ann.open_tab("/")
+    tab = Class(mixed_notebook).ann.open_tab("/")
     type_slot(tab, "4", "50")
     expect tab.texts(css("dd")) == ["4:50", "4:50", "0:00", "12"]
     type_slot(tab, "4", "49")
@@ -95,10 +42,9 @@ test "the speech follows the slot, to the second" with test_tabs {
 
 test "a reworded joke leaves the speech, on the coach's open screen too" with test_tabs {
   play(() => {
-    (ann, coach) = (joined("ann"), signed_in("admin"))
-    ids = rehearse_samples(ann, coach)
+    Class { ann, coach, ids } = Class(mixed_notebook)
     tab = coach.open_tab("/speakers/{id_of(ann)}")
-    reword(ann, ids[0], "It's early.")
+    reword(ann, ids["Tram"], "It's early.")
     wait(15s)
 
     // The other three run for 5:15. Rhine is worth as much as Bützje, and is shorter.
@@ -121,9 +67,7 @@ test "a coach can set a speaker's slot, but another speaker can't, or see their 
 
 test "a speaker reorders their speech, reads its script, and resets the order" with test_tabs {
   play(() => {
-    ann = joined("ann")
-    _ = rehearse_samples(ann, signed_in("admin"))
-    tab = ann.open_tab("/")
+    tab = Class(mixed_notebook).ann.open_tab("/")
     tab.click(css("#order li:first-child button:first-child"))
     for key in ["down", "down", "enter"] { tab.press(key) }
     expect tab.texts(css("#order .time")) == ["0:00 to 1:10", "1:10 to 2:50", "2:50 to 4:50"]
@@ -138,11 +82,11 @@ test "a speaker reorders their speech, reads its script, and resets the order" w
 
 test "an order can't repeat a joke, or bring in one that wasn't picked" {
   play(() => {
-    ann = joined("ann")
-    ids = rehearse_samples(ann, signed_in("admin"))
-    ann.send(Server.speeches.set_order([ids[5], ids[0], ids[0], "nonsense", ids[3]]))
-    speech = ann.send(Server.speeches.suggested(id_of(ann)))
-    expect speech.running_order.map(joke => joke.title) == ["Tram", "Dom", "Rhine"]
+    class = Class(mixed_notebook)
+    Class { ann, ids, .. } = class
+    order: List<Text> = [ids["Orden"], ids["Tram"], ids["Tram"], "nonsense", ids["Bützje"]]
+    ann.send(Server.speeches.set_order(order))
+    expect class.told() == ["Tram", "Dom", "Rhine"]
   })
 }
 

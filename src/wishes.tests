@@ -2,6 +2,7 @@ import calls { Seen }
 import tasks
 import test_tabs { BrowserTab, css, role }
 import server/scenarios { wait }
+import ./class { Class }
 import ./helpers {
   change_closer, change_slot, choose_closer, choose_mark, details_of, drag_down, figures_on, hear,
   id_of, joined, order_on, plan_tryout, reword, speech_of, type_slot, write_bookend, write_joke,
@@ -10,31 +11,10 @@ import ./helpers {
 import ./history
 import ./jokes
 import ./main { play }
-import ./speeches { Class, End }
+import ./speeches { End }
 import ./state { Slot }
 
 with scenarios
-
-fn Class.wishes(self, title: Str) -> Wishes {
-  speech_of(@ann).notes.get(@ids[title])?.wishes else Wishes {}
-}
-
-fn Class.mark(self, title: Str, mark: Marking?) {
-  saved = @wishes(title)
-  _ = @ann.send(Server.wishes.set(@ids[title], Edit.of(saved, Wishes { ..saved, mark })))
-}
-
-fn Class.name_set_up(self, title: Str, set_up: Str?) {
-  saved = @wishes(title)
-  typed = Edit.of(saved, Wishes { ..saved, set_up: set_up.map(it => copy @ids[it]) })
-  _ = @ann.send(Server.wishes.set(@ids[title], typed))
-}
-
-fn Class.delete(self, title: Str) {
-  @ann.send(Server.jokes.delete(@ids[title], Seen.of(details_of(@ann, @ids[title]))))
-}
-
-fn Class.told(self) -> List<Text> { speech_of(@ann).running_order.map(joke => joke.title) }
 
 test "kept jokes are taken in the order of their marks, and saving one again doesn't move it" {
   play(() => {
@@ -248,13 +228,6 @@ test "on a phone, a speaker taps the set-up that she means, though another has i
 
 // ## The closer
 
-fn Class.choose(self, title: Str?) { change_closer(@ann, title.map(it => copy @ids[it])) }
-
-fn Class.closer(self) -> Text? {
-  id = try speech_of(@ann).closer
-  @ids.keys().first_where(title => @ids[title] == id) else never
-}
-
 test "choosing a closer isn't rewording, rewording keeps it, and it goes with its joke" {
   play(() => {
     class = Class()
@@ -460,8 +433,7 @@ fn Class.pick(self, picker: Picker, title: Str?) {
 }
 
 fn Class.picked(self, picker: Picker) -> Text? {
-  id = try if picker is :closer { speech_of(@ann).closer } else { @wishes("Kamelle").set_up }
-  @ids.keys().first_where(title => @ids[title] == id) else never
+  if picker is :closer { @closer() } else { @title_of(try @wishes("Kamelle").set_up) }
 }
 
 test "a title with a space after it is found, and spaces alone are like an empty field"
