@@ -1,11 +1,14 @@
 import calls { Edit, Seen }
+import test_tabs { css }
 import server/access_test { Customer }
 import server/scenarios { Reply, TestClient, anonymous, checkpoint }
 import server/two_worlds
 import ../share/laughter { Laughter }
+import ./class { Class }
 import ./helpers {
-  change_closer, change_wishes, details_of, evening, hear, id_of, invited, joined, mailed_code,
-  plan_tryout, reword, signed_in, three_past_tryouts, write_bookend, write_joke,
+  change_closer, change_wishes, closer_on, details_of, evening, hear, id_of, invited, joined,
+  mailed_code, order_on, plan_tryout, reword, signed_in, speech_of, three_past_tryouts,
+  write_bookend, write_joke,
 }
 import ./history
 import ./lineups
@@ -13,7 +16,7 @@ import ./main { play }
 import ./people
 import ./reset
 import ./scores
-import ./speeches { Length, Passage }
+import ./speeches { End, Length, Passage }
 import ./state { Room, Title }
 import ./tryouts
 import ./wishes { Wishes }
@@ -201,4 +204,70 @@ fn make_calls_that_need_ids(speaker: TestClient, coach: TestClient, room: Room) 
   callback = Wishes { mark: :keep_in, set_up: dom }
   _ = speaker.send(Server.wishes.set(joke, Edit.of(Wishes {}, callback)))
   _ = speaker.send(Server.wishes.set(joke, Edit.of(callback, Wishes {})))
+}
+
+// ## Who may shape a speech
+
+test "a coach sees a speaker's closer and can't change it, and another speaker can do neither"
+    with scenarios, test_tabs {
+  play(() => {
+    class = Class()
+    Class { ann, coach, ids } = class
+    class.choose("Kamelle")
+    before = speech_of(ann)
+    tab = coach.open_tab("/speakers/{id_of(ann)}")
+    expect order_on(tab) == ["Tram", "Rhine", "Dom", "Kamelle"]
+    expect closer_on(tab) == ["ann's closer is Kamelle.", "Kamelle"]
+    expect tab.texts(css("main button")) == ["Change slot"]
+
+    bo = joined("bo")
+    expect bo.send(Server.speeches.suggested(id_of(ann))) fails e and e.kind is :not_found
+    expect change_closer(coach, ids["Tram"]) fails calls.CallError(e) and e.kind is :forbidden
+    expect change_closer(bo, ids["Tram"]) fails calls.CallError(e) and e.kind is :not_found
+    for outsider in [coach, bo] { change_closer(outsider, none) }
+    expect speech_of(ann) == before and speech_of(bo).closer is none
+  })
+}
+
+test "a coach sees a speaker's greeting, farewell, marks and set-ups, and can change none"
+    with scenarios, test_tabs {
+  play(() => {
+    class = Class()
+    Class { ann, coach, ids } = class
+    for end in End.all { write_bookend(ann, end, 5) }
+    class.name_set_up("Kamelle", "Zoch")
+    class.mark("Dom", :leave_out)
+    before = speech_of(ann)
+
+    tab = coach.open_tab("/speakers/{id_of(ann)}")
+    expect tab.texts(css(".bookend .excerpt")) == ["My greeting.", "My farewell."]
+    expect tab.texts(css(".badge")) == ["Set-up", "Callback to Zoch", "Left out"]
+    expect tab.texts(css("main button")) == ["Change slot"]
+
+    for title in ["Kamelle", "Dom"] {
+      clearing = Server.wishes.set(ids[title], Edit.of(class.wishes(title), Wishes {}))
+      expect coach.send(clearing) fails e and e.kind is :forbidden
+    }
+
+    borrowing = Edit.of(Wishes {}, Wishes { set_up: ids["Tram"] })
+    expect coach.send(Server.wishes.set(write_joke(coach, "FC"), borrowing)) fails e
+      and e.kind is :forbidden
+    write_bookend(coach, :greeting, 60)
+    expect speech_of(ann) == before
+  })
+}
+
+test "to another speaker, her jokes are just like those that don't exist" with scenarios {
+  play(() => {
+    Class { ids, .. } = Class()
+    bo = joined("bo")
+    fc = write_joke(bo, "FC")
+    replies = [copy ids["Tram"], "no-such-joke"].flat_map(id => [
+      bo.post_call(Server.wishes.set(id, Edit.of(Wishes {}, Wishes { mark: :leave_out }))),
+      bo.post_call(Server.wishes.set(fc, Edit.of(Wishes {}, Wishes { set_up: id }))),
+      bo.post_call(Server.wishes.set_closer(Edit.of(none, id))),
+    ])
+
+    expect replies.all(reply => reply.status() == 404 and reply.body == replies[0].body)
+  })
 }

@@ -217,3 +217,8 @@ pub fn choose_closer(tab: BrowserTab, title: Str) {
   tab.press("tab")
   tab.click("Save closer")
 }
+
+// The line about the closer, and then each joke that has its badge.
+pub fn closer_on(tab: BrowserTab) -> List<Text> {
+  tab.texts(css("#closer p")) + tab.texts(css("li:has(.badge.primary) a"))
+}

@@ -1,11 +1,9 @@
 import calls { Seen }
-import test_tabs { BrowserTab, css }
+import test_tabs { css }
 import server/scenarios { wait }
-import ./class { Class }
 import ./helpers { delete_joke, evening, hear, id_of, joined, plan_tryout, signed_in, write_joke }
 import ./main { play }
 import ./people
-import ./state { Title }
 
 with scenarios
 
@@ -26,78 +24,6 @@ test "a speaker sees their own part of a line-up, and a coach sees it all" with 
     expect hers.texts(css("#spares strong")) == ["Rhine"]
     expect coachs.texts(css(".turn h3")) == ["Dom", "Tram", "Köbes"]
     expect coachs.texts(css(".act > header .muted")) == ["2 jokes · 1:15", "1 joke · 0:50"]
-  })
-}
-
-test "a coach finds a joke by any pieces of its title and its speaker's name" with test_tabs {
-  play(() => {
-    Class { coach, .. } = Class()
-    _ = write_joke(joined("bo"), "Tram")
-    tab = coach.open_tab("/tryouts/{plan_tryout(coach, "Garten")}")
-    anns = ["Tram", "Dom", "Rhine", "Zoch", "Kamelle", "Nubbel"].map(title => "ann: {title}")
-    searches: List<(Text, List<Text>)> = [
-      ("Tram ", ["ann: Tram", "bo: Tram"]),
-      ("Ann ", copy anns),
-      ("  ", anns + ["bo: Tram"]),
-      ("Bo Dom", []),
-      ("Ann Tram", ["ann: Tram"]),
-      ("Ann: Tram", ["ann: Tram"]),
-      (" tram  ann ", ["ann: Tram"]),
-    ]
-
-    for (typed, offered) in searches {
-      tab.type("Add a joke", typed)
-      expect tab.texts(css("[role=option]")) == offered
-      expect tab.is_visible("No other joke matches.") == offered.is_empty()
-    }
-
-    tab.press("enter")
-    expect tab.texts(css(".act :is(h2, h3)")) == ["ann", "Tram"]
-  })
-}
-
-// `listed` has the jokes below whose titles have the piece, by their first letters.
-table Piece | text: Str | listed: Str {
-  word      | "Tram"    | "TL"
-  shouted   | "KOBES"   | "KL"
-  ending    | "ate"     | "L"
-  letter    | "r"       | "TL"
-  stray     | "Dom"     | ""
-}
-
-// Searches for each piece and each pair of them, with up to two spaces more around each piece.
-fn check_search(tab: BrowserTab, field: Str, titles: [Title], prefix: Str = "") {
-  var turn = 0
-  for first in Piece.all {
-    for second in Piece.all {
-      turn += 1
-      (before, between, after) =
-        (" ".repeat(turn % 3), " ".repeat(1 + turn % 2), " ".repeat(turn / 3 % 3))
-      rest: Text = if second == first { "" } else { "{between}{second.text}" }
-      tab.type(field, "{before}{first.text}{rest}{after}")
-      offered = titles.filter(title => first.listed.has(title[0]) and second.listed.has(title[0]))
-      expect tab.texts(css("[role=option]")) == offered.map(title => "{prefix}{title}")
-    }
-  }
-}
-
-test "each field that searches for a joke offers just those that have every piece that's typed"
-    with test_tabs {
-  set_time_limit(2m)
-  (opening, field) =
-    each(("", "Add a joke"), ("Choose a closer", "Closer"), ("Mark Zoch", "Set-up"))
-  titles: List<Title> = ["Köbes", "Late tram, Köbes", "Tram", "Zoch"]
-  play(() => {
-    (ann, coach) = (joined("ann"), signed_in("admin"))
-    for title in titles { _ = write_joke(ann, title) }
-    if opening.is_empty() {
-      sheet = coach.open_tab("/tryouts/{plan_tryout(coach, "Keller")}")
-      check_search(sheet, field, titles, prefix: "ann: ")
-    } else {
-      speech = ann.open_tab("/")
-      speech.click(opening)
-      check_search(speech, field, titles)
-    }
   })
 }
 

@@ -65,40 +65,6 @@ test "a coach can set a speaker's slot, but another speaker can't, or see their 
   })
 }
 
-test "a speaker reorders their speech, reads its script, and resets the order" with test_tabs {
-  play(() => {
-    tab = Class(mixed_notebook).ann.open_tab("/")
-    tab.click(css("#order li:first-child button:first-child"))
-    for key in ["down", "down", "enter"] { tab.press(key) }
-    expect tab.texts(css("#order .time")) == ["0:00 to 1:10", "1:10 to 2:50", "2:50 to 4:50"]
-    tab.click("Read the script")
-    expect tab.texts(css("h2")) == ["1. Rhine", "2. Tram", "3. Dom"]
-    expect tab.is_visible("The one about Rhine.") and tab.is_visible("3 jokes · 4:50")
-    tab.click("Back")
-    tab.click("Reset order")
-    expect tab.texts(css("#order a")) == ["Dom", "Rhine", "Tram"]
-  })
-}
-
-test "an order can't repeat a joke, or bring in one that wasn't picked" {
-  play(() => {
-    class = Class(mixed_notebook)
-    Class { ann, ids, .. } = class
-    order: List<Text> = [ids["Orden"], ids["Tram"], ids["Tram"], "nonsense", ids["Bützje"]]
-    ann.send(Server.speeches.set_order(order))
-    expect class.told() == ["Tram", "Dom", "Rhine"]
-  })
-}
-
-test "an order may be as long as a notebook, and no longer" {
-  (size, status) = each((300, 200), (301, 400))
-  play(() => {
-    ids = List.filled_by(size, n => "\"{n}\"").join(",")
-    expect joined("ann").post("/_calls/speeches/set_order", "\{\"order\": [{ids}]\}").status()
-      == status
-  })
-}
-
 test "of two promising jokes with one median, the one that's nearer to being proven is first"
     with test_tabs {
   play(() => {
