@@ -5,7 +5,8 @@ import test_tabs { BrowserTab, css }
 import server/scenarios { wait }
 import ./class { Class }
 import ./helpers {
-  change_slot, choose_mark, details_of, figures_on, order_on, reword, speech_of, type_slot,
+  change_slot, choose_mark, details_of, drag_down, figures_on, order_on, reword, speech_of,
+  type_slot,
 }
 import ./jokes
 import ./main { play }
@@ -79,8 +80,7 @@ test "a callback brings its set-up, and stays after it when that's dragged" with
 
     // That's so even before the move has been saved.
     tab.set_network(:late_request(5s))
-    tab.click(css("#order li:first-child button:first-child"))
-    for key in ["down", "down", "down", "enter"] { tab.press(key) }
+    drag_down(tab, "Zoch", 3)
     expect order_on(tab) == ["Dom", "Tram", "Zoch", "Kamelle"]
     tab.set_network(:ok)
     wait(15s)

@@ -5,8 +5,8 @@ import test_tabs { css, role }
 import server/scenarios { wait }
 import ./class { Class }
 import ./helpers {
-  change_slot, choose_closer, choose_mark, closer_on, figures_on, order_on, reword, speech_of,
-  type_slot, write_bookend,
+  change_slot, choose_closer, choose_mark, closer_on, drag_down, figures_on, order_on, reword,
+  speech_of, type_slot, write_bookend,
 }
 import ./main { play }
 import ./speeches
@@ -98,8 +98,7 @@ test "the closer stays last as jokes are added, dragged and put back in the sugg
   play(() => {
     tab = Class().ann.open_tab("/")
     type_slot(tab, "4", "0")
-    tab.click("Move Kamelle")
-    for key in ["down", "down", "enter"] { tab.press(key) }
+    drag_down(tab, "Kamelle", 2)
     expect order_on(tab) == ["Dom", "Tram", "Kamelle"]
     choose_closer(tab, "Kamelle")
     type_slot(tab, "5", "0")
@@ -108,8 +107,7 @@ test "the closer stays last as jokes are added, dragged and put back in the sugg
 
     // That's so even before the move has been saved.
     tab.set_network(:late_request(5s))
-    tab.click("Move Tram")
-    for key in ["down", "down", "down", "enter"] { tab.press(key) }
+    drag_down(tab, "Tram", 3)
     expect order_on(tab) == ["Dom", "Rhine", "Tram", "Kamelle"]
     tab.set_network(:ok)
     wait(15s)

@@ -1,7 +1,7 @@
 import test_tabs { css }
 import server/scenarios
 import ./class { Class, mixed_notebook }
-import ./helpers { joined, signed_in, write_joke }
+import ./helpers { joined, order_on, signed_in, write_joke }
 import ./main { play }
 
 with scenarios
@@ -15,7 +15,7 @@ test "a coach sees how far along each speaker is, and opens their speech" with t
       == ["4", "2", "12", "4:50 of 5:00", "0", "0", "0", "0:00 of 5:00"]
     expect tab.attribute(css("tr:first-child progress"), "value") == "96"
     tab.click("ann")
-    expect tab.texts(css("#order a")) == ["Dom", "Rhine", "Tram"]
+    expect order_on(tab) == ["Dom", "Rhine", "Tram"]
   })
 }
 

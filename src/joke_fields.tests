@@ -14,12 +14,12 @@ table Picker | opening: Str        | label: Str | saving: Str {
   set_up     | "Mark Kamelle"      | "Set-up"   | "Save"
 }
 
-fn Class.pick(self, picker: Picker, title: Str?) {
-  if picker is :closer { @choose(title) } else { @name_set_up("Kamelle", title) }
+fn Picker.choose(self, class: Class, title: Str?) {
+  if self is :closer { class.choose(title) } else { class.name_set_up("Kamelle", title) }
 }
 
-fn Class.picked(self, picker: Picker) -> Text? {
-  if picker is :closer { @closer() } else { @title_of(try @wishes("Kamelle").set_up) }
+fn Picker.chosen(self, class: Class) -> Text? {
+  if self is :closer { class.closer() } else { class.title_of(try class.wishes("Kamelle").set_up) }
 }
 
 // ## Searching
@@ -103,21 +103,21 @@ test "a title with a space after it is found, and spaces alone are like an empty
   play(() => {
     class = Class()
     _ = write_joke(joined("bo"), "Tram")
-    class.pick(picker, "Dom")
+    picker.choose(class, "Dom")
     tab = class.ann.open_tab("/")
     tab.click(picker.opening)
     tab.type(picker.label, "Tram ")
     expect tab.texts(css("[role=option]")) == ["Tram"]
     tab.click(css("[role=option]"))
     tab.click(picker.saving)
-    expect class.picked(picker) == "Tram"
+    expect picker.chosen(class) == "Tram"
 
     tab.click(picker.opening)
     tab.type(picker.label, "  ")
     expect tab.count(css("[role=option]")) == if picker is :closer { 6 } else { 5 }
     tab.press("tab")
     tab.click(picker.saving)
-    expect class.picked(picker) is none
+    expect picker.chosen(class) is none
   })
 }
 
@@ -141,12 +141,12 @@ test "on a phone, a speaker taps the set-up that she means, though another has i
 // ## A change on another device
 
 // She enters one joke, while another is chosen on her other device, and then saves.
-fn Class.save_too_late(self, picker: Picker, entered: Str, elsewhere: Str?) -> BrowserTab {
-  tab = @ann.open_tab("/")
+fn save_too_late(class: Class, picker: Picker, entered: Str, elsewhere: Str?) -> BrowserTab {
+  tab = class.ann.open_tab("/")
   tab.click(picker.opening)
   tab.type(picker.label, entered)
   tab.press("tab")
-  @pick(picker, elsewhere)
+  picker.choose(class, elsewhere)
   tab.click(picker.saving)
   tab
 }
@@ -157,14 +157,14 @@ test "a notice of a change on another device names the joke" with test_tabs {
   (answer, kept) = each(("Use theirs", theirs), ("Keep mine", "Rhine"))
   play(() => {
     class = Class()
-    class.pick(picker, "Dom")
-    tab = class.save_too_late(picker, "Rhine", elsewhere: theirs)
-    expect class.picked(picker) == theirs
+    picker.choose(class, "Dom")
+    tab = save_too_late(class, picker, "Rhine", elsewhere: theirs)
+    expect picker.chosen(class) == theirs
     expect tab.has_text(css("dialog"), "This changed to “{theirs}” while you were editing")
     tab.click(answer)
     expect tab.value(picker.label) == kept
     tab.click(picker.saving)
-    expect class.picked(picker) == kept and tab.count(css("dialog")) == 0
+    expect picker.chosen(class) == kept and tab.count(css("dialog")) == 0
   })
 }
 
@@ -185,15 +185,15 @@ test "whatever two devices choose, the form names jokes as its list does, and ne
     var ids = copy class.ids
     ids["Second Zoch"] = write_words(class.ann, "Zoch", "It's loud.")
     for theirs in Choice.all.filter(it => it != mine) {
-      Class { ..class, ids }.check_notice(picker, mine, theirs)
+      check_notice(Class { ..class, ids }, picker, mine, theirs)
     }
   })
 }
 
-fn Class.check_notice(self, picker: Picker, mine: Choice, theirs: Choice) {
-  @pick(picker, "Dom")
-  tab = @save_too_late(picker, mine.listed, elsewhere: theirs.title)
-  expect not @ids.values().any(id => tab.screen().contains(id))
+fn check_notice(class: Class, picker: Picker, mine: Choice, theirs: Choice) {
+  picker.choose(class, "Dom")
+  tab = save_too_late(class, picker, mine.listed, elsewhere: theirs.title)
+  expect not class.ids.values().any(id => tab.screen().contains(id))
   news = if theirs is :nothing { "This changed" } else { "This changed to “{theirs.listed}”" }
   expect tab.has_text(css(".field-error"), "{news} while you were editing.")
   expect tab.is_focused(role(:field, picker.label))

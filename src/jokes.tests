@@ -9,7 +9,6 @@ import ./helpers {
 }
 import ./history
 import ./main { play }
-import ./speeches
 import ./state { Score }
 
 test "a new speaker joins and writes two jokes, which are listed newest first"
@@ -140,7 +139,7 @@ test "a full notebook takes no more jokes, and still gives a speech" with scenar
     ann = joined("ann")
     for n in 0..300 { _ = write_joke(ann, "Tram {n}") }
     expect write_joke(ann, "Dom") fails e and e.message.contains("up to 300 jokes")
-    expect ann.send(Server.speeches.suggested(id_of(ann))).unheard.size == 300
+    expect speech_of(ann).unheard.size == 300
     _ = write_joke(joined("bo"), "Dom")
   })
 }
@@ -319,14 +318,15 @@ test "words that grow as they're compared are saved, and their twin is refused" 
 test "a soft hyphen doesn't cost a joke its tryouts, but running two words together does"
     with scenarios {
   play(() => {
-    Class { ann, ids, .. } = Class()
+    class = Class()
+    Class { ann, ids, .. } = class
     pasted: List<Words> = ["The one ab\u{ad}out Tram.", "The one about Tram."]
     for words in pasted {
       reword(ann, ids["Tram"], words)
       tram = ann.send(Server.history.of_joke(ids["Tram"]))
       expect tram.details.words == words and tram.earlier.is_empty()
       expect tram.present.hearings.map(it => Int(it.laughter)) == [5, 5, 4]
-      expect speech_of(ann).running_order.map(it => it.title) == ["Kamelle", "Rhine", "Dom", "Tram"]
+      expect class.told() == ["Kamelle", "Rhine", "Dom", "Tram"]
     }
 
     reword(ann, ids["Tram"], "The\u{200b}one about Tram.")

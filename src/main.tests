@@ -4,12 +4,12 @@ import server/scenarios { TestClient, kill, start, wait }
 import ../share/laughter { Laughter, SecondsPerPoint }
 import ./helpers {
   change_closer, choose_closer, details_of, id_of, joined, mark_on_sheet, own_jokes, plan_tryout,
-  reword, signed_in, write_bookend,
+  reword, signed_in, speech_of, write_bookend,
 }
 import ./jokes { Details }
 import ./lineups
 import ./scores
-import ./speeches { End, Length, Speech }
+import ./speeches { End, Length }
 import ./state { RunningTime, Slot, Words }
 import ./suggestion { PlainJoke, PlainSpeaker }
 import ./wishes { Marking, Wishes }
@@ -269,7 +269,8 @@ fn School.write(edit self, who: Who, words: Text, seconds: RunningTime) {
 
 fn School.set_slot(edit self, who: Who, slot: Slot, seconds_per_point: SecondsPerPoint) {
   length = Length { minutes: slot / 60, seconds: slot % 60, seconds_per_point }
-  setting = Server.speeches.set_slot(id_of(@speakers[who]), Edit.of(@speech(who).slot, length))
+  setting =
+    Server.speeches.set_slot(id_of(@speakers[who]), Edit.of(speech_of(@speakers[who]).slot, length))
   if slot < @bookends[who].sum() {
     expect @coach.send(setting) fails e and e.kind is :invalid
   } else {
@@ -368,11 +369,9 @@ fn School.score(edit self, place: Int, tryout: Text, laughter: Laughter?) {
   }
 }
 
-fn School.speech(self, who: Who) -> Speech {
-  @speakers[who].send(Server.speeches.suggested(id_of(@speakers[who])))
+fn School.told(self, who: Who) -> List<Text> {
+  speech_of(@speakers[who]).running_order.map(joke => joke.id)
 }
-
-fn School.told(self, who: Who) -> List<Text> { @speech(who).running_order.map(joke => joke.id) }
 
 fn School.compare_sheet(self, tryout: Str, disabled: Who?) {
   sheet = @coach.send(Server.lineups.sheet(tryout))
@@ -412,7 +411,7 @@ fn School.compare(self, who: Who) {
     time: @slots[who] - @bookends[who].sum(),
   }
 
-  speech = @speech(who)
+  speech = speech_of(@speakers[who])
   told = speech.running_order.map(joke => joke.id)
   model.check_speech(told)
   expect model.totals(told) == (speech.seconds - @bookends[who].sum(), speech.laughter)

@@ -12,15 +12,14 @@ with scenarios
 test "a speaker reorders their speech, reads its script, and resets the order" with test_tabs {
   play(() => {
     tab = Class(mixed_notebook).ann.open_tab("/")
-    tab.click(css("#order li:first-child button:first-child"))
-    for key in ["down", "down", "enter"] { tab.press(key) }
+    drag_down(tab, "Dom", 2)
     expect tab.texts(css("#order .time")) == ["0:00 to 1:10", "1:10 to 2:50", "2:50 to 4:50"]
     tab.click("Read the script")
     expect tab.texts(css("h2")) == ["1. Rhine", "2. Tram", "3. Dom"]
     expect tab.is_visible("The one about Rhine.") and tab.is_visible("3 jokes · 4:50")
     tab.click("Back")
     tab.click("Reset order")
-    expect tab.texts(css("#order a")) == ["Dom", "Rhine", "Tram"]
+    expect order_on(tab) == ["Dom", "Rhine", "Tram"]
   })
 }
 

@@ -13,8 +13,8 @@ with scenarios
 test "a speaker sees the best speech for their slot, and what needs another airing" with test_tabs {
   play(() => {
     tab = Class(mixed_notebook).ann.open_tab("/")
-    expect tab.texts(css("dd")) == ["5:00", "4:50", "0:10", "12"]
-    expect tab.texts(css("#order a")) == ["Dom", "Rhine", "Tram"]
+    expect figures_on(tab) == ["5:00", "4:50", "0:10", "12"]
+    expect order_on(tab) == ["Dom", "Rhine", "Tram"]
     expect tab.texts(css("#order .time")) == ["0:00 to 2:00", "2:00 to 3:10", "3:10 to 4:50"]
     expect tab.texts(css("#order .meter")) == ["4", "3", "5"]
     expect tab.texts(css("#promising a")) == ["Orden", "Köbes"]
@@ -30,9 +30,9 @@ test "the speech follows the slot, to the second" with test_tabs {
   play(() => {
     tab = Class(mixed_notebook).ann.open_tab("/")
     type_slot(tab, "4", "50")
-    expect tab.texts(css("dd")) == ["4:50", "4:50", "0:00", "12"]
+    expect figures_on(tab) == ["4:50", "4:50", "0:00", "12"]
     type_slot(tab, "4", "49")
-    expect tab.texts(css("dd")) == ["4:49", "3:40", "1:09", "9"]
+    expect figures_on(tab) == ["4:49", "3:40", "1:09", "9"]
     type_slot(tab, "1", "9")
     expect tab.is_visible("No proven joke both fits the slot and gets a laugh.")
     type_slot(tab, "30", "1")
@@ -48,7 +48,7 @@ test "a reworded joke leaves the speech, on the coach's open screen too" with te
     wait(15s)
 
     // The other three run for 5:15. Rhine is worth as much as Bützje, and is shorter.
-    expect tab.texts(css("#order a")) == ["Rhine", "Dom"]
+    expect order_on(tab) == ["Rhine", "Dom"]
     expect tab.texts(css("#unheard a")) == ["Tram", "Nubbel"]
   })
 }
