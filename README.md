@@ -44,7 +44,7 @@ These are only tested, whichever rule they touch:
 
 Most of these proofs take the saved data to be sound: each row is filed under its own speaker, and no score is for words that are yet to be written (`State.is_valid`). The server makes sure of that when a new release starts, and it's proved to stay true with the help of the checks on each change. The other rules in src/state.stet, such as that a room has one tryout a day, are only checked.
 
-The page's tests read back its figures and lists, and cover stale screens, coaches who act at once, quick taps on a slow network, lost replies and a crash. src/main.tests compares the running server with a plain model of the school, and src/suggestion.tests compares a speech with every other that the rules allow. src/phone.tests opens the signed-in screens and their dialogs at 360 pixels, with the longest titles, names and rooms. test/old_data.py, test/before_closers.py and test/before_invisibles.py open data folders from earlier releases.
+The page's tests read back its figures and lists, and cover stale screens, coaches who act at once, quick taps on a slow network, lost replies and a crash. src/main.tests compares the running server with a plain model of the school, and src/suggestion.tests compares a speech with every other that the rules allow. src/phone.tests opens the signed-in screens and their dialogs at 360 pixels, with the longest titles, names and rooms. test/before_greetings.py, test/before_closers.py and test/before_invisibles.py open data folders from earlier releases.
 
 ## Limits
 - A speech never has one saved joke twice, but it can have two that say the same. Twins that were saved before the app refused them aren't kept out of it, and nor are nearly equal words, such as "The tram is late." and "The tram is late!"

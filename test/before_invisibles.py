@@ -1,19 +1,14 @@
 #!/usr/bin/env python3
 # Starts the server on a data folder from the release that didn't ignore invisible characters. It has
-# Ann's notebook from src/speeches.tests, in which she has reworded Tram by a soft hyphen alone. She
+# the usual notebook of src/class.tests, in which Ann has reworded Tram by a soft hyphen alone. She
 # has also added a proven twin of Kamelle, a proven joke that's all blank, and a blank greeting.
-import pathlib, shutil, zipfile
-from school import serving, signed_in
+from school import serving_old_data
 
 blank = "\u200b"
 
 
-def speech():
-    return ann.call("home/overview")["speech"]
-
-
 def notebook():
-    jokes = ann.call("jokes/notebook", speaker_id=speech()["speaker"]["id"])["jokes"]
+    jokes = ann.call("jokes/notebook", speaker_id=ann.speech()["speaker"]["id"])["jokes"]
     return {joke["title"]: joke for joke in reversed(jokes)}
 
 
@@ -31,20 +26,15 @@ def change(old_title, **changes):
 
 
 def change_greeting(**changes):
-    was = speech()["greeting"]
+    was = ann.speech()["greeting"]
     ann.call("speeches/set_bookend", end="greeting", typed={"was": was, "now": was | changes})
 
 
 for deleted, kept in [("Kamelle", "Twin"), ("Twin", "Kamelle")]:
-    shutil.rmtree("data", ignore_errors=True)
-    with zipfile.ZipFile(pathlib.Path(__file__).with_suffix(".zip")) as folder:
-        folder.extractall()
-
-    with serving():
-        ann = signed_in("ann")
-        first, heard = speech(), hearings()
-        assert [joke["title"] for joke in first["running_order"]] == ["Dom", blank, "Twin", "Rhine", "Kamelle"]
-        assert (first["laughter"] / 2, first["seconds"], first["greeting"]["words"]) == (14.5, 235, blank)
+    with serving_old_data(__file__) as ann:
+        heard = hearings()
+        assert ann.figures() == (["Dom", blank, "Twin", "Rhine", "Kamelle"], 14.5, 235)
+        assert ann.speech()["greeting"]["words"] == blank
         assert heard == {"Tram": 0, "Dom": 3, "Rhine": 3, "Zoch": 3, "Kamelle": 4, "Nubbel": 0, "Twin": 3, blank: 3}
         assert history("Tram")["earlier"][0]["verdict"]["hearings"] == 3
 
@@ -64,4 +54,4 @@ for deleted, kept in [("Kamelle", "Twin"), ("Twin", "Kamelle")]:
         change("Mime", words="The one about nothing.")
         change_greeting(seconds=21)
         change_greeting(words="Alaaf!")
-        assert hearings()["Mime"] == 0 and speech()["greeting"] == {"words": "Alaaf!", "seconds": 21}
+        assert hearings()["Mime"] == 0 and ann.speech()["greeting"] == {"words": "Alaaf!", "seconds": 21}

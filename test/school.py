@@ -1,5 +1,5 @@
 # Starts the built server for the scripts in this folder, and calls it as the page would.
-import contextlib, http.client, json, os, re, subprocess, time, uuid
+import contextlib, http.client, json, os, pathlib, re, shutil, subprocess, time, uuid, zipfile
 
 port = int(os.environ["PORT"])
 password = "a-password"
@@ -29,6 +29,14 @@ class Client:
         status, result = self.post(export, **arguments)
         assert status == 200, f"{export} got {status}: {result}"
         return result
+
+    def speech(self):
+        return self.call("home/overview")["speech"]
+
+    # The titles in a speaker's speech, its laughter points and its running time.
+    def figures(self):
+        speech = self.speech()
+        return [joke["title"] for joke in speech["running_order"]], speech["laughter"] / 2, speech["seconds"]
 
 
 def wait_for(attempt):
@@ -65,3 +73,13 @@ def serving():
     finally:
         server.terminate()
         server.wait()
+
+
+# Serves a fresh copy of the data folder that's zipped beside `script`, under its name. Gives Ann.
+@contextlib.contextmanager
+def serving_old_data(script):
+    shutil.rmtree(settings["DATA"], ignore_errors=True)
+    with zipfile.ZipFile(pathlib.Path(script).with_suffix(".zip")) as folder:
+        folder.extractall()
+    with serving():
+        yield signed_in("ann")
