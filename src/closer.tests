@@ -120,6 +120,22 @@ test "the closer stays last as jokes are added, dragged and put back in the sugg
   })
 }
 
+test "if the others were dragged, a joke that stops being the closer stays last" with test_tabs {
+  set_time_limit(2m)
+  play(() => {
+    tab = Class().ann.open_tab("/")
+    choose_closer(tab, "Rhine")
+    expect order_on(tab) == ["Tram", "Dom", "Kamelle", "Rhine"]
+    drag_down(tab, "Tram", 1)
+    expect order_on(tab) == ["Dom", "Tram", "Kamelle", "Rhine"]
+    tab.click("Change the closer")
+    tab.click("No closer")
+    expect order_on(tab) == ["Dom", "Tram", "Kamelle", "Rhine"] and closer_on(tab).is_empty()
+    tab.click("Reset order")
+    expect order_on(tab) == ["Kamelle", "Rhine", "Dom", "Tram"]
+  })
+}
+
 test "an order that's sent can't move the closer, which goes back to its place once it's undone" {
   play(() => {
     class = Class()

@@ -1,7 +1,7 @@
 import tasks
 import test_tabs { css, open_tab }
 import server/saved_state
-import server/scenarios { anonymous }
+import server/scenarios { anonymous, wait }
 import ./class { Class }
 import ./helpers {
   details_of, hear, id_of, join_by_form, joined, own_jokes, reword, signed_in, speech_of,
@@ -25,6 +25,19 @@ test "a new speaker joins and writes two jokes, which are listed newest first"
 
     expect tab.texts(css("td .row-link")) == ["Dom", "Tram"]
     expect tab.texts(css("td .time")) == ["1:05", "0:45"]
+  })
+}
+
+test "a speaker searches her jokes by their titles and their words" with scenarios, test_tabs {
+  play(() => {
+    tab = Class().ann.open_tab("/")
+    tab.click("My jokes")
+    searches: List<(Text, List<Text>)> = [("Tram", ["Tram"]), ("about Zoch", ["Zoch"]), ("ko", [])]
+    for (typed, listed) in searches {
+      tab.type(css("input[type=search]"), typed)
+      wait(1s)
+      expect tab.texts(css("td .row-link")) == listed
+    }
   })
 }
 

@@ -1,6 +1,7 @@
 import calls { Seen }
 import test_tabs { css }
 import server/scenarios { wait }
+import ./class { Class }
 import ./helpers { delete_joke, evening, hear, id_of, joined, plan_tryout, signed_in, write_joke }
 import ./main { play }
 import ./people
@@ -24,6 +25,20 @@ test "a speaker sees their own part of a line-up, and a coach sees it all" with 
     expect hers.texts(css("#spares strong")) == ["Rhine"]
     expect coachs.texts(css(".turn h3")) == ["Dom", "Tram", "Köbes"]
     expect coachs.texts(css(".act > header .muted")) == ["2 jokes · 1:15", "1 joke · 0:50"]
+  })
+}
+
+test "a speaker is offered her promising jokes first, then the unheard, weak and proven ones"
+    with test_tabs {
+  play(() => {
+    Class { ann, coach, .. } = Class()
+    garten = plan_tryout(coach, "Garten", -3)
+    hear(coach, garten, write_joke(ann, "Alt"), 1)
+    hear(coach, garten, write_joke(ann, "Köbes"), 4)
+    tab = ann.open_tab("/tryouts/{plan_tryout(coach, "Keller", 7)}")
+    expect tab.texts(css("#spares h2")) == ["What else will you try?"]
+    expect tab.texts(css("#spares strong"))
+      == ["Köbes", "Nubbel", "Alt", "Tram", "Dom", "Rhine", "Zoch", "Kamelle"]
   })
 }
 

@@ -64,6 +64,22 @@ test "in a speaker's own order, a joke that's picked later follows an older one"
   })
 }
 
+test "a drag forgets the places of the jokes that aren't in the speech just then" with test_tabs {
+  set_time_limit(2m)
+  play(() => {
+    tab = Class().ann.open_tab("/")
+    type_slot(tab, "4", "0")
+    drag_down(tab, "Kamelle", 2)
+    expect order_on(tab) == ["Dom", "Tram", "Kamelle"]
+    type_slot(tab, "1", "50")
+    expect order_on(tab) == ["Tram", "Kamelle"]
+    drag_down(tab, "Tram", 1)
+    expect order_on(tab) == ["Kamelle", "Tram"]
+    type_slot(tab, "5", "0")
+    expect order_on(tab) == ["Kamelle", "Tram", "Dom", "Rhine"]
+  })
+}
+
 fn expect_on_screen_and_script(tab: BrowserTab, titles: [Text]) {
   expect order_on(tab) == titles
   tab.click("Read the script")

@@ -1,5 +1,6 @@
-import test_tabs
+import test_tabs { css }
 import server/scenarios { anonymous, checkpoint }
+import ./class { Class }
 import ./helpers { id_of, invited, mailed_code, signed_in }
 import ./main { play }
 import ./people
@@ -22,6 +23,23 @@ test "an admin invites someone as staff, demotes them, and disables them"
     expect ann.send(Server.people.list()) fails e and e.kind is :forbidden
     office.click("Disable ann@example.com")
     expect ann.send(Server.people.list()) fails e and e.kind is :signed_out
+  })
+}
+
+test "the head coach invites a speaker, and deletes the invitation" with scenarios, test_tabs {
+  play(() => {
+    tab = Class().coach.open_tab("/people")
+    tab.type("Their name", "Cy")
+    tab.type("Their email", "cy@example.com")
+    tab.type("Their role", "speaker")
+    tab.click("Invite")
+    others: List<Text> = [
+      "Head coach (admin@example.com) head coach",
+      "ann (ann@example.com) speaker",
+    ]
+    expect tab.texts(css("main li > div")) == others + ["Cy (cy@example.com) speaker, invited"]
+    tab.click("Delete cy@example.com")
+    expect tab.texts(css("main li > div")) == others
   })
 }
 

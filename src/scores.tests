@@ -2,10 +2,12 @@ import tasks
 import test_tabs { BrowserTab, css }
 import server/scenarios { TestClient, kill, start, wait }
 import ../share/laughter { Verdict }
+import ./class { Class }
 import ./helpers {
   begin_tryout, delete_joke, details_of, evening, hear, invited, joined, mark_on_sheet, own_jokes,
   plan_tryout, reword, signed_in, three_past_tryouts, unscored, write_joke,
 }
+import ./history
 import ./jokes { Details }
 import ./lineups
 import ./main { play }
@@ -216,6 +218,22 @@ test "a coach scores, remarks, corrects and clears, while the speaker watches" w
     expect hers.count(css(".pad")) == 0 and not hers.is_visible("Take off Tram")
     sheet.click("Clear Tram")
     expect sheet.is_visible("0 scored")
+  })
+}
+
+test "a remark may have 300 characters, and no more" with test_tabs {
+  play(() => {
+    Class { ann, coach, ids } = Class()
+    keller = ann.send(Server.history.of_joke(ids["Tram"])).present.hearings[0].tryout_id
+    sheet = coach.open_tab("/tryouts/{keller}")
+    sheet.click("Remark on Tram")
+    sheet.type("Remark", "ä".repeat(301))
+    sheet.click("Save")
+    expect sheet.texts(css(".field-error")) == ["Keep the remark to 300 characters."]
+    expect mark_on_sheet(ann, keller, ids["Tram"]).remark == ""
+    sheet.type("Remark", "ä".repeat(300))
+    sheet.click("Save")
+    expect mark_on_sheet(ann, keller, ids["Tram"]).remark == "ä".repeat(300)
   })
 }
 

@@ -53,6 +53,21 @@ test "a reworded joke leaves the speech, on the coach's open screen too" with te
   })
 }
 
+test "a joke whose third score is cleared leaves the speech, and needs another airing"
+    with test_tabs {
+  play(() => {
+    Class { ann, coach, .. } = Class()
+    sheet = coach.open_tab("/tryouts")
+    sheet.click(css(".ticket strong", text: "Keller"))
+    sheet.click("Clear Tram")
+    tab = ann.open_tab("/")
+    expect order_on(tab) == ["Dom", "Rhine", "Kamelle"]
+    expect figures_on(tab) == ["5:00", "3:20", "1:40", "11.5"]
+    expect tab.texts(css("#promising :is(a, .meter)")) == ["Tram", "4.5"]
+    expect tab.texts(css("#reserves a")) == ["Zoch"]
+  })
+}
+
 test "a coach can set a speaker's slot, but another speaker can't, or see their speech" {
   play(() => {
     (ann, bo) = (joined("ann"), joined("bo"))
