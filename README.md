@@ -54,7 +54,7 @@ The page's tests read back its figures and lists, and cover stale screens, coach
 ## Reading the code
 Start at src/state.stet, for the data and its rules, and src/access.stet, for who may see what. share/laughter.stet judges a joke, and src/knapsack.stet and src/suggestion.stet make the speech. src/on_record.stet and src/speech_rules.stet have the terms that the claims use, and src/secrecy.stet the proofs that a reply gives nothing away. The screens are in site/src/.
 
-The page uses Stet's look, data tables, sortable list, prose diff, combobox, dialogs, toasts and icons. It leaves out tabs, so that each screen has its own address. A joke's mark and set-up are changed in a dialog, and so is the closer, so that a phone has room for them. The field that picks a joke also has a select that nobody sees, since a form's notice of a change elsewhere can't read a combobox's labels. The closer is drawn below the sortable list, which can't pin a row. The chart of a speech is drawn by hand, as there's no part for charts.
+The page uses Stet's look, data tables, sortable list, prose diff, combobox, dialogs, toasts and icons. It leaves out tabs, so that each screen has its own address. A joke's mark and set-up are changed in a dialog, and so is the closer, so that a phone has room for them. The closer is drawn below the sortable list, which can't pin a row. The chart of a speech is drawn by hand, as there's no part for charts.
 
 ## Putting it online
 Stet's pages are experimental, and `stet doc KNOWN.pages` lists their known bugs.

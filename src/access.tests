@@ -6,9 +6,9 @@ import server/two_worlds
 import ../share/laughter { Laughter }
 import ./class { Class }
 import ./helpers {
-  change_closer, change_wishes, closer_on, details_of, evening, hear, id_of, invited, joined,
-  mailed_code, order_on, plan_tryout, reword, signed_in, speech_of, three_past_tryouts,
-  write_bookend, write_joke,
+  change_closer, change_wishes, closer_on, details_of, evening, head_coach, hear, id_of, invited,
+  joined, mailed_code, order_on, plan_tryout, reword, speech_of, three_past_tryouts, write_bookend,
+  write_joke,
 }
 import ./history
 import ./lineups
@@ -23,9 +23,9 @@ import ./wishes { Wishes }
 
 // This fails if a speaker can see or change what's another's, or use what's only for coaches. It
 // finds each export by itself.
-test "each route keeps users apart" with scenarios {
+test "each route keeps speakers apart" with scenarios {
   set_time_limit(5m)
-  access_test.run(play, set_up_users, [
+  access_test.run(play, set_up_speaker, [
     :shared("/_calls/account/join"),
     :shared("/_calls/reset/*"),
     :shared("/_calls/tryouts/calendar"),
@@ -41,12 +41,12 @@ test "each route keeps users apart" with scenarios {
 test "only coaches can tell what a speaker's email address is" with scenarios {
   set_time_limit(5m)
   two_worlds.run(play, worlds => {
-    (admin, bo) = (signed_in("admin"), invited("bo"))
+    (head, bo) = (head_coach(), invited("bo"))
     _ = worlds.secretly_either(
-      owner: admin,
+      owner: head,
       outsiders: [bo, anonymous()],
-      () => admin.post_call(Server.people.invite("Ann", "ann@example.com", :speaker)),
-      () => admin.post_call(Server.people.invite("Ann", "amy@example.com", :speaker)),
+      () => head.post_call(Server.people.invite("Ann", "ann@example.com", :speaker)),
+      () => head.post_call(Server.people.invite("Ann", "amy@example.com", :speaker)),
     )
     for outsider in [bo, anonymous()] { try_planning(outsider, "no-such-tryout") }
   })
@@ -56,7 +56,7 @@ test "nothing that another speaker reads or does reveals a joke, its scores or a
     with scenarios {
   set_time_limit(5m)
   two_worlds.run(play, worlds => {
-    (ann, bo, coach) = (joined("ann"), joined("bo"), signed_in("admin"))
+    (ann, bo, coach) = (joined("ann"), joined("bo"), head_coach())
     _ = joined("cy")
     rooms = three_past_tryouts(coach)
     hear(coach, rooms[0], write_joke(bo, "FC"), 3)
@@ -98,7 +98,7 @@ fn prepare_debut(
 test "another speaker can't tell whether a speaker has any material at all" with scenarios {
   set_time_limit(5m)
   two_worlds.run(play, worlds => {
-    (ann, bo, coach) = (joined("ann"), joined("bo"), signed_in("admin"))
+    (ann, bo, coach) = (joined("ann"), joined("bo"), head_coach())
     _ = joined("cy")
     (rooms, tonight) = (three_past_tryouts(coach), plan_tryout(coach, "Hof"))
     fc = write_joke(bo, "FC")
@@ -159,34 +159,34 @@ test "a coach who is made a speaker again loses sight of others' jokes at once" 
     cy = invited("cy", :coach)
     tram = write_joke(joined("ann"), "Tram")
     expect details_of(cy, tram).title == "Tram"
-    signed_in("admin").send(Server.people.set_role(id_of(cy), :speaker))
+    head_coach().send(Server.people.set_role(id_of(cy), :speaker))
     expect details_of(cy, tram) fails e and e.kind is :not_found
   })
 }
 
 // List what a lower role may use after `except`, so that a route that's added later is refused too.
-const only_for_admins = """
+const only_for_head_coaches = """
   /_calls/people/* except /_calls/people/list /_calls/people/invite /_calls/people/withdraw
   /_calls/people/set_disabled
   """
 
-// This is called for each of two users, on one server. If the test can't make an export work, it
+// This is called for each of two speakers, on one server. If the test can't make an export work, it
 // prints a line to add here, and a release waits for that.
-fn set_up_users(name: Str) -> Customer {
-  (user, signed_out, admin) = (joined(name), joined("old-{name}"), signed_in("admin"))
+fn set_up_speaker(name: Str) -> Customer {
+  (speaker, signed_out, head) = (joined(name), joined("old-{name}"), head_coach())
   expect signed_out.post("/_calls/sign_out", "").status() == 204
-  (clerk, leaver) = (invited("clerk-{name}", :coach), invited("left-{name}", :coach))
-  make_calls_that_need_ids(user, admin, room: "Room of {name}")
+  (coach, leaver) = (invited("coach-{name}", :coach), invited("left-{name}", :coach))
+  make_calls_that_need_ids(speaker, head, room: "Room of {name}")
   Customer {
-    people: [user],
-    staff: [copy admin, copy clerk],  // They may see every user's data.
+    people: [speaker],
+    staff: [copy head, copy coach],  // They may see every speaker's material.
     staff_only: [
       "/_calls/people/*",
       "/_calls/scores/*",
       "/_calls/tryouts/* except /_calls/tryouts/calendar",
     ],
-    refused: [(signed_out, "/_calls/account/me"), (clerk, only_for_admins)],
-    leavers: [(leaver, admin.new_call(Server.people.set_disabled(id_of(leaver), true)))],
+    refused: [(signed_out, "/_calls/account/me"), (coach, only_for_head_coaches)],
+    leavers: [(leaver, head.new_call(Server.people.set_disabled(id_of(leaver), true)))],
   }
 }
 

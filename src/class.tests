@@ -2,7 +2,7 @@
 import server/scenarios { TestClient }
 import ../share/laughter { Laughter }
 import ./helpers {
-  change_closer, change_wishes, delete_joke, hear, joined, plan_tryout, signed_in, speech_of,
+  change_closer, change_wishes, delete_joke, head_coach, hear, joined, plan_tryout, speech_of,
   three_past_tryouts, wishes_of, write_joke,
 }
 import ./state { RunningTime, Title }
@@ -36,7 +36,7 @@ pub const mixed_notebook: List<Sample> = [
 pub data Class { ann: TestClient, coach: TestClient, ids: Map<Text, Text> }
 
 pub fn Class.new(notebook: [Sample] = usual_notebook) -> Class {
-  (ann, coach) = (joined("ann"), signed_in("admin"))
+  (ann, coach) = (joined("ann"), head_coach())
   rooms = three_past_tryouts(coach) + [plan_tryout(coach, "Hof", -2)]
   var ids = Map<Text, Text>()
   for sample in notebook {

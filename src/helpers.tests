@@ -38,7 +38,7 @@ pub fn post_join(name: UserName, code: Text?) -> Reply {
 
 // `mailbox` is the part of their address before the @, if that isn't their name.
 pub fn invited(name: UserName, role: Role = :speaker, mailbox: Str? = none) -> TestClient {
-  (address, coach, since) = (mailbox else name, signed_in("admin"), checkpoint())
+  (address, coach, since) = (mailbox else name, head_coach(), checkpoint())
   coach.send(Server.people.invite(name, "{address}@example.com", role))
   anonymous().send(Server.reset.set_password(mailed_code(address, since), "a-password"))
   signed_in(address)
@@ -53,11 +53,13 @@ pub fn mailed_code(name: Str, since: Checkpoint) -> Text {
   Text(line.cut('#').1 else line)
 }
 
-// The settings in `play` add an admin, who is `signed_in("admin")`.
 pub fn signed_in(name: Str) -> TestClient {
   signing_in = Server.account.sign_in("{name}@example.com", "a-password")
   as_user(name).with_login(anonymous().post_call(signing_in))
 }
+
+// The one that the settings in `play` add.
+pub fn head_coach() -> TestClient { signed_in("head") }
 
 pub fn id_of(person: TestClient) -> Text { person.send(Server.account.me()).id }
 

@@ -1,7 +1,7 @@
 import test_tabs { css }
 import server/scenarios
 import ./class { Class, mixed_notebook }
-import ./helpers { joined, order_on, signed_in, write_joke }
+import ./helpers { head_coach, joined, order_on, write_joke }
 import ./main { play }
 
 with scenarios
@@ -22,7 +22,7 @@ test "a coach sees how far along each speaker is, and opens their speech" with t
 test "in a new school, the first screens say what comes next" with test_tabs {
   play(() => {
     expect joined("ann").open_tab("/").is_visible("Write some jokes")
-    expect signed_in("admin").open_tab("/").has_text(css(".empty"), "Speakers appear here")
+    expect head_coach().open_tab("/").has_text(css(".empty"), "Speakers appear here")
   })
 }
 

@@ -2,7 +2,7 @@
 import test_tabs { BrowserTab, css, role }
 import server/scenarios
 import ./class { Class }
-import ./helpers { joined, plan_tryout, signed_in, write_joke, write_words }
+import ./helpers { head_coach, joined, plan_tryout, write_joke, write_words }
 import ./main { play }
 import ./state { Title }
 
@@ -83,7 +83,7 @@ test "each field that searches for a joke offers just those that have every piec
     each(("", "Add a joke"), ("Choose a closer", "Closer"), ("Mark Zoch", "Set-up"))
   titles: List<Title> = ["Köbes", "Late tram, Köbes", "Tram", "Zoch"]
   play(() => {
-    (ann, coach) = (joined("ann"), signed_in("admin"))
+    (ann, coach) = (joined("ann"), head_coach())
     for title in titles { _ = write_joke(ann, title) }
     if opening.is_empty() {
       sheet = coach.open_tab("/tryouts/{plan_tryout(coach, "Keller")}")

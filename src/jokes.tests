@@ -4,7 +4,7 @@ import server/saved_state
 import server/scenarios { anonymous, wait }
 import ./class { Class }
 import ./helpers {
-  details_of, hear, id_of, join_by_form, joined, own_jokes, reword, signed_in, speech_of,
+  details_of, head_coach, hear, id_of, join_by_form, joined, own_jokes, reword, speech_of,
   three_past_tryouts, type_joke, write_joke, write_words,
 }
 import ./history
@@ -76,7 +76,7 @@ test "Escape doesn't throw away a new joke without asking" with scenarios, test_
 
 test "a speaker's jokes are listed for them and the coaches, and nobody else" with scenarios {
   play(() => {
-    (ann, bo, coach) = (joined("ann"), joined("bo"), signed_in("admin"))
+    (ann, bo, coach) = (joined("ann"), joined("bo"), head_coach())
     _ = write_joke(ann, "Tram")
     asking = Server.jokes.notebook(id_of(ann))
     expect coach.send(asking).jokes.map(joke => joke.title) == ["Tram"]
@@ -134,7 +134,7 @@ test "a screen that's out of date can't overwrite or delete a newer wording" wit
 test "a coach can read a joke but not change it, and another speaker can do neither"
     with scenarios, test_tabs {
   play(() => {
-    (ann, bo, coach) = (joined("ann"), joined("bo"), signed_in("admin"))
+    (ann, bo, coach) = (joined("ann"), joined("bo"), head_coach())
     tram = write_joke(ann, "Tram")
     deleting = Server.jokes.delete(tram, Seen.of(details_of(coach, tram)))
     expect not coach.open_tab("/jokes/{tram}").is_visible("Edit")
@@ -197,7 +197,7 @@ test "a speaker can't add the words of one of their jokes again, but another spe
 test "a joke can't be reworded into another's present words, but earlier ones are free"
     with scenarios {
   play(() => {
-    (ann, coach) = (joined("ann"), signed_in("admin"))
+    (ann, coach) = (joined("ann"), head_coach())
     (tram, dom) = (write_words(ann, "Tram", "The tram is late."), write_joke(ann, "Dom"))
     for i, room in three_past_tryouts(coach) { hear(coach, room, dom, 3 + i) }
     expect reword(ann, dom, "The tram is late.") fails e and e.message == tram_is_twin

@@ -2,7 +2,7 @@ import calls { Seen }
 import test_tabs { css }
 import server/scenarios { wait }
 import ./class { Class }
-import ./helpers { delete_joke, evening, hear, id_of, joined, plan_tryout, signed_in, write_joke }
+import ./helpers { delete_joke, evening, head_coach, hear, id_of, joined, plan_tryout, write_joke }
 import ./main { play }
 import ./people
 
@@ -10,7 +10,7 @@ with scenarios
 
 test "a speaker sees their own part of a line-up, and a coach sees it all" with test_tabs {
   play(() => {
-    (bo, ann, coach) = (joined("bo"), joined("ann"), signed_in("admin"))
+    (bo, ann, coach) = (joined("bo"), joined("ann"), head_coach())
     _ = (write_joke(ann, "Tram", 45), write_joke(ann, "Dom", 30), write_joke(ann, "Rhine", 20))
     _ = write_joke(bo, "Köbes", 50)
     address = "/tryouts/{plan_tryout(coach, "Keller", 2)}"
@@ -44,7 +44,7 @@ test "a speaker is offered her promising jokes first, then the unheard, weak and
 
 test "once a tryout is over, only a coach can change its line-up" with test_tabs {
   play(() => {
-    (ann, coach) = (joined("ann"), signed_in("admin"))
+    (ann, coach) = (joined("ann"), head_coach())
     (tram, yesterday) = (write_joke(ann, "Tram"), plan_tryout(coach, "Keller", -1))
     expect not ann.open_tab("/tryouts/{yesterday}").is_visible("Enter Tram")
     expect ann.send(Server.lineups.enter(yesterday, tram)) fails e and e.message.contains("is over")
@@ -57,7 +57,7 @@ test "once a tryout is over, only a coach can change its line-up" with test_tabs
 test "once a tryout has begun, a speaker can still enter a joke, but only a coach takes one off"
     with test_tabs {
   play(() => {
-    (bo, coach) = (joined("bo"), signed_in("admin"))
+    (bo, coach) = (joined("bo"), head_coach())
     (koelsch, _, tonight) =
       (write_joke(bo, "Kölsch"), write_joke(bo, "Zoch"), plan_tryout(coach, "Keller"))
     bo.send(Server.lineups.enter(tonight, koelsch))
@@ -92,7 +92,7 @@ test "once a tryout has begun, a speaker can still enter a joke, but only a coac
 test "a speaker can't enter or withdraw someone else's joke" {
   play(() => {
     (ann, bo) = (joined("ann"), joined("bo"))
-    (tram, keller) = (write_joke(ann, "Tram"), plan_tryout(signed_in("admin"), "Keller"))
+    (tram, keller) = (write_joke(ann, "Tram"), plan_tryout(head_coach(), "Keller"))
     expect bo.send(Server.lineups.enter(keller, tram)) fails e and e.kind is :not_found
     ann.send(Server.lineups.enter(keller, tram))
     expect bo.send(Server.lineups.withdraw(keller, tram)) fails e and e.kind is :not_found
@@ -101,7 +101,7 @@ test "a speaker can't enter or withdraw someone else's joke" {
 
 test "a joke is on a line-up once, and leaves when it's deleted or the tryout is called off" {
   play(() => {
-    (ann, coach) = (joined("ann"), signed_in("admin"))
+    (ann, coach) = (joined("ann"), head_coach())
     (tram, dom, keller) =
       (write_joke(ann, "Tram"), write_joke(ann, "Dom"), plan_tryout(coach, "Keller"))
     for id in [tram, dom, dom] { ann.send(Server.lineups.enter(keller, id)) }
@@ -118,7 +118,7 @@ test "a disabled speaker's jokes leave each sheet that hasn't scored them, until
     with test_tabs {
   set_time_limit(2m)
   play(() => {
-    (bo, coach) = (joined("bo"), signed_in("admin"))
+    (bo, coach) = (joined("bo"), head_coach())
     (bo_id, koelsch, zoch) = (id_of(bo), write_joke(bo, "Kölsch"), write_joke(bo, "Zoch"))
     (yesterday, next_week) = (plan_tryout(coach, "Keller", -1), plan_tryout(coach, "Keller", 7))
     hear(coach, yesterday, koelsch, 2)

@@ -3,8 +3,8 @@ import calls { Edit, Seen }
 import server/scenarios { TestClient, kill, start, wait }
 import ../share/laughter { Laughter, SecondsPerPoint }
 import ./helpers {
-  change_closer, choose_closer, details_of, id_of, joined, mark_on_sheet, own_jokes, plan_tryout,
-  reword, signed_in, speech_of, write_bookend,
+  change_closer, choose_closer, details_of, head_coach, id_of, joined, mark_on_sheet, own_jokes,
+  plan_tryout, reword, signed_in, speech_of, write_bookend,
 }
 import ./jokes { Details }
 import ./lineups
@@ -17,7 +17,7 @@ import ./wishes { Marking, Wishes }
 // Starts the server and runs a scene. Put any settings that the server needs here, as in "LIMIT=5".
 pub fn play(scene: fn()) {
   settings: [Str] = [
-    "ADMIN_EMAIL=admin@example.com",
+    "ADMIN_EMAIL=head@example.com",
     "ADMIN_PASSWORD=a-password",
     "SMTP={scenarios.mail_relay_address("smtp")}",
     "MAIL_FROM=app@example.com",
@@ -150,7 +150,7 @@ test "it still agrees about jokes that are picked after a drag, whatever happens
 
 fn compare_with_model(steps: [Step]) {
   play(() => {
-    var school = School { speakers: [joined("ann"), joined("bo")], coach: signed_in("admin") }
+    var school = School { speakers: [joined("ann"), joined("bo")], coach: head_coach() }
 
     // Few drawn runs would get as far as a speech by themselves.
     opening: List<Step> = [
@@ -352,7 +352,7 @@ fn School.hold_tryout(edit self) {
   // A session only lasts for 30 days.
   if @tryouts.size % 20 == 0 {
     @speakers = [signed_in("ann"), signed_in("bo")]
-    @coach = signed_in("admin")
+    @coach = head_coach()
   }
 }
 

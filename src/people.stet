@@ -14,15 +14,15 @@ import ./roles
 import ./roles { Role }
 import ./state { database, State }
 
-// If the role went to whoever joined first, a stranger could take over a new server. If no admin
-// can sign in, a new ADMIN_EMAIL adds another, who can then disable the old ones.
-pub fn add_first_admin() {
+// If the role went to whoever joined first, a stranger could take over a new server. If no head
+// coach can sign in, a new ADMIN_EMAIL adds another, who can then disable the old ones.
+pub fn add_first_head_coach() {
   members.add_admin_from_env_with(
     "ADMIN_EMAIL",
     "ADMIN_PASSWORD",
     database,
     Role.head_coach.rank(),
-    (draft, admin) => { draft.state.names.insert(admin.id, "Head coach") },
+    (draft, added) => { draft.state.names.insert(added.id, "Head coach") },
   )
 }
 
@@ -36,7 +36,7 @@ pub data Person {
   may_change: Bool,
 }
 
-export query list(staff: Staff) -> List<Person> {
+export query list(coach: Staff) -> List<Person> {
   database.members().list().items.map(member => Person {
     id: member.id,
     name: account.name_of(database.state(), member.id),
@@ -44,14 +44,14 @@ export query list(staff: Staff) -> List<Person> {
     role: roles.with_rank(member.role),
     is_invited: member.invited,
     is_disabled: member.disabled,
-    may_change: member.role < staff.role
-      or (member.role == staff.role
-        and staff.role >= Role.head_coach.rank()
-        and member.id != staff.id),
+    may_change: member.role < coach.role
+      or (member.role == coach.role
+        and coach.role >= Role.head_coach.rank()
+        and member.id != coach.id),
   })
 }
 
-// Adds a member, and mails them a link. Until they've used it, inviting them again sends a new one.
+// Adds an account, and mails a link. Until that's been used, inviting them again sends a new one.
 // Checking the mail settings needs a port, which a transaction can't use. So this returns `After`,
 // and Invitation's `save` is the transaction.
 export mutation invite(_: Staff, name: UserName, email: Text, role: Role) -> After<Invitation, ()> {
@@ -62,28 +62,28 @@ export mutation invite(_: Staff, name: UserName, email: Text, role: Role) -> Aft
 data Invitation { name: UserName, email: Text, role: Role }
 
 Invitation is backend.Change {
-  fn save(self, staff: Staff, edit db: State, edit tx: Tx) {
-    if @role is not :speaker { roles.check_head_coach(staff.role) }
-    member = password_reset.invite(edit tx, @email, members.as_staff(staff), database)
-    members.set_role(edit tx, member.id, @role.rank(), members.as_staff(staff), database)
+  fn save(self, coach: Staff, edit db: State, edit tx: Tx) {
+    if @role is not :speaker { roles.check_head_coach(coach.role) }
+    member = password_reset.invite(edit tx, @email, members.as_staff(coach), database)
+    members.set_role(edit tx, member.id, @role.rank(), members.as_staff(coach), database)
     db.names.put(member.id, @name)
   }
 }
 
 // Removes someone who hasn't accepted, which ends their link and frees their address.
-export mutation withdraw(staff: Staff, edit db: State, edit tx: Tx, id: Text) {
-  members.withdraw_invitation(edit tx, id, members.as_staff(staff), database)
+export mutation withdraw(coach: Staff, edit db: State, edit tx: Tx, id: Text) {
+  members.withdraw_invitation(edit tx, id, members.as_staff(coach), database)
   db.names.remove(id)
 }
 
-export mutation set_role(staff: Staff, edit _db: State, edit tx: Tx, id: Text, role: Role) {
-  roles.check_head_coach(staff.role)
-  members.set_role(edit tx, id, role.rank(), members.as_staff(staff), database)
+export mutation set_role(coach: Staff, edit _db: State, edit tx: Tx, id: Text, role: Role) {
+  roles.check_head_coach(coach.role)
+  members.set_role(edit tx, id, role.rank(), members.as_staff(coach), database)
 }
 
 // For someone who has left. They're signed out and can't sign in, and their rows stay.
 export mutation set_disabled(
-  staff: Staff,
+  coach: Staff,
   edit _db: State,
   edit tx: Tx,
   id: Text,
@@ -92,8 +92,8 @@ export mutation set_disabled(
   claim identical(_db, old _db)
 
   if is_disabled {
-    members.disable(edit tx, id, members.as_staff(staff), database)
+    members.disable(edit tx, id, members.as_staff(coach), database)
   } else {
-    members.enable(edit tx, id, members.as_staff(staff), database)
+    members.enable(edit tx, id, members.as_staff(coach), database)
   }
 }

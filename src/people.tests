@@ -1,27 +1,27 @@
 import test_tabs { css }
 import server/scenarios { anonymous, checkpoint }
 import ./class { Class }
-import ./helpers { id_of, invited, mailed_code, signed_in }
+import ./helpers { head_coach, id_of, invited, mailed_code, signed_in }
 import ./main { play }
 import ./people
 import ./reset
 
-test "an admin invites someone as staff, demotes them, and disables them"
+test "a head coach invites someone as a coach, demotes them, and disables them"
     with scenarios, test_tabs {
   play(() => {
-    (office, since) = (signed_in("admin").open_tab("/account"), checkpoint())
-    office.click("People")
-    office.type("Their name", "ann")
-    office.type("Their email", "ann@example.com")
-    office.type("Their role", "coach")
-    office.click("Invite")
+    (tab, since) = (head_coach().open_tab("/account"), checkpoint())
+    tab.click("People")
+    tab.type("Their name", "ann")
+    tab.type("Their email", "ann@example.com")
+    tab.type("Their role", "coach")
+    tab.click("Invite")
     anonymous().send(Server.reset.set_password(mailed_code("ann", since), "a-password"))
 
     ann = signed_in("ann")
     expect ann.send(Server.people.list()).size == 2
-    office.click("Make ann@example.com speaker")
+    tab.click("Make ann@example.com speaker")
     expect ann.send(Server.people.list()) fails e and e.kind is :forbidden
-    office.click("Disable ann@example.com")
+    tab.click("Disable ann@example.com")
     expect ann.send(Server.people.list()) fails e and e.kind is :signed_out
   })
 }
@@ -34,7 +34,7 @@ test "the head coach invites a speaker, and deletes the invitation" with scenari
     tab.type("Their role", "speaker")
     tab.click("Invite")
     others: List<Text> = [
-      "Head coach (admin@example.com) head coach",
+      "Head coach (head@example.com) head coach",
       "ann (ann@example.com) speaker",
     ]
     expect tab.texts(css("main li > div")) == others + ["Cy (cy@example.com) speaker, invited"]
@@ -43,7 +43,7 @@ test "the head coach invites a speaker, and deletes the invitation" with scenari
   })
 }
 
-test "staff can't give a role, or change their equals or an admin" with scenarios {
+test "a coach can't give a role, or change another coach or a head coach" with scenarios {
   play(() => {
     (ann, _) = (invited("ann", :coach), invited("bo", :coach))
     inviting = Server.people.invite("cy", "cy@example.com", :coach)
@@ -54,9 +54,9 @@ test "staff can't give a role, or change their equals or an admin" with scenario
   })
 }
 
-test "an admin can disable another, even the first, but not themselves" with scenarios {
+test "a head coach can disable another, even the first, but not themselves" with scenarios {
   play(() => {
-    (ann, first) = (invited("ann", :head_coach), signed_in("admin"))
+    (ann, first) = (invited("ann", :head_coach), head_coach())
     ann.send(Server.people.set_disabled(id_of(first), true))
     expect first.send(Server.people.list()) fails e and e.kind is :signed_out
     expect ann.send(Server.people.set_disabled(id_of(ann), true)) fails e and e.kind is :forbidden

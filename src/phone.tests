@@ -4,8 +4,8 @@ import test_tabs { BoundingBox, BrowserTab, css }
 import server/scenarios { TestClient }
 import ./class { Class }
 import ./helpers {
-  change_closer, change_slot, change_wishes, details_of, hear, id_of, invited, joined, plan_tryout,
-  reword, signed_in, three_past_tryouts, type_joke, unscored, write_joke, write_words,
+  change_closer, change_slot, change_wishes, details_of, head_coach, hear, id_of, invited, joined,
+  plan_tryout, reword, three_past_tryouts, type_joke, unscored, write_joke, write_words,
 }
 import ./jokes { Details }
 import ./lineups
@@ -219,7 +219,7 @@ test "and each of a coach's" with test_tabs {
 test "the chart of a speech of 200 jokes fits too" with test_tabs {
   set_time_limit(3m)
   play(() => {
-    (ann, coach) = (joined("ann"), signed_in("admin"))
+    (ann, coach) = (joined("ann"), head_coach())
     rooms = three_past_tryouts(coach)
     for n in 0..200 {
       id = write_joke(ann, "Tram {n}", seconds: 9)

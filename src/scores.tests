@@ -4,8 +4,8 @@ import server/scenarios { TestClient, kill, start, wait }
 import ../share/laughter { Verdict }
 import ./class { Class }
 import ./helpers {
-  begin_tryout, delete_joke, details_of, evening, hear, invited, joined, mark_on_sheet, own_jokes,
-  plan_tryout, reword, signed_in, three_past_tryouts, unscored, write_joke,
+  begin_tryout, delete_joke, details_of, evening, head_coach, hear, invited, joined, mark_on_sheet,
+  own_jokes, plan_tryout, reword, three_past_tryouts, unscored, write_joke,
 }
 import ./history
 import ./jokes { Details }
@@ -21,7 +21,7 @@ const unheard = Verdict { hearings: 0, median: none, standing: :unheard }
 
 test "it takes three tryouts to prove a joke, and not three scores at one" {
   play(() => {
-    (ann, coach) = (joined("ann"), signed_in("admin"))
+    (ann, coach) = (joined("ann"), head_coach())
     (tram, rooms) = (write_joke(ann, "Tram"), three_past_tryouts(coach))
     for score in 3..=5 { hear(coach, rooms[0], tram, score) }
     hear(coach, rooms[1], tram, 4)
@@ -33,7 +33,7 @@ test "it takes three tryouts to prove a joke, and not three scores at one" {
 
 test "rewording restarts the tryouts, and scoring the old ones again doesn't prove the new words" {
   play(() => {
-    (ann, coach) = (joined("ann"), signed_in("admin"))
+    (ann, coach) = (joined("ann"), head_coach())
     (tram, rooms) = (write_joke(ann, "Tram"), three_past_tryouts(coach))
     for room in rooms { hear(coach, room, tram, 4) }
     saved = details_of(ann, tram)
@@ -61,7 +61,7 @@ test "rewording restarts the tryouts, and scoring the old ones again doesn't pro
 
 test "a score that's typed in the next morning goes to the words that the room heard" {
   play(() => {
-    (ann, coach) = (joined("ann"), signed_in("admin"))
+    (ann, coach) = (joined("ann"), head_coach())
     (tram, tonight) = (write_joke(ann, "Tram"), plan_tryout(coach, "Keller"))
     wait(12h)
     reword(ann, tram, "Thought of on the way home.")
@@ -73,7 +73,7 @@ test "a score that's typed in the next morning goes to the words that the room h
 
 test "a score is refused if the joke was reworded after the coach's sheet was drawn" {
   play(() => {
-    (ann, coach) = (joined("ann"), signed_in("admin"))
+    (ann, coach) = (joined("ann"), head_coach())
     (tram, tonight) = (write_joke(ann, "Tram"), plan_tryout(coach, "Keller"))
     ann.send(Server.lineups.enter(tonight, tram))
     reword(ann, tram, "It's early.")
@@ -85,7 +85,7 @@ test "a score is refused if the joke was reworded after the coach's sheet was dr
 
 test "nobody scores in advance, off the line-up, as a speaker, or for themselves" {
   play(() => {
-    (ann, coach) = (joined("ann"), signed_in("admin"))
+    (ann, coach) = (joined("ann"), head_coach())
     (tram, tonight) = (write_joke(ann, "Tram"), begin_tryout(coach, "Keller"))
     expect hear(coach, plan_tryout(coach, "Saal", 1), tram, 5) fails e
       and e.message == "That tryout hasn't taken place yet."
@@ -100,7 +100,7 @@ test "nobody scores in advance, off the line-up, as a speaker, or for themselves
 test "a tryout can't be scored until it begins, so its score is for the words that it hears"
     with test_tabs {
   play(() => {
-    (ann, coach) = (joined("ann"), signed_in("admin"))
+    (ann, coach) = (joined("ann"), head_coach())
     (tram, tonight) = (write_joke(ann, "Tram"), plan_tryout(coach, "Keller"))
     wait(9h + 10m)
     expect hear(coach, tonight, tram, 5) fails e
@@ -119,7 +119,7 @@ test "a tryout can't be scored until it begins, so its score is for the words th
 
 test "a bad score can't be shaken off, except by deleting the joke" {
   play(() => {
-    (ann, coach) = (joined("ann"), signed_in("admin"))
+    (ann, coach) = (joined("ann"), head_coach())
     (tram, tonight, keller) =
       (write_joke(ann, "Tram"), begin_tryout(coach, "Keller"), evening("Keller", 0))
     hear(coach, tonight, tram, 0)
@@ -135,7 +135,7 @@ test "a bad score can't be shaken off, except by deleting the joke" {
 
 test "of three coaches who score a joke at once, one is saved and the others are told" {
   play(() => {
-    coaches = [signed_in("admin"), invited("cy", :coach), invited("di", :coach)]
+    coaches = [head_coach(), invited("cy", :coach), invited("di", :coach)]
     ann = joined("ann")
     (tram, tonight) = (write_joke(ann, "Tram"), begin_tryout(coaches[0], "Keller"))
     ann.send(Server.lineups.enter(tonight, tram))
@@ -150,7 +150,7 @@ test "of three coaches who score a joke at once, one is saved and the others are
 
 test "clearing a score doesn't wipe a remark that the coach hasn't seen" {
   play(() => {
-    (ann, coach, cy) = (joined("ann"), signed_in("admin"), invited("cy", :coach))
+    (ann, coach, cy) = (joined("ann"), head_coach(), invited("cy", :coach))
     (tram, tonight) = (write_joke(ann, "Tram"), begin_tryout(coach, "Keller"))
     hear(coach, tonight, tram, 4)
     seen = Seen.of(mark_on_sheet(coach, tonight, tram))
@@ -174,7 +174,7 @@ test "a press on a score pad is saved exactly when all that it could replace is 
   (drawn, saved) = (cards[each(0..5)], cards[each(0..5)])
   pressed: Laughter? = each(none, some(5))
   play(() => {
-    (ann, coach) = (joined("ann"), signed_in("admin"))
+    (ann, coach) = (joined("ann"), head_coach())
     (tram, keller) = (write_joke(ann, "Tram"), plan_tryout(coach, "Keller", -1))
     coach.send(Server.lineups.enter(keller, tram))
     fill_card(coach, keller, tram, drawn)
@@ -187,7 +187,7 @@ test "a press on a score pad is saved exactly when all that it could replace is 
 
 test "scores outlast a crash" {
   play(() => {
-    (ann, coach) = (joined("ann"), signed_in("admin"))
+    (ann, coach) = (joined("ann"), head_coach())
     tram = write_joke(ann, "Tram")
     for room in three_past_tryouts(coach) { hear(coach, room, tram, 3) }
     kill()
@@ -200,7 +200,7 @@ test "scores outlast a crash" {
 
 test "a coach scores, remarks, corrects and clears, while the speaker watches" with test_tabs {
   play(() => {
-    (ann, coach) = (joined("ann"), signed_in("admin"))
+    (ann, coach) = (joined("ann"), head_coach())
     tonight = begin_tryout(coach, "Keller")
     for id in [write_joke(ann, "Tram"), write_joke(ann, "Dom")] {
       ann.send(Server.lineups.enter(tonight, id))
@@ -239,7 +239,7 @@ test "a remark may have 300 characters, and no more" with test_tabs {
 
 test "a coach gets a score pad for others' jokes, but not for their own" with test_tabs {
   play(() => {
-    coach = signed_in("admin")
+    coach = head_coach()
     tonight = begin_tryout(coach, "Keller")
     for id in [write_joke(joined("ann"), "Tram"), write_joke(coach, "Dom")] {
       coach.send(Server.lineups.enter(tonight, id))
@@ -252,7 +252,7 @@ test "a coach gets a score pad for others' jokes, but not for their own" with te
 
 test "a score is saved once, without a complaint, whatever the network does" with test_tabs {
   play(() => {
-    (ann, coach) = (joined("ann"), signed_in("admin"))
+    (ann, coach) = (joined("ann"), head_coach())
     tonight = begin_tryout(coach, "Keller")
     ann.send(Server.lineups.enter(tonight, write_joke(ann, "Tram")))
     sheet = coach.open_tab("/tryouts/{tonight}")
@@ -267,7 +267,7 @@ test "a score is saved once, without a complaint, whatever the network does" wit
 test "a coach's quick correction stands, unless another coach got in first" with test_tabs {
   is_beaten = each(false, true)
   play(() => {
-    (ann, coach, cy) = (joined("ann"), signed_in("admin"), invited("cy", :coach))
+    (ann, coach, cy) = (joined("ann"), head_coach(), invited("cy", :coach))
     (tram, keller) = (write_joke(ann, "Tram"), plan_tryout(coach, "Keller", -1))
     coach.send(Server.lineups.enter(keller, tram))
     sheet = coach.open_tab("/tryouts/{keller}")
@@ -318,7 +318,7 @@ test "of any run of taps the last stands, unless someone else changes the card" 
 ) with test_tabs {
   set_time_limit(2m)
   play(() => {
-    (ann, coach, cy) = (joined("ann"), signed_in("admin"), invited("cy", :coach))
+    (ann, coach, cy) = (joined("ann"), head_coach(), invited("cy", :coach))
     (tram, keller) = (write_joke(ann, "Tram"), plan_tryout(coach, "Keller", -1))
     coach.send(Server.lineups.enter(keller, tram))
     fill_card(coach, keller, tram, (2, "Slow down."))
@@ -361,7 +361,7 @@ test "a coach's own remark doesn't stop their taps, wherever it comes among them
   set_time_limit(2m)
   (remark_at, delay, gap) = (each(0..=2), Delay.all[each(0..4)], each(0s, 600ms, 1100ms))
   play(() => {
-    (ann, coach) = (joined("ann"), signed_in("admin"))
+    (ann, coach) = (joined("ann"), head_coach())
     (tram, keller) = (write_joke(ann, "Tram"), plan_tryout(coach, "Keller", -1))
     hear(coach, keller, tram, 2)
     sheet = coach.open_tab("/tryouts/{keller}")
@@ -384,7 +384,7 @@ test "taps and a remark that are still waiting are saved after the coach leaves 
     with test_tabs {
   delay = Delay.all[each(0..4)]
   play(() => {
-    (ann, coach) = (joined("ann"), signed_in("admin"))
+    (ann, coach) = (joined("ann"), head_coach())
     (tram, keller) = (write_joke(ann, "Tram"), plan_tryout(coach, "Keller", -1))
     hear(coach, keller, tram, 2)
     sheet = coach.open_tab("/tryouts/{keller}")
@@ -403,7 +403,7 @@ test "taps and a remark that are still waiting are saved after the coach leaves 
 test "a score that another coach has put on the screen stops the next tap, on that pad alone"
     with test_tabs {
   play(() => {
-    (ann, coach, cy) = (joined("ann"), signed_in("admin"), invited("cy", :coach))
+    (ann, coach, cy) = (joined("ann"), head_coach(), invited("cy", :coach))
     (tram, dom, keller) =
       (write_joke(ann, "Tram"), write_joke(ann, "Dom"), plan_tryout(coach, "Keller", -1))
     for joke in [tram, dom] { coach.send(Server.lineups.enter(keller, joke)) }
@@ -425,7 +425,7 @@ test "a score that another coach has put on the screen stops the next tap, on th
 test "the screens show a joke's scores and median, and keep them with the old words"
     with test_tabs {
   play(() => {
-    (ann, coach) = (joined("ann"), signed_in("admin"))
+    (ann, coach) = (joined("ann"), head_coach())
     (tram, rooms) = (write_joke(ann, "Tram"), three_past_tryouts(coach))
     for (room, score) in [(2, 4), (0, 5), (1, 0)] { hear(coach, rooms[room], tram, score) }
     tab = ann.open_tab("/")
@@ -451,7 +451,7 @@ test "the screens show a joke's scores and median, and keep them with the old wo
 test "a joke's history names who scored it, and doesn't put a remark in their mouth"
     with test_tabs {
   play(() => {
-    (ann, coach, cy) = (joined("ann"), signed_in("admin"), invited("cy", :coach))
+    (ann, coach, cy) = (joined("ann"), head_coach(), invited("cy", :coach))
     (tram, keller) = (write_joke(ann, "Tram"), plan_tryout(coach, "Keller", -1))
     hear(coach, keller, tram, 4)
     _ = cy.send(Server.scores.set_remark(keller, tram, Edit.of("", "Slow down.")))

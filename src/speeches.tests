@@ -3,7 +3,7 @@ import test_tabs { BrowserTab, css }
 import server/scenarios { wait }
 import ./class { Class, mixed_notebook }
 import ./helpers {
-  change_slot, figures_on, hear, id_of, joined, order_on, reword, signed_in, speech_of,
+  change_slot, figures_on, head_coach, hear, id_of, joined, order_on, reword, speech_of,
   three_past_tryouts, type_slot, write_bookend, write_joke,
 }
 import ./main { play }
@@ -75,7 +75,7 @@ test "a coach can set a speaker's slot, but another speaker can't, or see their 
     asking = Server.speeches.suggested(id_of(ann))
     expect bo.send(setting) fails e and e.kind is :not_found
     expect bo.send(asking) fails e and e.kind is :not_found
-    _ = signed_in("admin").send(setting)
+    _ = head_coach().send(setting)
     expect ann.send(asking).slot == Length { minutes: 11, seconds: 0 }
   })
 }
@@ -83,7 +83,7 @@ test "a coach can set a speaker's slot, but another speaker can't, or see their 
 test "of two promising jokes with one median, the one that's nearer to being proven is first"
     with test_tabs {
   play(() => {
-    (ann, coach) = (joined("ann"), signed_in("admin"))
+    (ann, coach) = (joined("ann"), head_coach())
     rooms = three_past_tryouts(coach)
     (tram, dom) = (write_joke(ann, "Tram"), write_joke(ann, "Dom"))
     for (room, id) in [(0, tram), (0, dom), (1, dom)] { hear(coach, rooms[room], id, 4) }
@@ -119,7 +119,7 @@ test "each joke is followed by its pause, the last too" with test_tabs {
 
 test "a speaker or a coach sets up to five seconds of laughter per point, and nobody else any" {
   play(() => {
-    (ann, bo, coach) = (joined("ann"), joined("bo"), signed_in("admin"))
+    (ann, bo, coach) = (joined("ann"), joined("bo"), head_coach())
     for (person, seconds, status) in [
       (ann, 6, 400),
       (coach, 6, 400),
@@ -247,7 +247,7 @@ test "a greeting or a farewell that shows as nothing is refused, as an empty one
 test "if a coach shortens the slot as the speaker writes a greeting, one of them is refused" {
   coachs_turn = each(0, 1)
   play(() => {
-    (ann, coach) = (joined("ann"), signed_in("admin"))
+    (ann, coach) = (joined("ann"), head_coach())
     shortening = Server.speeches.set_slot(id_of(ann), Edit.of(Length(300), Length(60)))
     writing = Server.speeches.set_bookend(:greeting, Edit.of(none, Passage {
       words: "Alaaf!",

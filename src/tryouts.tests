@@ -1,7 +1,7 @@
 import tasks
 import test_tabs { css }
 import server/scenarios
-import ./helpers { evening, invited, joined, plan_tryout, signed_in }
+import ./helpers { evening, head_coach, invited, joined, plan_tryout }
 import ./main { play }
 
 test "a day ends at midnight in Cologne, and not in UTC" {
@@ -13,7 +13,7 @@ test "a day ends at midnight in Cologne, and not in UTC" {
 
 test "the calendar has the next tryouts first, and then the latest" with scenarios, test_tabs {
   play(() => {
-    tab = signed_in("admin").open_tab("/tryouts")
+    tab = head_coach().open_tab("/tryouts")
     expect tab.is_visible("The coaches haven't planned the next tryout yet.")
     for (room, day) in [
       ("Saal", "03-08"), ("Keller", "02-01"), ("Zelt", "03-01"), ("Hof", "02-28"),
@@ -32,7 +32,7 @@ test "the calendar has the next tryouts first, and then the latest" with scenari
 
 test "a coach moves a tryout, and then calls it off" with scenarios, test_tabs {
   play(() => {
-    coach = signed_in("admin")
+    coach = head_coach()
     tab = coach.open_tab("/tryouts/{plan_tryout(coach, "Keller")}")
     tab.click("Change")
     tab.type("Date", "2027-03-05")
@@ -46,7 +46,7 @@ test "a coach moves a tryout, and then calls it off" with scenarios, test_tabs {
 
 test "two coaches who add the same evening at once make one tryout" with scenarios {
   play(() => {
-    coaches = [signed_in("admin"), invited("cy", :coach)]
+    coaches = [head_coach(), invited("cy", :coach)]
     evenings = [evening("Keller", 0), evening(" keller", 0)]
     replies = tasks.map_index(2, i => coaches[i].post_call(Server.tryouts.plan(evenings[i])))
     expect replies.count(reply => reply.contains("There's already a tryout")) == 1
@@ -57,7 +57,7 @@ test "two coaches who add the same evening at once make one tryout" with scenari
 test "a room whose name is spaced differently is still the same room" with scenarios {
   room: Room = each("Großer  Saal", "Großer\u{a0}Saal", " großer\tsaal ")
   play(() => {
-    coach = signed_in("admin")
+    coach = head_coach()
     (_, keller) = (plan_tryout(coach, "Großer Saal"), plan_tryout(coach, "Keller"))
     renaming = Server.tryouts.change(keller, Edit.of(evening("Keller", 0), evening(room, 0)))
     expect plan_tryout(coach, room) fails e and e.message.contains("already a tryout")
@@ -68,7 +68,7 @@ test "a room whose name is spaced differently is still the same room" with scena
 
 test "a speaker sees the calendar, but can't change it" with scenarios, test_tabs {
   play(() => {
-    (ann, keller) = (joined("ann"), plan_tryout(signed_in("admin"), "Keller"))
+    (ann, keller) = (joined("ann"), plan_tryout(head_coach(), "Keller"))
     tab = ann.open_tab("/tryouts")
     expect tab.is_visible("Keller") and not tab.is_visible("New tryout")
     (saved, moved) = (evening("Keller", 0), evening("Keller", 1))

@@ -1,4 +1,4 @@
-// What a speaker asks for one joke in their speech.
+// What a speaker asks of the jokes in their speech: each one's mark and set-up, and the closer.
 import calls { Edit }
 import server/backend { User }
 import server/private_rows { Private }

@@ -4,7 +4,7 @@ import contextlib, http.client, json, os, pathlib, re, shutil, subprocess, time,
 port = int(os.environ["PORT"])
 password = "a-password"
 settings = {
-    "ADMIN_EMAIL": "admin@example.com",
+    "ADMIN_EMAIL": "admin@example.com",  # The old data folders have their head coach at this address.
     "ADMIN_PASSWORD": password,
     "DATA": "data",
     "SMTP": "log",  # Each mail goes to the server's log.
