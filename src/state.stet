@@ -1,5 +1,6 @@
 // What the server saves, and the rules that it follows. Rows are held in memory, and each change is
-// synced to a log on disk before the reply is sent.
+// synced to a log on disk before the reply is sent. Each subject's rows are in a part of this
+// module, in state/. A form shows the message that follows each `where`.
 import sha256
 import time
 import unicode
@@ -12,190 +13,10 @@ import ../share/wording { as_heard, becomes_blank, is_rewording }
 import ./cologne
 import ./roles { Role }
 
-// A form shows the message that follows each `where`.
+part state/jokes, state/tryouts, state/lineups, state/scores, state/debuts
+
 pub type UserName = Text
   where not it.is_blank() and it.char_count() <= 100, "Enter a name of up to 100 characters."
-
-pub type Title = Text
-  where not unicode.trim(it).is_empty() and it.char_count() <= 60,
-    "Enter a title of up to 60 characters."
-
-pub type Words = Text
-  where not unicode.trim(it).is_empty() and it.char_count() <= 3_000,
-    "Write the joke out, in up to 3,000 characters."
-
-pub type RunningTime = Int where 1 <= it <= 600, "Enter from 1 to 600 seconds."
-
-pub data Wording { words: Words, written_at: Moment }
-
-// Wordings are numbered from 1, so the present one's number is one more than the size of `earlier`.
-pub data Joke { title: Title, seconds: RunningTime, wording: Wording, earlier: List<Wording> = [] }
-
-pub fn Joke.wording_number(self) -> Int { @earlier.size + 1 }
-
-pub fn Joke.rewrite(edit self, words: Words, now: Moment) {
-  claim @wording.words == words
-  claim is_numbered_afresh(old self, self) and keeps_history(old self, self, now)
-
-  // So a score that's given once its tryout has begun is never left with words that weren't heard.
-  claim every tryout: Tryout, number: Int {
-    if tryout.has_begun(now) and (old self).is_heard_at(number, tryout) {
-      @is_heard_at(number, tryout)
-    }
-  }
-
-  if is_rewording(@wording.words, words) {
-    @earlier.push(@wording)
-    @wording.written_at = now
-  }
-
-  @wording.words = words
-}
-
-// The coaches' screens read every joke, and each edit saves the whole of one again, so a joke has
-// to stay small. One that an earlier release let grow may stay as it is.
-pub fn stays_small(before: Joke?, after: Joke) -> Bool {
-  after.earlier == before?.earlier
-    or (after.earlier.size <= 100 and after.earlier.sum(it => Int(it.words.size)) <= 100_000)
-}
-
-// Scores go by a wording's number, so new words must never get a number that has been used.
-fn is_numbered_afresh(before: Joke, after: Joke) -> Bool {
-  step = if is_rewording(before.wording.words, after.wording.words) { 1 } else { 0 }
-  after.wording_number() == before.wording_number() + step
-}
-
-// `wording_at` goes by when each wording was written, so nothing may backdate or drop one.
-fn keeps_history(before: Joke?, after: Joke, now: Moment) -> Bool {
-  was = before else return after.earlier.is_empty() and after.wording.written_at == now
-  if after.earlier == was.earlier { return after.wording.written_at == was.wording.written_at }
-  after.earlier == was.earlier + [was.wording] and after.wording.written_at == now
-}
-
-pub data JokeIndexes { speaker: store.Index<Text>, words: store.Index<(Text, [u8; 32])> }
-
-pub JokeIndexes is store.Indexes<Text, Private<Joke>> {
-  fn add_keys(edit self, _id: Text, joke: Private<Joke>) {
-    @speaker.add(joke.owner)
-    key = words_key(joke.owner, joke.read_for_index(@words).wording.words)
-    @words.add(key)
-  }
-}
-
-// Words have the same key unless changing one into the other is rewording. It's a hash, since any
-// code can read an index's keys, and the words may be too long for one.
-pub fn words_key(speaker_id: Str, words: Str) -> (Text, [u8; 32]) {
-  (speaker_id, sha256.sha256(as_heard(words)))
-}
-
-pub type Room = Text
-  where not unicode.trim(it).is_empty() and it.char_count() <= 60,
-    "Name the room, in up to 60 characters."
-
-pub data Tryout { day: time.Date, starts: time.TimeOfDay, room: Room }
-
-pub data TryoutIndexes { evening: store.Index<(time.Date, Text)> }
-
-// A rule keeps evenings apart. A unique index would stop a release from starting on two that an
-// earlier one let in.
-pub TryoutIndexes is store.Indexes<Text, Tryout> {
-  fn add_keys(edit self, _id: Text, tryout: Tryout) { @evening.add(tryout.evening()) }
-}
-
-pub fn Tryout.evening(self) -> (time.Date, Text) {
-  (@day, unicode.name_key(unicode.words(@room).join(" ")))
-}
-
-pub fn Tryout.has_begun(self, at: Moment) -> Bool { cologne.moment(@day, @starts) < at }
-
-// The number of the wording that a joke had when a tryout began. A joke that was typed in afterward
-// is taken to have been heard in its first wording.
-pub fn Joke.wording_at(self, tryout: Tryout) -> Int {
-  claim @is_heard_at(result, tryout)
-
-  for number in 1..@wording_number() {
-    invariant every earlier in 2..=number { @was_written_by(earlier, tryout) }
-
-    next = @earlier.get(number)?.written_at else @wording.written_at
-    if tryout.has_begun(next) { return number }
-  }
-
-  @wording_number()
-}
-
-// A tryout doesn't count for words that came after it began, or for any that had been replaced.
-pub spec fn Joke.is_heard_at(self, number: Int, tryout: Tryout) -> Bool {
-  latest = @earlier.size + 1
-  1 <= number <= latest
-    and (every earlier in 2..=number { @was_written_by(earlier, tryout) })
-    and (number == latest or not @was_written_by(number + 1, tryout))
-}
-
-spec fn Joke.was_written_by(self, number: Int, tryout: Tryout) -> Bool {
-  wording = @earlier.get(number - 1) else @wording
-  wording.written_at <= cologne.moment(tryout.day, tryout.starts)
-}
-
-pub fn Joke.words_of(self, wording_number: Int) -> Text {
-  claim every index, wording in @earlier + [@wording] {
-    if wording_number == index + 1 { result == wording.words }
-  }
-
-  @earlier.get(wording_number - 1)?.words else @wording.words
-}
-
-// A joke's place on a tryout's line-up.
-pub data Entry { entered_at: Moment }
-
-pub type Remark = Text where it.char_count() <= 300, "Keep the remark to 300 characters."
-
-// How one room took a joke. `wording` is the number of the wording that it heard.
-pub data Score { wording: Int, laughter: Laughter, remark: Remark = "", coach_id: Text }
-
-// Finds a tryout's rows in a table whose key is a joke's id and then a tryout's.
-pub data ByTryout { tryout: store.Index<Text> }
-
-pub ByTryout is store.Indexes<(Text, Text), Private<Entry>> {
-  fn add_keys(edit self, key: (Text, Text), _entry: Private<Entry>) { @tryout.add(key.1) }
-}
-
-pub type Slot = Int where 1 <= it <= 1_800
-
-pub type BookendWords = Text
-  where not unicode.trim(it).is_empty() and it.char_count() <= 3_000,
-    "Write it out, in up to 3,000 characters."
-
-// A greeting or a farewell.
-pub data Bookend { words: BookendWords, seconds: RunningTime }
-
-pub fn stays_shown(before: Bookend?, after: Bookend?) -> Bool {
-  written = after else return true
-  not becomes_blank(before?.words, written.words)
-}
-
-// The id of each callback's set-up, by the callback's id. No joke is both.
-pub type SetUps = Map<Text, Text> where it.all((_, set_up) => not it.has(set_up))
-
-// The speech itself isn't saved, but worked out afresh, so that it can't be out of date.
-// `order` has the ids of jokes as the speaker arranged them, and is empty if they haven't.
-pub data Debut {
-  slot: Slot = 300,
-  seconds_per_point: SecondsPerPoint = 0,
-  order: List<Text> = [],
-  greeting: Bookend? = none,
-  farewell: Bookend? = none,
-  kept: List<Text> = [],  // Jokes' ids, in the order in which they were marked.
-  left_out: List<Text> = [],
-  set_ups: SetUps = Map(),
-  closer: Text? = none,  // A joke's id, whether or not it's picked.
-}
-
-pub fn Debut.bookend_seconds(self) -> Int {
-  (@greeting?.seconds else 0) + (@farewell?.seconds else 0)
-}
-
-// A speech couldn't both end on such a joke and tell its callback afterward.
-pub fn Debut.closes_on_set_up(self) -> Bool { @set_ups.any((_, set_up) => @closer == set_up) }
 
 // The owner of each private row is the speaker whose material it is.
 pub type State {
@@ -236,24 +57,7 @@ spec fn State.has_right_owners(self) -> Bool {
   entries_fit and scores_fit and debuts_fit
 }
 
-// The next wording of a joke has no scores waiting for it.
-spec fn State.has_no_score_ahead(self) -> Bool {
-  every key: (Text, Text) {
-    if @scores.row(key) is some(score) and @jokes.row(key.0) is some(joke) {
-      wording_heard(score) <= latest_wording(joke)
-    }
-  }
-}
-
 pub proof fn new_state_is_valid() { claim State {}.is_valid() }
-
-pub fn State.entry_keys(self, tryout_id: Str) -> List<(Text, Text)> {
-  @entries.all_with_key(it => it.tryout, tryout_id).keys()
-}
-
-pub fn State.has_scores(self, tryout_id: Str) -> Bool {
-  @entry_keys(tryout_id).any(key => @scores.has(key))
-}
 
 pub const database = saved_state.Database<State>.new()
 
@@ -272,35 +76,6 @@ pub const store_options: saved_state.Options = saved_state.Options {
 fn opened<T: Copy>(row: Private<T>?) -> T? {
   stored = try row
   stored.read(private_rows.read_as(stored.owner))
-}
-
-fn State.scores_are_for_wordings(self) -> Bool {
-  claim if result { @has_no_score_ahead() }
-
-  for (key, score) in @scores.all().to_list() {
-    if @jokes.get(key.0) is some(joke) and wording_heard(score) > latest_wording(joke) {
-      return false
-    }
-  }
-
-  true
-}
-
-fn State.has_named_jokes(self, speaker_id: Str) -> Bool {
-  debut = opened(@debuts.get(speaker_id)) else return true
-  own = Set.of(@jokes.all_with_key(it => it.speaker, speaker_id).keys())
-  if debut.closer is some(id) and not own.has(id) { return false }
-  (debut.kept + debut.left_out + debut.set_ups.keys() + debut.set_ups.values()).all(
-    id => own.has(id)
-  )
-}
-
-fn wording_heard(row: Private<Score>) -> Int {
-  row.read(private_rows.read_as(row.owner))?.wording else 0
-}
-
-fn latest_wording(row: Private<Joke>) -> Int {
-  row.read(private_rows.read_as(row.owner))?.wording_number() else 0
 }
 
 pub State is saved_state.Stored {
