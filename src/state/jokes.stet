@@ -112,3 +112,65 @@ pub JokeIndexes is store.Indexes<Text, Private<Joke>> {
 pub fn words_key(speaker_id: Str, words: Str) -> (Text, [u8; 32]) {
   (speaker_id, sha256.sha256(as_heard(words)))
 }
+
+// ## Rules
+
+fn joke_rules(before: State, after: State, edit tx: saved_state.Tx) {
+  State { jokes, .. } = after
+
+  only_own_jokes = jokes.all_old_rows(before.jokes, joke => joke.owner == tx.user_id)
+    and jokes.all_new_values(before.jokes, joke => joke.owner, owner => owner == tx.user_id)
+  kept_own_jokes = tx.keeps_rule("only its speaker can write or change a joke", only_own_jokes)
+  proved require kept_own_jokes
+
+  rewording_restarts = jokes.all_changes(before.jokes, (_, old_row, new_row) => {
+    (some(old_joke), some(new_joke)) = (opened(old_row), opened(new_row)) else return true
+    is_numbered_afresh(old_joke, new_joke)
+  })
+
+  kept_restart = tx.keeps_rule("new words start a new wording", rewording_restarts)
+  proved require kept_restart
+
+  history_is_kept = jokes.all_changes(before.jokes, (_, old_row, new_row) => {
+    joke = opened(new_row) else return true
+    keeps_history(opened(old_row), joke, tx.now)
+  })
+
+  kept_history = tx.keeps_rule("a wording is never backdated or dropped", history_is_kept)
+  proved require kept_history
+
+  jokes_stay_small = jokes.all_changes(before.jokes, (_, old_row, new_row) => {
+    joke = opened(new_row) else return true
+    stays_small(opened(old_row), joke)
+  })
+
+  kept_small = tx.keeps_rule("a joke's earlier wordings don't pile up", jokes_stay_small)
+  proved require kept_small
+
+  // A speech could tell both. Twins that an earlier release let in may stay.
+  words_differ = jokes.all_new_values(
+    before.jokes,
+    row => words_key(row.owner, opened(row)?.wording.words else ""),
+    key => jokes.count_by(it => it.words, key) == 1,
+  )
+
+  tx.guard_rule("a speaker gets no new pair of jokes with the same words", words_differ)
+
+  jokes_show = jokes.all_changes(before.jokes, (_, old_row, new_row) => {
+    (was, some(now)) = (opened(old_row), opened(new_row)) else return true
+    not becomes_blank(was?.title, now.title)
+      and not becomes_blank(was?.wording.words, now.wording.words)
+  })
+
+  tx.guard_rule("no title or text becomes blank", jokes_show)
+}
+
+fn joke_invariants(before: State, after: State, edit checks: saved_state.Checks) {
+  State { jokes, .. } = after
+
+  owners_stay = jokes.all_changes(
+    before.jokes,
+    (_, was, now) => was is none or now is none or was?.owner == now?.owner,
+  )
+  checks.guard_rule("a joke stays with its speaker", owners_stay)
+}

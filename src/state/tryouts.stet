@@ -20,3 +20,30 @@ pub data TryoutIndexes { evening: store.Index<(time.Date, Text)> }
 pub TryoutIndexes is store.Indexes<Text, Tryout> {
   fn add_keys(edit self, _id: Text, tryout: Tryout) { @evening.add(tryout.evening()) }
 }
+
+// ## Rules
+
+fn tryout_rules(before: State, after: State, edit tx: saved_state.Tx) {
+  State { tryouts, .. } = after
+
+  coaches_plan = tryouts.all_changes(before.tryouts, (_, _, _) => is_by_coach(tx))
+  kept_planning = tx.keeps_rule("only a coach can plan a tryout", coaches_plan)
+  proved require kept_planning
+
+  // If two coaches could each add the same evening, it would count twice toward proving a joke.
+  evenings_differ = tryouts.all_new_values(
+    before.tryouts,
+    tryout => tryout.evening(),
+    evening => tryouts.count_by(it => it.evening, evening) == 1,
+  )
+
+  tx.guard_rule("a room has one tryout a day", evenings_differ)
+
+  scored_stay_put = tryouts.all_changes(before.tryouts, (id, old_tryout, new_tryout) => {
+    (some(was), some(now)) = (old_tryout, new_tryout) else return true
+    (was.day, was.starts) == (now.day, now.starts) or not after.has_scores(id)
+  })
+
+  kept_in_place = tx.keeps_rule("a tryout that has scores isn't moved", scored_stay_put)
+  proved require kept_in_place
+}
