@@ -48,11 +48,38 @@ fn is_allowed_in(before: State, user_id: Str, role: Int, make_edit: fn(edit Stat
   tx.broken_rule is none
 }
 
+// ## Names and texts
+
 test "only a coach can set someone else's name" {
   expect is_allowed("ann", speaker, db => db.names.put("ann", "Ann"))
   expect not is_allowed("bo", speaker, db => db.names.put("ann", "Ann"))
   expect is_allowed("cy", coach, db => db.names.put("ann", "Ann"))
 }
+
+test "no title, text, greeting or farewell becomes blank, but one that was may stay" {
+  invisible = each("\u{ad}", "\u{200b}", "\u{200c}", "\u{200d}", "\u{200e}", "\u{200f}", "\u{2060}")
+  (letter, is_shown) = each(("", false), ("a", true))
+  text = "{invisible} \u{feff}{letter}\u{a0}{invisible}"
+  (title, words) = (Title.of(text) else never, Words.of(text) else never)
+  for written in [Joke { ..joke("It's new."), title }, joke(words)] {
+    (row, retimed) = (Private("ann", written), Private("ann", Joke { ..written, seconds: 40 }))
+    expect is_allowed("ann", speaker, db => db.jokes.put("new", row)) == is_shown
+    var db = school()
+    db.jokes.put("old", row)
+    expect is_allowed_in(db, "ann", speaker, it => it.jokes.put("old", retimed))
+  }
+
+  bookend = Bookend { words: BookendWords.of(text) else never, seconds: 5 }
+  for written in [Debut { greeting: bookend }, Debut { farewell: bookend }] {
+    (row, retimed) = (Private("ann", written), Private("ann", Debut { ..written, slot: 40 }))
+    expect is_allowed("ann", speaker, db => db.debuts.put("ann", row)) == is_shown
+    var db = school()
+    db.debuts.put("ann", row)
+    expect is_allowed_in(db, "ann", speaker, it => it.debuts.put("ann", retimed))
+  }
+}
+
+// ## Jokes
 
 test "only its speaker can write, change or delete a joke" {
   (user_id, role) = each(("ann", speaker), ("bo", speaker), ("cy", coach))
@@ -124,59 +151,6 @@ test "a speaker can't get a new pair of twins, but an old pair can still be edit
   expect is_allowed_in(db, "ann", speaker, it => it.jokes.put("twin", retimed))
 }
 
-test "no title, text, greeting or farewell becomes blank, but one that was may stay" {
-  invisible = each("\u{ad}", "\u{200b}", "\u{200c}", "\u{200d}", "\u{200e}", "\u{200f}", "\u{2060}")
-  (letter, is_shown) = each(("", false), ("a", true))
-  text = "{invisible} \u{feff}{letter}\u{a0}{invisible}"
-  (title, words) = (Title.of(text) else never, Words.of(text) else never)
-  for written in [Joke { ..joke("It's new."), title }, joke(words)] {
-    (row, retimed) = (Private("ann", written), Private("ann", Joke { ..written, seconds: 40 }))
-    expect is_allowed("ann", speaker, db => db.jokes.put("new", row)) == is_shown
-    var db = school()
-    db.jokes.put("old", row)
-    expect is_allowed_in(db, "ann", speaker, it => it.jokes.put("old", retimed))
-  }
-
-  bookend = Bookend { words: BookendWords.of(text) else never, seconds: 5 }
-  for written in [Debut { greeting: bookend }, Debut { farewell: bookend }] {
-    (row, retimed) = (Private("ann", written), Private("ann", Debut { ..written, slot: 40 }))
-    expect is_allowed("ann", speaker, db => db.debuts.put("ann", row)) == is_shown
-    var db = school()
-    db.debuts.put("ann", row)
-    expect is_allowed_in(db, "ann", speaker, it => it.debuts.put("ann", retimed))
-  }
-}
-
-test "a score goes to the wording that was heard, and can't be moved to another" {
-  number = each(1, 2)
-  score = Private("ann", Score { wording: number, laughter: 5, coach_id: "cy" })
-  key: (Text, Text) = ("tram", each("yesterday", "today"))
-  is_saved = is_allowed("cy", coach, db => {
-    db.entries.put(key, entry("ann"))
-    db.scores.put(key, score)
-  })
-
-  expect is_saved == (number == 1)
-}
-
-test "a tryout that has scores can be renamed, but not moved" {
-  yesterday = tryout_in(-1)
-  later = Tryout { ..yesterday, starts: time.TimeOfDay.of(20, 0, 0) else never }
-  expect is_allowed("cy", coach, db => db.tryouts.put("yesterday", Tryout {
-    ..yesterday,
-    room: "Saal",
-  }))
-
-  expect not is_allowed("cy", coach, db => db.tryouts.put("yesterday", each(later, tryout_in(-2))))
-  expect is_allowed("cy", coach, db => db.tryouts.put("tomorrow", tryout_in(2)))
-}
-
-test "a room can't have two tryouts on one day" {
-  (room, is_free) = each(("Zelt", true), ("Keller", false), ("keller\u{a0}", false))
-  tryout = Tryout { ..tryout_in(1), room: Room.of(room) else never }
-  expect is_allowed("cy", coach, db => db.tryouts.put(each("new", "tonight"), tryout)) == is_free
-}
-
 test "a tryout hears the wording that a joke had when it began, by the clock in Cologne" {
   start = time.parse("2027-03-01T19:00:00+01:00") else never
   tryout = Tryout {
@@ -213,6 +187,8 @@ test "on the night that the clocks go back, a tryout doesn't count for words tha
   expect tram.words_of(tram.wording_at(tryout)) == "First"
 }
 
+// ## Tryouts and line-ups
+
 test "only a coach can plan a tryout, or change someone else's part of a line-up" {
   (user_id, role) = each(("bo", speaker), ("cy", coach))
   is_coach = role == coach
@@ -220,6 +196,24 @@ test "only a coach can plan a tryout, or change someone else's part of a line-up
   expect is_allowed(user_id, role, db => db.entries.put(("tram", "today"), entry("ann")))
     == is_coach
   expect is_allowed(user_id, role, db => db.entries.remove(("tram", "tomorrow"))) == is_coach
+}
+
+test "a room can't have two tryouts on one day" {
+  (room, is_free) = each(("Zelt", true), ("Keller", false), ("keller\u{a0}", false))
+  tryout = Tryout { ..tryout_in(1), room: Room.of(room) else never }
+  expect is_allowed("cy", coach, db => db.tryouts.put(each("new", "tonight"), tryout)) == is_free
+}
+
+test "a tryout that has scores can be renamed, but not moved" {
+  yesterday = tryout_in(-1)
+  later = Tryout { ..yesterday, starts: time.TimeOfDay.of(20, 0, 0) else never }
+  expect is_allowed("cy", coach, db => db.tryouts.put("yesterday", Tryout {
+    ..yesterday,
+    room: "Saal",
+  }))
+
+  expect not is_allowed("cy", coach, db => db.tryouts.put("yesterday", each(later, tryout_in(-2))))
+  expect is_allowed("cy", coach, db => db.tryouts.put("tomorrow", tryout_in(2)))
 }
 
 test "once a tryout has begun, a speaker can only take a joke off it by deleting the joke" {
@@ -250,6 +244,8 @@ test "a disabled account's joke can't be entered" {
   expect (tx.broken_rule is none) == not is_disabled
 }
 
+// ## Scores
+
 test "only a coach changes a score, never their own, and never in advance" {
   (user_id, role) = each(("ann", speaker), ("ann", coach), ("bo", speaker), ("cy", coach))
   is_cy = user_id == "cy"
@@ -261,6 +257,18 @@ test "only a coach changes a score, never their own, and never in advance" {
   }
 }
 
+test "a score goes to the wording that was heard, and can't be moved to another" {
+  number = each(1, 2)
+  score = Private("ann", Score { wording: number, laughter: 5, coach_id: "cy" })
+  key: (Text, Text) = ("tram", each("yesterday", "today"))
+  is_saved = is_allowed("cy", coach, db => {
+    db.entries.put(key, entry("ann"))
+    db.scores.put(key, score)
+  })
+
+  expect is_saved == (number == 1)
+}
+
 test "no entry or score is left without what it belongs to" {
   expect not is_allowed("ann", speaker, db => db.jokes.remove("tram"))
   expect not is_allowed("ann", speaker, db => db.entries.remove(("tram", "yesterday")))
@@ -269,14 +277,24 @@ test "no entry or score is left without what it belongs to" {
   expect not is_allowed("cy", coach, db => db.scores.put(("tram", "today"), anns_score(5)))
 }
 
+test "a release doesn't start on a score for a wording that's yet to be written" {
+  var db = school()
+  expect db.scores_are_for_wordings()
+  early = Score { wording: 2, laughter: 5, coach_id: "cy" }
+  db.scores.put(("tram", "yesterday"), Private("ann", early))
+  expect not db.scores_are_for_wordings()
+}
+
+// ## Debuts
+
+fn callback(id: Text, set_up: Text) -> SetUps {
+  SetUps.of(Map.of([id], it => (it, set_up))) else never
+}
+
 test "only its speaker or a coach can change a debut" {
   (user_id, role) = each(("ann", speaker), ("bo", speaker), ("cy", coach))
   debut = Private("ann", Debut { slot: 60 })
   expect is_allowed(user_id, role, db => db.debuts.put("ann", debut)) == (user_id != "bo")
-}
-
-fn callback(id: Text, set_up: Text) -> SetUps {
-  SetUps.of(Map.of([id], it => (it, set_up))) else never
 }
 
 test "a coach can set the time for laughter, but can't change the rest of a debut" {
@@ -335,12 +353,4 @@ test "a closer can be saved as a callback, but not as a set-up" {
 
 test "a debut can't be filed under someone else, who could then read it" {
   expect not is_allowed("cy", coach, db => db.debuts.put("ann", Private("bo", Debut {})))
-}
-
-test "a release doesn't start on a score for a wording that's yet to be written" {
-  var db = school()
-  expect db.scores_are_for_wordings()
-  early = Score { wording: 2, laughter: 5, coach_id: "cy" }
-  db.scores.put(("tram", "yesterday"), Private("ann", early))
-  expect not db.scores_are_for_wordings()
 }
