@@ -7,6 +7,7 @@ import ../share/laughter { Verdict }
 import ../share/limits { max_jokes }
 import ../share/wording { becomes_blank, is_rewording }
 import ./access { Speaker }
+import ./blanks
 import ./on_record
 import ./state { Joke, RunningTime, State, Title, Wording, Words }
 import ./wishes
@@ -138,14 +139,14 @@ export mutation change(
   details
 }
 
-// Refuses a title or a text that shows as nothing, as its type does an empty one.
+// Refuses a title or a text that shows as nothing.
 fn check_shown(saved: Details?, typed: Details) {
   if becomes_blank(saved?.title, typed.title) {
-    fail calls.invalid("Enter a title of up to 60 characters.", field: "title")
+    fail calls.invalid(blanks.title_refusal, field: "title")
   }
 
   if becomes_blank(saved?.words, typed.words) {
-    fail calls.invalid("Write the joke out, in up to 3,000 characters.", field: "words")
+    fail calls.invalid(blanks.words_refusal, field: "words")
   }
 }
 

@@ -5,6 +5,7 @@ import server/private_rows { Private }
 import ../share/laughter { SecondsPerPoint, is_promising }
 import ../share/limits { max_jokes }
 import ./access { Speaker }
+import ./blanks
 import ./jokes { ListedJoke }
 import ./on_record { lists_just }
 import ./speech_rules { ends_on_closer, has_no_repeats, has_set_ups_earlier, laughs, running_time }
@@ -209,7 +210,7 @@ export mutation set_bookend(
   written = typed.over(passage(saved))
   bookend = written.map(it => Bookend { words: it.words, seconds: it.seconds })
   if not state.stays_shown(saved, bookend) {
-    fail calls.invalid("Write it out, in up to 3,000 characters.", field: "words")
+    fail calls.invalid(blanks.bookend_refusal, field: "words")
   }
 
   saved = bookend
