@@ -16,8 +16,8 @@ import ./main { play }
 import ./people
 import ./reset
 import ./scores
-import ./speeches { End, Length, Passage }
-import ./state { Room, Title }
+import ./speeches { End, Length }
+import ./state { Bookend, Room, Title }
 import ./tryouts
 import ./wishes { Wishes }
 
@@ -83,7 +83,7 @@ fn prepare_debut(
   joke = write_joke(speaker, title, 30 + score)
   for room in rooms { hear(coach, room, joke, score) }
   _ = coach.send(Server.scores.set_remark(rooms[0], joke, Edit.of("", "More {title}!")))
-  greeting = Passage { words: "Hello from {title}!", seconds: 10 + score }
+  greeting = Bookend { words: "Hello from {title}!", seconds: 10 + score }
   _ = speaker.send(Server.speeches.set_bookend(:greeting, Edit.of(none, greeting)))
   change_wishes(speaker, joke, Wishes { mark: if score > 3 { :keep_in } else { :leave_out } })
   change_closer(speaker, if score > 3 { joke } else { none })

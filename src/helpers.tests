@@ -18,8 +18,8 @@ import ./people
 import ./reset
 import ./roles { Role }
 import ./scores { Mark }
-import ./speeches { End, Length, Passage, Speech }
-import ./state { Room, RunningTime, Slot, Title, UserName, Words }
+import ./speeches { End, Length, Speech }
+import ./state { Bookend, Room, RunningTime, Slot, Title, UserName, Words }
 import ./tryouts { Evening }
 import ./wishes { Wishes }
 
@@ -171,7 +171,7 @@ pub fn change_slot(speaker: TestClient, slot: Slot, seconds_per_point: SecondsPe
 pub fn write_bookend(speaker: TestClient, end: End, seconds: RunningTime?) {
   speech = speech_of(speaker)
   saved = if end is :greeting { speech.greeting } else { speech.farewell }
-  written = seconds.map(it => Passage { words: "My {end.name}.", seconds: it })
+  written = seconds.map(it => Bookend { words: "My {end.name}.", seconds: it })
   _ = speaker.send(Server.speeches.set_bookend(end, Edit.of(saved, written)))
 }
 

@@ -11,8 +11,8 @@ import ./jokes { Details }
 import ./lineups
 import ./main { play }
 import ./scores { Mark }
-import ./speeches { Passage }
-import ./state { BookendWords, Remark, Room, Title, UserName, Words }
+import ./speeches
+import ./state { Bookend, BookendWords, Remark, Room, Title, UserName, Words }
 import ./wishes { Wishes }
 
 with scenarios
@@ -125,7 +125,7 @@ fn Crowded.new(filler: Str) -> Crowded {
   change_wishes(speaker, ids[1], Wishes { set_up: ids[0] })
   change_wishes(speaker, ids[2], Wishes { mark: :keep_in, set_up: ids[0] })
   change_closer(speaker, ids[1])
-  greeting = Passage { words: BookendWords.of(remark) else never, seconds: 5 }
+  greeting = Bookend { words: BookendWords.of(remark) else never, seconds: 5 }
   _ = speaker.send(Server.speeches.set_bookend(:greeting, Edit.of(none, greeting)))
   tonight = plan_tryout(coach, room)
   speaker.send(Server.lineups.enter(tonight, ids[0]))

@@ -13,8 +13,8 @@ import ./jokes { Details, ListedJoke }
 import ./lineups
 import ./on_record { is_notebook, present_scores }
 import ./roles { Role }
-import ./speeches { End, Length, Passage }
-import ./state { State }
+import ./speeches { End, Length }
+import ./state { Bookend, State }
 import ./tryouts
 import ./wishes { Wishes }
 
@@ -149,7 +149,7 @@ pub fn set_bookend(
   edit b: State,
   user: User,
   end: End,
-  typed: Edit<Passage?>,
+  typed: Edit<Bookend?>,
 ) -> ProofOnly<Bool> fails nothing {
   claim result
 

@@ -9,7 +9,7 @@ import ./blanks
 import ./jokes { ListedJoke }
 import ./on_record { lists_just }
 import ./speech_rules { ends_on_closer, has_no_repeats, has_set_ups_earlier, laughs, running_time }
-import ./state { Bookend, BookendWords, Debut, RunningTime, Slot, State }
+import ./state { Bookend, Debut, Slot, State }
 import ./suggestion { Absence }
 import ./wishes { Wishes }
 
@@ -19,9 +19,9 @@ import ./wishes { Wishes }
 pub data Speech {
   speaker: Speaker,
   slot: Length,
-  greeting: Passage?,
+  greeting: Bookend?,
   running_order: List<ListedJoke>,
-  farewell: Passage?,
+  farewell: Bookend?,
   closer: Text?,
   has_own_order: Bool,
   seconds: Int,
@@ -45,13 +45,6 @@ pub data Length { minutes: Minutes, seconds: OddSeconds, seconds_per_point: Seco
 
 fn Length.new(slot: Slot, seconds_per_point: SecondsPerPoint = 0) -> Length {
   Length { minutes: slot / 60, seconds: slot % 60, seconds_per_point }
-}
-
-// A greeting or a farewell, as it's typed.
-pub data Passage { words: BookendWords, seconds: RunningTime }
-
-fn passage(saved: Bookend?) -> Passage? {
-  saved.map(it => Passage { words: it.words, seconds: it.seconds })
 }
 
 export query suggested(user: User, db: State, speaker_id: Text) -> Speech {
@@ -88,8 +81,7 @@ export query suggested(user: User, db: State, speaker_id: Text) -> Speech {
   }
 
   claim if succeeds {
-    is_as_written(result.greeting, saved.greeting)
-      and is_as_written(result.farewell, saved.farewell)
+    result.greeting == saved.greeting and result.farewell == saved.farewell
   }
 
   claim if succeeds { result.has_right_figures(saved) }
@@ -113,9 +105,9 @@ export query suggested(user: User, db: State, speaker_id: Text) -> Speech {
   Speech {
     speaker: access.speaker(db, user, speaker_id),
     slot: Length(debut.slot, debut.seconds_per_point),
-    greeting: passage(debut.greeting),
+    greeting: debut.greeting,
     running_order,
-    farewell: passage(debut.farewell),
+    farewell: debut.farewell,
     closer: debut.closer,
     has_own_order: not debut.order.is_empty(),
     seconds: debut.slot - spare_seconds,
@@ -197,23 +189,22 @@ export mutation set_bookend(
   user: User,
   edit db: State,
   end: End,
-  typed: Edit<Passage?>,
-) -> Passage? {
+  typed: Edit<Bookend?>,
+) -> Bookend? {
   claim if succeeds {
     after = on_record.debut(db, user.id)
-    is_as_written(result, if end is :greeting { after.greeting } else { after.farewell })
+    result == (if end is :greeting { after.greeting } else { after.farewell })
       and running_time(after, []) <= after.slot
   }
 
   var debut = access.debut(db, user, user.id)
   edit saved = if end is :greeting { debut.greeting } else { debut.farewell }
-  written = typed.over(passage(saved))
-  bookend = written.map(it => Bookend { words: it.words, seconds: it.seconds })
-  if not state.stays_shown(saved, bookend) {
+  written = typed.over(saved)
+  if not state.stays_shown(saved, written) {
     fail calls.invalid(blanks.bookend_refusal, field: "words")
   }
 
-  saved = bookend
+  saved = written
   check_bookends_fit(debut)
   db.debuts.put(user.id, Private(user.id, debut))
   written
@@ -269,10 +260,6 @@ pub fn closer_only_reorders(edit db: State, user: User, typed: Edit<Text?>) -> P
 // ## What the claims mean
 
 spec fn Length.total(self) -> Int { 60 * @minutes + @seconds }
-
-spec fn is_as_written(shown: Passage?, saved: Bookend?) -> Bool {
-  shown?.words == saved?.words and shown?.seconds == saved?.seconds
-}
 
 spec fn Speech.has_right_figures(self, debut: Debut) -> Bool {
   @slot.seconds_per_point == debut.seconds_per_point

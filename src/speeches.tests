@@ -249,7 +249,7 @@ test "if a coach shortens the slot as the speaker writes a greeting, one of them
   play(() => {
     (ann, coach) = (joined("ann"), head_coach())
     shortening = Server.speeches.set_slot(id_of(ann), Edit.of(Length(300), Length(60)))
-    writing = Server.speeches.set_bookend(:greeting, Edit.of(none, Passage {
+    writing = Server.speeches.set_bookend(:greeting, Edit.of(none, Bookend {
       words: "Alaaf!",
       seconds: 61,
     }))

@@ -6,12 +6,15 @@ import ./access
 import ./cologne
 import ./state { Room, State, Tryout }
 
-// A tryout, as the page sees it.
+// A tryout, as the page sees and sends it. It's kept apart from the saved `Tryout` because that row
+// isn't private, so a field that was added to it for the coaches would reach every speaker.
 pub data Evening { day: time.Date, starts: time.TimeOfDay, room: Room }
 
 pub fn Evening.new(saved: Tryout) -> Evening {
   Evening { day: saved.day, starts: saved.starts, room: saved.room }
 }
+
+fn Evening.to_save(self) -> Tryout { Tryout { day: @day, starts: @starts, room: @room } }
 
 pub type Timing = past | today | upcoming
 
@@ -61,7 +64,7 @@ export mutation call_off(_: Staff, edit db: State, id: Text, seen: Seen<Evening>
 
 // Fails if another tryout has that room on that day.
 fn in_free_room(db: State, id: Str, details: Evening) -> Tryout {
-  tryout = Tryout { day: details.day, starts: details.starts, room: details.room }
+  tryout = details.to_save()
   if db.tryouts.all_with_key(it => it.evening, tryout.evening()).keys().any(other => other != id) {
     fail calls.invalid("There's already a tryout in that room on that day.", field: "room")
   }

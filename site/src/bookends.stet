@@ -2,7 +2,8 @@
 import calls { Edit }
 import editing { Draft }
 import widgets/dialog
-import ../../src/speeches { End, Passage, Speech }
+import ../../src/speeches { End, Speech }
+import ../../src/state { Bookend }
 import ./figures { clock }
 import ./layout { Field }
 
@@ -16,12 +17,12 @@ pub view BookendRow(speech: Speech, end: End) {
   var is_writing = false
 
   <div class="bookend {end.name}">
-    if @saved is some(passage) {
-      starts = if end is :greeting { 0 } else { speech.seconds - passage.seconds }
+    if @saved is some(bookend) {
+      starts = if end is :greeting { 0 } else { speech.seconds - bookend.seconds }
       <div class="about">
         <strong>{heading(end)}</strong>
-        <small class="time">"{clock(starts)} to {clock(starts + passage.seconds)}"</small>
-        <small class="excerpt">{passage.words}</small>
+        <small class="time">"{clock(starts)} to {clock(starts + bookend.seconds)}"</small>
+        <small class="excerpt">{bookend.words}</small>
       </div>
       if speech.speaker.is_me {
         <button class="small" aria-label="Change the {end.name}" on.click={@is_writing = true}>
@@ -37,7 +38,7 @@ pub view BookendRow(speech: Speech, end: End) {
   }
 }
 
-view BookendDialog(end: End, saved: Passage?, on.close) {
+view BookendDialog(end: End, saved: Bookend?, on.close) {
   var draft = Draft.of(saved).preset((edit new) => new.switch(true))
 
   fn remove() {

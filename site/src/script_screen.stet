@@ -1,5 +1,6 @@
 // The speech written out in large type, to read from or to print.
-import ../../src/speeches { End, Passage }
+import ../../src/speeches { End }
+import ../../src/state { Bookend }
 import ./bookends { heading }
 import ./cues { cues }
 import ./figures { clock }
@@ -17,7 +18,7 @@ view ScriptScreen(speaker_id: Text) at "/speakers/{speaker_id}/script" in Shell 
     <a class="button on-screen" href="/speakers/{speaker_id}">"Back"</a>
     <button class="primary on-screen" on.click={Window.print()}>"Print"</button>
   </header>
-  <Bookend end={:greeting} passage={@speech.greeting}/>
+  <BookendText end={:greeting} bookend={@speech.greeting}/>
   for cue in cues(@speech, @speech.running_order) key cue.joke.id {
     <article>
       <h2>"{cue.number}. {cue.joke.title}"</h2>
@@ -27,11 +28,11 @@ view ScriptScreen(speaker_id: Text) at "/speakers/{speaker_id}/script" in Shell 
       }
     </article>
   }
-  <Bookend end={:farewell} passage={@speech.farewell}/>
+  <BookendText end={:farewell} bookend={@speech.farewell}/>
 }
 
-view Bookend(end: End, passage: Passage?) {
-  written = passage else return
+view BookendText(end: End, bookend: Bookend?) {
+  written = bookend else return
 
   <article><h2>{heading(end)}</h2><p class="words">{written.words}</p></article>
 }

@@ -7,7 +7,7 @@ pub type BookendWords = Text
   where not unicode.trim(it).is_empty() and it.char_count() <= 3_000,
     "Write it out, in up to 3,000 characters."
 
-// A greeting or a farewell.
+// A greeting or a farewell. The page sends and gets it as it is, so it has only what's typed.
 pub data Bookend { words: BookendWords, seconds: RunningTime }
 
 pub fn stays_shown(before: Bookend?, after: Bookend?) -> Bool {
