@@ -4,6 +4,7 @@ import server/access_test { Customer }
 import server/scenarios { Reply, TestClient, anonymous, checkpoint }
 import server/two_worlds
 import ../share/laughter { Laughter }
+import ../share/slot { Length }
 import ./class { Class }
 import ./helpers {
   change_closer, change_wishes, closer_on, details_of, evening, head_coach, hear, id_of, invited,
@@ -16,7 +17,7 @@ import ./main { play }
 import ./people
 import ./reset
 import ./scores
-import ./speeches { End, Length }
+import ./speeches { End }
 import ./state { Bookend, Room, Title }
 import ./tryouts
 import ./wishes { Wishes }

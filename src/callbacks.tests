@@ -3,6 +3,7 @@ import calls { Edit, Seen }
 import tasks
 import test_tabs { BrowserTab, css }
 import server/scenarios { wait }
+import ../share/slot { Slot }
 import ./class { Class }
 import ./helpers {
   change_slot, choose_mark, details_of, drag_down, figures_on, order_on, reword, speech_of,
@@ -10,7 +11,6 @@ import ./helpers {
 }
 import ./jokes
 import ./main { play }
-import ./state { Slot }
 import ./wishes { Wishes }
 
 with scenarios

@@ -10,6 +10,7 @@ import server/scenarios {
 }
 import ../share/joining { anyone_may_join }
 import ../share/laughter { Laughter, SecondsPerPoint }
+import ../share/slot { Length, Slot }
 import ./account
 import ./history
 import ./jokes { Details, ListedJoke }
@@ -18,8 +19,8 @@ import ./people
 import ./reset
 import ./roles { Role }
 import ./scores { Mark }
-import ./speeches { End, Length, Speech }
-import ./state { Bookend, Room, RunningTime, Slot, Title, UserName, Words }
+import ./speeches { End, Speech }
+import ./state { Bookend, Room, RunningTime, Title, UserName, Words }
 import ./tryouts { Evening }
 import ./wishes { Wishes }
 
@@ -162,7 +163,7 @@ pub fn speech_of(speaker: TestClient) -> Speech {
 }
 
 pub fn change_slot(speaker: TestClient, slot: Slot, seconds_per_point: SecondsPerPoint = 0) {
-  length = Length { minutes: slot / 60, seconds: slot % 60, seconds_per_point }
+  length = Length(slot, seconds_per_point)
   _ = speaker.send(
     Server.speeches.set_slot(id_of(speaker), Edit.of(speech_of(speaker).slot, length))
   )

@@ -35,7 +35,7 @@ export query overview(user: User, db: State) -> Overview {
 }
 
 fn progress(speech: Speech) -> Progress {
-  slot = speech.seconds + speech.spare_seconds
+  slot = speech.slot.in_seconds()
   Progress {
     id: speech.speaker.id,
     name: speech.speaker.name,

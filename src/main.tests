@@ -2,6 +2,7 @@
 import calls { Edit, Seen }
 import server/scenarios { TestClient, kill, start, wait }
 import ../share/laughter { Laughter, SecondsPerPoint }
+import ../share/slot { Length, Slot }
 import ./helpers {
   change_closer, choose_closer, details_of, head_coach, id_of, joined, mark_on_sheet, own_jokes,
   plan_tryout, reword, signed_in, speech_of, write_bookend,
@@ -9,8 +10,8 @@ import ./helpers {
 import ./jokes { Details }
 import ./lineups
 import ./scores
-import ./speeches { End, Length }
-import ./state { RunningTime, Slot, Words }
+import ./speeches { End }
+import ./state { RunningTime, Words }
 import ./suggestion { PlainJoke, PlainSpeaker }
 import ./wishes { Marking, Wishes }
 

@@ -6,6 +6,7 @@ import calls { Edit, Seen }
 import server/backend { Now, Tx, User }
 import server/private_rows { Private }
 import ../share/laughter
+import ../share/slot { Length }
 import ./account
 import ./history
 import ./home
@@ -13,7 +14,7 @@ import ./jokes { Details, ListedJoke }
 import ./lineups
 import ./on_record { is_notebook, present_scores }
 import ./roles { Role }
-import ./speeches { End, Length }
+import ./speeches { End }
 import ./state { Bookend, State }
 import ./tryouts
 import ./wishes { Wishes }

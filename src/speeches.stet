@@ -2,14 +2,15 @@
 import calls { Edit }
 import server/backend { User }
 import server/private_rows { Private }
-import ../share/laughter { SecondsPerPoint, is_promising }
+import ../share/laughter { is_promising }
 import ../share/limits { max_jokes }
+import ../share/slot { Length, Slot }
 import ./access { Speaker }
 import ./blanks
 import ./jokes { ListedJoke }
 import ./on_record { lists_just }
 import ./speech_rules { ends_on_closer, has_no_repeats, has_set_ups_earlier, laughs, running_time }
-import ./state { Bookend, Debut, Slot, State }
+import ./state { Bookend, Debut, State }
 import ./suggestion { Absence }
 import ./wishes { Wishes }
 
@@ -37,25 +38,15 @@ pub data Speech {
 // `absence` is there for a kept joke or a proven callback that's missing.
 pub data Note { wishes: Wishes, set_up_title: Text?, is_set_up: Bool, absence: Absence? }
 
-pub type Minutes = Int where 0 <= it <= 30, "Enter from 0 to 30 minutes."
-pub type OddSeconds = Int where 0 <= it <= 59, "Enter from 0 to 59 seconds."
-
-// A slot and its time for laughter, as they're typed.
-pub data Length { minutes: Minutes, seconds: OddSeconds, seconds_per_point: SecondsPerPoint = 0 }
-
-fn Length.new(slot: Slot, seconds_per_point: SecondsPerPoint = 0) -> Length {
-  Length { minutes: slot / 60, seconds: slot % 60, seconds_per_point }
-}
-
 export query suggested(user: User, db: State, speaker_id: Text) -> Speech {
   claim if db.is_valid() {
     succeeds == (on_record.may_see(user, speaker_id) and db.names.has(speaker_id))
   }
 
   spec saved = on_record.debut(db, speaker_id)
-  claim if succeeds { result.slot.total() == on_record.slot(db, speaker_id) }
+  claim if succeeds { total(result.slot) == on_record.slot(db, speaker_id) }
   claim if succeeds {
-    running_time(saved, result.running_order) <= result.slot.total()
+    running_time(saved, result.running_order) <= total(result.slot)
   }
 
   claim if succeeds {
@@ -161,20 +152,20 @@ export mutation set_slot(
   speaker_id: Text,
   typed: Edit<Length>,
 ) -> Length {
-  claim if succeeds { on_record.slot(db, speaker_id) == result.total() }
+  claim if succeeds { on_record.slot(db, speaker_id) == total(result) }
   claim if succeeds {
     on_record.debut(db, speaker_id).seconds_per_point == result.seconds_per_point
   }
 
   claim if succeeds {
-    running_time(on_record.debut(db, speaker_id), []) <= result.total()
+    running_time(on_record.debut(db, speaker_id), []) <= total(result)
   }
 
   claim db.debuts.differs_only_at(old db.debuts, speaker_id)
 
   var debut = access.debut(db, user, speaker_id)
   length = typed.over(Length(debut.slot, debut.seconds_per_point))
-  debut.slot = Slot.of(60 * length.minutes + length.seconds)
+  debut.slot = Slot.of(length.in_seconds())
     else fail calls.invalid("A slot lasts from one second to 30 minutes.")
   debut.seconds_per_point = length.seconds_per_point
   check_bookends_fit(debut)
@@ -259,12 +250,13 @@ pub fn closer_only_reorders(edit db: State, user: User, typed: Edit<Text?>) -> P
 
 // ## What the claims mean
 
-spec fn Length.total(self) -> Int { 60 * @minutes + @seconds }
+// The claims don't use `in_seconds`, so that a slip in it would show.
+spec fn total(length: Length) -> Int { 60 * length.minutes + length.seconds }
 
 spec fn Speech.has_right_figures(self, debut: Debut) -> Bool {
   @slot.seconds_per_point == debut.seconds_per_point
     and @seconds == running_time(debut, @running_order)
-    and @spare_seconds == @slot.total() - @seconds
+    and @spare_seconds == total(@slot) - @seconds
     and @laughter == @running_order.sum(laughs)
 }
 

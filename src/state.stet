@@ -9,6 +9,7 @@ import server/private_rows { Private }
 import server/saved_state
 import server/store
 import ../share/laughter { Laughter, SecondsPerPoint }
+import ../share/slot { Slot }
 import ../share/wording { as_heard, becomes_blank, is_rewording }
 import ./cologne
 import ./roles { Role }

@@ -1,7 +1,8 @@
 // The form that sets how long a speech may be, and how long it waits for laughter.
 import editing { Draft }
 import widgets/dialog
-import ../../src/speeches { Length }
+import ../../share/slot { Length }
+import ../../src/speeches
 import ./layout { Field }
 
 pub view SlotDialog(speaker_id: Text, saved: Length, on.close) {

@@ -41,7 +41,7 @@ pub view SpeechOverview(speech: Speech) {
     }
   </header>
   <dl class="stats">
-    <div><dt>"Slot"</dt><dd>{clock(speech.seconds + speech.spare_seconds)}</dd></div>
+    <div><dt>"Slot"</dt><dd>{clock(speech.slot.in_seconds())}</dd></div>
     <div><dt>"Running time"</dt><dd>{clock(speech.seconds)}</dd></div>
     <div><dt>"To spare"</dt><dd>{clock(speech.spare_seconds)}</dd></div>
     <div><dt>"Laughter points"</dt><dd>{points(speech.laughter)}</dd></div>

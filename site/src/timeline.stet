@@ -5,7 +5,7 @@ import ./cues { cues }
 import ./figures { clock }
 
 pub view Timeline(speech: Speech) {
-  live slot = speech.seconds + speech.spare_seconds
+  live slot = speech.slot.in_seconds()
 
   fn width(seconds: Int) -> F64 { 100.0 * F64(seconds) / F64(@slot) }
 

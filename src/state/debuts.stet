@@ -1,8 +1,6 @@
 // What a speaker has set for their debut speech.
 part of state
 
-pub type Slot = Int where 1 <= it <= 1_800
-
 pub type BookendWords = Text
   where not unicode.trim(it).is_empty() and it.char_count() <= 3_000,
     "Write it out, in up to 3,000 characters."
