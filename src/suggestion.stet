@@ -1,6 +1,6 @@
 // Assembles a speech from a speaker's jokes.
-import ../share/callbacks
 import ../share/laughter { Halves, pause }
+import ../share/telling
 import ./jokes { ListedJoke }
 import ./knapsack { Candidate, Seconds }
 import ./on_record
@@ -171,8 +171,7 @@ fn seconds(debut: Debut, joke: ListedJoke) -> Int {
   joke.seconds + pause(joke.verdict.median, debut.seconds_per_point)
 }
 
-// The running order. A callback that would come too early moves to just after its set-up, and the
-// closer moves to the end.
+// The running order.
 pub fn arrange(picked: [ListedJoke], debut: Debut) -> List<ListedJoke> {
   proved require every joke in picked { has_set_up(debut, joke, picked) }
   require not debut.closes_on_set_up()
@@ -187,20 +186,16 @@ pub fn arrange(picked: [ListedJoke], debut: Debut) -> List<ListedJoke> {
     in_own_order(picked, debut.order)
   }
 
-  spec placed = wanted
-  ids = wanted.map(joke => copy joke.id)
-  told = wanted.sorted_by(joke => {
-    (debut.closer == joke.id, callbacks.place(ids, joke.id, debut.set_ups.get(joke.id)))
-  })
-
+  told = telling.in_order(wanted, it => it.id, it => debut.set_ups.get(it.id), debut.closer)
   prove every i, callback in told {
     every j, set_up in told {
       if debut.set_ups.get(callback.id) == set_up.id { j < i }
     }
   }
 
+  prove if has_no_repeats(picked) { has_no_repeats(told) }
   proof if has_no_repeats(picked) and not debut.order.is_empty() {
-    takes_seats(debut, placed, ids, told)
+    takes_seats(debut, wanted, wanted.map(joke => joke.id), told)
   }
 
   told

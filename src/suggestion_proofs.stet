@@ -257,11 +257,15 @@ proof fn takes_seats(debut: Debut, wanted: [ListedJoke], ids: [Text], told: [Lis
 
   prove every joke in told { ids.has(joke.id) and ids.has(waits_for(debut, joke.id)) }
   prove every joke in told {
-    callbacks.place(ids, joke.id, debut.set_ups.get(joke.id))
-      == (ids.find(waits_for(debut, joke.id)) else 0, debut.set_ups.has(joke.id))
+    sort_key(debut, ids, joke)
+      == (
+        debut.closer == joke.id,
+        ids.find(waits_for(debut, joke.id)) else 0,
+        debut.set_ups.has(joke.id),
+      )
   }
 }
 
-spec fn sort_key(debut: Debut, ids: [Text], joke: ListedJoke) -> (Bool, (Int, Bool)) {
-  (debut.closer == joke.id, callbacks.place(ids, joke.id, debut.set_ups.get(joke.id)))
+spec fn sort_key(debut: Debut, ids: [Text], joke: ListedJoke) -> (Bool, Int, Bool) {
+  telling.sort_key(ids, joke.id, debut.set_ups.get(joke.id), debut.closer)
 }

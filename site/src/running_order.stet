@@ -1,7 +1,7 @@
 // The jokes of a speech, in the order in which they're told.
 import icons { Icon }
 import extra/sortable { Sortable }
-import ../../share/callbacks
+import ../../share/telling
 import ../../src/speeches { Speech }
 import ./bookends { BookendRow }
 import ./closer { CloserRow }
@@ -62,11 +62,13 @@ view OwnOrder(speech: Speech, on.mark: Text) {
   // A move shows at once, and goes back if it can't be saved.
   live unsaved = Server.speeches.set_order.pending.last()?.args.order else []
   live dragged = speech.running_order.sorted_by(joke => @unsaved.find(joke.id) else @unsaved.size)
-  live ids = @dragged.map(joke => copy joke.id)
-  live shown = cues(speech, @dragged.sorted_by(joke => {
-    set_up = speech.notes.get(joke.id)?.wishes.set_up
-    (speech.closer == joke.id, callbacks.place(@ids, joke.id, set_up))
-  }))
+  live told = telling.in_order(
+    @dragged,
+    it => it.id,
+    it => speech.notes.get(it.id)?.wishes.set_up,
+    speech.closer,
+  )
+  live shown = cues(speech, @told)
 
   // The closer is drawn below the list that can be dragged, so nothing can be dropped after it.
   live movable = @shown.filter(cue => not cue.is_closer)
