@@ -149,11 +149,19 @@ pub fn mark_on_sheet(person: TestClient, tryout: Str, joke: Str) -> Mark {
   (turns.first_where(turn => turn.joke.id == joke) else panic("it isn't on the line-up")).mark
 }
 
+// The call that a pad sends for a tap that's made on `shown`.
+pub fn scoring(tryout: Str, joke: Str, shown: Mark, laughter: Laughter?) -> calls.ExportCall<Mark> {
+  Server.scores.set(tryout, joke, Seen.of(shown), laughter, expected: shown)
+}
+
+// Gives a score, or with none clears it, on an up-to-date sheet.
+pub fn set_score(coach: TestClient, tryout: Str, joke: Str, laughter: Laughter?) {
+  _ = coach.send(scoring(tryout, joke, mark_on_sheet(coach, tryout, joke), laughter))
+}
+
 pub fn hear(coach: TestClient, tryout: Str, joke: Str, laughter: Laughter) {
   coach.send(Server.lineups.enter(tryout, joke))
-  _ = coach.send(
-    Server.scores.set(tryout, joke, Seen.of(mark_on_sheet(coach, tryout, joke)), laughter)
-  )
+  set_score(coach, tryout, joke, laughter)
 }
 
 // ## A speech

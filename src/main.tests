@@ -4,12 +4,11 @@ import server/scenarios { TestClient, kill, start, wait }
 import ../share/laughter { Laughter, SecondsPerPoint }
 import ../share/slot { Length, Slot }
 import ./helpers {
-  change_closer, choose_closer, details_of, head_coach, id_of, joined, mark_on_sheet, own_jokes,
-  plan_tryout, reword, signed_in, speech_of, write_bookend,
+  change_closer, choose_closer, details_of, head_coach, id_of, joined, own_jokes, plan_tryout,
+  reword, set_score, signed_in, speech_of, write_bookend,
 }
 import ./jokes { Details }
 import ./lineups
-import ./scores
 import ./speeches { End }
 import ./state { RunningTime, Words }
 import ./suggestion { PlainJoke, PlainSpeaker }
@@ -361,8 +360,7 @@ fn School.score(edit self, place: Int, tryout: Text, laughter: Laughter?) {
   edit joke = @jokes[place]
   @coach.send(Server.lineups.enter(tryout, joke.id))
   joke.entered.add(tryout)
-  seen = Seen.of(mark_on_sheet(@coach, tryout, joke.id))
-  _ = @coach.send(Server.scores.set(tryout, joke.id, seen, laughter))
+  set_score(@coach, tryout, joke.id, laughter)
   if laughter is some(given) {
     joke.scores[tryout] = given
   } else {

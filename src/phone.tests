@@ -1,11 +1,11 @@
 // Every screen and dialog on a phone that's 360 pixels wide, with the longest text that's accepted.
-import calls { Edit, Seen }
+import calls { Edit }
 import test_tabs { BoundingBox, BrowserTab, css }
 import server/scenarios { TestClient }
 import ./class { Class }
 import ./helpers {
   change_closer, change_slot, change_wishes, details_of, head_coach, hear, id_of, invited, joined,
-  plan_tryout, reword, three_past_tryouts, type_joke, unscored, write_joke, write_words,
+  plan_tryout, reword, scoring, three_past_tryouts, type_joke, unscored, write_joke, write_words,
 }
 import ./jokes { Details }
 import ./lineups
@@ -225,7 +225,7 @@ test "the chart of a speech of 200 jokes fits too" with test_tabs {
       id = write_joke(ann, "Tram {n}", seconds: 9)
       for room in rooms {
         coach.send(Server.lineups.enter(room, id))
-        _ = coach.send(Server.scores.set(room, id, Seen.of(unscored), 3))
+        _ = coach.send(scoring(room, id, unscored, 3))
       }
     }
 

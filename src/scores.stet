@@ -20,10 +20,12 @@ pub fn Mark.new(joke: Joke, tryout: Tryout, score: Score?) -> Mark {
   }
 }
 
-// With no `laughter`, this clears the score. It returns the mark that it leaves.
-// `expected` is the mark that a tap was made on, as the coach's own saves have left it since.
-// That's checked in place of `seen`, because by the time a tap has waited its turn, the screen may
-// show another coach's change, which the tap wasn't meant to replace.
+// Saves a score if the mark is still `expected`, or with no `laughter` clears it. It returns the
+// mark that it leaves, which is what the coach's next tap expects.
+//
+// `seen` isn't for the server. Stet's page holds back a call that's given one if someone else's
+// change has just come on the screen. It can't stand for `expected`, as it only ever has what the
+// screen shows, and a tap may have waited behind the coach's own saves.
 export mutation set(
   coach: Staff,
   edit db: State,
@@ -32,12 +34,13 @@ export mutation set(
   joke_id: Text,
   seen: Seen<Mark>,
   laughter: Laughter?,
-  expected: Mark? = none,
+  expected: Mark,
 ) -> Mark {
   claim if succeeds { on_record.laughter_at(db, joke_id, tryout_id) == laughter }
   claim db.scores.differs_only_at(old db.scores, (joke_id, tryout_id))
   claim if (old db).is_valid() { db.is_valid() }
 
+  _ = seen
   (speaker_id, joke) = access.joke_to_score(db, coach, tx, joke_id)
   tryout = access.tryout(db, tryout_id)
   if not tryout.has_begun(tx.now) { fail calls.invalid("That tryout hasn't taken place yet.") }
@@ -47,12 +50,7 @@ export mutation set(
 
   saved = access.score(db, User.of_staff(coach), joke_id, tryout_id)
   mark = Mark(joke, tryout, saved)
-  if expected is some(own) {
-    Seen.of(own).check_unchanged(mark)
-  } else {
-    seen.check_unchanged(mark)
-  }
-
+  Seen.of(expected).check_unchanged(mark)
   given = laughter else {
     db.scores.remove((joke_id, tryout_id))
     return Mark(joke, tryout, none)

@@ -5,7 +5,7 @@ import ../share/laughter { Verdict }
 import ./class { Class }
 import ./helpers {
   begin_tryout, delete_joke, details_of, evening, head_coach, hear, invited, joined, mark_on_sheet,
-  own_jokes, plan_tryout, reword, three_past_tryouts, unscored, write_joke,
+  own_jokes, plan_tryout, reword, scoring, set_score, three_past_tryouts, unscored, write_joke,
 }
 import ./history
 import ./jokes { Details }
@@ -47,9 +47,7 @@ test "rewording restarts the tryouts, and scoring the old ones again doesn't pro
 
     reword(ann, tram, "It's early.")
     expect only_verdict(ann) == unheard
-    _ = coach.send(
-      Server.scores.set(rooms[0], tram, Seen.of(mark_on_sheet(coach, rooms[0], tram)), none)
-    )
+    set_score(coach, rooms[0], tram, none)
     for room in rooms { hear(coach, room, tram, 5) }
     expect only_verdict(ann) == unheard
     hear(coach, begin_tryout(coach, "Hof"), tram, 2)
@@ -78,8 +76,7 @@ test "a score is refused if the joke was reworded after the coach's sheet was dr
     ann.send(Server.lineups.enter(tonight, tram))
     reword(ann, tram, "It's early.")
     wait(10h)
-    expect coach.send(Server.scores.set(tonight, tram, Seen.of(unscored), 5)) fails e
-      and e.code == "changed_elsewhere"
+    expect coach.send(scoring(tonight, tram, unscored, 5)) fails e and e.code == "changed_elsewhere"
   })
 }
 
@@ -89,7 +86,7 @@ test "nobody scores in advance, off the line-up, as a speaker, or for themselves
     (tram, tonight) = (write_joke(ann, "Tram"), begin_tryout(coach, "Keller"))
     expect hear(coach, plan_tryout(coach, "Saal", 1), tram, 5) fails e
       and e.message == "That tryout hasn't taken place yet."
-    expect coach.send(Server.scores.set(tonight, tram, Seen.of(unscored), 5)) fails e
+    expect coach.send(scoring(tonight, tram, unscored, 5)) fails e
       and e.message == "That joke isn't on the line-up."
     expect hear(ann, tonight, tram, 5) fails e and e.kind is :forbidden
     expect hear(coach, tonight, write_joke(coach, "Dom"), 5) fails e
@@ -140,7 +137,7 @@ test "of three coaches who score a joke at once, one is saved and the others are
     (tram, tonight) = (write_joke(ann, "Tram"), begin_tryout(coaches[0], "Keller"))
     ann.send(Server.lineups.enter(tonight, tram))
     replies = tasks.map_index(3, i => {
-      coaches[i].post_call(Server.scores.set(tonight, tram, Seen.of(unscored), Laughter.of(i)))
+      coaches[i].post_call(scoring(tonight, tram, unscored, Laughter.of(i)))
     })
 
     expect replies.count(reply => reply.contains("changed_elsewhere")) == 2
@@ -153,17 +150,15 @@ test "clearing a score doesn't wipe a remark that the coach hasn't seen" {
     (ann, coach, cy) = (joined("ann"), head_coach(), invited("cy", :coach))
     (tram, tonight) = (write_joke(ann, "Tram"), begin_tryout(coach, "Keller"))
     hear(coach, tonight, tram, 4)
-    seen = Seen.of(mark_on_sheet(coach, tonight, tram))
+    shown = mark_on_sheet(coach, tonight, tram)
     _ = cy.send(Server.scores.set_remark(tonight, tram, Edit.of("", "Slow down.")))
-    expect coach.send(Server.scores.set(tonight, tram, seen, none)) fails e
-      and e.code == "changed_elsewhere"
+    expect coach.send(scoring(tonight, tram, shown, none)) fails e and e.code == "changed_elsewhere"
   })
 }
 
 // Has a coach leave a joke's card with this score and remark.
 fn fill_card(coach: TestClient, tryout: Str, joke: Str, card: (Laughter, Remark)?) {
-  seen = Seen.of(mark_on_sheet(coach, tryout, joke))
-  _ = coach.send(Server.scores.set(tryout, joke, seen, none))
+  set_score(coach, tryout, joke, none)
   (laughter, remark) = card else return
   hear(coach, tryout, joke, laughter)
   _ = coach.send(Server.scores.set_remark(tryout, joke, Edit.of("", remark)))
@@ -178,9 +173,9 @@ test "a press on a score pad is saved exactly when all that it could replace is 
     (tram, keller) = (write_joke(ann, "Tram"), plan_tryout(coach, "Keller", -1))
     coach.send(Server.lineups.enter(keller, tram))
     fill_card(coach, keller, tram, drawn)
-    seen = Seen.of(mark_on_sheet(coach, keller, tram))
+    shown = mark_on_sheet(coach, keller, tram)
     fill_card(coach, keller, tram, saved)
-    reply = coach.post_call(Server.scores.set(keller, tram, seen, pressed))
+    reply = coach.post_call(scoring(keller, tram, shown, pressed))
     expect if drawn == saved { reply.status() == 200 } else { reply.contains("changed_elsewhere") }
   })
 }
@@ -335,9 +330,8 @@ test "of any run of taps the last stands, unless someone else changes the card" 
     expect found.laughter == if delay.has_arrived { taps[0] } else { 2 }
     match rival {
       :nobody => {}
-      :scores(laughter) => _ = cy.send(Server.scores.set(keller, tram, Seen.of(found), laughter))
-      :scores_like_first_tap =>
-        _ = cy.send(Server.scores.set(keller, tram, Seen.of(found), taps[0]))
+      :scores(laughter) => _ = cy.send(scoring(keller, tram, found, laughter))
+      :scores_like_first_tap => _ = cy.send(scoring(keller, tram, found, taps[0]))
       :remarks => if found.laughter is not none {
         _ = cy.send(Server.scores.set_remark(keller, tram, Edit.of(found.remark, "Louder.")))
       }
@@ -419,6 +413,28 @@ test "a score that another coach has put on the screen stops the next tap, on th
     wait(1s)
     sheet.click("5 Rakete for Tram")
     expect sheet.texts(css("[aria-pressed=true] b")) == ["5", "4"]
+  })
+}
+
+test "it also stops a tap that waits for the coach's own remark" with test_tabs {
+  delay = each(Delay.late_request, Delay.late_reply)
+  play(() => {
+    (ann, coach, cy) = (joined("ann"), head_coach(), invited("cy", :coach))
+    (tram, keller) = (write_joke(ann, "Tram"), plan_tryout(coach, "Keller", -1))
+    hear(coach, keller, tram, 2)
+    sheet = coach.open_tab("/tryouts/{keller}")
+    hear(cy, keller, tram, 1)
+    wait(3s)
+    sheet.click("Remark on Tram")
+    sheet.type("Remark", "Louder.")
+    delay_next_save(sheet, delay)
+    sheet.click("Save")
+    tap(sheet, 3)
+    wait(10s)
+    expect mark_on_sheet(cy, keller, tram) == Mark { wording: 1, laughter: 1, remark: "Louder." }
+    expect sheet.screen().contains("changed")
+    tap(sheet, 5)
+    expect mark_on_sheet(cy, keller, tram).laughter == 5
   })
 }
 
