@@ -18,7 +18,7 @@ import ./lineups
 import ./people
 import ./reset
 import ./roles { Role }
-import ./scores { Mark }
+import ./scores { ScoreCard }
 import ./speeches { End, Speech }
 import ./state { Bookend, Room, RunningTime, Title, UserName, Words }
 import ./tryouts { Evening }
@@ -142,21 +142,26 @@ pub fn three_past_tryouts(coach: TestClient) -> List<Text> {
   [plan_tryout(coach, "Keller", -9), plan_tryout(coach, "Saal", -5), plan_tryout(coach, "Zelt", -1)]
 }
 
-pub const unscored = Mark { wording: 1, laughter: none, remark: "" }
+pub const unscored = ScoreCard { wording: 1, laughter: none, remark: "" }
 
-pub fn mark_on_sheet(person: TestClient, tryout: Str, joke: Str) -> Mark {
+pub fn card_on_sheet(person: TestClient, tryout: Str, joke: Str) -> ScoreCard {
   turns = person.send(Server.lineups.sheet(tryout)).acts.flat_map(act => copy act.turns)
-  (turns.first_where(turn => turn.joke.id == joke) else panic("it isn't on the line-up")).mark
+  (turns.first_where(turn => turn.joke.id == joke) else panic("it isn't on the line-up")).card
 }
 
 // The call that a pad sends for a tap that's made on `shown`.
-pub fn scoring(tryout: Str, joke: Str, shown: Mark, laughter: Laughter?) -> calls.ExportCall<Mark> {
+pub fn scoring(
+  tryout: Str,
+  joke: Str,
+  shown: ScoreCard,
+  laughter: Laughter?,
+) -> calls.ExportCall<ScoreCard> {
   Server.scores.set(tryout, joke, Seen.of(shown), laughter, expected: shown)
 }
 
 // Gives a score, or with none clears it, on an up-to-date sheet.
 pub fn set_score(coach: TestClient, tryout: Str, joke: Str, laughter: Laughter?) {
-  _ = coach.send(scoring(tryout, joke, mark_on_sheet(coach, tryout, joke), laughter))
+  _ = coach.send(scoring(tryout, joke, card_on_sheet(coach, tryout, joke), laughter))
 }
 
 pub fn hear(coach: TestClient, tryout: Str, joke: Str, laughter: Laughter) {

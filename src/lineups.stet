@@ -1,5 +1,6 @@
 // Which jokes are performed at a tryout.
 import calls
+import json { Json }
 import server/backend { Now, Request, Tx, User }
 import server/members { Members }
 import server/private_rows { Private }
@@ -8,7 +9,7 @@ import ../share/laughter { Verdict }
 import ./access { Speaker }
 import ./jokes { ListedJoke }
 import ./on_record
-import ./scores { Mark }
+import ./scores { ScoreCard }
 import ./state { database, Entry, State }
 import ./tryouts { Evening, Timing }
 
@@ -18,8 +19,11 @@ pub data Turn {
   entered_at: Moment,
   words: Text,
   is_reworded_since: Bool,
-  mark: Mark,
+  card: ScoreCard,
 }
+
+// Pages that are open during a release still know the field by its earlier name.
+pub Turn is Json { card as "mark" }
 
 // One speaker's part of a line-up, in the order in which the jokes were entered.
 pub data Act { speaker: Speaker, turns: List<Turn>, may_score: Bool }
@@ -153,13 +157,13 @@ fn turn_of(db: State, user: User, tryout_id: Str, listed: ListedJoke, entry: Ent
 
   (_, joke) = access.joke(db, user, listed.id)
   score = access.score(db, user, listed.id, tryout_id)
-  mark = Mark(joke, access.tryout(db, tryout_id), score)
+  card = ScoreCard(joke, access.tryout(db, tryout_id), score)
   Turn {
     joke: listed,
     entered_at: entry.entered_at,
-    words: joke.words_of(mark.wording),
-    is_reworded_since: mark.wording != joke.wording_number(),
-    mark,
+    words: joke.words_of(card.wording),
+    is_reworded_since: card.wording != joke.wording_number(),
+    card,
   }
 }
 
@@ -223,13 +227,13 @@ spec fn is_as_heard(db: State, speaker_id: Str, tryout_id: Str, turn: Turn) -> B
   joke = on_record.joke(db, speaker_id, turn.joke.id) else return false
   tryout = db.tryouts.row(tryout_id) else return false
   is_right_wording = match db.scores.row((turn.joke.id, tryout_id)) {
-    some(row) => on_record.inside(row)?.wording == turn.mark.wording
-    none => joke.is_heard_at(turn.mark.wording, tryout)
+    some(row) => on_record.inside(row)?.wording == turn.card.wording
+    none => joke.is_heard_at(turn.card.wording, tryout)
   }
 
   is_right_wording
-    and turn.words == joke.words_of(turn.mark.wording)
-    and turn.mark.laughter == on_record.laughter_at(db, turn.joke.id, tryout_id)
+    and turn.words == joke.words_of(turn.card.wording)
+    and turn.card.laughter == on_record.laughter_at(db, turn.joke.id, tryout_id)
     and on_record.is_as_saved(db, speaker_id, turn.joke)
 }
 

@@ -376,7 +376,7 @@ fn School.compare_sheet(self, tryout: Str, disabled: Who?) {
   sheet = @coach.send(Server.lineups.sheet(tryout))
   turns = sheet.acts.flat_map(act => copy act.turns)
   shown = @jokes.filter(joke => joke.who != disabled or joke.scores.has(tryout))
-  expect turns.map(it => (it.joke.id, it.mark.laughter.map(n => Int(n)))).sorted_by(it => it.0)
+  expect turns.map(it => (it.joke.id, it.card.laughter.map(n => Int(n)))).sorted_by(it => it.0)
     == shown.filter(it => it.entered.has(tryout)).map(it => (it.id, it.scores.get(tryout)))
   expect sheet.spares.map(it => it.id).sorted()
     == shown.filter(it => not it.entered.has(tryout)).map(it => it.id)

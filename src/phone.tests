@@ -10,10 +10,10 @@ import ./helpers {
 import ./jokes { Details }
 import ./lineups
 import ./main { play }
-import ./scores { Mark }
 import ./speeches
 import ./state { Bookend, BookendWords, Remark, Room, Title, UserName, Words }
 import ./wishes { Wishes }
+import ./scores
 
 with scenarios
 

@@ -9,19 +9,19 @@ import ./state { Joke, Remark, Score, State, Tryout }
 
 // What a coach has in front of them as they score. If the speaker has changed the words since, or
 // another coach the score or its remark, nothing is saved.
-pub data Mark { wording: Int, laughter: Laughter?, remark: Remark }
+pub data ScoreCard { wording: Int, laughter: Laughter?, remark: Remark }
 
 // Once a score has been given, it stays with the wording that it was given for.
-pub fn Mark.new(joke: Joke, tryout: Tryout, score: Score?) -> Mark {
-  Mark {
+pub fn ScoreCard.new(joke: Joke, tryout: Tryout, score: Score?) -> ScoreCard {
+  ScoreCard {
     wording: score?.wording else joke.wording_at(tryout),
     laughter: score?.laughter,
     remark: score?.remark else "",
   }
 }
 
-// Saves a score if the mark is still `expected`, or with no `laughter` clears it. It returns the
-// mark that it leaves, which is what the coach's next tap expects.
+// Saves a score if the card is still `expected`, or with no `laughter` clears it. It returns the
+// card that it leaves, which is what the coach's next tap expects.
 //
 // `seen` isn't for the server. Stet's page holds back a call that's given one if someone else's
 // change has just come on the screen. It can't stand for `expected`, as it only ever has what the
@@ -32,10 +32,10 @@ export mutation set(
   edit tx: Tx,
   tryout_id: Text,
   joke_id: Text,
-  seen: Seen<Mark>,
+  seen: Seen<ScoreCard>,
   laughter: Laughter?,
-  expected: Mark,
-) -> Mark {
+  expected: ScoreCard,
+) -> ScoreCard {
   claim if succeeds { on_record.laughter_at(db, joke_id, tryout_id) == laughter }
   claim db.scores.differs_only_at(old db.scores, (joke_id, tryout_id))
   claim if (old db).is_valid() { db.is_valid() }
@@ -49,17 +49,17 @@ export mutation set(
   }
 
   saved = access.score(db, User.of_staff(coach), joke_id, tryout_id)
-  mark = Mark(joke, tryout, saved)
-  Seen.of(expected).check_unchanged(mark)
+  card = ScoreCard(joke, tryout, saved)
+  Seen.of(expected).check_unchanged(card)
   given = laughter else {
     db.scores.remove((joke_id, tryout_id))
-    return Mark(joke, tryout, none)
+    return ScoreCard(joke, tryout, none)
   }
 
-  score = Score { wording: mark.wording, laughter: given, remark: mark.remark, coach_id: coach.id }
+  score = Score { wording: card.wording, laughter: given, remark: card.remark, coach_id: coach.id }
 
   db.scores.put((joke_id, tryout_id), Private(speaker_id, score))
-  Mark { ..mark, laughter }
+  ScoreCard { ..card, laughter }
 }
 
 export mutation set_remark(

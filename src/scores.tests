@@ -4,7 +4,7 @@ import server/scenarios { TestClient, kill, start, wait }
 import ../share/laughter { Verdict }
 import ./class { Class }
 import ./helpers {
-  begin_tryout, delete_joke, details_of, evening, head_coach, hear, invited, joined, mark_on_sheet,
+  begin_tryout, card_on_sheet, delete_joke, details_of, evening, head_coach, hear, invited, joined,
   own_jokes, plan_tryout, reword, scoring, set_score, three_past_tryouts, unscored, write_joke,
 }
 import ./history
@@ -141,7 +141,7 @@ test "of three coaches who score a joke at once, one is saved and the others are
     })
 
     expect replies.count(reply => reply.contains("changed_elsewhere")) == 2
-    expect replies[mark_on_sheet(ann, tonight, tram).laughter else never].status() == 200
+    expect replies[card_on_sheet(ann, tonight, tram).laughter else never].status() == 200
   })
 }
 
@@ -150,7 +150,7 @@ test "clearing a score doesn't wipe a remark that the coach hasn't seen" {
     (ann, coach, cy) = (joined("ann"), head_coach(), invited("cy", :coach))
     (tram, tonight) = (write_joke(ann, "Tram"), begin_tryout(coach, "Keller"))
     hear(coach, tonight, tram, 4)
-    shown = mark_on_sheet(coach, tonight, tram)
+    shown = card_on_sheet(coach, tonight, tram)
     _ = cy.send(Server.scores.set_remark(tonight, tram, Edit.of("", "Slow down.")))
     expect coach.send(scoring(tonight, tram, shown, none)) fails e and e.code == "changed_elsewhere"
   })
@@ -173,7 +173,7 @@ test "a press on a score pad is saved exactly when all that it could replace is 
     (tram, keller) = (write_joke(ann, "Tram"), plan_tryout(coach, "Keller", -1))
     coach.send(Server.lineups.enter(keller, tram))
     fill_card(coach, keller, tram, drawn)
-    shown = mark_on_sheet(coach, keller, tram)
+    shown = card_on_sheet(coach, keller, tram)
     fill_card(coach, keller, tram, saved)
     reply = coach.post_call(scoring(keller, tram, shown, pressed))
     expect if drawn == saved { reply.status() == 200 } else { reply.contains("changed_elsewhere") }
@@ -225,10 +225,10 @@ test "a remark may have 300 characters, and no more" with test_tabs {
     sheet.type("Remark", "ä".repeat(301))
     sheet.click("Save")
     expect sheet.texts(css(".field-error")) == ["Keep the remark to 300 characters."]
-    expect mark_on_sheet(ann, keller, ids["Tram"]).remark == ""
+    expect card_on_sheet(ann, keller, ids["Tram"]).remark == ""
     sheet.type("Remark", "ä".repeat(300))
     sheet.click("Save")
-    expect mark_on_sheet(ann, keller, ids["Tram"]).remark == "ä".repeat(300)
+    expect card_on_sheet(ann, keller, ids["Tram"]).remark == "ä".repeat(300)
   })
 }
 
@@ -269,10 +269,10 @@ test "a coach's quick correction stands, unless another coach got in first" with
     sheet.set_network(:late_request(1500ms))
     sheet.click("3 Laughs for Tram")
     sheet.click("4 Tusch for Tram")
-    expect mark_on_sheet(cy, keller, tram) == unscored
+    expect card_on_sheet(cy, keller, tram) == unscored
     if is_beaten { hear(cy, keller, tram, 1) }
     wait(10s)
-    expect mark_on_sheet(cy, keller, tram).laughter == if is_beaten { 1 } else { 4 }
+    expect card_on_sheet(cy, keller, tram).laughter == if is_beaten { 1 } else { 4 }
     expect sheet.texts(css("[aria-pressed=true] b")) == [if is_beaten { "1" } else { "4" }]
     expect sheet.screen().contains("changed") == is_beaten
   })
@@ -326,7 +326,7 @@ test "of any run of taps the last stands, unless someone else changes the card" 
       if is_hesitant and delay is :late_request | :late_reply { wait(300ms) }
     }
 
-    found = mark_on_sheet(cy, keller, tram)
+    found = card_on_sheet(cy, keller, tram)
     expect found.laughter == if delay.has_arrived { taps[0] } else { 2 }
     match rival {
       :nobody => {}
@@ -337,17 +337,17 @@ test "of any run of taps the last stands, unless someone else changes the card" 
       }
     }
 
-    rivals = mark_on_sheet(cy, keller, tram)
+    rivals = card_on_sheet(cy, keller, tram)
     wait(10s)
     remark: Remark = if taps.has(none) { "" } else { "Slow down." }
-    own = Mark { wording: 1, laughter: taps[taps.size - 1], remark }
-    expect mark_on_sheet(cy, keller, tram) == if rivals == found { own } else { rivals }
+    own = ScoreCard { wording: 1, laughter: taps[taps.size - 1], remark }
+    expect card_on_sheet(cy, keller, tram) == if rivals == found { own } else { rivals }
     expect sheet.screen().contains("changed") == (rivals != found)
 
     // Either way, the pad takes the next tap.
     if rivals != found { sheet.click("Dismiss") }
     tap(sheet, 5)
-    expect mark_on_sheet(cy, keller, tram).laughter == 5 and not sheet.screen().contains("changed")
+    expect card_on_sheet(cy, keller, tram).laughter == 5 and not sheet.screen().contains("changed")
   })
 }
 
@@ -369,7 +369,8 @@ test "a coach's own remark doesn't stop their taps, wherever it comes among them
     }
 
     wait(10s)
-    expect mark_on_sheet(coach, keller, tram) == Mark { wording: 1, laughter: 4, remark: "Louder." }
+    expect card_on_sheet(coach, keller, tram)
+      == ScoreCard { wording: 1, laughter: 4, remark: "Louder." }
     expect not sheet.screen().contains("changed")
   })
 }
@@ -389,7 +390,8 @@ test "taps and a remark that are still waiting are saved after the coach leaves 
     sheet.click("Save")
     sheet.click("Tryouts")
     wait(10s)
-    expect mark_on_sheet(coach, keller, tram) == Mark { wording: 1, laughter: 4, remark: "Louder." }
+    expect card_on_sheet(coach, keller, tram)
+      == ScoreCard { wording: 1, laughter: 4, remark: "Louder." }
     expect sheet.address() == "/tryouts" and not sheet.screen().contains("changed")
   })
 }
@@ -431,10 +433,11 @@ test "it also stops a tap that waits for the coach's own remark" with test_tabs 
     sheet.click("Save")
     tap(sheet, 3)
     wait(10s)
-    expect mark_on_sheet(cy, keller, tram) == Mark { wording: 1, laughter: 1, remark: "Louder." }
+    expect card_on_sheet(cy, keller, tram)
+      == ScoreCard { wording: 1, laughter: 1, remark: "Louder." }
     expect sheet.screen().contains("changed")
     tap(sheet, 5)
-    expect mark_on_sheet(cy, keller, tram).laughter == 5
+    expect card_on_sheet(cy, keller, tram).laughter == 5
   })
 }
 

@@ -56,7 +56,7 @@ view TryoutScreen(id: Text) at "/tryouts/{id}" in Shell {
 
 view ActSection(tryout_id: Text, sheet: Sheet, act: Act) {
   live seconds = act.turns.sum(turn => Int(turn.joke.seconds))
-  live scored = act.turns.count(turn => turn.mark.laughter is not none)
+  live scored = act.turns.count(turn => turn.card.laughter is not none)
 
   <section class="act">
     <header>

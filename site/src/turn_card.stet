@@ -3,7 +3,7 @@ import calls
 import editing { Draft }
 import ../../share/laughter { Laughter }
 import ../../src/lineups { Turn }
-import ../../src/scores { Mark }
+import ../../src/scores { ScoreCard }
 import ./figures { clock, reaction }
 
 pub view TurnCard(tryout_id: Text, turn: Turn, may_score: Bool, may_withdraw: Bool) {
@@ -14,7 +14,7 @@ pub view TurnCard(tryout_id: Text, turn: Turn, may_score: Bool, may_withdraw: Bo
       <div class="row">
         <h3><a href="/jokes/{@joke.id}">{@joke.title}</a></h3>
         <span class="muted time">{clock(@joke.seconds)}</span>
-        if may_withdraw and turn.mark.laughter is none {
+        if may_withdraw and turn.card.laughter is none {
           <button
             class="ghost small end"
             aria-label="Take off {@joke.title}"
@@ -34,9 +34,9 @@ pub view TurnCard(tryout_id: Text, turn: Turn, may_score: Bool, may_withdraw: Bo
     <div class="stack">
       if may_score {
         <ScorePad tryout_id={tryout_id} turn={turn}/>
-      } else if turn.mark.laughter is some(laughter) {
+      } else if turn.card.laughter is some(laughter) {
         <p class="given"><b>"{laughter}"</b>" {reaction(laughter)}"</p>
-        if not turn.mark.remark.is_blank() { <p class="remark">{turn.mark.remark}</p> }
+        if not turn.card.remark.is_blank() { <p class="remark">{turn.card.remark}</p> }
       }
     </div>
   </article>
@@ -44,7 +44,7 @@ pub view TurnCard(tryout_id: Text, turn: Turn, may_score: Bool, may_withdraw: Bo
 
 view ScorePad(tryout_id: Text, turn: Turn) {
   live title = turn.joke.title
-  live decision = calls.deciding_on(turn.mark)
+  live decision = calls.deciding_on(turn.card)
   live unsaved_remark = Server.scores.set_remark.pending.first_where(
     call => call.args.joke_id == turn.joke.id
   )?.args.typed
@@ -52,13 +52,13 @@ view ScorePad(tryout_id: Text, turn: Turn) {
 
   // What the next tap should find, if only this coach has touched the card. It's none once a tap
   // has failed, which drops those that were waiting behind it.
-  var expected: Mark? = none
+  var expected: ScoreCard? = none
 
   fn tap(laughter: Laughter?) {
     if not save_tap.running {
-      var mark = @decision.seen.value
-      if @unsaved_remark is some(typed) { mark.remark = typed.over(mark.remark) }
-      @expected = mark
+      var card = @decision.seen.value
+      if @unsaved_remark is some(typed) { card.remark = typed.over(card.remark) }
+      @expected = card
     }
 
     save_tap(laughter)
@@ -69,15 +69,15 @@ view ScorePad(tryout_id: Text, turn: Turn) {
 
     // allow(old-parameter): each card is keyed by its joke, whose id never changes.
     await until @unsaved_remark is none
-    mark = @expected.take() else return
-    @expected = await Server.scores.set(tryout_id, turn.joke.id, @decision.seen, laughter, mark)
+    card = @expected.take() else return
+    @expected = await Server.scores.set(tryout_id, turn.joke.id, @decision.seen, laughter, card)
   }
 
   <div class="pad" role="group" aria-label="Laughter for {@title}" aria-busy={save_tap.running}>
     for score in 0..=5 {
       <button
         aria-label="{score} {reaction(score)} for {@title}"
-        aria-pressed={turn.mark.laughter == score}
+        aria-pressed={turn.card.laughter == score}
         on.click={tap(score)}
       >
         <b>"{score}"</b>{reaction(score)}
@@ -93,8 +93,8 @@ view ScorePad(tryout_id: Text, turn: Turn) {
     />
   } else {
     // This row is always there, so that the next joke's buttons don't move as a score is given.
-    <div class="row" class.unscored={turn.mark.laughter is none}>
-      <p class="remark">{turn.mark.remark}</p>
+    <div class="row" class.unscored={turn.card.laughter is none}>
+      <p class="remark">{turn.card.remark}</p>
       <button class="ghost small" aria-label="Remark on {@title}" on.click={@is_remarking = true}>
         "Remark"
       </button>
@@ -104,7 +104,7 @@ view ScorePad(tryout_id: Text, turn: Turn) {
 }
 
 view RemarkForm(tryout_id: Text, turn: Turn, on.wait_for_taps, on.close) {
-  var draft = Draft.of(turn.mark.remark)
+  var draft = Draft.of(turn.card.remark)
 
   <form
     class="row"
