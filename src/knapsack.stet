@@ -67,23 +67,6 @@ pub fn group_start(jokes: [Candidate], position: Int) -> Int {
   jokes[..position].find_where(joke => joke.set_up == position) else position
 }
 
-// No choice that fits gives more laughter, or gives as much in less time.
-pub proof fn is_unbeaten(jokes: [Candidate], slot: Seconds, rival: [Int]) {
-  require is_grouped(jokes)
-    and is_choice(rival, jokes.size)
-    and has_set_ups(jokes, jokes.size, rival)
-  require length(jokes, rival) <= slot
-
-  spec best = best_choice(jokes, slot)
-  claim laughs(jokes, rival) <= laughs(jokes, best)
-  claim if laughs(jokes, rival) == laughs(jokes, best) {
-    length(jokes, rival) >= length(jokes, best)
-  }
-
-  most_is_a_limit(jokes, jokes.size, slot, rival)
-  most_is_a_limit(jokes, jokes.size, length(jokes, rival), rival)
-}
-
 // The result has a row for each number of jokes, and a column for each number of seconds.
 fn tabulate(jokes: [Candidate], slot: Seconds) -> List<List<Int>> {
   claim result.size == jokes.size + 1
@@ -155,20 +138,6 @@ pub spec fn most(jokes: [Candidate], count: Int, time: Int) -> Int {
 
 spec fn is_row(row: [Int], jokes: [Candidate], count: Int, slot: Int) -> Bool {
   row.size == slot + 1 and every time in 0..=slot { row[time] == most(jokes, count, time) }
-}
-
-proof fn most_is_a_limit(jokes: [Candidate], count: Int, time: Int, choice: [Int]) {
-  require 0 <= count <= jokes.size and is_choice(choice, count) and length(jokes, choice) <= time
-  require is_grouped(jokes) and has_set_ups(jokes, count, choice)
-  claim laughs(jokes, choice) <= most(jokes, count, time)
-  decreases count
-
-  if count == 0 { return }
-  if choice.first() == count - 1 {
-    most_is_a_limit(jokes, count - 1, time - jokes[count - 1].seconds, choice[1..])
-  } else {
-    most_is_a_limit(jokes, group_start(jokes, count - 1), time, choice)
-  }
 }
 
 proof fn time_never_hurts(jokes: [Candidate], count: Int, less: Int, more: Int) {

@@ -65,15 +65,10 @@ pub spec fn is_notebook(db: State, speaker_id: Str, shown: [ListedJoke]) -> Bool
   lists_just(db, speaker_id, shown, (_, _) => true)
 }
 
+// A slot is five minutes until someone sets it, whatever the type's default.
 pub spec fn debut(db: State, speaker_id: Str) -> Debut {
-  row = db.debuts.row(speaker_id) else return Debut {}
+  row = db.debuts.row(speaker_id) else return Debut { slot: 300 }
   inside(row) else Debut {}
-}
-
-// It's five minutes until someone sets it.
-pub spec fn slot(db: State, speaker_id: Str) -> Int {
-  row = db.debuts.row(speaker_id) else return 300
-  inside(row)?.slot else 0
 }
 
 // The score that one tryout gave to one wording of a joke.

@@ -44,7 +44,7 @@ export query suggested(user: User, db: State, speaker_id: Text) -> Speech {
   }
 
   spec saved = on_record.debut(db, speaker_id)
-  claim if succeeds { total(result.slot) == on_record.slot(db, speaker_id) }
+  claim if succeeds { total(result.slot) == saved.slot }
   claim if succeeds {
     running_time(saved, result.running_order) <= total(result.slot)
   }
@@ -152,7 +152,7 @@ export mutation set_slot(
   speaker_id: Text,
   typed: Edit<Length>,
 ) -> Length {
-  claim if succeeds { on_record.slot(db, speaker_id) == total(result) }
+  claim if succeeds { on_record.debut(db, speaker_id).slot == total(result) }
   claim if succeeds {
     on_record.debut(db, speaker_id).seconds_per_point == result.seconds_per_point
   }
@@ -212,7 +212,9 @@ pub type Order = List<Text> where it.size <= max_jokes
 
 // An empty order goes back to the suggested one.
 export mutation set_order(user: User, edit db: State, order: Order) {
-  claim every id: Text { on_record.slot(db, id) == on_record.slot(old db, id) }
+  claim every id: Text {
+    on_record.debut(db, id).slot == on_record.debut(old db, id).slot
+  }
 
   var debut = access.debut(db, user, user.id)
   own_ids = access.jokes_of(db, user, user.id).keys()
