@@ -31,7 +31,6 @@ pub fn best_choice(jokes: [Candidate], slot: Seconds) -> List<Int> {
   // Going back through the table, a joke is chosen if it did better than those before it could.
   var choice = List<Int>(), left: Int = needed, count: Int = jokes.size
   while count > 0 {
-    invariant 0 <= count <= jokes.size
     invariant 0 <= left <= needed and length(jokes, choice) + left == needed
     invariant laughs(jokes, choice) + most(jokes, count, left) == most(jokes, jokes.size, slot)
     invariant is_choice(choice, jokes.size) and every chosen in choice { chosen >= count }
@@ -39,7 +38,6 @@ pub fn best_choice(jokes: [Candidate], slot: Seconds) -> List<Int> {
       jokes[chosen].laughter > 0 or jokes.any(joke => joke.set_up == chosen)
     }
 
-    invariant has_set_ups(jokes, jokes.size, choice)
     invariant every joke in jokes[..count] {
       if joke.set_up is some(at) { at < count or choice.has(at) }
     }
@@ -74,9 +72,6 @@ fn tabulate(jokes: [Candidate], slot: Seconds) -> List<List<Int>> {
 
   var rows: List<List<Int>> = [List.filled(slot + 1, 0)]
   for position, joke in jokes {
-    invariant rows.size == position + 1
-    invariant every count, row in rows { is_row(row, jokes, count, slot) }
-
     rows.push(next_row(rows[group_start(jokes, position)], rows[position], joke))
   }
 

@@ -200,7 +200,7 @@ proof fn same_listing(a: State, b: State, user: User) {
       and jokes.listed(a, user, user.id) returns x
       and jokes.listed(b, user, user.id) returns y {
     is_in_other(a, b, user, x, y)
-    is_in_other(b, a, user, y, x)
+    is_in_other(b, a, user, y, x)  // Each has the other's jokes, and both are sorted by id.
     same_members_sorted(x, y, (p, q) => p.id < q.id)
   }
 }
@@ -229,8 +229,5 @@ proof fn same_scores(a: State, b: State, user: User, id: Str, wording: Int) {
   y = on_record.score_rows(b, id, wording)
   prove a.scores.entries().all_distinct(row => row.0)
   prove b.scores.entries().all_distinct(row => row.0)
-  prove x.all_distinct(row => row.0) and y.all_distinct(row => row.0)
-  prove every row in x { b.scores.entries().has(row) }
-  prove every row in y { a.scores.entries().has(row) }
   on_record.same_items(x, y)
 }

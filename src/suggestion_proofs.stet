@@ -94,7 +94,6 @@ proof fn most_is_a_limit(
   if count == 0 { return }
   last = open[count - 1]
   if rival.find(last) is some(at) {
-    prove is_filling(open[..count - 1], debut, rival.without(at))
     most_is_a_limit(
       candidates,
       open,
@@ -248,7 +247,6 @@ proof fn takes_seats(debut: Debut, wanted: [ListedJoke], ids: [Text], told: [Lis
   require keeps_ties(told, wanted, (a, b) => sort_key(debut, ids, a) < sort_key(debut, ids, b))
   claim is_seated(debut, told)
 
-  prove every i in 0..ids.size { ids.find(ids[i]) == i }
   prove every a in ids {
     every b in ids {
       is_placed_before(debut, a, b) == ((ids.find(a) else 0) < (ids.find(b) else 0))

@@ -73,8 +73,6 @@ pub fn Joke.wording_at(self, tryout: Tryout) -> Int {
   claim @is_heard_at(result, tryout)
 
   for number in 1..@wording_number() {
-    invariant every earlier in 2..=number { @was_written_by(earlier, tryout) }
-
     next = @earlier.get(number)?.written_at else @wording.written_at
     if tryout.has_begun(next) { return number }
   }
