@@ -31,7 +31,7 @@ The speech:
 Jokes:
 - A joke runs for 1 to 600 seconds. Its title has up to 60 characters, and its text up to 3,000. A speaker can keep 300 jokes.
 - A joke keeps up to 100 earlier wordings, of up to 100,000 bytes in all. After that, new words have to be added as a new joke.
-- Mending a typo is rewording, and so is going back to an earlier wording, or running two words together with an invisible character. The refusal of a twin names the joke that has those words.
+- Mending a typo is rewording, and so is going back to an earlier wording, or running two words together with an invisible character. If a speaker's words are refused because another of their jokes has them, the message names it.
 - Invisible characters are saved as they're typed, but "What changed next" leaves them out. The joke's form lists them.
 - A title, text, greeting or farewell of nothing but invisible characters and spaces is refused as an empty one is. One that's already saved doesn't stop an edit that leaves it alone.
 - Deleting a joke takes its scores, its mark and its link to a set-up with it, and clears it as the closer. A set-up can't be deleted while it has callbacks, and the message names one.

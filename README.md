@@ -32,7 +32,7 @@ The first of these commands checks the proofs, and the second runs the tests, wh
 The proofs are about what the server saves, and that its replies agree with that. They trust Stet's store and sign-in, and say nothing of a call that panics or runs out of memory or time. Most of them take the saved data to be sound, which means that each row is filed under its own speaker, and that no score is for words that are yet to be written. The server makes sure of that when a new release starts, and it's proved to stay true with the help of the checks below.
 
 ### Proved
-**What's in a speech.** A speech fits its slot, with its greeting, pauses and farewell. It has only proven jokes that aren't marked "Leave out", and none of them twice. It has each kept joke that can be taken in its turn, with its set-up. No other speech that keeps those rules gives more laughter, or as much in less time. Its totals are right, and its speaker and the coaches are never refused it. Setting a slot, a greeting or a farewell is refused if the greeting and the farewell wouldn't fit.
+**What's in a speech.** A speech fits its slot, with its greeting, pauses and farewell. It has only proven jokes that aren't marked "Leave out", none of them twice, and no callback without its set-up. It has each kept joke that can be taken in its turn. No other speech that keeps those rules gives more laughter, or as much in less time. Its totals are right, and its speaker and the coaches are never refused it. Setting a slot, a greeting or a farewell is refused if the greeting and the farewell wouldn't fit.
 
 **Its order.** A callback only comes after its set-up, and no joke comes after the closer, in both the suggested order and the speaker's own. The speech names the closer that's saved. Choosing a set-up as the closer is refused, and so is naming the closer as a set-up. Choosing a closer, or going back to none, changes neither the speech's jokes, its laughter nor its running time. It changes no joke, score or other setting either, and saving a mark or a set-up changes no joke, score or closer.
 
