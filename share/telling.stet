@@ -4,7 +4,7 @@
 // Keeps the wanted order, except that the closer moves to the end, and a callback that would come
 // before its set-up moves to just after it. Sorting is stable, so several keep their order.
 pub fn in_order<T: Copy>(
-  wanted: [T],
+  take wanted: List<T>,
   id_of: fn(T) -> Str,
   set_up_of: fn(T) -> Text?,
   closer: Text?,

@@ -186,6 +186,7 @@ pub fn arrange(picked: [ListedJoke], debut: Debut) -> List<ListedJoke> {
     in_own_order(picked, debut.order)
   }
 
+  spec placed = wanted
   told = telling.in_order(wanted, it => it.id, it => debut.set_ups.get(it.id), debut.closer)
   prove every i, callback in told {
     every j, set_up in told {
@@ -195,7 +196,7 @@ pub fn arrange(picked: [ListedJoke], debut: Debut) -> List<ListedJoke> {
 
   prove if has_no_repeats(picked) { has_no_repeats(told) }
   proof if has_no_repeats(picked) and not debut.order.is_empty() {
-    takes_seats(debut, wanted, wanted.map(joke => joke.id), told)
+    takes_seats(debut, placed, placed.map(joke => joke.id), told)
   }
 
   told
